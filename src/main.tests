@@ -1,0 +1,56 @@
+// These tests run the real main on a simulated network and clock.
+import server/scenarios { checkpoint, send_sigterm, wait, write_bytes }
+
+const band = `"channels":16,"top_mhz":1500,"bottom_mhz":1000`
+
+fn with_server(scenario: fn()) {
+  scenarios.run(main, settings: ["--listen", "127.0.0.1:8090"], scenario)
+}
+
+// Sends bytes on the named connection, and returns what arrives within a second.
+fn send(connection: Str, bytes: [u8]) -> Text {
+  write_bytes(connection, bytes, 1s).bytes().utf8_lossy()
+}
+
+// Returns the server's last words on a connection that it has to close.
+fn refusal(connection: Str, bytes: [u8]) -> Text {
+  reply = write_bytes(connection, bytes, 1s)
+  expect reply.is_closed()
+  reply.bytes().utf8_lossy()
+}
+
+fn search_line(settings: Str) -> Text { "search \{{band},{settings}}\n" }
+
+test "a search is answered with its trials and its stretch" with scenarios {
+  with_server(() => {
+    expect send("a", search_line(`"delays":[10,20]`)) == "ready trials=3 stretch=1024\n"
+    expect send("b", search_line(`"delays":[0],"max_width":4`)) == "ready trials=1 stretch=256\n"
+  })
+}
+
+test "bad settings are refused with a reason" with scenarios {
+  (settings, reason) = each(
+    (`"delays":[-1]`, `"delays[0]": must be 0 to 65535`),
+    (`"delays":[]`, `"delays": must have 1 to 4096 items`),
+    (`"delays":[1],"threshold":1`, `"threshold": must be 5 to 1000000`),
+    (`"delays":[1],"mask":[16]`, "mask names a channel that doesn't exist"),
+  )
+
+  with_server(() => {
+    expect refusal("a", search_line(settings)) == "error {reason}\n"
+  })
+}
+
+test "a misspelled setting is refused in one line, whatever its name holds" with scenarios {
+  with_server(() => {
+    reply = refusal("a", search_line(`"delays":[1],"max\nwidth":4`))
+    expect reply.starts_with("error ") and reply.lines().size == 1
+  })
+}
+
+test "a connection has to begin with a search" with scenarios {
+  with_server(() => {
+    expect refusal("a", "hello\n") == "error expected search SETTINGS\n"
+    expect refusal("b", "x".repeat(129 << 10)) == "error the line is too long\n"
+  })
+}

@@ -1,0 +1,98 @@
+// What a client asks to search for, and the geometry that follows from it.
+import json { Json }
+
+// A search keeps its recent rows in memory, and this limits how many values that is.
+const max_cells = 1 << 26
+
+// A channel's share of a delay is a fixed-point number, in which this is the whole delay.
+const whole_share = 1 << 32
+
+pub type ChannelCount = Int where 2 <= it <= 8192
+pub type Delay = Int where 0 <= it <= 65_535
+pub type Width = Int where 1 <= it <= 256
+pub type StretchRows = Int where 256 <= it <= 4096
+type Share = Int where 0 <= it <= whole_share
+type Megahertz = F64 where 1.0 <= it <= 1_000_000.0, "must be 1 to 1000000"
+type Threshold = F64 where 5.0 <= it <= 1_000_000.0, "must be 5 to 1000000"
+type NoisyFactor = F64 where 1.5 <= it <= 1_000_000.0, "must be 1.5 to 1000000"
+type Delays = List<Delay> where 1 <= it.size <= 4096, "must have 1 to 4096 items"
+
+// The settings of a `search` command.
+pub data Request is Json {
+  channels: ChannelCount,
+  top_mhz: Megahertz,
+  bottom_mhz: Megahertz,
+  delays: Delays,
+  mask: List<Int> = [],
+  max_width: Width = 64,
+  threshold: Threshold = 7.0,
+  noisy_factor: NoisyFactor = 3.0,
+}
+
+pub table Refusal | reason: Str {
+  narrow_band     | "top_mhz must be at least 0.001 above bottom_mhz"
+  no_such_channel | "mask names a channel that doesn't exist"
+  odd_width       | "max_width must be a power of two"
+  too_large       | "too large: use fewer channels, shorter delays or a smaller max_width"
+}
+
+pub type Plan {
+  pub readonly channels: ChannelCount,
+  pub readonly delays: List<Delay>,  // rising from 0, with no repeats
+  pub readonly longest_delay: Delay,
+  pub readonly is_listed: List<Bool>,  // for each channel, whether the client masked it
+  pub readonly max_width: Width,
+  pub readonly threshold: F64,
+  pub readonly noisy_factor: F64,
+
+  // Rows are measured and searched this many at a time, whatever blocks they came in.
+  pub readonly stretch_rows: StretchRows,
+  shares: List<Share>,
+}
+
+pub fn Plan.new(request: Request) -> Plan fails Refusal {
+  Request { channels, top_mhz, bottom_mhz, mask, max_width, threshold, noisy_factor, .. } = request
+  if top_mhz < bottom_mhz + 0.001 { fail Refusal.narrow_band }
+  if mask.any(channel => not (0 <= channel < channels)) { fail Refusal.no_such_channel }
+  if (max_width & (max_width - 1)) != 0 { fail Refusal.odd_width }
+
+  // Interference is recognized by the trial with no delay, so that one is always searched.
+  var delays: List<Delay> = copy request.delays
+  delays.push(0)
+  delays.sort()
+  delays.dedup()
+  longest_delay = delays[delays.size - 1]
+
+  // The widest pulse fills a 16th of a stretch at most, so it can't be mistaken for noise.
+  stretch_rows = max(256, 16 * max_width)
+  if channels * (longest_delay + 3 * stretch_rows) > max_cells { fail Refusal.too_large }
+
+  Plan {
+    channels,
+    delays,
+    longest_delay,
+    is_listed: List.filled_by(channels, channel => mask.has(channel)),
+    max_width,
+    threshold,
+    noisy_factor,
+    stretch_rows,
+    shares: List.filled_by(channels, channel => share_of_delay(request, channel)),
+  }
+}
+
+// Gas delays a pulse in proportion to the inverse square of its frequency.
+fn Request.lateness(self, mhz: F64) -> F64 { 1.0 / (mhz * mhz) - 1.0 / (@top_mhz * @top_mhz) }
+
+fn share_of_delay(request: Request, channel: Int) -> Share {
+  steps_up = F64(request.channels - 1 - channel) / F64(request.channels - 1)
+  mhz = request.bottom_mhz + (request.top_mhz - request.bottom_mhz) * steps_up
+  share = request.lateness(mhz) / request.lateness(request.bottom_mhz)
+
+  // Rounding can take the top channel's share a hair below 0.
+  (share * F64(whole_share)).round().to_int_clamped(0, whole_share)
+}
+
+// How many rows later than the top channel a pulse with this delay reaches `channel`.
+pub fn Plan.shift(self, delay: Delay, channel: Int) -> Delay {
+  (delay * @shares[channel] + whole_share / 2) / whole_share
+}

@@ -1,0 +1,45 @@
+// Handles one connection, which is one search. Connections share nothing.
+import json
+import net
+import tasks
+import server/listener
+import ./plan { Plan, Refusal, Request }
+
+const max_search_line = 128 << 10
+
+pub const options: listener.Options = listener.Options {
+  shutdown_timeout: 4s,
+  files_per_connection: 0,
+  memory_per_connection: 512 << 20,  // what the largest search needs
+  limits: tasks.Limits { cpu: :per_slice(60s), memory: 1 << 30 },
+}
+
+// The client broke the protocol. It's told why, and the connection is closed.
+data Mistake { reason: Text }
+
+pub fn handle_connection(edit connection: listener.Connection) {
+  run_search(edit connection) catch Mistake(mistake) { connection.send("error {mistake.reason}\n") }
+}
+
+fn run_search(edit connection: listener.Connection) {
+  connection.mark_idle()
+  plan = parse_search(connection.read_line(max_search_line))
+  connection.send("ready trials={plan.delays.size} stretch={plan.stretch_rows}\n")
+}
+
+fn parse_search(line: [u8]) -> Plan {
+  settings = line.strip_prefix("search ") else fail Mistake { reason: "expected search SETTINGS" }
+  request = json.decode_strict<Request>(settings) catch e { fail Mistake { reason: "{e}" } }
+  Plan(request) catch refusal { fail Mistake { reason: refusal.reason } }
+}
+
+// The listener calls this whenever a connection ends, unless handle_connection returned normally.
+pub fn send_goodbye(socket: net.Conn, reason: listener.EndReason) {
+  _ = Net.write(socket, match reason {
+    :full => "error the server is full\n"
+    :idle => "error timed out\n"
+    :draining => "error the server is shutting down\n"
+    :too_long => "error the line is too long\n"
+    :stopped(_) | :closed | :aborted => return
+  })
+}
