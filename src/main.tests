@@ -54,3 +54,46 @@ test "a connection has to begin with a search" with scenarios {
     expect refusal("b", "x".repeat(129 << 10)) == "error the line is too long\n"
   })
 }
+
+fn block(rows: [u8]) -> List<u8> { concat(["rows {rows.size / 16}\n", rows]) }
+
+fn open_search(connection: Str) {
+  settings = `"delays":[20,40,60],"max_width":4`
+  expect send(connection, search_line(settings)) == "ready trials=4 stretch=256\n"
+}
+
+test "blocks hold any bytes, and the end counts their rows" with scenarios {
+  with_server(() => {
+    open_search("a")
+    expect send("a", concat([block("end\n".repeat(8)), block([]), block([0; 16])])) == ""
+    reply = write_bytes("a", "end\n", 1s)
+    expect reply.bytes().ends_with("done rows=3\n") and reply.is_closed()
+  })
+}
+
+test "a bad command ends the search" with scenarios {
+  line = each("rows", "rows -1", "rows 1000000001", "rows 99999999999999999999", "", "end now")
+  with_server(() => {
+    open_search("a")
+    expect refusal("a", "{line}\nend\n") == "error expected rows COUNT or end\n"
+  })
+}
+
+test "a client that stalls in a block is timed out" with scenarios {
+  with_server(() => {
+    open_search("a")
+    expect send("a", "rows 1\nabc") == ""
+    wait(61s)
+    expect refusal("a", "") == "error timed out\n"
+  })
+}
+
+test "a shutdown tells an open search that it didn't finish" with scenarios {
+  with_server(() => {
+    open_search("a")
+    since = checkpoint()
+    send_sigterm()
+    expect refusal("a", "") == "error the server is shutting down\n"
+    expect since.exit_codes() == [0]
+  })
+}

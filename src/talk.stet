@@ -3,9 +3,14 @@ import json
 import net
 import tasks
 import server/listener
+import ./cutter { Cutter }
 import ./plan { Plan, Refusal, Request }
 
 const max_search_line = 128 << 10
+const max_command_line = 64
+
+type BlockRows = Int where 0 <= it <= 1_000_000_000
+type Command = rows(BlockRows) | end
 
 pub const options: listener.Options = listener.Options {
   shutdown_timeout: 4s,
@@ -25,6 +30,35 @@ fn run_search(edit connection: listener.Connection) {
   connection.mark_idle()
   plan = parse_search(connection.read_line(max_search_line))
   connection.send("ready trials={plan.delays.size} stretch={plan.stretch_rows}\n")
+
+  var cutter = Cutter(plan.stretch_rows * plan.channels), total_rows = 0
+  while read_command(edit connection) is :rows(count) {
+    // A block is never held whole, so it can be of any size.
+    var left = count * plan.channels
+    while left > 0 {
+      bytes = connection.read_some(min(left, cutter.room()))
+      left -= bytes.size
+      _ = cutter.add(bytes)
+    }
+
+    total_rows += count
+  }
+
+  connection.send("done rows={total_rows}\n")
+}
+
+fn read_command(edit connection: listener.Connection) -> Command {
+  connection.mark_idle()  // A shutdown doesn't wait for a connection that is between blocks.
+  line = connection.read_line(max_command_line)
+  parse_command(line) else fail Mistake { reason: "expected rows COUNT or end" }
+}
+
+fn parse_command(line: [u8]) -> Command? {
+  match (try line.utf8()).words().list() {
+    ["rows", count] => :rows(try BlockRows.of(try count.parse_digits(10)))
+    ["end"] => :end
+    else => none
+  }
 }
 
 fn parse_search(line: [u8]) -> Plan {
