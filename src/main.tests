@@ -1,5 +1,6 @@
 // These tests run the real main on a simulated network and clock.
 import server/scenarios { checkpoint, send_sigterm, wait, write_bytes }
+import ./sky
 
 const band = `"channels":16,"top_mhz":1500,"bottom_mhz":1000`
 
@@ -95,5 +96,16 @@ test "a shutdown tells an open search that it didn't finish" with scenarios {
     send_sigterm()
     expect refusal("a", "") == "error the server is shutting down\n"
     expect since.exit_codes() == [0]
+  })
+}
+
+test "the client is told when the mask changes" with scenarios {
+  var jammed = sky.noisy(16, 512, 1)
+  for channel in [2, 9] { jammed.jam(channel, channel) }
+  with_server(() => {
+    open_search("a")
+    replies = send("a", concat([block(jammed.cells), block(sky.noisy(16, 256, 2).cells)]))
+    masks = replies.lines().filter(line => line.starts_with("mask "))
+    expect masks == ["mask from=0 channels=2,9", "mask from=512 channels="]
   })
 }

@@ -15,7 +15,7 @@ type Share = Int where 0 <= it <= whole_share
 type Megahertz = F64 where 1.0 <= it <= 1_000_000.0, "must be 1 to 1000000"
 type Threshold = F64 where 5.0 <= it <= 1_000_000.0, "must be 5 to 1000000"
 type NoisyFactor = F64 where 1.5 <= it <= 1_000_000.0, "must be 1.5 to 1000000"
-type Delays = List<Delay> where 1 <= it.size <= 4096, "must have 1 to 4096 items"
+pub type Delays = List<Delay> where 1 <= it.size <= 4096, "must have 1 to 4096 items"
 
 // The settings of a `search` command.
 pub data Request is Json {

@@ -3,8 +3,8 @@ import json
 import net
 import tasks
 import server/listener
-import ./cutter { Cutter }
 import ./plan { Plan, Refusal, Request }
+import ./search { Event, Interrupted, Search }
 
 const max_search_line = 128 << 10
 const max_command_line = 64
@@ -23,7 +23,13 @@ pub const options: listener.Options = listener.Options {
 data Mistake { reason: Text }
 
 pub fn handle_connection(edit connection: listener.Connection) {
-  run_search(edit connection) catch Mistake(mistake) { connection.send("error {mistake.reason}\n") }
+  run_search(edit connection) catch e {
+    match e {
+      Mistake(mistake) => connection.send("error {mistake.reason}\n")
+      Interrupted(_) => fail listener.EndReason.draining
+      listener.EndReason(reason) => fail reason
+    }
+  }
 }
 
 fn run_search(edit connection: listener.Connection) {
@@ -31,20 +37,34 @@ fn run_search(edit connection: listener.Connection) {
   plan = parse_search(connection.read_line(max_search_line))
   connection.send("ready trials={plan.delays.size} stretch={plan.stretch_rows}\n")
 
-  var cutter = Cutter(plan.stretch_rows * plan.channels), total_rows = 0
+  var running = Search(plan), total_rows = 0
   while read_command(edit connection) is :rows(count) {
     // A block is never held whole, so it can be of any size.
     var left = count * plan.channels
     while left > 0 {
-      bytes = connection.read_some(min(left, cutter.room()))
+      bytes = connection.read_some(min(left, running.room()))
       left -= bytes.size
-      _ = cutter.add(bytes)
+      send_events(edit connection, running.add(bytes))
     }
 
     total_rows += count
   }
 
+  send_events(edit connection, running.finish())
   connection.send("done rows={total_rows}\n")
+}
+
+fn send_events(edit connection: listener.Connection, events: [Event]) {
+  if events.is_empty() { return }
+  connection.send(events.map(event => "{event_line(event)}\n").join(""))
+  connection.flush()  // They mustn't wait for the search of rows that have already arrived.
+}
+
+fn event_line(event: Event) -> Text {
+  match event {
+    :mask(from_row, channels) =>
+      "mask from={from_row} channels={channels.map(channel => "{channel}").join(",")}"
+  }
 }
 
 fn read_command(edit connection: listener.Connection) -> Command {

@@ -1,0 +1,94 @@
+// Measures each channel's noise over a stretch of rows, and decides which channels to mask.
+import ./plan { Plan }
+
+// Sums count in fractions of a channel's unit, so that a baseline can be subtracted exactly.
+pub const scale = 128
+
+// Rounding to whole units adds this much variance, so even a constant channel has some noise.
+const least_variance = scale * scale / 12
+
+// A channel is compared with this many around it, itself included.
+const neighborhood = 5
+
+pub type Baseline = Int where 0 <= it <= 255 * scale
+
+pub data Noise {
+  // The scaled mean and variance of the ordinary values, which leaves out a bright pulse.
+  baseline: Baseline,
+  variance: Size,
+
+  spread: Int,          // seven values in eight are at most this far from the median
+  burst_variance: Int,  // the scaled variance of all the values
+}
+
+pub fn measure(values: [u8]) -> Noise {
+  require not values.is_empty()
+
+  var counts = [0; 256]
+  for value in values { counts[value] += 1 }
+
+  var median = 0, below = counts[0]
+  while 2 * below < values.size {
+    median += 1
+    below += counts[median]
+  }
+
+  var spread = 0, near = counts[median]
+  while 8 * near < 7 * values.size {
+    spread += 1
+    if median - spread >= 0 { near += counts[median - spread] }
+    if median + spread <= 255 { near += counts[median + spread] }
+  }
+
+  reach = 4 * (spread + 1)  // over six standard deviations of normal noise
+  (baseline, variance) = mean_and_variance(counts, max(median - reach, 0), min(median + reach, 255))
+  (_, burst_variance) = mean_and_variance(counts, 0, 255)
+  Noise { baseline, variance: max(variance, least_variance), spread, burst_variance }
+}
+
+// Both are scaled, and cover the values from `low` to `high`, of which there has to be one.
+fn mean_and_variance(counts: [Int], low: Int, high: Int) -> (Int, Int) {
+  var count = 0, sum = 0, squares = 0
+  for value in low..=high {
+    count += counts[value]
+    sum += counts[value] * value
+    squares += counts[value] * value * value
+  }
+
+  mean = (scale * sum + count / 2) / count
+  (mean, scale * scale * (count * squares - sum * sum) / (count * count))
+}
+
+// Says for each channel whether it's masked. Those that the client listed have no say in it.
+pub fn choose_mask(plan: Plan, noises: [Noise]) -> List<Bool> {
+  unlisted = List.filled_by(plan.channels, channel => channel).filter(c => not plan.is_listed[c])
+
+  // Dead channels are left out, or a band that's half dead would have its live half masked.
+  typical_spread = median(unlisted.map(c => noises[c].spread).filter(spread => spread > 0))
+
+  var mask = copy plan.is_listed
+  for at, channel in unlisted {
+    first = max(min(at - neighborhood / 2, unlisted.size - neighborhood), 0)
+    neighbors = unlisted[first..].first_items(neighborhood)
+    is_loud = typical_spread is some(typical)
+      and F64(noises[channel].spread) > plan.noisy_factor * F64(typical)
+    if is_loud or bursts_alone(plan, noises, channel, neighbors) { mask[channel] = true }
+  }
+
+  mask
+}
+
+// A pulse lights up a run of channels, so bursts in only one or two are local.
+fn bursts_alone(plan: Plan, noises: [Noise], channel: Int, neighbors: [Int]) -> Bool {
+  // A sweep that's slow enough could reach this channel and its neighbors in different stretches.
+  crossing_rows = plan.shift(plan.longest_delay, neighbors[neighbors.size - 1])
+    - plan.shift(plan.longest_delay, neighbors[0])
+  if crossing_rows > plan.stretch_rows { return false }
+
+  typical = median(neighbors.map(c => noises[c].burst_variance)) else panic("it's its own neighbor")
+  limit = plan.noisy_factor * plan.noisy_factor * F64(max(typical, scale * scale))
+  F64(noises[channel].burst_variance) > limit
+}
+
+// Of two in the middle, it's the larger.
+fn median(numbers: [Int]) -> Int? { numbers.sorted().get(numbers.size / 2) }

@@ -1,0 +1,57 @@
+// Made-up observations for the other tests. They work out a sweep for themselves, and share no
+// code with the server.
+import random
+import ./plan { ChannelCount, Delays, Plan, Request }
+
+// The band is 1500 down to 1000 MHz.
+pub data Sky { channels: Int, cells: List<u8> }
+
+pub fn request(channels: ChannelCount, delays: Delays) -> Request {
+  Request { channels, top_mhz: 1500.0, bottom_mhz: 1000.0, delays, max_width: 16 }
+}
+
+pub fn plan_for(channels: ChannelCount, delays: Delays) -> Plan { Plan(request(channels, delays)) }
+
+// Every value is 100.
+pub fn flat(channels: Int, rows: Int) -> Sky {
+  Sky { channels, cells: List.filled(channels * rows, u8(100)) }
+}
+
+// Noise around 100, with a standard deviation of 4.
+pub fn noisy(channels: Int, rows: Int, seed: Int) -> Sky {
+  var rng = random.new(seed), cells = List<u8>()
+  for _ in 0..channels * rows {
+    cells.push(u8((100.0 + 4.0 * rng.normal()).round().to_int_clamped(0, 255)))
+  }
+
+  Sky { channels, cells }
+}
+
+pub fn Sky.rows(self) -> Int { @cells.size / @channels }
+
+// Adds to one value, which saturates as a receiver's does.
+pub fn Sky.raise(edit self, row: Int, channel: Int, height: Int) {
+  if not (0 <= row < @rows()) { return }
+  edit cell = @cells[row * @channels + channel]
+  cell = u8((Int(cell) + height).clamp(0, 255))
+}
+
+pub fn Sky.arrival(self, time: Int, delay: Int, channel: Int) -> Int {
+  mhz = 1500.0 - 500.0 * F64(channel) / F64(@channels - 1)
+  share = ((1500.0 / mhz).powi(2) - 1.0) / 1.25
+  time + ((F64(delay) * share).round().to_int() else panic("the delay is finite"))
+}
+
+pub fn Sky.add_pulse(edit self, time: Int, delay: Int, width: Int, height: Int) {
+  for channel in 0..@channels {
+    for row in 0..width {
+      @raise(@arrival(time, delay, channel) + row, channel, height)
+    }
+  }
+}
+
+// Replaces a channel with values from all over the range.
+pub fn Sky.jam(edit self, channel: Int, seed: Int) {
+  var rng = random.new(seed)
+  for row in 0..@rows() { @cells[row * @channels + channel] = u8(rng.below(256)) }
+}

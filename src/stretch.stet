@@ -1,0 +1,41 @@
+// Turns a stretch of raw rows into channels that are ready to be summed.
+import ./noise { Noise, scale }
+import ./plan { Plan }
+
+pub data Channel {
+  is_masked: Bool,
+  values: List<i16>,  // for each row, how far it's above the baseline, scaled
+  variance: Size,     // of one of those values
+}
+
+// The stretch is the last `fresh` of `rows`. It's only short at the end of a stream, where the rows
+// before it help to measure the noise, and its channels are padded with zeros.
+pub fn clean(plan: Plan, rows: [u8], fresh: Size) -> List<Channel> {
+  require 1 <= fresh <= rows.size / plan.channels
+
+  columns = List.filled_by(plan.channels, channel => column(rows, plan.channels, channel))
+  noises = columns.map(values => noise.measure(values))
+  mask = noise.choose_mask(plan, noises)
+  List.filled_by(plan.channels, channel => {
+    if mask[channel] { return masked(plan) }
+    leveled(plan, columns[channel].last_items(fresh), noises[channel])
+  })
+}
+
+fn column(rows: [u8], channels: Size, channel: Size) -> List<u8> {
+  List.filled_by(rows.size / channels, row => rows[row * channels + channel])
+}
+
+fn masked(plan: Plan) -> Channel {
+  Channel { is_masked: true, values: List.filled(plan.stretch_rows, i16(0)), variance: 0 }
+}
+
+fn leveled(plan: Plan, raw: [u8], measured: Noise) -> Channel {
+  var values = raw.map(value => i16(scale * Int(value) - measured.baseline))
+  values.grow_to(plan.stretch_rows, 0)
+  Channel { is_masked: false, values, variance: measured.variance }
+}
+
+pub fn masked_channels(channels: [Channel]) -> List<Int> {
+  List.filled_by(channels.size, at => at).filter(at => channels[at].is_masked)
+}

@@ -1,0 +1,55 @@
+import ./plan { Request }
+import ./sky { Sky }
+
+fn mask_of(observed: Sky, longest_delay: u16 = 100) -> List<Int> {
+  plan = sky.plan_for(observed.channels, [longest_delay])
+  masked_channels(clean(plan, observed.cells, 256))
+}
+
+test "ordinary noise isn't masked" { expect mask_of(sky.noisy(32, 256, each(0..5))) == [] }
+
+test "a band of loud channels is masked, and left with nothing" {
+  var observed = sky.noisy(16, 256, 1)
+  for channel in 3..9 { observed.jam(channel, channel) }
+  channels = clean(sky.plan_for(16, [100]), observed.cells, 256)
+  expect masked_channels(channels) == [3, 4, 5, 6, 7, 8]
+  expect channels[3].values == List.filled(256, i16(0)) and channels[3].variance == 0
+}
+
+test "a channel that bursts alone is masked" {
+  channel = each(0, 7, 15)
+  var observed = sky.noisy(16, 256, 1)
+  for row in 100..104 { observed.raise(row, channel, 150) }
+  expect mask_of(observed) == [channel]
+}
+
+test "a bright pulse isn't masked, even if only part of its sweep is in the stretch" {
+  (time, delay) = each((50, 0), (50, 100), (230, 100), (-50, 100), (100, 5000))
+  var observed = sky.noisy(16, 256, 1)
+  observed.add_pulse(time, delay, width: 16, height: 150)
+  expect mask_of(observed, u16(delay)) == []
+}
+
+test "dead channels don't get the live ones masked" {
+  var observed = sky.noisy(16, 256, 1)
+  for row in 0..256 {
+    for channel in 0..10 { observed.raise(row, channel, -255) }
+  }
+
+  expect mask_of(observed) == []
+}
+
+test "listed channels are masked, and have no say in the rest of the mask" {
+  listed = List.filled_by(10, channel => channel)
+  var observed = sky.noisy(16, 256, 1)
+  for channel in listed + [12] { observed.jam(channel, channel) }
+  plan = Plan(Request { ..sky.request(16, [100]), mask: listed })
+  expect masked_channels(clean(plan, observed.cells, 256)) == listed + [12]
+}
+
+test "a short stretch is measured with the rows before it, and padded" {
+  var observed = sky.flat(4, 256)
+  observed.add_pulse(time: 255, delay: 0, width: 1, height: 20)
+  channels = clean(sky.plan_for(4, [0]), observed.cells, 2)
+  expect channels[0].values == [0, 20 * scale] + List.filled(254, i16(0))
+}
