@@ -88,11 +88,18 @@ fn share_of_delay(request: Request, channel: Int) -> Share {
   mhz = request.bottom_mhz + (request.top_mhz - request.bottom_mhz) * steps_up
   share = request.lateness(mhz) / request.lateness(request.bottom_mhz)
 
-  // Rounding can take the top channel's share a hair below 0.
-  (share * F64(whole_share)).round().to_int_clamped(0, whole_share)
+  // This rounds up so that a shift of exactly half a row does too. The clamp is for the top
+  // channel, whose share can come out a hair below 0.
+  (share * F64(whole_share)).ceil().to_int_clamped(0, whole_share)
 }
 
 // How many rows later than the top channel a pulse with this delay reaches `channel`.
 pub fn Plan.shift(self, delay: Delay, channel: Int) -> Delay {
   (delay * @shares[channel] + whole_share / 2) / whole_share
 }
+
+// A pulse's edges spill this many rows past each side of the width that fits it best.
+pub fn fringe(width: Width) -> Int { width + 1 }
+
+// Once this many more rows have come, no later sweep can touch one that began at a given row.
+pub fn Plan.settling_rows(self) -> Int { @longest_delay + 2 * (@max_width + fringe(@max_width)) }

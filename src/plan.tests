@@ -14,6 +14,11 @@ test "shifts follow the inverse square of the frequency" {
   expect List.filled_by(6, channel => plan.shift(1000, channel)) == [0, 118, 265, 450, 688, 1000]
 }
 
+test "a shift of exactly half a row is rounded up" {
+  // Channel 9 is at 1200 MHz, where the share is 0.45.
+  expect Plan(request(16, [10])).shift(10, 9) == 5
+}
+
 test "in any band, a sweep runs down from no shift to the whole delay" (
   delay: Delay,
   channels: u8,

@@ -1,6 +1,7 @@
 // One client's search. It takes bytes as they arrive, and works on them a stretch at a time.
 import cores
 import ./cutter { Cutter }
+import ./history { History }
 import ./plan { Plan }
 import ./stretch
 
@@ -13,12 +14,12 @@ pub type Search {
   pub readonly plan: Plan,
   cutter: Cutter,
   last_stretch: List<u8> = [],
-  next_row: Int = 0,  // where the next stretch begins
+  history: History,
   mask: List<Int> = [],
 }
 
 pub fn Search.new(plan: Plan) -> Search {
-  Search { plan, cutter: Cutter(plan.stretch_rows * plan.channels) }
+  Search { plan, cutter: Cutter(plan.stretch_rows * plan.channels), history: History(plan) }
 }
 
 // The most that the next call of `add` can take.
@@ -43,8 +44,8 @@ fn Search.search_stretch(edit self, rows: [u8], fresh: Size) -> List<Event> {
 
   var events = List<Event>()
   mask = stretch.masked_channels(channels)
-  if mask != @mask { events.push(:mask(@next_row, mask)) }
+  if mask != @mask { events.push(:mask(@history.end_row, mask)) }
   @mask = mask
-  @next_row += @plan.stretch_rows
+  @history.push(@plan, channels)
   events
 }

@@ -37,9 +37,10 @@ pub fn Sky.raise(edit self, row: Int, channel: Int, height: Int) {
 }
 
 pub fn Sky.arrival(self, time: Int, delay: Int, channel: Int) -> Int {
-  mhz = 1500.0 - 500.0 * F64(channel) / F64(@channels - 1)
-  share = ((1500.0 / mhz).powi(2) - 1.0) / 1.25
-  time + ((F64(delay) * share).round().to_int() else panic("the delay is finite"))
+  // Frequencies are counted in channel steps, which keeps this exact.
+  top = 3 * (@channels - 1)
+  here = top - channel
+  time + (8 * delay * (top * top - here * here) + 5 * here * here) / (10 * here * here)
 }
 
 pub fn Sky.add_pulse(edit self, time: Int, delay: Int, width: Int, height: Int) {

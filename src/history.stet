@@ -1,0 +1,35 @@
+// The recent stretches of every channel. Before the stream began, they were silent.
+import ./plan { Plan }
+import ./stretch { Channel }
+
+pub data Track {
+  values: List<i16>,      // one for each row
+  variances: List<Size>,  // one for each stretch
+}
+
+pub type History {
+  pub readonly tracks: List<Track>,
+  pub readonly first_row: Int,
+  pub readonly end_row: Int = 0,
+}
+
+// It holds the newest stretch, and enough before it for every sweep that hasn't settled.
+pub fn History.new(plan: Plan) -> History {
+  stretches = plan.settling_rows().ceil_div(plan.stretch_rows) + 1
+  rows = stretches * plan.stretch_rows
+  silence = Track { values: List.filled(rows, i16(0)), variances: List.filled(stretches, 0) }
+  History { tracks: List.filled(plan.channels, silence), first_row: -rows }
+}
+
+// Adds the next stretch, and forgets the oldest.
+pub fn History.push(edit self, plan: Plan, channels: [Channel]) {
+  for at, edit track in @tracks {
+    track.values.remove_range(0, plan.stretch_rows)
+    track.values.extend(channels[at].values)
+    track.variances.remove_range(0, 1)
+    track.variances.push(channels[at].variance)
+  }
+
+  @first_row += plan.stretch_rows
+  @end_row += plan.stretch_rows
+}

@@ -1,0 +1,90 @@
+// Shifts the channels by each trial's delay, and adds them up.
+import ./history { History, Track }
+import ./plan { Delay, Plan }
+
+// This many channels are added in one pass over the sums.
+const gang = 8
+
+// The sweeps of one trial that begin, in the top channel, at `count` rows from `first_row` on.
+pub data Span { delay: Delay, first_row: Int, count: Size }
+
+// Where a span begins in a channel's track.
+fn start(plan: Plan, history: History, span: Span, channel: Int) -> Int {
+  span.first_row + plan.shift(span.delay, channel) - history.first_row
+}
+
+// Returns the sum along each sweep of each span. Neighboring trials read nearly the same values, so
+// each gang of channels is added to all the spans while it's in the cache.
+pub fn along(plan: Plan, history: History, spans: [Span]) -> List<List<i32>> {
+  var totals = spans.map(span => List.filled(span.count, i32(0)))
+  var channel = 0
+  while channel + gang <= plan.channels {
+    for at, span in spans { add_gang(edit totals[at], plan, history, span, channel) }
+    channel += gang
+  }
+
+  while channel < plan.channels {
+    for at, span in spans {
+      add_channel(edit totals[at], shifted(plan, history, span, channel))
+    }
+
+    channel += 1
+  }
+
+  totals
+}
+
+fn shifted(plan: Plan, history: History, span: Span, channel: Int) -> [i16] {
+  from history
+
+  first = start(plan, history, span, channel)
+  history.tracks[channel].values[first..first + span.count]
+}
+
+simd fn add_channel(edit totals: [i32], values: [i16]) {
+  require values.size == totals.size
+
+  for at in 0..totals.size { totals[at] += i32(values[at]) }
+}
+
+simd fn add_gang(edit totals: [i32], plan: Plan, history: History, span: Span, first: Int) {
+  require totals.size == span.count
+
+  a = shifted(plan, history, span, first)
+  b = shifted(plan, history, span, first + 1)
+  c = shifted(plan, history, span, first + 2)
+  d = shifted(plan, history, span, first + 3)
+  e = shifted(plan, history, span, first + 4)
+  f = shifted(plan, history, span, first + 5)
+  g = shifted(plan, history, span, first + 6)
+  h = shifted(plan, history, span, first + 7)
+  for at in 0..totals.size {
+    totals[at] += i32(a[at])
+      + i32(b[at])
+      + i32(c[at])
+      + i32(d[at])
+      + i32(e[at])
+      + i32(f[at])
+      + i32(g[at])
+      + i32(h[at])
+  }
+}
+
+// Returns the variance of each sum in a span, which is the sum of its values' variances. A
+// channel's variance only changes between stretches, so this adds up the changes.
+pub fn variances_along(plan: Plan, history: History, span: Span) -> List<Int> {
+  var variances = List.filled(span.count, 0)
+  for channel, track in history.tracks {
+    first = start(plan, history, span, channel)
+    var stretch = first / plan.stretch_rows
+    variances[0] += track.variances[stretch]
+    while (stretch + 1) * plan.stretch_rows < first + span.count {
+      stretch += 1
+      change = track.variances[stretch] - track.variances[stretch - 1]
+      variances[stretch * plan.stretch_rows - first] += change
+    }
+  }
+
+  for at in 1..span.count { variances[at] += variances[at - 1] }
+  variances
+}
