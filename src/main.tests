@@ -109,3 +109,16 @@ test "the client is told when the mask changes" with scenarios {
     expect masks == ["mask from=0 channels=2,9", "mask from=512 channels="]
   })
 }
+
+test "a candidate is sent once it has settled, and the rest at the end" with scenarios {
+  var observed = sky.flat(16, 500)
+  observed.add_pulse(time: 50, delay: 40, width: 2, height: 10)
+  observed.add_pulse(time: 450, delay: 0, width: 1, height: 5)
+  with_server(() => {
+    open_search("a")
+    expect send("a", block(observed.cells)).lines()
+      == ["pulse time=50 width=2 delay=40 strength=195.98 sum=40960", "searched before=178"]
+    expect send("a", "end\n").lines()
+      == ["interference time=450 width=1 delay=0 strength=69.29 sum=10240", "done rows=500"]
+  })
+}

@@ -26,7 +26,7 @@ fn column(rows: [u8], channels: Size, channel: Size) -> List<u8> {
   List.filled_by(rows.size / channels, row => rows[row * channels + channel])
 }
 
-fn masked(plan: Plan) -> Channel {
+pub fn masked(plan: Plan) -> Channel {
   Channel { is_masked: true, values: List.filled(plan.stretch_rows, i16(0)), variance: 0 }
 }
 

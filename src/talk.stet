@@ -3,6 +3,7 @@ import json
 import net
 import tasks
 import server/listener
+import ./group
 import ./plan { Plan, Refusal, Request }
 import ./search { Event, Interrupted, Search }
 
@@ -64,6 +65,11 @@ fn event_line(event: Event) -> Text {
   match event {
     :mask(from_row, channels) =>
       "mask from={from_row} channels={channels.map(channel => "{channel}").join(",")}"
+    :crowded(from_row, dropped) => "crowded from={from_row} dropped={dropped}"
+    :candidate(found) =>
+      "{group.label(found).name} time={found.time} width={found.width} delay={found.delay}"
+        + " strength={found.strength().to_fixed(2)} sum={found.sum}"
+    :searched(before_row) => "searched before={before_row}"
   }
 }
 
