@@ -1,5 +1,6 @@
 // These tests run the real main on a simulated network and clock.
-import server/scenarios { checkpoint, send_sigterm, wait, write_bytes }
+import tasks
+import server/scenarios { checkpoint, send_sigterm, wait, write_bytes, write_bytes_until }
 import ./sky
 
 const band = `"channels":16,"top_mhz":1500,"bottom_mhz":1000`
@@ -120,5 +121,22 @@ test "a candidate is sent once it has settled, and the rest at the end" with sce
       == ["pulse time=50 width=2 delay=40 strength=195.98 sum=40960", "searched before=178"]
     expect send("a", "end\n").lines()
       == ["interference time=450 width=1 delay=0 strength=69.29 sum=10240", "done rows=500"]
+  })
+}
+
+test "clients that stream at once, in different blocks, get the same replies" with scenarios {
+  var observed = sky.noisy(16, 400, 1)
+  observed.jam(3, 1)
+  observed.add_pulse(time: 230, delay: 40, width: 4, height: 20)
+  with_server(() => {
+    replies = simulate(only: [], () => tasks.map([400, 256, 7], rows => {
+      open_search("client-{rows}")
+      blocks = observed.cells.chunks(16 * rows).list().flat_map(part => block(part))
+      stream = concat([blocks, "end\n"])
+      write_bytes_until("client-{rows}", stream, 10s, reply => reply.is_closed()).bytes()
+    }))
+
+    expect replies[0] == replies[1] and replies[0] == replies[2]
+    expect replies[0].utf8_lossy().count("pulse time=230 width=4 delay=40 ") == 1
   })
 }

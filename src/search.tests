@@ -68,3 +68,104 @@ test "a burst with no delay is interference, even if no trial asks for that" {
   found = candidates(sky.plan_for(16, [25, 50]), observed)
   expect found.map(one => (one.time, group.label(one))) == [(100, :interference), (300, :pulse)]
 }
+
+test "a faint pulse survives bright interference that crosses it" {
+  (time, seed) = each((310, 1), (400, 2), (510, 3), (590, 4))
+  var observed = sky.noisy(64, 900, seed)
+  observed.add_pulse(time: 300, delay: 300, width: 2, height: 5)
+  observed.add_pulse(time, delay: 0, width: 4, height: 150)
+  expect shapes(observed) == [(300, 300, 2), (time, 0, 4)]
+}
+
+test "a sweep that crosses many bursts doesn't add them up into a pulse" {
+  var observed = sky.noisy(32, 900, 6)
+  for time in 200..600 by 40 { observed.add_pulse(time, delay: 0, width: 1, height: 120) }
+  expect shapes(observed) == List.filled_by(10, i => (200 + 40 * i, 0, 1))
+}
+
+test "a pulsar whose sweeps overlap in time gives a candidate for each turn" {
+  var observed = sky.noisy(32, 1100, 7)
+  for turn in 0..20 {
+    observed.add_pulse(100 + 33 * turn, delay: 250, width: 2, height: 40)
+  }
+
+  expect shapes(observed) == List.filled_by(20, turn => (100 + 33 * turn, 250, 2))
+}
+
+test "a bright pulse in part of the band gives one candidate" {
+  (first, last) = each((0, 15), (24, 39), (48, 63))
+  var observed = sky.noisy(64, 800, 8)
+  for channel in first..=last {
+    observed.raise(observed.arrival(300, 150, channel), channel, 150)
+  }
+
+  expect shapes(observed) == [(300, 150, 1)]
+}
+
+test "a bright pulse with a long tail, between two trials, gives one candidate" {
+  (time, delay) = each((200, 154), (240, 35), (330, 295))
+  var observed = sky.noisy(64, 800, time)
+  for row in 0..25 {
+    observed.add_pulse(time + row, delay, width: 1, height: 150 >> (row / 3))
+  }
+
+  [(found_time, found_delay, _)] = shapes(observed) else panic("expected one candidate")
+  expect (found_time - time).abs() <= 5 and (found_delay - delay).abs() <= 6
+}
+
+test "a pulse that's wider than the widest that's tried gives one candidate" {
+  var observed = sky.noisy(32, 800, 9)
+  observed.add_pulse(time: each(200, 240, 300), delay: 100, width: 30, height: 60)
+  expect shapes(observed).size == 1
+}
+
+test "what a listed channel holds changes nothing" (seed: u8, channel: u8) {
+  listed = Int(channel) % 16
+  plan = Plan(Request { ..sky.request(16, [20, 40]), mask: [listed] })
+  var observed = sky.noisy(16, 400, seed)
+  observed.add_pulse(time: 230, delay: 40, width: 2, height: 20)
+  before = events_of(plan, observed)
+  observed.jam(listed, seed)
+  expect events_of(plan, observed) == before and before.any(event => event is :candidate(_))
+}
+
+test "a noisy channel contributes as little as a listed one" {
+  var observed = sky.noisy(16, 600, 10)
+  observed.jam(5, 1)
+  observed.add_pulse(time: 230, delay: 40, width: 2, height: 20)
+  listing = Plan(Request { ..sky.request(16, [20, 40]), mask: [5] })
+  expect events_of(sky.plan_for(16, [20, 40]), observed) == events_of(listing, observed)
+  expect candidates(listing, observed).size == 1
+}
+
+test "with every channel masked, nothing is found" {
+  var observed = sky.noisy(2, 300, 11)
+  observed.add_pulse(time: 100, delay: 0, width: 1, height: 150)
+  expect candidates(Plan(Request { ..sky.request(2, [20]), mask: [0, 1] }), observed) == []
+}
+
+data Flash { time: u8, delay: u8, width: u8, height: i8 }
+
+test "any sky is reported in order, and the same in pieces of any size" (
+  flashes: List<Flash>,
+  piece: u8,
+  widest: u8,
+) {
+  var observed = sky.flat(6, 700)
+  for flash in flashes {
+    observed.add_pulse(3 * Int(flash.time), flash.delay, flash.width % 20, flash.height)
+  }
+
+  plan = Plan(Request { ..sky.request(6, [3, 50, 120, 255]), max_width: 1 << (widest % 5) })
+  events = events_of(plan, observed)
+  expect events_of(plan, observed, 1 + Int(piece)) == events
+
+  var earliest = Int.min_value()
+  for event in events {
+    if event is :searched(row) { earliest = max(earliest, row) }
+    if event is :candidate(found) {
+      expect found.time >= earliest and found.strength() >= 7.0
+      earliest = found.time
+    }
+  }
+}
