@@ -5,8 +5,9 @@
 // again from what's left. One that was only a shadow fades, but a separate pulse that crosses it
 // doesn't. Of those that remain, one that runs alongside a stronger one is part of the same pulse.
 import ./detect { Detection }
-import ./history { History, Track }
+import ./history { History }
 import ./plan { fringe, Plan }
+import ./sums { Span }
 
 pub type Label = pulse | interference
 
@@ -48,7 +49,6 @@ pub fn regroup(plan: Plan, history: History, held: [Piece], fresh: [Detection]) 
 }
 
 // Returns the pieces that have strength of their own, in the order that they took their values.
-// Those from before `since` have settled, so they take their values without being summed again.
 fn remove_shadows(
   plan: Plan,
   history: History,
@@ -57,26 +57,67 @@ fn remove_shadows(
 ) -> List<Piece> {
   if pieces.is_empty() { return [] }  // This saves a copy of the history.
 
-  var unclaimed = Unclaimed { tracks: history.tracks, first_row: history.first_row }
-  var queue = Heap.of(pieces, goes_first), kept = List<Piece>()
+  var unclaimed = history, queue = Heap.of(pieces, goes_first), kept = List<Piece>()
+  var misses = 0, patience = plan.delays.size
   while queue.pop(goes_first) is some(next) {
-    var piece = next
-    if piece.detection.time >= since {
-      piece.detection.sum = unclaimed.sum(plan, piece.detection)
-      if piece.detection.strength() < plan.threshold { continue }
-
+    if survivors(plan, unclaimed, [next], since) is [piece] {
       // One that has lost some of its sum may no longer be the strongest.
       if queue.peek() is some(rival) and goes_first(rival, piece) {
         queue.push(piece, goes_first)
+      } else {
+        erase(edit unclaimed, plan, piece.detection)
+        kept.push(piece)
         continue
       }
     }
 
-    unclaimed.erase(plan, piece.detection)
-    kept.push(piece)
+    // Heavy interference casts so many shadows that it's far quicker to sum them all together.
+    misses += 1
+    if misses == patience {
+      queue = Heap.of(survivors(plan, unclaimed, queue.unordered(), since), goes_first)
+      patience *= 4
+    }
   }
 
   kept
+}
+
+// Sums the pieces again, and returns those that are still strong enough. Those from before `since`
+// have settled, and stay as they are.
+fn survivors(plan: Plan, unclaimed: History, pieces: [Piece], since: Int) -> List<Piece> {
+  var kept = pieces.filter(piece => piece.detection.time < since)
+  open = pieces.filter(piece => piece.detection.time >= since)
+  by_delay = open.sorted_by(piece => piece.detection.delay)
+  by_trial = by_delay.chunks_by(piece => piece.detection.delay)
+  for trials in by_trial.chunks(sums.spans_per_call) {
+    spans = trials.map(trial => span_of(trial))
+    for at, totals in sums.along(plan, unclaimed, spans) {
+      for piece in trials[at] {
+        first = piece.detection.time - spans[at].first_row
+        sum = totals[first..first + piece.detection.width].sum(total => Int(total))
+        detection = Detection { ..piece.detection, sum }
+        if detection.strength() >= plan.threshold { kept.push(Piece { ..piece, detection }) }
+      }
+    }
+  }
+
+  kept
+}
+
+// The span that covers some pieces of one trial.
+fn span_of(trial: [Piece]) -> Span {
+  var first_row = Int.max_value(), end_row = Int.min_value()
+  for piece in trial {
+    first_row = min(first_row, piece.detection.time)
+    end_row = max(end_row, piece.detection.time + piece.detection.width)
+  }
+
+  Span { delay: trial[0].detection.delay, first_row, count: end_row - first_row }
+}
+
+fn erase(edit unclaimed: History, plan: Plan, detection: Detection) {
+  spill = fringe(detection.width)
+  unclaimed.erase(plan, detection.delay, detection.time - spill, detection.width + 2 * spill)
 }
 
 fn goes_first(a: Piece, b: Piece) -> Bool { a.detection.outranks(b.detection) }
@@ -101,29 +142,4 @@ fn are_alongside(a: Detection, b: Detection) -> Bool {
 
 fn end_of_reach(detection: Detection) -> Int {
   detection.time + detection.delay + detection.width + fringe(detection.width)
-}
-
-// The history, with zeros where a piece has taken the values.
-type Unclaimed { tracks: List<Track>, first_row: Int }
-
-fn Unclaimed.sum(self, plan: Plan, detection: Detection) -> Int {
-  var sum = 0
-  for channel, track in @tracks {
-    first = detection.time + plan.shift(detection.delay, channel) - @first_row
-    for value in track.values[first..first + detection.width] { sum += value }
-  }
-
-  sum
-}
-
-fn Unclaimed.erase(edit self, plan: Plan, detection: Detection) {
-  spill = fringe(detection.width)
-  for channel, edit track in @tracks {
-    first = detection.time + plan.shift(detection.delay, channel) - @first_row
-
-    // A fringe can reach past the newest row, and a settled sweep can begin before the oldest.
-    low = (first - spill).clamp(0, track.values.size)
-    high = (first + detection.width + spill).clamp(0, track.values.size)
-    track.values[low..high].fill(0)
-  }
 }

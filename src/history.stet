@@ -1,5 +1,5 @@
 // The recent stretches of every channel. Before the stream began, they were silent.
-import ./plan { Plan }
+import ./plan { Delay, Plan }
 import ./stretch { Channel }
 
 pub data Track {
@@ -32,4 +32,14 @@ pub fn History.push(edit self, plan: Plan, channels: [Channel]) {
 
   @first_row += plan.stretch_rows
   @end_row += plan.stretch_rows
+}
+
+// Silences `count` neighboring sweeps, from the one that begins at `first_row`, as far as they're
+// in the history.
+pub fn History.erase(edit self, plan: Plan, delay: Delay, first_row: Int, count: Size) {
+  for channel, edit track in @tracks {
+    first = first_row + plan.shift(delay, channel) - @first_row
+    size = track.values.size
+    track.values[first.clamp(0, size)..(first + count).clamp(0, size)].fill(0)
+  }
 }

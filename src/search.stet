@@ -6,9 +6,7 @@ import ./group { Piece }
 import ./history { History }
 import ./plan { Plan }
 import ./stretch { Channel }
-
-// One core searches this many trials together.
-const trials_per_job = 32
+import ./sums
 
 pub type Event =
   | mask(from_row: Int, channels: List<Int>)
@@ -75,7 +73,7 @@ fn Search.search(edit self, channels: [Channel]) -> List<Event> {
   from_row = @history.end_row
   @history.push(@plan, channels)
 
-  jobs = @plan.delays.chunks(trials_per_job).list()
+  jobs = @plan.delays.chunks(sums.spans_per_call).list()
   found = cores.map(jobs, delays => detect.in_newest_stretch(@plan, @history, delays))
   fresh = found.flat_map(job => job.detections)
   grouped = cores.compute(() => group.regroup(@plan, @history, @held, fresh))

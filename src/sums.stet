@@ -5,6 +5,9 @@ import ./plan { Delay, Plan }
 // This many channels are added in one pass over the sums.
 const gang = 8
 
+// The sums of this many spans fit in the cache together.
+pub const spans_per_call = 32
+
 // The sweeps of one trial that begin, in the top channel, at `count` rows from `first_row` on.
 pub data Span { delay: Delay, first_row: Int, count: Size }
 
