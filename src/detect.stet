@@ -43,7 +43,9 @@ pub fn in_newest_stretch(plan: Plan, history: History, delays: [Delay]) -> Found
   var found = Found {}
   for trial, span in spans {
     var peaks = in_trial(plan, span, totals[trial], sums.variances_along(plan, history, span))
-    if peaks.size > quota {
+
+    // Interference is never dropped, since what was left of it would cast shadows.
+    if span.delay > 0 and peaks.size > quota {
       peaks.sort_with((a, b) => a.outranks(b))
       found.dropped += peaks.size - quota
       peaks.truncate(quota)

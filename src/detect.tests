@@ -38,14 +38,24 @@ test "a sum that is exactly at the threshold is detected" {
   expect peaks.map(peak => peak.time) == [1]
 }
 
-test "a trial over its quota keeps its strongest, and counts the rest" {
+// Searches one trial for 32 pulses with its delay, as the only trial or as one of 4096.
+fn search_pulsar(delay: Delay, trials: Int) -> Found {
   var observed = sky.flat(4, 256)
-  for time in 0..256 by 8 { observed.add_pulse(time, delay: 0, width: 1, height: 100) }
-  all = search(sky.plan_for(4, [0]), observed, [0])
-  some_of = search(sky.plan_for(4, List.filled_by(4096, delay => delay)), observed, [0])
+  for time in 0..256 by 8 { observed.add_pulse(time, delay, width: 1, height: 100) }
+  search(sky.plan_for(4, List.filled_by(trials, at => at)), observed, [delay])
+}
+
+test "a trial over its quota keeps its strongest, and counts the rest" {
+  all = search_pulsar(delay: 1, trials: 1)
+  some_of = search_pulsar(delay: 1, trials: 4096)
   expect all.dropped == 0 and some_of.detections.size == 64
   expect some_of.dropped == all.detections.size - 64
   expect some_of.detections.count(peak => peak.width == 1) == 32
+}
+
+test "the trial with no delay has no quota" {
+  found = search_pulsar(delay: 0, trials: 4096)
+  expect found.dropped == 0 and found.detections.size > 64
 }
 
 test "a tie goes to the shorter delay" {
