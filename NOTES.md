@@ -2,7 +2,7 @@
 
 ## Open questions
 - **Is a trial delay a dispersion measure?** Here it's the whole number of rows by which the lowest channel lags the highest, so that every sum is exact. The client converts.
-- **How close to no delay is interference?** Only a best delay of exactly 0 is labeled so, as the spec says. Noise can give a broad local burst a best delay that's small beside its width, and it's then called a pulse. Should that be interference too?
+- **How close to no delay is interference?** The spec only names a burst that is strongest with no delay. But noise often gives a local burst a best delay that's slight beside its width, so a delay of up to half the width is labeled as interference too. The candidate is still sent, with its real best delay. Is that the right line?
 - **Who may connect?** The spec names no accounts, so anyone who can reach the port may search.
 
 ## Rules that must always hold

@@ -11,8 +11,10 @@ import ./sums { Span }
 
 pub type Label = pulse | interference
 
+// A delay of up to half the width can't be told from none. A local burst that's narrower than the
+// width fits those trials equally well, and noise picks one of them.
 pub fn label(candidate: Detection) -> Label {
-  if candidate.delay == 0 { :interference } else { :pulse }
+  if 2 * candidate.delay <= candidate.width { :interference } else { :pulse }
 }
 
 // A detection that had strength of its own, the last time that it was summed.
@@ -143,3 +145,6 @@ fn are_alongside(a: Detection, b: Detection) -> Bool {
 fn end_of_reach(detection: Detection) -> Int {
   detection.time + detection.delay + detection.width + fringe(detection.width)
 }
+
+expect label(Detection { time: 0, delay: 4, width: 8, sum: 9, variance: 1 }) == :interference
+expect label(Detection { time: 0, delay: 5, width: 8, sum: 9, variance: 1 }) == :pulse

@@ -169,3 +169,10 @@ test "any sky is reported in order, and the same in pieces of any size" (
     }
   }
 }
+
+test "noise can't pass a local burst off as a pulse with a slight delay" {
+  var observed = sky.noisy(16, 256, each(0..3))
+  observed.add_pulse(time: 100, delay: 0, width: each(3, 6, 12, 20), height: 60)
+  found = candidates(sky.plan_for(16, List.filled_by(10, delay => delay)), observed)
+  expect found.map(one => group.label(one)) == [:interference]
+}
