@@ -13,7 +13,7 @@ pub data Channel {
 pub fn clean(plan: Plan, rows: [u8], fresh: Size) -> List<Channel> {
   require 1 <= fresh <= rows.size / plan.channels
 
-  columns = List.filled_by(plan.channels, channel => column(rows, plan.channels, channel))
+  columns = transposed(rows, plan.channels)
   noises = columns.map(values => noise.measure(values))
   mask = noise.choose_mask(plan, noises)
   List.filled_by(plan.channels, channel => {
@@ -22,8 +22,17 @@ pub fn clean(plan: Plan, rows: [u8], fresh: Size) -> List<Channel> {
   })
 }
 
-fn column(rows: [u8], channels: Size, channel: Size) -> List<u8> {
-  List.filled_by(rows.size / channels, row => rows[row * channels + channel])
+// Returns each channel's values. It takes a few rows at a time, which then stay in the cache.
+fn transposed(rows: [u8], channels: Size) -> List<List<u8>> {
+  count = rows.size / channels
+  var columns = List.filled(channels, List.filled(count, u8(0)))
+  for first in 0..count by 8 {
+    for channel, edit column in columns {
+      for row in first..min(first + 8, count) { column[row] = rows[row * channels + channel] }
+    }
+  }
+
+  columns
 }
 
 pub fn masked(plan: Plan) -> Channel {
