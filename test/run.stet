@@ -1,21 +1,19 @@
-// Starts the built server, opens a search over a real socket, and stops it.
-import exec
-import net
-import settings
+// Takes the built server to each of its limits, and then runs several searches at once.
+import tasks
+import ./client { Case }
 
-const search = `search {"channels":16,"top_mhz":1500,"bottom_mhz":1000,"delays":[10]}`
+const at_limits: List<Case> = [
+  Case { channels: 8192, rows: 6200, trials: 4, delay: 5120 },
+  Case { channels: 32, rows: 6000, trials: 4096, delay: 4096 },
+  Case { channels: 978, rows: 67_000, trials: 4, delay: 65_535, width: 4 },
+  Case { channels: 5376, rows: 5000, trials: 1, delay: 195, max_width: 256, width: 256 },
+]
 
 fn main() {
-  program = Env.get("PROGRAM") else panic("PROGRAM isn't set")
-  port = settings.port("PORT") else panic("PORT isn't set")
-  command = exec.any_program(program, ["--listen", "127.0.0.1:{port}"])
-  :started(server) = exec.start(command, exec.Start { output: :pipe, error: :inherit })
-    else panic("the server didn't start")
-  if Exec.stream(server, :output)?.next() is none { panic("the server didn't start") }
-
-  client = net.connect("127.0.0.1", port)
-  client.add("{search}\n".bytes)
-  reply = (client.next() else []).utf8_lossy()
-  if reply != "ready trials=2 stretch=1024\n" { panic("the search wasn't accepted") }
-  if exec.stop(server, :term, 10s) is not :exited(0) { panic("the server didn't stop cleanly") }
+  client.with_server(port => {
+    for case in at_limits { client.check(port, case) }
+    _ = tasks.map([100, 200, 300], delay => {
+      client.check(port, Case { channels: 256, rows: 20_000, trials: 50, delay, width: 2 })
+    })
+  })
 }

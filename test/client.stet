@@ -1,0 +1,79 @@
+// Drives the built server over real sockets, for the scripts.
+import error
+import exec
+import net
+import random
+import settings
+
+// A stream of noise with one pulse, which is at the longest of `trials` evenly spaced delays.
+pub data Case {
+  channels: Int,
+  rows: Int,
+  trials: Int,
+  delay: Int,
+  max_width: Int = 64,
+  width: Int = 1,
+}
+
+const pulse_time = 1000
+
+// Runs the server that PROGRAM names on PORT, and checks that it stops cleanly afterward.
+pub fn with_server(work: fn(net.Port) fails error.Error) {
+  program = Env.get("PROGRAM") else panic("PROGRAM isn't set")
+  port = settings.port("PORT") else panic("PORT isn't set")
+  command = exec.any_program(program, ["--listen", "127.0.0.1:{port}"])
+  :started(server) = exec.start(command, exec.Start { output: :pipe, error: :inherit })
+    else panic("the server didn't start")
+  if Exec.stream(server, :output)?.next() is none { panic("the server didn't start") }
+
+  work(port)
+  if exec.stop(server, :term, 10s) is not :exited(0) { panic("the server didn't stop cleanly") }
+}
+
+pub fn check(port: net.Port, case: Case) {
+  delays = List.filled_by(case.trials, trial => "{case.delay * (trial + 1) / case.trials}")
+  band = `"top_mhz":1500,"bottom_mhz":1000`
+  size = "\"channels\":{case.channels},\"max_width\":{case.max_width}"
+  rows = observe(case)
+
+  client = net.connect("127.0.0.1", port)
+  client.add("search \{{band},{size},\"delays\":[{delays.join(",")}]}\nrows {case.rows}\n".bytes)
+  client.add(rows)
+  client.add("end\n".bytes)
+  var received = List<u8>()
+  while client.next() is some(bytes) { received.extend(bytes) }
+
+  text = received.utf8_lossy()
+  expected = "pulse time={pulse_time} width={case.width} delay={case.delay} "
+  is_right = text.lines().filter(line => not is_progress(line)) is [_, found, last]
+    and found.starts_with(expected)
+    and last == "done rows={case.rows}"
+  if not is_right {
+    Console.print("expected {expected}in:\n{text}")
+    panic("a search went wrong")
+  }
+}
+
+// A pulse this bright can fill a trial's quota with its shadows, when there are thousands of
+// trials.
+fn is_progress(line: Str) -> Bool {
+  line.starts_with("searched ") or line.starts_with("crowded ")
+}
+
+fn observe(case: Case) -> List<u8> {
+  var rng = random.new(case.delay)
+  var cells = rng.bytes(case.channels * case.rows)
+  for edit cell in cells { cell = 100 + cell % 16 }
+
+  // Frequencies are counted in channel steps.
+  top = 3 * (case.channels - 1)
+  for channel in 0..case.channels {
+    here = top - channel
+    shift = (8 * case.delay * (top * top - here * here) + 5 * here * here) / (10 * here * here)
+    for row in 0..case.width {
+      cells[(pulse_time + shift + row) * case.channels + channel] += 20
+    }
+  }
+
+  cells
+}
