@@ -49,8 +49,20 @@ pub type Plan {
   pub readonly stretch_rows: StretchRows,
   shares: List<Share>,
 }
+  claim @shares.size == @channels and @is_listed.size == @channels
 
 pub fn Plan.new(request: Request) -> Plan fails Refusal {
+  // The trials are those that were asked for, and the one with no delay.
+  claim if succeeds {
+    every delay: Delay {
+      result.delays.has(delay) == (delay == 0 or request.delays.has(delay))
+    }
+  }
+
+  claim if succeeds {
+    every channel in request.mask { result.is_listed[channel] }
+  }
+
   Request { channels, top_mhz, bottom_mhz, mask, max_width, threshold, noisy_factor, .. } = request
   if top_mhz < bottom_mhz + 0.001 { fail Refusal.narrow_band }
   if mask.any(channel => not (0 <= channel < channels)) { fail Refusal.no_such_channel }
@@ -95,6 +107,10 @@ fn share_of_delay(request: Request, channel: Int) -> Share {
 
 // How many rows later than the top channel a pulse with this delay reaches `channel`.
 pub fn Plan.shift(self, delay: Delay, channel: Int) -> Delay {
+  require 0 <= channel < @channels
+  claim never panics
+  claim result <= delay
+
   (delay * @shares[channel] + whole_share / 2) / whole_share
 }
 

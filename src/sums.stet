@@ -16,22 +16,64 @@ fn start(plan: Plan, history: History, span: Span, channel: Int) -> Int {
   span.first_row + plan.shift(span.delay, channel) - history.first_row
 }
 
+// What the first `channels` channels hold along the sweep that begins at `row`.
+pub spec fn sweep_sum(plan: Plan, history: History, delay: Delay, row: Int, channels: Int) -> Int {
+  if channels <= 0 { return 0 }
+  sweep_sum(plan, history, delay, row, channels - 1)
+    + on_sweep(plan, history, delay, row, channels - 1)
+}
+
+pub spec fn on_sweep(plan: Plan, history: History, delay: Delay, row: Int, channel: Int) -> Int {
+  track = history.tracks.get(channel) else return 0
+  if channel >= plan.channels { return 0 }
+  track.values.get(row + plan.shift(delay, channel) - history.first_row) else 0
+}
+
+pub spec fn are_sums(
+  totals: [i32],
+  plan: Plan,
+  history: History,
+  span: Span,
+  channels: Int,
+) -> Bool {
+  totals.size == span.count and every at in 0..span.count {
+    totals[at] == sweep_sum(plan, history, span.delay, span.first_row + at, channels)
+  }
+}
+
 // Returns the sum along each sweep of each span. Neighboring trials read nearly the same values, so
 // each gang of channels is added to all the spans while it's in the cache.
 pub fn along(plan: Plan, history: History, spans: [Span]) -> List<List<i32>> {
+  claim result.size == spans.size
+  claim every at, span in spans { are_sums(result[at], plan, history, span, plan.channels) }
+
   var totals = spans.map(span => List.filled(span.count, i32(0)))
   var channel = 0
-  while channel + gang <= plan.channels {
-    for at, span in spans { add_gang(edit totals[at], plan, history, span, channel) }
-    channel += gang
-  }
-
   while channel < plan.channels {
+    invariant totals.size == spans.size and 0 <= channel <= plan.channels
+    invariant every at, span in spans { are_sums(totals[at], plan, history, span, channel) }
+
+    step = if channel + gang <= plan.channels { gang } else { 1 }
     for at, span in spans {
-      add_channel(edit totals[at], shifted(plan, history, span, channel))
+      invariant totals.size == spans.size
+      invariant every other in 0..spans.size {
+        are_sums(
+          totals[other],
+          plan,
+          history,
+          spans[other],
+          if other < at { channel + step } else { channel },
+        )
+      }
+
+      if step == gang {
+        add_gang(edit totals[at], plan, history, span, channel)
+      } else {
+        add_channel(edit totals[at], plan, history, span, channel)
+      }
     }
 
-    channel += 1
+    channel += step
   }
 
   totals
@@ -39,19 +81,28 @@ pub fn along(plan: Plan, history: History, spans: [Span]) -> List<List<i32>> {
 
 fn shifted(plan: Plan, history: History, span: Span, channel: Int) -> [i16] {
   from history
+  claim result.size == span.count
+  claim every at in 0..span.count {
+    result[at] == on_sweep(plan, history, span.delay, span.first_row + at, channel)
+  }
 
   first = start(plan, history, span, channel)
   history.tracks[channel].values[first..first + span.count]
 }
 
-simd fn add_channel(edit totals: [i32], values: [i16]) {
-  require values.size == totals.size
+simd fn add_channel(edit totals: [i32], plan: Plan, history: History, span: Span, channel: Size) {
+  require totals.size == span.count
+  proved require are_sums(totals, plan, history, span, channel)
+  claim are_sums(totals, plan, history, span, channel + 1)
 
+  values = shifted(plan, history, span, channel)
   for at in 0..totals.size { totals[at] += i32(values[at]) }
 }
 
-simd fn add_gang(edit totals: [i32], plan: Plan, history: History, span: Span, first: Int) {
+simd fn add_gang(edit totals: [i32], plan: Plan, history: History, span: Span, first: Size) {
   require totals.size == span.count
+  proved require are_sums(totals, plan, history, span, first)
+  claim are_sums(totals, plan, history, span, first + gang)
 
   a = shifted(plan, history, span, first)
   b = shifted(plan, history, span, first + 1)
