@@ -23,6 +23,12 @@ pub fn Detection.strength(self) -> F64 {
 
 // A tie goes to the shorter delay, so a burst is only a pulse if a delay really improves it.
 pub fn Detection.outranks(self, other: Detection) -> Bool {
+  claim if @strength() > other.strength() { result }
+  claim if @strength() < other.strength() { not result }
+  claim if @strength() == other.strength() and @delay != other.delay {
+    result == (@delay < other.delay)
+  }
+
   (mine, theirs) = (@strength(), other.strength())
   if mine != theirs { return mine > theirs }
   (@delay, @time, @width) < (other.delay, other.time, other.width)

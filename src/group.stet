@@ -14,6 +14,9 @@ pub type Label = pulse | interference
 // A delay of up to half the width can't be told from none. A local burst that's narrower than the
 // width fits those trials equally well, and noise picks one of them.
 pub fn label(candidate: Detection) -> Label {
+  claim if candidate.delay == 0 { result == :interference }
+  claim if candidate.delay > candidate.width { result == :pulse }
+
   if 2 * candidate.delay <= candidate.width { :interference } else { :pulse }
 }
 
@@ -30,8 +33,21 @@ pub fn settled_before(plan: Plan, history: History) -> Int {
   history.end_row - plan.settling_rows()
 }
 
+// A sweep that has settled can't be part of the same pulse as one that ends in a later stretch.
+pub proof fn settled_is_final(plan: Plan, history: History, settled: Detection, later: Detection) {
+  require settled.width <= plan.max_width and settled.time < settled_before(plan, history)
+  require later.width <= plan.max_width and later.delay <= plan.longest_delay
+  require later.time + later.delay + later.width > history.end_row
+  claim not are_alongside(settled, later) and not are_alongside(later, settled)
+}
+
 // Adds the newest stretch's detections to those that were held, and reports what has now settled.
 pub fn regroup(plan: Plan, history: History, held: [Piece], fresh: [Detection]) -> Grouped {
+  // Each stretch reports its own range of times, so nothing is reported twice.
+  claim every candidate in result.candidates {
+    0 < settled_before(plan, history) - candidate.time <= plan.stretch_rows
+  }
+
   until = settled_before(plan, history)
   since = until - plan.stretch_rows
   var pieces =

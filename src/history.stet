@@ -21,9 +21,30 @@ pub fn History.new(plan: Plan) -> History {
   History { tracks: List.filled(plan.channels, silence), first_row: -rows }
 }
 
+// Whether a track is an earlier one, moved on by a stretch of `rows` that held `channel`.
+pub spec fn Track.follows(self, earlier: Track, channel: Channel, rows: Size) -> Bool {
+  earlier.values.size >= rows
+    and earlier.variances.size >= 1
+    and @values == earlier.values[rows..] + channel.values
+    and @variances == earlier.variances[1..] + [channel.variance]
+}
+
 // Adds the next stretch, and forgets the oldest.
 pub fn History.push(edit self, plan: Plan, channels: [Channel]) {
+  // Each track keeps its rows' numbers, and gains just what its own channel holds.
+  claim @first_row == old @first_row + plan.stretch_rows and @tracks.size == old @tracks.size
+  claim every at, track in @tracks {
+    track.follows((old @tracks)[at], channels[at], plan.stretch_rows)
+  }
+
   for at, edit track in @tracks {
+    invariant @tracks.size == old @tracks.size
+    invariant every done in 0..at {
+      @tracks[done].follows((old @tracks)[done], channels[done], plan.stretch_rows)
+    }
+
+    invariant every rest in at..@tracks.size { @tracks[rest] == (old @tracks)[rest] }
+
     track.values.remove_range(0, plan.stretch_rows)
     track.values.extend(channels[at].values)
     track.variances.remove_range(0, 1)

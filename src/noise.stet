@@ -61,6 +61,11 @@ fn mean_and_variance(counts: [Int], low: Int, high: Int) -> (Int, Int) {
 
 // Says for each channel whether it's masked. Those that the client listed have no say in it.
 pub fn choose_mask(plan: Plan, noises: [Noise]) -> List<Bool> {
+  claim result.size == plan.channels
+  claim every channel in 0..plan.channels {
+    if plan.is_listed[channel] { result[channel] }
+  }
+
   unlisted = List.filled_by(plan.channels, channel => channel).filter(c => not plan.is_listed[c])
 
   // Dead channels are left out, or a band that's half dead would have its live half masked.

@@ -79,11 +79,12 @@ pub fn Plan.new(request: Request) -> Plan fails Refusal {
   stretch_rows = max(256, 16 * max_width)
   if channels * (longest_delay + 3 * stretch_rows) > max_cells { fail Refusal.too_large }
 
+  listed = Set.of(mask)
   Plan {
     channels,
     delays,
     longest_delay,
-    is_listed: List.filled_by(channels, channel => mask.has(channel)),
+    is_listed: List.filled_by(channels, channel => listed.has(channel)),
     max_width,
     threshold,
     noisy_factor,

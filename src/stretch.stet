@@ -2,16 +2,24 @@
 import ./noise { Noise, scale }
 import ./plan { Plan }
 
-pub data Channel {
-  is_masked: Bool,
-  values: List<i16>,  // for each row, how far it's above the baseline, scaled
-  variance: Size,     // of one of those values
+pub type Channel {
+  pub readonly is_masked: Bool,
+  pub readonly values: List<i16>,  // for each row, how far it's above the baseline, scaled
+  pub readonly variance: Size,     // of one of those values
 }
+  // A masked channel has nothing to contribute, to a sum or to its noise.
+  claim if @is_masked {
+    @variance == 0 and every value in @values { value == 0 }
+  }
 
 // The stretch is the last `fresh` of `rows`. It's only short at the end of a stream, where the rows
 // before it help to measure the noise, and its channels are padded with zeros.
 pub fn clean(plan: Plan, rows: [u8], fresh: Size) -> List<Channel> {
   require 1 <= fresh <= rows.size / plan.channels
+  claim result.size == plan.channels
+  claim every channel in 0..plan.channels {
+    if plan.is_listed[channel] { result[channel].is_masked }
+  }
 
   columns = transposed(rows, plan.channels)
   noises = columns.map(values => noise.measure(values))
@@ -39,7 +47,9 @@ pub fn masked(plan: Plan) -> Channel {
   Channel { is_masked: true, values: List.filled(plan.stretch_rows, i16(0)), variance: 0 }
 }
 
-fn leveled(plan: Plan, raw: [u8], measured: Noise) -> Channel {
+pub fn leveled(plan: Plan, raw: [u8], measured: Noise) -> Channel {
+  claim every row, value in raw { result.values[row] == scale * value - measured.baseline }
+
   var values = raw.map(value => i16(scale * Int(value) - measured.baseline))
   values.grow_to(plan.stretch_rows, 0)
   Channel { is_masked: false, values, variance: measured.variance }

@@ -1,11 +1,17 @@
 import random
+import ./noise { Noise }
 import ./sky
 import ./stretch { Channel }
 
 fn random_channel(edit rng: random.Rng) -> Channel {
-  var values = List<i16>()
-  for _ in 0..256 { values.push(i16(rng.between(-32_640, 32_640))) }
-  Channel { is_masked: false, values, variance: rng.below(1000) }
+  noise = Noise {
+    baseline: rng.below(32_641),
+    variance: rng.below(1000),
+    spread: 0,
+    burst_variance: 0,
+  }
+
+  stretch.leveled(sky.plan_for(2, [0]), rng.bytes(256), noise)
 }
 
 test "sums and variances are those of a plain walk along each sweep" (seed: u8, size: u8) {
@@ -17,10 +23,10 @@ test "sums and variances are those of a plain walk along each sweep" (seed: u8, 
   // The fourth stretch pushes the first out of the history.
   var history = History(plan), stretches = List<List<Channel>>()
   for _ in 0..4 {
-    var stretch = List<Channel>()
-    for _ in 0..channels { stretch.push(random_channel(edit rng)) }
-    history.push(plan, stretch)
-    stretches.push(stretch)
+    var next = List<Channel>()
+    for _ in 0..channels { next.push(random_channel(edit rng)) }
+    history.push(plan, next)
+    stretches.push(next)
   }
 
   spans = delays.map(delay => Span { delay, first_row: 753 - delay, count: 271 })
@@ -42,10 +48,11 @@ test "sums and variances are those of a plain walk along each sweep" (seed: u8, 
 }
 
 test "the most channels at full strength fit in a sum" {
-  value = each(i16(32_640), -32_640)
+  (raw, baseline, value) = each((u8(255), 0, 32_640), (0, 32_640, -32_640))
   plan = sky.plan_for(8192, [0])
   var history = History(plan)
-  loud = Channel { is_masked: false, values: List.filled(256, value), variance: 1 }
+  noise = Noise { baseline, variance: 1, spread: 0, burst_variance: 0 }
+  loud = stretch.leveled(plan, List.filled(256, raw), noise)
   history.push(plan, List.filled(8192, loud))
   expect along(plan, history, [Span { delay: 0, first_row: 0, count: 1 }]) == [[8192 * i32(value)]]
 }
