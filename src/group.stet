@@ -9,6 +9,9 @@ import ./history { History }
 import ./plan { fringe, Plan }
 import ./sums { Span }
 
+// With more pieces than this, those that fade are forgotten at once.
+const max_waiting = 1 << 16
+
 pub type Label = pulse | interference
 
 // A delay of up to half the width can't be told from none. A local burst that's narrower than the
@@ -20,7 +23,7 @@ pub fn label(candidate: Detection) -> Label {
   if 2 * candidate.delay <= candidate.width { :interference } else { :pulse }
 }
 
-// A detection that had strength of its own, the last time that it was summed.
+// A detection that may be all or part of a pulse.
 pub data Piece { detection: Detection, is_reported: Bool = false }
 
 pub data Grouped {
@@ -50,8 +53,8 @@ pub fn regroup(plan: Plan, history: History, held: [Piece], fresh: [Detection]) 
 
   until = settled_before(plan, history)
   since = until - plan.stretch_rows
-  var pieces =
-    remove_shadows(plan, history, held + fresh.map(detection => Piece { detection }), since)
+  all = held + fresh.map(detection => Piece { detection })
+  var pieces = remove_shadows(plan, history, all, since)
 
   var candidates = List<Detection>()
   for at in 0..pieces.size {
@@ -62,8 +65,18 @@ pub fn regroup(plan: Plan, history: History, held: [Piece], fresh: [Detection]) 
   }
 
   candidates.sort_by(candidate => (candidate.time, candidate.delay))
-  pieces.retain(piece => end_of_reach(piece.detection) + fringe(plan.max_width) >= until)
-  Grouped { candidates, held: pieces }
+  Grouped { candidates, held: still_needed(plan, all, pieces, until) }
+}
+
+// A piece that faded gets another chance until it settles, since what took its values may prove to
+// be the shadow of a sweep that's still arriving. A settled one stays while it can touch others.
+fn still_needed(plan: Plan, all: [Piece], kept: [Piece], until: Int) -> List<Piece> {
+  waiting = if all.size <= max_waiting { all } else { kept }
+  settled = kept.filter(piece => {
+    piece.detection.time < until <= end_of_reach(piece.detection) + fringe(plan.max_width)
+  })
+
+  settled + waiting.filter(piece => piece.detection.time >= until)
 }
 
 // Returns the pieces that have strength of their own, in the order that they took their values.

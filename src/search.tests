@@ -176,3 +176,12 @@ test "noise can't pass a local burst off as a pulse with a slight delay" {
   found = candidates(sky.plan_for(16, List.filled_by(10, delay => delay)), observed)
   expect found.map(one => group.label(one)) == [:interference]
 }
+
+test "a faint pulse isn't lost to the shadows of a bright one that's still arriving" {
+  // The faint one ends just before the boundary at 512, and the bright one after it.
+  time = each(200, 204, 208)
+  var observed = sky.noisy(32, 700, 12)
+  observed.add_pulse(time, delay: 300, width: 1, height: 8)
+  observed.add_pulse(time + 20, delay: 300, width: 4, height: 150)
+  expect shapes(observed) == [(time, 300, 1), (time + 20, 300, 4)]
+}
