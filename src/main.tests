@@ -140,3 +140,14 @@ test "clients that stream at once, in different blocks, get the same replies" wi
     expect replies[0].utf8_lossy().count("pulse time=230 width=4 delay=40 ") == 1
   })
 }
+
+test "the client is told when a stretch has too many detections to keep" with scenarios {
+  delays = List.filled_by(4096, trial => if trial < 4 { "{trial}" } else { "{300 + trial}" })
+  settings = `"channels":2,"top_mhz":1500,"bottom_mhz":1000,"max_width":4`
+  var observed = sky.flat(2, 256)
+  for row in 0..256 by 8 { observed.raise(row, 0, 100) }
+  with_server(() => {
+    _ = send("a", "search \{{settings},\"delays\":[{delays.join(",")}]}\n")
+    expect send("a", concat(["rows 256\n", observed.cells])).starts_with("crowded from=0 dropped=")
+  })
+}
