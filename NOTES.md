@@ -12,3 +12,14 @@
 4. A masked channel contributes nothing to any candidate, and a channel that I list is always masked.
 5. A burst that is strongest with no delay is labeled as interference, even if I didn't list that trial.
 6. I get one candidate for each pulse, with its time, width, strength and best delay.
+
+## Other rules
+- A channel is masked for a stretch if its spread is over `noisy_factor` times the median of the live channels, or if it bursts while its neighbors don't. The second test is skipped where the longest sweep takes more than a stretch to cross five channels, since a pulse would look the same.
+- A channel's shift is rounded to the nearest row, and halves round up.
+- A signal that's on for more than an eighth of a stretch is counted as noise, so raise `max_width` for broad pulses.
+- Two bursts are one candidate if the gap between them is at most their two widths plus two rows, at both ends of the band. Widths are powers of two.
+- Where two candidates' sweeps cross, the values there count only toward the stronger one's sum.
+- A sweep that the stream's start or end cuts off is searched in the channels that it has, so a time can be negative.
+- A candidate is sent at the end of the first stretch that's more than the longest delay, four times `max_width` and two rows past its time.
+- The trials of a stretch share 262,144 detections evenly, and `crowded` reports any over that. The trial with no delay has no quota.
+- A client that disconnects without `end`, or is silent for a minute, doesn't get the candidates that hadn't settled. Nor does one that a shutdown interrupts. Nothing is saved.

@@ -1,3 +1,93 @@
 # Straightening Pulsar Sweeps
 
-A TCP server that searches streaming radio channels for brief, dispersed pulses.
+A TCP server that searches streaming radio channels for brief pulses from space. A client lists the
+trial delays to test and streams rows of channel strengths. The server masks noisy channels, shifts
+and sums the rest for each trial, and returns one candidate for each pulse, with local interference
+labeled as such.
+
+    stet build
+    tmp/main --listen 127.0.0.1:9000
+
+There's no sign-in, so listen only where your own clients can reach it. In another terminal,
+`python3 examples/demo.py` streams a pulse, a spark that crosses it, and a jammed channel:
+
+    ready trials=51 stretch=1024
+    mask from=0 channels=20
+    searched before=266
+    pulse time=900 width=4 delay=300 strength=18.43 sum=173221
+    interference time=1050 width=2 delay=0 strength=144.48 sum=957444
+    searched before=1290
+    searched before=2314
+    done rows=4000
+
+## The protocol
+One connection is one search. Times, widths and delays are counted in rows, and rows and channels
+are numbered from 0. Read the replies while you send.
+
+1. Send a line with `search`, a space, and the settings in JSON.
+2. Send any number of blocks. Each is a line `rows COUNT` (up to a billion) and then that many rows.
+   A row has one unsigned byte for each channel, from the highest frequency to the lowest.
+3. Send a line `end`.
+
+| Setting | Default | Meaning |
+|-|-|-|
+| `channels` | | 2 to 8192, evenly spaced |
+| `top_mhz`, `bottom_mhz` | | The centers of the first and last channels, from 1 to 1000000 |
+| `delays` | | 1 to 4096 trials, each from 0 to 65535: how much later a pulse reaches the last channel than the first. The trial 0 is always added |
+| `mask` | `[]` | Channels to mask, whatever they hold |
+| `max_width` | 64 | The widest pulse to try: a power of two, up to 256 |
+| `threshold` | 7 | The least strength of a candidate, from 5 up |
+| `noisy_factor` | 3 | How many times noisier than the others a channel has to be to get masked, from 1.5 up |
+
+For a dispersion measure DM, the delay is 4148.808 × DM × (1/bottom_mhz² − 1/top_mhz²) seconds,
+divided by the time of a row. The server works on a *stretch* of 16 × `max_width` rows at a time,
+and at least 256. It refuses a search if `channels` × (longest delay + 3 × stretch) is over 2²⁶.
+
+| Reply | Meaning |
+|-|-|
+| `ready trials= stretch=` | The search has begun |
+| `pulse time= width= delay= strength= sum=` | A candidate. `time` is where it begins in the top channel, `delay` is its best trial, and `strength` is in standard deviations of the noise. `sum` is its exact total above the channels' baselines, in 128ths. Candidates come in order of time |
+| `interference …` | The same, for a burst whose best delay is 0, or no more than half its width |
+| `mask from= channels=` | From that row on, these channels are masked |
+| `searched before=` | Every candidate with an earlier time has been sent |
+| `crowded from= dropped=` | Some trials had too many detections in that stretch, and the weakest were dropped. A faint pulse may be missing |
+| `done rows=` | The search is complete, and the connection closes. Without this line, it wasn't |
+| `error REASON` | The search is over, and the connection closes |
+
+## How it searches
+- **cutter.stet** cuts the stream into stretches, so nothing after it sees the client's blocks.
+- **noise.stet** and **stretch.stet** measure each channel in each stretch, mask the noisy ones and
+  subtract the others' baselines. **history.stet** keeps as many stretches as a sweep can span.
+- **sums.stet** adds the channels along each sweep, with the shifts from **plan.stet**.
+- **detect.stet** tries each width, and **group.stet** turns its detections into candidates.
+- **search.stet** runs those steps on all cores, and **talk.stet** speaks the protocol.
+
+Strength assumes that noise is independent from row to row and channel to channel. A level that
+wanders across the whole band within a stretch is reported as a burst. A faint local burst, or one
+in a small part of the band, can pass for a pulse with a delay of a few times its width.
+
+On four cores, 1024 channels and 1000 trials run at about 19,000 rows a second, and 4096 channels
+at about 4,300. Heavy interference makes that several times slower. The largest search takes under
+512 MB, and the server accepts one connection for about each GB of memory.
+
+## What's proved
+Each of these is about one step, and about the calls of it that return.
+- The stretches depend only on the bytes of the stream, however it's divided.
+- Each sweep's sum is exactly the total of what the history holds along it, at the plan's shifts.
+- A channel that the client lists is masked. A masked channel has only zeros and no noise, and that
+  is what the history gains for it.
+- The trials are those that were asked for, and the one with no delay.
+- The stronger of two detections outranks the other, and a tie goes to the shorter delay. A
+  candidate with no delay is labeled as interference.
+- Each stretch reports only its own range of times, and those are too early to run alongside any
+  sweep that ends in a later stretch.
+
+## What's only tested
+- That the steps together give the same replies for any blocks, and that what a listed channel
+  holds changes no reply.
+- That a pulse gives exactly one candidate with the right time, width, strength and delay, also on
+  a boundary, beside other pulses or across interference.
+- The shifts, the noise estimates, and which channels count as noisy.
+- The protocol, several clients at once, shutdown, and the largest sizes (test/ and slow/).
+
+Indexes and overflow are checked at run time, and a failure ends only that connection.
