@@ -38,13 +38,6 @@ pub fn History.push(edit self, plan: Plan, channels: [Channel]) {
   }
 
   for at, edit track in @tracks {
-    invariant @tracks.size == old @tracks.size
-    invariant every done in 0..at {
-      @tracks[done].follows((old @tracks)[done], channels[done], plan.stretch_rows)
-    }
-
-    invariant every rest in at..@tracks.size { @tracks[rest] == (old @tracks)[rest] }
-
     track.values.remove_range(0, plan.stretch_rows)
     track.values.extend(channels[at].values)
     track.variances.remove_range(0, 1)

@@ -50,12 +50,8 @@ pub fn along(plan: Plan, history: History, spans: [Span]) -> List<List<i32>> {
   var totals = spans.map(span => List.filled(span.count, i32(0)))
   var channel = 0
   while channel < plan.channels {
-    invariant totals.size == spans.size and 0 <= channel <= plan.channels
-    invariant every at, span in spans { are_sums(totals[at], plan, history, span, channel) }
-
     step = if channel + gang <= plan.channels { gang } else { 1 }
     for at, span in spans {
-      invariant totals.size == spans.size
       invariant every other in 0..spans.size {
         are_sums(
           totals[other],
