@@ -80,7 +80,7 @@ Each of these is about one step, and about the calls of it that return.
 - The stronger of two detections outranks the other, and a tie goes to the shorter delay. A
   candidate with no delay is labeled as interference.
 - Each stretch reports only its own range of times, and those are too early to run alongside any
-  sweep that ends in a later stretch.
+  sweep that ends in a later stretch, at any of the trials and widths.
 
 ## What's only tested
 - That the steps together give the same replies for any blocks, and that what a listed channel

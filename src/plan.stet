@@ -59,6 +59,7 @@ pub fn Plan.new(request: Request) -> Plan fails Refusal {
     }
   }
 
+  claim if succeeds { result.delays.all(delay => delay <= result.longest_delay) }
   claim if succeeds {
     every channel in request.mask { result.is_listed[channel] }
   }
