@@ -31,7 +31,9 @@ pub fn Detection.outranks(self, other: Detection) -> Bool {
 
   (mine, theirs) = (@strength(), other.strength())
   if mine != theirs { return mine > theirs }
-  (@delay, @time, @width) < (other.delay, other.time, other.width)
+
+  // The narrower goes first too, since overhanging the stream's start adds nothing to a sum.
+  (@delay, @width, @time) < (other.delay, other.width, other.time)
 }
 
 pub data Found {

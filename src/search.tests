@@ -54,6 +54,13 @@ test "a pulse is found whole as either of its ends crosses a stretch's boundary"
   expect shapes(observed) == [(time, 30, 4)]
 }
 
+test "a burst in the stream's very first or last rows has its own time and width" {
+  (time, rows) = each((0, 300), (296, 300), (508, 512))
+  var observed = sky.noisy(16, rows, 0)
+  observed.add_pulse(time, delay: 0, width: 4, height: 30)
+  expect shapes(observed) == [(time, 0, 4)]
+}
+
 test "a sweep that the stream's start or end cuts off is still found" {
   time = each(-60, 400)
   var observed = sky.noisy(32, 520, 4)
