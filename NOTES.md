@@ -3,6 +3,8 @@
 ## Open questions
 - **Is a trial delay a dispersion measure?** Here it's the whole number of rows by which the lowest channel lags the highest, so that every sum is exact. The client converts.
 - **How close to no delay is interference?** The spec only names a burst that is strongest with no delay. But noise often gives a local burst a best delay that's slight beside its width, so a delay of up to half the width is labeled as interference too. The candidate is still sent, with its real best delay. Is that the right line?
+- **Should a burst in a small part of the band ever be called a pulse?** Its delay can't be measured, so noise picks one, and most such local bursts are sent as pulses (README.md has the figures). Labeling them all as interference would also set aside real pulses that are that narrow.
+- **May masking cost a very narrow pulse?** A bright one in only three or four channels that straddles two stretches looks, in each, like a channel that bursts alone, so it's masked and can be lost. That's an exception to rule 2. Avoiding it means either sending every candidate a stretch later, or letting lone bursts near a boundary through as false pulses, so I left it.
 - **Who may connect?** The spec names no accounts, so anyone who can reach the port may search.
 
 ## Rules that must always hold

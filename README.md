@@ -62,13 +62,38 @@ and at least 256. It refuses a search if `channels` × (longest delay + 3 × str
 - **detect.stet** tries each width, and **group.stet** turns its detections into candidates.
 - **search.stet** runs those steps on all cores, and **talk.stet** speaks the protocol.
 
-Strength assumes that noise is independent from row to row and channel to channel. A level that
-wanders across the whole band within a stretch is reported as a burst. A faint local burst, or one
-in a small part of the band, can pass for a pulse with a delay of a few times its width.
-
 On four cores, 1024 channels and 1000 trials run at about 19,000 rows a second, and 4096 channels
 at about 4,300. Heavy interference makes that several times slower. The largest search takes under
 512 MB, and the server accepts one connection for about each GB of memory.
+
+## What it gets wrong
+**A local burst in a small part of the band is usually called a pulse, and at almost any delay.**
+Every trial that crosses its channels within about its width fits it equally well, and the noise
+in the other channels picks one. So the false delay can reach the burst's width divided by the
+share of a sweep that its channels span, which is over 100 times its width for 4 channels of 256.
+A burst near the threshold can go a few times further, so this is no hard limit.
+
+Each row here is 100 bursts with no delay and 8 rows wide, in 256 channels from 1500 to 1000 MHz,
+with noise of 12 and the trials 0, 4, … 996. The rest were too faint to find.
+
+| Channels | Height | `interference` | `pulse` | Median false delay | Longest |
+|-|-|-|-|-|-|
+| 0 to 3 | 100 | 3 | 97 | 216 | 964 |
+| 100 to 103 | 100 | 8 | 85 | 184 | 732 |
+| 100 to 115 | 25 | 12 | 44 | 52 | 200 |
+| 100 to 115 | 100 | 41 | 59 | 16 | 60 |
+| 100 to 163 | 6 | 7 | 12 | 16 | 88 |
+| 100 to 163 | 25 | 100 | 0 | | |
+| All | 2 | 70 | 0 | | |
+
+A reply doesn't say how much of the band a candidate lit, so list such channels in `mask`.
+
+**A bright pulse in only three or four channels can be lost where two stretches meet.** Each
+stretch then sees a burst in one or two channels, and masks them, which a `mask` line reports. A
+pulse in five or more keeps at least three.
+
+**A level that wanders across the whole band within a stretch is reported as a burst.** Strength
+assumes that noise is independent from row to row and channel to channel.
 
 ## What's proved
 Each of these is about one step, and about the calls of it that return.

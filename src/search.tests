@@ -192,3 +192,25 @@ test "a faint pulse isn't lost to the shadows of a bright one that's still arriv
   observed.add_pulse(time + 20, delay: 300, width: 4, height: 150)
   expect shapes(observed) == [(time, 300, 1), (time + 20, 300, 4)]
 }
+
+test "a local burst in a few channels gets a delay that crosses them within about its width" {
+  var observed = sky.noisy(64, 256, each(0..6))
+  for channel in 24..28 {
+    for row in 200..208 { observed.raise(row, channel, 40) }
+  }
+
+  [(_, delay, _)] = shapes(observed) else panic("expected one candidate")
+  expect observed.arrival(0, delay, 27) - observed.arrival(0, delay, 24) <= 8
+}
+
+test "a bright pulse in five channels is found, though a boundary gets two of them masked" {
+  time = each(222..240)
+  var observed = sky.noisy(16, 400, 1)
+  for channel in 6..11 {
+    for row in 0..4 {
+      observed.raise(observed.arrival(time, 60, channel) + row, channel, 120)
+    }
+  }
+
+  expect shapes(observed) == [(time, 60, 4)]
+}
