@@ -1,24 +1,55 @@
 // Turns a stretch of raw rows into channels that are ready to be summed.
-import ./noise { Noise, scale }
+import ./noise { Baseline, Noise, scale }
 import ./plan { Plan }
 
 pub type Channel {
   pub readonly is_masked: Bool,
   pub readonly values: List<i16>,  // for each row, how far it's above the baseline, scaled
   pub readonly variance: Size,     // of one of those values
+  pub readonly baseline: ProofOnly<Baseline>,
 }
   // A masked channel has nothing to contribute, to a sum or to its noise.
   claim if @is_masked {
     @variance == 0 and every value in @values { value == 0 }
   }
 
+// What one channel holds in each of these rows.
+pub spec fn column_of(rows: [u8], channels: Int, channel: Int) -> [u8] {
+  require channels > 0
+
+  range_list(0, rows.size / channels).map(row => rows.get(row * channels + channel) else 0)
+}
+
+// Whether a channel has these raw values, less its baseline, and then zeros to fill the stretch.
+pub spec fn Channel.holds(self, plan: Plan, raw: [u8]) -> Bool {
+  @values.size == plan.stretch_rows and every row, value in @values {
+    value == if @is_masked or row >= raw.size { 0 } else { scale * raw[row] - @baseline }
+  }
+}
+
+pub spec fn Channel.was_measured_on(self, raw: [u8]) -> Bool {
+  1 <= raw.size <= 1 << 48
+    and noise.measure(raw) returns _
+    and @baseline == noise.measure(raw).baseline
+    and @variance == noise.measure(raw).variance
+}
+
 // The stretch is the last `fresh` of `rows`. It's only short at the end of a stream, where the rows
 // before it help to measure the noise, and its channels are padded with zeros.
 pub fn clean(plan: Plan, rows: [u8], fresh: Size) -> List<Channel> {
-  require 1 <= fresh <= rows.size / plan.channels
+  require 1 <= fresh <= min(rows.size / plan.channels, plan.stretch_rows)
   claim result.size == plan.channels
   claim every channel in 0..plan.channels {
     if plan.is_listed[channel] { result[channel].is_masked }
+  }
+
+  // Each channel has its own column's values, and that column's baseline and variance.
+  claim every at, channel in result {
+    channel.holds(plan, column_of(rows, plan.channels, at)[rows.size / plan.channels - fresh..])
+  }
+
+  claim every at, channel in result {
+    channel.is_masked or channel.was_measured_on(column_of(rows, plan.channels, at))
   }
 
   columns = transposed(rows, plan.channels)
@@ -32,29 +63,66 @@ pub fn clean(plan: Plan, rows: [u8], fresh: Size) -> List<Channel> {
 
 // Returns each channel's values. It takes a few rows at a time, which then stay in the cache.
 fn transposed(rows: [u8], channels: Size) -> List<List<u8>> {
+  require channels > 0
+  claim result.size == channels
+  claim every channel, column in result { column == column_of(rows, channels, channel) }
+
   count = rows.size / channels
   var columns = List.filled(channels, List.filled(count, u8(0)))
-  for first in 0..count by 8 {
+  for block in 0..count.ceil_div(8) {
+    invariant columns.size == channels
+    invariant every at in 0..channels { is_filled(columns[at], rows, channels, at, 8 * block) }
+
+    first = 8 * block
     for channel, edit column in columns {
-      for row in first..min(first + 8, count) { column[row] = rows[row * channels + channel] }
+      invariant every at in 0..channels {
+        is_filled(columns[at], rows, channels, at, if at < channel { first + 8 } else { first })
+      }
+
+      for row in first..min(first + 8, count) {
+        invariant is_filled(column, rows, channels, channel, row)
+
+        column[row] = rows[row * channels + channel]
+      }
     }
   }
 
   columns
 }
 
+spec fn is_filled(column: [u8], rows: [u8], channels: Int, channel: Int, until: Int) -> Bool {
+  channels > 0 and column.size == rows.size / channels and every row in 0..min(until, column.size) {
+    column[row] == column_of(rows, channels, channel)[row]
+  }
+}
+
 pub fn masked(plan: Plan) -> Channel {
-  Channel { is_masked: true, values: List.filled(plan.stretch_rows, i16(0)), variance: 0 }
+  claim result.is_masked and result.holds(plan, [])
+
+  values = List.filled(plan.stretch_rows, i16(0))
+  Channel { is_masked: true, values, variance: 0, baseline: proof_only(0) }
 }
 
 pub fn leveled(plan: Plan, raw: [u8], measured: Noise) -> Channel {
   claim every row, value in raw { result.values[row] == scale * value - measured.baseline }
+  claim if raw.size <= plan.stretch_rows { result.holds(plan, raw) }
+  claim not result.is_masked
+  claim result.baseline == measured.baseline and result.variance == measured.variance
 
   var values = raw.map(value => i16(scale * Int(value) - measured.baseline))
   values.grow_to(plan.stretch_rows, 0)
-  Channel { is_masked: false, values, variance: measured.variance }
+  Channel {
+    is_masked: false,
+    values,
+    variance: measured.variance,
+    baseline: proof_only(measured.baseline),
+  }
 }
 
 pub fn masked_channels(channels: [Channel]) -> List<Int> {
+  claim every at: Int {
+    result.has(at) == (0 <= at < channels.size and channels[at].is_masked)
+  }
+
   List.filled_by(channels.size, at => at).filter(at => channels[at].is_masked)
 }
