@@ -1,5 +1,7 @@
 // The recent stretches of every channel. Before the stream began, they were silent.
+import ./detect { Detection }
 import ./plan { Delay, Plan }
+import ./signal { fits, Stretch, value_left, variance_at }
 import ./stretch { Channel }
 
 pub data Track {
@@ -11,10 +13,41 @@ pub type History {
   pub readonly tracks: List<Track>,
   pub readonly first_row: Int,
   pub readonly end_row: Int = 0,
+  pub readonly signal: ProofOnly<List<Stretch>> = proof_only([]),  // every stretch so far
+}
+
+// Whether it holds the signal's latest rows, as far back as a sweep that hasn't settled can begin,
+// apart from the values that some detections have taken.
+pub spec fn History.shows(self, plan: Plan, takers: [Detection]) -> Bool {
+  @end_row == @signal.size * plan.stretch_rows
+    and @end_row - @first_row >= plan.settling_rows() + plan.stretch_rows
+    and @tracks.size == plan.channels
+    and every channel, track in @tracks {
+      track.values.size == @end_row - @first_row
+        and track.variances.size * plan.stretch_rows == @end_row - @first_row
+        and (every at, value in track.values {
+          value == value_left(plan, @signal, takers, channel, @first_row + at)
+        })
+        and has_variances(track.variances, plan, @signal, channel, @first_row)
+    }
+}
+
+pub spec fn has_variances(
+  variances: [Size],
+  plan: Plan,
+  signal: [Stretch],
+  channel: Int,
+  first_row: Int,
+) -> Bool {
+  every at in 0..variances.size * plan.stretch_rows {
+    variances.get(at / plan.stretch_rows) == variance_at(plan, signal, channel, first_row + at)
+  }
 }
 
 // It holds the newest stretch, and enough before it for every sweep that hasn't settled.
 pub fn History.new(plan: Plan) -> History {
+  claim result.signal == [] and result.shows(plan, [])
+
   stretches = plan.settling_rows().ceil_div(plan.stretch_rows) + 1
   rows = stretches * plan.stretch_rows
   silence = Track { values: List.filled(rows, i16(0)), variances: List.filled(stretches, 0) }
@@ -30,13 +63,17 @@ pub spec fn Track.follows(self, earlier: Track, channel: Channel, rows: Size) ->
 }
 
 // Adds the next stretch, and forgets the oldest.
-pub fn History.push(edit self, plan: Plan, channels: [Channel]) {
+pub fn History.push(edit self, plan: Plan, channels: Stretch) {
   // Each track keeps its rows' numbers, and gains just what its own channel holds.
   claim @first_row == old @first_row + plan.stretch_rows and @tracks.size == old @tracks.size
   claim every at, track in @tracks {
     track.follows((old @tracks)[at], channels[at], plan.stretch_rows)
   }
 
+  claim @signal == old @signal + [channels]
+  claim if (old self).shows(plan, []) and fits(plan, channels) { @shows(plan, []) }
+
+  spec earlier = self
   for at, edit track in @tracks {
     track.values.remove_range(0, plan.stretch_rows)
     track.values.extend(channels[at].values)
@@ -46,6 +83,62 @@ pub fn History.push(edit self, plan: Plan, channels: [Channel]) {
 
   @first_row += plan.stretch_rows
   @end_row += plan.stretch_rows
+  @signal = proof_only(@signal + [channels])
+  prove if earlier.shows(plan, []) and fits(plan, channels) { @shows(plan, []) } by {
+    prove every channel, track in @tracks {
+      (every at, value in track.values {
+        value == value_left(plan, @signal, [], channel, @first_row + at)
+      }) and has_variances(track.variances, plan, @signal, channel, @first_row)
+    } by {
+      prove every at, value in track.values {
+        value == value_left(plan, @signal, [], channel, @first_row + at)
+      } by {
+        signal.grows_at_the_end(plan, earlier.signal, channels, channel, @first_row + at)
+      }
+
+      variances_move_on(
+        earlier.tracks[channel].variances,
+        plan,
+        earlier.signal,
+        channels,
+        channel,
+        earlier.first_row,
+      )
+    }
+  }
+}
+
+proof fn variances_move_on(
+  variances: [Size],
+  plan: Plan,
+  earlier: [Stretch],
+  next: Stretch,
+  channel: Int,
+  first_row: Int,
+) {
+  require variances.size >= 1 and 0 <= channel < next.size
+  require first_row + variances.size * plan.stretch_rows == earlier.size * plan.stretch_rows
+  require has_variances(variances, plan, earlier, channel, first_row)
+  claim has_variances(
+    variances[1..] + [next[channel].variance],
+    plan,
+    earlier + [next],
+    channel,
+    first_row + plan.stretch_rows,
+  )
+
+  spec rows = plan.stretch_rows
+  spec moved = variances[1..] + [next[channel].variance]
+  prove every at in 0..moved.size * rows {
+    moved.get(at / rows) == variance_at(plan, earlier + [next], channel, first_row + rows + at)
+  } by {
+    signal.grows_at_the_end(plan, earlier, next, channel, first_row + rows + at)
+    prove (at + rows) / rows == at / rows + 1
+    prove if at + rows < variances.size * rows {
+      variances.get((at + rows) / rows)
+        == variance_at(plan, earlier, channel, first_row + (at + rows))
+    }
+  }
 }
 
 // Silences `count` neighboring sweeps, from the one that begins at `first_row`, as far as they're

@@ -50,6 +50,7 @@ pub type Plan {
   shares: List<Share>,
 }
   claim @shares.size == @channels and @is_listed.size == @channels
+  claim @delays.has(0) and @delays.all(delay => delay <= @longest_delay)
 
 pub fn Plan.new(request: Request) -> Plan fails Refusal {
   // The trials are those that were asked for, and the one with no delay.
@@ -59,7 +60,6 @@ pub fn Plan.new(request: Request) -> Plan fails Refusal {
     }
   }
 
-  claim if succeeds { result.delays.all(delay => delay <= result.longest_delay) }
   claim if succeeds {
     every channel in request.mask { result.is_listed[channel] }
   }

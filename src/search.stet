@@ -5,7 +5,8 @@ import ./detect { Detection }
 import ./group { Piece }
 import ./history { History }
 import ./plan { Plan }
-import ./stretch { Channel }
+import ./signal { Stretch }
+import ./stretch
 import ./sums
 
 pub type Event =
@@ -26,7 +27,12 @@ pub type Search {
   held: List<Piece> = [],
 }
 
+// Whether it can take more of the stream, which it can't once it has finished or been interrupted.
+pub spec fn Search.is_open(self) -> Bool { @history.shows(@plan, []) }
+
 pub fn Search.new(plan: Plan) -> Search {
+  claim result.is_open()
+
   Search { plan, cutter: Cutter(plan.stretch_rows * plan.channels), history: History(plan) }
 }
 
@@ -34,6 +40,9 @@ pub fn Search.new(plan: Plan) -> Search {
 pub fn Search.room(self) -> Int { @cutter.room() }
 
 pub fn Search.add(edit self, bytes: [u8]) -> List<Event> {
+  proved require @is_open()
+  claim if succeeds { @is_open() }
+
   rows = @cutter.add(bytes) else return []
   var events = @add_stretch(rows, @plan.stretch_rows)
   @last_stretch = rows
@@ -43,6 +52,8 @@ pub fn Search.add(edit self, bytes: [u8]) -> List<Event> {
 
 // Searches what's left at the end of the stream, which has to be whole rows.
 pub fn Search.finish(edit self) -> List<Event> {
+  proved require @is_open()
+
   fresh = @cutter.rest.size / @plan.channels
   end_of_stream = @history.end_row + fresh
   var events = List<Event>()
@@ -60,6 +71,9 @@ pub fn Search.finish(edit self) -> List<Event> {
 fn Search.settled_before(self) -> Int { group.settled_before(@plan, @history) }
 
 fn Search.add_stretch(edit self, rows: [u8], fresh: Size) -> List<Event> {
+  proved require @is_open()
+  claim if succeeds { @is_open() }
+
   channels = cores.compute(() => stretch.clean(@plan, rows, fresh)) else fail Interrupted {}
 
   var events = List<Event>()
@@ -69,7 +83,10 @@ fn Search.add_stretch(edit self, rows: [u8], fresh: Size) -> List<Event> {
   events + @search(channels)
 }
 
-fn Search.search(edit self, channels: [Channel]) -> List<Event> {
+fn Search.search(edit self, channels: Stretch) -> List<Event> {
+  proved require @is_open() and signal.fits(@plan, channels)
+  claim if succeeds { @is_open() }
+
   from_row = @history.end_row
   @history.push(@plan, channels)
 

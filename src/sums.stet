@@ -1,6 +1,8 @@
 // Shifts the channels by each trial's delay, and adds them up.
+import ./detect { Detection }
 import ./history { History, Track }
 import ./plan { Delay, Plan }
+import ./signal { line_sum, line_variance, variance_at }
 
 // This many channels are added in one pass over the sums.
 const gang = 8
@@ -10,6 +12,10 @@ pub const spans_per_call = 32
 
 // The sweeps of one trial that begin, in the top channel, at `count` rows from `first_row` on.
 pub data Span { delay: Delay, first_row: Int, count: Size }
+
+pub spec fn Span.is_within(self, history: History) -> Bool {
+  history.first_row <= @first_row and @first_row + @count + @delay <= history.end_row
+}
 
 // Where a span begins in a channel's track.
 fn start(plan: Plan, history: History, span: Span, channel: Int) -> Int {
@@ -123,18 +129,139 @@ simd fn add_gang(edit totals: [i32], plan: Plan, history: History, span: Span, f
 // Returns the variance of each sum in a span, which is the sum of its values' variances. A
 // channel's variance only changes between stretches, so this adds up the changes.
 pub fn variances_along(plan: Plan, history: History, span: Span) -> List<Int> {
-  var variances = List.filled(span.count, 0)
-  for channel, track in history.tracks {
-    first = start(plan, history, span, channel)
-    var stretch = first / plan.stretch_rows
-    variances[0] += track.variances[stretch]
-    while (stretch + 1) * plan.stretch_rows < first + span.count {
-      stretch += 1
-      change = track.variances[stretch] - track.variances[stretch - 1]
-      variances[stretch * plan.stretch_rows - first] += change
+  spec is_shown = history.shows(plan, []) and span.is_within(history)
+  claim result.size == span.count
+  claim if is_shown {
+    every at, variance in result {
+      variance
+        == line_variance(plan, history.signal, span.delay, span.first_row + at, plan.channels)
     }
   }
 
-  for at in 1..span.count { variances[at] += variances[at - 1] }
+  var variances = List.filled(span.count, 0)
+  for channel, track in history.tracks {
+    invariant variances.size == span.count
+    invariant if is_shown { are_rises(variances, plan, history, span, channel, 0) }
+
+    first = start(plan, history, span, channel)
+    var stretch = first / plan.stretch_rows
+    variances[0] += track.variances[stretch]
+    proof steady_in_stretch(plan, history, span, channel, stretch)
+    while (stretch + 1) * plan.stretch_rows < first + span.count {
+      spec done = (stretch + 1) * plan.stretch_rows - first
+
+      invariant variances.size == span.count and stretch >= 0
+      invariant if is_shown {
+        done > 0 and are_rises(variances, plan, history, span, channel, done)
+      }
+
+      stretch += 1
+      change = track.variances[stretch] - track.variances[stretch - 1]
+      variances[stretch * plan.stretch_rows - first] += change
+      proof steady_in_stretch(plan, history, span, channel, stretch)
+    }
+  }
+
+  for at in 1..span.count {
+    invariant variances.size == span.count
+    invariant if is_shown {
+      every other, variance in variances {
+        variance
+          == if other < at {
+            line_variance(plan, history.signal, span.delay, span.first_row + other, plan.channels)
+          } else {
+            rise(plan, history, span, other, plan.channels)
+          }
+      }
+    }
+
+    variances[at] += variances[at - 1]
+  }
+
   variances
+}
+
+// Whether these are the rises in the channels before `channel`, and for the first `done`, in it
+// too.
+spec fn are_rises(
+  rises: [Int],
+  plan: Plan,
+  history: History,
+  span: Span,
+  channel: Int,
+  done: Int,
+) -> Bool {
+  every at in 0..rises.size {
+    rises[at] == rise(plan, history, span, at, if at < done { channel + 1 } else { channel })
+  }
+}
+
+// How much more variance a span's sweep has than the one before it, in the first `channels`.
+spec fn rise(plan: Plan, history: History, span: Span, at: Int, channels: Int) -> Int {
+  opaque
+
+  here = line_variance(plan, history.signal, span.delay, span.first_row + at, channels)
+  if at == 0 { return here }
+  here - line_variance(plan, history.signal, span.delay, span.first_row + at - 1, channels)
+}
+
+// A channel only adds to the rise where a span begins, or enters a stretch.
+proof fn steady_in_stretch(plan: Plan, history: History, span: Span, channel: Int, stretch: Int) {
+  require 0 <= channel < min(plan.channels, history.tracks.size)
+
+  spec variances = history.tracks[channel].variances
+
+  require 0 <= stretch < variances.size
+
+  spec first = span.first_row + plan.shift(span.delay, channel) - history.first_row
+  spec edge = stretch * plan.stretch_rows
+  claim every at in 0..span.count {
+    if history.shows(plan, [])
+        and span.is_within(history)
+        and edge <= first + at < edge + plan.stretch_rows {
+      rise(plan, history, span, at, channel + 1) - rise(plan, history, span, at, channel)
+        == if at == 0 {
+          variances[stretch]
+        } else if first + at == edge {
+          variances[stretch] - variances[stretch - 1]
+        } else {
+          0
+        }
+    }
+  } by {
+    prove (first + at) / plan.stretch_rows == stretch
+    prove variance_at(plan, history.signal, channel, history.first_row + (first + at))
+      == variances[stretch]
+    if at > 0 {
+      prove (first + at - 1) / plan.stretch_rows
+        == if first + at == edge { stretch - 1 } else { stretch }
+      prove variances.get((first + at - 1) / plan.stretch_rows)
+        == variance_at(plan, history.signal, channel, history.first_row + (first + at - 1))
+    }
+  }
+}
+
+// In a history that shows the signal, a sweep's sum is what's left of the signal along it.
+pub proof fn sum_is_the_signals(
+  plan: Plan,
+  history: History,
+  takers: [Detection],
+  delay: Delay,
+  time: Int,
+) {
+  require history.shows(plan, takers) and history.first_row <= time < history.end_row - delay
+  claim sweep_sum(plan, history, delay, time, plan.channels)
+    == line_sum(plan, history.signal, takers, delay, time)
+
+  prove every channels in 0..plan.channels + 1 {
+    sweep_sum(plan, history, delay, time, channels) == range_list(0, channels).sum(channel => {
+      signal.value_left(
+        plan,
+        history.signal,
+        takers,
+        channel,
+        signal.arrival(plan, delay, time, channel),
+      )
+    })
+  }
 }
