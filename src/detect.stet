@@ -1,6 +1,9 @@
 // Finds the places where a trial's sums stand out from the noise.
+part proofs/detect
+
 import ./history { History }
-import ./plan { Delay, Plan, Width }
+import ./plan { Delay, Plan, Threshold, Width }
+import ./signal { end_of, fits_better, is_peak, stands_out, tries_width }
 import ./sums { Span }
 
 // The trials of one stretch share this many detections evenly, which bounds the work of grouping.
@@ -12,11 +15,13 @@ pub data Detection {
   delay: Delay,
   width: Width,
   sum: Int,
-  variance: Int,  // of the sum, if it were only noise
+  variance: Size,  // of the sum, if it were only noise
 }
 
 // How many standard deviations the sum is above the baseline.
 pub fn Detection.strength(self) -> F64 {
+  claim not result.is_nan()
+
   if @variance == 0 { return 0.0 }  // All its channels are masked, or outside the stream.
   F64(@sum) / F64(@variance).sqrt()
 }
@@ -43,6 +48,19 @@ pub data Found {
 
 // Searches these trials for the sweeps that end in the newest stretch.
 pub fn in_newest_stretch(plan: Plan, history: History, delays: [Delay]) -> Found {
+  spec is_shown = history.shows(plan, []) and delays.all(delay => plan.delays.has(delay))
+
+  // Each detection has its sweep's exact sum and variance.
+  claim if is_shown {
+    every peak in result.detections {
+      stands_out(plan, history.signal, [], peak) and ends_in_newest(plan, history, peak)
+    }
+  }
+
+  // Every time and width is tried, and a peak is only left out if that's reported.
+  claim result.dropped >= 0
+  claim if is_shown { has_peaks(result, plan, history, delays) }
+
   count = plan.stretch_rows + plan.max_width - 1
   spans = delays.map(delay => Span { delay, first_row: history.end_row - count - delay, count })
   totals = sums.along(plan, history, spans)
@@ -50,7 +68,28 @@ pub fn in_newest_stretch(plan: Plan, history: History, delays: [Delay]) -> Found
 
   var found = Found {}
   for trial, span in spans {
-    var peaks = in_trial(plan, span, totals[trial], sums.variances_along(plan, history, span))
+    invariant found.dropped >= 0
+    invariant if is_shown {
+      every peak in found.detections {
+        stands_out(plan, history.signal, [], peak) and ends_in_newest(plan, history, peak)
+      }
+    }
+
+    invariant if is_shown { has_peaks(found, plan, history, delays[..trial]) }
+
+    variances = sums.variances_along(plan, history, span)
+    var peaks = in_trial(plan, span, totals[trial], variances)
+    prove if is_shown {
+      every sweep: Detection {
+        is_strong_in(plan, span, totals[trial], variances, sweep)
+          == (sweep.delay == span.delay
+            and ends_in_newest(plan, history, sweep)
+            and stands_out(plan, history.signal, [], sweep))
+      }
+    } by {
+      prove span.is_within(history)
+      span_covers_newest(plan, history, span, totals[trial], variances)
+    }
 
     // Interference is never dropped, since what was left of it would cast shadows.
     if span.delay > 0 and peaks.size > quota {
@@ -65,18 +104,76 @@ pub fn in_newest_stretch(plan: Plan, history: History, delays: [Delay]) -> Found
   found
 }
 
+pub spec fn ends_in_newest(plan: Plan, history: History, sweep: Detection) -> Bool {
+  0 <= history.end_row - end_of(sweep) < plan.stretch_rows
+}
+
+pub spec fn has_peaks(found: Found, plan: Plan, history: History, delays: [Delay]) -> Bool {
+  every sweep: Detection {
+    if delays.has(sweep.delay)
+        and ends_in_newest(plan, history, sweep)
+        and is_peak(plan, history.signal, sweep) {
+      found.detections.has(sweep) or (found.dropped > 0 and sweep.delay > 0)
+    }
+  }
+}
+
 // Tries each width that's a power of two, and keeps the best of those that overlap at that width.
 fn in_trial(plan: Plan, span: Span, totals: [i32], variances: [Int]) -> List<Detection> {
+  require totals.size == span.count and variances.size == span.count
+  claim every peak in result { is_strong_in(plan, span, totals, variances, peak) }
+  claim every sweep: Detection {
+    if is_peak_in(plan, span, totals, variances, sweep) { result.has(sweep) }
+  }
+
   sum_before = running_totals(totals.map(total => Int(total)))
   variance_before = running_totals(variances)
-  least_variance = variances.min() else panic("a span is never empty")
+  least_variance = Size(variances.min() else panic("a span is never empty"))
 
   var peaks = List<Detection>(), width = 1
   while width <= plan.max_width {
+    invariant width is 1 | 2 | 4 | 8 | 16 | 32 | 64 | 128 | 256 | 512
+    invariant every peak in peaks {
+      is_strong_in(plan, span, totals, variances, peak) and peak.width < width
+    }
+
+    invariant every sweep: Detection {
+      if is_peak_in(plan, span, totals, variances, sweep) and sweep.width < width {
+        peaks.has(sweep)
+      }
+    }
+
     // Nearly every sum is below this, and so doesn't need its strength worked out.
-    too_low = 0.99 * plan.threshold * F64(width * least_variance).sqrt()
+    floor = Size(width * least_variance)
+    too_low = 0.99 * plan.threshold * F64(floor).sqrt()
     for end in plan.max_width..span.count + 1 {
+      spec next_time = span.first_row + end - width
+
+      invariant every peak in peaks {
+        is_strong_in(plan, span, totals, variances, peak) and comes_before(peak, width, next_time)
+      }
+
+      invariant every sweep: Detection {
+        if is_peak_in(plan, span, totals, variances, sweep)
+            and comes_before(sweep, width, next_time) {
+          peaks.has(sweep)
+        }
+      }
+
       sum = sum_before[end] - sum_before[end - width]
+      prove sum == totals[end - width..end].sum()
+      prove variance_before[end] - variance_before[end - width] == variances[end - width..end].sum()
+      prove floor <= variances[end - width..end].sum()
+      prove every sweep: Detection {
+        if sweep.width == width
+            and sweep.time == next_time
+            and is_strong_in(plan, span, totals, variances, sweep) {
+          not (F64(sum) <= too_low)
+        }
+      } by {
+        is_too_low(sweep, floor, plan.threshold)
+      }
+
       if F64(sum) <= too_low { continue }
       variance = variance_before[end] - variance_before[end - width]
       time = span.first_row + end - width
@@ -91,6 +188,14 @@ fn in_trial(plan: Plan, span: Span, totals: [i32], variances: [Int]) -> List<Det
 }
 
 fn add_peak(edit peaks: List<Detection>, next: Detection) {
+  proved require every peak in peaks {
+    peak.delay == next.delay and comes_before(peak, next.width, next.time)
+  }
+
+  claim every peak in peaks { peak == next or (old peaks).has(peak) }
+  claim every peak in old peaks { peaks.has(peak) or fits_better(next, peak) }
+  claim peaks.has(next) or any peak in old peaks { fits_better(peak, next) }
+
   if edit peaks.last() is some(last)
       and last.width == next.width
       and next.time < last.time + last.width {
@@ -102,7 +207,16 @@ fn add_peak(edit peaks: List<Detection>, next: Detection) {
 
 // Item n of the result is the sum of the first n numbers.
 fn running_totals(numbers: [Int]) -> List<Int> {
+  claim result.size == numbers.size + 1
+  claim every at, total in result { total == numbers[..at].sum() }
+
   var totals = List.filled(numbers.size + 1, 0)
-  for at, number in numbers { totals[at + 1] = totals[at] + number }
+  for at, number in numbers {
+    invariant totals.size == numbers.size + 1
+      and every done in 0..at + 1 { totals[done] == numbers[..done].sum() }
+
+    totals[at + 1] = totals[at] + number
+  }
+
   totals
 }

@@ -13,7 +13,7 @@ pub type Width = Int where 1 <= it <= 256
 pub type StretchRows = Int where 256 <= it <= 4096
 type Share = Int where 0 <= it <= whole_share
 type Megahertz = F64 where 1.0 <= it <= 1_000_000.0, "must be 1 to 1000000"
-type Threshold = F64 where 5.0 <= it <= 1_000_000.0, "must be 5 to 1000000"
+pub type Threshold = F64 where 5.0 <= it <= 1_000_000.0, "must be 5 to 1000000"
 type NoisyFactor = F64 where 1.5 <= it <= 1_000_000.0, "must be 1.5 to 1000000"
 pub type Delays = List<Delay> where 1 <= it.size <= 4096, "must have 1 to 4096 items"
 
@@ -42,7 +42,7 @@ pub type Plan {
   pub readonly longest_delay: Delay,
   pub readonly is_listed: List<Bool>,  // for each channel, whether the client masked it
   pub readonly max_width: Width,
-  pub readonly threshold: F64,
+  pub readonly threshold: Threshold,
   pub readonly noisy_factor: F64,
 
   // Rows are measured and searched this many at a time, whatever blocks they came in.

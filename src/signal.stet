@@ -83,6 +83,55 @@ pub spec fn line_variance(
     + variance_at(plan, signal, channels - 1, arrival(plan, delay, time, channels - 1))
 }
 
+// The total of what's left along a detection's sweep.
+pub spec fn sum_left(plan: Plan, signal: [Stretch], takers: [Detection], sweep: Detection) -> Int {
+  range_list(0, sweep.width)
+    .sum(row => line_sum(plan, signal, takers, sweep.delay, sweep.time + row))
+}
+
+pub spec fn variance_of(plan: Plan, signal: [Stretch], sweep: Detection) -> Int {
+  range_list(0, sweep.width)
+    .sum(row => line_variance(plan, signal, sweep.delay, sweep.time + row, plan.channels))
+}
+
+pub spec fn tries_width(plan: Plan, width: Int) -> Bool {
+  width <= plan.max_width and width is 1 | 2 | 4 | 8 | 16 | 32 | 64 | 128 | 256
+}
+
+// The row after a sweep's last, in the bottom channel.
+pub spec fn end_of(sweep: Detection) -> Int { sweep.time + sweep.delay + sweep.width }
+
+// Whether a sweep has one of the trials and widths, has ended, and reaches the threshold with what
+// some detections have left of it.
+pub spec fn stands_out(
+  plan: Plan,
+  signal: [Stretch],
+  takers: [Detection],
+  sweep: Detection,
+) -> Bool {
+  plan.delays.has(sweep.delay)
+    and tries_width(plan, sweep.width)
+    and end_of(sweep) <= signal.size * plan.stretch_rows
+    and sweep.sum == sum_left(plan, signal, takers, sweep)
+    and sweep.variance == variance_of(plan, signal, sweep)
+    and sweep.strength() >= plan.threshold
+}
+
+// Whether `rival` is a better time for the same trial and width, less than that width away.
+pub spec fn fits_better(rival: Detection, sweep: Detection) -> Bool {
+  rival.delay == sweep.delay
+    and rival.width == sweep.width
+    and -sweep.width < rival.time - sweep.time < sweep.width
+    and rival.outranks(sweep)
+}
+
+// Whether a sweep stands out, and no nearby time fits it better.
+pub spec fn is_peak(plan: Plan, signal: [Stretch], sweep: Detection) -> Bool {
+  stands_out(plan, signal, [], sweep) and every rival: Detection {
+    not (fits_better(rival, sweep) and stands_out(plan, signal, [], rival))
+  }
+}
+
 // Another stretch leaves the earlier rows as they were, and supplies the next ones.
 pub proof fn grows_at_the_end(
   plan: Plan,

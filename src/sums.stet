@@ -242,7 +242,7 @@ proof fn steady_in_stretch(plan: Plan, history: History, span: Span, channel: In
 }
 
 // In a history that shows the signal, a sweep's sum is what's left of the signal along it.
-pub proof fn sum_is_the_signals(
+proof fn sum_is_the_signals(
   plan: Plan,
   history: History,
   takers: [Detection],
@@ -263,5 +263,37 @@ pub proof fn sum_is_the_signals(
         signal.arrival(plan, delay, time, channel),
       )
     })
+  }
+}
+
+// So is the total of some neighboring sweeps' sums.
+pub proof fn window_is_the_signals(
+  plan: Plan,
+  history: History,
+  takers: [Detection],
+  span: Span,
+  totals: [i32],
+  sweep: Detection,
+) {
+  require history.shows(plan, takers)
+    and span.is_within(history)
+    and are_sums(totals, plan, history, span, plan.channels)
+
+  spec first = sweep.time - span.first_row
+
+  require sweep.delay == span.delay and 0 <= first and first + sweep.width <= span.count
+
+  claim totals[first..first + sweep.width].sum()
+    == signal.sum_left(plan, history.signal, takers, sweep)
+
+  prove every row in 0..sweep.width {
+    totals[first + row] == line_sum(plan, history.signal, takers, sweep.delay, sweep.time + row)
+  } by {
+    sum_is_the_signals(plan, history, takers, sweep.delay, sweep.time + row)
+  }
+
+  prove every width in 0..sweep.width + 1 {
+    totals[first..first + width].sum() == range_list(0, width)
+      .sum(row => line_sum(plan, history.signal, takers, sweep.delay, sweep.time + row))
   }
 }
