@@ -141,9 +141,28 @@ proof fn variances_move_on(
   }
 }
 
+// Whether a track is an earlier one, with zeros for `count` values from `first` on.
+pub spec fn Track.is_silenced(self, earlier: Track, first: Int, count: Int) -> Bool {
+  @variances == earlier.variances
+    and @values.size == earlier.values.size
+    and every at, value in @values {
+      value == if first <= at < first + count { 0 } else { earlier.values[at] }
+    }
+}
+
 // Silences `count` neighboring sweeps, from the one that begins at `first_row`, as far as they're
 // in the history.
 pub fn History.erase(edit self, plan: Plan, delay: Delay, first_row: Int, count: Size) {
+  claim @first_row == old @first_row and @end_row == old @end_row and @signal == old @signal
+  claim @tracks.size == old @tracks.size
+  claim every channel, track in @tracks {
+    track.is_silenced(
+      (old @tracks)[channel],
+      signal.arrival(plan, delay, first_row, channel) - @first_row,
+      count,
+    )
+  }
+
   for channel, edit track in @tracks {
     first = first_row + plan.shift(delay, channel) - @first_row
     size = track.values.size

@@ -90,7 +90,7 @@ fn Search.search(edit self, channels: Stretch) -> List<Event> {
   from_row = @history.end_row
   @history.push(@plan, channels)
 
-  jobs = @plan.delays.chunks(sums.spans_per_call).list()
+  jobs = sums.in_batches(@plan.delays)
   found = cores.map(jobs, delays => detect.in_newest_stretch(@plan, @history, delays))
   fresh = found.flat_map(job => job.detections)
   grouped = cores.compute(() => group.regroup(@plan, @history, @held, fresh))

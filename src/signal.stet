@@ -101,19 +101,23 @@ pub spec fn tries_width(plan: Plan, width: Int) -> Bool {
 // The row after a sweep's last, in the bottom channel.
 pub spec fn end_of(sweep: Detection) -> Int { sweep.time + sweep.delay + sweep.width }
 
-// Whether a sweep has one of the trials and widths, has ended, and reaches the threshold with what
-// some detections have left of it.
+// Whether a sweep has one of the trials and widths, has ended, and has the right variance.
+pub spec fn is_tried(plan: Plan, signal: [Stretch], sweep: Detection) -> Bool {
+  plan.delays.has(sweep.delay)
+    and tries_width(plan, sweep.width)
+    and end_of(sweep) <= signal.size * plan.stretch_rows
+    and sweep.variance == variance_of(plan, signal, sweep)
+}
+
+// Whether its sum is also just what some detections have left of it, and reaches the threshold.
 pub spec fn stands_out(
   plan: Plan,
   signal: [Stretch],
   takers: [Detection],
   sweep: Detection,
 ) -> Bool {
-  plan.delays.has(sweep.delay)
-    and tries_width(plan, sweep.width)
-    and end_of(sweep) <= signal.size * plan.stretch_rows
+  is_tried(plan, signal, sweep)
     and sweep.sum == sum_left(plan, signal, takers, sweep)
-    and sweep.variance == variance_of(plan, signal, sweep)
     and sweep.strength() >= plan.threshold
 }
 

@@ -8,13 +8,30 @@ import ./signal { line_sum, line_variance, variance_at }
 const gang = 8
 
 // The sums of this many spans fit in the cache together.
-pub const spans_per_call = 32
+const spans_per_call = 32
 
 // The sweeps of one trial that begin, in the top channel, at `count` rows from `first_row` on.
 pub data Span { delay: Delay, first_row: Int, count: Size }
 
 pub spec fn Span.is_within(self, history: History) -> Bool {
   history.first_row <= @first_row and @first_row + @count + @delay <= history.end_row
+}
+
+// Divides trials into as many as suit one call of `along`.
+pub fn in_batches<T>(trials: [T]) -> List<[T]> {
+  claim every batch in result {
+    every trial in batch {
+      any other in trials { identical(other, trial) }
+    }
+  }
+
+  claim every trial in trials {
+    any batch in result {
+      any other in batch { identical(other, trial) }
+    }
+  }
+
+  trials.chunks(spans_per_call).list()
 }
 
 // Where a span begins in a channel's track.
@@ -266,34 +283,46 @@ proof fn sum_is_the_signals(
   }
 }
 
-// So is the total of some neighboring sweeps' sums.
-pub proof fn window_is_the_signals(
+// What the history holds along a detection's sweep.
+pub spec fn window_sum(plan: Plan, history: History, sweep: Detection) -> Int {
+  range_list(0, sweep.width)
+    .sum(row => sweep_sum(plan, history, sweep.delay, sweep.time + row, plan.channels))
+}
+
+pub proof fn window_of_sums(
   plan: Plan,
   history: History,
-  takers: [Detection],
   span: Span,
   totals: [i32],
   sweep: Detection,
 ) {
-  require history.shows(plan, takers)
-    and span.is_within(history)
-    and are_sums(totals, plan, history, span, plan.channels)
-
   spec first = sweep.time - span.first_row
 
+  require are_sums(totals, plan, history, span, plan.channels)
   require sweep.delay == span.delay and 0 <= first and first + sweep.width <= span.count
 
-  claim totals[first..first + sweep.width].sum()
-    == signal.sum_left(plan, history.signal, takers, sweep)
-
-  prove every row in 0..sweep.width {
-    totals[first + row] == line_sum(plan, history.signal, takers, sweep.delay, sweep.time + row)
-  } by {
-    sum_is_the_signals(plan, history, takers, sweep.delay, sweep.time + row)
-  }
+  claim totals[first..first + sweep.width].sum() == window_sum(plan, history, sweep)
 
   prove every width in 0..sweep.width + 1 {
     totals[first..first + width].sum() == range_list(0, width)
-      .sum(row => line_sum(plan, history.signal, takers, sweep.delay, sweep.time + row))
+      .sum(row => sweep_sum(plan, history, sweep.delay, sweep.time + row, plan.channels))
+  }
+}
+
+pub proof fn window_is_the_signals(
+  plan: Plan,
+  history: History,
+  takers: [Detection],
+  sweep: Detection,
+) {
+  require history.shows(plan, takers)
+  require history.first_row <= sweep.time and signal.end_of(sweep) <= history.end_row
+  claim window_sum(plan, history, sweep) == signal.sum_left(plan, history.signal, takers, sweep)
+
+  prove every row in 0..sweep.width {
+    sweep_sum(plan, history, sweep.delay, sweep.time + row, plan.channels)
+      == line_sum(plan, history.signal, takers, sweep.delay, sweep.time + row)
+  } by {
+    sum_is_the_signals(plan, history, takers, sweep.delay, sweep.time + row)
   }
 }
