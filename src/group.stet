@@ -9,7 +9,7 @@ part proofs/group
 import ./detect { Detection }
 import ./history { History }
 import ./plan { fringe, Plan }
-import ./signal { is_tried, stands_out }
+import ./signal { end_of, is_tried, is_unrivaled, meets, runs_alongside, stands_out }
 import ./sums { Span, window_sum }
 
 // With more pieces than this, those that fade are forgotten at once.
@@ -44,10 +44,10 @@ pub fn settled_before(plan: Plan, history: History) -> Int {
 
 // A sweep that has settled can't be part of the same pulse as one that ends in a later stretch.
 pub proof fn settled_is_final(plan: Plan, history: History, settled: Detection, later: Detection) {
-  require settled.width <= plan.max_width and settled.time < settled_before(plan, history)
+  require settled.width <= plan.max_width and settled.time < history.end_row - plan.settling_rows()
   require later.width <= plan.max_width and later.delay <= plan.longest_delay
   require later.time + later.delay + later.width > history.end_row
-  claim not are_alongside(settled, later) and not are_alongside(later, settled)
+  claim not runs_alongside(settled, later) and not runs_alongside(later, settled)
 }
 
 pub spec fn detections_of(pieces: [Piece]) -> [Detection] { pieces.map(piece => piece.detection) }
@@ -63,6 +63,33 @@ pub spec fn took_turns(plan: Plan, history: History, accepted: [Detection], sinc
   every at, sweep in accepted {
     sweep.time < since or stands_out(plan, history.signal, accepted[..at], sweep)
   }
+}
+
+// Whether a sweep may still run alongside one that begins at `row` or later.
+pub spec fn reaches(plan: Plan, sweep: Detection, row: Int) -> Bool {
+  row <= end_of(sweep) + fringe(sweep.width) + fringe(plan.max_width)
+}
+
+pub spec fn are_apart(candidates: [Detection]) -> Bool {
+  every i, a in candidates {
+    every j, b in candidates { i == j or not runs_alongside(a, b) }
+  }
+}
+
+// Whether a detection is among these, and has either settled or lost nothing.
+pub spec fn competes(
+  plan: Plan,
+  history: History,
+  pieces: [Piece],
+  sweep: Detection,
+  since: Int,
+) -> Bool {
+  detections_of(pieces).has(sweep)
+    and (sweep.time < since or stands_out(plan, history.signal, [], sweep))
+}
+
+pub spec fn has_reported(pieces: [Piece], sweep: Detection) -> Bool {
+  pieces.has(Piece { detection: sweep, is_reported: true })
 }
 
 // Adds the newest stretch's detections to those that were held, and reports what has now settled.
@@ -81,27 +108,114 @@ pub fn regroup(plan: Plan, history: History, held: [Piece], fresh: [Detection]) 
   claim every candidate in result.candidates { result.accepted.has(candidate) }
   claim if is_shown { took_turns(plan, history, result.accepted, start) }
 
+  // One that outranks all that it meets is reported when it settles, unless its pulse already has
+  // been. It's held for as long as it matters, and nothing else is reported for its pulse.
+  spec stop = start + plan.stretch_rows
+  spec given = held + fresh.map(detection => Piece { detection })
+  claim every sweep: Detection {
+    if is_shown
+        and competes(plan, history, given, sweep, start)
+        and is_unrivaled(plan, result.accepted, sweep) {
+      (if start <= sweep.time < stop {
+        result.candidates.has(sweep)
+          or any piece in held { piece.is_reported and runs_alongside(piece.detection, sweep) }
+      })
+        and (if reaches(plan, sweep, stop) { detections_of(result.held).has(sweep) })
+        and every candidate in result.candidates {
+          candidate == sweep or not runs_alongside(candidate, sweep)
+        }
+    }
+  }
+
+  // No pulse is reported twice.
+  claim are_apart(result.candidates)
+  claim every piece in held {
+    if is_shown and piece.is_reported {
+      (every candidate in result.candidates { not runs_alongside(piece.detection, candidate) })
+        and if reaches(plan, piece.detection, stop) { result.held.has(piece) }
+    }
+  }
+
+  claim every candidate in result.candidates {
+    if reaches(plan, candidate, stop) { has_reported(result.held, candidate) }
+  }
+
+  // Nothing is made up.
+  claim every sweep in result.accepted {
+    if is_shown and sweep.time < start { detections_of(held).has(sweep) or fresh.has(sweep) }
+  }
+
+  claim every piece in result.held {
+    if is_shown {
+      (result.accepted.has(piece.detection) or (piece.detection.time >= stop and given.has(piece)))
+        and if piece.is_reported { result.candidates.has(piece.detection) or held.has(piece) }
+    }
+  }
+
   until = settled_before(plan, history)
   since = until - plan.stretch_rows
   all = held + fresh.map(detection => Piece { detection })
   var pieces = remove_shadows(plan, history, all, since)
-
+  spec ordered = pieces
   spec accepted = detections_of(pieces)
 
   var candidates = List<Detection>()
   for at in 0..pieces.size {
-    invariant detections_of(pieces) == accepted
-    invariant every candidate in candidates {
-      accepted.has(candidate) and since <= candidate.time < until
+    invariant pieces.size == ordered.size and every other, piece in pieces {
+      piece.detection == ordered[other].detection
+        and piece.is_reported
+          == (ordered[other].is_reported or (other < at and wins(ordered, other, since, until)))
     }
 
+    invariant every candidate in candidates {
+      any other in 0..at {
+        wins(ordered, other, since, until) and ordered[other].detection == candidate
+      }
+    }
+
+    invariant every other in 0..at {
+      if wins(ordered, other, since, until) { candidates.has(ordered[other].detection) }
+    }
+
+    invariant are_apart(candidates)
+
     if since <= pieces[at].detection.time < until and leads(pieces, at) {
+      prove wins(ordered, at, since, until)
       pieces[at].is_reported = true
       candidates.push(pieces[at].detection)
     }
   }
 
   candidates.sort_by(candidate => (candidate.time, candidate.delay))
+  prove are_apart(candidates)
+  prove every candidate in candidates {
+    any at in 0..ordered.size {
+      wins(ordered, at, since, until) and ordered[at].detection == candidate
+    }
+  }
+
+  prove every at in 0..ordered.size {
+    if wins(ordered, at, since, until) { candidates.has(ordered[at].detection) }
+  }
+
+  prove detections_of(pieces) == accepted
+  prove every sweep: Detection {
+    if is_shown
+        and competes(plan, history, given, sweep, start)
+        and is_unrivaled(plan, accepted, sweep) {
+      accepted.has(sweep)
+        and (if start <= sweep.time < stop {
+          candidates.has(sweep)
+            or any piece in held { piece.is_reported and runs_alongside(piece.detection, sweep) }
+        })
+        and every candidate in candidates {
+          candidate == sweep or not runs_alongside(candidate, sweep)
+        }
+    }
+  } by {
+    unrivaled_leads(plan, ordered, sweep, since, until)
+  }
+
   Grouped {
     candidates,
     held: still_needed(plan, all, pieces, until),
@@ -112,6 +226,18 @@ pub fn regroup(plan: Plan, history: History, held: [Piece], fresh: [Detection]) 
 // A piece that faded gets another chance until it settles, since what took its values may prove to
 // be the shadow of a sweep that's still arriving. A settled one stays while it can touch others.
 fn still_needed(plan: Plan, all: [Piece], kept: [Piece], until: Int) -> List<Piece> {
+  claim every piece in result {
+    kept.has(piece) or (all.has(piece) and piece.detection.time >= until)
+  }
+
+  claim every piece in kept {
+    if piece.detection.time < until and reaches(plan, piece.detection, until) { result.has(piece) }
+  }
+
+  claim every sweep in detections_of(kept) {
+    if sweep.time >= until and detections_of(all).has(sweep) { detections_of(result).has(sweep) }
+  }
+
   waiting = if all.size <= max_waiting { all } else { kept }
   settled = kept.filter(piece => {
     piece.detection.time < until <= end_of_reach(piece.detection) + fringe(plan.max_width)
@@ -131,30 +257,81 @@ fn remove_shadows(
     and since >= history.first_row
     and every piece in old pieces { is_sound(plan, history, piece, since) }
   claim if is_shown { took_turns(plan, history, detections_of(result), since) }
+  claim if is_shown {
+    every piece in result { comes_from(plan, history, piece, old pieces, since) }
+  }
+
+  claim every piece in old pieces {
+    if piece.detection.time < since { result.has(piece) }
+  }
+
+  // The first to meet a detection is that detection itself, or one that's at least as strong.
+  claim every sweep: Detection {
+    if is_shown and competes(plan, history, old pieces, sweep, since) {
+      had_its_turn(plan, detections_of(result), sweep)
+    }
+  }
 
   if pieces.is_empty() { return [] }  // This saves a copy of the history.
 
+  spec given = pieces
+  proof pieces_are_ordered(given)
   var unclaimed = history, queue = Heap.of(pieces, goes_first), kept = List<Piece>()
   var misses = 0, patience = plan.delays.size
-  while queue.pop(goes_first) is some(next) {
+  loop {
     invariant unclaimed.signal == history.signal and unclaimed.first_row == history.first_row
+    invariant is_heap(queue.items(), goes_first)
     invariant if is_shown { unclaimed.shows(plan, detections_of(kept)) }
     invariant if is_shown {
-      every piece in queue.items() { is_sound(plan, history, piece, since) }
+      every piece in queue.items() { comes_from(plan, history, piece, given, since) }
+    }
+
+    invariant if is_shown {
+      every piece in kept { comes_from(plan, history, piece, given, since) }
     }
 
     invariant if is_shown { took_turns(plan, history, detections_of(kept), since) }
+    invariant every piece in given {
+      if piece.detection.time < since { kept.has(piece) or queue.items().has(piece) }
+    }
+
+    invariant if is_shown {
+      are_in_line(plan, history, given, queue.items(), detections_of(kept), since)
+    }
+
+    spec takers = detections_of(kept)
+    spec waiting = queue.items()
+    next = take_first(edit queue) else break
+    prove if is_shown { stay_whole(plan, history, unclaimed, given, takers, since) } by {
+      unmet_stay_whole(plan, history, unclaimed, given, takers, since)
+    }
 
     if survivors(plan, unclaimed, [next], since).first() is some(piece) {
+      prove if is_shown { comes_from(plan, history, piece, given, since) }
+      prove if next.detection.time < since or is_left_of(plan, unclaimed, next, next) {
+        piece == next
+      }
+
       // One that has lost some of its sum may no longer be the strongest.
-      if queue.peek() is some(rival) and goes_first(rival, piece) {
-        queue.push(piece, goes_first)
+      if is_outranked(piece, queue) {
+        put_back(edit queue, piece)
       } else {
-        spec takers = detections_of(kept)
         prove if is_shown and piece.detection.time >= since {
           stands_out(plan, history.signal, takers, piece.detection)
         } by {
           sums.window_is_the_signals(plan, unclaimed, takers, piece.detection)
+        }
+
+        prove if is_shown {
+          are_in_line(plan, history, given, queue.items(), takers + [piece.detection], since)
+        } by {
+          prove every sweep: Detection {
+            if competes(plan, history, given, sweep, since) {
+              is_in_line(plan, queue.items(), takers + [piece.detection], sweep)
+            }
+          } by {
+            takes_its_turn(plan, takers, piece.detection, sweep)
+          }
         }
 
         erase(edit unclaimed, plan, piece.detection, proof_only(takers))
@@ -164,15 +341,57 @@ fn remove_shadows(
       }
     }
 
+    prove if is_shown {
+      are_in_line(plan, history, given, queue.items(), takers, since)
+    }
+
     // Heavy interference casts so many shadows that it's far quicker to sum them all together.
     misses += 1
     if misses == patience {
-      queue = Heap.of(survivors(plan, unclaimed, queue.unordered(), since), goes_first)
+      left = survivors(plan, unclaimed, queue.unordered(), since)
+      prove if is_shown { are_in_line(plan, history, given, left, takers, since) }
+      prove if is_shown {
+        every piece in left { comes_from(plan, history, piece, given, since) }
+      }
+
+      proof pieces_are_ordered(left)
+      queue = Heap.of(left, goes_first)
       patience *= 4
     }
   }
 
   kept
+}
+
+fn take_first(edit queue: Heap<Piece>) -> Piece? {
+  proved require is_heap(queue.items(), goes_first)
+  claim is_heap(queue.items(), goes_first)
+  claim if result is none { (old queue).items() == [] }
+  claim every piece: Piece {
+    (old queue).items().has(piece) == (result == piece or queue.items().has(piece))
+  }
+
+  proof pieces_are_ordered(queue.items())
+  queue.pop(goes_first)
+}
+
+fn put_back(edit queue: Heap<Piece>, piece: Piece) {
+  proved require is_heap(queue.items(), goes_first)
+  claim is_heap(queue.items(), goes_first)
+  claim every other: Piece {
+    queue.items().has(other) == (other == piece or (old queue).items().has(other))
+  }
+
+  proof pieces_are_ordered(queue.items() + [piece])
+  queue.push(piece, goes_first)
+}
+
+fn is_outranked(piece: Piece, queue: Heap<Piece>) -> Bool {
+  proved require is_heap(queue.items(), goes_first)
+  claim result == queue.items().any(rival => goes_first(rival, piece))
+
+  proof first_is_strongest(queue.items(), piece)
+  queue.peek() is some(rival) and goes_first(rival, piece)
 }
 
 // Sums the pieces again, and returns those that are still strong enough. Those from before `since`
@@ -303,6 +522,9 @@ fn goes_first(a: Piece, b: Piece) -> Bool { a.detection.outranks(b.detection) }
 
 // Whether a piece stands for its pulse.
 fn leads(pieces: [Piece], at: Int) -> Bool {
+  require 0 <= at < pieces.size
+  claim result == is_leader(pieces, at)
+
   for other_at, other in pieces {
     has_priority = other_at < at or other.is_reported
     if has_priority and are_alongside(other.detection, pieces[at].detection) { return false }
@@ -313,6 +535,8 @@ fn leads(pieces: [Piece], at: Int) -> Bool {
 
 // Whether two sweeps, with their fringes, touch at both the top and the bottom of the band.
 fn are_alongside(a: Detection, b: Detection) -> Bool {
+  claim result == runs_alongside(a, b)
+
   gap = fringe(a.width) + fringe(b.width)
   at_top = b.time - a.time
   at_bottom = at_top + b.delay - a.delay

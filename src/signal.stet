@@ -136,6 +136,56 @@ pub spec fn is_peak(plan: Plan, signal: [Stretch], sweep: Detection) -> Bool {
   }
 }
 
+// Whether the gap between two sweeps is at most their two widths plus two rows, at both ends of the
+// band. They're then one pulse.
+pub spec fn runs_alongside(a: Detection, b: Detection) -> Bool {
+  are_close(a.time, a.width, b.time, b.width)
+    and are_close(a.time + a.delay, a.width, b.time + b.delay, b.width)
+}
+
+spec fn are_close(a: Int, a_width: Int, b: Int, b_width: Int) -> Bool {
+  max(b - (a + a_width), a - (b + b_width)) <= a_width + b_width + 2
+}
+
+// Whether `taker` would take any of a sweep's values.
+pub spec fn crosses(plan: Plan, taker: Detection, sweep: Detection) -> Bool {
+  opaque
+
+  any channel in 0..plan.channels {
+    any row in 0..sweep.width {
+      takes(plan, taker, channel, arrival(plan, sweep.delay, sweep.time + row, channel))
+    }
+  }
+}
+
+pub spec fn meets(plan: Plan, other: Detection, sweep: Detection) -> Bool {
+  runs_alongside(other, sweep) or crosses(plan, other, sweep)
+}
+
+// Whether a sweep outranks each of the others that crosses it or runs alongside it.
+pub spec fn is_unrivaled(plan: Plan, others: [Detection], sweep: Detection) -> Bool {
+  every other in others {
+    if other != sweep and meets(plan, other, sweep) { sweep.outranks(other) }
+  }
+}
+
+// A sweep that nothing crosses has its whole sum.
+pub proof fn is_left_whole(plan: Plan, signal: [Stretch], takers: [Detection], sweep: Detection) {
+  require every taker in takers { not crosses(plan, taker, sweep) }
+  claim sum_left(plan, signal, takers, sweep) == sum_left(plan, signal, [], sweep)
+
+  prove every row in 0..sweep.width {
+    line_sum(plan, signal, takers, sweep.delay, sweep.time + row)
+      == line_sum(plan, signal, [], sweep.delay, sweep.time + row)
+  } by {
+    prove every channel in 0..plan.channels {
+      every taker in takers {
+        not takes(plan, taker, channel, arrival(plan, sweep.delay, sweep.time + row, channel))
+      }
+    }
+  }
+}
+
 // Another stretch leaves the earlier rows as they were, and supplies the next ones.
 pub proof fn grows_at_the_end(
   plan: Plan,

@@ -24,3 +24,145 @@ spec fn has_the_whole(kept: [Piece], plan: Plan, unclaimed: History, pieces: [Pi
 spec fn is_one_trial(pieces: [Piece]) -> Bool {
   every piece in pieces { piece.detection.delay == pieces[0].detection.delay }
 }
+
+spec fn is_leader(pieces: [Piece], at: Int) -> Bool {
+  0 <= at < pieces.size and every other_at, other in pieces {
+    if other_at < at or other.is_reported {
+      not runs_alongside(other.detection, pieces[at].detection)
+    }
+  }
+}
+
+spec fn wins(pieces: [Piece], at: Int, since: Int, until: Int) -> Bool {
+  is_leader(pieces, at) and since <= pieces[at].detection.time < until
+}
+
+spec fn comes_from(plan: Plan, history: History, piece: Piece, given: [Piece], since: Int) -> Bool {
+  is_sound(plan, history, piece, since) and if piece.detection.time < since { given.has(piece) }
+}
+
+spec fn is_unmet(plan: Plan, accepted: [Detection], sweep: Detection) -> Bool {
+  every other in accepted { not meets(plan, other, sweep) }
+}
+
+spec fn had_its_turn(plan: Plan, accepted: [Detection], sweep: Detection) -> Bool {
+  opaque
+
+  any at, other in accepted {
+    meets(plan, other, sweep)
+      and not sweep.outranks(other)
+      and is_unmet(plan, accepted[..at], sweep)
+  }
+}
+
+spec fn is_in_line(plan: Plan, queue: [Piece], accepted: [Detection], sweep: Detection) -> Bool {
+  had_its_turn(plan, accepted, sweep)
+    or (is_unmet(plan, accepted, sweep) and any piece in queue { piece.detection == sweep })
+}
+
+spec fn are_in_line(
+  plan: Plan,
+  history: History,
+  given: [Piece],
+  queue: [Piece],
+  accepted: [Detection],
+  since: Int,
+) -> Bool {
+  every sweep: Detection {
+    if competes(plan, history, given, sweep, since) { is_in_line(plan, queue, accepted, sweep) }
+  }
+}
+
+// Whether summing again changes nothing for the sweeps that no accepted one has met.
+spec fn stay_whole(
+  plan: Plan,
+  history: History,
+  unclaimed: History,
+  given: [Piece],
+  accepted: [Detection],
+  since: Int,
+) -> Bool {
+  every sweep: Detection {
+    if competes(plan, history, given, sweep, since)
+        and is_unmet(plan, accepted, sweep)
+        and sweep.time >= since {
+      sweep.sum == window_sum(plan, unclaimed, sweep)
+    }
+  }
+}
+
+proof fn unmet_stay_whole(
+  plan: Plan,
+  history: History,
+  unclaimed: History,
+  given: [Piece],
+  accepted: [Detection],
+  since: Int,
+) {
+  require unclaimed.shows(plan, accepted)
+    and unclaimed.signal == history.signal
+    and unclaimed.first_row <= since
+  claim stay_whole(plan, history, unclaimed, given, accepted, since)
+
+  prove every sweep: Detection {
+    if competes(plan, history, given, sweep, since)
+        and is_unmet(plan, accepted, sweep)
+        and sweep.time >= since {
+      sweep.sum == window_sum(plan, unclaimed, sweep)
+    }
+  } by {
+    signal.is_left_whole(plan, history.signal, accepted, sweep)
+    sums.window_is_the_signals(plan, unclaimed, accepted, sweep)
+  }
+}
+
+proof fn takes_its_turn(plan: Plan, accepted: [Detection], next: Detection, sweep: Detection) {
+  claim if had_its_turn(plan, accepted, sweep) { had_its_turn(plan, accepted + [next], sweep) }
+  claim if is_unmet(plan, accepted, sweep)
+      and meets(plan, next, sweep)
+      and not sweep.outranks(next) {
+    had_its_turn(plan, accepted + [next], sweep)
+  }
+
+  prove every at in 0..accepted.size + 1 { (accepted + [next])[..at] == accepted[..at] }
+  prove (accepted + [next])[accepted.size] == next
+}
+
+proof fn unrivaled_leads(plan: Plan, pieces: [Piece], sweep: Detection, since: Int, until: Int) {
+  spec accepted = detections_of(pieces)
+
+  require had_its_turn(plan, accepted, sweep) and is_unrivaled(plan, accepted, sweep)
+
+  claim any at, piece in pieces {
+    piece.detection == sweep
+      and every other in 0..at { not runs_alongside(pieces[other].detection, sweep) }
+  }
+
+  claim every at, piece in pieces {
+    if wins(pieces, at, since, until) and runs_alongside(piece.detection, sweep) {
+      piece.detection == sweep
+    }
+  }
+}
+
+proof fn pieces_are_ordered(pieces: [Piece]) { claim is_strict_weak_order(pieces, goes_first) }
+
+proof fn first_is_strongest(heap: [Piece], piece: Piece) {
+  require is_heap(heap, goes_first)
+  claim every at, rival in heap {
+    if goes_first(rival, piece) { goes_first(heap[0], piece) }
+  } by {
+    outranks_up_the_heap(heap, piece, at)
+  }
+}
+
+proof fn outranks_up_the_heap(heap: [Piece], piece: Piece, at: Int) {
+  require is_heap(heap, goes_first) and 0 <= at < heap.size and goes_first(heap[at], piece)
+  decreases at
+  claim goes_first(heap[0], piece)
+
+  if at > 0 {
+    detect.ranks_are_ordered(heap[at].detection, heap[(at - 1) / 2].detection, piece.detection)
+    outranks_up_the_heap(heap, piece, (at - 1) / 2)
+  }
+}
