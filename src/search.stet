@@ -1,10 +1,11 @@
 // One client's search. It takes bytes as they arrive, and works on them a stretch at a time.
 import cores
 import ./cutter { Cutter }
-import ./detect { Detection }
-import ./group { Piece }
+import ./detect { Detection, Found }
+import ./group { Grouped, Piece }
 import ./history { History }
 import ./plan { Plan }
+import ./replay { Run }
 import ./signal { Stretch }
 import ./stretch
 import ./sums
@@ -25,13 +26,27 @@ pub type Search {
   history: History,
   mask: List<Int> = [],
   held: List<Piece> = [],
+  pub readonly sent: ProofOnly<List<Event>> = proof_only([]),  // all that it has returned
+  accepted: ProofOnly<List<Detection>> = proof_only([]),
+}
+
+// All the bytes that have been added.
+pub spec fn Search.stream(self) -> [u8] { @cutter.stream() }
+
+pub spec fn Search.run(self) -> Run {
+  Run { history: @history, held: @held, mask: @mask, accepted: @accepted, sent: @sent }
 }
 
 // Whether it can take more of the stream, which it can't once it has finished or been interrupted.
-pub spec fn Search.is_open(self) -> Bool { @history.shows(@plan, []) }
+pub spec fn Search.is_open(self) -> Bool {
+  @cutter.size == replay.stretch_bytes(@plan)
+    and @last_stretch == @cutter.cut.last_items(@cutter.size)
+    and identical(replay.of_stretches(@plan, @cutter.cut), some(@run()))
+}
 
 pub fn Search.new(plan: Plan) -> Search {
-  claim result.is_open()
+  claim result.is_open() and identical(result.plan, plan)
+  claim result.stream() == [] and result.sent == []
 
   Search { plan, cutter: Cutter(plan.stretch_rows * plan.channels), history: History(plan) }
 }
@@ -41,65 +56,116 @@ pub fn Search.room(self) -> Int { @cutter.room() }
 
 pub fn Search.add(edit self, bytes: [u8]) -> List<Event> {
   proved require @is_open()
-  claim if succeeds { @is_open() }
+  claim identical(@plan, old @plan)
+  claim if succeeds { @is_open() and @stream() == (old self).stream() + bytes }
+  claim if succeeds { @sent == old @sent + result }
 
+  // What it has returned depends only on the stream, however that was divided.
+  claim if succeeds { identical(replay.so_far(@plan, @stream()), some(@run())) }
+
+  spec earlier = @cutter.cut
   rows = @cutter.add(bytes) else return []
+  prove @cutter.cut == earlier + rows and rows.size == @cutter.size
   var events = @add_stretch(rows, @plan.stretch_rows)
+  prove @cutter.cut[..@cutter.cut.size - @cutter.size] == earlier
+    and @cutter.cut[@cutter.cut.size - @cutter.size..] == rows
   @last_stretch = rows
-  if @settled_before() > 0 { events.push(:searched(@settled_before())) }
+  if @settled_before() > 0 { @announce(edit events, :searched(@settled_before())) }
   events
 }
 
 // Searches what's left at the end of the stream, which has to be whole rows.
 pub fn Search.finish(edit self) -> List<Event> {
   proved require @is_open()
+  claim identical(@plan, old @plan) and @stream() == (old self).stream()
+  claim if succeeds { @sent == old @sent + result }
+  claim if succeeds { identical(replay.complete(@plan, @stream()), some(@run())) }
 
+  prove @stream().size % @cutter.size == @cutter.rest.size
+  prove identical(replay.so_far(@plan, @stream()), some(@run()))
   fresh = @cutter.rest.size / @plan.channels
   end_of_stream = @history.end_row + fresh
   var events = List<Event>()
   if fresh > 0 {
     rows = @last_stretch + @cutter.rest
+    prove rows.last_items(@cutter.size) == @stream().last_items(@cutter.size)
     events = @add_stretch(rows.last_items(@cutter.size), fresh)
   }
 
   // Silence lets the sweeps that were cut off end, and the last pulses settle.
-  silence = List.filled(@plan.channels, stretch.masked(@plan))
-  while @settled_before() < end_of_stream { events.append(@search(silence)) }
+  silence = stretch.silence(@plan)
+  while @settled_before() < end_of_stream {
+    invariant identical(@plan, old @plan)
+      and identical(@cutter, old @cutter)
+      and @sent == old @sent + events
+    invariant identical(
+      replay.complete(@plan, @stream()),
+      replay.settled(@plan, @run(), end_of_stream),
+    )
+
+    events.append(@search(silence))
+  }
+
   events
 }
 
 fn Search.settled_before(self) -> Int { group.settled_before(@plan, @history) }
 
+fn Search.announce(edit self, edit events: List<Event>, take event: Event) {
+  @sent = proof_only(@sent + [event])
+  events.push(event)
+}
+
 fn Search.add_stretch(edit self, rows: [u8], fresh: Size) -> List<Event> {
-  proved require @is_open()
-  claim if succeeds { @is_open() }
+  claim identical(@plan, old @plan) and identical(@cutter, old @cutter)
+  claim if succeeds { @sent == old @sent + result }
+  claim if succeeds {
+    identical(replay.with_rows(@plan, (old self).run(), rows, fresh), some(@run()))
+  }
 
   channels = cores.compute(() => stretch.clean(@plan, rows, fresh)) else fail Interrupted {}
 
   var events = List<Event>()
   mask = stretch.masked_channels(channels)
-  if mask != @mask { events.push(:mask(@history.end_row, mask)) }
+  if mask != @mask { @announce(edit events, :mask(@history.end_row, mask)) }
   @mask = mask
   events + @search(channels)
 }
 
 fn Search.search(edit self, channels: Stretch) -> List<Event> {
-  proved require @is_open() and signal.fits(@plan, channels)
-  claim if succeeds { @is_open() }
+  claim identical(@plan, old @plan) and identical(@cutter, old @cutter)
+  claim if succeeds { @sent == old @sent + result }
+  claim if succeeds {
+    identical(replay.with_stretch(@plan, (old self).run(), channels), some(@run()))
+  }
 
   from_row = @history.end_row
   @history.push(@plan, channels)
+  prove identical(replay.pushed(old @history, @plan, channels), some(@history))
 
-  jobs = sums.in_batches(@plan.delays)
-  found = cores.map(jobs, delays => detect.in_newest_stretch(@plan, @history, delays))
-  fresh = found.flat_map(job => job.detections)
-  grouped = cores.compute(() => group.regroup(@plan, @history, @held, fresh))
-    else fail Interrupted {}
+  found = detect_on_cores(@plan, @history)
+  grouped = regroup_on_helper(@plan, @history, @held, found.flat_map(job => job.detections))
+  @accepted = proof_only(@accepted + grouped.accepted)
   @held = grouped.held
 
   var events = List<Event>()
   dropped = found.sum(job => job.dropped)
   if dropped > 0 { events.push(:crowded(from_row, dropped)) }
-  for candidate in grouped.candidates { events.push(:candidate(candidate)) }
+  events.append(grouped.candidates.map(candidate => Event.candidate(candidate)))
+  @sent = proof_only(@sent + events)
   events
+}
+
+fn detect_on_cores(plan: Plan, history: History) -> List<Found> {
+  claim if succeeds { identical(replay.found_by_jobs(plan, history), some(result)) }
+
+  cores.map(sums.in_batches(plan.delays), delays => detect.in_newest_stretch(plan, history, delays))
+}
+
+fn regroup_on_helper(plan: Plan, history: History, held: [Piece], fresh: [Detection]) -> Grouped {
+  claim if succeeds {
+    identical(replay.regrouped(plan, history, held, fresh), some(result))
+  }
+
+  cores.compute(() => group.regroup(plan, history, held, fresh)) else fail Interrupted {}
 }

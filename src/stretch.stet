@@ -96,7 +96,9 @@ spec fn is_filled(column: [u8], rows: [u8], channels: Int, channel: Int, until: 
   }
 }
 
-pub fn masked(plan: Plan) -> Channel {
+pub fn silence(plan: Plan) -> List<Channel> { List.filled(plan.channels, masked(plan)) }
+
+fn masked(plan: Plan) -> Channel {
   claim result.is_masked and result.holds(plan, [])
 
   values = List.filled(plan.stretch_rows, i16(0))

@@ -1,0 +1,138 @@
+// What a search has done after some bytes, for claims. It only sees the plan and the bytes, so it
+// can't depend on how they arrived. `Search` is proved to give the same replies.
+//
+// It's none where a step would panic, as it does if a number overflows.
+import ./detect { Detection, Found }
+import ./group { Piece }
+import ./history { History }
+import ./plan { Delay, Plan }
+import ./search { Event }
+import ./signal { Stretch }
+import ./stretch
+import ./sums
+
+// The most items that a list in the running program can have.
+const max_items = 1 << 48
+
+pub spec data Run {
+  history: History,
+  held: List<Piece> = [],
+  mask: List<Int> = [],
+  accepted: List<Detection> = [],  // all that have had strength of their own, in any stretch
+  sent: List<Event> = [],
+}
+
+pub spec fn stretch_bytes(plan: Plan) -> Int {
+  claim result >= 512
+
+  plan.stretch_rows * plan.channels
+}
+
+// The search once `stream` has arrived.
+pub spec fn so_far(plan: Plan, stream: [u8]) -> Run? {
+  of_stretches(plan, stream[..stream.size - stream.size % stretch_bytes(plan)])
+}
+
+// The search once `stream` has arrived and ended.
+pub spec fn complete(plan: Plan, stream: [u8]) -> Run? {
+  var run = try so_far(plan, stream)
+  fresh = stream.size % stretch_bytes(plan) / plan.channels
+  end = run.history.end_row + fresh
+  if fresh > 0 {
+    run = try with_rows(plan, run, stream.last_items(stretch_bytes(plan)), fresh)
+  }
+
+  settled(plan, run, end)
+}
+
+pub spec fn of_stretches(plan: Plan, bytes: [u8]) -> Run? {
+  decreases bytes.size
+
+  last = bytes.size - stretch_bytes(plan)
+  if last < 0 { return Run { history: try new_history(plan) } }
+  run = try with_rows(plan, try of_stretches(plan, bytes[..last]), bytes[last..], plan.stretch_rows)
+  until = run.history.end_row - plan.settling_rows()
+  if until > 0 { Run { ..run, sent: run.sent + [:searched(until)] } } else { run }
+}
+
+// Adds silence until all before the row `end` has settled.
+pub spec fn settled(plan: Plan, run: Run, end: Int) -> Run? {
+  decreases end + plan.settling_rows() - run.history.end_row
+
+  if run.history.end_row - plan.settling_rows() >= end { return run }
+  settled(plan, try with_stretch(plan, run, try silence(plan)), end)
+}
+
+pub spec fn with_rows(plan: Plan, run: Run, rows: [u8], fresh: Int) -> Run? {
+  opaque
+
+  if rows.size > max_items
+      or not (1 <= fresh <= min(rows.size / plan.channels, plan.stretch_rows)) {
+    return none
+  }
+
+  channels = try cleaned(plan, rows, fresh)
+  mask = try masked_in(channels)
+  sent = if mask == run.mask { run.sent } else { run.sent + [:mask(run.history.end_row, mask)] }
+  with_stretch(plan, Run { ..run, mask, sent }, channels)
+}
+
+pub spec fn with_stretch(plan: Plan, run: Run, channels: Stretch) -> Run? {
+  opaque
+
+  claim if result is some(next) {
+    next.history.end_row == run.history.end_row + plan.stretch_rows
+  }
+
+  if channels.size > max_items { return none }
+  history = try pushed(run.history, plan, channels)
+  found = try found_by_jobs(plan, history)
+  fresh = found.flat_map(job => job.detections)
+  dropped = found.sum(job => job.dropped)
+  if max(fresh.size, run.held.size) > max_items or dropped > Int.max_value() { return none }
+  grouped = try regrouped(plan, history, run.held, fresh)
+
+  warning: [Event] = if dropped > 0 { [:crowded(run.history.end_row, dropped)] } else { [] }
+  Run {
+    ..run,
+    history,
+    held: grouped.held,
+    accepted: run.accepted + grouped.accepted,
+    sent: run.sent + warning + grouped.candidates.map(candidate => Event.candidate(candidate)),
+  }
+}
+
+pub spec fn found_by_jobs(plan: Plan, history: History) -> List<Found>? {
+  jobs = try jobs_of(plan)
+  if jobs.any(delays => found_in(plan, history, delays) is none) { return none }
+  jobs.map(delays => found_in(plan, history, delays) else Found {})
+}
+
+// These are the server's own steps. To a proof, each is none if its step doesn't return.
+pub fn new_history(plan: Plan) -> History? { History(plan) }
+pub fn silence(plan: Plan) -> Stretch? { stretch.silence(plan) }
+pub fn masked_in(channels: Stretch) -> List<Int>? { stretch.masked_channels(channels) }
+pub fn jobs_of(plan: Plan) -> List<[Delay]>? { sums.in_batches(plan.delays) }
+
+pub fn cleaned(plan: Plan, rows: [u8], fresh: Size) -> Stretch? { stretch.clean(plan, rows, fresh) }
+
+pub fn pushed(history: History, plan: Plan, channels: Stretch) -> History? {
+  claim if result is some(moved) { moved.end_row == history.end_row + plan.stretch_rows }
+
+  var next = copy history
+  next.push(plan, channels)
+  next
+}
+
+pub fn found_in(plan: Plan, history: History, delays: [Delay]) -> Found? {
+  detect.in_newest_stretch(plan, history, delays)
+}
+
+pub fn regrouped(
+  plan: Plan,
+  history: History,
+  held: [Piece],
+  fresh: [Detection],
+) -> group.Grouped? {
+  group.regroup(plan, history, held, fresh)
+}
