@@ -5,6 +5,7 @@ import ./detect { Detection, Found }
 import ./group { Grouped, Piece }
 import ./history { History }
 import ./plan { Plan }
+import ./promises
 import ./replay { Run }
 import ./signal { Stretch }
 import ./stretch
@@ -32,6 +33,9 @@ pub type Search {
 
 // All the bytes that have been added.
 pub spec fn Search.stream(self) -> [u8] { @cutter.stream() }
+
+// Those of them that are in whole stretches.
+pub spec fn Search.searched_bytes(self) -> [u8] { @cutter.cut }
 
 pub spec fn Search.run(self) -> Run {
   Run { history: @history, held: @held, mask: @mask, accepted: @accepted, sent: @sent }
@@ -62,6 +66,9 @@ pub fn Search.add(edit self, bytes: [u8]) -> List<Event> {
 
   // What it has returned depends only on the stream, however that was divided.
   claim if succeeds { identical(replay.so_far(@plan, @stream()), some(@run())) }
+  claim if succeeds { promises.are_kept(@plan, @searched_bytes(), @run()) } by {
+    promises.are_kept_so_far(@plan, @cutter.cut, @run())
+  }
 
   spec earlier = @cutter.cut
   rows = @cutter.add(bytes) else return []
@@ -76,10 +83,13 @@ pub fn Search.add(edit self, bytes: [u8]) -> List<Event> {
 
 // Searches what's left at the end of the stream, which has to be whole rows.
 pub fn Search.finish(edit self) -> List<Event> {
-  proved require @is_open()
+  proved require @is_open() and @stream().size % @plan.channels == 0
   claim identical(@plan, old @plan) and @stream() == (old self).stream()
   claim if succeeds { @sent == old @sent + result }
   claim if succeeds { identical(replay.complete(@plan, @stream()), some(@run())) }
+  claim if succeeds { promises.are_kept(@plan, @stream(), @run()) } by {
+    promises.are_kept_at_the_end(@plan, @stream(), @run())
+  }
 
   prove @stream().size % @cutter.size == @cutter.rest.size
   prove identical(replay.so_far(@plan, @stream()), some(@run()))

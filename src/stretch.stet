@@ -27,30 +27,30 @@ pub spec fn Channel.holds(self, plan: Plan, raw: [u8]) -> Bool {
   }
 }
 
-pub spec fn Channel.was_measured_on(self, raw: [u8]) -> Bool {
-  1 <= raw.size <= 1 << 48
-    and noise.measure(raw) returns _
-    and @baseline == noise.measure(raw).baseline
-    and @variance == noise.measure(raw).variance
+pub spec fn noise_of(raw: [u8]) -> Noise? {
+  if 1 <= raw.size <= 1 << 48 and noise.measure(raw) returns measured { return measured }
+  none
+}
+
+// Whether each channel has its own column's last `fresh` values, and that column's baseline and
+// variance, unless it's masked, as a listed one is.
+pub spec fn are_clean(plan: Plan, rows: [u8], fresh: Int, channels: [Channel]) -> Bool {
+  fresh >= 0 and channels.size == plan.channels and every at, channel in channels {
+    column = column_of(rows, plan.channels, at)
+    channel.holds(plan, column.last_items(fresh))
+      and (channel.is_masked
+        or (not plan.is_listed[at]
+          and noise_of(column) is some(measured)
+          and channel.baseline == measured.baseline
+          and channel.variance == measured.variance))
+  }
 }
 
 // The stretch is the last `fresh` of `rows`. It's only short at the end of a stream, where the rows
 // before it help to measure the noise, and its channels are padded with zeros.
 pub fn clean(plan: Plan, rows: [u8], fresh: Size) -> List<Channel> {
   require 1 <= fresh <= min(rows.size / plan.channels, plan.stretch_rows)
-  claim result.size == plan.channels
-  claim every channel in 0..plan.channels {
-    if plan.is_listed[channel] { result[channel].is_masked }
-  }
-
-  // Each channel has its own column's values, and that column's baseline and variance.
-  claim every at, channel in result {
-    channel.holds(plan, column_of(rows, plan.channels, at)[rows.size / plan.channels - fresh..])
-  }
-
-  claim every at, channel in result {
-    channel.is_masked or channel.was_measured_on(column_of(rows, plan.channels, at))
-  }
+  claim are_clean(plan, rows, fresh, result)
 
   columns = transposed(rows, plan.channels)
   noises = columns.map(values => noise.measure(values))

@@ -40,9 +40,15 @@ fn run_search(edit connection: listener.Connection) {
 
   var running = Search(plan), total_rows = 0
   while read_command(edit connection) is :rows(count) {
+    invariant running.is_open() and identical(running.plan, plan)
+    invariant running.stream().size == total_rows * plan.channels
+
     // A block is never held whole, so it can be of any size.
     var left = count * plan.channels
     while left > 0 {
+      invariant running.is_open() and identical(running.plan, plan) and left >= 0
+      invariant running.stream().size + left == (total_rows + count) * plan.channels
+
       bytes = connection.read_some(min(left, running.room()))
       left -= bytes.size
       send_events(edit connection, running.add(bytes))

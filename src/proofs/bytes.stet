@@ -1,0 +1,195 @@
+// Why a search's values and `mask` lines reflect its bytes.
+part of promises
+
+spec fn is_in_step(plan: Plan, stream: [u8], run: Run) -> Bool {
+  reflects_bytes(plan, stream, run)
+    and run.history.end_row == run.history.signal.size * plan.stretch_rows
+    and every row: Int {
+      if row >= run.history.end_row { mask_at(run.sent, row) == run.mask }
+    }
+}
+
+proof fn mask_stays(sent: [Event], more: [Event], row: Int) {
+  require every event in more { event is not :mask(_, _) }
+  decreases more.size
+  claim mask_at(sent + more, row) == mask_at(sent, row)
+
+  if more.size > 0 {
+    mask_stays(sent, more[..more.size - 1], row)
+    prove (sent + more)[..sent.size + more.size - 1] == sent + more[..more.size - 1]
+  }
+}
+
+proof fn search_leaves_masks(plan: Plan, run: Run, channels: Stretch, next: Run) {
+  require identical(replay.with_stretch(plan, run, channels), some(next))
+  claim next.history.signal == run.history.signal + [channels] and next.mask == run.mask
+  claim every row: Int { mask_at(next.sent, row) == mask_at(run.sent, row) } by {
+    prove next.sent == run.sent + next.sent[run.sent.size..]
+    mask_stays(run.sent, next.sent[run.sent.size..], row)
+  }
+}
+
+proof fn rows_are_masked(plan: Plan, run: Run, rows: [u8], fresh: Int, next: Run) {
+  require identical(replay.with_rows(plan, run, rows, fresh), some(next))
+  require every row: Int {
+    if row >= run.history.end_row { mask_at(run.sent, row) == run.mask }
+  }
+
+  claim next.history.end_row == run.history.end_row + plan.stretch_rows
+  claim every row: Int {
+    mask_at(next.sent, row)
+      == if row < run.history.end_row { mask_at(run.sent, row) } else { next.mask }
+  }
+
+  claim next.history.signal.last() is some(channels)
+    and next.history.signal == run.history.signal + [channels]
+    and stretch.are_clean(plan, rows, fresh, channels)
+    and every at in 0..plan.channels { next.mask.has(at) == channels[at].is_masked }
+
+  if rows.size <= 1 << 48
+      and 1 <= fresh <= min(rows.size / plan.channels, plan.stretch_rows)
+      and replay.cleaned(plan, rows, fresh) is some(channels)
+      and replay.masked_in(channels) is some(mask) {
+    spec sent = if mask == run.mask {
+      run.sent
+    } else {
+      run.sent + [:mask(run.history.end_row, mask)]
+    }
+
+    search_leaves_masks(plan, Run { ..run, mask, sent }, channels, next)
+  }
+}
+
+proof fn rows_are_reflected(plan: Plan, stream: [u8], run: Run, fresh: Int, next: Run) {
+  spec first = run.history.end_row
+  spec rows = stream.last_items(stretch_bytes(plan))
+
+  require first >= 0 and fresh >= 1 and stream.size == (first + fresh) * plan.channels
+  require is_in_step(plan, stream[..first * plan.channels], run)
+  require identical(replay.with_rows(plan, run, rows, fresh), some(next))
+
+  claim is_in_step(plan, stream, next) and next.history.end_row == first + plan.stretch_rows
+  claim fresh <= plan.stretch_rows
+
+  rows_are_masked(plan, run, rows, fresh, next)
+  if next.history.signal.last() is some(channels) {
+    prove every row in 0..next.history.end_row {
+      every channel in 0..plan.channels { reflects_byte(plan, stream, next, row, channel) }
+    } by {
+      signal.grows_at_the_end(plan, run.history.signal, channels, channel, row)
+      if row < first {
+        earlier_byte_stays(plan, stream, run.history.signal.size, row, channel)
+        prove reflects_byte(plan, stream[..first * plan.channels], run, row, channel)
+      } else {
+        fresh_byte_is_found(plan, stream, run.history.signal.size, fresh, row, channel)
+      }
+    }
+  }
+}
+
+proof fn earlier_byte_stays(plan: Plan, stream: [u8], stretches: Int, row: Int, channel: Int) {
+  spec first = stretches * plan.stretch_rows
+
+  require 0 <= row < first and first * plan.channels <= stream.size and 0 <= channel < plan.channels
+
+  spec earlier = stream[..first * plan.channels]
+  claim stream.get(row * plan.channels + channel) == earlier.get(row * plan.channels + channel)
+  claim measured_bytes(plan, stream, row) == measured_bytes(plan, earlier, row)
+
+  prove row / plan.stretch_rows + 1 <= stretches
+  prove (row / plan.stretch_rows + 1) * stretch_bytes(plan) <= stretches * stretch_bytes(plan)
+}
+
+proof fn fresh_byte_is_found(
+  plan: Plan,
+  stream: [u8],
+  stretches: Int,
+  fresh: Int,
+  row: Int,
+  channel: Int,
+) {
+  spec first = stretches * plan.stretch_rows
+  spec rows = stream.last_items(stretch_bytes(plan))
+
+  require stretches >= 0
+    and 1 <= fresh <= plan.stretch_rows
+    and stream.size == (first + fresh) * plan.channels
+  require first <= row < first + plan.stretch_rows and 0 <= channel < plan.channels
+
+  claim measured_bytes(plan, stream, row) == rows
+  claim stream.get(row * plan.channels + channel)
+    == column_of(rows, plan.channels, channel).last_items(fresh).get(row - first)
+
+  spec count = min(first + fresh, plan.stretch_rows)
+  prove row / plan.stretch_rows == stretches
+  prove stream.size <= (stretches + 1) * stretch_bytes(plan)
+  prove rows.size == count * plan.channels
+  prove rows.size / plan.channels == count
+  spec at = count - fresh + row - first
+  prove row * plan.channels + channel == stream.size - rows.size + (at * plan.channels + channel)
+  prove (at * plan.channels + channel < rows.size) == (row - first < fresh)
+}
+
+proof fn stretches_are_reflected(plan: Plan, bytes: [u8]) {
+  require bytes.size % stretch_bytes(plan) == 0
+  decreases bytes.size
+  claim if replay.of_stretches(plan, bytes) is some(run) {
+    is_in_step(plan, bytes, run) and bytes.size == run.history.end_row * plan.channels
+  }
+
+  spec last = bytes.size - stretch_bytes(plan)
+  if last >= 0
+      and replay.of_stretches(plan, bytes[..last]) is some(run)
+      and replay.with_rows(plan, run, bytes[last..], plan.stretch_rows) is some(next) {
+    stretches_are_reflected(plan, bytes[..last])
+    rows_are_reflected(plan, bytes, run, plan.stretch_rows, next)
+    spec until = next.history.end_row - plan.settling_rows()
+    spec told = Run { ..next, sent: next.sent + [:searched(until)] }
+    prove every row: Int { mask_at(told.sent, row) == mask_at(next.sent, row) }
+    prove is_in_step(plan, bytes, told)
+  }
+}
+
+proof fn silence_is_reflected(plan: Plan, stream: [u8], run: Run, end: Int) {
+  require is_in_step(plan, stream, run) and stream.size <= run.history.end_row * plan.channels
+  decreases end + plan.settling_rows() - run.history.end_row
+  claim if replay.settled(plan, run, end) is some(last) { is_in_step(plan, stream, last) }
+
+  if run.history.end_row - plan.settling_rows() < end
+      and replay.silence(plan) is some(channels)
+      and replay.with_stretch(plan, run, channels) is some(next) {
+    search_leaves_masks(plan, run, channels, next)
+    prove every row in 0..next.history.end_row {
+      every channel in 0..plan.channels { reflects_byte(plan, stream, next, row, channel) }
+    } by {
+      signal.grows_at_the_end(plan, run.history.signal, channels, channel, row)
+      if row < run.history.end_row {
+        prove reflects_byte(plan, stream, run, row, channel)
+      } else {
+        prove row * plan.channels + channel >= stream.size
+      }
+    }
+
+    silence_is_reflected(plan, stream, next, end)
+  }
+}
+
+proof fn stream_is_reflected(plan: Plan, stream: [u8], last: Run) {
+  require stream.size % plan.channels == 0 and identical(replay.complete(plan, stream), some(last))
+  claim is_in_step(plan, stream, last)
+
+  spec rest = stream.size % stretch_bytes(plan)
+  spec fresh = rest / plan.channels
+  stretches_are_reflected(plan, stream[..stream.size - rest])
+  if replay.so_far(plan, stream) is some(run) {
+    spec end = run.history.end_row + fresh
+    prove stream.size == end * plan.channels
+    if fresh == 0 {
+      silence_is_reflected(plan, stream, run, end)
+    } else if replay.with_rows(plan, run, stream.last_items(stretch_bytes(plan)), fresh)
+        is some(next) {
+      rows_are_reflected(plan, stream, run, fresh, next)
+      silence_is_reflected(plan, stream, next, end)
+    }
+  }
+}
