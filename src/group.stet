@@ -129,6 +129,10 @@ pub fn regroup(plan: Plan, history: History, held: [Piece], fresh: [Detection]) 
 
   // No pulse is reported twice.
   claim are_apart(result.candidates)
+  claim every later, candidate in result.candidates {
+    every earlier in 0..later { result.candidates[earlier].time <= candidate.time }
+  }
+
   claim every piece in held {
     if is_shown and piece.is_reported {
       (every candidate in result.candidates { not runs_alongside(piece.detection, candidate) })

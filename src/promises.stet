@@ -1,12 +1,18 @@
 // What a search's replies say about the bytes that were sent. `Search.add` and `Search.finish`
 // claim these.
-part proofs/bytes
+part proofs/bytes, proofs/candidates
+
+import ./detect { Detection }
+import ./group
+import ./history { History }
 
 import ./noise { scale }
 import ./plan { Plan }
 import ./replay { Run, stretch_bytes }
 import ./search { Event }
-import ./signal { Stretch, value_at, variance_at }
+import ./signal {
+  end_of, is_peak, is_unrivaled, runs_alongside, stands_out, Stretch, value_at, variance_at,
+}
 import ./stretch { column_of }
 
 // Each value that goes into a sum is its own byte, less its channel's baseline. A channel that the
@@ -46,11 +52,86 @@ pub spec fn measured_bytes(plan: Plan, stream: [u8], row: Int) -> [u8] {
   stream.first_items(end).last_items(stretch_bytes(plan))
 }
 
+pub spec fn was_sent(run: Run, candidate: Detection) -> Bool { run.sent.has(:candidate(candidate)) }
+
+// Each candidate is a sweep at one of the trials and widths that reaches the threshold. Its sum is
+// exactly the values along it, except for any that the detections accepted just before it took.
+// Those are such sweeps too.
+pub spec fn sums_are_exact(plan: Plan, run: Run) -> Bool {
+  (every event in run.sent {
+    if event is :candidate(found) { run.accepted.has(found) }
+  }) and every sweep in run.accepted { is_exact(plan, run.history.signal, run.accepted, sweep) }
+}
+
+pub spec fn is_exact(
+  plan: Plan,
+  signal: [Stretch],
+  accepted: [Detection],
+  sweep: Detection,
+) -> Bool {
+  opaque
+
+  any at in 0..accepted.size {
+    accepted[at] == sweep
+      and any first in 0..at + 1 { stands_out(plan, signal, accepted[first..at], sweep) }
+  }
+}
+
+// Whether a sweep is a burst's strongest trial: it reaches the threshold, no nearby time fits it
+// better, and it outranks each other accepted detection that crosses it or runs alongside it. This
+// leaves out a sweep with a delay that ends in a stretch that was reported as crowded.
+pub spec fn is_strongest(plan: Plan, run: Run, sweep: Detection) -> Bool {
+  is_peak(plan, run.history.signal, sweep)
+    and is_unrivaled(plan, run.accepted, sweep)
+    and (sweep.delay == 0 or every event in run.sent {
+      if event is :crowded(from_row, _) { not (0 < end_of(sweep) - from_row <= plan.stretch_rows) }
+    })
+}
+
+pub spec fn settled_before(plan: Plan, run: Run) -> Int {
+  run.history.end_row - plan.settling_rows()
+}
+
+// Wherever it falls, a burst's strongest trial is sent once it has settled, with its whole sum. No
+// other candidate is sent for that burst.
+pub spec fn loses_nothing(plan: Plan, run: Run) -> Bool {
+  every sweep: Detection {
+    if is_strongest(plan, run, sweep) { stands_for_its_burst(plan, run, sweep) }
+  }
+}
+
+pub spec fn stands_for_its_burst(plan: Plan, run: Run, sweep: Detection) -> Bool {
+  (was_sent(run, sweep) or sweep.time >= settled_before(plan, run)) and every event in run.sent {
+    if event is :candidate(found) and runs_alongside(found, sweep) { found == sweep }
+  }
+}
+
+// No two candidates are the same pulse. They come in order of time, and none is earlier than a
+// `searched` line that came before it.
+pub spec fn are_in_order(sent: [Event]) -> Bool {
+  every later in 0..sent.size {
+    every earlier in 0..later { may_follow(sent[later], sent[earlier]) }
+  }
+}
+
+pub spec fn may_follow(later: Event, earlier: Event) -> Bool {
+  :candidate(found) = later else return true
+  match earlier {
+    :candidate(other) => other.time <= found.time and not runs_alongside(other, found)
+    :searched(before_row) => before_row <= found.time
+    :mask(_, _) | :crowded(_, _) => true
+  }
+}
+
 // All that is promised of a search that has worked on `stream`.
 pub spec fn are_kept(plan: Plan, stream: [u8], run: Run) -> Bool {
   opaque
 
-  reflects_bytes(plan, stream, run)
+  run.history.end_row * plan.channels >= stream.size
+    and reflects_bytes(plan, stream, run)
+    and sums_are_exact(plan, run)
+    and loses_nothing(plan, run)
+    and are_in_order(run.sent)
 }
 
 pub proof fn are_kept_so_far(plan: Plan, bytes: [u8], run: Run) {
@@ -59,6 +140,7 @@ pub proof fn are_kept_so_far(plan: Plan, bytes: [u8], run: Run) {
   claim are_kept(plan, bytes, run)
 
   stretches_are_reflected(plan, bytes)
+  stretches_are_accounted_for(plan, bytes)
 }
 
 pub proof fn are_kept_at_the_end(plan: Plan, stream: [u8], run: Run) {
@@ -66,4 +148,5 @@ pub proof fn are_kept_at_the_end(plan: Plan, stream: [u8], run: Run) {
   claim are_kept(plan, stream, run)
 
   stream_is_reflected(plan, stream, run)
+  stream_is_accounted_for(plan, stream, run)
 }

@@ -153,7 +153,9 @@ proof fn stretches_are_reflected(plan: Plan, bytes: [u8]) {
 proof fn silence_is_reflected(plan: Plan, stream: [u8], run: Run, end: Int) {
   require is_in_step(plan, stream, run) and stream.size <= run.history.end_row * plan.channels
   decreases end + plan.settling_rows() - run.history.end_row
-  claim if replay.settled(plan, run, end) is some(last) { is_in_step(plan, stream, last) }
+  claim if replay.settled(plan, run, end) is some(last) {
+    is_in_step(plan, stream, last) and settled_before(plan, last) >= end
+  }
 
   if run.history.end_row - plan.settling_rows() < end
       and replay.silence(plan) is some(channels)
@@ -176,7 +178,7 @@ proof fn silence_is_reflected(plan: Plan, stream: [u8], run: Run, end: Int) {
 
 proof fn stream_is_reflected(plan: Plan, stream: [u8], last: Run) {
   require stream.size % plan.channels == 0 and identical(replay.complete(plan, stream), some(last))
-  claim is_in_step(plan, stream, last)
+  claim is_in_step(plan, stream, last) and settled_before(plan, last) * plan.channels >= stream.size
 
   spec rest = stream.size % stretch_bytes(plan)
   spec fresh = rest / plan.channels

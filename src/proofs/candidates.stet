@@ -1,0 +1,375 @@
+// Why a search's candidates are exact, and none is lost or repeated.
+part of promises
+
+// What holds between one stretch and the next.
+spec fn is_accounted_for(plan: Plan, run: Run) -> Bool {
+  run.history.shows(plan, [])
+    and sums_are_exact(plan, run)
+    and loses_nothing(plan, run)
+    and are_in_order(run.sent)
+    and sent_has_settled(plan, run)
+    and held_is_real(plan, run)
+    and strongest_are_held(plan, run)
+}
+
+spec fn sent_has_settled(plan: Plan, run: Run) -> Bool {
+  until = settled_before(plan, run)
+  every event in run.sent {
+    match event {
+      :candidate(found) => found.time < until
+        and found.width <= plan.max_width
+        and if group.reaches(plan, found, until) { group.has_reported(run.held, found) }
+      :searched(before_row) => before_row <= until
+      :mask(_, _) | :crowded(_, _) => true
+    }
+  }
+}
+
+spec fn held_is_real(plan: Plan, run: Run) -> Bool {
+  every piece in run.held {
+    sweep = piece.detection
+    (run.accepted.has(sweep)
+        or (sweep.time >= settled_before(plan, run)
+          and stands_out(plan, run.history.signal, [], sweep)))
+      and if piece.is_reported { was_sent(run, sweep) }
+  }
+}
+
+spec fn strongest_are_held(plan: Plan, run: Run) -> Bool {
+  every sweep: Detection {
+    if is_strongest(plan, run, sweep) and group.reaches(plan, sweep, settled_before(plan, run)) {
+      group.detections_of(run.held).has(sweep)
+    }
+  }
+}
+
+// One stretch's search, with its intermediate results named.
+spec data Step { channels: Stretch, fresh: List<Detection>, dropped: Int, grouped: group.Grouped }
+
+spec fn is_step(plan: Plan, run: Run, step: Step, next: Run) -> Bool {
+  warning: [Event] = if 0 < step.dropped <= Int.max_value() {
+    [:crowded(run.history.end_row, step.dropped)]
+  } else {
+    []
+  }
+
+  next.history.shows(plan, [])
+    and next.history.signal == run.history.signal + [step.channels]
+    and next.history.end_row == run.history.end_row + plan.stretch_rows
+    and step.dropped <= Int.max_value()
+    and max(step.fresh.size, run.held.size) <= 1 << 48
+    and (every sweep in step.fresh {
+      stands_out(plan, next.history.signal, [], sweep)
+        and detect.ends_in_newest(plan, next.history, sweep)
+    })
+    and (every sweep: Detection {
+      if detect.ends_in_newest(plan, next.history, sweep)
+          and is_peak(plan, next.history.signal, sweep) {
+        step.fresh.has(sweep) or (step.dropped > 0 and sweep.delay > 0)
+      }
+    })
+    and (every piece in run.held {
+      group.is_sound(plan, next.history, piece, settled_before(plan, run))
+    })
+    and identical(replay.regrouped(plan, next.history, run.held, step.fresh), some(step.grouped))
+    and next.held == step.grouped.held
+    and next.accepted == run.accepted + step.grouped.accepted
+    and next.sent
+      == run.sent + warning + step.grouped.candidates.map(candidate => Event.candidate(candidate))
+}
+
+proof fn stretch_is_accounted_for(plan: Plan, run: Run, channels: Stretch, next: Run) {
+  require is_accounted_for(plan, run) and signal.fits(plan, channels)
+  require identical(replay.with_stretch(plan, run, channels), some(next))
+  claim is_accounted_for(plan, next)
+
+  spec found = replay.found_by_jobs(plan, next.history) else []
+  spec fresh = found.flat_map(job => job.detections)
+  spec dropped = found.sum(job => job.dropped)
+  prove next.history.shows(plan, []) and next.history.signal == run.history.signal + [channels]
+  jobs_cover_the_stretch(plan, next.history, found)
+  prove every piece in run.held {
+    group.is_sound(plan, next.history, piece, settled_before(plan, run))
+  } by {
+    prove signal.is_tried(plan, run.history.signal, piece.detection)
+    signal.ended_sweep_stays(plan, run.history.signal, channels, [], piece.detection)
+  }
+
+  if max(fresh.size, run.held.size) <= 1 << 48
+      and replay.regrouped(plan, next.history, run.held, fresh) is some(grouped) {
+    spec step = Step { channels, fresh, dropped, grouped }
+    prove is_step(plan, run, step, next)
+    step_keeps_sums(plan, run, step, next)
+    step_keeps_held(plan, run, step, next)
+    step_keeps_order(plan, run, step, next)
+    prove every sweep: Detection {
+      if is_strongest(plan, next, sweep) {
+        stands_for_its_burst(plan, next, sweep)
+          and if group.reaches(plan, sweep, settled_before(plan, next)) {
+            group.detections_of(next.held).has(sweep)
+          }
+      }
+    } by {
+      step_keeps_strongest(plan, run, step, next, sweep)
+    }
+  }
+}
+
+proof fn jobs_cover_the_stretch(plan: Plan, history: History, found: [detect.Found]) {
+  require history.shows(plan, []) and identical(replay.found_by_jobs(plan, history), some(found))
+
+  spec fresh = found.flat_map(job => job.detections)
+  claim every sweep in fresh {
+    stands_out(plan, history.signal, [], sweep) and detect.ends_in_newest(plan, history, sweep)
+  }
+
+  claim every sweep: Detection {
+    if detect.ends_in_newest(plan, history, sweep) and is_peak(plan, history.signal, sweep) {
+      fresh.has(sweep) or (found.sum(job => job.dropped) > 0 and sweep.delay > 0)
+    }
+  }
+
+  if replay.jobs_of(plan) is some(jobs) {
+    prove found.size == jobs.size
+    prove every at, job in found {
+      job.dropped >= 0
+        and detect.has_peaks(job, plan, history, jobs[at])
+        and every sweep in job.detections {
+          stands_out(plan, history.signal, [], sweep)
+            and detect.ends_in_newest(plan, history, sweep)
+        }
+    } by {
+      prove identical(replay.found_in(plan, history, jobs[at]), some(job))
+    }
+
+    prove every job in found { job.dropped <= found.sum(other => other.dropped) }
+    prove every job in found {
+      every sweep in job.detections { fresh.has(sweep) }
+    }
+  }
+}
+
+proof fn exact_stays(
+  plan: Plan,
+  earlier: [Stretch],
+  channels: Stretch,
+  accepted: [Detection],
+  more: [Detection],
+  sweep: Detection,
+) {
+  require is_exact(plan, earlier, accepted, sweep)
+  claim is_exact(plan, earlier + [channels], accepted + more, sweep)
+
+  prove every at in 0..accepted.size {
+    every first in 0..at + 1 {
+      if stands_out(plan, earlier, accepted[first..at], sweep) {
+        stands_out(plan, earlier + [channels], (accepted + more)[first..at], sweep)
+      }
+    }
+  } by {
+    signal.ended_sweep_stays(plan, earlier, channels, accepted[first..at], sweep)
+  }
+}
+
+proof fn step_keeps_sums(plan: Plan, run: Run, step: Step, next: Run) {
+  require run.history.shows(plan, [])
+    and sums_are_exact(plan, run)
+    and held_is_real(plan, run)
+    and is_step(plan, run, step, next)
+  claim sums_are_exact(plan, next)
+
+  spec more = step.grouped.accepted
+  prove every sweep in run.accepted {
+    is_exact(plan, next.history.signal, next.accepted, sweep)
+  } by {
+    exact_stays(plan, run.history.signal, step.channels, run.accepted, more, sweep)
+  }
+
+  prove group.took_turns(plan, next.history, more, settled_before(plan, run))
+  prove every at, sweep in more { is_exact(plan, next.history.signal, next.accepted, sweep) } by {
+    if sweep.time < settled_before(plan, run) {
+      prove run.accepted.has(sweep)
+    } else {
+      prove next.accepted[run.accepted.size + at] == sweep
+      prove stands_out(
+        plan,
+        next.history.signal,
+        next.accepted[run.accepted.size..run.accepted.size + at],
+        sweep,
+      )
+    }
+  }
+}
+
+proof fn step_keeps_held(plan: Plan, run: Run, step: Step, next: Run) {
+  require run.history.shows(plan, []) and held_is_real(plan, run) and is_step(plan, run, step, next)
+  claim held_is_real(plan, next)
+
+  prove every piece in run.held {
+    if stands_out(plan, run.history.signal, [], piece.detection) {
+      stands_out(plan, next.history.signal, [], piece.detection)
+    }
+  } by {
+    signal.ended_sweep_stays(plan, run.history.signal, step.channels, [], piece.detection)
+  }
+
+  prove every candidate in step.grouped.candidates { was_sent(next, candidate) }
+}
+
+proof fn step_keeps_order(plan: Plan, run: Run, step: Step, next: Run) {
+  require run.history.shows(plan, [])
+    and are_in_order(run.sent)
+    and sent_has_settled(plan, run)
+    and is_step(plan, run, step, next)
+  claim are_in_order(next.sent) and sent_has_settled(plan, next)
+
+  prove every candidate in step.grouped.candidates {
+    candidate.width <= plan.max_width
+      and settled_before(plan, run) <= candidate.time < settled_before(plan, next)
+  }
+
+  prove every candidate in step.grouped.candidates {
+    every event in run.sent { may_follow(:candidate(candidate), event) }
+  }
+}
+
+proof fn step_keeps_strongest(plan: Plan, run: Run, step: Step, next: Run, sweep: Detection) {
+  require is_accounted_for(plan, run)
+    and is_step(plan, run, step, next)
+    and is_strongest(plan, next, sweep)
+  claim stands_for_its_burst(plan, next, sweep)
+  claim if group.reaches(plan, sweep, settled_before(plan, next)) {
+    group.detections_of(next.held).has(sweep)
+  }
+
+  spec since = settled_before(plan, run)
+  if end_of(sweep) <= run.history.end_row {
+    was_strongest_before(plan, run, step, next, sweep)
+    prove stands_for_its_burst(plan, run, sweep)
+    prove if group.reaches(plan, sweep, since) { group.detections_of(run.held).has(sweep) }
+  } else {
+    prove sweep.time >= since and step.fresh.has(sweep)
+    prove stands_for_its_burst(plan, run, sweep)
+  }
+
+  spec given = run.held + step.fresh.map(detection => group.Piece { detection })
+  prove if group.reaches(plan, sweep, since) {
+    group.competes(plan, next.history, given, sweep, since)
+  }
+
+  prove is_unrivaled(plan, step.grouped.accepted, sweep)
+  prove every candidate in step.grouped.candidates {
+    candidate.width <= plan.max_width and since <= candidate.time
+  }
+
+  prove every candidate in step.grouped.candidates {
+    candidate == sweep or not runs_alongside(candidate, sweep)
+  }
+
+  prove every candidate in step.grouped.candidates { was_sent(next, candidate) }
+  prove if since <= sweep.time < settled_before(plan, next) {
+    step.grouped.candidates.has(sweep) or was_sent(run, sweep)
+  }
+}
+
+proof fn was_strongest_before(plan: Plan, run: Run, step: Step, next: Run, sweep: Detection) {
+  require run.history.shows(plan, [])
+    and is_step(plan, run, step, next)
+    and is_strongest(plan, next, sweep)
+  require end_of(sweep) <= run.history.end_row
+  claim is_strongest(plan, run, sweep)
+
+  signal.ended_sweep_stays(plan, run.history.signal, step.channels, [], sweep)
+  prove every rival: Detection {
+    if stands_out(plan, run.history.signal, [], rival) {
+      stands_out(plan, next.history.signal, [], rival)
+    }
+  } by {
+    signal.ended_sweep_stays(plan, run.history.signal, step.channels, [], rival)
+  }
+}
+
+// A `mask` line or a true `searched` line changes none of it.
+proof fn line_is_harmless(plan: Plan, run: Run, line: Event, next: Run) {
+  require is_accounted_for(plan, run)
+  require line is :mask(_, _)
+    or (line is :searched(before_row) and before_row <= settled_before(plan, run))
+  require identical(next, Run { ..run, mask: next.mask, sent: run.sent + [line] })
+  claim is_accounted_for(plan, next)
+
+  prove every sweep: Detection {
+    is_strongest(plan, next, sweep) == is_strongest(plan, run, sweep)
+  }
+}
+
+proof fn rows_are_accounted_for(plan: Plan, run: Run, rows: [u8], fresh: Int, next: Run) {
+  require is_accounted_for(plan, run)
+    and identical(replay.with_rows(plan, run, rows, fresh), some(next))
+  claim is_accounted_for(plan, next)
+
+  if rows.size <= 1 << 48
+      and 1 <= fresh <= min(rows.size / plan.channels, plan.stretch_rows)
+      and replay.cleaned(plan, rows, fresh) is some(channels)
+      and replay.masked_in(channels) is some(mask) {
+    if mask == run.mask {
+      stretch_is_accounted_for(plan, run, channels, next)
+    } else {
+      spec line = Event.mask(run.history.end_row, mask)
+      spec told = Run { ..run, mask, sent: run.sent + [line] }
+      line_is_harmless(plan, run, line, told)
+      stretch_is_accounted_for(plan, told, channels, next)
+    }
+  }
+}
+
+proof fn stretches_are_accounted_for(plan: Plan, bytes: [u8]) {
+  decreases bytes.size
+  claim if replay.of_stretches(plan, bytes) is some(run) { is_accounted_for(plan, run) }
+
+  spec last = bytes.size - stretch_bytes(plan)
+  if last >= 0
+      and replay.of_stretches(plan, bytes[..last]) is some(run)
+      and replay.with_rows(plan, run, bytes[last..], plan.stretch_rows) is some(next) {
+    stretches_are_accounted_for(plan, bytes[..last])
+    rows_are_accounted_for(plan, run, bytes[last..], plan.stretch_rows, next)
+    spec line = Event.searched(settled_before(plan, next))
+    line_is_harmless(plan, next, line, Run { ..next, sent: next.sent + [line] })
+  }
+
+  if last < 0 {
+    prove every sweep: Detection { not stands_out(plan, [], [], sweep) } by {
+      signal.silence_is_quiet(plan, [], [], sweep)
+    }
+  }
+}
+
+proof fn silence_is_accounted_for(plan: Plan, run: Run, end: Int) {
+  require is_accounted_for(plan, run)
+  decreases end + plan.settling_rows() - run.history.end_row
+  claim if replay.settled(plan, run, end) is some(last) { is_accounted_for(plan, last) }
+
+  if settled_before(plan, run) < end
+      and replay.silence(plan) is some(channels)
+      and replay.with_stretch(plan, run, channels) is some(next) {
+    stretch_is_accounted_for(plan, run, channels, next)
+    silence_is_accounted_for(plan, next, end)
+  }
+}
+
+proof fn stream_is_accounted_for(plan: Plan, stream: [u8], last: Run) {
+  require identical(replay.complete(plan, stream), some(last))
+  claim is_accounted_for(plan, last)
+
+  spec rest = stream.size % stretch_bytes(plan)
+  spec fresh = rest / plan.channels
+  spec rows = stream.last_items(stretch_bytes(plan))
+  stretches_are_accounted_for(plan, stream[..stream.size - rest])
+  if replay.so_far(plan, stream) is some(run) {
+    if fresh == 0 {
+      silence_is_accounted_for(plan, run, run.history.end_row)
+    } else if replay.with_rows(plan, run, rows, fresh) is some(next) {
+      rows_are_accounted_for(plan, run, rows, fresh, next)
+      silence_is_accounted_for(plan, next, run.history.end_row + fresh)
+    }
+  }
+}
