@@ -106,6 +106,19 @@ pub spec fn stands_for_its_burst(plan: Plan, run: Run, sweep: Detection) -> Bool
   }
 }
 
+// A burst that is strongest with no delay is never called a pulse.
+pub spec fn sets_interference_aside(plan: Plan, run: Run) -> Bool {
+  every sweep: Detection {
+    if sweep.delay == 0 and is_strongest(plan, run, sweep) {
+      every event in run.sent {
+        if event is :candidate(found) and runs_alongside(found, sweep) {
+          group.label(found) == :interference
+        }
+      }
+    }
+  }
+}
+
 // No two candidates are the same pulse. They come in order of time, and none is earlier than a
 // `searched` line that came before it.
 pub spec fn are_in_order(sent: [Event]) -> Bool {
@@ -131,7 +144,19 @@ pub spec fn are_kept(plan: Plan, stream: [u8], run: Run) -> Bool {
     and reflects_bytes(plan, stream, run)
     and sums_are_exact(plan, run)
     and loses_nothing(plan, run)
+    and sets_interference_aside(plan, run)
     and are_in_order(run.sent)
+}
+
+// Every row has settled, no detection is still waiting, and every burst has been sent.
+pub spec fn nothing_is_left(plan: Plan, stream: [u8], run: Run) -> Bool {
+  opaque
+
+  settled_before(plan, run) * plan.channels >= stream.size
+    and (every piece in run.held { piece.detection.time < settled_before(plan, run) })
+    and every sweep: Detection {
+      if is_strongest(plan, run, sweep) { was_sent(run, sweep) }
+    }
 }
 
 pub proof fn are_kept_so_far(plan: Plan, bytes: [u8], run: Run) {
@@ -145,8 +170,9 @@ pub proof fn are_kept_so_far(plan: Plan, bytes: [u8], run: Run) {
 
 pub proof fn are_kept_at_the_end(plan: Plan, stream: [u8], run: Run) {
   require stream.size % plan.channels == 0 and identical(replay.complete(plan, stream), some(run))
-  claim are_kept(plan, stream, run)
+  claim are_kept(plan, stream, run) and nothing_is_left(plan, stream, run)
 
   stream_is_reflected(plan, stream, run)
   stream_is_accounted_for(plan, stream, run)
+  all_has_settled(plan, stream, run)
 }

@@ -87,7 +87,10 @@ pub fn Search.finish(edit self) -> List<Event> {
   claim identical(@plan, old @plan) and @stream() == (old self).stream()
   claim if succeeds { @sent == old @sent + result }
   claim if succeeds { identical(replay.complete(@plan, @stream()), some(@run())) }
-  claim if succeeds { promises.are_kept(@plan, @stream(), @run()) } by {
+  claim if succeeds {
+    promises.are_kept(@plan, @stream(), @run())
+      and promises.nothing_is_left(@plan, @stream(), @run())
+  } by {
     promises.are_kept_at_the_end(@plan, @stream(), @run())
   }
 

@@ -373,3 +373,52 @@ proof fn stream_is_accounted_for(plan: Plan, stream: [u8], last: Run) {
     }
   }
 }
+
+proof fn all_has_settled(plan: Plan, stream: [u8], run: Run) {
+  require is_accounted_for(plan, run) and reflects_bytes(plan, stream, run)
+  require settled_before(plan, run) * plan.channels >= stream.size
+  claim nothing_is_left(plan, stream, run)
+
+  prove every sweep: Detection {
+    if stands_out(plan, run.history.signal, [], sweep) { sweep.time < settled_before(plan, run) }
+  } by {
+    begins_in_the_stream(plan, stream, run, [], sweep)
+  }
+
+  prove every at in 0..run.accepted.size {
+    every first in 0..at + 1 {
+      if stands_out(plan, run.history.signal, run.accepted[first..at], run.accepted[at]) {
+        run.accepted[at].time < settled_before(plan, run)
+      }
+    }
+  } by {
+    begins_in_the_stream(plan, stream, run, run.accepted[first..at], run.accepted[at])
+  }
+
+  prove every sweep in run.accepted { sweep.time < settled_before(plan, run) }
+}
+
+proof fn begins_in_the_stream(
+  plan: Plan,
+  stream: [u8],
+  run: Run,
+  takers: [Detection],
+  sweep: Detection,
+) {
+  require run.history.shows(plan, []) and reflects_bytes(plan, stream, run)
+  require stands_out(plan, run.history.signal, takers, sweep)
+  claim sweep.time * plan.channels < stream.size
+
+  if sweep.time * plan.channels >= stream.size {
+    prove every channel in 0..plan.channels {
+      every row in sweep.time..end_of(sweep) {
+        value_at(plan, run.history.signal, channel, row) == 0
+      }
+    } by {
+      prove row * plan.channels + channel >= stream.size
+      prove reflects_byte(plan, stream, run, row, channel)
+    }
+
+    signal.silence_is_quiet(plan, run.history.signal, takers, sweep)
+  }
+}
