@@ -64,6 +64,17 @@ pub fn Plan.new(request: Request) -> Plan fails Refusal {
     every channel in request.mask { result.is_listed[channel] }
   }
 
+  // No other channel is listed, and the search has the limits that were asked for.
+  claim if succeeds {
+    every channel, is_listed in result.is_listed { is_listed == request.mask.has(channel) }
+  }
+
+  claim if succeeds {
+    result.channels == request.channels
+      and result.max_width == request.max_width
+      and result.threshold == request.threshold
+  }
+
   Request { channels, top_mhz, bottom_mhz, mask, max_width, threshold, noisy_factor, .. } = request
   if top_mhz < bottom_mhz + 0.001 { fail Refusal.narrow_band }
   if mask.any(channel => not (0 <= channel < channels)) { fail Refusal.no_such_channel }

@@ -34,6 +34,19 @@ pub fn handle_connection(edit connection: listener.Connection) {
 }
 
 fn run_search(edit connection: listener.Connection) {
+  // The search gets the bytes that were just read, and all that it returns is passed on.
+  claim before Search.add(_, bytes) {
+    last listener.Connection.read_some returned read and read == bytes
+  }
+
+  claim if succeeds {
+    Search.add.calls.size == listener.Connection.read_some.calls.size
+  }
+
+  claim if succeeds { Search.finish returned _ }
+  claim after Search.add returned events { send_events(events: events) called }
+  claim after Search.finish returned events { send_events(events: events) called }
+
   connection.mark_idle()
   plan = parse_search(connection.read_line(max_search_line))
   connection.send("ready trials={plan.delays.size} stretch={plan.stretch_rows}\n")
