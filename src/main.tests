@@ -151,3 +151,53 @@ test "the client is told when a stretch has too many detections to keep" with sc
     expect send("a", concat(["rows 256\n", observed.cells])).starts_with("crowded from=0 dropped=")
   })
 }
+
+// The scaled mean and variance of a channel in one stretch, leaving out anything bright.
+fn plain_noise(observed: sky.Sky, channel: Int, stretch: Int) -> (Int, F64) {
+  end = min(256 * (stretch + 1), observed.rows())
+  values = List
+    .filled_by(256, at => Int(observed.cells[(end - 256 + at) * 16 + channel]))
+    .filter(value => value < 130)
+  mean = 128.0 * F64(values.sum()) / F64(values.size)
+  squares = values.sum(value => (128.0 * F64(value) - mean).powi(2))
+  (mean.round().to_int() else panic("it's a mean of bytes"), squares / F64(values.size))
+}
+
+// This covers what the proofs take as given: the shifts, the noise, the framing and the text.
+test "a pulse's line is what a plain walk over the bytes gives, in blocks of any size" (
+  offset: u8,
+  trial: u8,
+  seed: u8,
+  block_rows: u8,
+) with scenarios {
+  // The pulse is near the first boundary or the second, after which the stretch is short.
+  (time, delay) = (200 + 256 * (Int(seed) % 2) + Int(offset) % 60, 20 + 20 * (Int(trial) % 3))
+  var observed = sky.noisy(16, 600, seed)
+  observed.add_pulse(time, delay, width: 4, height: 60)
+  for row in 0..256 { observed.cells[row * 16 + 5] = u8(row) }
+
+  var sum = 0, variance = 0.0
+  for channel in 0..16 {
+    first = observed.arrival(time, delay, channel)
+    for row in first..first + 4 {
+      if channel == 5 and row < 256 { continue }
+      (baseline, noise) = plain_noise(observed, channel, row / 256)
+      sum += 128 * Int(observed.cells[row * 16 + channel]) - baseline
+      variance += noise
+    }
+  }
+
+  with_server(() => {
+    open_search("a")
+    blocks = observed.cells.chunks(16 * (1 + Int(block_rows))).list().flat_map(part => block(part))
+    replies = send("a", concat([blocks, "end\n"])).lines()
+    expect replies.filter(line => line.starts_with("mask "))
+      == ["mask from=0 channels=5", "mask from=256 channels="]
+
+    [line] = replies.filter(reply => reply.contains(" time=")) else panic("expected one candidate")
+    strength = line.strip_prefix("pulse time={time} width=4 delay={delay} strength=")
+      ?.strip_suffix(" sum={sum}")
+      ?.to_float()
+    expect strength is some(told) and (told - F64(sum) / variance.sqrt()).abs() < 0.006
+  })
+}
