@@ -93,7 +93,6 @@ pub fn in_newest_stretch(plan: Plan, history: History, delays: [Delay]) -> Found
             and stands_out(plan, history.signal, [], sweep))
       }
     } by {
-      prove span.is_within(history)
       span_covers_newest(plan, history, span, totals[trial], variances)
     }
 
@@ -217,12 +216,7 @@ fn running_totals(numbers: [Int]) -> List<Int> {
   claim every at, total in result { total == numbers[..at].sum() }
 
   var totals = List.filled(numbers.size + 1, 0)
-  for at, number in numbers {
-    invariant totals.size == numbers.size + 1
-      and every done in 0..at + 1 { totals[done] == numbers[..done].sum() }
-
-    totals[at + 1] = totals[at] + number
-  }
+  for at, number in numbers { totals[at + 1] = totals[at] + number }
 
   totals
 }

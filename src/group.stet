@@ -394,7 +394,6 @@ fn is_outranked(piece: Piece, queue: Heap<Piece>) -> Bool {
   proved require is_heap(queue.items(), goes_first)
   claim result == queue.items().any(rival => goes_first(rival, piece))
 
-  proof first_is_strongest(queue.items(), piece)
   queue.peek() is some(rival) and goes_first(rival, piece)
 }
 
@@ -447,7 +446,6 @@ fn survivors(plan: Plan, unclaimed: History, pieces: [Piece], since: Int) -> Lis
     every trial in trials { has_the_whole(strong, plan, unclaimed, trial) }
   }
 
-  prove every trial in by_trial { has_the_whole(strong, plan, unclaimed, trial) }
   prove has_the_whole(strong, plan, unclaimed, by_delay)
   settled + strong
 }
@@ -465,14 +463,6 @@ fn summed_again(plan: Plan, unclaimed: History, trials: [[Piece]]) -> List<Piece
   spans = trials.map(trial => span_of(trial))
   var kept = List<Piece>()
   for at, totals in sums.along(plan, unclaimed, spans) {
-    invariant if are_trials {
-      every left in kept { is_left_in(plan, unclaimed, left, trials) }
-    }
-
-    invariant if are_trials {
-      every trial in trials[..at] { has_the_whole(kept, plan, unclaimed, trial) }
-    }
-
     for done, piece in trials[at] {
       invariant if are_trials {
         every left in kept { is_left_in(plan, unclaimed, left, trials) }

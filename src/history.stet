@@ -90,12 +90,6 @@ pub fn History.push(edit self, plan: Plan, channels: Stretch) {
         value == value_left(plan, @signal, [], channel, @first_row + at)
       }) and has_variances(track.variances, plan, @signal, channel, @first_row)
     } by {
-      prove every at, value in track.values {
-        value == value_left(plan, @signal, [], channel, @first_row + at)
-      } by {
-        signal.grows_at_the_end(plan, earlier.signal, channels, channel, @first_row + at)
-      }
-
       variances_move_on(
         earlier.tracks[channel].variances,
         plan,
@@ -133,11 +127,6 @@ proof fn variances_move_on(
     moved.get(at / rows) == variance_at(plan, earlier + [next], channel, first_row + rows + at)
   } by {
     signal.grows_at_the_end(plan, earlier, next, channel, first_row + rows + at)
-    prove (at + rows) / rows == at / rows + 1
-    prove if at + rows < variances.size * rows {
-      variances.get((at + rows) / rows)
-        == variance_at(plan, earlier, channel, first_row + (at + rows))
-    }
   }
 }
 

@@ -74,8 +74,6 @@ pub fn Search.add(edit self, bytes: [u8]) -> List<Event> {
   rows = @cutter.add(bytes) else return []
   prove @cutter.cut == earlier + rows and rows.size == @cutter.size
   var events = @add_stretch(rows, @plan.stretch_rows)
-  prove @cutter.cut[..@cutter.cut.size - @cutter.size] == earlier
-    and @cutter.cut[@cutter.cut.size - @cutter.size..] == rows
   @last_stretch = rows
   if @settled_before() > 0 { @announce(edit events, :searched(@settled_before())) }
   events
@@ -95,7 +93,6 @@ pub fn Search.finish(edit self) -> List<Event> {
   }
 
   prove @stream().size % @cutter.size == @cutter.rest.size
-  prove identical(replay.so_far(@plan, @stream()), some(@run()))
   fresh = @cutter.rest.size / @plan.channels
   end_of_stream = @history.end_row + fresh
   var events = List<Event>()
@@ -108,9 +105,6 @@ pub fn Search.finish(edit self) -> List<Event> {
   // Silence lets the sweeps that were cut off end, and the last pulses settle.
   silence = stretch.silence(@plan)
   while @settled_before() < end_of_stream {
-    invariant identical(@plan, old @plan)
-      and identical(@cutter, old @cutter)
-      and @sent == old @sent + events
     invariant identical(
       replay.complete(@plan, @stream()),
       replay.settled(@plan, @run(), end_of_stream),
@@ -154,7 +148,6 @@ fn Search.search(edit self, channels: Stretch) -> List<Event> {
 
   from_row = @history.end_row
   @history.push(@plan, channels)
-  prove identical(replay.pushed(old @history, @plan, channels), some(@history))
 
   found = detect_on_cores(@plan, @history)
   grouped = regroup_on_helper(@plan, @history, @held, found.flat_map(job => job.detections))

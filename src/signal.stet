@@ -250,8 +250,6 @@ proof fn ended_line_stays(
     value_at(plan, signal + [next], channel, row) == value_at(plan, signal, channel, row)
       and variance_at(plan, signal + [next], channel, row)
         == variance_at(plan, signal, channel, row)
-  } by {
-    grows_at_the_end(plan, signal, next, channel, arrival(plan, delay, time, channel))
   }
 }
 

@@ -70,9 +70,6 @@ fn transposed(rows: [u8], channels: Size) -> List<List<u8>> {
   count = rows.size / channels
   var columns = List.filled(channels, List.filled(count, u8(0)))
   for block in 0..count.ceil_div(8) {
-    invariant columns.size == channels
-    invariant every at in 0..channels { is_filled(columns[at], rows, channels, at, 8 * block) }
-
     first = 8 * block
     for channel, edit column in columns {
       invariant every at in 0..channels {

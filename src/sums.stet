@@ -157,7 +157,6 @@ pub fn variances_along(plan: Plan, history: History, span: Span) -> List<Int> {
 
   var variances = List.filled(span.count, 0)
   for channel, track in history.tracks {
-    invariant variances.size == span.count
     invariant if is_shown { are_rises(variances, plan, history, span, channel, 0) }
 
     first = start(plan, history, span, channel)
@@ -167,7 +166,6 @@ pub fn variances_along(plan: Plan, history: History, span: Span) -> List<Int> {
     while (stretch + 1) * plan.stretch_rows < first + span.count {
       spec done = (stretch + 1) * plan.stretch_rows - first
 
-      invariant variances.size == span.count and stretch >= 0
       invariant if is_shown {
         done > 0 and are_rises(variances, plan, history, span, channel, done)
       }
@@ -180,7 +178,6 @@ pub fn variances_along(plan: Plan, history: History, span: Span) -> List<Int> {
   }
 
   for at in 1..span.count {
-    invariant variances.size == span.count
     invariant if is_shown {
       every other, variance in variances {
         variance
@@ -247,39 +244,6 @@ proof fn steady_in_stretch(plan: Plan, history: History, span: Span, channel: In
     }
   } by {
     prove (first + at) / plan.stretch_rows == stretch
-    prove variance_at(plan, history.signal, channel, history.first_row + (first + at))
-      == variances[stretch]
-    if at > 0 {
-      prove (first + at - 1) / plan.stretch_rows
-        == if first + at == edge { stretch - 1 } else { stretch }
-      prove variances.get((first + at - 1) / plan.stretch_rows)
-        == variance_at(plan, history.signal, channel, history.first_row + (first + at - 1))
-    }
-  }
-}
-
-// In a history that shows the signal, a sweep's sum is what's left of the signal along it.
-proof fn sum_is_the_signals(
-  plan: Plan,
-  history: History,
-  takers: [Detection],
-  delay: Delay,
-  time: Int,
-) {
-  require history.shows(plan, takers) and history.first_row <= time < history.end_row - delay
-  claim sweep_sum(plan, history, delay, time, plan.channels)
-    == line_sum(plan, history.signal, takers, delay, time)
-
-  prove every channels in 0..plan.channels + 1 {
-    sweep_sum(plan, history, delay, time, channels) == range_list(0, channels).sum(channel => {
-      signal.value_left(
-        plan,
-        history.signal,
-        takers,
-        channel,
-        signal.arrival(plan, delay, time, channel),
-      )
-    })
   }
 }
 
@@ -302,11 +266,6 @@ pub proof fn window_of_sums(
   require sweep.delay == span.delay and 0 <= first and first + sweep.width <= span.count
 
   claim totals[first..first + sweep.width].sum() == window_sum(plan, history, sweep)
-
-  prove every width in 0..sweep.width + 1 {
-    totals[first..first + width].sum() == range_list(0, width)
-      .sum(row => sweep_sum(plan, history, sweep.delay, sweep.time + row, plan.channels))
-  }
 }
 
 pub proof fn window_is_the_signals(
@@ -322,7 +281,5 @@ pub proof fn window_is_the_signals(
   prove every row in 0..sweep.width {
     sweep_sum(plan, history, sweep.delay, sweep.time + row, plan.channels)
       == line_sum(plan, history.signal, takers, sweep.delay, sweep.time + row)
-  } by {
-    sum_is_the_signals(plan, history, takers, sweep.delay, sweep.time + row)
   }
 }

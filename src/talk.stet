@@ -59,7 +59,6 @@ fn run_search(edit connection: listener.Connection) {
     // A block is never held whole, so it can be of any size.
     var left = count * plan.channels
     while left > 0 {
-      invariant running.is_open() and identical(running.plan, plan) and left >= 0
       invariant running.stream().size + left == (total_rows + count) * plan.channels
 
       bytes = connection.read_some(min(left, running.room()))

@@ -14,10 +14,7 @@ proof fn mask_stays(sent: [Event], more: [Event], row: Int) {
   decreases more.size
   claim mask_at(sent + more, row) == mask_at(sent, row)
 
-  if more.size > 0 {
-    mask_stays(sent, more[..more.size - 1], row)
-    prove (sent + more)[..sent.size + more.size - 1] == sent + more[..more.size - 1]
-  }
+  if more.size > 0 { mask_stays(sent, more[..more.size - 1], row) }
 }
 
 proof fn search_leaves_masks(plan: Plan, run: Run, channels: Stretch, next: Run) {
@@ -95,9 +92,6 @@ proof fn earlier_byte_stays(plan: Plan, stream: [u8], stretches: Int, row: Int, 
   spec earlier = stream[..first * plan.channels]
   claim stream.get(row * plan.channels + channel) == earlier.get(row * plan.channels + channel)
   claim measured_bytes(plan, stream, row) == measured_bytes(plan, earlier, row)
-
-  prove row / plan.stretch_rows + 1 <= stretches
-  prove (row / plan.stretch_rows + 1) * stretch_bytes(plan) <= stretches * stretch_bytes(plan)
 }
 
 proof fn fresh_byte_is_found(
@@ -121,9 +115,6 @@ proof fn fresh_byte_is_found(
     == column_of(rows, plan.channels, channel).last_items(fresh).get(row - first)
 
   spec count = min(first + fresh, plan.stretch_rows)
-  prove row / plan.stretch_rows == stretches
-  prove stream.size <= (stretches + 1) * stretch_bytes(plan)
-  prove rows.size == count * plan.channels
   prove rows.size / plan.channels == count
   spec at = count - fresh + row - first
   prove row * plan.channels + channel == stream.size - rows.size + (at * plan.channels + channel)
@@ -143,10 +134,6 @@ proof fn stretches_are_reflected(plan: Plan, bytes: [u8]) {
       and replay.with_rows(plan, run, bytes[last..], plan.stretch_rows) is some(next) {
     stretches_are_reflected(plan, bytes[..last])
     rows_are_reflected(plan, bytes, run, plan.stretch_rows, next)
-    spec until = next.history.end_row - plan.settling_rows()
-    spec told = Run { ..next, sent: next.sent + [:searched(until)] }
-    prove every row: Int { mask_at(told.sent, row) == mask_at(next.sent, row) }
-    prove is_in_step(plan, bytes, told)
   }
 }
 
@@ -165,11 +152,6 @@ proof fn silence_is_reflected(plan: Plan, stream: [u8], run: Run, end: Int) {
       every channel in 0..plan.channels { reflects_byte(plan, stream, next, row, channel) }
     } by {
       signal.grows_at_the_end(plan, run.history.signal, channels, channel, row)
-      if row < run.history.end_row {
-        prove reflects_byte(plan, stream, run, row, channel)
-      } else {
-        prove row * plan.channels + channel >= stream.size
-      }
     }
 
     silence_is_reflected(plan, stream, next, end)
@@ -185,7 +167,6 @@ proof fn stream_is_reflected(plan: Plan, stream: [u8], last: Run) {
   stretches_are_reflected(plan, stream[..stream.size - rest])
   if replay.so_far(plan, stream) is some(run) {
     spec end = run.history.end_row + fresh
-    prove stream.size == end * plan.channels
     if fresh == 0 {
       silence_is_reflected(plan, stream, run, end)
     } else if replay.with_rows(plan, run, stream.last_items(stretch_bytes(plan)), fresh)

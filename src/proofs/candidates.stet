@@ -138,8 +138,6 @@ proof fn jobs_cover_the_stretch(plan: Plan, history: History, found: [detect.Fou
           stands_out(plan, history.signal, [], sweep)
             and detect.ends_in_newest(plan, history, sweep)
         }
-    } by {
-      prove identical(replay.found_in(plan, history, jobs[at]), some(job))
     }
 
     prove every job in found { job.dropped <= found.sum(other => other.dropped) }
@@ -185,12 +183,8 @@ proof fn step_keeps_sums(plan: Plan, run: Run, step: Step, next: Run) {
     exact_stays(plan, run.history.signal, step.channels, run.accepted, more, sweep)
   }
 
-  prove group.took_turns(plan, next.history, more, settled_before(plan, run))
   prove every at, sweep in more { is_exact(plan, next.history.signal, next.accepted, sweep) } by {
-    if sweep.time < settled_before(plan, run) {
-      prove run.accepted.has(sweep)
-    } else {
-      prove next.accepted[run.accepted.size + at] == sweep
+    if sweep.time < settled_before(plan, run) {} else {
       prove stands_out(
         plan,
         next.history.signal,
@@ -212,8 +206,6 @@ proof fn step_keeps_held(plan: Plan, run: Run, step: Step, next: Run) {
   } by {
     signal.ended_sweep_stays(plan, run.history.signal, step.channels, [], piece.detection)
   }
-
-  prove every candidate in step.grouped.candidates { was_sent(next, candidate) }
 }
 
 proof fn step_keeps_order(plan: Plan, run: Run, step: Step, next: Run) {
@@ -222,15 +214,6 @@ proof fn step_keeps_order(plan: Plan, run: Run, step: Step, next: Run) {
     and sent_has_settled(plan, run)
     and is_step(plan, run, step, next)
   claim are_in_order(next.sent) and sent_has_settled(plan, next)
-
-  prove every candidate in step.grouped.candidates {
-    candidate.width <= plan.max_width
-      and settled_before(plan, run) <= candidate.time < settled_before(plan, next)
-  }
-
-  prove every candidate in step.grouped.candidates {
-    every event in run.sent { may_follow(:candidate(candidate), event) }
-  }
 }
 
 proof fn step_keeps_strongest(plan: Plan, run: Run, step: Step, next: Run, sweep: Detection) {
@@ -249,7 +232,6 @@ proof fn step_keeps_strongest(plan: Plan, run: Run, step: Step, next: Run, sweep
     prove if group.reaches(plan, sweep, since) { group.detections_of(run.held).has(sweep) }
   } else {
     prove sweep.time >= since and step.fresh.has(sweep)
-    prove stands_for_its_burst(plan, run, sweep)
   }
 
   spec given = run.held + step.fresh.map(detection => group.Piece { detection })
@@ -262,11 +244,6 @@ proof fn step_keeps_strongest(plan: Plan, run: Run, step: Step, next: Run, sweep
     candidate.width <= plan.max_width and since <= candidate.time
   }
 
-  prove every candidate in step.grouped.candidates {
-    candidate == sweep or not runs_alongside(candidate, sweep)
-  }
-
-  prove every candidate in step.grouped.candidates { was_sent(next, candidate) }
   prove if since <= sweep.time < settled_before(plan, next) {
     step.grouped.candidates.has(sweep) or was_sent(run, sweep)
   }
@@ -289,19 +266,6 @@ proof fn was_strongest_before(plan: Plan, run: Run, step: Step, next: Run, sweep
   }
 }
 
-// A `mask` line or a true `searched` line changes none of it.
-proof fn line_is_harmless(plan: Plan, run: Run, line: Event, next: Run) {
-  require is_accounted_for(plan, run)
-  require line is :mask(_, _)
-    or (line is :searched(before_row) and before_row <= settled_before(plan, run))
-  require identical(next, Run { ..run, mask: next.mask, sent: run.sent + [line] })
-  claim is_accounted_for(plan, next)
-
-  prove every sweep: Detection {
-    is_strongest(plan, next, sweep) == is_strongest(plan, run, sweep)
-  }
-}
-
 proof fn rows_are_accounted_for(plan: Plan, run: Run, rows: [u8], fresh: Int, next: Run) {
   require is_accounted_for(plan, run)
     and identical(replay.with_rows(plan, run, rows, fresh), some(next))
@@ -316,7 +280,6 @@ proof fn rows_are_accounted_for(plan: Plan, run: Run, rows: [u8], fresh: Int, ne
     } else {
       spec line = Event.mask(run.history.end_row, mask)
       spec told = Run { ..run, mask, sent: run.sent + [line] }
-      line_is_harmless(plan, run, line, told)
       stretch_is_accounted_for(plan, told, channels, next)
     }
   }
@@ -332,8 +295,6 @@ proof fn stretches_are_accounted_for(plan: Plan, bytes: [u8]) {
       and replay.with_rows(plan, run, bytes[last..], plan.stretch_rows) is some(next) {
     stretches_are_accounted_for(plan, bytes[..last])
     rows_are_accounted_for(plan, run, bytes[last..], plan.stretch_rows, next)
-    spec line = Event.searched(settled_before(plan, next))
-    line_is_harmless(plan, next, line, Run { ..next, sent: next.sent + [line] })
   }
 
   if last < 0 {
@@ -369,7 +330,6 @@ proof fn stream_is_accounted_for(plan: Plan, stream: [u8], last: Run) {
       silence_is_accounted_for(plan, run, run.history.end_row)
     } else if replay.with_rows(plan, run, rows, fresh) is some(next) {
       rows_are_accounted_for(plan, run, rows, fresh, next)
-      silence_is_accounted_for(plan, next, run.history.end_row + fresh)
     }
   }
 }
@@ -394,8 +354,6 @@ proof fn all_has_settled(plan: Plan, stream: [u8], run: Run) {
   } by {
     begins_in_the_stream(plan, stream, run, run.accepted[first..at], run.accepted[at])
   }
-
-  prove every sweep in run.accepted { sweep.time < settled_before(plan, run) }
 }
 
 proof fn begins_in_the_stream(
@@ -410,15 +368,6 @@ proof fn begins_in_the_stream(
   claim sweep.time * plan.channels < stream.size
 
   if sweep.time * plan.channels >= stream.size {
-    prove every channel in 0..plan.channels {
-      every row in sweep.time..end_of(sweep) {
-        value_at(plan, run.history.signal, channel, row) == 0
-      }
-    } by {
-      prove row * plan.channels + channel >= stream.size
-      prove reflects_byte(plan, stream, run, row, channel)
-    }
-
     signal.silence_is_quiet(plan, run.history.signal, takers, sweep)
   }
 }

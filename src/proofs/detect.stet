@@ -75,17 +75,6 @@ proof fn span_covers_newest(
     if sweep.delay == span.delay and 0 <= first and first + sweep.width <= span.count {
       sums.window_of_sums(plan, history, span, totals, sweep)
       sums.window_is_the_signals(plan, history, [], sweep)
-      prove every width in 0..sweep.width + 1 {
-        variances[first..first + width].sum() == range_list(0, width).sum(
-          row => signal.line_variance(
-            plan,
-            history.signal,
-            sweep.delay,
-            sweep.time + row,
-            plan.channels,
-          )
-        )
-      }
     }
   }
 }

@@ -123,9 +123,6 @@ proof fn takes_its_turn(plan: Plan, accepted: [Detection], next: Detection, swee
       and not sweep.outranks(next) {
     had_its_turn(plan, accepted + [next], sweep)
   }
-
-  prove every at in 0..accepted.size + 1 { (accepted + [next])[..at] == accepted[..at] }
-  prove (accepted + [next])[accepted.size] == next
 }
 
 proof fn unrivaled_leads(plan: Plan, pieces: [Piece], sweep: Detection, since: Int, until: Int) {
@@ -146,23 +143,3 @@ proof fn unrivaled_leads(plan: Plan, pieces: [Piece], sweep: Detection, since: I
 }
 
 proof fn pieces_are_ordered(pieces: [Piece]) { claim is_strict_weak_order(pieces, goes_first) }
-
-proof fn first_is_strongest(heap: [Piece], piece: Piece) {
-  require is_heap(heap, goes_first)
-  claim every at, rival in heap {
-    if goes_first(rival, piece) { goes_first(heap[0], piece) }
-  } by {
-    outranks_up_the_heap(heap, piece, at)
-  }
-}
-
-proof fn outranks_up_the_heap(heap: [Piece], piece: Piece, at: Int) {
-  require is_heap(heap, goes_first) and 0 <= at < heap.size and goes_first(heap[at], piece)
-  decreases at
-  claim goes_first(heap[0], piece)
-
-  if at > 0 {
-    detect.ranks_are_ordered(heap[at].detection, heap[(at - 1) / 2].detection, piece.detection)
-    outranks_up_the_heap(heap, piece, (at - 1) / 2)
-  }
-}
