@@ -41,12 +41,6 @@ pub fn Detection.outranks(self, other: Detection) -> Bool {
   (@delay, @width, @time) < (other.delay, other.width, other.time)
 }
 
-// Any detections can be put in order of rank.
-pub proof fn ranks_are_ordered(a: Detection, b: Detection, c: Detection) {
-  claim not (a.outranks(b) and b.outranks(a))
-  claim if a.outranks(c) { a.outranks(b) or b.outranks(c) }
-}
-
 pub data Found {
   detections: List<Detection> = [],
   dropped: Int = 0,  // how many more there were than the quota

@@ -1,4 +1,6 @@
 // The recent stretches of every channel. Before the stream began, they were silent.
+part proofs/history
+
 import ./detect { Detection }
 import ./plan { Delay, Plan }
 import ./signal { fits, Stretch, value_left, variance_at }
@@ -99,34 +101,6 @@ pub fn History.push(edit self, plan: Plan, channels: Stretch) {
         earlier.first_row,
       )
     }
-  }
-}
-
-proof fn variances_move_on(
-  variances: [Size],
-  plan: Plan,
-  earlier: [Stretch],
-  next: Stretch,
-  channel: Int,
-  first_row: Int,
-) {
-  require variances.size >= 1 and 0 <= channel < next.size
-  require first_row + variances.size * plan.stretch_rows == earlier.size * plan.stretch_rows
-  require has_variances(variances, plan, earlier, channel, first_row)
-  claim has_variances(
-    variances[1..] + [next[channel].variance],
-    plan,
-    earlier + [next],
-    channel,
-    first_row + plan.stretch_rows,
-  )
-
-  spec rows = plan.stretch_rows
-  spec moved = variances[1..] + [next[channel].variance]
-  prove every at in 0..moved.size * rows {
-    moved.get(at / rows) == variance_at(plan, earlier + [next], channel, first_row + rows + at)
-  } by {
-    signal.grows_at_the_end(plan, earlier, next, channel, first_row + rows + at)
   }
 }
 

@@ -66,6 +66,7 @@ pub fn Search.add(edit self, bytes: [u8]) -> List<Event> {
 
   // What it has returned depends only on the stream, however that was divided.
   claim if succeeds { identical(replay.so_far(@plan, @stream()), some(@run())) }
+
   claim if succeeds { promises.are_kept(@plan, @searched_bytes(), @run()) } by {
     promises.are_kept_so_far(@plan, @cutter.cut, @run())
   }
@@ -118,6 +119,7 @@ pub fn Search.finish(edit self) -> List<Event> {
 
 fn Search.settled_before(self) -> Int { group.settled_before(@plan, @history) }
 
+// Adds an event to those that are about to be returned.
 fn Search.announce(edit self, edit events: List<Event>, take event: Event) {
   @sent = proof_only(@sent + [event])
   events.push(event)

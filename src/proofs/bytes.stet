@@ -1,6 +1,7 @@
 // Why a search's values and `mask` lines reflect its bytes.
 part of promises
 
+// What holds between one stretch and the next.
 spec fn is_in_step(plan: Plan, stream: [u8], run: Run) -> Bool {
   reflects_bytes(plan, stream, run)
     and run.history.end_row == run.history.signal.size * plan.stretch_rows

@@ -78,6 +78,7 @@ spec fn is_step(plan: Plan, run: Run, step: Step, next: Run) -> Bool {
       == run.sent + warning + step.grouped.candidates.map(candidate => Event.candidate(candidate))
 }
 
+// The step of the induction: searching one more stretch keeps all of that true.
 proof fn stretch_is_accounted_for(plan: Plan, run: Run, channels: Stretch, next: Run) {
   require is_accounted_for(plan, run) and signal.fits(plan, channels)
   require identical(replay.with_stretch(plan, run, channels), some(next))

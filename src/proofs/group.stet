@@ -1,4 +1,4 @@
-// Terms and lemmas that only group.stet's own proofs use.
+// Terms and lemmas that only the group module's own proofs use.
 part of group
 
 // Whether `left` is a piece summed again, and is still strong enough.
@@ -25,6 +25,7 @@ spec fn is_one_trial(pieces: [Piece]) -> Bool {
   every piece in pieces { piece.detection.delay == pieces[0].detection.delay }
 }
 
+// Whether no piece that has priority runs alongside this one.
 spec fn is_leader(pieces: [Piece], at: Int) -> Bool {
   0 <= at < pieces.size and every other_at, other in pieces {
     if other_at < at or other.is_reported {
@@ -45,6 +46,8 @@ spec fn is_unmet(plan: Plan, accepted: [Detection], sweep: Detection) -> Bool {
   every other in accepted { not meets(plan, other, sweep) }
 }
 
+// Whether the first accepted detection that meets a sweep is at least as strong. It may be the
+// sweep itself.
 spec fn had_its_turn(plan: Plan, accepted: [Detection], sweep: Detection) -> Bool {
   opaque
 
@@ -55,6 +58,7 @@ spec fn had_its_turn(plan: Plan, accepted: [Detection], sweep: Detection) -> Boo
   }
 }
 
+// Until a sweep has had its turn, it waits in the queue and nothing has met it.
 spec fn is_in_line(plan: Plan, queue: [Piece], accepted: [Detection], sweep: Detection) -> Bool {
   had_its_turn(plan, accepted, sweep)
     or (is_unmet(plan, accepted, sweep) and any piece in queue { piece.detection == sweep })

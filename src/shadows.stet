@@ -1,0 +1,274 @@
+// Lets the pieces take their values in turn, strongest first, so that mere shadows fade.
+part of group
+
+// Returns the pieces that have strength of their own, in the order that they took their values.
+fn remove_shadows(
+  plan: Plan,
+  history: History,
+  take pieces: List<Piece>,
+  since: Int,
+) -> List<Piece> {
+  spec is_shown = history.shows(plan, [])
+    and since >= history.first_row
+    and every piece in old pieces { is_sound(plan, history, piece, since) }
+  claim if is_shown { took_turns(plan, history, detections_of(result), since) }
+  claim if is_shown {
+    every piece in result { comes_from(plan, history, piece, old pieces, since) }
+  }
+
+  claim every piece in old pieces {
+    if piece.detection.time < since { result.has(piece) }
+  }
+
+  // The first to meet a detection is that detection itself, or one that's at least as strong.
+  claim every sweep: Detection {
+    if is_shown and competes(plan, history, old pieces, sweep, since) {
+      had_its_turn(plan, detections_of(result), sweep)
+    }
+  }
+
+  if pieces.is_empty() { return [] }  // This saves a copy of the history.
+
+  spec given = pieces
+  proof pieces_are_ordered(given)
+  var unclaimed = history, queue = Heap.of(pieces, goes_first), kept = List<Piece>()
+  var misses = 0, patience = plan.delays.size
+  loop {
+    invariant unclaimed.signal == history.signal and unclaimed.first_row == history.first_row
+    invariant is_heap(queue.items(), goes_first)
+    invariant if is_shown { unclaimed.shows(plan, detections_of(kept)) }
+    invariant if is_shown {
+      every piece in queue.items() { comes_from(plan, history, piece, given, since) }
+    }
+
+    invariant if is_shown {
+      every piece in kept { comes_from(plan, history, piece, given, since) }
+    }
+
+    invariant if is_shown { took_turns(plan, history, detections_of(kept), since) }
+    invariant every piece in given {
+      if piece.detection.time < since { kept.has(piece) or queue.items().has(piece) }
+    }
+
+    invariant if is_shown {
+      are_in_line(plan, history, given, queue.items(), detections_of(kept), since)
+    }
+
+    spec takers = detections_of(kept)
+    next = take_first(edit queue) else break
+    prove if is_shown { stay_whole(plan, history, unclaimed, given, takers, since) } by {
+      unmet_stay_whole(plan, history, unclaimed, given, takers, since)
+    }
+
+    // Only a piece that an earlier one has met can fade.
+    prove if is_shown
+        and competes(plan, history, given, next.detection, since)
+        and is_unmet(plan, takers, next.detection) {
+      next.detection.time < since or is_left_of(plan, unclaimed, next, next)
+    }
+
+    if survivors(plan, unclaimed, [next], since).first() is some(piece) {
+      prove if is_shown { comes_from(plan, history, piece, given, since) }
+      prove if next.detection.time < since or is_left_of(plan, unclaimed, next, next) {
+        piece == next
+      }
+
+      // One that has lost some of its sum may no longer be the strongest.
+      if is_outranked(piece, queue) {
+        put_back(edit queue, piece)
+      } else {
+        prove if is_shown and piece.detection.time >= since {
+          stands_out(plan, history.signal, takers, piece.detection)
+        } by {
+          sums.window_is_the_signals(plan, unclaimed, takers, piece.detection)
+        }
+
+        prove if is_shown {
+          are_in_line(plan, history, given, queue.items(), takers + [piece.detection], since)
+        } by {
+          prove every sweep: Detection {
+            if competes(plan, history, given, sweep, since) {
+              is_in_line(plan, queue.items(), takers + [piece.detection], sweep)
+            }
+          } by {
+            takes_its_turn(plan, takers, piece.detection, sweep)
+          }
+        }
+
+        erase(edit unclaimed, plan, piece.detection, proof_only(takers))
+        kept.push(piece)
+        prove detections_of(kept) == takers + [piece.detection]
+        continue
+      }
+    }
+
+    prove if is_shown {
+      are_in_line(plan, history, given, queue.items(), takers, since)
+    }
+
+    // Heavy interference casts so many shadows that it's far quicker to sum them all together.
+    misses += 1
+    if misses == patience {
+      left = survivors(plan, unclaimed, queue.unordered(), since)
+      prove if is_shown { are_in_line(plan, history, given, left, takers, since) }
+      prove if is_shown {
+        every piece in left { comes_from(plan, history, piece, given, since) }
+      }
+
+      proof pieces_are_ordered(left)
+      queue = Heap.of(left, goes_first)
+      patience *= 4
+    }
+  }
+
+  kept
+}
+
+// These three say what the heap does in terms of which pieces it has.
+fn take_first(edit queue: Heap<Piece>) -> Piece? {
+  proved require is_heap(queue.items(), goes_first)
+  claim is_heap(queue.items(), goes_first)
+  claim if result is none { (old queue).items() == [] }
+  claim every piece: Piece {
+    (old queue).items().has(piece) == (result == piece or queue.items().has(piece))
+  }
+
+  proof pieces_are_ordered(queue.items())
+  queue.pop(goes_first)
+}
+
+fn put_back(edit queue: Heap<Piece>, piece: Piece) {
+  proved require is_heap(queue.items(), goes_first)
+  claim is_heap(queue.items(), goes_first)
+  claim every other: Piece {
+    queue.items().has(other) == (other == piece or (old queue).items().has(other))
+  }
+
+  proof pieces_are_ordered(queue.items() + [piece])
+  queue.push(piece, goes_first)
+}
+
+fn is_outranked(piece: Piece, queue: Heap<Piece>) -> Bool {
+  proved require is_heap(queue.items(), goes_first)
+  claim result == queue.items().any(rival => goes_first(rival, piece))
+
+  queue.peek() is some(rival) and goes_first(rival, piece)
+}
+
+// Sums the pieces again, and returns those that are still strong enough. Those from before `since`
+// have settled, and stay as they are.
+fn survivors(plan: Plan, unclaimed: History, pieces: [Piece], since: Int) -> List<Piece> {
+  claim every left in result {
+    if left.detection.time < since {
+      pieces.has(left)
+    } else {
+      any piece in pieces { is_left_of(plan, unclaimed, left, piece) }
+    }
+  }
+
+  claim every piece in pieces {
+    if piece.detection.time < since or is_left_of(plan, unclaimed, piece, piece) {
+      result.has(piece)
+    }
+  }
+
+  settled = pieces.filter(piece => piece.detection.time < since)
+  open = pieces.filter(piece => piece.detection.time >= since)
+  by_delay = open.sorted_by(piece => piece.detection.delay)
+  by_trial = by_delay.chunks_by(piece => piece.detection.delay)
+  batches = sums.in_batches(by_trial)
+  prove every trials in batches {
+    every trial in trials {
+      is_one_trial(trial) and every piece in trial { by_delay.has(piece) }
+    }
+  }
+
+  prove every piece in by_delay {
+    any trial in by_trial { trial.has(piece) }
+  }
+
+  strong = batches.flat_map(trials => summed_again(plan, unclaimed, trials))
+  prove every left in strong {
+    any trials in batches { summed_again(plan, unclaimed, trials).has(left) }
+  }
+
+  prove every left in strong {
+    any piece in by_delay { is_left_of(plan, unclaimed, left, piece) }
+  }
+
+  prove every trials in batches {
+    every left in summed_again(plan, unclaimed, trials) { strong.has(left) }
+  }
+
+  prove every trials in batches {
+    every trial in trials { has_the_whole(strong, plan, unclaimed, trial) }
+  }
+
+  prove has_the_whole(strong, plan, unclaimed, by_delay)
+  settled + strong
+}
+
+// Each of `trials` is the pieces that share a delay.
+fn summed_again(plan: Plan, unclaimed: History, trials: [[Piece]]) -> List<Piece> {
+  spec are_trials = every trial in trials { is_one_trial(trial) }
+  claim if are_trials {
+    every left in result { is_left_in(plan, unclaimed, left, trials) }
+  }
+
+  claim if are_trials {
+    every trial in trials { has_the_whole(result, plan, unclaimed, trial) }
+  }
+
+  spans = trials.map(trial => span_of(trial))
+  var kept = List<Piece>()
+  for at, totals in sums.along(plan, unclaimed, spans) {
+    for done, piece in trials[at] {
+      invariant if are_trials {
+        every left in kept { is_left_in(plan, unclaimed, left, trials) }
+      }
+
+      invariant if are_trials {
+        every trial in trials[..at] { has_the_whole(kept, plan, unclaimed, trial) }
+      }
+
+      invariant if are_trials { has_the_whole(kept, plan, unclaimed, trials[at][..done]) }
+
+      first = piece.detection.time - spans[at].first_row
+      sum = totals[first..first + piece.detection.width].sum(total => Int(total))
+      prove if are_trials { sum == window_sum(plan, unclaimed, piece.detection) } by {
+        sums.window_of_sums(plan, unclaimed, spans[at], totals, piece.detection)
+      }
+
+      detection = Detection { ..piece.detection, sum }
+      if detection.strength() >= plan.threshold { kept.push(Piece { ..piece, detection }) }
+    }
+  }
+
+  kept
+}
+
+// The span that covers some pieces of one trial.
+fn span_of(trial: [Piece]) -> Span {
+  var first_row = Int.max_value(), end_row = Int.min_value()
+  for piece in trial {
+    first_row = min(first_row, piece.detection.time)
+    end_row = max(end_row, piece.detection.time + piece.detection.width)
+  }
+
+  Span { delay: trial[0].detection.delay, first_row, count: end_row - first_row }
+}
+
+fn erase(
+  edit unclaimed: History,
+  plan: Plan,
+  detection: Detection,
+  takers: ProofOnly<List<Detection>>,
+) {
+  claim unclaimed.signal == old unclaimed.signal and unclaimed.first_row == old unclaimed.first_row
+  claim if (old unclaimed).shows(plan, takers) { unclaimed.shows(plan, takers + [detection]) }
+
+  spill = fringe(detection.width)
+  unclaimed.erase(plan, detection.delay, detection.time - spill, detection.width + 2 * spill)
+}
+
+fn goes_first(a: Piece, b: Piece) -> Bool { a.detection.outranks(b.detection) }
