@@ -6,9 +6,16 @@ import ./plan { Delay, Plan }
 import ./signal { fits, Stretch, value_left, variance_at }
 import ./stretch { Channel }
 
+// A channel's variance in the first `rows` of a stretch. The stream has ended before any others.
+pub data Variance { of_value: Size, rows: Size }
+
+pub fn Variance.of(channel: Channel) -> Variance {
+  Variance { of_value: channel.variance, rows: channel.rows }
+}
+
 pub data Track {
-  values: List<i16>,      // one for each row
-  variances: List<Size>,  // one for each stretch
+  values: List<i16>,          // one for each row
+  variances: List<Variance>,  // one for each stretch
 }
 
 pub type History {
@@ -35,15 +42,18 @@ pub spec fn History.shows(self, plan: Plan, takers: [Detection]) -> Bool {
 }
 
 pub spec fn has_variances(
-  variances: [Size],
+  variances: [Variance],
   plan: Plan,
   signal: [Stretch],
   channel: Int,
   first_row: Int,
 ) -> Bool {
-  every at in 0..variances.size * plan.stretch_rows {
-    variances.get(at / plan.stretch_rows) == variance_at(plan, signal, channel, first_row + at)
-  }
+  (every variance in variances { variance.rows <= plan.stretch_rows })
+    and every at in 0..variances.size * plan.stretch_rows {
+      variances.get(at / plan.stretch_rows) is some(variance)
+        and variance_at(plan, signal, channel, first_row + at)
+          == if at % plan.stretch_rows < variance.rows { variance.of_value } else { 0 }
+    }
 }
 
 // It holds the newest stretch, and enough before it for every sweep that hasn't settled.
@@ -52,7 +62,11 @@ pub fn History.new(plan: Plan) -> History {
 
   stretches = plan.settling_rows().ceil_div(plan.stretch_rows) + 1
   rows = stretches * plan.stretch_rows
-  silence = Track { values: List.filled(rows, i16(0)), variances: List.filled(stretches, 0) }
+  silence = Track {
+    values: List.filled(rows, i16(0)),
+    variances: List.filled(stretches, Variance { of_value: 0, rows: 0 }),
+  }
+
   History { tracks: List.filled(plan.channels, silence), first_row: -rows }
 }
 
@@ -61,7 +75,7 @@ pub spec fn Track.follows(self, earlier: Track, channel: Channel, rows: Size) ->
   earlier.values.size >= rows
     and earlier.variances.size >= 1
     and @values == earlier.values[rows..] + channel.values
-    and @variances == earlier.variances[1..] + [channel.variance]
+    and @variances == earlier.variances[1..] + [Variance.of(channel)]
 }
 
 // Adds the next stretch, and forgets the oldest.
@@ -80,7 +94,7 @@ pub fn History.push(edit self, plan: Plan, channels: Stretch) {
     track.values.remove_range(0, plan.stretch_rows)
     track.values.extend(channels[at].values)
     track.variances.remove_range(0, 1)
-    track.variances.push(channels[at].variance)
+    track.variances.push(Variance.of(channels[at]))
   }
 
   @first_row += plan.stretch_rows

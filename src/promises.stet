@@ -28,7 +28,7 @@ pub spec fn reflects_byte(plan: Plan, stream: [u8], run: Run, row: Int, channel:
 
   value = value_at(plan, run.history.signal, channel, row)
   variance = variance_at(plan, run.history.signal, channel, row)
-  byte = stream.get(row * plan.channels + channel) else return value == 0
+  byte = stream.get(row * plan.channels + channel) else return value == 0 and variance == 0
   if mask_at(run.sent, row).has(channel) { return value == 0 and variance == 0 }
 
   column = column_of(measured_bytes(plan, stream, row), plan.channels, channel)

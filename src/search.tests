@@ -214,3 +214,13 @@ test "a bright pulse in five channels is found, though a boundary gets two of th
 
   expect shapes(observed) == [(time, 60, 4)]
 }
+
+test "a sweep that the stream's end cuts off is as strong wherever in a stretch that is" {
+  strengths = [512, 513, 540, 700].map(rows => {
+    var observed = sky.flat(32, rows)
+    observed.add_pulse(time: rows - 50, delay: 300, width: 2, height: 8)
+    candidates(sky.plan_for(32, [300]), observed).map(found => found.strength().round())
+  })
+
+  expect strengths[0].size == 1 and strengths.all(strength => strength == strengths[0])
+}

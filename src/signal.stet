@@ -10,7 +10,7 @@ pub type Stretch = List<Channel>
 
 pub spec fn fits(plan: Plan, stretch: Stretch) -> Bool {
   stretch.size == plan.channels
-    and every channel in stretch { channel.values.size == plan.stretch_rows }
+    and every channel in stretch { channel.rows <= channel.values.size == plan.stretch_rows }
 }
 
 // How far a channel is above its baseline in one row. Outside the stream, it's silent.
@@ -29,7 +29,7 @@ pub spec fn variance_at(plan: Plan, signal: [Stretch], channel: Int, row: Int) -
 
   if row < 0 { return 0 }
   found = signal.get(row / plan.stretch_rows)?.get(channel) else return 0
-  found.variance
+  if row % plan.stretch_rows < found.rows { found.variance } else { 0 }
 }
 
 // The row at which a sweep that begins at `time` reaches a channel.

@@ -6,6 +6,7 @@ pub type Channel {
   pub readonly is_masked: Bool,
   pub readonly values: List<i16>,  // for each row, how far it's above the baseline, scaled
   pub readonly variance: Size,     // of one of those values
+  pub readonly rows: Size,         // how many of them aren't padding, which has no noise
   pub readonly baseline: ProofOnly<Baseline>,
 }
   // A masked channel has nothing to contribute, to a sum or to its noise.
@@ -22,9 +23,11 @@ pub spec fn column_of(rows: [u8], channels: Int, channel: Int) -> [u8] {
 
 // Whether a channel has these raw values, less its baseline, and then zeros to fill the stretch.
 pub spec fn Channel.holds(self, plan: Plan, raw: [u8]) -> Bool {
-  @values.size == plan.stretch_rows and every row, value in @values {
-    value == if @is_masked or row >= raw.size { 0 } else { scale * raw[row] - @baseline }
-  }
+  @values.size == plan.stretch_rows
+    and @rows == (if @is_masked { 0 } else { raw.size })
+    and every row, value in @values {
+      value == if @is_masked or row >= raw.size { 0 } else { scale * raw[row] - @baseline }
+    }
 }
 
 pub spec fn noise_of(raw: [u8]) -> Noise? {
@@ -99,7 +102,7 @@ fn masked(plan: Plan) -> Channel {
   claim result.is_masked and result.holds(plan, [])
 
   values = List.filled(plan.stretch_rows, i16(0))
-  Channel { is_masked: true, values, variance: 0, baseline: proof_only(0) }
+  Channel { is_masked: true, values, variance: 0, rows: 0, baseline: proof_only(0) }
 }
 
 pub fn leveled(plan: Plan, raw: [u8], measured: Noise) -> Channel {
@@ -114,6 +117,7 @@ pub fn leveled(plan: Plan, raw: [u8], measured: Noise) -> Channel {
     is_masked: false,
     values,
     variance: measured.variance,
+    rows: raw.size,
     baseline: proof_only(measured.baseline),
   }
 }

@@ -2,7 +2,7 @@
 part proofs/sums
 
 import ./detect { Detection }
-import ./history { History, Track }
+import ./history { History, Track, Variance }
 import ./plan { Delay, Plan }
 import ./signal { line_sum, line_variance, variance_at }
 
@@ -152,7 +152,8 @@ simd fn add_gang(edit totals: [i32], plan: Plan, history: History, span: Span, f
 }
 
 // Returns the variance of each sum in a span, which is the sum of its values' variances. A
-// channel's variance only changes between stretches, so this adds up the changes.
+// channel's variance only changes between stretches and where the stream ends, so this adds up the
+// changes.
 pub fn variances_along(plan: Plan, history: History, span: Span) -> List<Int> {
   spec is_shown = history.shows(plan, []) and span.is_within(history)
   claim result.size == span.count
@@ -169,19 +170,21 @@ pub fn variances_along(plan: Plan, history: History, span: Span) -> List<Int> {
 
     first = start(plan, history, span, channel)
     var stretch = first / plan.stretch_rows
-    variances[0] += track.variances[stretch]
-    proof steady_in_stretch(plan, history, span, channel, stretch)
-    while (stretch + 1) * plan.stretch_rows < first + span.count {
-      spec done = (stretch + 1) * plan.stretch_rows - first
-
+    while stretch * plan.stretch_rows < first + span.count {
       invariant if is_shown {
-        done > 0 and are_rises(variances, plan, history, span, channel, done)
+        are_rises(variances, plan, history, span, channel, stretch * plan.stretch_rows - first)
       }
 
-      stretch += 1
-      change = track.variances[stretch] - track.variances[stretch - 1]
-      variances[stretch * plan.stretch_rows - first] += change
+      Variance { of_value, rows } = track.variances[stretch]
+      edge = stretch * plan.stretch_rows - first
+      (begin, end) = (max(edge, 0), edge + rows)
+      if begin < min(end, span.count) {
+        variances[begin] += of_value
+        if end < span.count { variances[end] -= of_value }
+      }
+
       proof steady_in_stretch(plan, history, span, channel, stretch)
+      stretch += 1
     }
   }
 
@@ -189,11 +192,12 @@ pub fn variances_along(plan: Plan, history: History, span: Span) -> List<Int> {
     invariant if is_shown {
       every other, variance in variances {
         variance
-          == if other < at {
-            line_variance(plan, history.signal, span.delay, span.first_row + other, plan.channels)
-          } else {
-            rise(plan, history, span, other, plan.channels)
-          }
+          == variance_so_far(plan, history, span, other, plan.channels)
+            - if other < at {
+              0
+            } else {
+              variance_so_far(plan, history, span, other - 1, plan.channels)
+            }
       }
     }
 

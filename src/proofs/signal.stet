@@ -35,7 +35,8 @@ pub proof fn grows_at_the_end(
 
   claim if 0 <= offset < plan.stretch_rows and 0 <= channel < next.size {
     value_at(plan, signal + [next], channel, row) == (next[channel].values.get(offset) else 0)
-      and variance_at(plan, signal + [next], channel, row) == next[channel].variance
+      and variance_at(plan, signal + [next], channel, row)
+        == if offset < next[channel].rows { next[channel].variance } else { 0 }
   }
 }
 

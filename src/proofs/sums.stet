@@ -1,8 +1,16 @@
 // Why the variances add up, and how sums over the history relate to the whole signal.
 part of sums
 
-// Whether these are the rises in the channels before `channel`, and for the first `done`, in it
-// too.
+// The variance of one of a span's sums, in the first `channels`.
+spec fn variance_so_far(plan: Plan, history: History, span: Span, at: Int, channels: Int) -> Int {
+  opaque
+
+  if at < 0 { return 0 }
+  line_variance(plan, history.signal, span.delay, span.first_row + at, channels)
+}
+
+// Whether each number is how much more variance a sum has than the one before it. That counts the
+// channels before `channel`, and for the first `done` sums, that one too.
 spec fn are_rises(
   rises: [Int],
   plan: Plan,
@@ -12,44 +20,37 @@ spec fn are_rises(
   done: Int,
 ) -> Bool {
   every at in 0..rises.size {
-    rises[at] == rise(plan, history, span, at, if at < done { channel + 1 } else { channel })
+    rises[at]
+      == variance_so_far(plan, history, span, at, if at < done { channel + 1 } else { channel })
+        - variance_so_far(
+          plan,
+          history,
+          span,
+          at - 1,
+          if at - 1 < done { channel + 1 } else { channel },
+        )
   }
 }
 
-// How much more variance a span's sweep has than the one before it, in the first `channels`.
-spec fn rise(plan: Plan, history: History, span: Span, at: Int, channels: Int) -> Int {
-  opaque
-
-  here = line_variance(plan, history.signal, span.delay, span.first_row + at, channels)
-  if at == 0 { return here }
-  here - line_variance(plan, history.signal, span.delay, span.first_row + at - 1, channels)
-}
-
-// A channel only adds to the rise where a span begins, or enters a stretch.
+// A channel adds the same variance for each of a stretch's rows, and none for its padding.
 proof fn steady_in_stretch(plan: Plan, history: History, span: Span, channel: Int, stretch: Int) {
   require 0 <= channel < min(plan.channels, history.tracks.size)
+  require 0 <= stretch < history.tracks[channel].variances.size
 
-  spec variances = history.tracks[channel].variances
-
-  require 0 <= stretch < variances.size
-
+  spec variance = history.tracks[channel].variances[stretch]
   spec first = span.first_row + plan.shift(span.delay, channel) - history.first_row
-  spec edge = stretch * plan.stretch_rows
+  spec edge = stretch * plan.stretch_rows - first
   claim every at in 0..span.count {
     if history.shows(plan, [])
         and span.is_within(history)
-        and edge <= first + at < edge + plan.stretch_rows {
-      rise(plan, history, span, at, channel + 1) - rise(plan, history, span, at, channel)
-        == if at == 0 {
-          variances[stretch]
-        } else if first + at == edge {
-          variances[stretch] - variances[stretch - 1]
-        } else {
-          0
-        }
+        and edge <= at < edge + plan.stretch_rows {
+      variance_so_far(plan, history, span, at, channel + 1)
+          - variance_so_far(plan, history, span, at, channel)
+        == if at < edge + variance.rows { variance.of_value } else { 0 }
     }
   } by {
     prove (first + at) / plan.stretch_rows == stretch
+      and (first + at) % plan.stretch_rows == at - edge
   }
 }
 
