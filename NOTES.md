@@ -21,7 +21,8 @@
 - A signal that's on for more than an eighth of a stretch is counted as noise, so raise `max_width` for broad pulses.
 - Two bursts are one candidate if the gap between them is at most their two widths plus two rows, at both ends of the band. Widths are powers of two.
 - Where two candidates' sweeps cross, the values there count only toward the stronger one's sum.
-- A sweep that the stream's start or end cuts off is searched in the channels that it has, so a time can be negative.
+- A sweep that the stream's start or end cuts off is searched in the channels that it has, and only those count toward its noise. So a time can be negative.
 - A candidate is sent at the end of the first stretch that's more than the longest delay, four times `max_width` and two rows past its time.
 - The trials of a stretch share 262,144 detections evenly, and `crowded` reports any over that. The trial with no delay has no quota.
+- A detection that fades as a shadow gets another chance in each stretch until it settles, unless over 65,536 are being grouped at once. No line reports that.
 - A client that disconnects without `end`, or is silent for a minute, doesn't get the candidates that hadn't settled. Nor does one that a shutdown interrupts. Nothing is saved.

@@ -59,8 +59,11 @@ and at least 256. It refuses a search if `channels` × (longest delay + 3 × str
 - **noise.stet** and **stretch.stet** measure each channel in each stretch, mask the noisy ones and
   subtract the others' baselines. **history.stet** keeps as many stretches as a sweep can span.
 - **sums.stet** adds the channels along each sweep, with the shifts from **plan.stet**.
-- **detect.stet** tries each width, and **group.stet** turns its detections into candidates.
+- **detect.stet** tries each width, and **group.stet** turns its detections into candidates,
+  once **shadows.stet** has removed those that only cross a stronger one.
 - **search.stet** runs those steps on all cores, and **talk.stet** speaks the protocol.
+- **promises.stet** states what's proved, in the terms of **signal.stet** and **replay.stet**. The
+  lemmas are in src/proofs/.
 
 On four cores, 1024 channels and 1000 trials run at about 19,000 rows a second, and 4096 channels
 at about 4,300. Heavy interference makes that several times slower. The largest search takes under
@@ -86,33 +89,59 @@ with noise of 12 and the trials 0, 4, … 996. The rest were too faint to find.
 | 100 to 163 | 25 | 100 | 0 | | |
 | All | 2 | 70 | 0 | | |
 
-A reply doesn't say how much of the band a candidate lit, so list such channels in `mask`.
+A reply doesn't say how much of the band a candidate lit. If you know of such channels, list them
+in `mask`.
 
 **A bright pulse in only three or four channels can be lost where two stretches meet.** Each
-stretch then sees a burst in one or two channels, and masks them, which a `mask` line reports. A
-pulse in five or more keeps at least three.
+stretch then sees a burst in one or two channels, and masks them, which a `mask` line reports.
+One in five channels is still found.
 
 **A level that wanders across the whole band within a stretch is reported as a burst.** Strength
 assumes that noise is independent from row to row and channel to channel.
 
 ## What's proved
-Each of these is about one step, and about the calls of it that return.
-- The stretches depend only on the bytes of the stream, however it's divided.
-- Each sweep's sum is exactly the total of what the history holds along it, at the plan's shifts.
-- A channel that the client lists is masked. A masked channel has only zeros and no noise, and that
-  is what the history gains for it.
-- The trials are those that were asked for, and the one with no delay.
-- The stronger of two detections outranks the other, and a tie goes to the shorter delay. A
-  candidate with no delay is labeled as interference.
-- Each stretch reports only its own range of times, and those are too early to run alongside any
-  sweep that ends in a later stretch, at any of the trials and widths.
+These are claims of `Search.add` and `Search.finish`, for any settings and any stream, unless the
+search panics or is interrupted. The connection is proved to give them the bytes that it reads for
+each block, and to pass all that they return to the code that writes the lines.
+
+- **Blocks don't matter.** The replies depend only on the settings and the stream's bytes.
+- **Masks.** The channels that the `mask` lines name for a row are exactly those left out of it.
+  They add nothing to any sum or to its noise, and they include every channel that was listed.
+- **Exact sums.** Every other value is 128 times its own byte, less the baseline that was measured
+  for its channel and stretch. A candidate is one of the trials and widths, and reaches the
+  threshold. Its `sum` is exactly the values along its sweep, except for any that an accepted
+  detection took first. Its noise is the total of those channels' variances, over the rows that
+  the stream has.
+- **A pulse on a boundary is never lost.** Every time is searched at every trial and width. A
+  burst's *strongest trial* is sent once it has settled, with its whole sum, wherever it falls.
+- **One candidate for it.** No other candidate runs alongside that trial, and no two candidates run
+  alongside each other. They come in order of time, and none has a time before a `searched` line
+  that was already sent.
+- **Interference.** If the strongest trial has no delay, its candidate is labeled as interference.
+  The trials are those that were asked for, and that one.
+- **The end.** After `end`, every row has settled, and every strongest trial has been sent.
+
+A detection is *accepted* if it still reaches the threshold when its turn comes to take its values.
+A *strongest trial* is a sweep that reaches the threshold, and that outranks the overlapping times
+at its own trial and width, and every other accepted detection that crosses it or runs alongside
+it. The stronger outranks the weaker, and a tie goes to the shorter delay.
+
+Where the proofs stop:
+- They don't say that a pulse is sent if a stronger one crosses it, or if it has a delay and ends
+  in a stretch that's reported as `crowded`.
+- They're about the values that masking leaves, and about which sweep is strongest. They don't say
+  that it has the burst's true delay. See "What it gets wrong".
+- They use the server's own shifts, baselines, variances and formula for strength, and take those
+  as given.
 
 ## What's only tested
-- That the steps together give the same replies for any blocks, and that what a listed channel
-  holds changes no reply.
-- That a pulse gives exactly one candidate with the right time, width, strength and delay, also on
-  a boundary, beside other pulses or across interference.
-- The shifts, the noise estimates, and which channels count as noisy.
-- The protocol, several clients at once, shutdown, and the largest sizes (test/ and slow/).
+- The shifts, the baselines, the variances and the strength. One test works a pulse's whole line
+  out from the bytes, sharing no code with the server.
+- Which channels count as noisy, and that what a listed channel holds has no say in that.
+- That a real pulse gives one candidate with its true time, width and delay, also beside other
+  pulses or across interference, and that noise gives none.
+- That a stretch is only `crowded` when a trial is over its quota, and when `searched` is sent.
+- Reading the commands and writing the lines, several clients at once, shutdown, and the largest
+  sizes (test/ and slow/).
 
 Indexes and overflow are checked at run time, and a failure ends only that connection.

@@ -5,7 +5,6 @@ part proofs/bytes, proofs/candidates
 import ./detect { Detection }
 import ./group
 import ./history { History }
-
 import ./noise { scale }
 import ./plan { Plan }
 import ./replay { Run, stretch_bytes }
