@@ -1,6 +1,4 @@
 // The recent stretches of every channel. Before the stream began, they were silent.
-part proofs/history
-
 import ./detect { Detection }
 import ./plan { Delay, Plan }
 import ./signal { fits, Stretch, value_left, variance_at }
@@ -100,22 +98,7 @@ pub fn History.push(edit self, plan: Plan, channels: Stretch) {
   @first_row += plan.stretch_rows
   @end_row += plan.stretch_rows
   @signal = proof_only(@signal + [channels])
-  prove if earlier.shows(plan, []) and fits(plan, channels) { @shows(plan, []) } by {
-    prove every channel, track in @tracks {
-      (every at, value in track.values {
-        value == value_left(plan, @signal, [], channel, @first_row + at)
-      }) and has_variances(track.variances, plan, @signal, channel, @first_row)
-    } by {
-      variances_move_on(
-        earlier.tracks[channel].variances,
-        plan,
-        earlier.signal,
-        channels,
-        channel,
-        earlier.first_row,
-      )
-    }
-  }
+  prove if earlier.shows(plan, []) and fits(plan, channels) { @shows(plan, []) }
 }
 
 // Whether a track is an earlier one, with zeros for `count` values from `first` on.

@@ -55,6 +55,7 @@ fn remove_shadows(
     }
 
     spec takers = detections_of(kept)
+    spec waiting = queue.items()
     next = take_first(edit queue) else break
     prove if is_shown { stay_whole(plan, history, unclaimed, given, takers, since) } by {
       unmet_stay_whole(plan, history, unclaimed, given, takers, since)
@@ -86,13 +87,7 @@ fn remove_shadows(
         prove if is_shown {
           are_in_line(plan, history, given, queue.items(), takers + [piece.detection], since)
         } by {
-          prove every sweep: Detection {
-            if competes(plan, history, given, sweep, since) {
-              is_in_line(plan, queue.items(), takers + [piece.detection], sweep)
-            }
-          } by {
-            takes_its_turn(plan, takers, piece.detection, sweep)
-          }
+          line_moves_on(plan, history, given, waiting, queue.items(), takers, since, next, piece)
         }
 
         erase(edit unclaimed, plan, piece.detection, proof_only(takers))
@@ -104,13 +99,18 @@ fn remove_shadows(
 
     prove if is_shown {
       are_in_line(plan, history, given, queue.items(), takers, since)
+    } by {
+      line_stays(plan, history, given, waiting, queue.items(), takers, since)
     }
 
     // Heavy interference casts so many shadows that it's far quicker to sum them all together.
     misses += 1
     if misses == patience {
       left = survivors(plan, unclaimed, queue.unordered(), since)
-      prove if is_shown { are_in_line(plan, history, given, left, takers, since) }
+      prove if is_shown { are_in_line(plan, history, given, left, takers, since) } by {
+        line_stays(plan, history, given, queue.items(), left, takers, since)
+      }
+
       prove if is_shown {
         every piece in left { comes_from(plan, history, piece, given, since) }
       }

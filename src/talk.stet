@@ -54,7 +54,6 @@ fn run_search(edit connection: listener.Connection) {
   var running = Search(plan), total_rows = 0
   while read_command(edit connection) is :rows(count) {
     invariant running.is_open() and identical(running.plan, plan)
-    invariant running.stream().size == total_rows * plan.channels
 
     // A block is never held whole, so it can be of any size.
     var left = count * plan.channels

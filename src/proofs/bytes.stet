@@ -118,7 +118,6 @@ proof fn fresh_byte_is_found(
   spec count = min(first + fresh, plan.stretch_rows)
   prove rows.size / plan.channels == count
   spec at = count - fresh + row - first
-  prove row * plan.channels + channel == stream.size - rows.size + (at * plan.channels + channel)
   prove (at * plan.channels + channel < rows.size) == (row - first < fresh)
 }
 
@@ -149,11 +148,6 @@ proof fn silence_is_reflected(plan: Plan, stream: [u8], run: Run, end: Int) {
       and replay.silence(plan) is some(channels)
       and replay.with_stretch(plan, run, channels) is some(next) {
     search_leaves_masks(plan, run, channels, next)
-    prove every row in 0..next.history.end_row {
-      every channel in 0..plan.channels { reflects_byte(plan, stream, next, row, channel) }
-    } by {
-      signal.grows_at_the_end(plan, run.history.signal, channels, channel, row)
-    }
 
     silence_is_reflected(plan, stream, next, end)
   }

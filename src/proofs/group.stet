@@ -72,6 +72,8 @@ spec fn are_in_line(
   accepted: [Detection],
   since: Int,
 ) -> Bool {
+  opaque
+
   every sweep: Detection {
     if competes(plan, history, given, sweep, since) { is_in_line(plan, queue, accepted, sweep) }
   }
@@ -117,6 +119,60 @@ proof fn unmet_stay_whole(
   } by {
     signal.is_left_whole(plan, history.signal, accepted, sweep)
     sums.window_is_the_signals(plan, unclaimed, accepted, sweep)
+  }
+}
+
+// Dropping pieces that have been met loses no sweep its turn.
+proof fn line_stays(
+  plan: Plan,
+  history: History,
+  given: [Piece],
+  before: [Piece],
+  after: [Piece],
+  accepted: [Detection],
+  since: Int,
+) {
+  require are_in_line(plan, history, given, before, accepted, since)
+  require every piece in before {
+    if competes(plan, history, given, piece.detection, since)
+        and is_unmet(plan, accepted, piece.detection) {
+      after.has(piece)
+    }
+  }
+
+  claim are_in_line(plan, history, given, after, accepted, since)
+}
+
+// Nor does accepting `piece`, which is what's left of `next`, if nothing in the queue outranks it.
+proof fn line_moves_on(
+  plan: Plan,
+  history: History,
+  given: [Piece],
+  before: [Piece],
+  after: [Piece],
+  accepted: [Detection],
+  since: Int,
+  next: Piece,
+  piece: Piece,
+) {
+  require are_in_line(plan, history, given, before, accepted, since)
+  require every other in before { other == next or after.has(other) }
+  require every other in after { not goes_first(other, piece) }
+  require if competes(plan, history, given, next.detection, since)
+      and is_unmet(plan, accepted, next.detection) {
+    piece == next
+  }
+
+  claim are_in_line(plan, history, given, after, accepted + [piece.detection], since)
+
+  prove every sweep: Detection {
+    if competes(plan, history, given, sweep, since) {
+      is_in_line(plan, after, accepted + [piece.detection], sweep)
+    }
+  } by {
+    // If it was still waiting, it's the piece itself or doesn't outrank it.
+    prove is_in_line(plan, before, accepted, sweep)
+    takes_its_turn(plan, accepted, piece.detection, sweep)
   }
 }
 

@@ -48,9 +48,6 @@ proof fn steady_in_stretch(plan: Plan, history: History, span: Span, channel: In
           - variance_so_far(plan, history, span, at, channel)
         == if at < edge + variance.rows { variance.of_value } else { 0 }
     }
-  } by {
-    prove (first + at) / plan.stretch_rows == stretch
-      and (first + at) % plan.stretch_rows == at - edge
   }
 }
 
