@@ -112,8 +112,8 @@ each block, and to pass all that they return to the code that writes the lines.
   threshold. Its `sum` is exactly the values along its sweep, except for any that an accepted
   detection took first. Its noise is the total of those channels' variances, over the rows that
   the stream has.
-- **A pulse on a boundary is never lost.** Every time is searched at every trial and width. A
-  burst's *strongest trial* is sent once it has settled, with its whole sum, wherever it falls.
+- **Boundaries.** Every time is searched at every trial and width. A burst's *strongest trial* is
+  sent once it has settled, with its whole sum, wherever it falls among the blocks and stretches.
 - **One candidate for it.** No other candidate runs alongside that trial, and no two candidates run
   alongside each other. They come in order of time, and none has a time before a `searched` line
   that was already sent.
