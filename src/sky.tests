@@ -56,3 +56,8 @@ pub fn Sky.jam(edit self, channel: Int, seed: Int) {
   var rng = random.new(seed)
   for row in 0..@rows() { @cells[row * @channels + channel] = u8(rng.below(256)) }
 }
+
+// Replaces a channel with zeros, as a client does with one that it has flagged.
+pub fn Sky.kill(edit self, channel: Int) {
+  for row in 0..@rows() { @cells[row * @channels + channel] = 0 }
+}

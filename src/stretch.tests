@@ -53,3 +53,19 @@ test "a short stretch is measured with the rows before it, and padded" {
   channels = clean(sky.plan_for(4, [0]), observed.cells, 2)
   expect channels[0].values == [0, 20 * scale] + List.filled(254, i16(0))
 }
+
+test "a channel that bursts alone is masked beside loud ones too" {
+  var observed = sky.noisy(16, 256, 1)
+  for channel in [5, 6] { observed.jam(channel, channel) }
+  for row in 100..104 { observed.raise(row, 7, 150) }
+  expect mask_of(observed) == [5, 6, 7]
+}
+
+test "steady channels between dead ones aren't masked" {
+  var observed = sky.noisy(32, 256, 1)
+  for channel in 0..32 {
+    if channel % 8 > 1 { observed.kill(channel) }
+  }
+
+  expect mask_of(observed) == []
+}
