@@ -69,3 +69,42 @@ test "steady channels between dead ones aren't masked" {
 
   expect mask_of(observed) == []
 }
+
+type Fault = sound | dead | jammed | bursting
+
+// The rest of the band is sound, so it's plain which channels are loud.
+test "a jammed or dead channel has no more say in the mask than a listed one" (
+  faults: [Fault; 10],
+  first: u8,
+  longest_delay: u8,
+) {
+  var observed = sky.noisy(24, 256, 1), dead = List<Int>(), jammed = List<Int>()
+  for at, fault in faults {
+    channel = Int(first) % 15 + at
+    match fault {
+      :sound => {}
+      :dead => {
+        observed.kill(channel)
+        dead.push(channel)
+      }
+      :jammed => {
+        observed.jam(channel, channel)
+        jammed.push(channel)
+      }
+      :bursting => for row in 100..104 { observed.raise(row, channel, 150) }
+    }
+  }
+
+  request = sky.request(24, [4 * Int(longest_delay)])
+  masked_if_listed =
+    masked_channels(clean(Plan(Request { ..request, mask: dead + jammed }), observed.cells, 256))
+  expect masked_channels(clean(Plan(request), observed.cells, 256))
+    == masked_if_listed.filter(channel => not dead.has(channel))
+}
+
+test "in a band with no noise, a channel that's jammed or bursts is masked" {
+  var observed = sky.flat(16, 256)
+  observed.jam(3, 1)
+  for row in 100..104 { observed.raise(row, 10, 150) }
+  expect mask_of(observed) == [3, 10]
+}
