@@ -16,7 +16,9 @@
 6. I get one candidate for each pulse, with its time, width, strength and best delay.
 
 ## Other rules
-- A channel is masked for a stretch if its spread is over `noisy_factor` times the median of the live channels, or if it bursts while its neighbors don't. The second test is skipped where the longest sweep takes more than a stretch to cross five channels, since a pulse would look the same.
+- A channel is masked for a stretch if its spread is over `noisy_factor` times the median of the live channels, or if it bursts alone.
+- A channel bursts alone if its standard deviation over the stretch is more than `noisy_factor` times the median of five neighbors, itself included. So a weaker burst is left in, and so is one where three of the five burst, even at different times. The test is skipped where the longest sweep takes more than a stretch to cross the five, since a pulse would look the same.
+- Listed channels and those with too much spread aren't anyone's neighbors. Nor are dead ones, unless fewer than five others have any noise.
 - A channel's shift is rounded to the nearest row, and halves round up.
 - A signal that's on for more than an eighth of a stretch is counted as noise, so raise `max_width` for broad pulses.
 - Two bursts are one candidate if the gap between them is at most their two widths plus two rows, at both ends of the band. Widths are powers of two.

@@ -72,15 +72,27 @@ pub fn choose_mask(plan: Plan, noises: [Noise]) -> List<Bool> {
   typical_spread = median(unlisted.map(c => noises[c].spread).filter(spread => spread > 0))
 
   var mask = copy plan.is_listed
-  for at, channel in unlisted {
-    first = max(min(at - neighborhood / 2, unlisted.size - neighborhood), 0)
-    neighbors = unlisted[first..].first_items(neighborhood)
-    is_loud = typical_spread is some(typical)
-      and F64(noises[channel].spread) > plan.noisy_factor * F64(typical)
-    if is_loud or bursts_alone(plan, noises, channel, neighbors) { mask[channel] = true }
+  if typical_spread is some(typical) {
+    for channel in unlisted {
+      if F64(noises[channel].spread) > plan.noisy_factor * F64(typical) { mask[channel] = true }
+    }
+  }
+
+  peers = without_dead(noises, unlisted.filter(channel => not mask[channel]))
+  for at, channel in peers {
+    first = max(min(at - neighborhood / 2, peers.size - neighborhood), 0)
+    neighbors = peers[first..].first_items(neighborhood)
+    if bursts_alone(plan, noises, channel, neighbors) { mask[channel] = true }
   }
 
   mask
+}
+
+// A dead channel can't show whether a burst is local. But if hardly any channels have noise, the
+// others are taken to be quiet and not dead.
+fn without_dead(noises: [Noise], channels: [Int]) -> List<Int> {
+  is_quiet_band = channels.count(c => noises[c].spread > 0) < neighborhood
+  channels.filter(c => is_quiet_band or noises[c].burst_variance > least_variance)
 }
 
 // A pulse lights up a run of channels, so bursts in only one or two are local.
