@@ -75,6 +75,8 @@ pub spec fn are_sums(
 // Returns the sum along each sweep of each span. Neighboring trials read nearly the same values, so
 // each gang of channels is added to all the spans while it's in the cache.
 pub fn along(plan: Plan, history: History, spans: [Span]) -> List<List<i32>> {
+  // The history can be hundreds of stretches long, and no call should cost that much for a span.
+  proved require every span in spans { span.count <= 2 * plan.stretch_rows }
   claim result.size == spans.size
   claim every at, span in spans { are_sums(result[at], plan, history, span, plan.channels) }
 
