@@ -174,68 +174,62 @@ fn survivors(plan: Plan, unclaimed: History, pieces: [Piece], since: Int) -> Lis
 
   settled = pieces.filter(piece => piece.detection.time < since)
   open = pieces.filter(piece => piece.detection.time >= since)
-  by_delay = open.sorted_by(piece => piece.detection.delay)
-  by_trial = by_delay.chunks_by(piece => piece.detection.delay)
-  batches = sums.in_batches(by_trial)
-  prove every trials in batches {
-    every trial in trials {
-      is_one_trial(trial) and every piece in trial { by_delay.has(piece) }
+  ordered = open.sorted_by(piece => cluster_of(plan, piece))
+  clusters = ordered.chunks_by(piece => cluster_of(plan, piece))
+  batches = sums.in_batches(clusters)
+  prove every batch in batches {
+    every cluster in batch {
+      is_cluster(plan, cluster) and every piece in cluster { ordered.has(piece) }
     }
   }
 
-  prove every piece in by_delay {
-    any trial in by_trial { trial.has(piece) }
+  prove every piece in ordered {
+    any cluster in clusters { cluster.has(piece) }
   }
 
-  strong = batches.flat_map(trials => summed_again(plan, unclaimed, trials))
+  strong = batches.flat_map(batch => summed_again(plan, unclaimed, batch))
   prove every left in strong {
-    any trials in batches { summed_again(plan, unclaimed, trials).has(left) }
+    any batch in batches { summed_again(plan, unclaimed, batch).has(left) }
   }
 
   prove every left in strong {
-    any piece in by_delay { is_left_of(plan, unclaimed, left, piece) }
+    any piece in ordered { is_left_of(plan, unclaimed, left, piece) }
   }
 
-  prove every trials in batches {
-    every left in summed_again(plan, unclaimed, trials) { strong.has(left) }
+  prove every batch in batches {
+    every left in summed_again(plan, unclaimed, batch) { strong.has(left) }
   }
 
-  prove every trials in batches {
-    every trial in trials { has_the_whole(strong, plan, unclaimed, trial) }
+  prove every batch in batches {
+    every cluster in batch { has_the_whole(strong, plan, unclaimed, cluster) }
   }
 
-  prove has_the_whole(strong, plan, unclaimed, by_delay)
+  prove has_the_whole(strong, plan, unclaimed, ordered)
   settled + strong
 }
 
-// Each of `trials` is the pieces that share a delay.
-fn summed_again(plan: Plan, unclaimed: History, trials: [[Piece]]) -> List<Piece> {
-  spec are_trials = every trial in trials { is_one_trial(trial) }
-  claim if are_trials {
-    every left in result { is_left_in(plan, unclaimed, left, trials) }
-  }
+// Pieces are summed together if they share a trial and a stretch. One span for a whole trial would
+// cover all the rows between its bursts, which can be most of the history.
+fn cluster_of(plan: Plan, piece: Piece) -> (Int, Int) {
+  (piece.detection.time.floor_div(plan.stretch_rows), piece.detection.delay)
+}
 
-  claim if are_trials {
-    every trial in trials { has_the_whole(result, plan, unclaimed, trial) }
-  }
+fn summed_again(plan: Plan, unclaimed: History, batch: [[Piece]]) -> List<Piece> {
+  proved require every cluster in batch { is_cluster(plan, cluster) }
+  claim every left in result { is_left_in(plan, unclaimed, left, batch) }
+  claim every cluster in batch { has_the_whole(result, plan, unclaimed, cluster) }
 
-  spans = trials.map(trial => span_of(trial))
+  spans = batch.map(cluster => span_of(cluster))
   var kept = List<Piece>()
   for at, totals in sums.along(plan, unclaimed, spans) {
-    for done, piece in trials[at] {
-      invariant if are_trials {
-        every left in kept { is_left_in(plan, unclaimed, left, trials) }
-      }
-
-      invariant if are_trials {
-        every trial in trials[..at] { has_the_whole(kept, plan, unclaimed, trial) }
-      }
-
-      invariant if are_trials { has_the_whole(kept, plan, unclaimed, trials[at][..done]) }
+    for done, piece in batch[at] {
+      invariant every left in kept { is_left_in(plan, unclaimed, left, batch) }
+      invariant every cluster in batch[..at] { has_the_whole(kept, plan, unclaimed, cluster) }
+      invariant has_the_whole(kept, plan, unclaimed, batch[at][..done])
 
       first = piece.detection.time - spans[at].first_row
       sum = totals[first..first + piece.detection.width].sum(total => Int(total))
-      prove if are_trials { sum == window_sum(plan, unclaimed, piece.detection) } by {
+      prove sum == window_sum(plan, unclaimed, piece.detection) by {
         sums.window_of_sums(plan, unclaimed, spans[at], totals, piece.detection)
       }
 
@@ -247,15 +241,25 @@ fn summed_again(plan: Plan, unclaimed: History, trials: [[Piece]]) -> List<Piece
   kept
 }
 
-// The span that covers some pieces of one trial.
-fn span_of(trial: [Piece]) -> Span {
-  var first_row = Int.max_value(), end_row = Int.min_value()
-  for piece in trial {
+// The span that covers a cluster.
+fn span_of(cluster: [Piece]) -> Span {
+  claim result.delay == cluster[0].detection.delay
+  claim any piece in cluster { piece.detection.time == result.first_row }
+  claim any piece in cluster {
+    piece.detection.time + piece.detection.width == result.first_row + result.count
+  }
+
+  first = cluster[0].detection
+  var first_row = first.time, end_row = first.time + first.width
+  for piece in cluster {
+    invariant any other in cluster { other.detection.time == first_row }
+    invariant any other in cluster { other.detection.time + other.detection.width == end_row }
+
     first_row = min(first_row, piece.detection.time)
     end_row = max(end_row, piece.detection.time + piece.detection.width)
   }
 
-  Span { delay: trial[0].detection.delay, first_row, count: end_row - first_row }
+  Span { delay: first.delay, first_row, count: end_row - first_row }
 }
 
 fn erase(

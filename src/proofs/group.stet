@@ -8,9 +8,9 @@ spec fn is_left_of(plan: Plan, unclaimed: History, left: Piece, piece: Piece) ->
     and left.detection.strength() >= plan.threshold
 }
 
-spec fn is_left_in(plan: Plan, unclaimed: History, left: Piece, trials: [[Piece]]) -> Bool {
-  any trial in trials {
-    any piece in trial { is_left_of(plan, unclaimed, left, piece) }
+spec fn is_left_in(plan: Plan, unclaimed: History, left: Piece, batch: [[Piece]]) -> Bool {
+  any cluster in batch {
+    any piece in cluster { is_left_of(plan, unclaimed, left, piece) }
   }
 }
 
@@ -21,8 +21,12 @@ spec fn has_the_whole(kept: [Piece], plan: Plan, unclaimed: History, pieces: [Pi
   }
 }
 
-spec fn is_one_trial(pieces: [Piece]) -> Bool {
-  every piece in pieces { piece.detection.delay == pieces[0].detection.delay }
+spec fn is_cluster(plan: Plan, pieces: [Piece]) -> Bool {
+  every piece in pieces {
+    piece.detection.delay == pieces[0].detection.delay
+      and piece.detection.time.floor_div(plan.stretch_rows)
+        == pieces[0].detection.time.floor_div(plan.stretch_rows)
+  }
 }
 
 // Whether no piece that has priority runs alongside this one.
