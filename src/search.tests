@@ -224,3 +224,14 @@ test "a sweep that the stream's end cuts off is as strong wherever in a stretch 
 
   expect strengths[0].size == 1 and strengths.all(strength => strength == strengths[0])
 }
+
+test "a faint pulse on a boundary isn't lost among the shadows of a bright pulsar" {
+  // The faint one ends just before the boundary at 1024, and the last turn after it.
+  time = 720
+  var observed = sky.noisy(32, 1100, 12)
+  observed.add_pulse(time, delay: 300, width: 1, height: 11)
+  for turn in [170, 370, 570, 740] { observed.add_pulse(turn, delay: 300, width: 4, height: 150) }
+  found = candidates(sky.plan_for(32, List.filled_by(601, delay => delay)), observed)
+  expect found.map(one => (one.time, Int(one.delay)))
+    == [170, 370, 570, time, 740].map(start => (start, 300))
+}
