@@ -79,6 +79,11 @@ pub fn regroup(plan: Plan, history: History, held: [Piece], fresh: [Detection]) 
     }
   }
 
+  // Any other is held until it settles too.
+  claim every piece in given {
+    if piece.detection.time >= stop { result.held.has(piece) }
+  }
+
   // Candidates come in order, and no pulse is reported twice.
   claim are_apart(result.candidates)
   claim every later, candidate in result.candidates {

@@ -105,6 +105,23 @@ pub spec fn stands_for_its_burst(plan: Plan, run: Run, sweep: Detection) -> Bool
   }
 }
 
+// Any peak, even one that has faded, is held until it settles, unless the client has been warned.
+pub spec fn drops_nothing_silently(plan: Plan, run: Run) -> Bool {
+  opaque
+
+  every sweep: Detection {
+    if is_peak(plan, run.history.signal, sweep) and sweep.time >= settled_before(plan, run) {
+      is_held_or_warned_of(plan, run, sweep)
+    }
+  }
+}
+
+pub spec fn is_held_or_warned_of(plan: Plan, run: Run, sweep: Detection) -> Bool {
+  group.detections_of(run.held).has(sweep) or any event in run.sent {
+    event is :crowded(from_row, _) and end_of(sweep) <= from_row + plan.stretch_rows
+  }
+}
+
 // A burst that is strongest with no delay is never called a pulse.
 pub spec fn sets_interference_aside(plan: Plan, run: Run) -> Bool {
   every sweep: Detection {
@@ -143,6 +160,7 @@ pub spec fn are_kept(plan: Plan, stream: [u8], run: Run) -> Bool {
     and reflects_bytes(plan, stream, run)
     and sums_are_exact(plan, run)
     and loses_nothing(plan, run)
+    and drops_nothing_silently(plan, run)
     and sets_interference_aside(plan, run)
     and are_in_order(run.sent)
 }

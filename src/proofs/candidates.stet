@@ -6,6 +6,7 @@ spec fn is_accounted_for(plan: Plan, run: Run) -> Bool {
   run.history.shows(plan, [])
     and sums_are_exact(plan, run)
     and loses_nothing(plan, run)
+    and drops_nothing_silently(plan, run)
     and are_in_order(run.sent)
     and sent_has_settled(plan, run)
     and held_is_real(plan, run)
@@ -103,6 +104,7 @@ proof fn stretch_is_accounted_for(plan: Plan, run: Run, channels: Stretch, next:
     step_keeps_sums(plan, run, step, next)
     step_keeps_held(plan, run, step, next)
     step_keeps_order(plan, run, step, next)
+    step_keeps_peaks(plan, run, step, next)
     prove every sweep: Detection {
       if is_strongest(plan, next, sweep) {
         stands_for_its_burst(plan, next, sweep)
@@ -217,6 +219,24 @@ proof fn step_keeps_order(plan: Plan, run: Run, step: Step, next: Run) {
   claim are_in_order(next.sent) and sent_has_settled(plan, next)
 }
 
+proof fn step_keeps_peaks(plan: Plan, run: Run, step: Step, next: Run) {
+  require run.history.shows(plan, [])
+    and drops_nothing_silently(plan, run)
+    and is_step(plan, run, step, next)
+  claim drops_nothing_silently(plan, next)
+
+  prove every sweep: Detection {
+    if is_peak(plan, next.history.signal, sweep) and sweep.time >= settled_before(plan, next) {
+      is_held_or_warned_of(plan, next, sweep)
+    }
+  } by {
+    if end_of(sweep) <= run.history.end_row {
+      was_peak_before(plan, run, step, next, sweep)
+      prove is_held_or_warned_of(plan, run, sweep)
+    }
+  }
+}
+
 proof fn step_keeps_strongest(plan: Plan, run: Run, step: Step, next: Run, sweep: Detection) {
   require is_accounted_for(plan, run)
     and is_step(plan, run, step, next)
@@ -256,6 +276,16 @@ proof fn was_strongest_before(plan: Plan, run: Run, step: Step, next: Run, sweep
     and is_strongest(plan, next, sweep)
   require end_of(sweep) <= run.history.end_row
   claim is_strongest(plan, run, sweep)
+
+  was_peak_before(plan, run, step, next, sweep)
+}
+
+proof fn was_peak_before(plan: Plan, run: Run, step: Step, next: Run, sweep: Detection) {
+  require run.history.shows(plan, [])
+    and is_step(plan, run, step, next)
+    and is_peak(plan, next.history.signal, sweep)
+  require end_of(sweep) <= run.history.end_row
+  claim is_peak(plan, run.history.signal, sweep)
 
   signal.ended_sweep_stays(plan, run.history.signal, step.channels, [], sweep)
   prove every rival: Detection {
