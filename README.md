@@ -50,7 +50,7 @@ and at least 256. It refuses a search if `channels` × (longest delay + 3 × str
 | `interference …` | The same, for a burst whose best delay is 0, or no more than half its width |
 | `mask from= channels=` | From that row on, these channels are masked |
 | `searched before=` | Every candidate with an earlier time has been sent |
-| `crowded from= dropped=` | Some trials had too many detections in that stretch, and the weakest were dropped. A faint pulse may be missing |
+| `crowded from= dropped=` | There were too many detections in that stretch, and some were dropped. A faint pulse that hadn't been sent yet may be missing or mismeasured. A stretch can have two of these lines |
 | `done rows=` | The search is complete, and the connection closes. Without this line, it wasn't |
 | `error REASON` | The search is over, and the connection closes |
 
@@ -119,6 +119,8 @@ each block, and to pass all that they return to the code that writes the lines.
   that was already sent.
 - **Interference.** If the strongest trial has no delay, its candidate is labeled as interference.
   The trials are those that were asked for, and that one.
+- **No silent drops.** A detection that's the best time for its trial and width is kept until it
+  settles, unless a `crowded` line is sent.
 - **The end.** After `end`, every row has settled, and every strongest trial has been sent.
 
 A detection is *accepted* if it still reaches the threshold when its turn comes to take its values.
@@ -140,7 +142,7 @@ Where the proofs stop:
 - Which channels count as noisy, and that what a listed channel holds has no say in that.
 - That a real pulse gives one candidate with its true time, width and delay, also beside other
   pulses or across interference, and that noise gives none.
-- That a stretch is only `crowded` when a trial is over its quota, and when `searched` is sent.
+- That a stretch is only `crowded` when it's over a limit, and when `searched` is sent.
 - Reading the commands and writing the lines, several clients at once, shutdown, and the largest
   sizes (test/ and slow/).
 

@@ -12,8 +12,8 @@ import ./plan { fringe, Plan }
 import ./signal { end_of, is_tried, is_unrivaled, meets, runs_alongside, stands_out }
 import ./sums { Span, window_sum }
 
-// With more pieces than this, those that fade are forgotten at once.
-const max_waiting = 1 << 16
+// If more pieces than this haven't settled, those that have faded are forgotten.
+const max_waiting = 1 << 18
 
 pub type Label = pulse | interference
 
@@ -32,6 +32,7 @@ pub data Piece { detection: Detection, is_reported: Bool = false }
 pub data Grouped {
   candidates: List<Detection>,  // in order of time
   held: List<Piece>,            // for the next stretch
+  forgotten: Int,               // how many faded pieces there was no room to hold
 
   // The detections that had strength of their own, in the order that they took their values.
   accepted: ProofOnly<List<Detection>>,
@@ -79,9 +80,9 @@ pub fn regroup(plan: Plan, history: History, held: [Piece], fresh: [Detection]) 
     }
   }
 
-  // Any other is held until it settles too.
+  // Any other is held until it settles too, unless some were forgotten.
   claim every piece in given {
-    if piece.detection.time >= stop { result.held.has(piece) }
+    if piece.detection.time >= stop { result.held.has(piece) or result.forgotten > 0 }
   }
 
   // Candidates come in order, and no pulse is reported twice.
@@ -157,29 +158,36 @@ pub fn regroup(plan: Plan, history: History, held: [Piece], fresh: [Detection]) 
     unrivaled_leads(plan, ordered, sweep, since, until)
   }
 
+  forgotten = count_forgotten(all, pieces, until)
   Grouped {
     candidates,
-    held: still_needed(plan, all, pieces, until),
+    held: still_needed(plan, if forgotten > 0 { pieces } else { all }, pieces, until),
+    forgotten,
     accepted: proof_only(accepted),
   }
 }
 
+fn count_forgotten(all: [Piece], kept: [Piece], until: Int) -> Int {
+  waiting = all.count(piece => piece.detection.time >= until)
+  if waiting <= max_waiting { return 0 }
+  waiting - kept.count(piece => piece.detection.time >= until)
+}
+
 // A piece that faded gets another chance until it settles, since what took its values may prove to
 // be the shadow of a sweep that's still arriving. A settled one stays while it can touch others.
-fn still_needed(plan: Plan, all: [Piece], kept: [Piece], until: Int) -> List<Piece> {
+fn still_needed(plan: Plan, waiting: [Piece], kept: [Piece], until: Int) -> List<Piece> {
   claim every piece in result {
-    kept.has(piece) or (all.has(piece) and piece.detection.time >= until)
+    kept.has(piece) or (waiting.has(piece) and piece.detection.time >= until)
   }
 
   claim every piece in kept {
     if piece.detection.time < until and reaches(plan, piece.detection, until) { result.has(piece) }
   }
 
-  claim every sweep in detections_of(kept) {
-    if sweep.time >= until and detections_of(all).has(sweep) { detections_of(result).has(sweep) }
+  claim every piece in waiting {
+    if piece.detection.time >= until { result.has(piece) }
   }
 
-  waiting = if all.size <= max_waiting { all } else { kept }
   settled = kept.filter(piece => {
     piece.detection.time < until <= end_of_reach(piece.detection) + fringe(plan.max_width)
   })

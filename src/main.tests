@@ -152,6 +152,20 @@ test "the client is told when a stretch has too many detections to keep" with sc
   })
 }
 
+test "the client is told when too many faded detections are waiting to settle" with scenarios {
+  // Each spark casts two shadows on every trial, which keeps them all under their quota of 64.
+  delays = List.filled_by(4095, trial => "{trial + 1}")
+  settings = `"channels":2,"top_mhz":1500,"bottom_mhz":1000,"max_width":1`
+  var observed = sky.flat(2, 1024)
+  for row in 0..1024 by 10 { observed.add_pulse(row, delay: 0, width: 1, height: 100) }
+  with_server(() => {
+    _ = send("a", "search \{{settings},\"delays\":[{delays.join(",")}]}\n")
+    replies = send("a", concat(["rows 1024\n", observed.cells, "end\n"]))
+    expect replies.starts_with("crowded from=")
+    expect replies.count("interference ") == 103 and replies.count("pulse ") == 0
+  })
+}
+
 // The scaled mean and variance of a channel in one stretch, leaving out anything bright.
 fn plain_noise(observed: sky.Sky, channel: Int, stretch: Int) -> (Int, F64) {
   end = min(256 * (stretch + 1), observed.rows())

@@ -118,7 +118,8 @@ pub spec fn drops_nothing_silently(plan: Plan, run: Run) -> Bool {
 
 pub spec fn is_held_or_warned_of(plan: Plan, run: Run, sweep: Detection) -> Bool {
   group.detections_of(run.held).has(sweep) or any event in run.sent {
-    event is :crowded(from_row, _) and end_of(sweep) <= from_row + plan.stretch_rows
+    (event is :crowded(from_row, _) | :forgot(from_row, _))
+      and end_of(sweep) <= from_row + plan.stretch_rows
   }
 }
 
@@ -148,7 +149,7 @@ pub spec fn may_follow(later: Event, earlier: Event) -> Bool {
   match earlier {
     :candidate(other) => other.time <= found.time and not runs_alongside(other, found)
     :searched(before_row) => before_row <= found.time
-    :mask(_, _) | :crowded(_, _) => true
+    :mask(_, _) | :crowded(_, _) | :forgot(_, _) => true
   }
 }
 

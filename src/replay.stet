@@ -92,7 +92,7 @@ pub spec fn with_stretch(plan: Plan, run: Run, channels: Stretch) -> Run? {
   if max(fresh.size, run.held.size) > max_items or dropped > Int.max_value() { return none }
   grouped = try regrouped(plan, history, run.held, fresh)
 
-  warning: [Event] = if dropped > 0 { [:crowded(run.history.end_row, dropped)] } else { [] }
+  warning = warnings(run.history.end_row, dropped, grouped.forgotten)
   Run {
     ..run,
     history,
@@ -100,6 +100,12 @@ pub spec fn with_stretch(plan: Plan, run: Run, channels: Stretch) -> Run? {
     accepted: run.accepted + grouped.accepted,
     sent: run.sent + warning + grouped.candidates.map(candidate => Event.candidate(candidate)),
   }
+}
+
+pub spec fn warnings(from_row: Int, dropped: Int, forgotten: Int) -> [Event] {
+  crowded: [Event] = if 0 < dropped <= Int.max_value() { [:crowded(from_row, dropped)] } else { [] }
+  forgot: [Event] = if forgotten > 0 { [:forgot(from_row, forgotten)] } else { [] }
+  crowded + forgot
 }
 
 pub spec fn found_by_jobs(plan: Plan, history: History) -> List<Found>? {

@@ -13,7 +13,8 @@ import ./sums
 
 pub type Event =
   | mask(from_row: Int, channels: List<Int>)
-  | crowded(from_row: Int, dropped: Int)
+  | crowded(from_row: Int, dropped: Int)  // over their trials' quotas
+  | forgot(from_row: Int, dropped: Int)   // faded, with no room to wait
   | candidate(Detection)
   | searched(before_row: Int)
 
@@ -159,6 +160,7 @@ fn Search.search(edit self, channels: Stretch) -> List<Event> {
   var events = List<Event>()
   dropped = found.sum(job => job.dropped)
   if dropped > 0 { events.push(:crowded(from_row, dropped)) }
+  if grouped.forgotten > 0 { events.push(:forgot(from_row, grouped.forgotten)) }
   events.append(grouped.candidates.map(candidate => Event.candidate(candidate)))
   @sent = proof_only(@sent + events)
   events

@@ -82,7 +82,8 @@ fn event_line(event: Event) -> Text {
   match event {
     :mask(from_row, channels) =>
       "mask from={from_row} channels={channels.map(channel => "{channel}").join(",")}"
-    :crowded(from_row, dropped) => "crowded from={from_row} dropped={dropped}"
+    :crowded(from_row, dropped) | :forgot(from_row, dropped) =>
+      "crowded from={from_row} dropped={dropped}"
     :candidate(found) =>
       "{group.label(found).name} time={found.time} width={found.width} delay={found.delay}"
         + " strength={found.strength().to_fixed(2)} sum={found.sum}"

@@ -21,7 +21,7 @@ spec fn sent_has_settled(plan: Plan, run: Run) -> Bool {
         and found.width <= plan.max_width
         and if group.reaches(plan, found, until) { group.has_reported(run.held, found) }
       :searched(before_row) => before_row <= until
-      :mask(_, _) | :crowded(_, _) => true
+      :mask(_, _) | :crowded(_, _) | :forgot(_, _) => true
     }
   }
 }
@@ -48,12 +48,7 @@ spec fn strongest_are_held(plan: Plan, run: Run) -> Bool {
 spec data Step { channels: Stretch, fresh: List<Detection>, dropped: Int, grouped: group.Grouped }
 
 spec fn is_step(plan: Plan, run: Run, step: Step, next: Run) -> Bool {
-  warning: [Event] = if 0 < step.dropped <= Int.max_value() {
-    [:crowded(run.history.end_row, step.dropped)]
-  } else {
-    []
-  }
-
+  warning = replay.warnings(run.history.end_row, step.dropped, step.grouped.forgotten)
   next.history.shows(plan, [])
     and next.history.signal == run.history.signal + [step.channels]
     and next.history.end_row == run.history.end_row + plan.stretch_rows
