@@ -46,7 +46,7 @@ and at least 256. It refuses a search if `channels` × (longest delay + 3 × str
 | Reply | Meaning |
 |-|-|
 | `ready trials= stretch=` | The search has begun |
-| `pulse time= width= delay= strength= sum=` | A candidate. `time` is where it begins in the top channel, `delay` is its best trial, and `strength` is in standard deviations of the noise. `sum` is its exact total above the channels' baselines, in 128ths. Candidates come in order of time |
+| `pulse time= width= delay= strength= sum=` | A candidate. `time` is where it begins in the top channel, `delay` is its best trial, and `strength` is in standard deviations of the noise. `sum` is its exact total above the channels' baselines, in 128ths, less any values that a stronger burst took. Candidates come in order of time |
 | `interference …` | The same, for a burst whose best delay is 0, or no more than half its width |
 | `mask from= channels=` | From that row on, these channels are masked |
 | `searched before=` | Every candidate with an earlier time has been sent |
@@ -94,7 +94,27 @@ in `mask`.
 
 **A bright pulse in only three or four channels can be lost where two stretches meet.** Each
 stretch then sees a burst in one or two channels, and masks them, which a `mask` line reports.
-One in five channels is still found.
+A pulse in five channels is still found.
+
+**A broad burst hides faint pulses anywhere in its stretch.** Unless it's over about six times the
+noise in each channel, it raises the baselines. In 1024 channels, interference that was 64 rows wide
+and as high as the noise took a pulse from strength 16 to 8. At twice that height, the pulse was
+lost.
+
+**A stronger burst also takes a margin of its width, plus a row, on each side.** So a pulse of
+strength 22 and delay 300 was lost to interference that was 64 rows wide. And if only a few channels
+of a spark are left beside a bright pulse, they can be called a pulse, as any narrow burst can.
+
+**With thousands of trials, one bright spark can cost a pulse that it doesn't touch.** Its shadows
+fill the trials' quotas, which `crowded` reports. A pulse of strength 17 was lost that way with 4096
+trials, and found with 1000.
+
+**Interference that's wider than `max_width` can be called a pulse, or several.** At twice
+`max_width`, 12 of 100 bursts were.
+
+**Very skewed noise gives false pulses in a large search,** since its highest values are left out of
+the baselines but not the sums. Power that wasn't averaged at all gave 23 in 8192 rows of 4096
+channels. Averaging two samples in each value gave none.
 
 **A level that wanders across the whole band within a stretch is reported as a burst.** Strength
 assumes that noise is independent from row to row and channel to channel.
@@ -124,13 +144,16 @@ each block, and to pass all that they return to the code that writes the lines.
 - **The end.** After `end`, every row has settled, and every strongest trial has been sent.
 
 A detection is *accepted* if it still reaches the threshold when its turn comes to take its values.
-A *strongest trial* is a sweep that reaches the threshold, and that outranks the overlapping times
-at its own trial and width, and every other accepted detection that crosses it or runs alongside
-it. The stronger outranks the weaker, and a tie goes to the shorter delay.
+Two sweeps *run alongside* each other if, at both ends of the band, the gap between them is at most
+their two widths plus two rows. A *strongest trial* is a sweep that reaches the threshold, and that
+outranks the overlapping times at its own trial and width, and every other accepted detection that
+crosses it or runs alongside it. The stronger outranks the weaker, and a tie goes to the shorter
+delay.
 
 Where the proofs stop:
-- They don't say that a pulse is sent if a stronger one crosses it, or if it has a delay and ends
-  in a stretch that's reported as `crowded`.
+- They don't say that a burst is sent, or how it's labeled, if a stronger detection or its margin
+  crosses it. That can be a trial that only picks up part of a bright pulse elsewhere.
+- Nor do they for one that has a delay and ends in a stretch that's reported as `crowded`.
 - They're about the values that masking leaves, and about which sweep is strongest. They don't say
   that it has the burst's true delay. See "What it gets wrong".
 - They use the server's own shifts, baselines, variances and formula for strength, and take those
@@ -139,9 +162,10 @@ Where the proofs stop:
 ## What's only tested
 - The shifts, the baselines, the variances and the strength. One test works a pulse's whole line
   out from the bytes, sharing no code with the server.
-- Which channels count as noisy, and that what a listed channel holds has no say in that.
+- Which channels count as noisy. What a listed channel holds has no say in that, and a loud or
+  dead one has none in whether its neighbors burst alone.
 - That a real pulse gives one candidate with its true time, width and delay, also beside other
-  pulses or across interference, and that noise gives none.
+  pulses or across interference, and that normal noise gives none.
 - That a stretch is only `crowded` when it's over a limit, and when `searched` is sent.
 - Reading the commands and writing the lines, several clients at once, shutdown, and the largest
   sizes (test/ and slow/).
