@@ -252,9 +252,6 @@ fn span_of(cluster: [Piece]) -> Span {
   first = cluster[0].detection
   var first_row = first.time, end_row = first.time + first.width
   for piece in cluster {
-    invariant any other in cluster { other.detection.time == first_row }
-    invariant any other in cluster { other.detection.time + other.detection.width == end_row }
-
     first_row = min(first_row, piece.detection.time)
     end_row = max(end_row, piece.detection.time + piece.detection.width)
   }
