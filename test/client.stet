@@ -30,20 +30,33 @@ pub fn with_server(work: fn(net.Port) fails error.Error) {
   if exec.stop(server, :term, 10s) is not :exited(0) { panic("the server didn't stop cleanly") }
 }
 
-pub fn check(port: net.Port, case: Case) {
-  delays = List.filled_by(case.trials, trial => "{case.delay * (trial + 1) / case.trials}")
+// Searches a band from 1500 to 1000 MHz, and returns all the replies.
+pub fn search(port: net.Port, channels: Int, max_width: Int, delays: [Int], cells: [u8]) -> Text {
   band = `"top_mhz":1500,"bottom_mhz":1000`
-  size = "\"channels\":{case.channels},\"max_width\":{case.max_width}"
-  rows = observe(case)
+  size = "\"channels\":{channels},\"max_width\":{max_width}"
+  trials = delays.map(delay => "{delay}").join(",")
 
   client = net.connect("127.0.0.1", port)
-  client.add("search \{{band},{size},\"delays\":[{delays.join(",")}]}\nrows {case.rows}\n".bytes)
-  client.add(rows)
+  client.add("search \{{band},{size},\"delays\":[{trials}]}\nrows {cells.size / channels}\n".bytes)
+  client.add(cells)
   client.add("end\n".bytes)
   var received = List<u8>()
   while client.next() is some(bytes) { received.extend(bytes) }
 
-  text = received.utf8_lossy()
+  received.utf8_lossy()
+}
+
+// How many rows later than the top channel a pulse reaches `channel`.
+pub fn shift(channels: Int, delay: Int, channel: Int) -> Int {
+  // Frequencies are counted in channel steps.
+  top = 3 * (channels - 1)
+  here = top - channel
+  (8 * delay * (top * top - here * here) + 5 * here * here) / (10 * here * here)
+}
+
+pub fn check(port: net.Port, case: Case) {
+  delays = List.filled_by(case.trials, trial => case.delay * (trial + 1) / case.trials)
+  text = search(port, case.channels, case.max_width, delays, observe(case))
   expected = "pulse time={pulse_time} width={case.width} delay={case.delay} "
   is_right = text.lines().filter(line => not is_progress(line)) is [_, found, last]
     and found.starts_with(expected)
@@ -65,14 +78,9 @@ fn observe(case: Case) -> List<u8> {
   var cells = rng.bytes(case.channels * case.rows)
   for edit cell in cells { cell = 100 + cell % 16 }
 
-  // Frequencies are counted in channel steps.
-  top = 3 * (case.channels - 1)
   for channel in 0..case.channels {
-    here = top - channel
-    shift = (8 * case.delay * (top * top - here * here) + 5 * here * here) / (10 * here * here)
-    for row in 0..case.width {
-      cells[(pulse_time + shift + row) * case.channels + channel] += 20
-    }
+    first = pulse_time + shift(case.channels, case.delay, channel)
+    for row in first..first + case.width { cells[row * case.channels + channel] += 20 }
   }
 
   cells

@@ -1,0 +1,53 @@
+// Searches for a faint pulse near interference across the whole band, at a real observation's size.
+import net
+import ./client
+import ./scene { Burst, Candidate, Replies, Scene }
+
+const faint: Burst = Burst { time: 1100, delay: 300, width: 4, height: 6 }
+
+fn main() {
+  client.with_server(port => {
+    for seed in 0..2 {
+      quiet = Scene {
+        channels: 256,
+        max_width: 64,
+        delays: List.filled_by(250, trial => 4 * trial),
+        cells: scene.noise(256 * 3072, 12.0, seed),
+      }
+
+      alone = the_pulse(quiet.plus(faint).search(port)).strength
+      check_later_burst(port, quiet, alone)
+      check_dip(port, quiet, alone)
+    }
+  })
+}
+
+fn check_later_burst(port: net.Port, quiet: Scene, alone: F64) {
+  for height in [12, 24, 48, 100] {
+    replies = quiet.plus(faint).plus(Burst { time: 1800, width: 64, height }).search(port)
+    check_strength(replies, alone)
+    replies.check(not replies.interference.is_empty(), "interference")
+  }
+}
+
+fn check_dip(port: net.Port, quiet: Scene, alone: F64) {
+  dipped = quiet.plus(Burst { time: 1800, width: 64, height: -24 })
+  empty = dipped.search(port)
+  empty.check(empty.pulses.is_empty() and empty.interference.is_empty(), "no candidates")
+
+  replies = dipped.plus(faint).search(port)
+  check_strength(replies, alone)
+  replies.check(replies.interference.is_empty(), "no interference")
+}
+
+fn check_strength(replies: Replies, alone: F64) {
+  replies.check((the_pulse(replies).strength - alone).abs() <= alone / 10.0, "strength {alone}")
+}
+
+fn the_pulse(replies: Replies) -> Candidate {
+  is_right = replies.pulses is [pulse]
+    and (pulse.time - faint.time).abs() <= 4
+    and (pulse.delay - faint.delay).abs() <= 4
+  replies.check(is_right, "one pulse, at time {faint.time} and delay {faint.delay}")
+  replies.pulses[0]
+}

@@ -1,0 +1,72 @@
+// Observations in normal noise, and what the built server says of them.
+import net
+import random
+import ./client
+
+pub data Scene { channels: Int, max_width: Int, delays: List<Int>, cells: List<u8> }
+
+pub data Burst { time: Int, delay: Int = 0, width: Int, height: Int }
+
+pub data Candidate { time: Int, width: Int, delay: Int, strength: F64 }
+
+pub data Replies { pulses: List<Candidate>, interference: List<Candidate>, text: Text }
+
+// Values around 96.
+pub fn noise(count: Int, deviation: F64, seed: Int) -> List<u8> {
+  var rng = random.new(seed), cells = List<u8>()
+  for _ in 0..count {
+    cells.push(u8((96.0 + deviation * rng.normal()).round().to_int_clamped(0, 255)))
+  }
+
+  cells
+}
+
+// The same scene, with a burst in every channel.
+pub fn Scene.plus(self, burst: Burst) -> Scene { @plus_in(0, @channels - 1, burst) }
+
+pub fn Scene.plus_in(self, first_channel: Int, last_channel: Int, burst: Burst) -> Scene {
+  var cells = copy @cells
+  for channel in first_channel..=last_channel {
+    first = burst.time + client.shift(@channels, burst.delay, channel)
+    for row in first..first + burst.width {
+      edit cell = cells[row * @channels + channel]
+      cell = u8((Int(cell) + burst.height).clamp(0, 255))
+    }
+  }
+
+  Scene { ..self, cells }
+}
+
+pub fn Scene.search(self, port: net.Port) -> Replies {
+  text = client.search(port, @channels, @max_width, @delays, @cells)
+  replies = Replies {
+    pulses: candidates(text, "pulse "),
+    interference: candidates(text, "interference "),
+    text,
+  }
+
+  replies.check(text.ends_with("done rows={@cells.size / @channels}\n"), "the search to finish")
+  replies
+}
+
+pub fn Replies.check(self, is_right: Bool, wanted: Str) {
+  if is_right { return }
+  Console.print("expected {wanted} in:\n{@text}")
+  panic("a search went wrong")
+}
+
+fn candidates(text: Str, label: Str) -> List<Candidate> {
+  text.lines()
+    .filter(line => line.starts_with(label))
+    .map(line => { parse(line) else panic("a candidate's line is malformed") })
+}
+
+fn parse(line: Str) -> Candidate? {
+  [_, time, width, delay, strength, _] = line.words().list() else return none
+  Candidate {
+    time: try time.strip_prefix("time=")?.to_int(),
+    width: try width.strip_prefix("width=")?.to_int(),
+    delay: try delay.strip_prefix("delay=")?.to_int(),
+    strength: try strength.strip_prefix("strength=")?.to_float(),
+  }
+}
