@@ -108,3 +108,32 @@ test "in a band with no noise, a channel that's jammed or bursts is masked" {
   for row in 100..104 { observed.raise(row, 10, 150) }
   expect mask_of(observed) == [3, 10]
 }
+
+// The strength of 16 rows of every channel.
+fn strength_at(channels: [Channel], first_row: Int) -> F64 {
+  sum = channels.sum(channel => channel.values[first_row..first_row + 16].sum(value => Int(value)))
+  F64(sum) / F64(16 * channels.sum(channel => channel.variance)).sqrt()
+}
+
+test "however the whole band rises and dips in a quarter of a stretch, the rest measure the same" (
+  heights: [i8; 2],
+  widths: [u8; 2],
+  gap: u8,
+  seed: u8,
+) {
+  // The stretch has a jammed channel, and begins with a burst that's 13 or more deviations strong.
+  var observed = sky.noisy(each(8, 32), 256, seed)
+  observed.add_pulse(time: 0, delay: 0, width: 16, height: 5)
+  observed.jam(3, seed)
+  plan = sky.plan_for(observed.channels, [100])
+  before = clean(plan, observed.cells, 256)
+
+  first_width = Int(widths[0]) % 65
+  observed.add_pulse(40, delay: 0, first_width, heights[0])
+  observed.add_pulse(40 + first_width + gap / 2, 0, Int(widths[1]) % (65 - first_width), heights[1])
+  after = clean(plan, observed.cells, 256)
+
+  expect masked_channels(after) == [3]
+  expect 0.9 < strength_at(after, 0) / strength_at(before, 0) < 1.1
+  expect (strength_at(after, 20) - strength_at(before, 20)).abs() < 1.0
+}
