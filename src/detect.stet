@@ -3,6 +3,7 @@ part proofs/detect
 
 import ./history { History }
 import ./plan { Delay, Plan, Threshold, Width }
+import ./series { running_totals }
 import ./signal { end_of, fits_better, is_peak, stands_out, tries_width }
 import ./sums { Span }
 
@@ -202,15 +203,4 @@ fn add_peak(edit peaks: List<Detection>, next: Detection) {
   } else {
     peaks.push(next)
   }
-}
-
-// Item n of the result is the sum of the first n numbers.
-fn running_totals(numbers: [Int]) -> List<Int> {
-  claim result.size == numbers.size + 1
-  claim every at, total in result { total == numbers[..at].sum() }
-
-  var totals = List.filled(numbers.size + 1, 0)
-  for at, number in numbers { totals[at + 1] = totals[at] + number }
-
-  totals
 }

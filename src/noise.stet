@@ -17,6 +17,10 @@ pub data Noise {
   baseline: Baseline,
   variance: Size,
 
+  // The values from `lowest` to `highest` are ordinary, and any others are outliers.
+  lowest: u8,
+  highest: u8,
+
   spread: Int,          // seven values in eight are at most this far from the median
   burst_variance: Int,  // the scaled variance of all the values
 }
@@ -41,9 +45,17 @@ pub fn measure(values: [u8]) -> Noise {
   }
 
   reach = 4 * (spread + 1)  // over six standard deviations of normal noise
-  (baseline, variance) = mean_and_variance(counts, max(median - reach, 0), min(median + reach, 255))
+  (lowest, highest) = (u8(max(median - reach, 0)), u8(min(median + reach, 255)))
+  (baseline, variance) = mean_and_variance(counts, lowest, highest)
   (_, burst_variance) = mean_and_variance(counts, 0, 255)
-  Noise { baseline, variance: max(variance, least_variance), spread, burst_variance }
+  Noise {
+    baseline,
+    variance: max(variance, least_variance),
+    lowest,
+    highest,
+    spread,
+    burst_variance,
+  }
 }
 
 // Both are scaled, and cover the values from `low` to `high`, of which there has to be one.
@@ -60,7 +72,8 @@ fn mean_and_variance(counts: [Int], low: Int, high: Int) -> (Int, Int) {
 }
 
 // Says for each channel whether it's masked. Those that the client listed have no say in it.
-pub fn choose_mask(plan: Plan, noises: [Noise]) -> List<Bool> {
+// `noises` are measured on the stretch's calm rows, and `overall` on all of them.
+pub fn choose_mask(plan: Plan, noises: [Noise], overall: [Noise]) -> List<Bool> {
   claim result.size == plan.channels
   claim every channel in 0..plan.channels {
     if plan.is_listed[channel] { result[channel] }
@@ -82,7 +95,7 @@ pub fn choose_mask(plan: Plan, noises: [Noise]) -> List<Bool> {
   for at, channel in peers {
     first = max(min(at - neighborhood / 2, peers.size - neighborhood), 0)
     neighbors = peers[first..].first_items(neighborhood)
-    if bursts_alone(plan, noises, channel, neighbors) { mask[channel] = true }
+    if bursts_alone(plan, overall, channel, neighbors) { mask[channel] = true }
   }
 
   mask

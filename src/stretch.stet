@@ -1,4 +1,5 @@
 // Turns a stretch of raw rows into channels that are ready to be summed.
+import ./band
 import ./noise { Baseline, Noise, scale }
 import ./plan { Plan }
 
@@ -56,12 +57,28 @@ pub fn clean(plan: Plan, rows: [u8], fresh: Size) -> List<Channel> {
   claim are_clean(plan, rows, fresh, result)
 
   columns = transposed(rows, plan.channels)
-  noises = columns.map(values => noise.measure(values))
-  mask = noise.choose_mask(plan, noises)
+  overall = columns.map(values => noise.measure(values))
+  noises = measure_in(columns, calm_rows(plan, columns, overall), overall)
+  mask = noise.choose_mask(plan, noises, overall)
   List.filled_by(plan.channels, channel => {
     if mask[channel] { return masked(plan) }
     leveled(plan, columns[channel].last_items(fresh), noises[channel])
   })
+}
+
+// Wide interference inflates the noise, which can hide a jammed channel or a fainter disturbance.
+// So if any rows are disturbed, this looks again with the noise of the others.
+fn calm_rows(plan: Plan, columns: [List<u8>], overall: [Noise]) -> List<Bool> {
+  calm = band.calm_rows(plan, columns, overall, noise.choose_mask(plan, overall, overall))
+  if not calm.has(false) { return calm }
+  noises = measure_in(columns, calm, overall)
+  band.calm_rows(plan, columns, noises, noise.choose_mask(plan, noises, overall))
+}
+
+fn measure_in(columns: [List<u8>], calm: [Bool], overall: [Noise]) -> List<Noise> {
+  if not calm.has(false) { return copy overall }
+  rows = List.filled_by(calm.size, row => row).filter(row => calm[row])
+  columns.map(column => noise.measure(rows.map(row => column[row])))
 }
 
 // Returns each channel's values. It takes a few rows at a time, which then stay in the cache.

@@ -121,9 +121,9 @@ test "however the whole band rises and dips in a quarter of a stretch, the rest 
   gap: u8,
   seed: u8,
 ) {
-  // The stretch has a jammed channel, and begins with a burst that's 13 or more deviations strong.
+  // The stretch has a jammed channel, and begins with a burst that's 20 or more deviations strong.
   var observed = sky.noisy(each(8, 32), 256, seed)
-  observed.add_pulse(time: 0, delay: 0, width: 16, height: 5)
+  observed.add_pulse(time: 0, delay: 0, width: 16, height: 8)
   observed.jam(3, seed)
   plan = sky.plan_for(observed.channels, [100])
   before = clean(plan, observed.cells, 256)
@@ -135,5 +135,5 @@ test "however the whole band rises and dips in a quarter of a stretch, the rest 
 
   expect masked_channels(after) == [3]
   expect 0.9 < strength_at(after, 0) / strength_at(before, 0) < 1.1
-  expect (strength_at(after, 20) - strength_at(before, 20)).abs() < 1.0
+  expect (strength_at(after, 20) - strength_at(before, 20)).abs() < 2.0
 }

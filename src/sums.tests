@@ -1,17 +1,15 @@
 import random
-import ./noise { Noise }
+import ./noise { Baseline, Noise }
 import ./sky
 import ./stretch { Channel }
 
-fn random_channel(edit rng: random.Rng) -> Channel {
-  noise = Noise {
-    baseline: rng.below(32_641),
-    variance: rng.below(1000),
-    spread: 0,
-    burst_variance: 0,
-  }
+fn noise_with(baseline: Baseline, variance: Size) -> Noise {
+  Noise { baseline, variance, lowest: 0, highest: 255, spread: 0, burst_variance: 0 }
+}
 
-  stretch.leveled(sky.plan_for(2, [0]), rng.bytes(256), noise)
+fn random_channel(edit rng: random.Rng) -> Channel {
+  measured = noise_with(baseline: rng.below(32_641), variance: rng.below(1000))
+  stretch.leveled(sky.plan_for(2, [0]), rng.bytes(256), measured)
 }
 
 test "sums and variances are those of a plain walk along each sweep" (seed: u8, size: u8) {
@@ -51,8 +49,7 @@ test "the most channels at full strength fit in a sum" {
   (raw, baseline, value) = each((u8(255), 0, 32_640), (0, 32_640, -32_640))
   plan = sky.plan_for(8192, [0])
   var history = History(plan)
-  noise = Noise { baseline, variance: 1, spread: 0, burst_variance: 0 }
-  loud = stretch.leveled(plan, List.filled(256, raw), noise)
+  loud = stretch.leveled(plan, List.filled(256, raw), noise_with(baseline, variance: 1))
   history.push(plan, List.filled(8192, loud))
   expect along(plan, history, [Span { delay: 0, first_row: 0, count: 1 }]) == [[8192 * i32(value)]]
 }
