@@ -1,0 +1,41 @@
+// Moves a bright pulse in a few channels across the place where two stretches meet.
+import net
+import ./client
+import ./scene { Burst, Scene }
+
+fn main() {
+  client.with_server(port => {
+    for time in 200..=260 {
+      pulse = Burst { time, delay: 800, width: 8, height: 120 }
+      check_found(port, quiet(64, 800, time).plus_in(30, 33, pulse), pulse)
+    }
+
+    for time in 470..=510 {
+      pulse = Burst { time, delay: 60, width: 4, height: 120 }
+      check_found(port, quiet(16, 60, time).plus_in(6, 8, pulse), pulse)
+    }
+
+    for (time, until) in [(500, 512), (508, 768)] {
+      lone = Burst { time, width: 8, height: 120 }
+      replies = quiet(64, 800, time).plus_in(30, 31, lone).search(port)
+      masks = replies.text.lines().filter(line => line.starts_with("mask "))
+      replies.check(
+        masks == ["mask from=256 channels=30,31", "mask from={until} channels="],
+        "masks",
+      )
+      replies.check(replies.pulses.is_empty() and replies.interference.is_empty(), "no candidates")
+    }
+  })
+}
+
+fn quiet(channels: Int, delay: Int, seed: Int) -> Scene {
+  Scene { channels, max_width: 16, delays: [delay], cells: scene.noise(channels * 1536, 4.0, seed) }
+}
+
+fn check_found(port: net.Port, observed: Scene, sent: Burst) {
+  replies = observed.search(port)
+  is_right = replies.interference.is_empty()
+    and replies.pulses is [found]
+    and (found.time, found.width, found.delay) == (sent.time, sent.width, sent.delay)
+  replies.check(is_right, "one pulse, at time {sent.time}")
+}
