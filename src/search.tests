@@ -203,7 +203,7 @@ test "a local burst in a few channels gets a delay that crosses them within abou
   expect observed.arrival(0, delay, 27) - observed.arrival(0, delay, 24) <= 8
 }
 
-test "a bright pulse in five channels is found, though a boundary gets two of them masked" {
+test "a bright pulse in five channels is found on a boundary" {
   time = each(222..240)
   var observed = sky.noisy(16, 400, 1)
   for channel in 6..11 {
@@ -234,4 +234,63 @@ test "a faint pulse on a boundary isn't lost among the shadows of a bright pulsa
   found = candidates(sky.plan_for(32, List.filled_by(601, delay => delay)), observed)
   expect found.map(one => (one.time, Int(one.delay)))
     == [170, 370, 570, time, 740].map(start => (start, 300))
+}
+
+// The channels that are masked in a row.
+fn mask_in(events: [Event], row: Int) -> List<Int> {
+  var mask = List<Int>()
+  for event in events {
+    if event is :mask(from_row, channels) and from_row <= row { mask = channels }
+  }
+
+  mask
+}
+
+test "a bright pulse in three or more channels is found whole, wherever a boundary cuts it" (
+  first: u8,
+  count: u8,
+  trial: u8,
+  width_power: u8,
+  offset: u8,
+  rows_after: u8,
+) {
+  (lit, delay, width) = (3 + Int(count) % 3, 300 + 100 * (Int(trial) % 6), 1 << (width_power % 5))
+  top = Int(first) % (17 - lit)
+
+  // The boundary at 256 is somewhere among its rows, and the last stretch can be a short one.
+  band = sky.flat(16, 0)
+  lit_rows = band.arrival(width, delay, top + lit - 1) - band.arrival(0, delay, top)
+  before = Int(offset) * lit_rows / 255 % 256
+  time = 256 - before - band.arrival(0, delay, top)
+  var observed = sky.noisy(16, 256 - before + lit_rows + rows_after + 1, first)
+  observed.add_in(top, lit, time, delay, width, height: 140)
+
+  events = events_of(sky.plan_for(16, [delay, 800]), observed)
+  found = events.filter(event => event is not :searched(_))
+  expect found is [:candidate(only)] and (only.time, only.delay, only.width) == (time, delay, width)
+}
+
+type Beyond = nothing | same_channels | higher_channels | whole_band
+
+test "a lone burst beside a boundary is masked, unless a sweep carries it on" (
+  beyond: Beyond,
+  channel: u8,
+  is_pair: Bool,
+  before: u8,
+  after: u8,
+) {
+  (first, count) = (2 + Int(channel) % 13, if is_pair { 2 } else { 1 })
+  var observed = sky.noisy(16, 600, channel)
+  observed.add_in(first, count, time: 248 - Int(before) % 20, delay: 0, width: 8, height: 120)
+
+  time = 260 + Int(after) % 20
+  match beyond {
+    :nothing => {}
+    :same_channels => observed.add_in(first, count, time, delay: 0, width: 8, height: 120)
+    :higher_channels => observed.add_in(first - 2, 2, time, delay: 0, width: 8, height: 120)
+    :whole_band => observed.add_pulse(time, delay: 0, width: 8, height: 120)
+  }
+
+  events = events_of(sky.plan_for(16, [300]), observed)
+  expect mask_in(events, 0) == List.filled_by(count, at => first + at)
 }

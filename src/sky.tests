@@ -44,7 +44,12 @@ pub fn Sky.arrival(self, time: Int, delay: Int, channel: Int) -> Int {
 }
 
 pub fn Sky.add_pulse(edit self, time: Int, delay: Int, width: Int, height: Int) {
-  for channel in 0..@channels {
+  @add_in(first: 0, count: @channels, time, delay, width, height)
+}
+
+// Adds a pulse to `count` neighboring channels.
+pub fn Sky.add_in(edit self, first: Int, count: Int, time: Int, delay: Int, width: Int, height: Int) {
+  for channel in first..first + count {
     for row in 0..width {
       @raise(@arrival(time, delay, channel) + row, channel, height)
     }
