@@ -105,22 +105,25 @@ test "the client is told when the mask changes" with scenarios {
   for channel in [2, 9] { jammed.jam(channel, channel) }
   with_server(() => {
     open_search("a")
-    replies = send("a", concat([block(jammed.cells), block(sky.noisy(16, 256, 2).cells)]))
+    replies = send("a", concat([block(jammed.cells), block(sky.noisy(16, 512, 2).cells)]))
     masks = replies.lines().filter(line => line.starts_with("mask "))
     expect masks == ["mask from=0 channels=2,9", "mask from=512 channels="]
   })
 }
 
-test "a candidate is sent once it has settled, and the rest at the end" with scenarios {
-  var observed = sky.flat(16, 500)
+test "a candidate is sent a stretch after it has settled, and the rest at the end" with scenarios {
+  var observed = sky.flat(16, 512)
   observed.add_pulse(time: 50, delay: 40, width: 2, height: 10)
   observed.add_pulse(time: 450, delay: 0, width: 1, height: 5)
   with_server(() => {
     open_search("a")
     expect send("a", block(observed.cells)).lines()
       == ["pulse time=50 width=2 delay=40 strength=195.98 sum=40960", "searched before=178"]
-    expect send("a", "end\n").lines()
-      == ["interference time=450 width=1 delay=0 strength=69.29 sum=10240", "done rows=500"]
+    expect send("a", "end\n").lines() == [
+      "searched before=434",
+      "interference time=450 width=1 delay=0 strength=69.29 sum=10240",
+      "done rows=512",
+    ]
   })
 }
 
@@ -144,11 +147,11 @@ test "clients that stream at once, in different blocks, get the same replies" wi
 test "the client is told when a stretch has too many detections to keep" with scenarios {
   delays = List.filled_by(4096, trial => if trial < 4 { "{trial}" } else { "{300 + trial}" })
   settings = `"channels":2,"top_mhz":1500,"bottom_mhz":1000,"max_width":4`
-  var observed = sky.flat(2, 256)
+  var observed = sky.flat(2, 512)
   for row in 0..256 by 8 { observed.raise(row, 0, 100) }
   with_server(() => {
     _ = send("a", "search \{{settings},\"delays\":[{delays.join(",")}]}\n")
-    expect send("a", concat(["rows 256\n", observed.cells])).starts_with("crowded from=0 dropped=")
+    expect send("a", concat(["rows 512\n", observed.cells])).starts_with("crowded from=0 dropped=")
   })
 }
 

@@ -71,9 +71,29 @@ fn mean_and_variance(counts: [Int], low: Int, high: Int) -> (Int, Int) {
   (mean, scale * scale * (count * squares - sum * sum) / (count * count))
 }
 
+// A channel, and the others that decide whether it bursts alone.
+pub data Neighborhood {
+  channel: Int,
+  burst_variance: Int,
+  neighbors: List<Int>,  // in order, and including the channel
+  far: List<Int>,        // a few from all over the rest of the band
+}
+
+// How many rows the longest sweep takes to cross the neighbors.
+pub fn Neighborhood.crossing_rows(self, plan: Plan) -> Int {
+  plan.shift(plan.longest_delay, @neighbors[@neighbors.size - 1])
+    - plan.shift(plan.longest_delay, @neighbors[0])
+}
+
 // Says for each channel whether it's masked. Those that the client listed have no say in it.
-// `noises` are measured on the stretch's calm rows, and `overall` on all of them.
-pub fn choose_mask(plan: Plan, noises: [Noise], overall: [Noise]) -> List<Bool> {
+// `noises` are measured on the stretch's calm rows, and `overall` on all of them. A channel that
+// seems to burst alone is left in if `has_company` says so.
+pub fn choose_mask(
+  plan: Plan,
+  noises: [Noise],
+  overall: [Noise],
+  has_company: fn(Neighborhood) -> Bool,
+) -> List<Bool> {
   claim result.size == plan.channels
   claim every channel in 0..plan.channels {
     if plan.is_listed[channel] { result[channel] }
@@ -95,7 +115,20 @@ pub fn choose_mask(plan: Plan, noises: [Noise], overall: [Noise]) -> List<Bool> 
   for at, channel in peers {
     first = max(min(at - neighborhood / 2, peers.size - neighborhood), 0)
     neighbors = peers[first..].first_items(neighborhood)
-    if bursts_alone(plan, overall, channel, neighbors) { mask[channel] = true }
+    if not bursts_alone(plan, overall, channel, neighbors) { continue }
+
+    far = [0, 1, 2, 3, 4].map(quarter => peers[(peers.size - 1) * quarter / 4])
+    near = Neighborhood {
+      channel,
+      burst_variance: overall[channel].burst_variance,
+      neighbors,
+      far: far.filter(other => not neighbors.has(other)),
+    }
+
+    // A sweep that's slow enough could reach the neighbors in stretches that aren't in view.
+    if near.crossing_rows(plan) <= plan.stretch_rows and not has_company(near) {
+      mask[channel] = true
+    }
   }
 
   mask
@@ -108,16 +141,14 @@ fn without_dead(noises: [Noise], channels: [Int]) -> List<Int> {
   channels.filter(c => is_quiet_band or noises[c].burst_variance > least_variance)
 }
 
-// A pulse lights up a run of channels, so bursts in only one or two are local.
 fn bursts_alone(plan: Plan, noises: [Noise], channel: Int, neighbors: [Int]) -> Bool {
-  // A sweep that's slow enough could reach this channel and its neighbors in different stretches.
-  crossing_rows = plan.shift(plan.longest_delay, neighbors[neighbors.size - 1])
-    - plan.shift(plan.longest_delay, neighbors[0])
-  if crossing_rows > plan.stretch_rows { return false }
+  is_alone(plan, noises[channel].burst_variance, neighbors.map(c => noises[c].burst_variance))
+}
 
-  typical = median(neighbors.map(c => noises[c].burst_variance)) else panic("it's its own neighbor")
-  limit = plan.noisy_factor * plan.noisy_factor * F64(max(typical, scale * scale))
-  F64(noises[channel].burst_variance) > limit
+// A pulse lights up a run of channels, so bursts in only one or two are local.
+pub fn is_alone(plan: Plan, burst_variance: Int, of_neighbors: [Int]) -> Bool {
+  typical = median(of_neighbors) else panic("it's its own neighbor")
+  F64(burst_variance) > plan.noisy_factor * plan.noisy_factor * F64(max(typical, scale * scale))
 }
 
 // Of two in the middle, it's the larger.

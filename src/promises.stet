@@ -177,13 +177,13 @@ pub spec fn nothing_is_left(plan: Plan, stream: [u8], run: Run) -> Bool {
     }
 }
 
-pub proof fn are_kept_so_far(plan: Plan, bytes: [u8], run: Run) {
+pub proof fn are_kept_so_far(plan: Plan, bytes: [u8], after: [u8], run: Run) {
   require bytes.size % stretch_bytes(plan) == 0
-    and identical(replay.of_stretches(plan, bytes), some(run))
+    and identical(replay.of_stretches(plan, bytes, after), some(run))
   claim are_kept(plan, bytes, run)
 
-  stretches_are_reflected(plan, bytes)
-  stretches_are_accounted_for(plan, bytes)
+  stretches_are_reflected(plan, bytes, after)
+  stretches_are_accounted_for(plan, bytes, after)
 }
 
 pub proof fn are_kept_at_the_end(plan: Plan, stream: [u8], run: Run) {

@@ -28,31 +28,55 @@ pub spec fn stretch_bytes(plan: Plan) -> Int {
   plan.stretch_rows * plan.channels
 }
 
-// The search once `stream` has arrived.
+pub spec fn but_last_stretch(plan: Plan, bytes: [u8]) -> [u8] {
+  bytes[..max(bytes.size - stretch_bytes(plan), 0)]
+}
+
+// The stretch's worth of bytes before the last.
+pub spec fn before_last_stretch(plan: Plan, bytes: [u8]) -> [u8] {
+  but_last_stretch(plan, bytes).last_items(stretch_bytes(plan))
+}
+
+// The search once `stream` has arrived. Its latest whole stretch is waiting for the next.
 pub spec fn so_far(plan: Plan, stream: [u8]) -> Run? {
-  of_stretches(plan, stream[..stream.size - stream.size % stretch_bytes(plan)])
+  whole = stream[..stream.size - stream.size % stretch_bytes(plan)]
+  of_stretches(plan, but_last_stretch(plan, whole), whole.last_items(stretch_bytes(plan)))
 }
 
 // The search once `stream` has arrived and ended.
 pub spec fn complete(plan: Plan, stream: [u8]) -> Run? {
-  var run = try so_far(plan, stream)
-  fresh = stream.size % stretch_bytes(plan) / plan.channels
+  rest = stream.size % stretch_bytes(plan)
+  var run = try of_stretches(plan, stream[..stream.size - rest], stream[stream.size - rest..])
+  fresh = rest / plan.channels
   end = run.history.end_row + fresh
   if fresh > 0 {
-    run = try with_rows(plan, run, stream.last_items(stretch_bytes(plan)), fresh)
+    rows = stream.last_items(stretch_bytes(plan))
+    run = try with_rows(plan, run, rows, fresh, before_last_stretch(plan, stream), [])
   }
 
   settled(plan, run, end)
 }
 
-pub spec fn of_stretches(plan: Plan, bytes: [u8]) -> Run? {
+// The search of some whole stretches, which `after` follows.
+pub spec fn of_stretches(plan: Plan, bytes: [u8], after: [u8]) -> Run? {
   decreases bytes.size
 
   last = bytes.size - stretch_bytes(plan)
   if last < 0 { return Run { history: try new_history(plan) } }
-  run = try with_rows(plan, try of_stretches(plan, bytes[..last]), bytes[last..], plan.stretch_rows)
-  until = run.history.end_row - plan.settling_rows()
-  if until > 0 { Run { ..run, sent: run.sent + [:searched(until)] } } else { run }
+  earlier = try of_stretches(plan, bytes[..last], bytes[last..])
+  with_whole_stretch(plan, earlier, bytes[last..], before_last_stretch(plan, bytes), after)
+}
+
+pub spec fn with_whole_stretch(
+  plan: Plan,
+  run: Run,
+  rows: [u8],
+  before: [u8],
+  after: [u8],
+) -> Run? {
+  next = try with_rows(plan, run, rows, plan.stretch_rows, before, after)
+  until = next.history.end_row - plan.settling_rows()
+  if until > 0 { Run { ..next, sent: next.sent + [:searched(until)] } } else { next }
 }
 
 // Adds silence until all before the row `end` has settled.
@@ -63,15 +87,22 @@ pub spec fn settled(plan: Plan, run: Run, end: Int) -> Run? {
   settled(plan, try with_stretch(plan, run, try silence(plan)), end)
 }
 
-pub spec fn with_rows(plan: Plan, run: Run, rows: [u8], fresh: Int) -> Run? {
+pub spec fn with_rows(
+  plan: Plan,
+  run: Run,
+  rows: [u8],
+  fresh: Int,
+  before: [u8],
+  after: [u8],
+) -> Run? {
   opaque
 
-  if rows.size > max_items
+  if max(rows.size, max(before.size, after.size)) > max_items
       or not (1 <= fresh <= min(rows.size / plan.channels, plan.stretch_rows)) {
     return none
   }
 
-  channels = try cleaned(plan, rows, fresh)
+  channels = try cleaned(plan, rows, fresh, before, after)
   mask = try masked_in(channels)
   sent = if mask == run.mask { run.sent } else { run.sent + [:mask(run.history.end_row, mask)] }
   with_stretch(plan, Run { ..run, mask, sent }, channels)
@@ -120,7 +151,9 @@ pub fn silence(plan: Plan) -> Stretch? { stretch.silence(plan) }
 pub fn masked_in(channels: Stretch) -> List<Int>? { stretch.masked_channels(channels) }
 pub fn jobs_of(plan: Plan) -> List<[Delay]>? { sums.in_batches(plan.delays) }
 
-pub fn cleaned(plan: Plan, rows: [u8], fresh: Size) -> Stretch? { stretch.clean(plan, rows, fresh) }
+pub fn cleaned(plan: Plan, rows: [u8], fresh: Size, before: [u8], after: [u8]) -> Stretch? {
+  stretch.clean(plan, rows, fresh, before, after)
+}
 
 pub fn pushed(history: History, plan: Plan, channels: Stretch) -> History? {
   claim if result is some(moved) { moved.end_row == history.end_row + plan.stretch_rows }

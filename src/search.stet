@@ -1,4 +1,5 @@
 // One client's search. It takes bytes as they arrive, and works on them a stretch at a time.
+// It stays one stretch behind, since a stretch's mask depends on the rows that follow it.
 import cores
 import ./cutter { Cutter }
 import ./detect { Detection, Found }
@@ -24,7 +25,8 @@ pub data Interrupted {}
 pub type Search {
   pub readonly plan: Plan,
   cutter: Cutter,
-  last_stretch: List<u8> = [],
+  last_searched: List<u8> = [],
+  waiting: List<u8> = [],  // the latest whole stretch
   history: History,
   mask: List<Int> = [],
   held: List<Piece> = [],
@@ -35,8 +37,8 @@ pub type Search {
 // All the bytes that have been added.
 pub spec fn Search.stream(self) -> [u8] { @cutter.stream() }
 
-// Those of them that are in whole stretches.
-pub spec fn Search.searched_bytes(self) -> [u8] { @cutter.cut }
+// Those of them that are in whole stretches, but for the latest.
+pub spec fn Search.searched_bytes(self) -> [u8] { replay.but_last_stretch(@plan, @cutter.cut) }
 
 pub spec fn Search.run(self) -> Run {
   Run { history: @history, held: @held, mask: @mask, accepted: @accepted, sent: @sent }
@@ -45,8 +47,9 @@ pub spec fn Search.run(self) -> Run {
 // Whether it can take more of the stream, which it can't once it has finished or been interrupted.
 pub spec fn Search.is_open(self) -> Bool {
   @cutter.size == replay.stretch_bytes(@plan)
-    and @last_stretch == @cutter.cut.last_items(@cutter.size)
-    and identical(replay.of_stretches(@plan, @cutter.cut), some(@run()))
+    and @last_searched == @searched_bytes().last_items(@cutter.size)
+    and @waiting == @cutter.cut.last_items(@cutter.size)
+    and identical(replay.of_stretches(@plan, @searched_bytes(), @waiting), some(@run()))
 }
 
 pub fn Search.new(plan: Plan) -> Search {
@@ -69,15 +72,14 @@ pub fn Search.add(edit self, bytes: [u8]) -> List<Event> {
   claim if succeeds { identical(replay.so_far(@plan, @stream()), some(@run())) }
 
   claim if succeeds { promises.are_kept(@plan, @searched_bytes(), @run()) } by {
-    promises.are_kept_so_far(@plan, @cutter.cut, @run())
+    promises.are_kept_so_far(@plan, @searched_bytes(), @waiting, @run())
   }
 
   spec earlier = @cutter.cut
   rows = @cutter.add(bytes) else return []
   prove @cutter.cut == earlier + rows and rows.size == @cutter.size
-  var events = @add_stretch(rows, @plan.stretch_rows)
-  @last_stretch = rows
-  if @settled_before() > 0 { @announce(edit events, :searched(@settled_before())) }
+  events = @add_waiting(rows)
+  @last_searched = replace(edit @waiting, rows)
   events
 }
 
@@ -96,12 +98,14 @@ pub fn Search.finish(edit self) -> List<Event> {
 
   prove @stream().size % @cutter.size == @cutter.rest.size
   fresh = @cutter.rest.size / @plan.channels
+  var events = @add_waiting(@cutter.rest)
   end_of_stream = @history.end_row + fresh
-  var events = List<Event>()
   if fresh > 0 {
-    rows = @last_stretch + @cutter.rest
-    prove rows.last_items(@cutter.size) == @stream().last_items(@cutter.size)
-    events = @add_stretch(rows.last_items(@cutter.size), fresh)
+    recent = @last_searched + @waiting + @cutter.rest
+    first = max(recent.size - @cutter.size, 0)
+    events.append(
+      @add_stretch(recent[first..], fresh, recent[..first].last_items(@cutter.size), [])
+    )
   }
 
   // Silence lets the sweeps that were cut off end, and the last pulses settle.
@@ -126,14 +130,44 @@ fn Search.announce(edit self, edit events: List<Event>, take event: Event) {
   events.push(event)
 }
 
-fn Search.add_stretch(edit self, rows: [u8], fresh: Size) -> List<Event> {
+// Searches the latest whole stretch, if there is one, now that the bytes after it are known.
+fn Search.add_waiting(edit self, after: [u8]) -> List<Event> {
   claim identical(@plan, old @plan) and identical(@cutter, old @cutter)
+  claim @last_searched == old @last_searched and @waiting == old @waiting
   claim if succeeds { @sent == old @sent + result }
   claim if succeeds {
-    identical(replay.with_rows(@plan, (old self).run(), rows, fresh), some(@run()))
+    identical(
+      some(@run()),
+      if @waiting.is_empty() {
+        some((old self).run())
+      } else {
+        replay.with_whole_stretch(@plan, (old self).run(), @waiting, @last_searched, after)
+      },
+    )
   }
 
-  channels = cores.compute(() => stretch.clean(@plan, rows, fresh)) else fail Interrupted {}
+  if @waiting.is_empty() { return [] }
+  var events = @add_stretch(@waiting, @plan.stretch_rows, @last_searched, after)
+  if @settled_before() > 0 { @announce(edit events, :searched(@settled_before())) }
+  events
+}
+
+fn Search.add_stretch(
+  edit self,
+  rows: [u8],
+  fresh: Size,
+  before: [u8],
+  after: [u8],
+) -> List<Event> {
+  claim identical(@plan, old @plan) and identical(@cutter, old @cutter)
+  claim @last_searched == old @last_searched and @waiting == old @waiting
+  claim if succeeds { @sent == old @sent + result }
+  claim if succeeds {
+    identical(replay.with_rows(@plan, (old self).run(), rows, fresh, before, after), some(@run()))
+  }
+
+  channels = cores.compute(() => stretch.clean(@plan, rows, fresh, before, after))
+    else fail Interrupted {}
 
   var events = List<Event>()
   mask = stretch.masked_channels(channels)
@@ -144,6 +178,7 @@ fn Search.add_stretch(edit self, rows: [u8], fresh: Size) -> List<Event> {
 
 fn Search.search(edit self, channels: Stretch) -> List<Event> {
   claim identical(@plan, old @plan) and identical(@cutter, old @cutter)
+  claim @last_searched == old @last_searched and @waiting == old @waiting
   claim if succeeds { @sent == old @sent + result }
   claim if succeeds {
     identical(replay.with_stretch(@plan, (old self).run(), channels), some(@run()))

@@ -48,7 +48,15 @@ pub fn Sky.add_pulse(edit self, time: Int, delay: Int, width: Int, height: Int) 
 }
 
 // Adds a pulse to `count` neighboring channels.
-pub fn Sky.add_in(edit self, first: Int, count: Int, time: Int, delay: Int, width: Int, height: Int) {
+pub fn Sky.add_in(
+  edit self,
+  first: Int,
+  count: Int,
+  time: Int,
+  delay: Int,
+  width: Int,
+  height: Int,
+) {
   for channel in first..first + count {
     for row in 0..width {
       @raise(@arrival(time, delay, channel) + row, channel, height)

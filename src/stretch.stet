@@ -2,6 +2,7 @@
 import ./band
 import ./noise { Baseline, Noise, scale }
 import ./plan { Plan }
+import ./trail { Surroundings }
 
 pub type Channel {
   pub readonly is_masked: Bool,
@@ -51,15 +52,24 @@ pub spec fn are_clean(plan: Plan, rows: [u8], fresh: Int, channels: [Channel]) -
 }
 
 // The stretch is the last `fresh` of `rows`. It's only short at the end of a stream, where the rows
-// before it help to measure the noise, and its channels are padded with zeros.
-pub fn clean(plan: Plan, rows: [u8], fresh: Size) -> List<Channel> {
+// before it help to measure the noise, and its channels are padded with zeros. The bytes `before`
+// and `after` those rows only help to choose the mask.
+pub fn clean(
+  plan: Plan,
+  rows: [u8],
+  fresh: Size,
+  before: [u8] = [],
+  after: [u8] = [],
+) -> List<Channel> {
   require 1 <= fresh <= min(rows.size / plan.channels, plan.stretch_rows)
   claim are_clean(plan, rows, fresh, result)
 
   columns = transposed(rows, plan.channels)
   overall = columns.map(values => noise.measure(values))
   noises = measure_in(columns, calm_rows(plan, columns, overall), overall)
-  mask = noise.choose_mask(plan, noises, overall)
+  around = Surroundings { before, rows, after }
+  mask =
+    noise.choose_mask(plan, noises, overall, near => trail.leads_on(plan, around, noises, near))
   List.filled_by(plan.channels, channel => {
     if mask[channel] { return masked(plan) }
     leveled(plan, columns[channel].last_items(fresh), noises[channel])
@@ -69,10 +79,11 @@ pub fn clean(plan: Plan, rows: [u8], fresh: Size) -> List<Channel> {
 // Wide interference inflates the noise, which can hide a jammed channel or a fainter disturbance.
 // So if any rows are disturbed, this looks again with the noise of the others.
 fn calm_rows(plan: Plan, columns: [List<u8>], overall: [Noise]) -> List<Bool> {
-  calm = band.calm_rows(plan, columns, overall, noise.choose_mask(plan, overall, overall))
+  calm =
+    band.calm_rows(plan, columns, overall, noise.choose_mask(plan, overall, overall, _ => false))
   if not calm.has(false) { return calm }
   noises = measure_in(columns, calm, overall)
-  band.calm_rows(plan, columns, noises, noise.choose_mask(plan, noises, overall))
+  band.calm_rows(plan, columns, noises, noise.choose_mask(plan, noises, overall, _ => false))
 }
 
 fn measure_in(columns: [List<u8>], calm: [Bool], overall: [Noise]) -> List<Noise> {

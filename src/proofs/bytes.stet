@@ -27,8 +27,16 @@ proof fn search_leaves_masks(plan: Plan, run: Run, channels: Stretch, next: Run)
   }
 }
 
-proof fn rows_are_masked(plan: Plan, run: Run, rows: [u8], fresh: Int, next: Run) {
-  require identical(replay.with_rows(plan, run, rows, fresh), some(next))
+proof fn rows_are_masked(
+  plan: Plan,
+  run: Run,
+  rows: [u8],
+  fresh: Int,
+  before: [u8],
+  after: [u8],
+  next: Run,
+) {
+  require identical(replay.with_rows(plan, run, rows, fresh, before, after), some(next))
   require every row: Int {
     if row >= run.history.end_row { mask_at(run.sent, row) == run.mask }
   }
@@ -44,9 +52,9 @@ proof fn rows_are_masked(plan: Plan, run: Run, rows: [u8], fresh: Int, next: Run
     and stretch.are_clean(plan, rows, fresh, channels)
     and every at in 0..plan.channels { next.mask.has(at) == channels[at].is_masked }
 
-  if rows.size <= 1 << 48
+  if max(rows.size, max(before.size, after.size)) <= 1 << 48
       and 1 <= fresh <= min(rows.size / plan.channels, plan.stretch_rows)
-      and replay.cleaned(plan, rows, fresh) is some(channels)
+      and replay.cleaned(plan, rows, fresh, before, after) is some(channels)
       and replay.masked_in(channels) is some(mask) {
     spec sent = if mask == run.mask {
       run.sent
@@ -58,18 +66,26 @@ proof fn rows_are_masked(plan: Plan, run: Run, rows: [u8], fresh: Int, next: Run
   }
 }
 
-proof fn rows_are_reflected(plan: Plan, stream: [u8], run: Run, fresh: Int, next: Run) {
+proof fn rows_are_reflected(
+  plan: Plan,
+  stream: [u8],
+  run: Run,
+  fresh: Int,
+  before: [u8],
+  after: [u8],
+  next: Run,
+) {
   spec first = run.history.end_row
   spec rows = stream.last_items(stretch_bytes(plan))
 
   require first >= 0 and fresh >= 1 and stream.size == (first + fresh) * plan.channels
   require is_in_step(plan, stream[..first * plan.channels], run)
-  require identical(replay.with_rows(plan, run, rows, fresh), some(next))
+  require identical(replay.with_rows(plan, run, rows, fresh, before, after), some(next))
 
   claim is_in_step(plan, stream, next) and next.history.end_row == first + plan.stretch_rows
   claim fresh <= plan.stretch_rows
 
-  rows_are_masked(plan, run, rows, fresh, next)
+  rows_are_masked(plan, run, rows, fresh, before, after, next)
   if next.history.signal.last() is some(channels) {
     prove every row in 0..next.history.end_row {
       every channel in 0..plan.channels { reflects_byte(plan, stream, next, row, channel) }
@@ -121,19 +137,21 @@ proof fn fresh_byte_is_found(
   prove (at * plan.channels + channel < rows.size) == (row - first < fresh)
 }
 
-proof fn stretches_are_reflected(plan: Plan, bytes: [u8]) {
+proof fn stretches_are_reflected(plan: Plan, bytes: [u8], after: [u8]) {
   require bytes.size % stretch_bytes(plan) == 0
   decreases bytes.size
-  claim if replay.of_stretches(plan, bytes) is some(run) {
+  claim if replay.of_stretches(plan, bytes, after) is some(run) {
     is_in_step(plan, bytes, run) and bytes.size == run.history.end_row * plan.channels
   }
 
   spec last = bytes.size - stretch_bytes(plan)
+  spec before = replay.before_last_stretch(plan, bytes)
   if last >= 0
-      and replay.of_stretches(plan, bytes[..last]) is some(run)
-      and replay.with_rows(plan, run, bytes[last..], plan.stretch_rows) is some(next) {
-    stretches_are_reflected(plan, bytes[..last])
-    rows_are_reflected(plan, bytes, run, plan.stretch_rows, next)
+      and replay.of_stretches(plan, bytes[..last], bytes[last..]) is some(run)
+      and replay.with_rows(plan, run, bytes[last..], plan.stretch_rows, before, after)
+        is some(next) {
+    stretches_are_reflected(plan, bytes[..last], bytes[last..])
+    rows_are_reflected(plan, bytes, run, plan.stretch_rows, before, after, next)
   }
 }
 
@@ -158,15 +176,17 @@ proof fn stream_is_reflected(plan: Plan, stream: [u8], last: Run) {
   claim is_in_step(plan, stream, last) and settled_before(plan, last) * plan.channels >= stream.size
 
   spec rest = stream.size % stretch_bytes(plan)
+  spec whole = stream[..stream.size - rest]
   spec fresh = rest / plan.channels
-  stretches_are_reflected(plan, stream[..stream.size - rest])
-  if replay.so_far(plan, stream) is some(run) {
+  spec before = replay.before_last_stretch(plan, stream)
+  stretches_are_reflected(plan, whole, stream[whole.size..])
+  if replay.of_stretches(plan, whole, stream[whole.size..]) is some(run) {
     spec end = run.history.end_row + fresh
     if fresh == 0 {
       silence_is_reflected(plan, stream, run, end)
-    } else if replay.with_rows(plan, run, stream.last_items(stretch_bytes(plan)), fresh)
+    } else if replay.with_rows(plan, run, stream.last_items(stretch_bytes(plan)), fresh, before, [])
         is some(next) {
-      rows_are_reflected(plan, stream, run, fresh, next)
+      rows_are_reflected(plan, stream, run, fresh, before, [], next)
       silence_is_reflected(plan, stream, next, end)
     }
   }

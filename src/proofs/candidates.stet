@@ -292,14 +292,22 @@ proof fn was_peak_before(plan: Plan, run: Run, step: Step, next: Run, sweep: Det
   }
 }
 
-proof fn rows_are_accounted_for(plan: Plan, run: Run, rows: [u8], fresh: Int, next: Run) {
+proof fn rows_are_accounted_for(
+  plan: Plan,
+  run: Run,
+  rows: [u8],
+  fresh: Int,
+  before: [u8],
+  after: [u8],
+  next: Run,
+) {
   require is_accounted_for(plan, run)
-    and identical(replay.with_rows(plan, run, rows, fresh), some(next))
+    and identical(replay.with_rows(plan, run, rows, fresh, before, after), some(next))
   claim is_accounted_for(plan, next)
 
-  if rows.size <= 1 << 48
+  if max(rows.size, max(before.size, after.size)) <= 1 << 48
       and 1 <= fresh <= min(rows.size / plan.channels, plan.stretch_rows)
-      and replay.cleaned(plan, rows, fresh) is some(channels)
+      and replay.cleaned(plan, rows, fresh, before, after) is some(channels)
       and replay.masked_in(channels) is some(mask) {
     if mask == run.mask {
       stretch_is_accounted_for(plan, run, channels, next)
@@ -311,16 +319,18 @@ proof fn rows_are_accounted_for(plan: Plan, run: Run, rows: [u8], fresh: Int, ne
   }
 }
 
-proof fn stretches_are_accounted_for(plan: Plan, bytes: [u8]) {
+proof fn stretches_are_accounted_for(plan: Plan, bytes: [u8], after: [u8]) {
   decreases bytes.size
-  claim if replay.of_stretches(plan, bytes) is some(run) { is_accounted_for(plan, run) }
+  claim if replay.of_stretches(plan, bytes, after) is some(run) { is_accounted_for(plan, run) }
 
   spec last = bytes.size - stretch_bytes(plan)
+  spec before = replay.before_last_stretch(plan, bytes)
   if last >= 0
-      and replay.of_stretches(plan, bytes[..last]) is some(run)
-      and replay.with_rows(plan, run, bytes[last..], plan.stretch_rows) is some(next) {
-    stretches_are_accounted_for(plan, bytes[..last])
-    rows_are_accounted_for(plan, run, bytes[last..], plan.stretch_rows, next)
+      and replay.of_stretches(plan, bytes[..last], bytes[last..]) is some(run)
+      and replay.with_rows(plan, run, bytes[last..], plan.stretch_rows, before, after)
+        is some(next) {
+    stretches_are_accounted_for(plan, bytes[..last], bytes[last..])
+    rows_are_accounted_for(plan, run, bytes[last..], plan.stretch_rows, before, after, next)
   }
 
   if last < 0 {
@@ -348,14 +358,16 @@ proof fn stream_is_accounted_for(plan: Plan, stream: [u8], last: Run) {
   claim is_accounted_for(plan, last)
 
   spec rest = stream.size % stretch_bytes(plan)
+  spec whole = stream[..stream.size - rest]
   spec fresh = rest / plan.channels
+  spec before = replay.before_last_stretch(plan, stream)
   spec rows = stream.last_items(stretch_bytes(plan))
-  stretches_are_accounted_for(plan, stream[..stream.size - rest])
-  if replay.so_far(plan, stream) is some(run) {
+  stretches_are_accounted_for(plan, whole, stream[whole.size..])
+  if replay.of_stretches(plan, whole, stream[whole.size..]) is some(run) {
     if fresh == 0 {
       silence_is_accounted_for(plan, run, run.history.end_row)
-    } else if replay.with_rows(plan, run, rows, fresh) is some(next) {
-      rows_are_accounted_for(plan, run, rows, fresh, next)
+    } else if replay.with_rows(plan, run, rows, fresh, before, []) is some(next) {
+      rows_are_accounted_for(plan, run, rows, fresh, before, [], next)
     }
   }
 }
