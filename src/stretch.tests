@@ -137,3 +137,10 @@ test "however the whole band rises and dips in a quarter of a stretch, the rest 
   expect 0.9 < strength_at(after, 0) / strength_at(before, 0) < 1.1
   expect (strength_at(after, 20) - strength_at(before, 20)).abs() < 2.0
 }
+
+test "interference elsewhere in the stretch doesn't let a lone burst in" {
+  var observed = sky.noisy(16, 256, 1)
+  observed.add_in(first: 7, count: 2, time: 200, delay: 0, width: 8, height: 120)
+  observed.add_pulse(time: 50, delay: 0, width: 18, height: 100)
+  expect mask_of(observed) == [7, 8]
+}
