@@ -72,6 +72,15 @@ test "steady channels between dead ones aren't masked" {
 
 type Fault = sound | dead | jammed | bursting
 
+fn add_fault(edit observed: Sky, channel: Int, fault: Fault) {
+  match fault {
+    :sound => {}
+    :dead => observed.kill(channel)
+    :jammed => observed.jam(channel, channel)
+    :bursting => for row in 100..104 { observed.raise(row, channel, 150) }
+  }
+}
+
 // The rest of the band is sound, so it's plain which channels are loud.
 test "a jammed or dead channel has no more say in the mask than a listed one" (
   faults: [Fault; 10],
@@ -81,18 +90,9 @@ test "a jammed or dead channel has no more say in the mask than a listed one" (
   var observed = sky.noisy(24, 256, 1), dead = List<Int>(), jammed = List<Int>()
   for at, fault in faults {
     channel = Int(first) % 15 + at
-    match fault {
-      :sound => {}
-      :dead => {
-        observed.kill(channel)
-        dead.push(channel)
-      }
-      :jammed => {
-        observed.jam(channel, channel)
-        jammed.push(channel)
-      }
-      :bursting => for row in 100..104 { observed.raise(row, channel, 150) }
-    }
+    add_fault(edit observed, channel, fault)
+    if fault == :dead { dead.push(channel) }
+    if fault == :jammed { jammed.push(channel) }
   }
 
   request = sky.request(24, [4 * Int(longest_delay)])
@@ -143,4 +143,22 @@ test "interference elsewhere in the stretch doesn't let a lone burst in" {
   observed.add_in(first: 7, count: 2, time: 200, delay: 0, width: 8, height: 120)
   observed.add_pulse(time: 50, delay: 0, width: 18, height: 100)
   expect mask_of(observed) == [7, 8]
+}
+
+test "a rise or a dip in the whole band changes nothing about the mask of other rows' bursts" (
+  faults: [Fault; 10],
+  width: u8,
+  height: i8,
+) {
+  var observed = sky.noisy(24, 256, width)
+  for at, fault in faults { add_fault(edit observed, 7 + at, fault) }
+  expected = mask_of(observed)
+
+  // Dead channels stay dead.
+  observed.add_pulse(time: 150, delay: 0, Int(width) % 65, height)
+  for at, fault in faults {
+    if fault == :dead { observed.kill(7 + at) }
+  }
+
+  expect mask_of(observed) == expected
 }
