@@ -1,6 +1,6 @@
 // Finds the rows of a stretch in which the whole band rises or dips, so that its noise can be
 // measured without them.
-import ./noise { Noise, scale }
+import ./noise { Noise, scale, Survey }
 import ./plan { Plan }
 import ./series { Rows, Series }
 
@@ -8,16 +8,17 @@ import ./series { Rows, Series }
 // A fainter one changes no pulse's strength by more than about 0.7.
 const least_disturbance = 5.0
 
-// Says for each row whether it's calm. Only the channels that aren't masked have a say.
-pub fn calm_rows(plan: Plan, columns: [List<u8>], noises: [Noise], mask: [Bool]) -> List<Bool> {
+// Says for each row whether it's calm. A channel that may be masked has no say.
+pub fn calm_rows(plan: Plan, columns: [List<u8>], survey: Survey) -> List<Bool> {
+  mask = noise.choose_mask(plan, survey, _ => false)
   rows = columns[0].size
   var levels = List.filled(rows, i32(0)), outliers = List.filled(rows, i32(0))
   var voters = 0, variance = 0
   for channel, column in columns {
     if mask[channel] { continue }
-    add_channel(edit levels, edit outliers, column, noises[channel])
+    add_channel(edit levels, edit outliers, column, survey.noises[channel])
     voters += 1
-    variance += noises[channel].variance
+    variance += survey.noises[channel].variance
   }
 
   var calm = outliers.map(count => 2 * count <= voters)

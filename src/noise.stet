@@ -71,12 +71,51 @@ fn mean_and_variance(counts: [Int], low: Int, high: Int) -> (Int, Int) {
   (mean, scale * scale * (count * squares - sum * sum) / (count * count))
 }
 
+// What was measured of each channel in a stretch.
+pub data Survey {
+  noises: List<Noise>,
+
+  // Each of these lists has a variance for every channel, and any of them can show a lone burst.
+  burst_variances: List<List<Int>>,
+}
+
+pub fn survey(columns: [List<u8>]) -> Survey {
+  noises = columns.map(values => measure(values))
+  Survey { noises, burst_variances: [noises.map(measured => measured.burst_variance)] }
+}
+
+// Measures the noise in the calm rows alone. The steps between those and the others would hide a
+// lone burst, so bursts are also measured in each kind of row, as if the rest were plain noise.
+pub fn Survey.within(self, columns: [List<u8>], calm: [Bool]) -> Survey {
+  if not calm.has(false) { return self }
+  rows = List.filled_by(calm.size, row => row)
+  calm_rows = rows.filter(row => calm[row])
+  disturbed_runs = rows.chunks_by(row => calm[row]).filter(run => not calm[run[0]])
+
+  noises = columns.map(column => measure(calm_rows.map(row => column[row])))
+  in_calm = noises.map(measured => {
+    measured.variance + (measured.burst_variance - measured.variance) * calm_rows.size / rows.size
+  })
+
+  in_disturbed = List.filled_by(columns.size, channel => {
+    squares = disturbed_runs.sum(run => squares_about_mean(columns[channel][run[0]..][..run.size]))
+    (squares + noises[channel].variance * calm_rows.size) / rows.size
+  })
+
+  Survey { noises, burst_variances: @burst_variances + [in_calm, in_disturbed] }
+}
+
+fn squares_about_mean(values: [u8]) -> Int {
+  (sum, squares) = (values.sum(value => Int(value)), values.sum(value => Int(value) * value))
+  scale * scale * (values.size * squares - sum * sum) / values.size
+}
+
 // A channel, and the others that decide whether it bursts alone.
 pub data Neighborhood {
   channel: Int,
   burst_variance: Int,
-  neighbors: List<Int>,  // in order, and including the channel
-  far: List<Int>,        // a few from all over the rest of the band
+  neighbors: [Int],  // in order, and including the channel
+  far: List<Int>,    // a few from all over the rest of the band
 }
 
 // How many rows the longest sweep takes to cross the neighbors.
@@ -86,12 +125,10 @@ pub fn Neighborhood.crossing_rows(self, plan: Plan) -> Int {
 }
 
 // Says for each channel whether it's masked. Those that the client listed have no say in it.
-// `noises` are measured on the stretch's calm rows, and `overall` on all of them. A channel that
-// seems to burst alone is left in if `has_company` says so.
+// A channel that seems to burst alone is left in if `has_company` says so.
 pub fn choose_mask(
   plan: Plan,
-  noises: [Noise],
-  overall: [Noise],
+  survey: Survey,
   has_company: fn(Neighborhood) -> Bool,
 ) -> List<Bool> {
   claim result.size == plan.channels
@@ -99,6 +136,7 @@ pub fn choose_mask(
     if plan.is_listed[channel] { result[channel] }
   }
 
+  noises = survey.noises
   unlisted = List.filled_by(plan.channels, channel => channel).filter(c => not plan.is_listed[c])
 
   // Dead channels are left out, or a band that's half dead would have its live half masked.
@@ -115,23 +153,26 @@ pub fn choose_mask(
   for at, channel in peers {
     first = max(min(at - neighborhood / 2, peers.size - neighborhood), 0)
     neighbors = peers[first..].first_items(neighborhood)
-    if not bursts_alone(plan, overall, channel, neighbors) { continue }
 
-    far = [0, 1, 2, 3, 4].map(quarter => peers[(peers.size - 1) * quarter / 4])
-    near = Neighborhood {
-      channel,
-      burst_variance: overall[channel].burst_variance,
-      neighbors,
-      far: far.filter(other => not neighbors.has(other)),
-    }
+    for variances in survey.burst_variances {
+      if mask[channel] or not is_alone(plan, variances[channel], neighbors.map(c => variances[c])) {
+        continue
+      }
 
-    // A sweep that's slow enough could reach the neighbors in stretches that aren't in view.
-    if near.crossing_rows(plan) <= plan.stretch_rows and not has_company(near) {
-      mask[channel] = true
+      far = far_from(neighbors, peers)
+      near = Neighborhood { channel, burst_variance: variances[channel], neighbors, far }
+
+      // A sweep that's slow enough could reach the neighbors in stretches that aren't in view.
+      mask[channel] = near.crossing_rows(plan) <= plan.stretch_rows and not has_company(near)
     }
   }
 
   mask
+}
+
+fn far_from(neighbors: [Int], peers: [Int]) -> List<Int> {
+  spread_out = [0, 1, 2, 3, 4].map(quarter => peers[(peers.size - 1) * quarter / 4])
+  spread_out.filter(channel => not neighbors.has(channel))
 }
 
 // A dead channel can't show whether a burst is local. But if hardly any channels have noise, the
@@ -139,10 +180,6 @@ pub fn choose_mask(
 fn without_dead(noises: [Noise], channels: [Int]) -> List<Int> {
   is_quiet_band = channels.count(c => noises[c].spread > 0) < neighborhood
   channels.filter(c => is_quiet_band or noises[c].burst_variance > least_variance)
-}
-
-fn bursts_alone(plan: Plan, noises: [Noise], channel: Int, neighbors: [Int]) -> Bool {
-  is_alone(plan, noises[channel].burst_variance, neighbors.map(c => noises[c].burst_variance))
 }
 
 // A pulse lights up a run of channels, so bursts in only one or two are local.

@@ -1,6 +1,6 @@
 // Turns a stretch of raw rows into channels that are ready to be summed.
 import ./band
-import ./noise { Baseline, Noise, scale }
+import ./noise { Baseline, Noise, scale, Survey }
 import ./plan { Plan }
 import ./trail { Surroundings }
 
@@ -65,31 +65,21 @@ pub fn clean(
   claim are_clean(plan, rows, fresh, result)
 
   columns = transposed(rows, plan.channels)
-  overall = columns.map(values => noise.measure(values))
-  noises = measure_in(columns, calm_rows(plan, columns, overall), overall)
+  overall = noise.survey(columns)
+  survey = overall.within(columns, calm_rows(plan, columns, overall))
   around = Surroundings { before, rows, after }
-  mask =
-    noise.choose_mask(plan, noises, overall, near => trail.leads_on(plan, around, noises, near))
+  mask = noise.choose_mask(plan, survey, near => trail.leads_on(plan, around, survey.noises, near))
   List.filled_by(plan.channels, channel => {
     if mask[channel] { return masked(plan) }
-    leveled(plan, columns[channel].last_items(fresh), noises[channel])
+    leveled(plan, columns[channel].last_items(fresh), survey.noises[channel])
   })
 }
 
 // Wide interference inflates the noise, which can hide a jammed channel or a fainter disturbance.
 // So if any rows are disturbed, this looks again with the noise of the others.
-fn calm_rows(plan: Plan, columns: [List<u8>], overall: [Noise]) -> List<Bool> {
-  calm =
-    band.calm_rows(plan, columns, overall, noise.choose_mask(plan, overall, overall, _ => false))
-  if not calm.has(false) { return calm }
-  noises = measure_in(columns, calm, overall)
-  band.calm_rows(plan, columns, noises, noise.choose_mask(plan, noises, overall, _ => false))
-}
-
-fn measure_in(columns: [List<u8>], calm: [Bool], overall: [Noise]) -> List<Noise> {
-  if not calm.has(false) { return copy overall }
-  rows = List.filled_by(calm.size, row => row).filter(row => calm[row])
-  columns.map(column => noise.measure(rows.map(row => column[row])))
+fn calm_rows(plan: Plan, columns: [List<u8>], overall: Survey) -> List<Bool> {
+  calm = band.calm_rows(plan, columns, overall)
+  if calm.has(false) { band.calm_rows(plan, columns, overall.within(columns, calm)) } else { calm }
 }
 
 // Returns each channel's values. It takes a few rows at a time, which then stay in the cache.

@@ -119,10 +119,10 @@ test "however the whole band rises and dips in a quarter of a stretch, the rest 
   heights: [i8; 2],
   widths: [u8; 2],
   gap: u8,
-  seed: u8,
 ) {
   // The stretch has a jammed channel, and begins with a burst that's 20 or more deviations strong.
-  var observed = sky.noisy(each(8, 32), 256, seed)
+  (channels, seed) = each((8, 1), (8, 2), (32, 3), (32, 4))
+  var observed = sky.noisy(channels, 256, seed)
   observed.add_pulse(time: 0, delay: 0, width: 16, height: 8)
   observed.jam(3, seed)
   plan = sky.plan_for(observed.channels, [100])
@@ -145,7 +145,7 @@ test "interference elsewhere in the stretch doesn't let a lone burst in" {
   expect mask_of(observed) == [7, 8]
 }
 
-test "a rise or a dip in the whole band changes nothing about the mask of other rows' bursts" (
+test "a rise or a dip in the whole band changes nothing about the mask" (
   faults: [Fault; 10],
   width: u8,
   height: i8,
@@ -161,4 +161,21 @@ test "a rise or a dip in the whole band changes nothing about the mask of other 
   }
 
   expect mask_of(observed) == expected
+}
+
+test "a lone burst during a dip is masked" {
+  var observed = sky.noisy(16, 256, 1)
+  observed.add_pulse(time: 50, delay: 0, width: 60, height: -40)
+  observed.add_in(first: 7, count: 2, time: 80, delay: 0, width: 8, height: 120)
+  expect mask_of(observed) == [7, 8]
+}
+
+test "plain noise has no disturbed rows, but for a rare fluke" {
+  plan = sky.plan_for(8, [100])
+  flukes = List.filled_by(200, seed => seed).count(seed => {
+    columns = transposed(sky.noisy(8, 256, seed).cells, 8)
+    calm_rows(plan, columns, noise.survey(columns)).has(false)
+  })
+
+  expect flukes <= 1
 }
