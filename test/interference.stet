@@ -18,6 +18,7 @@ fn main() {
       alone = the_pulse(quiet.plus(faint).search(port)).strength
       check_later_burst(port, quiet, alone)
       check_dip(port, quiet, alone)
+      check_wide_burst(port, quiet, alone)
     }
   })
 }
@@ -38,6 +39,19 @@ fn check_dip(port: net.Port, quiet: Scene, alone: F64) {
   replies = dipped.plus(faint).search(port)
   check_strength(replies, alone)
   replies.check(replies.interference.is_empty(), "no interference")
+}
+
+fn check_wide_burst(port: net.Port, quiet: Scene, alone: F64) {
+  for time in [1700, 1950] {
+    for width in [128, 192, 256] {
+      replies = quiet.plus(Burst { time, width, height: 24 }).search(port)
+      replies.check(replies.pulses.is_empty() and not replies.interference.is_empty(), "no pulse")
+    }
+  }
+
+  replies = quiet.plus(faint).plus(Burst { time: 1750, width: 256, height: 24 }).search(port)
+  check_strength(replies, alone)
+  replies.check(not replies.interference.is_empty(), "interference")
 }
 
 fn check_strength(replies: Replies, alone: F64) {
