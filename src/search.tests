@@ -294,3 +294,57 @@ test "a lone burst beside a boundary is masked, unless a sweep carries it on" (
   events = events_of(sky.plan_for(16, [300]), observed)
   expect mask_in(events, 0) == List.filled_by(count, at => first + at)
 }
+
+fn labeled(found: [Detection], label: group.Label) -> List<Detection> {
+  found.filter(one => group.label(one) == label)
+}
+
+type Profile = steady | rising | flickering | sloped
+
+// Adds a burst with no delay, which is up to `height` high.
+fn add_interference(edit observed: Sky, profile: Profile, time: Int, width: Int, height: Int) {
+  for row in 0..width {
+    for channel in 0..observed.channels {
+      observed.raise(time + row, channel, match profile {
+        :steady => height
+        :rising => height * (width + row) / (2 * width)
+        :flickering => height - height * (row % 3) / 4
+        :sloped => height - height * channel / (2 * observed.channels)
+      })
+    }
+  }
+}
+
+test "interference of up to four times the widest pulse is never called a pulse" (
+  profile: Profile,
+  time: u8,
+  width: u8,
+  height: u8,
+) {
+  var observed = sky.noisy(16, 600, width % 4)
+  add_interference(edit observed, profile, 2 * Int(time), 1 + width % 64, 24 + Int(height) / 2)
+  found = candidates(sky.plan_for(16, List.filled_by(25, trial => 4 * trial)), observed)
+  expect labeled(found, :pulse) == [] and labeled(found, :interference) != []
+}
+
+test "faint interference that's wider than the widest pulse isn't called one either" {
+  var observed = sky.noisy(16, 400, each(0..6))
+  observed.add_pulse(time: 220, delay: 0, width: each(20, 40, 64), height: 3)
+  found = candidates(sky.plan_for(16, List.filled_by(25, trial => 4 * trial)), observed)
+  expect found.map(one => group.label(one)) == [:interference]
+}
+
+test "pulses that follow closely aren't taken for one wide burst of interference" {
+  var observed = sky.noisy(32, 400, 1)
+  for turn in 0..8 {
+    observed.add_pulse(100 + 7 * turn, delay: 20, width: 1, height: 20)
+  }
+
+  for turn in 0..5 {
+    observed.add_pulse(280 + 10 * turn, delay: 20, width: 2, height: 20)
+  }
+
+  expect shapes(observed)
+    == List.filled_by(8, turn => (100 + 7 * turn, 20, 1))
+      + List.filled_by(5, turn => (280 + 10 * turn, 20, 2))
+}
