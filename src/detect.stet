@@ -2,7 +2,7 @@
 part proofs/detect
 
 import ./history { History }
-import ./plan { Delay, Plan, Threshold, Width }
+import ./plan { BurstWidth, Delay, Plan, Threshold }
 import ./series { running_totals }
 import ./signal { end_of, fits_better, is_peak, stands_out, tries_width }
 import ./sums { Span }
@@ -14,7 +14,7 @@ const max_detections = 1 << 18
 pub data Detection {
   time: Int,
   delay: Delay,
-  width: Width,
+  width: BurstWidth,
   sum: Int,
   variance: Size,  // of the sum, if it were only noise
 }
@@ -84,6 +84,7 @@ pub fn in_newest_stretch(plan: Plan, history: History, delays: [Delay]) -> Found
       every sweep: Detection {
         is_strong_in(plan, span, totals[trial], variances, sweep)
           == (sweep.delay == span.delay
+            and tries_width(plan, sweep.width)
             and ends_in_newest(plan, history, sweep)
             and stands_out(plan, history.signal, [], sweep))
       }

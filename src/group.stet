@@ -4,11 +4,12 @@
 // So the strongest detection takes the values along its sweep, and each of the others is summed
 // again from what's left. One that was only a shadow fades, but a separate pulse that crosses it
 // doesn't. Of those that remain, one that runs alongside a stronger one is part of the same pulse.
-part shadows, proofs/group
+part shadows, undelayed, proofs/group
 
 import ./detect { Detection }
 import ./history { History }
 import ./plan { fringe, Plan }
+import ./series { Rows, Series }
 import ./signal { end_of, is_tried, is_unrivaled, meets, runs_alongside, stands_out }
 import ./sums { Span, window_sum }
 
@@ -45,10 +46,10 @@ pub fn settled_before(plan: Plan, history: History) -> Int {
 
 // A sweep that has settled can't be part of the same pulse as one that ends in a later stretch.
 pub proof fn settled_is_final(plan: Plan, history: History, settled: Detection, later: Detection) {
-  require settled.width <= plan.max_width and settled.time < history.end_row - plan.settling_rows()
+  require settled.time < history.end_row - plan.settling_rows()
   require later.width <= plan.max_width and later.delay <= plan.longest_delay
   require later.time + later.delay + later.width > history.end_row
-  claim not runs_alongside(settled, later) and not runs_alongside(later, settled)
+  claim not runs_alongside(plan, settled, later) and not runs_alongside(plan, later, settled)
 }
 
 // Adds the newest stretch's detections to those that were held, and reports what has now settled.
@@ -75,7 +76,7 @@ pub fn regroup(plan: Plan, history: History, held: [Piece], fresh: [Detection]) 
     if is_shown
         and competes(plan, history, given, sweep, start)
         and is_unrivaled(plan, result.accepted, sweep) {
-      is_reported_alone(result.candidates, held, sweep, start <= sweep.time < stop)
+      is_reported_alone(plan, result.candidates, held, sweep, start <= sweep.time < stop)
         and if reaches(plan, sweep, stop) { detections_of(result.held).has(sweep) }
     }
   }
@@ -86,15 +87,16 @@ pub fn regroup(plan: Plan, history: History, held: [Piece], fresh: [Detection]) 
   }
 
   // Candidates come in order, and no pulse is reported twice.
-  claim are_apart(result.candidates)
+  claim are_apart(plan, result.candidates)
   claim every later, candidate in result.candidates {
     every earlier in 0..later { result.candidates[earlier].time <= candidate.time }
   }
 
   claim every piece in held {
     if is_shown and piece.is_reported {
-      (every candidate in result.candidates { not runs_alongside(piece.detection, candidate) })
-        and if reaches(plan, piece.detection, stop) { result.held.has(piece) }
+      (every candidate in result.candidates {
+        not runs_alongside(plan, piece.detection, candidate)
+      }) and if reaches(plan, piece.detection, stop) { result.held.has(piece) }
     }
   }
 
@@ -126,22 +128,23 @@ pub fn regroup(plan: Plan, history: History, held: [Piece], fresh: [Detection]) 
     invariant pieces.size == ordered.size and every other, piece in pieces {
       piece.detection == ordered[other].detection
         and piece.is_reported
-          == (ordered[other].is_reported or (other < at and wins(ordered, other, since, until)))
+          == (ordered[other].is_reported
+            or (other < at and wins(plan, ordered, other, since, until)))
     }
 
     invariant every candidate in candidates {
       any other in 0..at {
-        wins(ordered, other, since, until) and ordered[other].detection == candidate
+        wins(plan, ordered, other, since, until) and ordered[other].detection == candidate
       }
     }
 
     invariant every other in 0..at {
-      if wins(ordered, other, since, until) { candidates.has(ordered[other].detection) }
+      if wins(plan, ordered, other, since, until) { candidates.has(ordered[other].detection) }
     }
 
-    invariant are_apart(candidates)
+    invariant are_apart(plan, candidates)
 
-    if since <= pieces[at].detection.time < until and leads(pieces, at) {
+    if since <= pieces[at].detection.time < until and leads(plan, pieces, at) {
       pieces[at].is_reported = true
       candidates.push(pieces[at].detection)
     }
@@ -152,7 +155,8 @@ pub fn regroup(plan: Plan, history: History, held: [Piece], fresh: [Detection]) 
     if is_shown
         and competes(plan, history, given, sweep, start)
         and is_unrivaled(plan, accepted, sweep) {
-      accepted.has(sweep) and is_reported_alone(candidates, held, sweep, start <= sweep.time < stop)
+      accepted.has(sweep)
+        and is_reported_alone(plan, candidates, held, sweep, start <= sweep.time < stop)
     }
   } by {
     unrivaled_leads(plan, ordered, sweep, since, until)
@@ -196,26 +200,29 @@ fn still_needed(plan: Plan, waiting: [Piece], kept: [Piece], until: Int) -> List
 }
 
 // Whether a piece stands for its pulse.
-fn leads(pieces: [Piece], at: Int) -> Bool {
+fn leads(plan: Plan, pieces: [Piece], at: Int) -> Bool {
   require 0 <= at < pieces.size
-  claim result == is_leader(pieces, at)
+  claim result == is_leader(plan, pieces, at)
 
   for other_at, other in pieces {
     has_priority = other_at < at or other.is_reported
-    if has_priority and are_alongside(other.detection, pieces[at].detection) { return false }
+    if has_priority and are_alongside(plan, other.detection, pieces[at].detection) { return false }
   }
 
   true
 }
 
-// Whether two sweeps, with their fringes, touch at both the top and the bottom of the band.
-fn are_alongside(a: Detection, b: Detection) -> Bool {
-  claim result == runs_alongside(a, b)
+// Whether two sweeps, with their fringes, touch at both the top and the bottom of the band. Only
+// the start of wide interference counts, since its end can touch sweeps that arrive after it has
+// settled.
+fn are_alongside(plan: Plan, a: Detection, b: Detection) -> Bool {
+  claim result == runs_alongside(plan, a, b)
 
-  gap = fringe(a.width) + fringe(b.width)
+  (a_width, b_width) = (min(a.width, plan.max_width), min(b.width, plan.max_width))
+  gap = fringe(a_width) + fringe(b_width)
   at_top = b.time - a.time
   at_bottom = at_top + b.delay - a.delay
-  -b.width - gap <= min(at_top, at_bottom) and max(at_top, at_bottom) <= a.width + gap
+  -b_width - gap <= min(at_top, at_bottom) and max(at_top, at_bottom) <= a_width + gap
 }
 
 fn end_of_reach(detection: Detection) -> Int {
@@ -244,9 +251,9 @@ pub spec fn reaches(plan: Plan, sweep: Detection, row: Int) -> Bool {
   row <= end_of(sweep) + fringe(sweep.width) + fringe(plan.max_width)
 }
 
-pub spec fn are_apart(candidates: [Detection]) -> Bool {
+pub spec fn are_apart(plan: Plan, candidates: [Detection]) -> Bool {
   every i, a in candidates {
-    every j, b in candidates { i == j or not runs_alongside(a, b) }
+    every j, b in candidates { i == j or not runs_alongside(plan, a, b) }
   }
 }
 
@@ -264,15 +271,19 @@ pub spec fn competes(
 
 // Whether no other candidate runs alongside a sweep, and if it's due, its pulse has been reported.
 pub spec fn is_reported_alone(
+  plan: Plan,
   candidates: [Detection],
   held: [Piece],
   sweep: Detection,
   is_due: Bool,
 ) -> Bool {
-  (every candidate in candidates { candidate == sweep or not runs_alongside(candidate, sweep) })
+  (every candidate in candidates {
+    candidate == sweep or not runs_alongside(plan, candidate, sweep)
+  })
     and if is_due {
-      candidates.has(sweep)
-        or any piece in held { piece.is_reported and runs_alongside(piece.detection, sweep) }
+      candidates.has(sweep) or any piece in held {
+        piece.is_reported and runs_alongside(plan, piece.detection, sweep)
+      }
     }
 }
 

@@ -10,6 +10,7 @@ const whole_share = 1 << 32
 pub type ChannelCount = Int where 2 <= it <= 8192
 pub type Delay = Int where 0 <= it <= 65_535
 pub type Width = Int where 1 <= it <= 256
+pub type BurstWidth = Int where 1 <= it <= 1024  // interference can be wider than a pulse
 pub type StretchRows = Int where 256 <= it <= 4096
 type Share = Int where 0 <= it <= whole_share
 type Megahertz = F64 where 1.0 <= it <= 1_000_000.0, "must be 1 to 1000000"
@@ -49,6 +50,7 @@ pub type Plan {
   pub readonly stretch_rows: StretchRows,
   shares: List<Share>,
 }
+  claim 16 * @max_width <= @stretch_rows
   claim @shares.size == @channels and @is_listed.size == @channels
   claim @delays.has(0) and @delays.all(delay => delay <= @longest_delay)
 
@@ -127,8 +129,11 @@ pub fn Plan.shift(self, delay: Delay, channel: Int) -> Delay {
   (delay * @shares[channel] + whole_share / 2) / whole_share
 }
 
+// Interference is measured whole if it's no wider than this.
+pub fn Plan.max_interference_width(self) -> Int { 4 * @max_width }
+
 // A pulse's edges spill this many rows past each side of the width that fits it best.
-pub fn fringe(width: Width) -> Int { width + 1 }
+pub fn fringe(width: BurstWidth) -> Int { width + 1 }
 
 // Once this many more rows have come, no later sweep can touch one that began at a given row.
 pub fn Plan.settling_rows(self) -> Int { @longest_delay + 2 * (@max_width + fringe(@max_width)) }

@@ -101,7 +101,7 @@ pub spec fn loses_nothing(plan: Plan, run: Run) -> Bool {
 
 pub spec fn stands_for_its_burst(plan: Plan, run: Run, sweep: Detection) -> Bool {
   (was_sent(run, sweep) or sweep.time >= settled_before(plan, run)) and every event in run.sent {
-    if event is :candidate(found) and runs_alongside(found, sweep) { found == sweep }
+    if event is :candidate(found) and runs_alongside(plan, found, sweep) { found == sweep }
   }
 }
 
@@ -128,7 +128,7 @@ pub spec fn sets_interference_aside(plan: Plan, run: Run) -> Bool {
   every sweep: Detection {
     if sweep.delay == 0 and is_strongest(plan, run, sweep) {
       every event in run.sent {
-        if event is :candidate(found) and runs_alongside(found, sweep) {
+        if event is :candidate(found) and runs_alongside(plan, found, sweep) {
           group.label(found) == :interference
         }
       }
@@ -138,16 +138,16 @@ pub spec fn sets_interference_aside(plan: Plan, run: Run) -> Bool {
 
 // No two candidates are the same pulse. They come in order of time, and none is earlier than a
 // `searched` line that came before it.
-pub spec fn are_in_order(sent: [Event]) -> Bool {
+pub spec fn are_in_order(plan: Plan, sent: [Event]) -> Bool {
   every later in 0..sent.size {
-    every earlier in 0..later { may_follow(sent[later], sent[earlier]) }
+    every earlier in 0..later { may_follow(plan, sent[later], sent[earlier]) }
   }
 }
 
-pub spec fn may_follow(later: Event, earlier: Event) -> Bool {
+pub spec fn may_follow(plan: Plan, later: Event, earlier: Event) -> Bool {
   :candidate(found) = later else return true
   match earlier {
-    :candidate(other) => other.time <= found.time and not runs_alongside(other, found)
+    :candidate(other) => other.time <= found.time and not runs_alongside(plan, other, found)
     :searched(before_row) => before_row <= found.time
     :mask(_, _) | :crowded(_, _) | :forgot(_, _) => true
   }
@@ -163,7 +163,7 @@ pub spec fn are_kept(plan: Plan, stream: [u8], run: Run) -> Bool {
     and loses_nothing(plan, run)
     and drops_nothing_silently(plan, run)
     and sets_interference_aside(plan, run)
-    and are_in_order(run.sent)
+    and are_in_order(plan, run.sent)
 }
 
 // Every row has settled, no detection is still waiting, and every burst has been sent.

@@ -77,6 +77,10 @@ fn remove_shadows(
       // One that has lost some of its sum may no longer be the strongest.
       if is_outranked(piece, queue) {
         put_back(edit queue, piece)
+      } else if undelayed(plan, history, unclaimed, piece.detection, since) is some(found)
+          and found.contains(piece.detection) {
+        put_back(edit queue, piece)
+        put_back(edit queue, Piece { detection: found.burst })
       } else {
         prove if is_shown and piece.detection.time >= since {
           stands_out(plan, history.signal, takers, piece.detection)
@@ -215,6 +219,10 @@ fn cluster_of(plan: Plan, piece: Piece) -> (Int, Int) {
 }
 
 fn summed_again(plan: Plan, unclaimed: History, batch: [[Piece]]) -> List<Piece> {
+  require every cluster in batch {
+    every piece in cluster { piece.detection.width <= plan.stretch_rows }
+  }
+
   proved require every cluster in batch { is_cluster(plan, cluster) }
   claim every left in result { is_left_in(plan, unclaimed, left, batch) }
   claim every cluster in batch { has_the_whole(result, plan, unclaimed, cluster) }

@@ -103,10 +103,11 @@ pub spec fn tries_width(plan: Plan, width: Int) -> Bool {
 // The row after a sweep's last, in the bottom channel.
 pub spec fn end_of(sweep: Detection) -> Int { sweep.time + sweep.delay + sweep.width }
 
-// Whether a sweep has one of the trials and widths, has ended, and has the right variance.
+// Whether a sweep has one of the trials and widths, has ended, and has the right variance. With no
+// delay, it can have any width up to four times the widest.
 pub spec fn is_tried(plan: Plan, signal: [Stretch], sweep: Detection) -> Bool {
   plan.delays.has(sweep.delay)
-    and tries_width(plan, sweep.width)
+    and (tries_width(plan, sweep.width) or (sweep.delay == 0 and sweep.width <= 4 * plan.max_width))
     and end_of(sweep) <= signal.size * plan.stretch_rows
     and sweep.variance == variance_of(plan, signal, sweep)
 }
@@ -131,18 +132,22 @@ pub spec fn fits_better(rival: Detection, sweep: Detection) -> Bool {
     and rival.outranks(sweep)
 }
 
-// Whether a sweep stands out, and no nearby time fits it better.
+// Whether a sweep stands out at one of the widths that every trial has, and no nearby time fits it
+// better.
 pub spec fn is_peak(plan: Plan, signal: [Stretch], sweep: Detection) -> Bool {
-  stands_out(plan, signal, [], sweep) and every rival: Detection {
-    not (fits_better(rival, sweep) and stands_out(plan, signal, [], rival))
-  }
+  tries_width(plan, sweep.width)
+    and stands_out(plan, signal, [], sweep)
+    and every rival: Detection {
+      not (fits_better(rival, sweep) and stands_out(plan, signal, [], rival))
+    }
 }
 
 // Whether the gap between two sweeps is at most their two widths plus two rows, at both ends of the
-// band. They're then one pulse.
-pub spec fn runs_alongside(a: Detection, b: Detection) -> Bool {
-  are_close(a.time, a.width, b.time, b.width)
-    and are_close(a.time + a.delay, a.width, b.time + b.delay, b.width)
+// band. They're then one pulse. Only the first `max_width` rows of a wider one count.
+pub spec fn runs_alongside(plan: Plan, a: Detection, b: Detection) -> Bool {
+  (a_width, b_width) = (min(a.width, plan.max_width), min(b.width, plan.max_width))
+  are_close(a.time, a_width, b.time, b_width)
+    and are_close(a.time + a.delay, a_width, b.time + b.delay, b_width)
 }
 
 spec fn are_close(a: Int, a_width: Int, b: Int, b_width: Int) -> Bool {
@@ -161,7 +166,7 @@ pub spec fn crosses(plan: Plan, taker: Detection, sweep: Detection) -> Bool {
 }
 
 pub spec fn meets(plan: Plan, other: Detection, sweep: Detection) -> Bool {
-  runs_alongside(other, sweep) or crosses(plan, other, sweep)
+  runs_alongside(plan, other, sweep) or crosses(plan, other, sweep)
 }
 
 // Whether a sweep outranks each of the others that crosses it or runs alongside it.

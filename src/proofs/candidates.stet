@@ -7,7 +7,7 @@ spec fn is_accounted_for(plan: Plan, run: Run) -> Bool {
     and sums_are_exact(plan, run)
     and loses_nothing(plan, run)
     and drops_nothing_silently(plan, run)
-    and are_in_order(run.sent)
+    and are_in_order(plan, run.sent)
     and sent_has_settled(plan, run)
     and held_is_real(plan, run)
     and strongest_are_held(plan, run)
@@ -18,7 +18,6 @@ spec fn sent_has_settled(plan: Plan, run: Run) -> Bool {
   every event in run.sent {
     match event {
       :candidate(found) => found.time < until
-        and found.width <= plan.max_width
         and if group.reaches(plan, found, until) { group.has_reported(run.held, found) }
       :searched(before_row) => before_row <= until
       :mask(_, _) | :crowded(_, _) | :forgot(_, _) => true
@@ -208,10 +207,10 @@ proof fn step_keeps_held(plan: Plan, run: Run, step: Step, next: Run) {
 
 proof fn step_keeps_order(plan: Plan, run: Run, step: Step, next: Run) {
   require run.history.shows(plan, [])
-    and are_in_order(run.sent)
+    and are_in_order(plan, run.sent)
     and sent_has_settled(plan, run)
     and is_step(plan, run, step, next)
-  claim are_in_order(next.sent) and sent_has_settled(plan, next)
+  claim are_in_order(plan, next.sent) and sent_has_settled(plan, next)
 }
 
 proof fn step_keeps_peaks(plan: Plan, run: Run, step: Step, next: Run) {
@@ -256,9 +255,7 @@ proof fn step_keeps_strongest(plan: Plan, run: Run, step: Step, next: Run, sweep
   }
 
   prove is_unrivaled(plan, step.grouped.accepted, sweep)
-  prove every candidate in step.grouped.candidates {
-    candidate.width <= plan.max_width and since <= candidate.time
-  }
+  prove every candidate in step.grouped.candidates { since <= candidate.time }
 
   prove if since <= sweep.time < settled_before(plan, next) {
     step.grouped.candidates.has(sweep) or was_sent(run, sweep)

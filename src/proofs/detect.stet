@@ -68,6 +68,7 @@ proof fn span_covers_newest(
   claim every sweep: Detection {
     is_strong_in(plan, span, totals, variances, sweep)
       == (sweep.delay == span.delay
+        and tries_width(plan, sweep.width)
         and ends_in_newest(plan, history, sweep)
         and stands_out(plan, history.signal, [], sweep))
   } by {

@@ -30,16 +30,16 @@ spec fn is_cluster(plan: Plan, pieces: [Piece]) -> Bool {
 }
 
 // Whether no piece that has priority runs alongside this one.
-spec fn is_leader(pieces: [Piece], at: Int) -> Bool {
+spec fn is_leader(plan: Plan, pieces: [Piece], at: Int) -> Bool {
   0 <= at < pieces.size and every other_at, other in pieces {
     if other_at < at or other.is_reported {
-      not runs_alongside(other.detection, pieces[at].detection)
+      not runs_alongside(plan, other.detection, pieces[at].detection)
     }
   }
 }
 
-spec fn wins(pieces: [Piece], at: Int, since: Int, until: Int) -> Bool {
-  is_leader(pieces, at) and since <= pieces[at].detection.time < until
+spec fn wins(plan: Plan, pieces: [Piece], at: Int, since: Int, until: Int) -> Bool {
+  is_leader(plan, pieces, at) and since <= pieces[at].detection.time < until
 }
 
 spec fn comes_from(plan: Plan, history: History, piece: Piece, given: [Piece], since: Int) -> Bool {
@@ -196,11 +196,11 @@ proof fn unrivaled_leads(plan: Plan, pieces: [Piece], sweep: Detection, since: I
 
   claim any at, piece in pieces {
     piece.detection == sweep
-      and every other in 0..at { not runs_alongside(pieces[other].detection, sweep) }
+      and every other in 0..at { not runs_alongside(plan, pieces[other].detection, sweep) }
   }
 
   claim every at, piece in pieces {
-    if wins(pieces, at, since, until) and runs_alongside(piece.detection, sweep) {
+    if wins(plan, pieces, at, since, until) and runs_alongside(plan, piece.detection, sweep) {
       piece.detection == sweep
     }
   }

@@ -1,0 +1,61 @@
+// Measures interference by its own rows. It can be wider than any trial, and every delay that stays
+// inside it then fits equally well, so the trials alone would leave its label to the noise.
+part of group
+
+// Interference that's no wider than this is left at the power of two that fits it best.
+const spark_rows = 8
+
+// What the sums with no delay show in a piece's rows.
+data Undelayed {
+  burst: Detection,    // of whatever width fits best
+  at_same_width: F64,  // the most strength that they have at the piece's own width
+}
+
+// It's none for a piece that has settled, or that's so slow that interference can't fill much of
+// it.
+fn undelayed(
+  plan: Plan,
+  history: History,
+  unclaimed: History,
+  piece: Detection,
+  since: Int,
+) -> Undelayed? {
+  claim if result is some(found) { piece.time >= since and found.burst.time >= since }
+  claim if result is some(found) and history.shows(plan, []) and since >= history.first_row {
+    is_tried(plan, history.signal, found.burst)
+  }
+
+  if piece.time < since or piece.delay + piece.width > plan.stretch_rows { return none }
+  reach = plan.max_interference_width()
+  end_row = piece.time + piece.delay + piece.width
+  first_row = max(piece.time - reach, since)
+  span = Span { delay: 0, first_row, count: min(end_row + reach, history.end_row) - first_row }
+  totals = sums.along(plan, unclaimed, [span])[0].map(total => Int(total))
+  variances = sums.variances_along(plan, history, span)
+
+  band = Series(totals, variances)
+  guess =
+    band.highest(piece.width, Rows { first: piece.time - first_row, end: end_row - first_row })
+  Rows { first, end } = band.fitted(guess, reach)
+  burst = Detection {
+    time: first_row + first,
+    delay: 0,
+    width: end - first,
+    sum: totals[first..end].sum(),
+    variance: variances[first..end].sum(),
+  }
+
+  Undelayed { burst, at_same_width: band.strength(guess) }
+}
+
+// Whether a piece is only a part of the burst.
+fn Undelayed.contains(self, piece: Detection) -> Bool {
+  if not @burst.outranks(piece) { return false }
+  match label(piece) {
+    :interference => piece.delay > 0 or max(piece.width, @burst.width) > spark_rows
+
+    // A row of pulses can add up to more than any one of them. But then the delay improves each by
+    // more than the luckiest of many trials gains from noise, or from a burst that flickers.
+    :pulse => piece.strength() <= 1.1 * @at_same_width + 6.0
+  }
+}
