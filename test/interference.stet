@@ -19,6 +19,7 @@ fn main() {
       check_later_burst(port, quiet, alone)
       check_dip(port, quiet, alone)
       check_wide_burst(port, quiet, alone)
+      check_crossing(port, quiet)
     }
   })
 }
@@ -52,6 +53,18 @@ fn check_wide_burst(port: net.Port, quiet: Scene, alone: F64) {
   replies = quiet.plus(faint).plus(Burst { time: 1750, width: 256, height: 24 }).search(port)
   check_strength(replies, alone)
   replies.check(not replies.interference.is_empty(), "interference")
+}
+
+fn check_crossing(port: net.Port, quiet: Scene) {
+  observed = quiet.plus(Burst { ..faint, height: 8 })
+  replies = observed.plus(Burst { time: 1200, width: 64, height: 120 }).search(port)
+  replies.check(the_pulse(replies).strength >= 12.0, "a strength of 12")
+  replies.check(not replies.interference.is_empty(), "interference")
+
+  for half_width in [8, 40, 64] {
+    bell = quiet.plus_bell(time: 1232, half_width, height: 100).search(port)
+    bell.check(bell.pulses.is_empty() and bell.interference.size == 1, "one line of interference")
+  }
 }
 
 fn check_strength(replies: Replies, alone: F64) {

@@ -37,6 +37,18 @@ pub fn Scene.plus_in(self, first_channel: Int, last_channel: Int, burst: Burst) 
   Scene { ..self, cells }
 }
 
+// Adds interference that peaks at `time`, and is `half_width` rows wide at half its height.
+pub fn Scene.plus_bell(self, time: Int, half_width: Int, height: Int) -> Scene {
+  var observed = copy self
+  for offset in -2 * half_width..=2 * half_width {
+    share = 0.5.pow((2.0 * F64(offset) / F64(half_width)).powi(2))
+    here = (F64(height) * share).round().to_int_clamped(0, height)
+    observed = observed.plus(Burst { time: time + offset, width: 1, height: here })
+  }
+
+  observed
+}
+
 pub fn Scene.search(self, port: net.Port) -> Replies {
   text = client.search(port, @channels, @max_width, @delays, @cells)
   replies = Replies {
