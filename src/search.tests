@@ -348,3 +348,68 @@ test "pulses that follow closely aren't taken for one wide burst of interference
     == List.filled_by(8, turn => (100 + 7 * turn, 20, 1))
       + List.filled_by(5, turn => (280 + 10 * turn, 20, 2))
 }
+
+test "the rows beside interference count toward a pulse that crosses it" (time: u8, width: u8) {
+  (first, count) = (320 + Int(time) % 180, 1 + Int(width) % 64)
+  var observed = sky.flat(32, 900)
+  observed.add_pulse(time: 300, delay: 300, width: 2, height: 8)
+  observed.add_pulse(first, delay: 0, count, height: 120)
+
+  // What it has outside the interference, and what it has two rows or more from it.
+  rows = List.filled_by(64, at => observed.arrival(300 + at % 2, 300, at / 2))
+  sums_beyond = [0, 2].map(gap => {
+    8 * 128 * rows.count(row => row < first - gap or row >= first + count + gap)
+  })
+
+  [found] = labeled(candidates(wide_plan(32), observed), :pulse) else panic("expected one pulse")
+  expect (found.time, found.delay) == (300, 300) and sums_beyond[1] <= found.sum <= sums_beyond[0]
+}
+
+// Puts interference two or more rows from a pulse, before it if `gap` is negative and otherwise
+// after it. The pulse has to be unharmed.
+fn expect_unharmed(delay: Int, width: Int, gap: Int, rows: Int, height: Int) {
+  plan = sky.plan_for(32, List.filled_by(16, trial => 10 * trial))
+  var observed = sky.noisy(32, 600, 1)
+  observed.add_pulse(time: 230, delay, width, height: 16 / width.isqrt())
+  [alone] = candidates(plan, observed) else panic("expected one candidate")
+
+  time = if gap < 0 { 229 + gap - rows } else { 232 + delay + width + gap }
+  observed.add_pulse(time, delay: 0, rows, height)
+  expect labeled(candidates(plan, observed), :pulse) is [found]
+    and (found.time, found.delay, found.width) == (alone.time, alone.delay, alone.width)
+    and 0.9 < found.strength() / alone.strength() < 1.1
+}
+
+test "a brief pulse that's clear of a rise or a dip keeps its strength, however near it is" (
+  trial: u8,
+  gap: i8,
+  rows: u8,
+  height: i8,
+) {
+  expect_unharmed(10 + 10 * (Int(trial) % 15), width: 1, gap / 2, 1 + Int(rows) % 64, height)
+}
+
+type Fade = bell | sudden_start | sudden_end
+
+test "the tails of interference that fades in or out aren't pulses, or lines of their own" (
+  fade: Fade,
+  time: u8,
+  half_width: u8,
+  height: u8,
+) {
+  var observed = sky.noisy(32, 500, time % 4)
+  for offset in -60..=60 {
+    distance = 2.0 * F64(offset) / F64(2 + half_width % 15)
+    share = match fade {
+      :bell => 0.5.pow(distance * distance)
+      :sudden_start => if offset < 0 { 0.0 } else { 0.5.pow(distance) }
+      :sudden_end => if offset > 0 { 0.0 } else { 0.5.pow(-distance) }
+    }
+
+    here = (F64(20 + height / 2) * share).round().to_int_clamped(0, 255)
+    observed.add_pulse(120 + Int(time) + offset, delay: 0, width: 1, here)
+  }
+
+  found = candidates(sky.plan_for(32, List.filled_by(25, trial => 2 * trial)), observed)
+  expect found.map(one => group.label(one)) == [:interference]
+}
