@@ -10,7 +10,7 @@ import ./detect { Detection }
 import ./history { History }
 import ./plan { fringe, Plan }
 import ./series { Rows, Series }
-import ./signal { end_of, is_tried, is_unrivaled, meets, runs_alongside, stands_out }
+import ./signal { borders, end_of, is_tried, is_unrivaled, meets, runs_alongside, stands_out }
 import ./sums { Span, window_sum }
 
 // If more pieces than this haven't settled, those that have faded are forgotten.
@@ -25,6 +25,27 @@ pub fn label(candidate: Detection) -> Label {
   claim if candidate.delay > candidate.width { result == :pulse }
 
   if 2 * candidate.delay <= candidate.width { :interference } else { :pulse }
+}
+
+// How many rows a detection takes on each side of its own. Interference was measured by its own
+// rows, so it needs just one more, unless it's slanted. Its tails are pieces of their own.
+pub fn margin(taker: Detection) -> Size {
+  claim result <= fringe(taker.width)
+  claim if taker.delay == 0 { result == 1 }
+
+  match label(taker) {
+    :pulse => fringe(taker.width)
+    :interference => taker.delay + 1
+  }
+}
+
+// Whether a pulse is a burst of its own however near it is to stronger interference. One with much
+// the same delay would only be its tail.
+pub fn stands_apart(pulse: Detection, other: Detection) -> Bool {
+  label(pulse) == :pulse
+    and label(other) == :interference
+    and pulse.delay > 2 * other.delay
+    and other.outranks(pulse)
 }
 
 // A detection that may be all or part of a pulse.
@@ -218,6 +239,7 @@ fn leads(plan: Plan, pieces: [Piece], at: Int) -> Bool {
 fn are_alongside(plan: Plan, a: Detection, b: Detection) -> Bool {
   claim result == runs_alongside(plan, a, b)
 
+  if stands_apart(a, b) or stands_apart(b, a) { return false }
   (a_width, b_width) = (min(a.width, plan.max_width), min(b.width, plan.max_width))
   gap = fringe(a_width) + fringe(b_width)
   at_top = b.time - a.time

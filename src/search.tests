@@ -355,9 +355,9 @@ test "the rows beside interference count toward a pulse that crosses it" (time: 
   observed.add_pulse(time: 300, delay: 300, width: 2, height: 8)
   observed.add_pulse(first, delay: 0, count, height: 120)
 
-  // What it has outside the interference, and what it has two rows or more from it.
+  // What it has outside the interference, and what it has three rows or more from it.
   rows = List.filled_by(64, at => observed.arrival(300 + at % 2, 300, at / 2))
-  sums_beyond = [0, 2].map(gap => {
+  sums_beyond = [0, 3].map(gap => {
     8 * 128 * rows.count(row => row < first - gap or row >= first + count + gap)
   })
 
@@ -365,7 +365,7 @@ test "the rows beside interference count toward a pulse that crosses it" (time: 
   expect (found.time, found.delay) == (300, 300) and sums_beyond[1] <= found.sum <= sums_beyond[0]
 }
 
-// Puts interference two or more rows from a pulse, before it if `gap` is negative and otherwise
+// Puts interference three or more rows from a pulse, before it if `gap` is negative and otherwise
 // after it. The pulse has to be unharmed.
 fn expect_unharmed(delay: Int, width: Int, gap: Int, rows: Int, height: Int) {
   plan = sky.plan_for(32, List.filled_by(16, trial => 10 * trial))
@@ -373,7 +373,7 @@ fn expect_unharmed(delay: Int, width: Int, gap: Int, rows: Int, height: Int) {
   observed.add_pulse(time: 230, delay, width, height: 16 / width.isqrt())
   [alone] = candidates(plan, observed) else panic("expected one candidate")
 
-  time = if gap < 0 { 229 + gap - rows } else { 232 + delay + width + gap }
+  time = if gap < 0 { 228 + gap - rows } else { 233 + delay + width + gap }
   observed.add_pulse(time, delay: 0, rows, height)
   expect labeled(candidates(plan, observed), :pulse) is [found]
     and (found.time, found.delay, found.width) == (alone.time, alone.delay, alone.width)

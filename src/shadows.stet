@@ -78,8 +78,9 @@ fn remove_shadows(
       if is_outranked(piece, queue) {
         put_back(edit queue, piece)
       } else if undelayed(plan, history, unclaimed, piece.detection, since) is some(found)
-          and found.contains(piece.detection) {
-        put_back(edit queue, piece)
+          and (found.contains(piece.detection) or found.is_tail(piece.detection, kept)) {
+        // A part takes its turn after the whole, but a tail would come first again.
+        if found.contains(piece.detection) { put_back(edit queue, piece) }
         put_back(edit queue, Piece { detection: found.burst })
       } else {
         prove if is_shown and piece.detection.time >= since {
@@ -276,7 +277,7 @@ fn erase(
   claim unclaimed.signal == old unclaimed.signal and unclaimed.first_row == old unclaimed.first_row
   claim if (old unclaimed).shows(plan, takers) { unclaimed.shows(plan, takers + [detection]) }
 
-  spill = fringe(detection.width)
+  spill = margin(detection)
   unclaimed.erase(plan, detection.delay, detection.time - spill, detection.width + 2 * spill)
 }
 

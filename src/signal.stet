@@ -3,7 +3,8 @@
 part proofs/signal
 
 import ./detect { Detection }
-import ./plan { Delay, fringe, Plan }
+import ./group { label, margin, stands_apart }
+import ./plan { Delay, Plan }
 import ./stretch { Channel }
 
 pub type Stretch = List<Channel>
@@ -39,9 +40,9 @@ pub spec fn arrival(plan: Plan, delay: Delay, time: Int, channel: Int) -> Int {
   if 0 <= channel < plan.channels { time + plan.shift(delay, channel) } else { time }
 }
 
-// Whether a value lies along a detection or in its fringe.
+// Whether a value lies along a detection or in its margin.
 pub spec fn takes(plan: Plan, taker: Detection, channel: Int, row: Int) -> Bool {
-  spill = fringe(taker.width)
+  spill = margin(taker)
   -spill <= row - arrival(plan, taker.delay, taker.time, channel) < taker.width + spill
 }
 
@@ -148,6 +149,7 @@ pub spec fn runs_alongside(plan: Plan, a: Detection, b: Detection) -> Bool {
   (a_width, b_width) = (min(a.width, plan.max_width), min(b.width, plan.max_width))
   are_close(a.time, a_width, b.time, b_width)
     and are_close(a.time + a.delay, a_width, b.time + b.delay, b_width)
+    and not (stands_apart(a, b) or stands_apart(b, a))
 }
 
 spec fn are_close(a: Int, a_width: Int, b: Int, b_width: Int) -> Bool {
@@ -165,8 +167,16 @@ pub spec fn crosses(plan: Plan, taker: Detection, sweep: Detection) -> Bool {
   }
 }
 
+// Whether `other` is interference, and the rows between it and a sweep are at most the sweep's
+// width.
+pub spec fn borders(other: Detection, sweep: Detection) -> Bool {
+  label(other) == :interference
+    and sweep.time <= end_of(other) + sweep.width
+    and other.time <= end_of(sweep) + sweep.width
+}
+
 pub spec fn meets(plan: Plan, other: Detection, sweep: Detection) -> Bool {
-  runs_alongside(plan, other, sweep) or crosses(plan, other, sweep)
+  runs_alongside(plan, other, sweep) or crosses(plan, other, sweep) or borders(other, sweep)
 }
 
 // Whether a sweep outranks each of the others that crosses it or runs alongside it.

@@ -27,15 +27,22 @@ fn undelayed(
 
   if piece.time < since or piece.delay + piece.width > plan.stretch_rows { return none }
   reach = plan.max_interference_width()
-  end_row = piece.time + piece.delay + piece.width
   first_row = max(piece.time - reach, since)
-  span = Span { delay: 0, first_row, count: min(end_row + reach, history.end_row) - first_row }
+  span = Span {
+    delay: 0,
+    first_row,
+    count: min(end_row(piece) + reach, history.end_row) - first_row,
+  }
+
   totals = sums.along(plan, unclaimed, [span])[0].map(total => Int(total))
   variances = sums.variances_along(plan, history, span)
 
   band = Series(totals, variances)
-  guess =
-    band.highest(piece.width, Rows { first: piece.time - first_row, end: end_row - first_row })
+  guess = band.highest(piece.width, Rows {
+    first: piece.time - first_row,
+    end: end_row(piece) - first_row,
+  })
+
   Rows { first, end } = band.fitted(guess, reach)
   burst = Detection {
     time: first_row + first,
@@ -59,3 +66,24 @@ fn Undelayed.contains(self, piece: Detection) -> Bool {
     :pulse => piece.strength() <= 1.1 * @at_same_width + 6.0
   }
 }
+
+// Whether a piece is the tail of interference that has already taken its own rows. There are many
+// trials, so noise often gives one of them a little more of a faint tail than no delay does.
+fn Undelayed.is_tail(self, piece: Detection, kept: [Piece]) -> Bool {
+  claim if result {
+    any other in kept { borders(other.detection, piece) }
+  }
+
+  label(piece) == :pulse
+    and piece.strength() < @burst.strength() + 3.0
+    and kept.any(other => is_beside(other.detection, piece) and is_beside(other.detection, @burst))
+}
+
+fn is_beside(other: Detection, piece: Detection) -> Bool {
+  claim result == borders(other, piece)
+
+  gap = max(piece.time - end_row(other), other.time - end_row(piece))
+  label(other) == :interference and gap <= piece.width
+}
+
+fn end_row(detection: Detection) -> Int { detection.time + detection.delay + detection.width }
