@@ -11,60 +11,80 @@ const least_disturbance = 5.0
 // Says for each row whether it's calm. A channel that may be masked has no say.
 pub fn calm_rows(plan: Plan, columns: [List<u8>], survey: Survey) -> List<Bool> {
   mask = noise.choose_mask(plan, survey, _ => false)
-  rows = columns[0].size
-  var levels = List.filled(rows, i32(0)), outliers = List.filled(rows, i32(0))
-  var voters = 0, variance = 0
-  for channel, column in columns {
-    if mask[channel] { continue }
-    add_channel(edit levels, edit outliers, column, survey.noises[channel])
-    voters += 1
-    variance += survey.noises[channel].variance
-  }
+  unmasked = List.filled_by(plan.channels, channel => channel).filter(channel => not mask[channel])
+  voters = noise.without_dead(survey.noises, unmasked)
+  levels = levels_of(columns, survey, voters)
+  variance = voters.sum(channel => survey.noises[channel].variance)
 
-  var calm = outliers.map(count => 2 * count <= voters)
-  max_count = min(plan.stretch_rows / 4, rows / 2)
-  while most_disturbed(levels, variance, calm, max_count) is some(run) {
+  // A run that isn't the whole band's stays calm, but is left out of the search for the next.
+  var calm = List.filled(levels.size, true), unexplained = List.filled(levels.size, true)
+  max_count = min(plan.stretch_rows / 4, levels.size / 2)
+  while most_disturbed(levels, variance, unexplained, max_count) is some(run) {
+    rows = List.filled_by(run.count(), at => run.first + at).filter(row => unexplained[row])
+    for row in rows { unexplained[row] = false }
+    if not is_whole_band(columns, survey, voters, rows) { continue }
+
     // If more than half of the rows were disturbed, there would be no telling which.
-    left = calm.count(is_calm => is_calm) - calm[run.first..run.end].count(is_calm => is_calm)
-    if 2 * left < rows { break }
-    calm[run.first..run.end].fill(false)
+    if 2 * (count_in(calm) - rows.size) < calm.size { break }
+    for row in rows { calm[row] = false }
   }
 
   calm
 }
 
-// Outliers are only counted, so that a bright pulse doesn't disturb the rows that it sweeps across.
-simd fn add_channel(edit levels: [i32], edit outliers: [i32], column: [u8], measured: Noise) {
-  require levels.size == column.size and outliers.size == column.size
+fn count_in(flags: [Bool]) -> Int { flags.count(flag => flag) }
+
+// Adds up each row. Values beyond plain noise are left out unless they fill two fifths of it, so
+// that a bright pulse doesn't stand out in the rows that it sweeps across.
+fn levels_of(columns: [List<u8>], survey: Survey, channels: [Int]) -> List<i32> {
+  zeros = List.filled(columns[0].size, i32(0))
+  var plain = copy zeros, beyond = copy zeros, outliers = copy zeros
+  for channel in channels {
+    add_channel(edit plain, edit beyond, edit outliers, columns[channel], survey.noises[channel])
+  }
+
+  List.filled_by(zeros.size, row => {
+    plain[row] + if 5 * outliers[row] > 2 * channels.size { beyond[row] } else { 0 }
+  })
+}
+
+simd fn add_channel(
+  edit plain: [i32],
+  edit beyond: [i32],
+  edit outliers: [i32],
+  column: [u8],
+  measured: Noise,
+) {
+  require plain.size == column.size and beyond.size == column.size and outliers.size == column.size
 
   (low, high, baseline) = (measured.lowest, measured.highest, i32(measured.baseline))
   for row, value in column {
-    is_ordinary = low <= value <= high
-    levels[row] += if is_ordinary { scale * i32(value) - baseline } else { 0 }
-    outliers[row] += if is_ordinary { 0 } else { 1 }
+    (is_plain, offset) = (low <= value <= high, scale * i32(value) - baseline)
+    plain[row] += if is_plain { offset } else { 0 }
+    beyond[row] += if is_plain { 0 } else { offset }
+    outliers[row] += if is_plain { 0 } else { 1 }
   }
 }
 
-// The run that is furthest above or below the other calm rows, if it's far enough.
-fn most_disturbed(levels: [i32], variance: Int, calm: [Bool], max_count: Int) -> Rows? {
+// The run that is furthest above or below the other counted rows, if it's far enough.
+fn most_disturbed(levels: [i32], variance: Int, is_counted: [Bool], max_count: Int) -> Rows? {
   var total = 0, count = 0
   for row, level in levels {
-    if not calm[row] { continue }
+    if not is_counted[row] { continue }
     total += level
     count += 1
   }
 
+  if count == 0 { return none }
   mean = total / count
-  variances = calm.map(is_calm => if is_calm { variance } else { 0 })
+  rises = List.filled_by(levels.size, row => if is_counted[row] { levels[row] - mean } else { 0 })
+  variances = is_counted.map(counts => if counts { variance } else { 0 })
   var worst: Rows? = none, worst_strength = least_disturbance
-  for sign in [1, -1] {
-    offsets =
-      List.filled_by(calm.size, row => if calm[row] { sign * (levels[row] - mean) } else { 0 })
-    series = Series(offsets, variances)
-    run = try strongest(series, calm.size, max_count)
+  for series in [Series(rises, variances), Series(rises.map(rise => -rise), variances)] {
+    run = try strongest(series, rises.size, max_count)
 
     // The run's own rows pulled the mean toward them.
-    share = F64(calm[run.first..run.end].count(is_calm => is_calm)) / F64(count)
+    share = F64(count_in(is_counted[run.first..run.end])) / F64(count)
     strength = series.strength(run) / (1.0 - share).sqrt()
     if strength > worst_strength {
       worst = run
@@ -83,4 +103,20 @@ fn strongest(series: Series, rows: Int, max_count: Int) -> Rows? {
   }
 
   series.fitted(try guesses.max_by(guess => series.strength(guess)), max_count)
+}
+
+// A pulse reaches the bottom quarter of the band late in its run, and leaves the top quarter early.
+// An even burst has an eighth of its total in each of those corners, and this asks for a 40th.
+fn is_whole_band(columns: [List<u8>], survey: Survey, voters: [Int], rows: [Int]) -> Bool {
+  (quarter, half) = (voters.size.ceil_div(4), rows.size.ceil_div(2))
+  total = sum_in(columns, survey, voters, rows)
+  late_top = sum_in(columns, survey, voters.first_items(quarter), rows.last_items(half))
+  early_bottom = sum_in(columns, survey, voters.last_items(quarter), rows.first_items(half))
+  [late_top, early_bottom].all(corner => 40 * corner * total.sign() >= total.abs())
+}
+
+fn sum_in(columns: [List<u8>], survey: Survey, channels: [Int], rows: [Int]) -> Int {
+  channels.sum(channel => {
+    rows.sum(row => scale * Int(columns[channel][row]) - survey.noises[channel].baseline)
+  })
 }

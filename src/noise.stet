@@ -17,7 +17,7 @@ pub data Noise {
   baseline: Baseline,
   variance: Size,
 
-  // The values from `lowest` to `highest` are ordinary, and any others are outliers.
+  // Plain noise is from `lowest` to `highest`, which is about three standard deviations each way.
   lowest: u8,
   highest: u8,
 
@@ -45,14 +45,13 @@ pub fn measure(values: [u8]) -> Noise {
   }
 
   reach = 4 * (spread + 1)  // over six standard deviations of normal noise
-  (lowest, highest) = (u8(max(median - reach, 0)), u8(min(median + reach, 255)))
-  (baseline, variance) = mean_and_variance(counts, lowest, highest)
+  (baseline, variance) = mean_and_variance(counts, max(median - reach, 0), min(median + reach, 255))
   (_, burst_variance) = mean_and_variance(counts, 0, 255)
   Noise {
     baseline,
     variance: max(variance, least_variance),
-    lowest,
-    highest,
+    lowest: u8(max(median - 2 * spread - 1, 0)),
+    highest: u8(min(median + 2 * spread + 1, 255)),
     spread,
     burst_variance,
   }
@@ -88,21 +87,31 @@ pub fn survey(columns: [List<u8>]) -> Survey {
 // lone burst, so bursts are also measured in each kind of row, as if the rest were plain noise.
 pub fn Survey.within(self, columns: [List<u8>], calm: [Bool]) -> Survey {
   if not calm.has(false) { return self }
+  noises = columns.map(column => measure_calm(column, calm))
+  calm_count = calm.count(is_calm => is_calm)
   rows = List.filled_by(calm.size, row => row)
-  calm_rows = rows.filter(row => calm[row])
   disturbed_runs = rows.chunks_by(row => calm[row]).filter(run => not calm[run[0]])
-
-  noises = columns.map(column => measure(calm_rows.map(row => column[row])))
-  in_calm = noises.map(measured => {
-    measured.variance + (measured.burst_variance - measured.variance) * calm_rows.size / rows.size
-  })
-
   in_disturbed = List.filled_by(columns.size, channel => {
     squares = disturbed_runs.sum(run => squares_about_mean(columns[channel][run[0]..][..run.size]))
-    (squares + noises[channel].variance * calm_rows.size) / rows.size
+    (squares + noises[channel].variance * calm_count) / rows.size
   })
 
+  in_calm = noises.map(measured => measured.burst_variance)
   Survey { noises, burst_variances: @burst_variances + [in_calm, in_disturbed] }
+}
+
+// Plain values from the calm rows stand in for the others. If those were just left out, a pulse
+// would be a larger share of the rest, and so would add more to the noise.
+pub fn measure_calm(values: [u8], calm: [Bool]) -> Noise {
+  var kept = List<u8>()
+  for row, value in values {
+    if calm[row] { kept.push(value) }
+  }
+
+  measured = measure(kept)
+  plain = kept.filter(value => measured.lowest <= value <= measured.highest)
+  missing = values.size - kept.size
+  measure(kept + List.filled_by(missing, at => plain[at * plain.size / missing]))
 }
 
 fn squares_about_mean(values: [u8]) -> Int {
@@ -177,7 +186,7 @@ fn far_from(neighbors: [Int], peers: [Int]) -> List<Int> {
 
 // A dead channel can't show whether a burst is local. But if hardly any channels have noise, the
 // others are taken to be quiet and not dead.
-fn without_dead(noises: [Noise], channels: [Int]) -> List<Int> {
+pub fn without_dead(noises: [Noise], channels: [Int]) -> List<Int> {
   is_quiet_band = channels.count(c => noises[c].spread > 0) < neighborhood
   channels.filter(c => is_quiet_band or noises[c].burst_variance > least_variance)
 }

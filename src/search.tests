@@ -413,3 +413,14 @@ test "the tails of interference that fades in or out aren't pulses, or lines of 
   found = candidates(sky.plan_for(32, List.filled_by(25, trial => 2 * trial)), observed)
   expect found.map(one => group.label(one)) == [:interference]
 }
+
+test "the widest pulse keeps its strength near a rise or a dip, however bright it is" {
+  plan = sky.plan_for(256, [150])
+  var observed = sky.noisy(256, 256, 1)
+  observed.add_pulse(time: 10, delay: 150, width: 16, height: each(4, 12, 20, 32, 36, 40, 60))
+  [alone] = candidates(plan, observed) else panic("expected one candidate")
+
+  observed.add_pulse(time: 190, delay: 0, width: 64, height: each(-20, 20))
+  expect labeled(candidates(plan, observed), :pulse) is [found]
+    and 0.9 < found.strength() / alone.strength() < 1.1
+}

@@ -179,3 +179,15 @@ test "plain noise has no disturbed rows, but for a rare fluke" {
 
   expect flukes <= 1
 }
+
+test "a bright pulse's sweep doesn't count as disturbed" {
+  var observed = sky.noisy(32, 256, 1)
+  observed.add_pulse(
+    time: 50,
+    delay: each(60, 150, 600),
+    width: each(4, 16),
+    height: each(20, 40, 150),
+  )
+  columns = transposed(observed.cells, 32)
+  expect not calm_rows(sky.plan_for(32, [600]), columns, noise.survey(columns)).has(false)
+}
