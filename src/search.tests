@@ -424,3 +424,7 @@ test "the widest pulse keeps its strength near a rise or a dip, however bright i
   expect labeled(candidates(plan, observed), :pulse) is [found]
     and 0.9 < found.strength() / alone.strength() < 1.1
 }
+
+test "a wide pulse that ends just before bright interference is found" {
+  expect_unharmed(delay: 20, width: 16, gap: 2, rows: 13, height: 120)
+}
