@@ -380,13 +380,16 @@ fn expect_unharmed(delay: Int, width: Int, gap: Int, rows: Int, height: Int) {
     and 0.9 < found.strength() / alone.strength() < 1.1
 }
 
-test "a brief pulse that's clear of a rise or a dip keeps its strength, however near it is" (
+test "a pulse that's clear of a rise or a dip keeps its strength, however near it is" (
   trial: u8,
+  width_power: u8,
   gap: i8,
   rows: u8,
   height: i8,
 ) {
-  expect_unharmed(10 + 10 * (Int(trial) % 15), width: 1, gap / 2, 1 + Int(rows) % 64, height)
+  width = 1 << (width_power % 5)
+  delay = width.round_up(10) + 10 * (Int(trial) % 14)
+  expect_unharmed(delay, width, gap / 2, 1 + Int(rows) % 64, height)
 }
 
 type Fade = bell | sudden_start | sudden_end
@@ -427,4 +430,8 @@ test "the widest pulse keeps its strength near a rise or a dip, however bright i
 
 test "a wide pulse that ends just before bright interference is found" {
   expect_unharmed(delay: 20, width: 16, gap: 2, rows: 13, height: 120)
+}
+
+test "a wide pulse is unharmed by the edge of bright interference" (trial: u8, gap: i8, rows: u8) {
+  expect_unharmed(20 + 10 * (Int(trial) % 4), each(8, 16), gap % 4, 1 + Int(rows) % 64, height: 150)
 }

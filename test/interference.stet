@@ -20,6 +20,7 @@ fn main() {
       check_dip(port, quiet, alone)
       check_wide_burst(port, quiet, alone)
       check_crossing(port, quiet)
+      check_crowding(port, quiet)
     }
   })
 }
@@ -65,6 +66,14 @@ fn check_crossing(port: net.Port, quiet: Scene) {
     bell = quiet.plus_bell(time: 1232, half_width, height: 100).search(port)
     bell.check(bell.pulses.is_empty() and bell.interference.size == 1, "one line of interference")
   }
+}
+
+// The burst's shadows fill every trial's quota, in the stretch where the pulse ends.
+fn check_crowding(port: net.Port, quiet: Scene) {
+  observed = Scene { ..quiet, delays: List.filled_by(1000, delay => delay) }.plus(faint)
+  replies = observed.plus(Burst { time: 1500, width: 256, height: 100 }).search(port)
+  replies.check(replies.text.contains("crowded from=1024 "), "a crowded stretch")
+  check_strength(replies, the_pulse(observed.search(port)).strength)
 }
 
 fn check_strength(replies: Replies, alone: F64) {
