@@ -62,10 +62,8 @@ pub fn in_newest_stretch(plan: Plan, history: History, delays: [Delay]) -> Found
   claim result.dropped >= 0
   claim if is_shown { has_peaks(result, plan, history, delays) }
 
-  count = plan.stretch_rows + plan.max_width - 1
-  spans = delays.map(delay => Span { delay, first_row: history.end_row - count - delay, count })
+  spans = delays.map(delay => newest_span(plan, history, delay))
   totals = sums.along(plan, history, spans)
-  quota = max_detections / plan.delays.size
 
   var found = Found {}
   for trial, span in spans {
@@ -93,10 +91,10 @@ pub fn in_newest_stretch(plan: Plan, history: History, delays: [Delay]) -> Found
     }
 
     // Interference is never dropped, since what was left of it would cast shadows.
-    if span.delay > 0 and peaks.size > quota {
+    if span.delay > 0 and peaks.size > quota(plan) {
       peaks.sort_with((a, b) => a.outranks(b))
-      found.dropped += peaks.size - quota
-      peaks.truncate(quota)
+      found.dropped += peaks.size - quota(plan)
+      peaks.truncate(quota(plan))
     }
 
     found.detections.append(peaks)
@@ -104,6 +102,70 @@ pub fn in_newest_stretch(plan: Plan, history: History, delays: [Delay]) -> Found
 
   found
 }
+
+// Like `in_newest_stretch`, but it chooses the peaks by what `cleared` has left of the history.
+// Their sums are still the history's own. Any over the quota were already reported as crowded.
+pub fn in_cleared(
+  plan: Plan,
+  history: History,
+  cleared: History,
+  delays: [Delay],
+) -> List<Detection> {
+  spec is_shown = history.shows(plan, []) and delays.all(delay => plan.delays.has(delay))
+  claim if is_shown {
+    every peak in result {
+      stands_out(plan, history.signal, [], peak) and ends_in_newest(plan, history, peak)
+    }
+  }
+
+  spans = delays.map(delay => newest_span(plan, history, delay))
+  totals_left = sums.along(plan, cleared, spans)
+  var found = List<Detection>()
+  for trial, span in spans {
+    invariant if is_shown {
+      every peak in found {
+        stands_out(plan, history.signal, [], peak) and ends_in_newest(plan, history, peak)
+      }
+    }
+
+    variances = sums.variances_along(plan, history, span)
+    var peaks = in_trial(plan, span, totals_left[trial], variances)
+    if peaks.is_empty() { continue }
+    peaks.sort_with((a, b) => a.outranks(b))
+
+    totals = sums.along(plan, history, [span])[0]
+    whole = summed_in(plan, span, totals, peaks.first_items(quota(plan)))
+    prove if is_shown {
+      every peak in whole {
+        stands_out(plan, history.signal, [], peak) and ends_in_newest(plan, history, peak)
+      }
+    } by {
+      span_covers_newest(plan, history, span, totals, variances)
+    }
+
+    found.append(whole)
+  }
+
+  found
+}
+
+// Gives some peaks their sums in these totals, and keeps those that still reach the threshold.
+fn summed_in(plan: Plan, span: Span, totals: [i32], peaks: [Detection]) -> List<Detection> {
+  peaks
+    .map(peak => {
+      first = peak.time - span.first_row
+      Detection { ..peak, sum: totals[first..first + peak.width].sum(total => Int(total)) }
+    })
+    .filter(peak => peak.strength() >= plan.threshold)
+}
+
+// A trial's sums for the sweeps of any width that end in the newest stretch.
+pub fn newest_span(plan: Plan, history: History, delay: Delay) -> Span {
+  count = plan.stretch_rows + plan.max_width - 1
+  Span { delay, first_row: history.end_row - count - delay, count }
+}
+
+fn quota(plan: Plan) -> Int { max_detections / plan.delays.size }
 
 pub spec fn ends_in_newest(plan: Plan, history: History, sweep: Detection) -> Bool {
   0 <= history.end_row - end_of(sweep) < plan.stretch_rows

@@ -2,6 +2,7 @@
 // can't depend on how they arrived. `Search` is proved to give the same replies.
 //
 // It's none where a step would panic, as it does if a number overflows.
+import ./again
 import ./detect { Detection, Found }
 import ./group { Piece }
 import ./history { History }
@@ -120,8 +121,8 @@ pub spec fn with_stretch(plan: Plan, run: Run, channels: Stretch) -> Run? {
   found = try found_by_jobs(plan, history)
   fresh = found.flat_map(job => job.detections)
   dropped = found.sum(job => job.dropped)
-  if max(fresh.size, run.held.size) > max_items or dropped > Int.max_value() { return none }
-  grouped = try regrouped(plan, history, run.held, fresh)
+  if dropped > Int.max_value() { return none }
+  grouped = try grouped_twice(plan, history, run.held, fresh)
 
   warning = warnings(run.history.end_row, dropped, grouped.forgotten)
   Run {
@@ -140,16 +141,54 @@ pub spec fn warnings(from_row: Int, dropped: Int, forgotten: Int) -> [Event] {
 }
 
 pub spec fn found_by_jobs(plan: Plan, history: History) -> List<Found>? {
-  jobs = try jobs_of(plan)
+  jobs = try batches_of(plan.delays)
   if jobs.any(delays => found_in(plan, history, delays) is none) { return none }
   jobs.map(delays => found_in(plan, history, delays) else Found {})
+}
+
+pub spec fn grouped_twice(
+  plan: Plan,
+  history: History,
+  held: [Piece],
+  fresh: [Detection],
+) -> group.Grouped? {
+  all = try with_missed(plan, history, held, fresh)
+  if max(all.size, held.size) > max_items { return none }
+  regrouped(plan, history, held, all)
+}
+
+// The detections of both searches of a stretch.
+pub spec fn with_missed(
+  plan: Plan,
+  history: History,
+  held: [Piece],
+  fresh: [Detection],
+) -> List<Detection>? {
+  if max(fresh.size, held.size) > max_items { return none }
+  first = try regrouped(plan, history, held, fresh)
+  fresh + try found_again(plan, history, first.interference, fresh)
+}
+
+pub spec fn found_again(
+  plan: Plan,
+  history: History,
+  interference: [Detection],
+  known: [Detection],
+) -> List<Detection>? {
+  if max(interference.size, known.size) > max_items { return none }
+  delays = try delays_near(plan, history, interference)
+  if delays.is_empty() { return [] }
+  cleared = try without(plan, history, interference)
+  jobs = try batches_of(delays)
+  if jobs.any(batch => found_in_cleared(plan, history, cleared, batch) is none) { return none }
+  missed(jobs.map(batch => found_in_cleared(plan, history, cleared, batch) else []), known)
 }
 
 // These are the server's own steps. To a proof, each is none if its step doesn't return.
 pub fn new_history(plan: Plan) -> History? { History(plan) }
 pub fn silence(plan: Plan) -> Stretch? { stretch.silence(plan) }
 pub fn masked_in(channels: Stretch) -> List<Int>? { stretch.masked_channels(channels) }
-pub fn jobs_of(plan: Plan) -> List<[Delay]>? { sums.in_batches(plan.delays) }
+pub fn batches_of(delays: [Delay]) -> List<[Delay]>? { sums.in_batches(delays) }
 
 pub fn cleaned(plan: Plan, rows: [u8], fresh: Size, before: [u8], after: [u8]) -> Stretch? {
   stretch.clean(plan, rows, fresh, before, after)
@@ -174,4 +213,25 @@ pub fn regrouped(
   fresh: [Detection],
 ) -> group.Grouped? {
   group.regroup(plan, history, held, fresh)
+}
+
+pub fn delays_near(plan: Plan, history: History, interference: [Detection]) -> List<Delay>? {
+  again.delays_near(plan, history, interference)
+}
+
+pub fn without(plan: Plan, history: History, interference: [Detection]) -> History? {
+  again.without(plan, history, interference)
+}
+
+pub fn found_in_cleared(
+  plan: Plan,
+  history: History,
+  cleared: History,
+  delays: [Delay],
+) -> List<Detection>? {
+  detect.in_cleared(plan, history, cleared, delays)
+}
+
+pub fn missed(jobs: [List<Detection>], known: [Detection]) -> List<Detection>? {
+  again.missed(jobs, known)
 }

@@ -1,6 +1,7 @@
 // One client's search. It takes bytes as they arrive, and works on them a stretch at a time.
 // It stays one stretch behind, since a stretch's mask depends on the rows that follow it.
 import cores
+import ./again
 import ./cutter { Cutter }
 import ./detect { Detection, Found }
 import ./group { Grouped, Piece }
@@ -188,7 +189,7 @@ fn Search.search(edit self, channels: Stretch) -> List<Event> {
   @history.push(@plan, channels)
 
   found = detect_on_cores(@plan, @history)
-  grouped = regroup_on_helper(@plan, @history, @held, found.flat_map(job => job.detections))
+  grouped = group_twice(@plan, @history, @held, found.flat_map(job => job.detections))
   @accepted = proof_only(@accepted + grouped.accepted)
   @held = grouped.held
 
@@ -205,6 +206,35 @@ fn detect_on_cores(plan: Plan, history: History) -> List<Found> {
   claim if succeeds { identical(replay.found_by_jobs(plan, history), some(result)) }
 
   cores.map(sums.in_batches(plan.delays), delays => detect.in_newest_stretch(plan, history, delays))
+}
+
+// Grouping says what's interference, and the search without that may find more to group.
+fn group_twice(plan: Plan, history: History, held: [Piece], fresh: [Detection]) -> Grouped {
+  claim if succeeds {
+    identical(replay.grouped_twice(plan, history, held, fresh), some(result))
+  }
+
+  first = regroup_on_helper(plan, history, held, fresh)
+  missed = look_again(plan, history, first.interference, fresh)
+  if missed.is_empty() { first } else { regroup_on_helper(plan, history, held, fresh + missed) }
+}
+
+fn look_again(
+  plan: Plan,
+  history: History,
+  interference: [Detection],
+  known: [Detection],
+) -> List<Detection> {
+  claim if succeeds {
+    identical(replay.found_again(plan, history, interference, known), some(result))
+  }
+
+  delays = again.delays_near(plan, history, interference)
+  if delays.is_empty() { return [] }
+  cleared = cores.compute(() => again.without(plan, history, interference)) else fail Interrupted {}
+  jobs =
+    cores.map(sums.in_batches(delays), batch => detect.in_cleared(plan, history, cleared, batch))
+  cores.compute(() => again.missed(jobs, known)) else fail Interrupted {}
 }
 
 fn regroup_on_helper(plan: Plan, history: History, held: [Piece], fresh: [Detection]) -> Grouped {

@@ -126,7 +126,7 @@ proof fn jobs_cover_the_stretch(plan: Plan, history: History, found: [detect.Fou
     }
   }
 
-  if replay.jobs_of(plan) is some(jobs) {
+  if replay.batches_of(plan.delays) is some(jobs) {
     prove found.size == jobs.size
     prove every at, job in found {
       job.dropped >= 0
