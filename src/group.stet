@@ -54,7 +54,7 @@ pub data Piece { detection: Detection, is_reported: Bool = false }
 pub data Grouped {
   candidates: List<Detection>,    // in order of time
   held: List<Piece>,              // for the next stretch
-  interference: List<Detection>,  // all that took values, whether or not it has settled
+  interference: List<Detection>,  // what took values, whether or not it has settled
   forgotten: Int,                 // how many faded pieces there was no room to hold
 
   // The detections that had strength of their own, in the order that they took their values.
@@ -188,7 +188,7 @@ pub fn regroup(plan: Plan, history: History, held: [Piece], fresh: [Detection]) 
   Grouped {
     candidates,
     held: still_needed(plan, if forgotten > 0 { pieces } else { all }, pieces, until),
-    interference: pieces.map(piece => piece.detection).filter(one => label(one) == :interference),
+    interference: sure_interference(pieces),
     forgotten,
     accepted: proof_only(accepted),
   }

@@ -74,16 +74,25 @@ fn Undelayed.is_tail(self, piece: Detection, kept: [Piece]) -> Bool {
     any other in kept { borders(other.detection, piece) }
   }
 
-  label(piece) == :pulse
-    and piece.strength() < @burst.strength() + 3.0
-    and kept.any(other => is_beside(other.detection, piece) and is_beside(other.detection, @burst))
+  label(piece) == :pulse and piece.strength() < @burst.strength() + 3.0 and kept.any(other => {
+    label(other.detection) == :interference
+      and gap(other.detection, piece) <= piece.width
+      and gap(other.detection, @burst) <= 2 + @burst.width / 8
+  })
 }
 
-fn is_beside(other: Detection, piece: Detection) -> Bool {
-  claim result == borders(other, piece)
-
-  gap = max(piece.time - end_row(other), other.time - end_row(piece))
-  label(other) == :interference and gap <= piece.width
-}
+// How many rows lie between two sweeps. It's negative if they share some.
+fn gap(a: Detection, b: Detection) -> Int { max(a.time - end_row(b), b.time - end_row(a)) }
 
 fn end_row(detection: Detection) -> Int { detection.time + detection.delay + detection.width }
+
+// The interference among the accepted pieces. This leaves out a wide one that borders a far
+// stronger one, since it may be all that was found of a pulse there.
+fn sure_interference(accepted: [Piece]) -> List<Detection> {
+  bursts = accepted.map(piece => piece.detection).filter(one => label(one) == :interference)
+  bursts.filter(burst => {
+    burst.width <= spark_rows or not bursts.any(other => {
+      gap(other, burst) <= burst.width and other.strength() > 2.0 * burst.strength()
+    })
+  })
+}

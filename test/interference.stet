@@ -21,6 +21,7 @@ fn main() {
       check_wide_burst(port, quiet, alone)
       check_crossing(port, quiet)
       check_crowding(port, quiet)
+      check_short_delay(port, quiet)
     }
   })
 }
@@ -74,6 +75,15 @@ fn check_crowding(port: net.Port, quiet: Scene) {
   replies = observed.plus(Burst { time: 1500, width: 256, height: 100 }).search(port)
   replies.check(replies.text.contains("crowded from=1024 "), "a crowded stretch")
   check_strength(replies, the_pulse(observed.search(port)).strength)
+}
+
+// With no delay, this pulse still has three quarters of its strength, as a burst's tail might.
+fn check_short_delay(port: net.Port, quiet: Scene) {
+  observed = quiet.plus(Burst { time: 1100, delay: 40, width: 32, height: 3 })
+  for time in [1175, 1179, 1016] {
+    replies = observed.plus(Burst { time, width: 80, height: 100 }).search(port)
+    replies.check(replies.pulses is [pulse] and pulse.strength > 20.0, "one pulse, of strength 22")
+  }
 }
 
 fn check_strength(replies: Replies, alone: F64) {
