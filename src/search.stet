@@ -79,8 +79,10 @@ pub fn Search.add(edit self, bytes: [u8]) -> List<Event> {
   spec earlier = @cutter.cut
   rows = @cutter.add(bytes) else return []
   prove @cutter.cut == earlier + rows and rows.size == @cutter.size
-  events = @add_waiting(rows)
-  @last_searched = replace(edit @waiting, rows)
+  (before, waiting) = @take_stretches()
+  events = @add_whole(waiting, before, rows)
+  @last_searched = waiting
+  @waiting = rows
   events
 }
 
@@ -99,10 +101,11 @@ pub fn Search.finish(edit self) -> List<Event> {
 
   prove @stream().size % @cutter.size == @cutter.rest.size
   fresh = @cutter.rest.size / @plan.channels
-  var events = @add_waiting(@cutter.rest)
+  (before, waiting) = @take_stretches()
+  var events = @add_whole(waiting, before, @cutter.rest)
   end_of_stream = @history.end_row + fresh
   if fresh > 0 {
-    recent = @last_searched + @waiting + @cutter.rest
+    recent = before + waiting + @cutter.rest
     first = max(recent.size - @cutter.size, 0)
     events.append(
       @add_stretch(recent[first..], fresh, recent[..first].last_items(@cutter.size), [])
@@ -131,24 +134,22 @@ fn Search.announce(edit self, edit events: List<Event>, take event: Event) {
   events.push(event)
 }
 
-// Searches the latest whole stretch, if there is one, now that the bytes after it are known.
-fn Search.add_waiting(edit self, after: [u8]) -> List<Event> {
+// Moves the last stretch that was searched and the waiting one out, so that neither is copied.
+fn Search.take_stretches(edit self) -> (List<u8>, List<u8>) {
+  (replace(edit @last_searched, []), replace(edit @waiting, []))
+}
+
+// Searches a whole stretch. Before the stream has one, `rows` is empty.
+fn Search.add_whole(edit self, rows: [u8], before: [u8], after: [u8]) -> List<Event> {
   claim identical(@plan, old @plan) and identical(@cutter, old @cutter)
-  claim @last_searched == old @last_searched and @waiting == old @waiting
   claim if succeeds { @sent == old @sent + result }
-  claim if succeeds {
-    identical(
-      some(@run()),
-      if @waiting.is_empty() {
-        some((old self).run())
-      } else {
-        replay.with_whole_stretch(@plan, (old self).run(), @waiting, @last_searched, after)
-      },
-    )
+  claim if succeeds and rows.is_empty() { identical(@run(), (old self).run()) }
+  claim if succeeds and not rows.is_empty() {
+    identical(replay.with_whole_stretch(@plan, (old self).run(), rows, before, after), some(@run()))
   }
 
-  if @waiting.is_empty() { return [] }
-  var events = @add_stretch(@waiting, @plan.stretch_rows, @last_searched, after)
+  if rows.is_empty() { return [] }
+  var events = @add_stretch(rows, @plan.stretch_rows, before, after)
   if @settled_before() > 0 { @announce(edit events, :searched(@settled_before())) }
   events
 }
@@ -161,7 +162,6 @@ fn Search.add_stretch(
   after: [u8],
 ) -> List<Event> {
   claim identical(@plan, old @plan) and identical(@cutter, old @cutter)
-  claim @last_searched == old @last_searched and @waiting == old @waiting
   claim if succeeds { @sent == old @sent + result }
   claim if succeeds {
     identical(replay.with_rows(@plan, (old self).run(), rows, fresh, before, after), some(@run()))
@@ -179,7 +179,6 @@ fn Search.add_stretch(
 
 fn Search.search(edit self, channels: Stretch) -> List<Event> {
   claim identical(@plan, old @plan) and identical(@cutter, old @cutter)
-  claim @last_searched == old @last_searched and @waiting == old @waiting
   claim if succeeds { @sent == old @sent + result }
   claim if succeeds {
     identical(replay.with_stretch(@plan, (old self).run(), channels), some(@run()))
@@ -231,7 +230,9 @@ fn look_again(
 
   delays = again.delays_near(plan, history, interference)
   if delays.is_empty() { return [] }
-  cleared = cores.compute(() => again.without(plan, history, interference)) else fail Interrupted {}
+
+  // A helper's result is copied back, which would make three histories at once.
+  cleared = again.without(plan, history, interference)
   jobs =
     cores.map(sums.in_batches(delays), batch => detect.in_cleared(plan, history, cleared, batch))
   cores.compute(() => again.missed(jobs, known)) else fail Interrupted {}
