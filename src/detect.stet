@@ -134,7 +134,13 @@ pub fn in_cleared(
     peaks.sort_with((a, b) => a.outranks(b))
 
     totals = sums.along(plan, history, [span])[0]
-    whole = summed_in(plan, span, totals, peaks.first_items(quota(plan)))
+    strongest = peaks.first_items(quota(plan))
+    prove every peak in strongest {
+      is_strong_in(plan, span, totals_left[trial], variances, peak)
+    }
+
+    whole = summed_in(plan, span, totals, strongest)
+    prove every peak in whole { is_strong_in(plan, span, totals, variances, peak) }
     prove if is_shown {
       every peak in whole {
         stands_out(plan, history.signal, [], peak) and ends_in_newest(plan, history, peak)
@@ -151,6 +157,13 @@ pub fn in_cleared(
 
 // Gives some peaks their sums in these totals, and keeps those that still reach the threshold.
 fn summed_in(plan: Plan, span: Span, totals: [i32], peaks: [Detection]) -> List<Detection> {
+  claim every whole in result {
+    first = whole.time - span.first_row
+    (any peak in peaks { whole == Detection { ..peak, sum: whole.sum } })
+      and whole.sum == totals[first..first + whole.width].sum()
+      and whole.strength() >= plan.threshold
+  }
+
   peaks
     .map(peak => {
       first = peak.time - span.first_row

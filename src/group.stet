@@ -8,7 +8,7 @@ part shadows, undelayed, proofs/group
 
 import ./detect { Detection }
 import ./history { History }
-import ./plan { fringe, Plan }
+import ./plan { BurstWidth, fringe, Plan }
 import ./series { Rows, Series }
 import ./signal { borders, end_of, is_tried, is_unrivaled, meets, runs_alongside, stands_out }
 import ./sums { Span, window_sum }
@@ -30,9 +30,6 @@ pub fn label(candidate: Detection) -> Label {
 // How many rows a detection takes on each side of its own. Interference was measured by its own
 // rows, so it needs just one more, unless it's slanted. Its tails are pieces of their own.
 pub fn margin(taker: Detection) -> Size {
-  claim result <= fringe(taker.width)
-  claim if taker.delay == 0 { result == 1 }
-
   match label(taker) {
     :pulse => fringe(taker.width)
     :interference => taker.delay + 1
@@ -41,7 +38,7 @@ pub fn margin(taker: Detection) -> Size {
 
 // Whether a pulse is a burst of its own however near it is to stronger interference. One with much
 // the same delay would only be its tail.
-pub fn stands_apart(pulse: Detection, other: Detection) -> Bool {
+fn stands_apart(pulse: Detection, other: Detection) -> Bool {
   label(pulse) == :pulse
     and label(other) == :interference
     and pulse.delay > 2 * other.delay
@@ -235,14 +232,17 @@ fn leads(plan: Plan, pieces: [Piece], at: Int) -> Bool {
   true
 }
 
-// Whether two sweeps, with their fringes, touch at both the top and the bottom of the band. Only
-// the start of wide interference counts, since its end can touch sweeps that arrive after it has
-// settled.
+// Whether two sweeps are one burst. Only the start of wide interference counts, since its end can
+// touch sweeps that arrive after it has settled.
 fn are_alongside(plan: Plan, a: Detection, b: Detection) -> Bool {
   claim result == runs_alongside(plan, a, b)
 
-  if stands_apart(a, b) or stands_apart(b, a) { return false }
-  (a_width, b_width) = (min(a.width, plan.max_width), min(b.width, plan.max_width))
+  not (stands_apart(a, b) or stands_apart(b, a)) and are_close(a, b, plan.max_width)
+}
+
+// Whether the first `rows` of two sweeps, with their fringes, touch at both ends of the band.
+fn are_close(a: Detection, b: Detection, rows: BurstWidth) -> Bool {
+  (a_width, b_width) = (min(a.width, rows), min(b.width, rows))
   gap = fringe(a_width) + fringe(b_width)
   at_top = b.time - a.time
   at_bottom = at_top + b.delay - a.delay

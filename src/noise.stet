@@ -79,6 +79,11 @@ pub data Survey {
 }
 
 pub fn survey(columns: [List<u8>]) -> Survey {
+  claim result.noises.size == columns.size
+  claim every channel, column in columns {
+    measure(column) returns _ and result.noises[channel] == measure(column)
+  }
+
   noises = columns.map(values => measure(values))
   Survey { noises, burst_variances: [noises.map(measured => measured.burst_variance)] }
 }
@@ -86,6 +91,14 @@ pub fn survey(columns: [List<u8>]) -> Survey {
 // Measures the noise in the calm rows alone. The steps between those and the others would hide a
 // lone burst, so bursts are also measured in each kind of row, as if the rest were plain noise.
 pub fn Survey.within(self, columns: [List<u8>], calm: [Bool]) -> Survey {
+  claim if calm.has(false) {
+    result.noises.size == columns.size and every channel, column in columns {
+      measure_calm(column, calm) returns _ and result.noises[channel] == measure_calm(column, calm)
+    }
+  } else {
+    result.noises == @noises
+  }
+
   if not calm.has(false) { return self }
   noises = columns.map(column => measure_calm(column, calm))
   calm_count = calm.count(is_calm => is_calm)

@@ -30,9 +30,8 @@ pub spec fn reflects_byte(plan: Plan, stream: [u8], run: Run, row: Int, channel:
   byte = stream.get(row * plan.channels + channel) else return value == 0 and variance == 0
   if mask_at(run.sent, row).has(channel) { return value == 0 and variance == 0 }
 
-  column = column_of(measured_bytes(plan, stream, row), plan.channels, channel)
   plan.is_listed.get(channel) == false
-    and stretch.noise_of(column) is some(measured)
+    and stretch.noise_of(plan, measured_bytes(plan, stream, row), channel) is some(measured)
     and value == scale * byte - measured.baseline
     and variance == measured.variance
 }
@@ -136,6 +135,15 @@ pub spec fn sets_interference_aside(plan: Plan, run: Run) -> Bool {
   }
 }
 
+// Only interference is ever wider than the widest pulse, and by four times at most.
+pub spec fn widths_are_as_asked(plan: Plan, run: Run) -> Bool {
+  every event in run.sent {
+    if event is :candidate(found) {
+      found.width <= if group.label(found) == :pulse { plan.max_width } else { 4 * plan.max_width }
+    }
+  }
+}
+
 // No two candidates are the same pulse. They come in order of time, and none is earlier than a
 // `searched` line that came before it.
 pub spec fn are_in_order(plan: Plan, sent: [Event]) -> Bool {
@@ -163,6 +171,7 @@ pub spec fn are_kept(plan: Plan, stream: [u8], run: Run) -> Bool {
     and loses_nothing(plan, run)
     and drops_nothing_silently(plan, run)
     and sets_interference_aside(plan, run)
+    and widths_are_as_asked(plan, run)
     and are_in_order(plan, run.sent)
 }
 

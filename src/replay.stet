@@ -179,9 +179,19 @@ pub spec fn found_again(
   delays = try delays_near(plan, history, interference)
   if delays.is_empty() { return [] }
   cleared = try without(plan, history, interference)
+  missed(try found_by_jobs_in(plan, history, cleared, delays), known)
+}
+
+pub spec fn found_by_jobs_in(
+  plan: Plan,
+  history: History,
+  cleared: History,
+  delays: [Delay],
+) -> List<List<Detection>>? {
+  if delays.size > max_items { return none }
   jobs = try batches_of(delays)
   if jobs.any(batch => found_in_cleared(plan, history, cleared, batch) is none) { return none }
-  missed(jobs.map(batch => found_in_cleared(plan, history, cleared, batch) else []), known)
+  jobs.map(batch => found_in_cleared(plan, history, cleared, batch) else [])
 }
 
 // These are the server's own steps. To a proof, each is none if its step doesn't return.

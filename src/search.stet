@@ -6,7 +6,7 @@ import ./cutter { Cutter }
 import ./detect { Detection, Found }
 import ./group { Grouped, Piece }
 import ./history { History }
-import ./plan { Plan }
+import ./plan { Delay, Plan }
 import ./promises
 import ./replay { Run }
 import ./signal { Stretch }
@@ -229,13 +229,29 @@ fn look_again(
   }
 
   delays = again.delays_near(plan, history, interference)
+  prove replay.delays_near(plan, history, interference) == some(delays)
   if delays.is_empty() { return [] }
 
   // A helper's result is copied back, which would make three histories at once.
   cleared = again.without(plan, history, interference)
-  jobs =
-    cores.map(sums.in_batches(delays), batch => detect.in_cleared(plan, history, cleared, batch))
-  cores.compute(() => again.missed(jobs, known)) else fail Interrupted {}
+  prove identical(replay.without(plan, history, interference), some(cleared))
+  jobs = detect_cleared_on_cores(plan, history, cleared, delays)
+  missed = cores.compute(() => again.missed(jobs, known)) else fail Interrupted {}
+  prove replay.missed(jobs, known) == some(missed)
+  missed
+}
+
+fn detect_cleared_on_cores(
+  plan: Plan,
+  history: History,
+  cleared: History,
+  delays: [Delay],
+) -> List<List<Detection>> {
+  claim if succeeds {
+    identical(replay.found_by_jobs_in(plan, history, cleared, delays), some(result))
+  }
+
+  cores.map(sums.in_batches(delays), batch => detect.in_cleared(plan, history, cleared, batch))
 }
 
 fn regroup_on_helper(plan: Plan, history: History, held: [Piece], fresh: [Detection]) -> Grouped {

@@ -52,6 +52,9 @@ pub fn Series.highest(self, count: Int, within: Rows) -> Rows {
 
 // Moves each edge of a run to where it's strongest, which for a steady burst is the burst's own.
 pub fn Series.fitted(self, guess: Rows, max_count: Int) -> Rows {
+  require guess.count() <= max_count
+  claim result.count() <= max_count
+
   var best = guess
   loop {
     before = best
@@ -69,6 +72,8 @@ pub fn Series.fitted(self, guess: Rows, max_count: Int) -> Rows {
 
 // Keeps the stronger of two runs, and says whether it's worth trying a longer one.
 fn Series.try_rows(self, rows: Rows, edit best: Rows) -> Bool {
+  claim best == rows or best == old best
+
   (strength, to_beat) = (@strength(rows), @strength(best))
   if strength > to_beat { best = rows }
   rows.count() <= best.count() or to_beat * to_beat - strength * strength.abs() < clear_gap

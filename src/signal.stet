@@ -3,7 +3,6 @@
 part proofs/signal
 
 import ./detect { Detection }
-import ./group { label, margin, stands_apart }
 import ./plan { Delay, Plan }
 import ./stretch { Channel }
 
@@ -40,9 +39,11 @@ pub spec fn arrival(plan: Plan, delay: Delay, time: Int, channel: Int) -> Int {
   if 0 <= channel < plan.channels { time + plan.shift(delay, channel) } else { time }
 }
 
+pub spec fn is_interference(sweep: Detection) -> Bool { 2 * sweep.delay <= sweep.width }
+
 // Whether a value lies along a detection or in its margin.
 pub spec fn takes(plan: Plan, taker: Detection, channel: Int, row: Int) -> Bool {
-  spill = margin(taker)
+  spill = if is_interference(taker) { taker.delay + 1 } else { taker.width + 1 }
   -spill <= row - arrival(plan, taker.delay, taker.time, channel) < taker.width + spill
 }
 
@@ -144,12 +145,21 @@ pub spec fn is_peak(plan: Plan, signal: [Stretch], sweep: Detection) -> Bool {
 }
 
 // Whether the gap between two sweeps is at most their two widths plus two rows, at both ends of the
-// band. They're then one pulse. Only the first `max_width` rows of a wider one count.
+// band. They're then one pulse. Only the first `max_width` rows of a wider one count, and a pulse
+// is never part of stronger interference.
 pub spec fn runs_alongside(plan: Plan, a: Detection, b: Detection) -> Bool {
   (a_width, b_width) = (min(a.width, plan.max_width), min(b.width, plan.max_width))
   are_close(a.time, a_width, b.time, b_width)
     and are_close(a.time + a.delay, a_width, b.time + b.delay, b_width)
-    and not (stands_apart(a, b) or stands_apart(b, a))
+    and not (is_pulse_beside(a, b) or is_pulse_beside(b, a))
+}
+
+// Whether a sweep is a pulse, and `other` is stronger interference with under half its delay.
+pub spec fn is_pulse_beside(sweep: Detection, other: Detection) -> Bool {
+  not is_interference(sweep)
+    and is_interference(other)
+    and 2 * other.delay < sweep.delay
+    and other.outranks(sweep)
 }
 
 spec fn are_close(a: Int, a_width: Int, b: Int, b_width: Int) -> Bool {
@@ -167,12 +177,14 @@ pub spec fn crosses(plan: Plan, taker: Detection, sweep: Detection) -> Bool {
   }
 }
 
-// Whether `other` is interference, and the rows between it and a sweep are at most the sweep's
-// width.
+// Whether a sweep could be a tail of `other`: that's interference, the rows between them are at
+// most the sweep's width, and they're close at both ends of the band.
 pub spec fn borders(other: Detection, sweep: Detection) -> Bool {
-  label(other) == :interference
+  is_interference(other)
     and sweep.time <= end_of(other) + sweep.width
     and other.time <= end_of(sweep) + sweep.width
+    and are_close(other.time, other.width, sweep.time, sweep.width)
+    and are_close(other.time + other.delay, other.width, sweep.time + sweep.delay, sweep.width)
 }
 
 pub spec fn meets(plan: Plan, other: Detection, sweep: Detection) -> Bool {

@@ -32,12 +32,30 @@ pub spec fn Channel.holds(self, plan: Plan, raw: [u8]) -> Bool {
     }
 }
 
-pub spec fn noise_of(raw: [u8]) -> Noise? {
-  if 1 <= raw.size <= 1 << 48 and noise.measure(raw) returns measured { return measured }
+// A channel's noise, which is measured on its own values in the calm rows.
+pub spec fn noise_of(plan: Plan, rows: [u8], channel: Int) -> Noise? {
+  opaque
+
+  raw = column_of(rows, plan.channels, channel)
+  if raw.size < 1 or max(raw.size, rows.size) > 1 << 48 { return none }
+  calm = try calm_in(plan, rows)
+  if calm.has(false) and noise.measure_calm(raw, calm) returns measured { return measured }
+  if not calm.has(false) and noise.measure(raw) returns measured { return measured }
   none
 }
 
-// Whether each channel has its own column's last `fresh` values, and that column's baseline and
+spec fn calm_in(plan: Plan, rows: [u8]) -> List<Bool>? {
+  if rows.size <= 1 << 48
+      and transposed(rows, plan.channels) returns columns
+      and noise.survey(columns) returns overall
+      and calm_rows(plan, columns, overall) returns calm {
+    return calm
+  }
+
+  none
+}
+
+// Whether each channel has its own column's last `fresh` values, and its own baseline and
 // variance, unless it's masked, as a listed one is.
 pub spec fn are_clean(plan: Plan, rows: [u8], fresh: Int, channels: [Channel]) -> Bool {
   fresh >= 0 and channels.size == plan.channels and every at, channel in channels {
@@ -45,7 +63,7 @@ pub spec fn are_clean(plan: Plan, rows: [u8], fresh: Int, channels: [Channel]) -
     channel.holds(plan, column.last_items(fresh))
       and (channel.is_masked
         or (not plan.is_listed[at]
-          and noise_of(column) is some(measured)
+          and noise_of(plan, rows, at) is some(measured)
           and channel.baseline == measured.baseline
           and channel.variance == measured.variance))
   }
@@ -66,7 +84,15 @@ pub fn clean(
 
   columns = transposed(rows, plan.channels)
   overall = noise.survey(columns)
-  survey = overall.within(columns, calm_rows(plan, columns, overall))
+  calm = calm_rows(plan, columns, overall)
+  survey = overall.within(columns, calm)
+  prove calm_in(plan, rows) == some(calm)
+  prove every at, column in columns {
+    column == column_of(rows, plan.channels, at) and 1 <= column.size <= rows.size
+  }
+
+  prove every at in 0..plan.channels { noise_of(plan, rows, at) == some(survey.noises[at]) }
+
   around = Surroundings { before, rows, after }
   mask = noise.choose_mask(plan, survey, near => trail.leads_on(plan, around, survey.noises, near))
   List.filled_by(plan.channels, channel => {

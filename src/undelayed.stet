@@ -52,6 +52,10 @@ fn undelayed(
     variance: variances[first..end].sum(),
   }
 
+  prove if history.shows(plan, []) and since >= history.first_row {
+    burst.variance == signal.variance_of(plan, history.signal, burst)
+  }
+
   Undelayed { burst, at_same_width: band.strength(guess) }
 }
 
@@ -74,11 +78,18 @@ fn Undelayed.is_tail(self, piece: Detection, kept: [Piece]) -> Bool {
     any other in kept { borders(other.detection, piece) }
   }
 
-  label(piece) == :pulse and piece.strength() < @burst.strength() + 3.0 and kept.any(other => {
-    label(other.detection) == :interference
-      and gap(other.detection, piece) <= piece.width
-      and gap(other.detection, @burst) <= 2 + @burst.width / 8
+  if label(piece) == :interference or piece.strength() >= @burst.strength() + 3.0 { return false }
+  kept.any(other => could_be_tail(piece, other.detection)) and kept.any(other => {
+    label(other.detection) == :interference and gap(other.detection, @burst) <= 2 + @burst.width / 8
   })
+}
+
+fn could_be_tail(piece: Detection, other: Detection) -> Bool {
+  claim result == borders(other, piece)
+
+  label(other) == :interference
+    and gap(other, piece) <= piece.width
+    and are_close(other, piece, max(other.width, piece.width))
 }
 
 // How many rows lie between two sweeps. It's negative if they share some.

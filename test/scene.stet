@@ -34,7 +34,7 @@ pub fn Scene.plus_in(self, first_channel: Int, last_channel: Int, burst: Burst) 
     }
   }
 
-  Scene { ..self, cells }
+  Scene { channels: @channels, max_width: @max_width, delays: copy @delays, cells }
 }
 
 // Adds interference that peaks at `time`, and is `half_width` rows wide at half its height.

@@ -91,9 +91,11 @@ proof fn stretch_is_accounted_for(plan: Plan, run: Run, channels: Stretch, next:
     signal.ended_sweep_stays(plan, run.history.signal, channels, [], piece.detection)
   }
 
-  if max(fresh.size, run.held.size) <= 1 << 48
-      and replay.regrouped(plan, next.history, run.held, fresh) is some(grouped) {
-    spec step = Step { channels, fresh, dropped, grouped }
+  if replay.with_missed(plan, next.history, run.held, fresh) is some(all)
+      and max(all.size, run.held.size) <= 1 << 48
+      and replay.regrouped(plan, next.history, run.held, all) is some(grouped) {
+    second_search_only_adds(plan, next.history, run.held, fresh, all)
+    spec step = Step { channels, fresh: all, dropped, grouped }
     prove is_step(plan, run, step, next)
     step_keeps_sums(plan, run, step, next)
     step_keeps_held(plan, run, step, next)
@@ -141,6 +143,22 @@ proof fn jobs_cover_the_stretch(plan: Plan, history: History, found: [detect.Fou
     prove every job in found {
       every sweep in job.detections { fresh.has(sweep) }
     }
+  }
+}
+
+proof fn second_search_only_adds(
+  plan: Plan,
+  history: History,
+  held: [group.Piece],
+  fresh: [Detection],
+  all: [Detection],
+) {
+  require history.shows(plan, []) and replay.with_missed(plan, history, held, fresh) == some(all)
+  claim every sweep in fresh { all.has(sweep) }
+  claim every sweep in all {
+    fresh.has(sweep)
+      or (stands_out(plan, history.signal, [], sweep)
+        and detect.ends_in_newest(plan, history, sweep))
   }
 }
 
