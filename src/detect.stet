@@ -4,7 +4,7 @@ part proofs/detect
 import ./history { History }
 import ./plan { BurstWidth, Delay, Plan, Threshold }
 import ./series { running_totals }
-import ./signal { end_of, fits_better, is_peak, stands_out, tries_width }
+import ./signal { end_of, fits_better, is_peak, is_plain, stands_out }
 import ./sums { Span }
 
 // The trials of one stretch share this many detections evenly, which bounds the work of grouping.
@@ -17,6 +17,9 @@ pub data Detection {
   width: BurstWidth,
   sum: Int,
   variance: Size,  // of the sum, if it were only noise
+
+  // How many rows interference takes to fall away on either side, if that was measured.
+  slope_rows: Size = 0,
 }
 
 // How many standard deviations the sum is above the baseline.
@@ -39,7 +42,7 @@ pub fn Detection.outranks(self, other: Detection) -> Bool {
   if mine != theirs { return mine > theirs }
 
   // The narrower goes first too, since overhanging the stream's start adds nothing to a sum.
-  (@delay, @width, @time) < (other.delay, other.width, other.time)
+  (@delay, @width, @time, other.slope_rows) < (other.delay, other.width, other.time, @slope_rows)
 }
 
 pub data Found {
@@ -82,7 +85,7 @@ pub fn in_newest_stretch(plan: Plan, history: History, delays: [Delay]) -> Found
       every sweep: Detection {
         is_strong_in(plan, span, totals[trial], variances, sweep)
           == (sweep.delay == span.delay
-            and tries_width(plan, sweep.width)
+            and is_plain(plan, sweep)
             and ends_in_newest(plan, history, sweep)
             and stands_out(plan, history.signal, [], sweep))
       }
@@ -265,7 +268,9 @@ fn in_trial(plan: Plan, span: Span, totals: [i32], variances: [Int]) -> List<Det
 
 fn add_peak(edit peaks: List<Detection>, next: Detection) {
   proved require every peak in peaks {
-    peak.delay == next.delay and comes_before(peak, next.width, next.time)
+    peak.delay == next.delay
+      and peak.slope_rows == next.slope_rows
+      and comes_before(peak, next.width, next.time)
   }
 
   claim every peak in peaks { peak == next or (old peaks).has(peak) }

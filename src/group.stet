@@ -32,7 +32,7 @@ pub fn label(candidate: Detection) -> Label {
 pub fn margin(taker: Detection) -> Size {
   match label(taker) {
     :pulse => fringe(taker.width)
-    :interference => taker.delay + 1
+    :interference => taker.delay + taker.slope_rows + 1
   }
 }
 

@@ -435,3 +435,15 @@ test "a wide pulse that ends just before bright interference is found" {
 test "a wide pulse is unharmed by the edge of bright interference" (trial: u8, gap: i8, rows: u8) {
   expect_unharmed(20 + 10 * (Int(trial) % 4), each(8, 16), gap % 4, 1 + Int(rows) % 64, height: 150)
 }
+
+test "bright interference with a slight delay leaves no slivers that become pulses" (
+  delay: u8,
+  width: u8,
+  height: u8,
+) {
+  rows = 8 + Int(width) % 9
+  var observed = sky.noisy(64, 256, width % 4)
+  observed.add_pulse(time: 100, Int(delay) % (rows / 2), rows, height: 20 + Int(height) / 2)
+  found = candidates(sky.plan_for(64, List.filled_by(12, trial => 3 * trial)), observed)
+  expect found.map(one => group.label(one)) == [:interference]
+}

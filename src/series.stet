@@ -70,6 +70,20 @@ pub fn Series.fitted(self, guess: Rows, max_count: Int) -> Rows {
   }
 }
 
+// Steps away from a row, and counts how many in turn are three deviations high, but falling.
+pub fn Series.slope_rows(self, edge: Int, step: Int) -> Size {
+  var count = 0, last = F64.infinity(), row = edge + step
+  while 0 <= row < @sum_before.size - 1 {
+    strength = @strength(Rows { first: row, end: row + 1 })
+    if not (3.0 < strength < last) { break }
+    count += 1
+    last = strength
+    row += step
+  }
+
+  count
+}
+
 // Keeps the stronger of two runs, and says whether it's worth trying a longer one.
 fn Series.try_rows(self, rows: Rows, edit best: Rows) -> Bool {
   claim best == rows or best == old best

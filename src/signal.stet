@@ -43,7 +43,7 @@ pub spec fn is_interference(sweep: Detection) -> Bool { 2 * sweep.delay <= sweep
 
 // Whether a value lies along a detection or in its margin.
 pub spec fn takes(plan: Plan, taker: Detection, channel: Int, row: Int) -> Bool {
-  spill = if is_interference(taker) { taker.delay + 1 } else { taker.width + 1 }
+  spill = if is_interference(taker) { taker.delay + taker.slope_rows + 1 } else { taker.width + 1 }
   -spill <= row - arrival(plan, taker.delay, taker.time, channel) < taker.width + spill
 }
 
@@ -102,14 +102,22 @@ pub spec fn tries_width(plan: Plan, width: Int) -> Bool {
   width <= plan.max_width and width is 1 | 2 | 4 | 8 | 16 | 32 | 64 | 128 | 256
 }
 
+// Whether it's a sweep that every trial has, and not interference that was fitted.
+pub spec fn is_plain(plan: Plan, sweep: Detection) -> Bool {
+  tries_width(plan, sweep.width) and sweep.slope_rows == 0
+}
+
 // The row after a sweep's last, in the bottom channel.
 pub spec fn end_of(sweep: Detection) -> Int { sweep.time + sweep.delay + sweep.width }
 
 // Whether a sweep has one of the trials and widths, has ended, and has the right variance. With no
-// delay, it can have any width up to four times the widest.
+// delay, it can have any width up to four times the widest, and slopes of half its own.
 pub spec fn is_tried(plan: Plan, signal: [Stretch], sweep: Detection) -> Bool {
   plan.delays.has(sweep.delay)
-    and (tries_width(plan, sweep.width) or (sweep.delay == 0 and sweep.width <= 4 * plan.max_width))
+    and (is_plain(plan, sweep)
+      or (sweep.delay == 0
+        and sweep.width <= 4 * plan.max_width
+        and 2 * sweep.slope_rows <= sweep.width))
     and end_of(sweep) <= signal.size * plan.stretch_rows
     and sweep.variance == variance_of(plan, signal, sweep)
 }
@@ -130,6 +138,7 @@ pub spec fn stands_out(
 pub spec fn fits_better(rival: Detection, sweep: Detection) -> Bool {
   rival.delay == sweep.delay
     and rival.width == sweep.width
+    and rival.slope_rows == sweep.slope_rows
     and -sweep.width < rival.time - sweep.time < sweep.width
     and rival.outranks(sweep)
 }
@@ -137,11 +146,9 @@ pub spec fn fits_better(rival: Detection, sweep: Detection) -> Bool {
 // Whether a sweep stands out at one of the widths that every trial has, and no nearby time fits it
 // better.
 pub spec fn is_peak(plan: Plan, signal: [Stretch], sweep: Detection) -> Bool {
-  tries_width(plan, sweep.width)
-    and stands_out(plan, signal, [], sweep)
-    and every rival: Detection {
-      not (fits_better(rival, sweep) and stands_out(plan, signal, [], rival))
-    }
+  is_plain(plan, sweep) and stands_out(plan, signal, [], sweep) and every rival: Detection {
+    not (fits_better(rival, sweep) and stands_out(plan, signal, [], rival))
+  }
 }
 
 // Whether the gap between two sweeps is at most their two widths plus two rows, at both ends of the

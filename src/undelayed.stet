@@ -44,12 +44,17 @@ fn undelayed(
   })
 
   Rows { first, end } = band.fitted(guess, reach)
+
+  // A slanted burst falls away one channel at a time, and the last few would fit any delay. The
+  // limit keeps what's left of a longer tail alongside it.
+  slope_rows = max(band.slope_rows(first, -1), band.slope_rows(end - 1, 1))
   burst = Detection {
     time: first_row + first,
     delay: 0,
     width: end - first,
     sum: totals[first..end].sum(),
     variance: variances[first..end].sum(),
+    slope_rows: min(slope_rows, min(end - first, plan.max_width) / 2),
   }
 
   prove if history.shows(plan, []) and since >= history.first_row {
@@ -63,7 +68,8 @@ fn undelayed(
 fn Undelayed.contains(self, piece: Detection) -> Bool {
   if not @burst.outranks(piece) { return false }
   match label(piece) {
-    :interference => piece.delay > 0 or max(piece.width, @burst.width) > spark_rows
+    :interference =>
+      piece.delay > 0 or @burst.slope_rows > 0 or max(piece.width, @burst.width) > spark_rows
 
     // A row of pulses can add up to more than any one of them. But then the delay improves each by
     // more than the luckiest of many trials gains from noise, or from a burst that flickers.
@@ -80,7 +86,8 @@ fn Undelayed.is_tail(self, piece: Detection, kept: [Piece]) -> Bool {
 
   if label(piece) == :interference or piece.strength() >= @burst.strength() + 3.0 { return false }
   kept.any(other => could_be_tail(piece, other.detection)) and kept.any(other => {
-    label(other.detection) == :interference and gap(other.detection, @burst) <= 2 + @burst.width / 8
+    label(other.detection) == :interference
+      and gap(other.detection, @burst) <= margin(other.detection) + 1 + @burst.width / 8
   })
 }
 

@@ -16,7 +16,7 @@ spec fn is_strong_in(
   first = sweep.time - span.first_row
   end = first + sweep.width
   sweep.delay == span.delay
-    and tries_width(plan, sweep.width)
+    and is_plain(plan, sweep)
     and plan.max_width <= end <= min(totals.size, variances.size)
     and sweep.sum == totals[first..end].sum()
     and sweep.variance == variances[first..end].sum()
@@ -68,7 +68,7 @@ proof fn span_covers_newest(
   claim every sweep: Detection {
     is_strong_in(plan, span, totals, variances, sweep)
       == (sweep.delay == span.delay
-        and tries_width(plan, sweep.width)
+        and is_plain(plan, sweep)
         and ends_in_newest(plan, history, sweep)
         and stands_out(plan, history.signal, [], sweep))
   } by {
