@@ -14,8 +14,8 @@ There's no sign-in, so listen only where your own clients can reach it. In anoth
     ready trials=51 stretch=1024
     mask from=0 channels=20
     searched before=266
-    pulse time=900 width=4 delay=300 strength=18.43 sum=173221
-    interference time=1050 width=2 delay=0 strength=144.48 sum=957444
+    pulse time=900 width=4 delay=300 strength=18.73 sum=176053
+    interference time=1050 width=2 delay=0 strength=144.47 sum=957430
     searched before=1290
     searched before=2314
     done rows=4000
@@ -41,26 +41,48 @@ are numbered from 0. Read the replies while you send.
 
 For a dispersion measure DM, the delay is 4148.808 × DM × (1/bottom_mhz² − 1/top_mhz²) seconds,
 divided by the time of a row. The server works on a *stretch* of 16 × `max_width` rows at a time,
-and at least 256. It refuses a search if `channels` × (longest delay + 3 × stretch) is over 2²⁶.
+and at least 256, and answers for one once the next has arrived. It refuses a search if `channels` ×
+(longest delay + 3 × stretch) is over 2²⁶.
+
+**Average at least two samples in each value.** Unaveraged power gives false pulses.
 
 | Reply | Meaning |
 |-|-|
 | `ready trials= stretch=` | The search has begun |
 | `pulse time= width= delay= strength= sum=` | A candidate. `time` is where it begins in the top channel, `delay` is its best trial, and `strength` is in standard deviations of the noise. `sum` is its exact total above the channels' baselines, in 128ths, less any values that a stronger burst took. Candidates come in order of time |
-| `interference …` | The same, for a burst whose best delay is 0, or no more than half its width |
+| `interference …` | The same, for a burst whose best delay is 0, or no more than half its width. Its `width` can be any number up to 4 × `max_width` |
 | `mask from= channels=` | From that row on, these channels are masked |
 | `searched before=` | Every candidate with an earlier time has been sent |
 | `crowded from= dropped=` | There were too many detections in that stretch, and some were dropped. A faint pulse that hadn't been sent yet may be missing or mismeasured. A stretch can have two of these lines |
 | `done rows=` | The search is complete, and the connection closes. Without this line, it wasn't |
 | `error REASON` | The search is over, and the connection closes |
 
+## Interference across the whole band
+**The limit is 4 × `max_width` rows.** Where the whole band rises or dips for that long or less:
+- A pulse that's clear of those rows keeps its strength, to within a tenth, and the noise around
+  them gives no candidates. A dip is no candidate itself.
+- A rise gives one or more `interference` lines and no `pulse`, or nothing if no `max_width` rows of
+  it reach the threshold.
+- A pulse that crosses a rise loses only those rows, and one to three on each side. If the rise
+  fades in or out, its tails count as its rows.
+
+**Beyond the limit,** a rise is sent as several lines, or as one for just a part. Baselines still
+hold while the rises and dips fill less than half of a stretch, or of a shorter stream. From half
+on, the server can't tell which level is normal, and nothing warns of that. Pulses in that stretch
+can then be lost, and the normal rows can be sent as interference or as false pulses. Raise
+`max_width` if your interference lasts that long.
+
 ## How it searches
 - **cutter.stet** cuts the stream into stretches, so nothing after it sees the client's blocks.
 - **noise.stet** and **stretch.stet** measure each channel in each stretch, mask the noisy ones and
-  subtract the others' baselines. **history.stet** keeps as many stretches as a sweep can span.
+  subtract the others' baselines. **band.stet** finds the rows to leave out of that, where the whole
+  band rises or dips, and **trail.stet** follows a burst across a boundary before it's masked.
+  **history.stet** keeps as many stretches as a sweep can span.
 - **sums.stet** adds the channels along each sweep, with the shifts from **plan.stet**.
 - **detect.stet** tries each width, and **group.stet** turns its detections into candidates,
   once **shadows.stet** has removed those that only cross a stronger one.
+  **undelayed.stet** fits interference to its own rows, with **series.stet**, and **again.stet**
+  searches once more without it.
 - **search.stet** runs those steps on all cores, and **talk.stet** speaks the protocol.
 - **promises.stet** states what's proved, in the terms of **signal.stet** and **replay.stet**. The
   lemmas are in src/proofs/.
@@ -92,25 +114,25 @@ with noise of 12 and the trials 0, 4, … 996. The rest were too faint to find.
 A reply doesn't say how much of the band a candidate lit. If you know of such channels, list them
 in `mask`.
 
-**A bright pulse in only three or four channels can be lost where two stretches meet.** Each
-stretch then sees a burst in one or two channels, and masks them, which a `mask` line reports.
-A pulse in five channels is still found.
+**A pulse with a short delay can be merged with interference that's near it.** That takes a delay
+of no more than a few times its width, and either interference that's hardly stronger than the
+pulse, or a gap of only a few rows. With far stronger interference 3 to 40 rows away, about 1 in 1000
+such pulses was lost.
 
-**A broad burst hides faint pulses anywhere in its stretch.** Unless it's over about six times the
-noise in each channel, it raises the baselines. In 1024 channels, interference that was 64 rows wide
-and as high as the noise took a pulse from strength 16 to 8. At twice that height, the pulse was
-lost.
+**Faint interference is now and then called a pulse,** with a delay near its width, since noise can
+make that the better fit. About 1 in 300 bursts that fade in and out was.
 
-**A stronger burst also takes a margin of its width, plus a row, on each side.** So a pulse of
-strength 22 and delay 300 was lost to interference that was 64 rows wide. And if only a few channels
-of a spark are left beside a bright pulse, they can be called a pulse, as any narrow burst can.
+**A stronger pulse takes a margin of its width, plus a row, on each side.** So it can cost a faint
+pulse that crosses it. And if only a few channels of a spark are left beside a bright pulse, they
+can be called a pulse, as any narrow burst can.
 
-**With thousands of trials, one bright spark can cost a pulse that it doesn't touch.** Its shadows
-fill the trials' quotas, which `crowded` reports. A pulse of strength 17 was lost that way with 4096
-trials, and found with 1000.
+**A bright pulse that's about as wide as `max_width` adds to the noise that it's measured against.**
+If it's 3 to 9 deviations high in each channel, its strength can differ by more than a tenth from
+one scene to the next.
 
-**Interference that's wider than `max_width` can be called a pulse, or several.** At twice
-`max_width`, 12 of 100 bursts were.
+**With thousands of trials, one bright pulse can cost a faint one that it doesn't touch.** Its
+shadows fill the trials' quotas, which `crowded` reports. Interference fills them too, but the
+stretch is then searched again without it.
 
 **Very skewed noise gives false pulses in a large search,** since its highest values are left out of
 the baselines but not the sums. Power that wasn't averaged at all gave 23 in 8192 rows of 4096
@@ -128,10 +150,11 @@ each block, and to pass all that they return to the code that writes the lines.
 - **Masks.** The channels that the `mask` lines name for a row are exactly those left out of it.
   They add nothing to any sum or to its noise, and they include every channel that was listed.
 - **Exact sums.** Every other value is 128 times its own byte, less the baseline that was measured
-  for its channel and stretch. A candidate is one of the trials and widths, and reaches the
-  threshold. Its `sum` is exactly the values along its sweep, except for any that an accepted
-  detection took first. Its noise is the total of those channels' variances, over the rows that
-  the stream has.
+  on that channel's own values in its stretch. A candidate is one of the trials and widths, or has
+  no delay and any width up to four times `max_width`. A pulse is never wider than `max_width`. A
+  candidate reaches the threshold. Its `sum` is exactly the values along its sweep, except for any
+  that an accepted detection took first. Its noise is the total of those channels' variances, over
+  the rows that the stream has.
 - **Boundaries.** Every time is searched at every trial and width. A burst's *strongest trial* is
   sent once it has settled, with its whole sum, wherever it falls among the blocks and stretches.
 - **One candidate for it.** No other candidate runs alongside that trial, and no two candidates run
@@ -145,25 +168,32 @@ each block, and to pass all that they return to the code that writes the lines.
 
 A detection is *accepted* if it still reaches the threshold when its turn comes to take its values.
 Two sweeps *run alongside* each other if, at both ends of the band, the gap between them is at most
-their two widths plus two rows. A *strongest trial* is a sweep that reaches the threshold, and that
-outranks the overlapping times at its own trial and width, and every other accepted detection that
-crosses it or runs alongside it. The stronger outranks the weaker, and a tie goes to the shorter
-delay.
+their two widths plus two rows. Only the first `max_width` rows of each count, and a pulse never
+runs alongside stronger interference with under half its delay. A *strongest trial* is a sweep whose
+width is a power of two and that reaches the threshold. It outranks the overlapping times at its own
+trial and width, and every other accepted detection that crosses it or runs alongside it, or is
+interference within its own width of it. The stronger outranks the weaker, and a tie goes to the
+shorter delay.
 
 Where the proofs stop:
 - They don't say that a burst is sent, or how it's labeled, if a stronger detection or its margin
   crosses it. That can be a trial that only picks up part of a bright pulse elsewhere.
-- Nor do they for one that has a delay and ends in a stretch that's reported as `crowded`.
+- Nor do they for interference that's fitted better by its own width than by a power of two. If
+  it's sent, its sum is exact, but that it's sent, and not called a pulse, is only tested.
+- Nor for one that has a delay and ends in a stretch that's reported as `crowded`.
 - They're about the values that masking leaves, and about which sweep is strongest. They don't say
   that it has the burst's true delay. See "What it gets wrong".
-- They use the server's own shifts, baselines, variances and formula for strength, and take those
-  as given.
+- They use the server's own shifts, calm rows, baselines, variances and formula for strength, and
+  take those as given.
 
 ## What's only tested
 - The shifts, the baselines, the variances and the strength. One test works a pulse's whole line
   out from the bytes, sharing no code with the server.
 - Which channels count as noisy. What a listed channel holds has no say in that, and a loud or
-  dead one has none in whether its neighbors burst alone.
+  dead one has none in whether its neighbors burst alone. Nor has a rise or a dip in the whole band.
+- That masking doesn't cost a pulse on a boundary, in three channels or more.
+- All of "Interference across the whole band", but for what's beyond the limit, which was only tried
+  by hand.
 - That a real pulse gives one candidate with its true time, width and delay, also beside other
   pulses or across interference, and that normal noise gives none.
 - That a stretch is only `crowded` when it's over a limit, and when `searched` is sent.
