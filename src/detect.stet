@@ -125,12 +125,6 @@ pub fn in_cleared(
   totals_left = sums.along(plan, cleared, spans)
   var found = List<Detection>()
   for trial, span in spans {
-    invariant if is_shown {
-      every peak in found {
-        stands_out(plan, history.signal, [], peak) and ends_in_newest(plan, history, peak)
-      }
-    }
-
     variances = sums.variances_along(plan, history, span)
     var peaks = in_trial(plan, span, totals_left[trial], variances)
     if peaks.is_empty() { continue }
@@ -143,7 +137,6 @@ pub fn in_cleared(
     }
 
     whole = summed_in(plan, span, totals, strongest)
-    prove every peak in whole { is_strong_in(plan, span, totals, variances, peak) }
     prove if is_shown {
       every peak in whole {
         stands_out(plan, history.signal, [], peak) and ends_in_newest(plan, history, peak)

@@ -229,12 +229,10 @@ fn look_again(
   }
 
   delays = again.delays_near(plan, history, interference)
-  prove replay.delays_near(plan, history, interference) == some(delays)
   if delays.is_empty() { return [] }
 
   // A helper's result is copied back, which would make three histories at once.
   cleared = again.without(plan, history, interference)
-  prove identical(replay.without(plan, history, interference), some(cleared))
   jobs = detect_cleared_on_cores(plan, history, cleared, delays)
   missed = cores.compute(() => again.missed(jobs, known)) else fail Interrupted {}
   prove replay.missed(jobs, known) == some(missed)

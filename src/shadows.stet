@@ -34,6 +34,7 @@ fn remove_shadows(
   var unclaimed = history, queue = Heap.of(pieces, goes_first), kept = List<Piece>()
   var misses = 0, patience = plan.delays.size
   loop {
+    // The prover can find some of these for itself. They're kept since they say what the loop does.
     invariant unclaimed.signal == history.signal and unclaimed.first_row == history.first_row
     invariant is_heap(queue.items(), goes_first)
     invariant if is_shown { unclaimed.shows(plan, detections_of(kept)) }

@@ -57,10 +57,6 @@ fn undelayed(
     slope_rows: min(slope_rows, min(end - first, plan.max_width) / 2),
   }
 
-  prove if history.shows(plan, []) and since >= history.first_row {
-    burst.variance == signal.variance_of(plan, history.signal, burst)
-  }
-
   Undelayed { burst, at_same_width: band.strength(guess) }
 }
 
