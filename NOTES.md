@@ -1,17 +1,19 @@
 # Notes
 
 ## Open questions
-- **How near to interference must a pulse with a short delay still be found?** Rule 7 has no exception. But such a pulse looks much like the interference's tail, and if the two are about as strong, one wide sweep fits both best. So a few are merged with it (README.md says when). Keeping them all would make false pulses of some tails.
-- **Is the limit of four times `max_width` for each burst, or for all those in a stretch?** Several are handled as long as they fill less than half of a stretch. Beyond that, or in a stream that's less than twice as long as its interference, nothing says which level is normal.
+None.
 
 ## Rules that must always hold
 1. However I divide my rows into blocks, I get the same sums and the same candidates.
 2. A pulse on a boundary is never lost, even to masking.
 3. Each trial's sum is exactly what the channels held along that trial's sweep.
 4. A masked channel contributes nothing to any candidate, and a channel that I list is always masked.
-5. A burst that is strongest with no delay is labeled as interference, even if I didn't list that trial.
-6. I get one candidate for each pulse, with its time, width, strength and best delay.
-7. Interference or a dip across the whole band, of up to four times `max_width` rows, neither hides a pulse that's clear of it nor makes a false one.
+5. A burst that is strongest with no delay is labeled as interference, even if I didn't list that trial. With `drift`, that goes for a sudden one.
+6. I get one candidate for each pulse, with its time, width, strength and best delay, also when pulses follow each other closely.
+7. Interference or a dip across the whole band, of up to four times `max_width` rows, neither hides a pulse that's clear of it nor makes a false one. That limit is for each burst, so long as together they fill under half of a stretch, or of a shorter stream. A pulse with a short delay may be merged with interference that's near it.
+8. With `drift`, a wandering level neither hides a pulse whose delay is at least 20 times its width, nor makes a false one. Nor does a step that stays make one.
+9. With `drift`, what's taken from a row is one whole number of 128ths, the same for each live, unmasked channel. A masked or dead channel has no say in it, a dead one stays silent, and wandering doesn't count toward a channel's noise.
+10. `drift` makes no reply later and refuses no search, and plain noise is searched at least two thirds as fast with it.
 
 ## Other rules
 - Trial delays are whole rows, and the client converts from a dispersion measure.
