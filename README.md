@@ -81,6 +81,7 @@ can then be lost, and the normal rows can be sent as interference or as false pu
 - **sums.stet** adds the channels along each sweep, with the shifts from **plan.stet**.
 - **detect.stet** tries each width, and **group.stet** turns its detections into candidates,
   once **shadows.stet** has removed those that only cross a stronger one.
+  **trains.stet** lets close pulses go before the wide sweep that spans them.
   **undelayed.stet** fits interference to its own rows, with **series.stet**, and **again.stet**
   searches once more without it.
 - **search.stet** runs those steps on all cores, and **talk.stet** speaks the protocol.
@@ -173,11 +174,13 @@ runs alongside stronger interference with under half its delay. A *strongest tri
 width is a power of two and that reaches the threshold. It outranks the overlapping times at its own
 trial and width, and every other accepted detection that crosses it or runs alongside it, or is
 interference within its own width of it. The stronger outranks the weaker, and a tie goes to the
-shorter delay.
+shorter delay. And none of those others is a *sharper pulse*: one that's at most an eighth as wide
+and at least twice as high, so that the sweep could be a train of them.
 
 Where the proofs stop:
 - They don't say that a burst is sent, or how it's labeled, if a stronger detection or its margin
-  crosses it. That can be a trial that only picks up part of a bright pulse elsewhere.
+  crosses it. That can be a trial that only picks up part of a bright pulse elsewhere. The same
+  goes for a burst that a sharper pulse crosses or runs alongside.
 - Nor do they for interference that's fitted better by its own width than by a power of two. If
   it's sent, its sum is exact, but that it's sent, and not called a pulse, is only tested.
 - Nor for one that has a delay and ends in a stretch that's reported as `crowded`.
@@ -195,7 +198,7 @@ Where the proofs stop:
 - All of "Interference across the whole band", but for what's beyond the limit, which was only tried
   by hand.
 - That a real pulse gives one candidate with its true time, width and delay, also beside other
-  pulses or across interference, and that normal noise gives none.
+  pulses, in a close train or across interference, and that normal noise gives none.
 - That a stretch is only `crowded` when it's over a limit, and when `searched` is sent.
 - Reading the commands and writing the lines, several clients at once, shutdown, and the largest
   sizes (test/ and slow/).

@@ -4,7 +4,7 @@
 // So the strongest detection takes the values along its sweep, and each of the others is summed
 // again from what's left. One that was only a shadow fades, but a separate pulse that crosses it
 // doesn't. Of those that remain, one that runs alongside a stronger one is part of the same pulse.
-part shadows, undelayed, proofs/group
+part shadows, trains, undelayed, proofs/group
 
 import ./detect { Detection }
 import ./history { History }

@@ -349,6 +349,44 @@ test "pulses that follow closely aren't taken for one wide burst of interference
       + List.filled_by(5, turn => (280 + 10 * turn, 20, 2))
 }
 
+test "each pulse of a close train is sent, though they're stronger together" (
+  time: u8,
+  count: u8,
+  spacing: u8,
+  trial: u8,
+  height: u8,
+) {
+  (times, delay) = (train_times(time, count, spacing), 20 + 20 * (Int(trial) % 3))
+  var observed = sky.noisy(64, 1400, time % 4)
+  for start in times {
+    observed.add_pulse(start, delay, width: 2, height: 8 + height / 2)
+  }
+
+  found = candidates(Plan(Request { ..sky.request(64, [20, 40, 60]), max_width: 64 }), observed)
+  expect found.map(one => (one.time, Int(one.delay), Int(one.width)))
+    == times.map(start => (start, delay, 2))
+}
+
+// Up to 24 times, somewhere near the boundary at 1024.
+fn train_times(first: u8, count: u8, spacing: u8) -> List<Int> {
+  List.filled_by(3 + count % 22, turn => 520 + 2 * Int(first) + (9 + spacing % 4) * turn)
+}
+
+test "a close train of sparks is still interference" (
+  time: u8,
+  count: u8,
+  spacing: u8,
+  height: u8,
+) {
+  var observed = sky.noisy(32, 1400, time % 4)
+  for start in train_times(time, count, spacing) {
+    observed.add_pulse(start, delay: 0, width: 2, height: 8 + height / 2)
+  }
+
+  found = candidates(Plan(Request { ..sky.request(32, [2, 4, 20, 60]), max_width: 64 }), observed)
+  expect labeled(found, :pulse) == [] and labeled(found, :interference) != []
+}
+
 test "the rows beside interference count toward a pulse that crosses it" (time: u8, width: u8) {
   (first, count) = (320 + Int(time) % 180, 1 + Int(width) % 64)
   var observed = sky.flat(32, 900)

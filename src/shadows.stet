@@ -20,7 +20,8 @@ fn remove_shadows(
     if piece.detection.time < since { result.has(piece) }
   }
 
-  // The first to meet a detection is that detection itself, or one that's at least as strong.
+  // The first to meet a detection is that detection itself, one that's at least as strong, or a
+  // sharper pulse.
   claim every sweep: Detection {
     if is_shown and competes(plan, history, old pieces, sweep, since) {
       had_its_turn(plan, detections_of(result), sweep)
@@ -78,6 +79,43 @@ fn remove_shadows(
       // One that has lost some of its sum may no longer be the strongest.
       if is_outranked(piece, queue) {
         put_back(edit queue, piece)
+      } else if pulse_within(plan, history, unclaimed, piece.detection, queue.unordered(), since)
+          is some(pulse) {
+        // The pulse goes first, and the piece waits for whatever is left.
+        spec others = queue.items()
+        put_back(edit queue, piece)
+        take_out(edit queue, pulse)
+        prove if is_shown { comes_from(plan, history, pulse, given, since) } by {
+          survivor_comes_from(plan, history, unclaimed, pulse, others, given, since)
+        }
+
+        prove if is_shown and pulse.detection.time >= since {
+          stands_out(plan, history.signal, takers, pulse.detection)
+        } by {
+          sums.window_is_the_signals(plan, unclaimed, takers, pulse.detection)
+        }
+
+        prove if is_shown {
+          are_in_line(plan, history, given, queue.items(), takers + [pulse.detection], since)
+        } by {
+          line_stays(plan, history, given, waiting, others + [piece], takers, since)
+          line_is_passed(
+            plan,
+            history,
+            unclaimed,
+            given,
+            others + [piece],
+            queue.items(),
+            takers,
+            since,
+            pulse,
+          )
+        }
+
+        erase(edit unclaimed, plan, pulse.detection, proof_only(takers))
+        kept.push(pulse)
+        prove detections_of(kept) == takers + [pulse.detection]
+        continue
       } else if undelayed(plan, history, unclaimed, piece.detection, since) is some(found)
           and (found.contains(piece.detection) or found.is_tail(piece.detection, kept)) {
         // A part takes its turn after the whole, but a tail would come first again.
@@ -130,7 +168,7 @@ fn remove_shadows(
   kept
 }
 
-// These three say what the heap does in terms of which pieces it has.
+// These four say what the heap does in terms of which pieces it has.
 fn take_first(edit queue: Heap<Piece>) -> Piece? {
   proved require is_heap(queue.items(), goes_first)
   claim is_heap(queue.items(), goes_first)
@@ -152,6 +190,17 @@ fn put_back(edit queue: Heap<Piece>, piece: Piece) {
 
   proof pieces_are_ordered(queue.items() + [piece])
   queue.push(piece, goes_first)
+}
+
+fn take_out(edit queue: Heap<Piece>, piece: Piece) {
+  claim is_heap(queue.items(), goes_first)
+  claim every other: Piece {
+    queue.items().has(other) == (other != piece and (old queue).items().has(other))
+  }
+
+  rest = queue.unordered().filter(other => other != piece)
+  proof pieces_are_ordered(rest)
+  queue = Heap.of(rest, goes_first)
 }
 
 fn is_outranked(piece: Piece, queue: Heap<Piece>) -> Bool {

@@ -198,9 +198,21 @@ pub spec fn meets(plan: Plan, other: Detection, sweep: Detection) -> Bool {
   runs_alongside(plan, other, sweep) or crosses(plan, other, sweep) or borders(other, sweep)
 }
 
-// Whether a sweep outranks each of the others that crosses it or runs alongside it.
+// Whether a sweep is a pulse that's at most an eighth as wide as another, and at least twice as
+// high. The other may then be a train of such pulses.
+pub spec fn is_sharper(sweep: Detection, wide: Detection) -> Bool {
+  not is_interference(sweep)
+    and 8 * sweep.width <= wide.width
+    and sweep.sum * wide.width >= 2 * wide.sum * sweep.width
+}
+
+pub spec fn goes_before(sweep: Detection, other: Detection) -> Bool {
+  sweep.outranks(other) and not is_sharper(other, sweep)
+}
+
+// Whether a sweep goes before each of the others that crosses it or runs alongside it.
 pub spec fn is_unrivaled(plan: Plan, others: [Detection], sweep: Detection) -> Bool {
   every other in others {
-    if other != sweep and meets(plan, other, sweep) { sweep.outranks(other) }
+    if other != sweep and meets(plan, other, sweep) { goes_before(sweep, other) }
   }
 }

@@ -22,6 +22,7 @@ fn main() {
       check_crossing(port, quiet)
       check_crowding(port, quiet)
       check_short_delay(port, quiet)
+      check_train(port, quiet)
     }
   })
 }
@@ -83,6 +84,18 @@ fn check_short_delay(port: net.Port, quiet: Scene) {
   for time in [1175, 1179, 1016] {
     replies = observed.plus(Burst { time, width: 80, height: 100 }).search(port)
     replies.check(replies.pulses is [pulse] and pulse.strength > 20.0, "one pulse, of strength 22")
+  }
+}
+
+// With no delay, these pulses are stronger together than each is with its own.
+fn check_train(port: net.Port, quiet: Scene) {
+  var observed = copy quiet
+  for time in 1100..1500 by 20 { observed = observed.plus(Burst { ..faint, time, delay: 60 }) }
+  replies = observed.search(port)
+  replies.check(replies.pulses.size == 20 and replies.interference.is_empty(), "twenty pulses")
+  for turn, pulse in replies.pulses {
+    is_right = (pulse.time - 1100 - 20 * turn).abs() <= 4 and (pulse.delay - 60).abs() <= 4
+    replies.check(is_right, "a pulse at time {1100 + 20 * turn} and delay 60")
   }
 }
 

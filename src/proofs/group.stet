@@ -21,6 +21,33 @@ spec fn has_the_whole(kept: [Piece], plan: Plan, unclaimed: History, pieces: [Pi
   }
 }
 
+// Whether `left` is one of some pieces that has settled, or what's left of one that hasn't.
+spec fn is_survivor(
+  plan: Plan,
+  unclaimed: History,
+  left: Piece,
+  pieces: [Piece],
+  since: Int,
+) -> Bool {
+  if left.detection.time < since { return pieces.has(left) }
+  any piece in pieces { is_left_of(plan, unclaimed, left, piece) }
+}
+
+// Whether a pulse meets no piece that has lost nothing and has to go before it.
+spec fn may_go_ahead(
+  plan: Plan,
+  unclaimed: History,
+  pulse: Detection,
+  pieces: [Piece],
+  since: Int,
+) -> Bool {
+  every piece in pieces {
+    if piece.detection.time < since or is_left_of(plan, unclaimed, piece, piece) {
+      not (meets(plan, pulse, piece.detection) and signal.goes_before(piece.detection, pulse))
+    }
+  }
+}
+
 spec fn is_cluster(plan: Plan, pieces: [Piece]) -> Bool {
   every piece in pieces {
     piece.detection.delay == pieces[0].detection.delay
@@ -46,18 +73,32 @@ spec fn comes_from(plan: Plan, history: History, piece: Piece, given: [Piece], s
   is_sound(plan, history, piece, since) and if piece.detection.time < since { given.has(piece) }
 }
 
+proof fn survivor_comes_from(
+  plan: Plan,
+  history: History,
+  unclaimed: History,
+  left: Piece,
+  pieces: [Piece],
+  given: [Piece],
+  since: Int,
+) {
+  require is_survivor(plan, unclaimed, left, pieces, since)
+  require every piece in pieces { comes_from(plan, history, piece, given, since) }
+  claim comes_from(plan, history, left, given, since)
+}
+
 spec fn is_unmet(plan: Plan, accepted: [Detection], sweep: Detection) -> Bool {
   every other in accepted { not meets(plan, other, sweep) }
 }
 
-// Whether the first accepted detection that meets a sweep is at least as strong. It may be the
-// sweep itself.
+// Whether the first accepted detection that meets a sweep is at least as strong, or a sharper
+// pulse. It may be the sweep itself.
 spec fn had_its_turn(plan: Plan, accepted: [Detection], sweep: Detection) -> Bool {
   opaque
 
   any at, other in accepted {
     meets(plan, other, sweep)
-      and not sweep.outranks(other)
+      and not signal.goes_before(sweep, other)
       and is_unmet(plan, accepted[..at], sweep)
   }
 }
@@ -180,11 +221,39 @@ proof fn line_moves_on(
   }
 }
 
+// Nor does accepting a pulse that may go ahead of the queue.
+proof fn line_is_passed(
+  plan: Plan,
+  history: History,
+  unclaimed: History,
+  given: [Piece],
+  before: [Piece],
+  after: [Piece],
+  accepted: [Detection],
+  since: Int,
+  pulse: Piece,
+) {
+  require are_in_line(plan, history, given, before, accepted, since)
+  require stay_whole(plan, history, unclaimed, given, accepted, since)
+  require may_go_ahead(plan, unclaimed, pulse.detection, before, since)
+  require every other in before { other == pulse or after.has(other) }
+  claim are_in_line(plan, history, given, after, accepted + [pulse.detection], since)
+
+  prove every sweep: Detection {
+    if competes(plan, history, given, sweep, since) {
+      is_in_line(plan, after, accepted + [pulse.detection], sweep)
+    }
+  } by {
+    prove is_in_line(plan, before, accepted, sweep)
+    takes_its_turn(plan, accepted, pulse.detection, sweep)
+  }
+}
+
 proof fn takes_its_turn(plan: Plan, accepted: [Detection], next: Detection, sweep: Detection) {
   claim if had_its_turn(plan, accepted, sweep) { had_its_turn(plan, accepted + [next], sweep) }
   claim if is_unmet(plan, accepted, sweep)
       and meets(plan, next, sweep)
-      and not sweep.outranks(next) {
+      and not signal.goes_before(sweep, next) {
     had_its_turn(plan, accepted + [next], sweep)
   }
 }

@@ -1,0 +1,138 @@
+// Tells a train of pulses from one wide burst. Together they can be stronger than any one of them,
+// so a sweep that spans several would take them all if it went first.
+part of group
+
+// Fewer pulses than this are never stronger together, if they're far enough apart to be told apart.
+const least_train = 3
+
+// If most of a piece is a train of pulses that are still waiting, this is one to take before it.
+fn pulse_within(
+  plan: Plan,
+  history: History,
+  unclaimed: History,
+  wide: Detection,
+  waiting: [Piece],
+  since: Int,
+) -> Piece? {
+  claim if result is some(pulse) {
+    label(pulse.detection) == :pulse
+      and is_survivor(plan, unclaimed, pulse, waiting, since)
+      and may_go_ahead(plan, unclaimed, pulse.detection, waiting, since)
+      and signal.is_sharper(pulse.detection, wide)
+  }
+
+  if wide.time < since or wide.width < 8 { return none }
+  near = waiting.filter(one => gap(wide, one.detection) < 0 and is_sharper(one.detection, wide))
+  sharp = survivors(plan, unclaimed, near, since).filter(one => is_sharper(one.detection, wide))
+  train = in_succession(plan, sharp)
+  shares = train.map(pulse => share_of(plan, pulse.detection, wide)).filter(share => share > 0)
+  if shares.size < least_train or 2 * shares.sum() < wide.sum { return none }
+
+  for pulse in train {
+    // Sparks in a few channels fit almost any delay, but gain nothing from it.
+    is_local = undelayed(plan, history, unclaimed, pulse.detection, since) is some(found)
+      and pulse.detection.strength() <= 1.1 * found.at_same_width + 3.0
+    if not is_local and has_a_clear_way(plan, unclaimed, pulse.detection, waiting, since) {
+      return pulse
+    }
+  }
+
+  none
+}
+
+// Whether a piece is a pulse that's far narrower than another, and at least twice as high.
+fn is_sharper(piece: Detection, wide: Detection) -> Bool {
+  claim result == signal.is_sharper(piece, wide)
+
+  8 * piece.width <= wide.width
+    and label(piece) == :pulse
+    and piece.sum * wide.width >= 2 * wide.sum * piece.width
+}
+
+// From the strongest down, keeps each piece that neither crosses a kept one nor runs alongside it.
+fn in_succession(plan: Plan, take pieces: List<Piece>) -> List<Piece> {
+  claim every piece in result { (old pieces).has(piece) }
+
+  pieces.sort_with(goes_first)
+  var train = List<Piece>()
+  for piece in pieces {
+    next = piece.detection
+    is_apart = train.all(kept => {
+      (ends_before(kept.detection, next) or ends_before(next, kept.detection))
+        and not are_alongside(plan, kept.detection, next)
+    })
+
+    if is_apart { train.push(piece) }
+  }
+
+  train
+}
+
+// At both ends of the band.
+fn ends_before(a: Detection, b: Detection) -> Bool {
+  a.time + a.width <= b.time and end_row(a) <= b.time + b.delay
+}
+
+// How much of a pulse's sum lies along another sweep, if it's evenly spread.
+fn share_of(plan: Plan, pulse: Detection, other: Detection) -> Int {
+  pulse.sum * overlap(plan, pulse, 0, other) / (pulse.width * plan.channels)
+}
+
+// A pulse mustn't get ahead of any other stronger piece that it touches, since it may only be a
+// shadow of that.
+fn has_a_clear_way(
+  plan: Plan,
+  unclaimed: History,
+  pulse: Detection,
+  waiting: [Piece],
+  since: Int,
+) -> Bool {
+  claim if result and label(pulse) == :pulse {
+    may_go_ahead(plan, unclaimed, pulse, waiting, since)
+  }
+
+  rivals = waiting.filter(rival => is_in_the_way(plan, rival.detection, pulse))
+  survivors(plan, unclaimed, rivals, since)
+    .all(left => not is_in_the_way(plan, left.detection, pulse))
+}
+
+fn is_in_the_way(plan: Plan, rival: Detection, pulse: Detection) -> Bool {
+  claim if label(pulse) == :pulse
+      and meets(plan, pulse, rival)
+      and signal.goes_before(rival, pulse) {
+    result
+  }
+
+  not is_sharper(pulse, rival)
+    and rival.outranks(pulse)
+    and (are_alongside(plan, pulse, rival) or overlap(plan, pulse, margin(pulse), rival) > 0)
+}
+
+// How many values of `other` lie along a pulse, or within `spill` rows of it.
+fn overlap(plan: Plan, pulse: Detection, spill: Size, other: Detection) -> Int {
+  spec is_margin = not signal.is_interference(pulse) and spill == pulse.width + 1
+  claim if is_margin and signal.crosses(plan, pulse, other) { result > 0 }
+
+  if gap(pulse, other) >= spill { return 0 }
+  var count = 0
+  for channel in 0..plan.channels {
+    invariant count >= 0
+    invariant count > 0 or not is_margin or every done in 0..channel {
+      every row in 0..other.width {
+        not signal.takes(
+          plan,
+          pulse,
+          done,
+          signal.arrival(plan, other.delay, other.time + row, done),
+        )
+      }
+    }
+
+    first = pulse.time + plan.shift(pulse.delay, channel)
+    other_first = other.time + plan.shift(other.delay, channel)
+    end = min(first + pulse.width + spill, other_first + other.width)
+    count += max(end - max(first - spill, other_first), 0)
+  }
+
+  count
+}
