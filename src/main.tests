@@ -36,6 +36,9 @@ test "bad settings are refused with a reason" with scenarios {
     (`"delays":[]`, `"delays": must have 1 to 4096 items`),
     (`"delays":[1],"threshold":1`, `"threshold": must be 5 to 1000000`),
     (`"delays":[1],"mask":[16]`, "mask names a channel that doesn't exist"),
+    (`"delays":[1],"drift":1`, `"drift": must be true or false`),
+    (`"delays":[1],"drift":"yes"`, `"drift": must be true or false`),
+    (`"delays":[1],"drift":null`, `"drift": is null`),
   )
 
   with_server(() => {

@@ -5,7 +5,7 @@ import ./plan { Plan }
 pub const scale = 128
 
 // Rounding to whole units adds this much variance, so even a constant channel has some noise.
-const least_variance = scale * scale / 12
+pub const least_variance = scale * scale / 12
 
 // A channel is compared with this many around it, itself included.
 const neighborhood = 5
@@ -211,4 +211,4 @@ pub fn is_alone(plan: Plan, burst_variance: Int, of_neighbors: [Int]) -> Bool {
 }
 
 // Of two in the middle, it's the larger.
-fn median(numbers: [Int]) -> Int? { numbers.sorted().get(numbers.size / 2) }
+pub fn median(numbers: [Int]) -> Int? { numbers.sorted().get(numbers.size / 2) }

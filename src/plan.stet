@@ -28,6 +28,7 @@ pub data Request is Json {
   max_width: Width = 64,
   threshold: Threshold = 7.0,
   noisy_factor: NoisyFactor = 3.0,
+  drift: Bool = false,
 }
 
 pub table Refusal | reason: Str {
@@ -45,6 +46,7 @@ pub type Plan {
   pub readonly max_width: Width,
   pub readonly threshold: Threshold,
   pub readonly noisy_factor: F64,
+  pub readonly drift: Bool,  // whether to take out the wandering of the whole band's level
 
   // Rows are measured and searched this many at a time, whatever blocks they came in.
   pub readonly stretch_rows: StretchRows,
@@ -75,6 +77,7 @@ pub fn Plan.new(request: Request) -> Plan fails Refusal {
     result.channels == request.channels
       and result.max_width == request.max_width
       and result.threshold == request.threshold
+      and result.drift == request.drift
   }
 
   Request { channels, top_mhz, bottom_mhz, mask, max_width, threshold, noisy_factor, .. } = request
@@ -102,6 +105,7 @@ pub fn Plan.new(request: Request) -> Plan fails Refusal {
     max_width,
     threshold,
     noisy_factor,
+    drift: request.drift,
     stretch_rows,
     shares: List.filled_by(channels, channel => share_of_delay(request, channel)),
   }

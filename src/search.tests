@@ -1,26 +1,9 @@
+import ./feed { candidates, events_of, labeled }
 import ./plan { Request }
 import ./sky { Sky }
 
 // Stretches are 256 rows, and the trials are 0, 10, ... 300.
 fn wide_plan(channels: Int) -> Plan { sky.plan_for(channels, List.filled_by(31, i => 10 * i)) }
-
-// Feeds the sky in pieces of at most `piece` bytes.
-fn events_of(plan: Plan, observed: Sky, piece: Int = 1 << 30) -> List<Event> {
-  var running = Search(plan), events = List<Event>(), at = 0
-  while at < observed.cells.size {
-    bytes = observed.cells[at..].first_items(min(piece, running.room()))
-    events.append(running.add(bytes))
-    at += bytes.size
-  }
-
-  events + running.finish()
-}
-
-fn candidates(plan: Plan, observed: Sky) -> List<Detection> {
-  events_of(plan, observed).filter_map(event => {
-    if event is :candidate(found) { found } else { none }
-  })
-}
 
 // Each candidate's time, delay and width.
 fn shapes(observed: Sky) -> List<(Int, Int, Int)> {
@@ -293,10 +276,6 @@ test "a lone burst beside a boundary is masked, unless a sweep carries it on" (
 
   events = events_of(sky.plan_for(16, [300]), observed)
   expect mask_in(events, 0) == List.filled_by(count, at => first + at)
-}
-
-fn labeled(found: [Detection], label: group.Label) -> List<Detection> {
-  found.filter(one => group.label(one) == label)
 }
 
 type Profile = steady | rising | flickering | sloped

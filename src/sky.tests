@@ -19,9 +19,16 @@ pub fn flat(channels: Int, rows: Int) -> Sky {
 
 // Noise around 100, with a standard deviation of 4.
 pub fn noisy(channels: Int, rows: Int, seed: Int) -> Sky {
+  wandering(channels, List.filled(rows, 0.0), seed)
+}
+
+// The same noise, with a level added to each row before it's rounded.
+pub fn wandering(channels: Int, levels: [F64], seed: Int) -> Sky {
   var rng = random.new(seed), cells = List<u8>()
-  for _ in 0..channels * rows {
-    cells.push(u8((100.0 + 4.0 * rng.normal()).round().to_int_clamped(0, 255)))
+  for level in levels {
+    for _ in 0..channels {
+      cells.push(u8((100.0 + level + 4.0 * rng.normal()).round().to_int_clamped(0, 255)))
+    }
   }
 
   Sky { channels, cells }

@@ -1,5 +1,6 @@
 // Turns a stretch of raw rows into channels that are ready to be summed.
 import ./band
+import ./drift
 import ./noise { Baseline, Noise, scale, Survey }
 import ./plan { Plan }
 import ./trail { Surroundings }
@@ -10,6 +11,10 @@ pub type Channel {
   pub readonly variance: Size,     // of one of those values
   pub readonly rows: Size,         // how many of them aren't padding, which has no noise
   pub readonly baseline: ProofOnly<Baseline>,
+
+  // With `drift`, the band's level in each row, and whether it was taken from this channel.
+  pub readonly levels: ProofOnly<List<i32>> = proof_only([]),
+  pub readonly is_live: ProofOnly<Bool> = proof_only(false),
 }
   // A masked channel has nothing to contribute, to a sum or to its noise.
   claim if @is_masked {
@@ -23,12 +28,17 @@ pub spec fn column_of(rows: [u8], channels: Int, channel: Int) -> [u8] {
   range_list(0, rows.size / channels).map(row => rows.get(row * channels + channel) else 0)
 }
 
-// Whether a channel has these raw values, less its baseline, and then zeros to fill the stretch.
+// What a channel's value in a row is measured from.
+pub spec fn Channel.floor(self, row: Int) -> Int {
+  @baseline + if @is_live { @levels.get(row) else 0 } else { 0 }
+}
+
+// Whether a channel has these raw values, less their floor, and then zeros to fill the stretch.
 pub spec fn Channel.holds(self, plan: Plan, raw: [u8]) -> Bool {
   @values.size == plan.stretch_rows
     and @rows == (if @is_masked { 0 } else { raw.size })
     and every row, value in @values {
-      value == if @is_masked or row >= raw.size { 0 } else { scale * raw[row] - @baseline }
+      value == if @is_masked or row >= raw.size { 0 } else { scale * raw[row] - @floor(row) }
     }
 }
 
@@ -55,14 +65,18 @@ spec fn calm_in(plan: Plan, rows: [u8]) -> List<Bool>? {
   none
 }
 
-// Whether each channel has its own column's last `fresh` values, and its own baseline and
-// variance, unless it's masked, as a listed one is.
+// Whether each channel has its own column's last `fresh` values, unless it's masked, as a listed
+// one is. With `drift` they all have the same levels. Without it, each has just its own baseline
+// and variance.
 pub spec fn are_clean(plan: Plan, rows: [u8], fresh: Int, channels: [Channel]) -> Bool {
   fresh >= 0 and channels.size == plan.channels and every at, channel in channels {
     column = column_of(rows, plan.channels, at)
     channel.holds(plan, column.last_items(fresh))
+      and channel.levels == channels[0].levels
+      and (channel.is_masked or not plan.is_listed[at])
       and (channel.is_masked
-        or (not plan.is_listed[at]
+        or plan.drift
+        or (not channel.is_live
           and noise_of(plan, rows, at) is some(measured)
           and channel.baseline == measured.baseline
           and channel.variance == measured.variance))
@@ -83,6 +97,9 @@ pub fn clean(
   claim are_clean(plan, rows, fresh, result)
 
   columns = transposed(rows, plan.channels)
+  around = Surroundings { before, rows, after }
+  if plan.drift { return without_drift(plan, around, columns, fresh) }
+
   overall = noise.survey(columns)
   calm = calm_rows(plan, columns, overall)
   survey = overall.within(columns, calm)
@@ -93,11 +110,35 @@ pub fn clean(
 
   prove every at in 0..plan.channels { noise_of(plan, rows, at) == some(survey.noises[at]) }
 
-  around = Surroundings { before, rows, after }
   mask = noise.choose_mask(plan, survey, near => trail.leads_on(plan, around, survey.noises, near))
   List.filled_by(plan.channels, channel => {
     if mask[channel] { return masked(plan) }
     leveled(plan, columns[channel].last_items(fresh), survey.noises[channel])
+  })
+}
+
+fn without_drift(
+  plan: Plan,
+  around: Surroundings,
+  columns: [List<u8>],
+  fresh: Size,
+) -> List<Channel> {
+  require fresh <= plan.stretch_rows
+  claim result.size == plan.channels
+  claim every at, channel in result {
+    channel.holds(plan, columns[at].last_items(fresh))
+      and channel.levels == result[0].levels
+      and (channel.is_masked or not plan.is_listed[at])
+  }
+
+  steadied = drift.measure(plan, around, columns)
+  levels = steadied.levels.last_items(fresh)
+  noted: ProofOnly<List<i32>> = proof_only(levels)
+  List.filled_by(plan.channels, at => {
+    (raw, measured) = (columns[at].last_items(fresh), steadied.survey.noises[at])
+    if steadied.mask[at] { return Channel { ..masked(plan), levels: noted } }
+    if steadied.is_live[at] { return following(plan, raw, measured, levels) }
+    Channel { ..leveled(plan, raw, measured), levels: noted }
   })
 }
 
@@ -163,6 +204,24 @@ pub fn leveled(plan: Plan, raw: [u8], measured: Noise) -> Channel {
     variance: measured.variance,
     rows: raw.size,
     baseline: proof_only(measured.baseline),
+  }
+}
+
+fn following(plan: Plan, raw: [u8], measured: Noise, levels: [i32]) -> Channel {
+  require levels.size == raw.size and raw.size <= plan.stretch_rows
+  claim result.holds(plan, raw) and result.levels == levels
+
+  var values =
+    List.filled_by(raw.size, row => i16(scale * Int(raw[row]) - measured.baseline - levels[row]))
+  values.grow_to(plan.stretch_rows, 0)
+  Channel {
+    is_masked: false,
+    values,
+    variance: measured.variance,
+    rows: raw.size,
+    baseline: proof_only(measured.baseline),
+    levels: proof_only(levels),
+    is_live: proof_only(true),
   }
 }
 

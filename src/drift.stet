@@ -1,0 +1,158 @@
+// Measures a stretch whose level wanders. The level is read against the baselines of the unmasked
+// channels, and those are measured without the level, so this begins with a guess.
+import ./gauge { Gauge, Voter }
+import ./level
+import ./noise { least_variance, scale, Survey }
+import ./plan { Plan }
+import ./trail { Surroundings }
+
+pub data Steadied {
+  mask: List<Bool>,
+  is_live: List<Bool>,
+  levels: List<i32>,  // what's taken from each row of the live channels, scaled
+  survey: Survey,     // of what that leaves
+}
+
+pub fn measure(plan: Plan, around: Surroundings, columns: [List<u8>]) -> Steadied {
+  claim every channel in 0..plan.channels {
+    if plan.is_listed[channel] { result.mask[channel] }
+  }
+
+  tallies = columns.map(column => Tally.of(column))
+  var steadied = under_mask(around, columns, tallies, plan.is_listed)
+
+  // The first mask is chosen while loud channels still blur the level, so it can miss some others.
+  for _ in 0..2 {
+    noises = steadied.survey.noises
+    mask =
+      noise.choose_mask(plan, steadied.survey, near => trail.leads_on(plan, around, noises, near))
+    if mask == steadied.mask { break }
+    steadied = under_mask(around, columns, tallies, mask)
+  }
+
+  steadied
+}
+
+// This starts afresh, so that a masked channel has as little say as a listed one.
+fn under_mask(
+  around: Surroundings,
+  columns: [List<u8>],
+  tallies: [Tally],
+  mask: [Bool],
+) -> Steadied {
+  claim result.mask == mask
+
+  unmasked = List.filled_by(mask.size, channel => channel).filter(channel => not mask[channel])
+  most_changes = unmasked.map(channel => tallies[channel].changes).max() else 0
+  is_live = tallies.map(tally => 8 * tally.changes > most_changes)
+  live = unmasked.filter(channel => is_live[channel])
+  count = columns[0].size
+  if live.is_empty() {
+    return Steadied {
+      mask,
+      is_live,
+      levels: List.filled(count, i32(0)),
+      survey: noise.survey(columns),
+    }
+  }
+
+  // Bright bursts spoil the guess, and it's then worth another try with what was measured.
+  guess = Gauge(mask.size, live.map(channel => tallies[channel].guess(channel, count)))
+  var found = without_level(around, columns, is_live, guess)
+  measured = gauge_of(found.survey, live)
+  if not guess.is_like(measured) { found = without_level(around, columns, is_live, measured) }
+
+  for channel in live {
+    keep_in_range(edit found.levels, columns[channel], found.survey.noises[channel].baseline)
+  }
+
+  Steadied { mask, is_live, levels: found.levels, survey: found.survey }
+}
+
+// What can be told of a channel before the level is known.
+data Tally {
+  sum: Int,
+  changes: Int,          // how many values differ from the one before
+  squared_changes: Int,  // wandering adds next to nothing to this
+}
+
+simd fn Tally.of(column: [u8]) -> Tally {
+  require 1 <= column.size <= 4096
+
+  var sum = i32(column[0]), changes: i32 = 0, squared_changes: i32 = 0
+  for row in 1..column.size {
+    change = i32(column[row]) - i32(column[row - 1])
+    sum += column[row]
+    changes += if change == 0 { 0 } else { 1 }
+    squared_changes += change * change
+  }
+
+  Tally { sum, changes, squared_changes }
+}
+
+fn Tally.guess(self, channel: Int, rows: Int) -> Voter {
+  variance = max(scale * scale * @squared_changes / (2 * rows), least_variance)
+  Voter { channel, baseline: scale * @sum / rows, variance }
+}
+
+fn gauge_of(survey: Survey, channels: [Int]) -> Gauge {
+  Gauge(survey.noises.size, channels.map(channel => {
+    measured = survey.noises[channel]
+    Voter { channel, baseline: measured.baseline, variance: measured.variance }
+  }))
+}
+
+data Leveled { levels: List<i32>, survey: Survey }
+
+// Noise is measured on bytes, so it's the level's whole units that are taken out for that. The
+// fractions that are left in are then allowed for.
+fn without_level(
+  around: Surroundings,
+  columns: [List<u8>],
+  is_live: [Bool],
+  band: Gauge,
+) -> Leveled {
+  levels = level.follow(band, around.rows)
+  middle = levels.sum() / levels.size
+  units = levels.map(height => i16((height - middle + scale / 2).floor_div(scale)))
+  steady = List.filled_by(columns.size, channel => {
+    if is_live[channel] { lowered(columns[channel], units) } else { copy columns[channel] }
+  })
+
+  var survey = noise.survey(steady)
+  left_in = List.filled_by(levels.size, row => levels[row] - scale * Int(units[row]))
+  (total, count) = (left_in.sum(), left_in.size)
+  variance = (count * left_in.sum(height => height * height) - total * total) / (count * count)
+  for channel, edit measured in survey.noises {
+    if is_live[channel] {
+      measured.variance = max(measured.variance - variance, least_variance)
+    }
+  }
+
+  // The baselines have the mean of what was left in. The rows share even a fraction of that, which
+  // would add up in a wide sum of many channels.
+  shares = List.filled_by(levels.size + 1, row => total * row / count)
+  taken = List.filled_by(levels.size, row => i32(levels[row] - (shares[row + 1] - shares[row])))
+  Leveled { levels: taken, survey }
+}
+
+// What a channel would have held in a steady band, where it would have clipped too.
+simd fn lowered(column: [u8], units: [i16]) -> List<u8> {
+  require units.size == column.size
+
+  var steady = List.filled(column.size, u8(0))
+  for row, value in column { steady[row] = u8((i32(value) - units[row]).clamp(0, 255)) }
+
+  steady
+}
+
+// A value has 16 bits. They only run out where the level has carried a channel out of the range of
+// a byte, and the byte is at the other end. Less is then taken from that whole row.
+simd fn keep_in_range(edit levels: [i32], column: [u8], baseline: noise.Baseline) {
+  require levels.size == column.size
+
+  for row, value in column {
+    height = scale * i32(value) - i32(baseline)
+    levels[row] = min(max(levels[row], height - 32_767), height + 32_767)
+  }
+}

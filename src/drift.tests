@@ -1,0 +1,113 @@
+import ./detect { Detection }
+import ./feed { events_of }
+import ./plan { ChannelCount, Request }
+import ./sky { Sky }
+import ./stretch
+
+// Stretches are 256 rows, and the trials are 0, 20, ... 320.
+fn request(channels: ChannelCount) -> Request {
+  Request { ..sky.request(channels, List.filled_by(17, trial => 20 * trial)), drift: true }
+}
+
+fn candidates(observed: Sky, drift: Bool = true) -> List<Detection> {
+  feed.candidates(Plan(Request { ..request(observed.channels), drift }), observed)
+}
+
+// The level moves as fast as it may in noise of 4, and turns after each of these runs of rows.
+fn zigzag(rows: Int, runs: [u8]) -> List<F64> {
+  var levels: List<F64> = [0.0], pace = 0.04
+  for run in runs {
+    for _ in 0..run { levels.push(levels[levels.size - 1] + pace) }
+    pace = -pace
+  }
+
+  while levels.size < rows { levels.push(levels[levels.size - 1] + pace) }
+  copy levels[..rows]
+}
+
+test "wandering gives no candidates and no masks, in a stream of any length" (
+  runs: List<u8>,
+  size_power: u8,
+  rows: u16,
+) {
+  observed = sky.wandering(2 << (size_power % 7), zigzag(rows % 800, runs), rows)
+  expect events_of(Plan(request(observed.channels)), observed).all(event => event is :searched(_))
+}
+
+test "a pulse with a long delay keeps its strength, wherever it is and however the level wanders" (
+  runs: List<u8>,
+  time: u16,
+  width_power: u8,
+  trial: u8,
+  height: u8,
+) {
+  width = 1 << (width_power % 4)
+  delay = max(20 * width, 20 * (Int(trial) % 17))
+  start = Int(time) % (601 - delay - width)
+  var steady = sky.noisy(64, 600, trial), observed = sky.wandering(64, zigzag(600, runs), trial)
+  steady.add_pulse(start, delay, width, 12 / width.isqrt() + Int(height) / 3)
+  observed.add_pulse(start, delay, width, 12 / width.isqrt() + Int(height) / 3)
+
+  [alone] = candidates(steady, drift: false) else panic("expected one candidate")
+  expect candidates(observed) is [found]
+    and (found.time, found.delay, found.width) == (start, delay, width)
+    and 0.9 < found.strength() / alone.strength() < 1.1
+}
+
+test "wandering doesn't count toward a channel's noise" {
+  plan = Plan(request(32))
+  steady = stretch.clean(sky.plan_for(32, [0]), sky.noisy(32, 256, 1).cells, 256)
+  moving = stretch.clean(plan, sky.wandering(32, zigzag(256, []), 1).cells, 256)
+  ratio = F64(moving.sum(one => one.variance)) / F64(steady.sum(one => one.variance))
+  expect 0.99 < ratio < 1.01
+}
+
+test "a masked channel has no say in the level, whether or not it's listed" (seed: u8, at: u8) {
+  channel = Int(at) % 16
+  listing = Plan(Request { ..request(16), mask: [channel] })
+  var observed = sky.wandering(16, zigzag(600, [200]), seed)
+  observed.add_pulse(time: 230, delay: 40, width: 2, height: 20)
+  expected = events_of(listing, observed)
+  expect expected.count(event => event is :candidate(_)) == 1
+
+  observed.jam(channel, seed)
+  expect events_of(listing, observed) == expected
+    and events_of(Plan(request(16)), observed) == expected
+}
+
+test "dead channels have no say in the level, and stay silent" {
+  (channels, live) = each((4, 3), (32, 24), (32, 8))
+  var observed = sky.wandering(channels, zigzag(256, []), 1)
+  dead = List.filled_by(channels - live, at => live + at)
+  for channel in dead { observed.kill(channel) }
+  cleaned = stretch.clean(Plan(request(channels)), observed.cells, 256)
+  listed = stretch.clean(Plan(Request { ..request(channels), mask: dead }), observed.cells, 256)
+  expect cleaned.map(one => one.values) == listed.map(one => one.values)
+  expect stretch.masked_channels(cleaned) == []
+}
+
+test "a channel that goes against the level from one end of its range to the other is survived" {
+  var observed = sky.wandering(8, List.filled_by(256, row => F64(row) / 2.0 - 64.0), 1)
+  for row in 0..256 { observed.raise(row, 0, -100) }
+  observed.raise(row: 0, channel: 0, height: 255)
+  plan = Plan(Request { ..request(8), noisy_factor: 1000.0 })
+  expect stretch.clean(plan, observed.cells, 256)[0].values[0] == 32_767
+}
+
+data Flash { time: u8, delay: u8, width: u8, height: i8, channels: u8 }
+
+test "any sky gives the same replies in pieces of any size" (
+  flashes: List<Flash>,
+  rows: u16,
+  is_flat: Bool,
+  piece: u8,
+  widest: u8,
+) {
+  var observed = if is_flat { sky.flat(6, rows % 800) } else { sky.noisy(6, rows % 800, piece) }
+  for Flash { time, delay, width, height, channels } in flashes {
+    observed.add_in(0, 6 - channels % 6, 3 * Int(time), delay, width, 2 * Int(height))
+  }
+
+  plan = Plan(Request { ..request(6), delays: [3, 120], max_width: 1 << (widest % 5) })
+  expect events_of(plan, observed, 1 + Int(piece)) == events_of(plan, observed)
+}
