@@ -1,7 +1,7 @@
 // Measures a stretch whose level wanders. The level is read against the baselines of the unmasked
 // channels, and those are measured without the level, so this begins with a guess.
 import ./gauge { Gauge, Voter }
-import ./level
+import ./level { Course }
 import ./noise { least_variance, scale, Survey }
 import ./plan { Plan }
 import ./trail { Surroundings }
@@ -19,7 +19,7 @@ pub fn measure(plan: Plan, around: Surroundings, columns: [List<u8>]) -> Steadie
   }
 
   tallies = columns.map(column => Tally.of(column))
-  var steadied = under_mask(around, columns, tallies, plan.is_listed)
+  var steadied = under_mask(plan, around, columns, tallies, plan.is_listed)
 
   // The first mask is chosen while loud channels still blur the level, so it can miss some others.
   for _ in 0..2 {
@@ -27,7 +27,7 @@ pub fn measure(plan: Plan, around: Surroundings, columns: [List<u8>]) -> Steadie
     mask =
       noise.choose_mask(plan, steadied.survey, near => trail.leads_on(plan, around, noises, near))
     if mask == steadied.mask { break }
-    steadied = under_mask(around, columns, tallies, mask)
+    steadied = under_mask(plan, around, columns, tallies, mask)
   }
 
   steadied
@@ -35,6 +35,7 @@ pub fn measure(plan: Plan, around: Surroundings, columns: [List<u8>]) -> Steadie
 
 // This starts afresh, so that a masked channel has as little say as a listed one.
 fn under_mask(
+  plan: Plan,
   around: Surroundings,
   columns: [List<u8>],
   tallies: [Tally],
@@ -58,9 +59,11 @@ fn under_mask(
 
   // Bright bursts spoil the guess, and it's then worth another try with what was measured.
   guess = Gauge(mask.size, live.map(channel => tallies[channel].guess(channel, count)))
-  var found = without_level(around, columns, is_live, guess)
+  var found = without_level(columns, is_live, Course(plan, guess, around.rows))
   measured = gauge_of(found.survey, live)
-  if not guess.is_like(measured) { found = without_level(around, columns, is_live, measured) }
+  if not guess.is_like(measured) {
+    found = without_level(columns, is_live, Course(plan, measured, around.rows))
+  }
 
   for channel in live {
     keep_in_range(edit found.levels, columns[channel], found.survey.noises[channel].baseline)
@@ -106,23 +109,25 @@ data Leveled { levels: List<i32>, survey: Survey }
 
 // Noise is measured on bytes, so it's the level's whole units that are taken out for that. The
 // fractions that are left in are then allowed for.
-fn without_level(
-  around: Surroundings,
-  columns: [List<u8>],
-  is_live: [Bool],
-  band: Gauge,
-) -> Leveled {
-  levels = level.follow(band, around.rows)
+fn without_level(columns: [List<u8>], is_live: [Bool], course: Course) -> Leveled {
+  (levels, calm) = (course.levels(), course.calm_rows())
   middle = levels.sum() / levels.size
   units = levels.map(height => i16((height - middle + scale / 2).floor_div(scale)))
   steady = List.filled_by(columns.size, channel => {
     if is_live[channel] { lowered(columns[channel], units) } else { copy columns[channel] }
   })
 
-  var survey = noise.survey(steady)
-  left_in = List.filled_by(levels.size, row => levels[row] - scale * Int(units[row]))
-  (total, count) = (left_in.sum(), left_in.size)
-  variance = (count * left_in.sum(height => height * height) - total * total) / (count * count)
+  var survey = noise.survey(steady).within(steady, calm)
+  var count = 0, total = 0, squares = 0
+  for row, height in levels {
+    if not calm[row] { continue }
+    left_in = height - scale * Int(units[row])
+    count += 1
+    total += left_in
+    squares += left_in * left_in
+  }
+
+  variance = (count * squares - total * total) / (count * count)
   for channel, edit measured in survey.noises {
     if is_live[channel] {
       measured.variance = max(measured.variance - variance, least_variance)

@@ -1,5 +1,5 @@
 import ./detect { Detection }
-import ./feed { events_of }
+import ./feed { events_of, labeled }
 import ./plan { ChannelCount, Request }
 import ./sky { Sky }
 import ./stretch
@@ -92,6 +92,65 @@ test "a channel that goes against the level from one end of its range to the oth
   observed.raise(row: 0, channel: 0, height: 255)
   plan = Plan(Request { ..request(8), noisy_factor: 1000.0 })
   expect stretch.clean(plan, observed.cells, 256)[0].values[0] == 32_767
+}
+
+// A burst with no delay, which is at least half a deviation high or deep, and within the limit.
+data Sudden { width: u8, height: u8, is_dip: Bool }
+
+fn Sudden.rows(self) -> Int { 1 + @width % 64 }
+
+fn Sudden.add_to(self, edit observed: Sky, time: Int) {
+  height = 2 + 6 / @rows().isqrt() + Int(@height) / 4
+  observed.add_pulse(time, delay: 0, @rows(), if @is_dip { -height } else { height })
+}
+
+test "a sudden rise is interference and a dip is nothing, and neither harms a pulse" (
+  runs: List<u8>,
+  burst: Sudden,
+  time: u8,
+) {
+  var observed = sky.wandering(64, zigzag(600, runs), time)
+  observed.add_pulse(time: 350, delay: 160, width: 2, height: 8)
+  [alone] = candidates(observed) else panic("expected one candidate")
+
+  burst.add_to(edit observed, 1 + Int(time) % 190)
+  found = candidates(observed)
+  expect labeled(found, :interference).is_empty() == burst.is_dip
+  expect labeled(found, :pulse) is [pulse]
+    and (pulse.time, pulse.delay) == (350, 160)
+    and 0.9 < pulse.strength() / alone.strength() < 1.1
+}
+
+test "close bursts are each interference, and the gaps between close dips aren't" (
+  runs: List<u8>,
+  width: u8,
+  gap: u8,
+  height: i8,
+) {
+  rows = 10 + Int(width) % 30
+  times = List.filled_by(3, turn => 270 + turn * (rows + 4 + gap % 40))
+  var observed = sky.wandering(64, zigzag(600, runs), gap)
+  for time in times {
+    observed.add_pulse(time, 0, rows, height / 2 + if height < 0 { -8 } else { 8 })
+  }
+
+  found = candidates(observed)
+  expect labeled(found, :pulse) == [] and found.is_empty() == (height < 0)
+  expect found.all(one => times.has(one.time) and one.width == rows)
+}
+
+test "a burst in half of the band is one line of interference, and a dip there is nothing" {
+  height = each(12, 80, -12, -80)
+  var observed = sky.wandering(64, zigzag(256, [110]), 1)
+  observed.add_in(first: each(0, 16, 32), count: 32, time: 100, delay: 0, width: 8, height)
+  expect candidates(observed).map(one => (one.time, Int(one.delay)))
+    == if height > 0 { [(100, 0)] } else { [] }
+}
+
+test "a step that stays gives no pulse" (runs: List<u8>, time: u16, height: i8) {
+  var observed = sky.wandering(64, zigzag(600, runs), time)
+  observed.add_pulse(time % 600, delay: 0, width: 600, height / 2)
+  expect labeled(candidates(observed), :pulse) == []
 }
 
 data Flash { time: u8, delay: u8, width: u8, height: i8, channels: u8 }

@@ -25,6 +25,10 @@ pub fn Gauge.new(channels: Size, voters: [Voter]) -> Gauge {
   Gauge { voters, baselines, reach: i32(plain_deviations * typical.isqrt()) }
 }
 
+pub fn Gauge.top_half(self) -> Gauge {
+  Gauge(@baselines.size, @voters.first_items(@voters.size.ceil_div(2)))
+}
+
 // The standard deviation of an average voter.
 pub fn Gauge.channel_noise(self) -> F64 {
   (F64(@voters.sum(voter => voter.variance)) / F64(@voters.size)).sqrt()
