@@ -59,10 +59,10 @@ fn under_mask(
 
   // Bright bursts spoil the guess, and it's then worth another try with what was measured.
   guess = Gauge(mask.size, live.map(channel => tallies[channel].guess(channel, count)))
-  var found = without_level(columns, is_live, Course(plan, guess, around.rows))
+  var found = without_level(columns, is_live, level.follow(plan, guess, around))
   measured = gauge_of(found.survey, live)
   if not guess.is_like(measured) {
-    found = without_level(columns, is_live, Course(plan, measured, around.rows))
+    found = without_level(columns, is_live, level.follow(plan, measured, around))
   }
 
   for channel in live {

@@ -113,7 +113,7 @@ test "a sudden rise is interference and a dip is nothing, and neither harms a pu
   observed.add_pulse(time: 350, delay: 160, width: 2, height: 8)
   [alone] = candidates(observed) else panic("expected one candidate")
 
-  burst.add_to(edit observed, 1 + Int(time) % 190)
+  burst.add_to(edit observed, time)
   found = candidates(observed)
   expect labeled(found, :interference).is_empty() == burst.is_dip
   expect labeled(found, :pulse) is [pulse]
@@ -123,12 +123,13 @@ test "a sudden rise is interference and a dip is nothing, and neither harms a pu
 
 test "close bursts are each interference, and the gaps between close dips aren't" (
   runs: List<u8>,
+  first: u8,
   width: u8,
   gap: u8,
   height: i8,
 ) {
   rows = 10 + Int(width) % 30
-  times = List.filled_by(3, turn => 270 + turn * (rows + 4 + gap % 40))
+  times = List.filled_by(3, turn => 150 + Int(first) + turn * (rows + 4 + gap % 40))
   var observed = sky.wandering(64, zigzag(600, runs), gap)
   for time in times {
     observed.add_pulse(time, 0, rows, height / 2 + if height < 0 { -8 } else { 8 })
@@ -151,6 +152,41 @@ test "a step that stays gives no pulse" (runs: List<u8>, time: u16, height: i8) 
   var observed = sky.wandering(64, zigzag(600, runs), time)
   observed.add_pulse(time % 600, delay: 0, width: 600, height / 2)
   expect labeled(candidates(observed), :pulse) == []
+}
+
+test "a step costs nothing to a pulse that's clear of it, even one between it and a boundary" {
+  (step, time) = each((310, 260), (200, 212), (256, 200))
+  var observed = sky.noisy(64, 600, 1)
+  observed.add_pulse(time, delay: 40, width: 1, height: 12)
+  [alone] = candidates(observed) else panic("expected one candidate")
+
+  observed.add_pulse(step, delay: 0, width: 600, height: each(-20, 20))
+  expect labeled(candidates(observed), :pulse) is [found]
+    and 0.95 < found.strength() / alone.strength() < 1.05
+}
+
+test "a burst is sent whole if a boundary or the stream's start or end cuts it" {
+  (time, height) = (each(0, 192, 193, 230, 255, 256, 500, 536), each(10, -10))
+  var observed = sky.wandering(64, zigzag(600, [240]), 1)
+  observed.add_pulse(time, delay: 0, width: 64, height)
+  expect candidates(observed).map(one => (one.time, Int(one.delay), Int(one.width)))
+    == if height > 0 { [(time, 0, 64)] } else { [] }
+}
+
+test "a burst that begins suddenly is interference, however slowly it fades" {
+  var observed = sky.noisy(16, 600, each(0..4))
+  for row in 0..64 {
+    observed.add_pulse(300 + row, delay: 0, width: 1, height: (71 - row) / 8)
+  }
+
+  found = candidates(observed)
+  expect labeled(found, :pulse) == [] and labeled(found, :interference) != []
+}
+
+test "the end of a dip that's over the limit isn't a burst" {
+  var observed = sky.noisy(64, 600, 1)
+  observed.add_pulse(time: each(100, 200), delay: 0, width: 110, height: -20)
+  expect candidates(observed) == []
 }
 
 data Flash { time: u8, delay: u8, width: u8, height: i8, channels: u8 }

@@ -54,7 +54,14 @@ pub simd fn Gauge.readings(self, rows: [u8]) -> List<Int> {
       near = near_to(row, @baselines, level, @reach)
     }
 
-    level += near.total / near.count
+    // After a long move, the values that were out of reach were all on one side.
+    move = near.total / near.count
+    level += move
+    if 4 * move.abs() > @reach and near.count < @voters.size {
+      near = near_to(row, @baselines, level, @reach)
+      level += near.total / near.count
+    }
+
     readings.push(level)
   }
 

@@ -4,17 +4,31 @@ import ./gauge { Gauge }
 import ./plan { Plan }
 import ./series { Rows }
 import ./trace { Trace }
+import ./trail { Surroundings }
 
 // Two jumps are in the same channels if their leans are closer than this.
 const same_lean = 0.5
 
+// This many rows of a step up count as a burst, which is enough for it to be detected.
+const onset_rows = 8
+
 data Jump {
   row: Int,  // the first after it
   height: F64,
-  slack: F64,  // how far wandering and noise may have put its height off
+  doubt: F64,  // a lower jump could well be noise and wandering
+  slack: F64,  // how far the level can wander in the rows that it was measured on
 
   // It's 1 if only the top half of the band jumps, -1 if only the bottom, and 0 if both do.
   lean: F64,
+  is_rest: Bool = false,  // whether it's what the edges of a burst left over
+}
+
+// Whether it can be believed without another jump to match it.
+fn Jump.is_sure(self) -> Bool { @height.abs() >= 1.25 * @doubt }
+
+// Whether it's well beyond that, and all of one jump in the whole band.
+fn Jump.is_plain(self) -> Bool {
+  @height.abs() >= 2.0 * @doubt and @lean.abs() < same_lean and not @is_rest
 }
 
 pub type Course {
@@ -25,7 +39,34 @@ pub type Course {
   steps: List<Jump>,    // the jumps that are no edge of one
 }
 
-pub fn Course.new(plan: Plan, band: Gauge, rows: [u8]) -> Course {
+// The course of a stretch. Its heights all come from its own rows, since the channels that are read
+// may be masked in the others. Those only say whether a step is the edge of a burst.
+pub fn follow(plan: Plan, band: Gauge, around: Surroundings) -> Course {
+  var course = Course(plan, band, around.rows)
+  if course.steps.is_empty() { return course }
+
+  wider = in_surroundings(plan, band, around)
+  bursts = wider.bursts[around.before.size / plan.channels..]
+  course.add_cut_off(
+    (_, rows, height) => [rows.first, rows.end - 1].all(row => bursts[row] * height > 0.0)
+  )
+  course.add_onsets(plan, step => bursts[step.row] > 0.0)
+  course
+}
+
+// The course of a stretch together with the rows on each side of it.
+fn in_surroundings(plan: Plan, band: Gauge, around: Surroundings) -> Course {
+  var course = Course(plan, band, concat([around.before, around.rows, around.after]))
+  span = course.readings.span
+  course.add_cut_off((edge, rows, _) => {
+    if rows.count() <= 2 * span { edge.is_sure() } else { edge.is_plain() }
+  })
+
+  course.add_onsets(plan, _ => true)
+  course
+}
+
+fn Course.new(plan: Plan, band: Gauge, rows: [u8]) -> Course {
   readings = Trace(band, rows)
   runs = readings.runs()
   var course = Course {
@@ -50,7 +91,11 @@ pub fn Course.levels(self) -> List<Int> {
   })
 }
 
-pub fn Course.calm_rows(self) -> List<Bool> { @bursts.map(height => height == 0.0) }
+// If hardly any rows are calm, they're no guide to the noise of the rest, so all count as calm.
+pub fn Course.calm_rows(self) -> List<Bool> {
+  calm = @bursts.map(height => height == 0.0)
+  if 4 * calm.count(is_calm => is_calm) < calm.size { List.filled(calm.size, true) } else { calm }
+}
 
 fn jumps_between(runs: [Rows], whole: Trace, top: Trace) -> List<Jump> {
   var jumps = List<Jump>()
@@ -62,7 +107,8 @@ fn jumps_between(runs: [Rows], whole: Trace, top: Trace) -> List<Jump> {
     if height == 0.0 { continue }
 
     lean = (top.mean(after) - top.mean(before)) / height - 1.0
-    jumps.push(Jump { row, height, slack: whole.pace * F64(after.end - before.first), lean })
+    slack = whole.pace * F64(after.end - before.first)
+    jumps.push(Jump { row, height, doubt: whole.doubt(before, after), slack, lean })
   }
 
   jumps
@@ -84,6 +130,7 @@ fn Course.pair_edges(edit self) {
       ..greater,
       height: first.height + second.height,
       slack: first.slack + second.slack,
+      is_rest: true,
     }
 
     if rest.height.abs() > rest.slack { @steps.insert(at, rest) }
@@ -114,15 +161,49 @@ fn Course.height_between(self, first: Jump, second: Jump) -> F64? {
   mismatch = (first.height + second.height).abs()
   is_matched = mismatch <= min(first.slack + second.slack, least)
   height = if is_matched { least + mismatch / 2.0 } else { least }
-  is_sure = height >= @readings.sure_height()
-  is_burst = if second.row - first.row <= 2 * @readings.span {
-    is_sure or is_matched
-  } else {
-    is_sure and (first.lean - second.lean).abs() < same_lean
-  }
-
-  if not is_burst { return none }
+  is_close = second.row - first.row <= 2 * @readings.span
+  doubt = (first.doubt + second.doubt) / 2.0 * if is_close { 1.0 } else { 1.1 }
+  is_sure = (first.is_sure() and second.is_sure()) or (is_matched and height >= doubt)
+  if not is_sure or not (is_close or (first.lean - second.lean).abs() < same_lean) { return none }
   if first.height > 0.0 { height } else { -height }
+}
+
+// Takes steps near the ends for edges of bursts that the ends cut off, where `is_burst` agrees.
+fn Course.add_cut_off(edit self, is_burst: fn(Jump, Rows, F64) -> Bool) {
+  for is_start in [true, false] {
+    var left = List<Jump>()
+    for step in if is_start { copy @steps } else { @steps.reversed() } {
+      (rows, height) = if is_start {
+        (Rows { first: 0, end: step.row }, -step.height)
+      } else {
+        (Rows { first: step.row, end: @bursts.size }, step.height)
+      }
+
+      if is_burst(step, rows, height) and @is_brief(rows, height) {
+        lift(edit @bursts[rows.first..rows.end], height)
+      } else {
+        left.push(step)
+      }
+    }
+
+    @steps = left.sorted_by(step => step.row)
+  }
+}
+
+// A burst that begins suddenly and fades slowly looks just like a step up. So the first rows of a
+// step count as a burst, unless it may only be the end of a dip.
+fn Course.add_onsets(edit self, plan: Plan, is_onset: fn(Jump) -> Bool) {
+  var last_height = 0.0
+  for step in @steps.filter(one => one.is_plain()) {
+    follows_dip = step.height < -2.0 * last_height
+      or @bursts[..step.row].last_items(@longest_burst).any(height => height < 0.0)
+    if step.height > 0.0 and not follows_dip and is_onset(step) {
+      end = min(step.row + min(onset_rows, plan.max_interference_width()), @bursts.size)
+      lift(edit @bursts[step.row..end], step.height)
+    }
+
+    last_height = step.height
+  }
 }
 
 // Whether a burst in these rows would be within the limits, along with those that are in them.

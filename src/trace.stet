@@ -27,16 +27,15 @@ pub fn Trace.new(band: Gauge, rows: [u8]) -> Trace {
 
 pub fn Trace.size(self) -> Int { @total_before.size - 1 }
 
-// Wandering hardly ever seems to jump as far as this.
-pub fn Trace.sure_height(self) -> F64 {
-  @pace * F64(@span) + 4.0 * @noise * (2.0 / F64(@span)).sqrt()
+// Wandering and noise seldom put the means of two neighboring runs as far apart as this.
+pub fn Trace.doubt(self, before: Rows, after: Rows) -> F64 {
+  (first, second) = (F64(before.count()), F64(after.count()))
+  @pace * (first + second) / 2.0 + 4.0 * @noise * (1.0 / first + 1.0 / second).sqrt()
 }
 
-inline fn Trace.total(self, rows: Rows) -> F64 {
-  F64(@total_before[rows.end] - @total_before[rows.first])
+pub fn Trace.mean(self, rows: Rows) -> F64 {
+  F64(@total_before[rows.end] - @total_before[rows.first]) / F64(rows.count())
 }
-
-pub fn Trace.mean(self, rows: Rows) -> F64 { @total(rows) / F64(rows.count()) }
 
 // The level in each row of a run that has no jumps.
 pub fn Trace.smoothed(self, run: Rows) -> List<F64> {
