@@ -2,7 +2,7 @@
 // channels, and those are measured without the level, so this begins with a guess.
 import ./gauge { Gauge, Voter }
 import ./level { Course }
-import ./noise { least_variance, scale, Survey }
+import ./noise { least_variance, Noise, scale, Survey }
 import ./plan { Plan }
 import ./trail { Surroundings }
 
@@ -60,7 +60,7 @@ fn under_mask(
   // Bright bursts spoil the guess, and it's then worth another try with what was measured.
   guess = Gauge(mask.size, live.map(channel => tallies[channel].guess(channel, count)))
   var found = without_level(columns, is_live, level.follow(plan, guess, around))
-  measured = gauge_of(found.survey, live)
+  measured = improved(guess, found.survey)
   if not guess.is_like(measured) {
     found = without_level(columns, is_live, level.follow(plan, measured, around))
   }
@@ -98,10 +98,12 @@ fn Tally.guess(self, channel: Int, rows: Int) -> Voter {
   Voter { channel, baseline: scale * @sum / rows, variance }
 }
 
-fn gauge_of(survey: Survey, channels: [Int]) -> Gauge {
-  Gauge(survey.noises.size, channels.map(channel => {
-    measured = survey.noises[channel]
-    Voter { channel, baseline: measured.baseline, variance: measured.variance }
+// A wide pulse adds more to the variance that was measured, and a spark to the one that was
+// guessed.
+fn improved(guess: Gauge, survey: Survey) -> Gauge {
+  Gauge(survey.noises.size, guess.voters.map(voter => {
+    Noise { baseline, variance, .. } = survey.noises[voter.channel]
+    Voter { ..voter, baseline, variance: min(variance, voter.variance) }
   }))
 }
 

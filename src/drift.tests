@@ -54,6 +54,26 @@ test "a pulse with a long delay keeps its strength, wherever it is and however t
     and 0.9 < found.strength() / alone.strength() < 1.1
 }
 
+test "a bright pulse has no echo, even if it's faint in each channel and a boundary cuts it" {
+  var observed = sky.noisy(1024, 400, 1)
+  observed.add_pulse(time: 80, delay: 240, width: 16, height: each(8, 12, 40))
+  expect candidates(observed).map(one => (one.time, Int(one.delay))) == [(80, 240)]
+}
+
+test "such a pulse hardly moves what the channels that it hasn't reached measure" {
+  plan = Plan(request(256))
+  var observed = sky.noisy(256, 256, 1)
+  before = stretch.clean(plan, observed.cells, 256)
+  observed.add_pulse(time: 128, delay: 320, width: 16, height: each(8, 12, 40))
+  after = stretch.clean(plan, observed.cells, 256)
+
+  // These are the rows before it, in the bottom half of the band.
+  [was, is_now] = [before, after].map(
+    channels => channels[128..].sum(one => one.values[..100].sum(value => Int(value)))
+  ) else panic("there are two")
+  expect (is_now - was).abs() < 128 * 100 * scale / 20
+}
+
 test "wandering doesn't count toward a channel's noise" {
   plan = Plan(request(32))
   steady = stretch.clean(sky.plan_for(32, [0]), sky.noisy(32, 256, 1).cells, 256)
