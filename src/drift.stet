@@ -58,11 +58,11 @@ fn under_mask(
   }
 
   // Bright bursts spoil the guess, and it's then worth another try with what was measured.
-  guess = Gauge(mask.size, live.map(channel => tallies[channel].guess(channel, count)))
-  var found = without_level(columns, is_live, level.follow(plan, guess, around))
+  guess = Gauge { voters: live.map(channel => tallies[channel].guess(channel, count)) }
+  var found = without_level(columns, is_live, level.follow(plan, guess, columns, around))
   measured = improved(guess, found.survey)
   if not guess.is_like(measured) {
-    found = without_level(columns, is_live, level.follow(plan, measured, around))
+    found = without_level(columns, is_live, level.follow(plan, measured, columns, around))
   }
 
   for channel in live {
@@ -101,10 +101,12 @@ fn Tally.guess(self, channel: Int, rows: Int) -> Voter {
 // A wide pulse adds more to the variance that was measured, and a spark to the one that was
 // guessed.
 fn improved(guess: Gauge, survey: Survey) -> Gauge {
-  Gauge(survey.noises.size, guess.voters.map(voter => {
+  voters = guess.voters.map(voter => {
     Noise { baseline, variance, .. } = survey.noises[voter.channel]
     Voter { ..voter, baseline, variance: min(variance, voter.variance) }
-  }))
+  })
+
+  Gauge { voters }
 }
 
 data Leveled { levels: List<i32>, survey: Survey }
@@ -138,8 +140,15 @@ fn without_level(columns: [List<u8>], is_live: [Bool], course: Course) -> Levele
 
   // The baselines have the mean of what was left in. The rows share even a fraction of that, which
   // would add up in a wide sum of many channels.
-  shares = List.filled_by(levels.size + 1, row => total * row / count)
-  taken = List.filled_by(levels.size, row => i32(levels[row] - (shares[row + 1] - shares[row])))
+  (mean, fraction) = (total.floor_div(count), total.floor_mod(count))
+  var taken = List.filled(levels.size, i32(0)), owed = 0
+  for row, height in levels {
+    owed += fraction
+    extra = if owed >= count { 1 } else { 0 }
+    owed -= extra * count
+    taken[row] = i32(height - mean - extra)
+  }
+
   Leveled { levels: taken, survey }
 }
 

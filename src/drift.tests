@@ -31,7 +31,12 @@ test "wandering gives no candidates and no masks, in a stream of any length" (
   rows: u16,
 ) {
   observed = sky.wandering(2 << (size_power % 7), zigzag(rows % 800, runs), rows)
-  expect events_of(Plan(request(observed.channels)), observed).all(event => event is :searched(_))
+  events = events_of(Plan(request(observed.channels)), observed)
+
+  // In just a few rows, some channels look loud by chance, with or without `drift`.
+  expect events.all(
+    event => event is :searched(_) or (event is :mask(_, _) and observed.rows() < 32)
+  )
 }
 
 test "a pulse with a long delay keeps its strength, wherever it is and however the level wanders" (

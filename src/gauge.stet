@@ -6,43 +6,18 @@ import ./noise { Baseline, scale }
 // rows to all the others.
 const plain_deviations = 4
 
-// No value of a channel with this baseline is ever that near.
-const no_say = 1 << 20
-
 // A pulse that's fainter than that in each channel can still be bright in all, and would do the
-// same between the top of the band and the bottom. So the band is read in up to this many sections,
-// each of at least as many voters, and one that stands out from the rest is left out.
+// same between the top of the band and the bottom. So a band with enough voters for four sections
+// is read in sections, and one that stands out from the rest is left out.
+const section_voters = 16
 const max_sections = 16
 
 pub data Voter { channel: Int, baseline: Baseline, variance: Int }
 
-// Some neighboring channels, and the standard deviation of their voters' mean.
-data Section { first: Int, end: Int, deviation: Int }
-
-pub type Gauge {
-  pub readonly voters: List<Voter>,
-  baselines: List<i32>,  // for every channel
-  reach: i32,
-  sections: List<Section>,
-} where voters.size > 0
-
-pub fn Gauge.new(channels: Size, voters: [Voter]) -> Gauge {
-  var baselines = List.filled(channels, i32(no_say))
-  for voter in voters { baselines[voter.channel] = i32(voter.baseline) }
-
-  typical = noise.median(voters.map(voter => voter.variance)) else panic("there are no voters")
-  count = (voters.size / max_sections).clamp(1, max_sections)
-  sections = List.filled_by(count, at => {
-    own = voters[voters.size * at / count..voters.size * (at + 1) / count]
-    deviation = own.sum(voter => voter.variance).isqrt().ceil_div(own.size)
-    Section { first: own[0].channel, end: own[own.size - 1].channel + 1, deviation }
-  })
-
-  Gauge { voters, baselines, reach: i32(plain_deviations * typical.isqrt()), sections }
-}
+pub data Gauge { voters: List<Voter> } where voters.size > 0
 
 pub fn Gauge.top_half(self) -> Gauge {
-  Gauge(@baselines.size, @voters.first_items(@voters.size.ceil_div(2)))
+  Gauge { voters: @voters.first_items(@voters.size.ceil_div(2)) }
 }
 
 // The standard deviation of an average voter.
@@ -61,93 +36,135 @@ pub fn Gauge.is_like(self, other: Gauge) -> Bool {
 }
 
 // For each row, how far its plain values are above their baselines, on average.
-pub simd fn Gauge.readings(self, rows: [u8]) -> List<Int> {
-  var readings = List<Int>(), level: i32 = 0, parts = @sections.map(_ => Near {})
-  readings.reserve(rows.size / @baselines.size)
-  for row in rows.chunks(@baselines.size) {
-    var near = @read(row, level, edit parts)
-    if 2 * near.count < @voters.size {
-      level = @median_of(row, level)
-      near = @read(row, level, edit parts)
-    }
+pub fn Gauge.readings(self, columns: [List<u8>]) -> List<i32> {
+  typical = noise.median(@voters.map(voter => voter.variance)) else panic("there are no voters")
+  reach = i32(plain_deviations * typical.isqrt())
+  var centers = all_of(columns, @voters).means()
 
-    // After a long move, the values that were out of reach were all on one side.
-    if near.count < @voters.size and 4 * near.mean().abs() > @reach {
-      level += near.mean()
-      near = @read(row, level, edit parts)
-    }
-
-    level += @without_outliers(near, parts).mean()
-    readings.push(level)
+  sections = @sections()
+  var parts = sections.map(voters => near_to(columns, voters, centers, reach))
+  var all = merged(parts), readings = all.means()
+  if @move_centers(edit centers, columns, all, readings, reach) {
+    parts = sections.map(voters => near_to(columns, voters, centers, reach))
+    readings = merged(parts).means()
   }
 
+  if sections.size > 1 { leave_out_outliers(edit readings, sections, parts) }
   readings
 }
 
-// Of two in the middle, it's the one that's nearer to `level`.
-fn Gauge.median_of(self, row: [u8], level: i32) -> i32 {
-  heights = @voters.map(voter => scale * i32(row[voter.channel]) - i32(voter.baseline)).sorted()
-  (low, high) = (heights[(heights.size - 1) / 2], heights[heights.size / 2])
-  if level - low <= high - level { low } else { high }
+fn Gauge.sections(self) -> List<[Voter]> {
+  size = @voters.size
+  count = if size < 4 * section_voters { 1 } else { min(size / section_voters, max_sections) }
+  List.filled_by(count, at => @voters[size * at / count..size * (at + 1) / count])
 }
 
-// Some values, and how far they're above a level in all.
-data Near { count: i32 = 0, total: i32 = 0 }
-
-inline fn Near.mean(self) -> i32 { (@total + @count / 2).floor_div(@count) }
-
-inline fn Near.add(edit self, other: Near) {
-  @count += other.count
-  @total += other.total
-}
-
-// Finds the values that are near a level, in each section and in all.
-inline fn Gauge.read(self, row: [u8], level: i32, edit parts: [Near]) -> Near {
-  var all = Near {}
-  for at, Section { first, end, .. } in @sections {
-    parts[at] = near_to(row[first..end], @baselines[first..end], level, @reach)
-    all.add(parts[at])
-  }
-
-  all
-}
-
-inline fn Gauge.without_outliers(self, all: Near, parts: [Near]) -> Near {
-  if parts.size < 4 { return all }
-  mean = Int(all.mean())
-  for at, part in parts {
-    if (part.total - mean * part.count).abs() > 3 * @sections[at].deviation * part.count {
-      return @near_the_middle(parts)
+// A few bright values can pull a row's mean away from the rest. This moves those centers back, and
+// says whether there were any.
+fn Gauge.move_centers(
+  self,
+  edit centers: [i32],
+  columns: [List<u8>],
+  near: Near,
+  means: [i32],
+  reach: i32,
+) -> Bool {
+  var has_moved = false
+  for row, count in near.counts {
+    if count == @voters.size { continue }
+    if 2 * count < @voters.size {
+      centers[row] = @median_in(columns, row, last: centers[max(row - 1, 0)])
+      has_moved = true
+    } else if 4 * (means[row] - centers[row]).abs() > reach {
+      centers[row] = means[row]
+      has_moved = true
     }
   }
 
-  all
+  has_moved
+}
+
+// Of two in the middle, it's the one that's nearer to the last row's.
+fn Gauge.median_in(self, columns: [List<u8>], row: Int, last: i32) -> i32 {
+  heights = @voters.map(voter => height_of(columns[voter.channel][row], voter.baseline)).sorted()
+  (low, high) = (heights[(heights.size - 1) / 2], heights[heights.size / 2])
+  if last - low <= high - last { low } else { high }
+}
+
+inline fn height_of(value: u8, baseline: Baseline) -> i32 { scale * i32(value) - i32(baseline) }
+
+// For each row, how many values are near its center, and the total of their heights.
+data Near { counts: List<i32>, totals: List<i32> }
+
+simd fn all_of(columns: [List<u8>], voters: [Voter]) -> Near {
+  var totals = List.filled(columns[0].size, i32(-voters.sum(voter => voter.baseline)))
+  for voter in voters {
+    for row, value in columns[voter.channel][..totals.size] { totals[row] += scale * i32(value) }
+  }
+
+  Near { counts: List.filled(totals.size, i32(voters.size)), totals }
+}
+
+simd fn near_to(columns: [List<u8>], voters: [Voter], centers: [i32], reach: i32) -> Near {
+  var counts = List.filled(centers.size, i32(0)), totals = List.filled(centers.size, i32(0))
+  (lows, highs) = (centers.map(center => center - reach), centers.map(center => center + reach))
+  for Voter { channel, baseline, .. } in voters {
+    for row, value in columns[channel][..centers.size] {
+      height = height_of(value, baseline)
+      (low, high) = (lows[row], highs[row])
+      is_near = low <= height <= high
+      counts[row] += if is_near { 1 } else { 0 }
+      totals[row] += if is_near { height } else { 0 }
+    }
+  }
+
+  Near { counts, totals }
+}
+
+simd fn merged(parts: [Near]) -> Near {
+  var counts = copy parts[0].counts, totals = copy parts[0].totals
+  for part in parts[1..] {
+    for row, count in part.counts[..counts.size] { counts[row] += count }
+    for row, total in part.totals[..totals.size] { totals[row] += total }
+  }
+
+  Near { counts, totals }
+}
+
+// It's 0 for a row with no values.
+simd fn Near.means(self) -> List<i32> {
+  totals = @totals[..@counts.size]
+  var means = List.filled(totals.size, i32(0))
+  for row, count in @counts {
+    means[row] = i32(
+      (F64(totals[row]) / F64(max(count, 1)) + 0.5).floor()
+        .to_int_clamped(-255 * scale, 255 * scale)
+    )
+  }
+
+  means
 }
 
 // Keeps the sections that are near the middle half of them. So it keeps all of a band that's tilted
 // or split in two, and doesn't flit between its sides.
-fn Gauge.near_the_middle(self, parts: [Near]) -> Near {
-  means = parts.filter(part => part.count > 0).map(part => part.mean()).sorted()
-  (low, high) = (means[means.size / 4], means[means.size - 1 - means.size / 4])
-  var kept = Near {}
-  for at, part in parts {
-    reach = 2 * @sections[at].deviation
-    if part.count > 0 and low - reach <= part.mean() <= high + reach { kept.add(part) }
+fn leave_out_outliers(edit readings: [i32], sections: [[Voter]], parts: [Near]) {
+  deviations =
+    sections.map(voters => i32(voters.sum(voter => voter.variance).isqrt().ceil_div(voters.size)))
+  means = parts.map(part => part.means())
+  var is_even = List.filled(readings.size, true)
+  for at, deviation in deviations {
+    for row, mean in means[at] {
+      if (mean - readings[row]).abs() > 3 * deviation { is_even[row] = false }
+    }
   }
 
-  kept
-}
-
-inline fn near_to(row: [u8], baselines: [i32], level: i32, reach: i32) -> Near {
-  require row.size == baselines.size
-
-  var count: i32 = 0, total: i32 = 0
-  for channel, value in row {
-    above = scale * i32(value) - baselines[channel] - level
-    is_near = -reach <= above <= reach
-    count += if is_near { 1 } else { 0 }
-    total += if is_near { above } else { 0 }
+  for row, edit reading in readings {
+    if is_even[row] { continue }
+    present = List.filled_by(parts.size, at => at).filter(at => parts[at].counts[row] > 0)
+    ordered = present.map(at => means[at][row]).sorted()
+    (low, high) = (ordered[ordered.size / 4], ordered[ordered.size - 1 - ordered.size / 4])
+    kept =
+      present.filter(at => low - 2 * deviations[at] <= means[at][row] <= high + 2 * deviations[at])
+    reading = i32(kept.sum(at => parts[at].totals[row]) / kept.sum(at => parts[at].counts[row]))
   }
-
-  Near { count, total }
 }

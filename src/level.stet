@@ -3,6 +3,7 @@
 import ./gauge { Gauge }
 import ./plan { Plan }
 import ./series { Rows }
+import ./stretch
 import ./trace { Trace }
 import ./trail { Surroundings }
 
@@ -41,8 +42,8 @@ pub type Course {
 
 // The course of a stretch. Its heights all come from its own rows, since the channels that are read
 // may be masked in the others. Those only say whether a step is the edge of a burst.
-pub fn follow(plan: Plan, band: Gauge, around: Surroundings) -> Course {
-  var course = Course(plan, band, around.rows)
+pub fn follow(plan: Plan, band: Gauge, columns: [List<u8>], around: Surroundings) -> Course {
+  var course = Course(plan, band, columns)
   if course.steps.is_empty() { return course }
 
   wider = in_surroundings(plan, band, around)
@@ -56,7 +57,8 @@ pub fn follow(plan: Plan, band: Gauge, around: Surroundings) -> Course {
 
 // The course of a stretch together with the rows on each side of it.
 fn in_surroundings(plan: Plan, band: Gauge, around: Surroundings) -> Course {
-  var course = Course(plan, band, concat([around.before, around.rows, around.after]))
+  bytes = concat([around.before, around.rows, around.after])
+  var course = Course(plan, band, stretch.transposed(bytes, plan.channels))
   span = course.readings.span
   course.add_cut_off((edge, rows, _) => {
     if rows.count() <= 2 * span { edge.is_sure() } else { edge.is_plain() }
@@ -66,19 +68,23 @@ fn in_surroundings(plan: Plan, band: Gauge, around: Surroundings) -> Course {
   course
 }
 
-fn Course.new(plan: Plan, band: Gauge, rows: [u8]) -> Course {
-  readings = Trace(band, rows)
+fn Course.new(plan: Plan, band: Gauge, columns: [List<u8>]) -> Course {
+  readings = Trace(band, columns)
   runs = readings.runs()
   var course = Course {
-    readings,
     longest_burst: plan.max_interference_width() + readings.span,  // Noise can move a faint edge.
-    smoothed: runs.flat_map(run => readings.smoothed(run)),
+    smoothed: List.filled(readings.size(), 0.0),
     bursts: List.filled(readings.size(), 0.0),
     steps: if runs.size == 1 {
       []
     } else {
-      jumps_between(runs, readings, Trace(band.top_half(), rows))
+      jumps_between(runs, readings, Trace(band.top_half(), columns))
     },
+    readings,
+  }
+
+  for run in runs {
+    course.readings.smooth(run, edit course.smoothed[run.first..run.end])
   }
 
   course.pair_edges()

@@ -150,7 +150,7 @@ fn calm_rows(plan: Plan, columns: [List<u8>], overall: Survey) -> List<Bool> {
 }
 
 // Returns each channel's values. It takes a few rows at a time, which then stay in the cache.
-fn transposed(rows: [u8], channels: Size) -> List<List<u8>> {
+pub fn transposed(rows: [u8], channels: Size) -> List<List<u8>> {
   require channels > 0
   claim result.size == channels
   claim every channel, column in result { column == column_of(rows, channels, channel) }
@@ -207,13 +207,16 @@ pub fn leveled(plan: Plan, raw: [u8], measured: Noise) -> Channel {
   }
 }
 
-fn following(plan: Plan, raw: [u8], measured: Noise, levels: [i32]) -> Channel {
+simd fn following(plan: Plan, raw: [u8], measured: Noise, levels: [i32]) -> Channel {
   require levels.size == raw.size and raw.size <= plan.stretch_rows
   claim result.holds(plan, raw) and result.levels == levels
 
-  var values =
-    List.filled_by(raw.size, row => i16(scale * Int(raw[row]) - measured.baseline - levels[row]))
-  values.grow_to(plan.stretch_rows, 0)
+  var values = List.filled(plan.stretch_rows, i16(0))
+  baseline = i32(measured.baseline)
+  for row, value in raw {
+    values[row] = i16(scale * i32(value) - baseline - levels[row])
+  }
+
   Channel {
     is_masked: false,
     values,

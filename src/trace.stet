@@ -1,6 +1,6 @@
 // A gauge's readings, and where they jump by more than noise and wandering can explain.
 import ./gauge { Gauge }
-import ./series { Rows, running_totals }
+import ./series { Rows }
 
 // A jump is this many standard deviations high, so a steady band has hardly any.
 const least_deviations = 5.0
@@ -9,20 +9,27 @@ const least_deviations = 5.0
 const least_beyond_wandering = 2.5
 
 pub type Trace {
-  total_before: List<Int>,
+  total_before: List<F64>,  // These are whole numbers, and exact.
   noise: F64,               // of one reading
   pub readonly pace: F64,   // the most that the level wanders in a row
   pub readonly span: Size,  // the level is averaged over this many rows on each side
 }
 
-pub fn Trace.new(band: Gauge, rows: [u8]) -> Trace {
+pub fn Trace.new(band: Gauge, columns: [List<u8>]) -> Trace {
   noise = band.channel_noise() / F64(band.voters.size).sqrt()
   pace = band.channel_noise() / 100.0
 
   // A longer span takes less from a pulse. With this one, what's left of the sharpest turn that
   // wandering can make has a strength of 1.6.
   span = (5.0 * noise / pace).pow(2.0 / 3.0).round().to_int() else panic("it's 3 to 63")
-  Trace { total_before: running_totals(band.readings(rows)), noise, pace, span }
+  readings = band.readings(columns)
+  var total_before = List.filled(readings.size + 1, 0.0), total = 0
+  for row, reading in readings {
+    total += reading
+    total_before[row + 1] = F64(total)
+  }
+
+  Trace { total_before, noise, pace, span }
 }
 
 pub fn Trace.size(self) -> Int { @total_before.size - 1 }
@@ -34,15 +41,27 @@ pub fn Trace.doubt(self, before: Rows, after: Rows) -> F64 {
 }
 
 pub fn Trace.mean(self, rows: Rows) -> F64 {
-  F64(@total_before[rows.end] - @total_before[rows.first]) / F64(rows.count())
+  (@total_before[rows.end] - @total_before[rows.first]) / F64(rows.count())
+}
+
+// A run's running totals, which stand still for a span beyond each of its ends.
+fn Trace.padded_totals(self, run: Rows) -> List<F64> {
+  var totals = List.filled(@span, @total_before[run.first])
+  totals.reserve(run.count() + @span + 1)
+  totals.extend(@total_before[run.first..run.end])
+  totals.grow_by(@span + 1, @total_before[run.end])
+  totals
 }
 
 // The level in each row of a run that has no jumps.
-pub fn Trace.smoothed(self, run: Rows) -> List<F64> {
-  List.filled_by(run.count(), at => {
-    row = run.first + at
-    @mean(Rows { first: max(row - @span, run.first), end: min(row + @span + 1, run.end) })
-  })
+pub fn Trace.smooth(self, run: Rows, edit levels: [F64]) {
+  require levels.size == run.count()
+
+  totals = @padded_totals(run)
+  for at, edit level in levels {
+    count = min(at, @span) + 1 + min(run.count() - 1 - at, @span)
+    level = (totals[at + 2 * @span + 1] - totals[at]) / F64(count)
+  }
 }
 
 // Cuts the rows at each jump, and returns the runs between those, in order.
@@ -59,37 +78,45 @@ pub fn Trace.runs(self) -> List<Rows> {
   runs
 }
 
-data Clearest { row: Int? = none, variance: F64 }
-
 // This compares a span of rows on one side with as many on the other, and also with fewer, since a
 // burst can be brief.
 fn Trace.clearest_jump(self, run: Rows) -> Int? {
-  var best = Clearest { variance: (least_deviations * @noise).powi(2) }
-  @try_jumps(run, @span, @span, edit best)
-  var count = 1
-  while 2 * count <= @span {
-    @try_jumps(run, @span, count, edit best)
-    @try_jumps(run, count, @span, edit best)
-    count *= 2
+  totals = @padded_totals(run)
+  var scores = List.filled(run.count(), 0.0)
+  @score_jumps(edit scores, totals, @span, @span)
+  for third in 0..3 {
+    count = F64(@span).pow(F64(third) / 3.0).round().to_int() else panic("it's within the span")
+    @score_jumps(edit scores, totals, @span, count)
+    @score_jumps(edit scores, totals, count, @span)
   }
 
-  best.row
+  least = (least_deviations * @noise).powi(2)
+  if not scores.any(score => score > least) { return none }
+  run.first + try scores.find_max_by(score => score)
 }
 
-fn Trace.try_jumps(self, run: Rows, rows_before: Size, rows_after: Size, edit best: Clearest) {
-  totals = @total_before[run.first..run.end + 1]
-  for at in 1..totals.size - 1 {
-    (first, end) = (max(at - rows_before, 0), min(at + rows_after, totals.size - 1))
-    (before, after) = (at - first, end - at)
+// A row's score is the square of the noise in which a jump there would be one deviation high.
+simd fn Trace.score_jumps(
+  self,
+  edit scores: [F64],
+  totals: [F64],
+  rows_before: Size,
+  rows_after: Size,
+) {
+  require scores.size <= 1 << 16
 
-    // Nearly every row fails the first test, which is put so that it needs no division.
-    contrast = F64((totals[end] - totals[at]) * before - (totals[at] - totals[first]) * after)
-    weight = F64(before * after * (before + after))
-    if contrast * contrast <= best.variance * weight { continue }
-
-    wandering = @pace * weight / 2.0
-    if contrast.abs() > wandering + least_beyond_wandering * @noise * weight.sqrt() {
-      best = Clearest { row: run.first + at, variance: contrast * contrast / weight }
-    }
+  size = scores.size
+  earlier = totals[@span - rows_before..][..size]
+  here = totals[@span..][..size]
+  later = totals[@span + rows_after..][..size]
+  (pace, least) = (@pace, (least_beyond_wandering * @noise).powi(2))
+  (most_before, most_after) = (i32(rows_before), i32(rows_after))
+  for at in 1..size {
+    (before, after) = (F64(min(i32(at), most_before)), F64(min(i32(size - at), most_after)))
+    weight = before * after * (before + after)
+    contrast = ((later[at] - here[at]) * before - (here[at] - earlier[at]) * after).abs()
+    beyond = contrast - pace * weight / 2.0
+    score = if beyond * beyond.abs() > least * weight { contrast * contrast / weight } else { 0.0 }
+    scores[at] = if score > scores[at] { score } else { scores[at] }
   }
 }
