@@ -11,6 +11,7 @@ pub data Steadied {
   is_live: List<Bool>,
   levels: List<i32>,  // what's taken from each row of the live channels, scaled
   survey: Survey,     // of what that leaves
+  band: Gauge?,       // none if no unmasked channel is live
 }
 
 pub fn measure(plan: Plan, around: Surroundings, columns: [List<u8>]) -> Steadied {
@@ -23,14 +24,32 @@ pub fn measure(plan: Plan, around: Surroundings, columns: [List<u8>]) -> Steadie
 
   // The first mask is chosen while loud channels still blur the level, so it can miss some others.
   for _ in 0..2 {
-    noises = steadied.survey.noises
-    mask =
-      noise.choose_mask(plan, steadied.survey, near => trail.leads_on(plan, around, noises, near))
+    mask = steadied.next_mask(plan, around)
     if mask == steadied.mask { break }
     steadied = under_mask(plan, around, columns, tallies, mask)
   }
 
   steadied
+}
+
+// A burst's trail is followed above the level. That's only worth working out if one seems alone.
+fn Steadied.next_mask(self, plan: Plan, around: Surroundings) -> List<Bool> {
+  claim every channel in 0..plan.channels {
+    if plan.is_listed[channel] { result[channel] }
+  }
+
+  if_alone = noise.choose_mask(plan, @survey, _ => false)
+  if if_alone == plan.is_listed { return if_alone }
+  if if_alone == noise.choose_mask(plan, @survey, _ => true) { return if_alone }
+
+  levels = if @band is some(band) {
+    level.in_surroundings(plan, band, around).levels()
+  } else {
+    List.filled((around.before.size + around.rows.size + around.after.size) / plan.channels, 0)
+  }
+
+  leveled = Surroundings { ..around, levels }
+  noise.choose_mask(plan, @survey, near => trail.leads_on(plan, leveled, @survey.noises, near))
 }
 
 // This starts afresh, so that a masked channel has as little say as a listed one.
@@ -54,6 +73,7 @@ fn under_mask(
       is_live,
       levels: List.filled(count, i32(0)),
       survey: noise.survey(columns),
+      band: none,
     }
   }
 
@@ -69,7 +89,13 @@ fn under_mask(
     keep_in_range(edit found.levels, columns[channel], found.survey.noises[channel].baseline)
   }
 
-  Steadied { mask, is_live, levels: found.levels, survey: found.survey }
+  Steadied {
+    mask,
+    is_live,
+    levels: found.levels,
+    survey: found.survey,
+    band: improved(guess, found.survey),
+  }
 }
 
 // What can be told of a channel before the level is known.

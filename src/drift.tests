@@ -100,6 +100,18 @@ test "a masked channel has no say in the level, whether or not it's listed" (see
     and events_of(Plan(request(16)), observed) == expected
 }
 
+test "wandering neither gets a pulse on a boundary masked, nor a lone burst left in" {
+  // The level is ten deviations from its mean at the boundary, and still moving away.
+  plan = Plan(Request { ..request(16), delays: [8000], max_width: 256 })
+  pace = each(-0.01, 0.01)
+  var observed = sky.wandering(16, List.filled_by(8192, row => pace * F64(row)), 1, deviation: 1.0)
+  time = 3800 - observed.arrival(0, 8000, 2)
+  observed.add_in(first: 2, count: 3, time, delay: 8000, width: 256, height: 16)
+  observed.add_in(first: 12, count: 1, time: 3830, delay: 0, width: 256, height: 16)
+  masks = events_of(plan, observed).filter(event => event is :mask(_, _))
+  expect masks == [:mask(0, [12]), :mask(4096, [])]
+}
+
 test "dead channels have no say in the level, and stay silent" {
   (channels, live) = each((4, 3), (32, 24), (32, 8))
   var observed = sky.wandering(channels, zigzag(256, []), 1)

@@ -56,7 +56,7 @@ pub fn follow(plan: Plan, band: Gauge, columns: [List<u8>], around: Surroundings
 }
 
 // The course of a stretch together with the rows on each side of it.
-fn in_surroundings(plan: Plan, band: Gauge, around: Surroundings) -> Course {
+pub fn in_surroundings(plan: Plan, band: Gauge, around: Surroundings) -> Course {
   bytes = concat([around.before, around.rows, around.after])
   var course = Course(plan, band, stretch.transposed(bytes, plan.channels))
   span = course.readings.span

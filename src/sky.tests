@@ -23,11 +23,11 @@ pub fn noisy(channels: Int, rows: Int, seed: Int) -> Sky {
 }
 
 // The same noise, with a level added to each row before it's rounded.
-pub fn wandering(channels: Int, levels: [F64], seed: Int) -> Sky {
+pub fn wandering(channels: Int, levels: [F64], seed: Int, deviation: F64 = 4.0) -> Sky {
   var rng = random.new(seed), cells = List<u8>()
   for level in levels {
     for _ in 0..channels {
-      cells.push(u8((100.0 + level + 4.0 * rng.normal()).round().to_int_clamped(0, 255)))
+      cells.push(u8((100.0 + level + deviation * rng.normal()).round().to_int_clamped(0, 255)))
     }
   }
 

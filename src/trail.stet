@@ -8,7 +8,12 @@ import ./series { Rows, running_totals }
 const slack = 2
 
 // A stretch's rows, and up to a stretch of the stream on each side of them.
-pub data Surroundings { before: [u8], rows: [u8], after: [u8] }
+pub data Surroundings {
+  before: [u8],
+  rows: [u8],
+  after: [u8],
+  levels: [Int] = [],  // with `drift`, the band's level in each of all those rows
+}
 
 // Whether one of a channel's bursts has enough company, along some sweep, not to count as alone.
 pub fn leads_on(plan: Plan, around: Surroundings, noises: [Noise], near: Neighborhood) -> Bool {
@@ -74,10 +79,12 @@ fn powers(
 ) -> List<Int> {
   List.filled_by(rows.count(), at => {
     values = around.row(plan, rows.first + at) else return 0
-    var excess = scale * Int(values[channel]) - noises[channel].baseline
+    drift = around.level(plan, rows.first + at)
+    var excess = scale * Int(values[channel]) - noises[channel].baseline - drift
     if not is_clear(excess, noises[channel]) { return 0 }
 
-    level = near.far.map(far => scale * Int(values[far]) - noises[far].baseline).min() else 0
+    level =
+      near.far.map(far => scale * Int(values[far]) - noises[far].baseline - drift).min() else 0
     excess -= max(level, 0)
     if is_clear(excess, noises[channel]) { excess * excess } else { 0 }
   })
@@ -96,4 +103,8 @@ fn Surroundings.row(self, plan: Plan, row: Int) -> [u8]? {
 
   if at < @rows.size { return @rows.slice(at, at + plan.channels) }
   @after.slice(at - @rows.size, at - @rows.size + plan.channels)
+}
+
+fn Surroundings.level(self, plan: Plan, row: Int) -> Int {
+  if plan.drift { @levels[@before.size / plan.channels + row] } else { 0 }
 }
