@@ -185,6 +185,14 @@ test "a burst in half of the band is one line of interference, and a dip there i
     == if height > 0 { [(100, 0)] } else { [] }
 }
 
+test "so is one on a boundary, that's just so bright that its values are no longer plain" {
+  height = each(-1, 1) * each(26, 30, 32, 34)
+  var observed = sky.wandering(64, zigzag(512, [110]), 1)
+  observed.add_in(first: each(0, 32), count: 32, time: 240, delay: 0, width: 40, height)
+  expect candidates(observed).map(one => (one.time, Int(one.delay)))
+    == if height > 0 { [(240, 0)] } else { [] }
+}
+
 test "a step that stays gives no pulse" (runs: List<u8>, time: u16, height: i8) {
   var observed = sky.wandering(64, zigzag(600, runs), time)
   observed.add_pulse(time % 600, delay: 0, width: 600, height / 2)

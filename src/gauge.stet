@@ -39,17 +39,31 @@ pub fn Gauge.is_like(self, other: Gauge) -> Bool {
 pub fn Gauge.readings(self, columns: [List<u8>]) -> List<i32> {
   typical = noise.median(@voters.map(voter => voter.variance)) else panic("there are no voters")
   reach = i32(plain_deviations * typical.isqrt())
-  var centers = all_of(columns, @voters).means()
+  plain_means = all_of(columns, @voters).means()
 
   sections = @sections()
+  var centers = copy plain_means
   var parts = sections.map(voters => near_to(columns, voters, centers, reach))
   var all = merged(parts), readings = all.means()
   if @move_centers(edit centers, columns, all, readings, reach) {
     parts = sections.map(voters => near_to(columns, voters, centers, reach))
-    readings = merged(parts).means()
+    all = merged(parts)
+    readings = all.means()
   }
 
   if sections.size > 1 { leave_out_outliers(edit readings, sections, parts) }
+
+  // A quarter of the band is no pulse, and counts in full. That sets in gradually from an eighth
+  // on, or the readings would flit back and forth all through a burst.
+  size = @voters.size
+  for row, count in all.counts {
+    excess = min(8 * (size - count) - size, size)
+    is_one_odd = count >= 2 and count == size - 1
+    if excess > 0 and not is_one_odd {
+      readings[row] += i32(Int(plain_means[row] - readings[row]) * excess / size)
+    }
+  }
+
   readings
 }
 
@@ -73,7 +87,7 @@ fn Gauge.move_centers(
   for row, count in near.counts {
     if count == @voters.size { continue }
     if 2 * count < @voters.size {
-      centers[row] = @median_in(columns, row, last: centers[max(row - 1, 0)])
+      centers[row] = @median_in(columns, row)
       has_moved = true
     } else if 4 * (means[row] - centers[row]).abs() > reach {
       centers[row] = means[row]
@@ -84,11 +98,10 @@ fn Gauge.move_centers(
   has_moved
 }
 
-// Of two in the middle, it's the one that's nearer to the last row's.
-fn Gauge.median_in(self, columns: [List<u8>], row: Int, last: i32) -> i32 {
-  heights = @voters.map(voter => height_of(columns[voter.channel][row], voter.baseline)).sorted()
-  (low, high) = (heights[(heights.size - 1) / 2], heights[heights.size / 2])
-  if last - low <= high - last { low } else { high }
+fn Gauge.median_in(self, columns: [List<u8>], row: Int) -> i32 {
+  @voters
+    .map(voter => height_of(columns[voter.channel][row], voter.baseline))
+    .sorted()[@voters.size / 2]
 }
 
 inline fn height_of(value: u8, baseline: Baseline) -> i32 { scale * i32(value) - i32(baseline) }
