@@ -59,6 +59,17 @@ test "a pulse with a long delay keeps its strength, wherever it is and however t
     and 0.9 < found.strength() / alone.strength() < 1.1
 }
 
+test "a bright pulse keeps its strength in a band of just a few channels" {
+  var observed = sky.noisy(each(2, 3, 5), 512, each(0..12))
+  observed.add_pulse(time: 100, delay: 300, width: each(2, 8), height: 40)
+  [alone] = candidates(observed, drift: false) else panic("expected one candidate")
+
+  // It can be stronger, since without `drift` some of it may be counted in the noise.
+  expect candidates(observed) is [found]
+    and found.strength() > 0.9 * alone.strength()
+    and 0.9 < F64(found.sum) / F64(alone.sum) < 1.1
+}
+
 test "a bright pulse has no echo, even if it's faint in each channel and a boundary cuts it" {
   var observed = sky.noisy(1024, 400, 1)
   observed.add_pulse(time: 80, delay: 240, width: 16, height: each(8, 12, 40))

@@ -107,8 +107,7 @@ fn jumps_between(runs: [Rows], whole: Trace, top: Trace) -> List<Jump> {
   var jumps = List<Jump>()
   for at in 1..runs.size {
     row = runs[at].first
-    before = Rows { first: max(row - whole.span, runs[at - 1].first), end: row }
-    after = Rows { first: row, end: min(row + whole.span, runs[at].end) }
+    (before, after) = whole.sides(runs[at - 1], runs[at])
     height = whole.mean(after) - whole.mean(before)
     if height == 0.0 { continue }
 

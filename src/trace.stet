@@ -70,12 +70,26 @@ pub fn Trace.runs(self) -> List<Rows> {
   while uncut.pop() is some(run) {
     if @clearest_jump(run) is some(row) {
       uncut.extend([Rows { ..run, first: row }, Rows { ..run, end: row }])
+    } else if runs.last() is some(last) and not @are_apart(last, run) {
+      // A brief burst can draw the first cut to a row beside its edge.
+      runs[runs.size - 1].end = run.end
     } else {
       runs.push(run)
     }
   }
 
   runs
+}
+
+// The rows on which the jump between two runs is measured.
+pub fn Trace.sides(self, earlier: Rows, later: Rows) -> (Rows, Rows) {
+  before = Rows { ..earlier, first: max(earlier.end - @span, earlier.first) }
+  (before, Rows { ..later, end: min(later.first + @span, later.end) })
+}
+
+fn Trace.are_apart(self, earlier: Rows, later: Rows) -> Bool {
+  (before, after) = @sides(earlier, later)
+  (@mean(after) - @mean(before)).abs() > 0.7 * @doubt(before, after)
 }
 
 // This compares a span of rows on one side with as many on the other, and also with fewer, since a
