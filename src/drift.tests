@@ -1,3 +1,4 @@
+import random
 import ./detect { Detection }
 import ./feed { events_of, labeled }
 import ./plan { ChannelCount, Request }
@@ -237,6 +238,15 @@ test "a burst that begins suddenly is interference, however slowly it fades" {
 
   found = candidates(observed)
   expect labeled(found, :pulse) == [] and labeled(found, :interference) != []
+}
+
+test "a dip that flickers is no candidate" {
+  var rng = random.new(each(0..12)), observed = sky.noisy(64, 300, 1)
+  for row in 100..160 {
+    observed.add_pulse(row, delay: 0, width: 1, height: -4 - rng.below(8))
+  }
+
+  expect candidates(observed) == []
 }
 
 test "the end of a dip that's over the limit isn't a burst" {

@@ -13,6 +13,9 @@ const same_lean = 0.5
 // This many rows of a step up count as a burst, which is enough for it to be detected.
 const onset_rows = 8
 
+// A burst flickers where at least this many brief runs follow each other.
+const least_flickers = 8
+
 data Jump {
   row: Int,  // the first after it
   height: F64,
@@ -34,6 +37,7 @@ fn Jump.is_plain(self) -> Bool {
 
 pub type Course {
   readings: Trace,
+  runs: List<Rows>,
   longest_burst: Int,
   smoothed: List<F64>,  // for each row, all that the band does
   bursts: List<F64>,    // how much of that is a burst or a dip
@@ -52,6 +56,7 @@ pub fn follow(plan: Plan, band: Gauge, columns: [List<u8>], around: Surroundings
     (_, rows, height) => [rows.first, rows.end - 1].all(row => bursts[row] * height > 0.0)
   )
   course.add_onsets(plan, step => bursts[step.row] > 0.0)
+  course.bridge_flickers()
   course
 }
 
@@ -81,6 +86,7 @@ fn Course.new(plan: Plan, band: Gauge, columns: [List<u8>]) -> Course {
       jumps_between(runs, readings, Trace(band.top_half(), columns))
     },
     readings,
+    runs,
   }
 
   for run in runs {
@@ -208,6 +214,23 @@ fn Course.add_onsets(edit self, plan: Plan, is_onset: fn(Jump) -> Bool) {
     }
 
     last_height = step.height
+  }
+}
+
+// Where a burst flickers, the errors in its many jumps add up, so the level goes straight across.
+fn Course.bridge_flickers(edit self) {
+  for group in @runs.chunks_by(run => run.count() < @readings.span) {
+    (first, end) = (group[0].first, group[group.size - 1].end)
+    is_flicker = group.size >= least_flickers and group[0].count() < @readings.span
+    if not is_flicker or end - first > min(@longest_burst, @bursts.size / 2) { continue }
+
+    before = if first > 0 { first - 1 } else { end }
+    after = if end < @bursts.size { end } else { before }
+    start = @smoothed[before] - @bursts[before]
+    slope = (@smoothed[after] - @bursts[after] - start) / F64(end - first + 1)
+    for row in first..end {
+      @bursts[row] = @smoothed[row] - start - slope * F64(row - first + 1)
+    }
   }
 }
 
