@@ -14,8 +14,9 @@ import ./signal {
 }
 import ./stretch { column_of }
 
-// Each value that goes into a sum is its own byte, less its channel's baseline. A channel that the
-// `mask` lines name is left out, along with its noise, and no other is.
+// Each value that goes into a sum is its own byte, less its channel's baseline, and with `drift`
+// less its row's level too if the channel is live. A channel that the `mask` lines name is left
+// out, along with its noise, and no other is.
 pub spec fn reflects_bytes(plan: Plan, stream: [u8], run: Run) -> Bool {
   every row in 0..run.history.end_row {
     every channel in 0..plan.channels { reflects_byte(plan, stream, run, row, channel) }
@@ -30,8 +31,13 @@ pub spec fn reflects_byte(plan: Plan, stream: [u8], run: Run, row: Int, channel:
   byte = stream.get(row * plan.channels + channel) else return value == 0 and variance == 0
   if mask_at(run.sent, row).has(channel) { return value == 0 and variance == 0 }
 
-  plan.is_listed.get(channel) == false
-    and stretch.noise_of(plan, measured_bytes(plan, stream, row), channel) is some(measured)
+  if plan.is_listed.get(channel) != false { return false }
+  if plan.drift {
+    return signal.floor_at(plan, run.history.signal, channel, row) is some(floor)
+      and value == scale * byte - floor
+  }
+
+  stretch.noise_of(plan, measured_bytes(plan, stream, row), channel) is some(measured)
     and value == scale * byte - measured.baseline
     and variance == measured.variance
 }

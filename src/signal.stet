@@ -32,6 +32,18 @@ pub spec fn variance_at(plan: Plan, signal: [Stretch], channel: Int, row: Int) -
   if row % plan.stretch_rows < found.rows { found.variance } else { 0 }
 }
 
+// With `drift`, what a value is measured from. The baseline is one for the channel's whole stretch,
+// and the level is one for the row's whole band.
+pub spec fn floor_at(plan: Plan, signal: [Stretch], channel: Int, row: Int) -> Int? {
+  opaque
+
+  if row < 0 { return none }
+  channels = try signal.get(row / plan.stretch_rows)
+  found = try channels.get(channel)
+  level = channels[0].levels.get(row % plan.stretch_rows) else 0
+  found.baseline + if found.is_live { level } else { 0 }
+}
+
 // The row at which a sweep that begins at `time` reaches a channel.
 pub spec fn arrival(plan: Plan, delay: Delay, time: Int, channel: Int) -> Int {
   claim time <= result <= time + delay

@@ -31,12 +31,16 @@ pub proof fn grows_at_the_end(
     value_at(plan, signal + [next], channel, row) == value_at(plan, signal, channel, row)
       and variance_at(plan, signal + [next], channel, row)
         == variance_at(plan, signal, channel, row)
+      and floor_at(plan, signal + [next], channel, row) == floor_at(plan, signal, channel, row)
   }
 
   claim if 0 <= offset < plan.stretch_rows and 0 <= channel < next.size {
     value_at(plan, signal + [next], channel, row) == (next[channel].values.get(offset) else 0)
       and variance_at(plan, signal + [next], channel, row)
         == if offset < next[channel].rows { next[channel].variance } else { 0 }
+      and if next[channel].levels == next[0].levels {
+        floor_at(plan, signal + [next], channel, row) == next[channel].floor(offset)
+      }
   }
 }
 
