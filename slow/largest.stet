@@ -1,4 +1,4 @@
-// Searches with the most trials and the most memory together. It takes about a minute with an
+// Searches with the most trials and the most memory together. It takes about 2 minutes with an
 // optimized server. Set PROGRAM to that server's path, and PORT to a free port.
 import /test/client { Case }
 
@@ -10,6 +10,8 @@ const largest: List<Case> = [
 
 fn main() {
   client.with_server(port => {
-    for case in largest { client.check(port, case) }
+    for case in largest {
+      for drift in [false, true] { client.check(port, Case { ..case, drift }) }
+    }
   })
 }

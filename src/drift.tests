@@ -99,6 +99,17 @@ test "wandering doesn't count toward a channel's noise" {
   expect 0.99 < ratio < 1.01
 }
 
+test "the level that's taken out is the band's own, to within its noise" (runs: List<u8>) {
+  levels = zigzag(256, runs)
+  observed = sky.wandering(64, levels, 1)
+  for channel, cleaned in stretch.clean(Plan(request(64)), observed.cells, 256) {
+    for row, value in cleaned.values {
+      taken = F64(observed.cells[row * 64 + channel]) - F64(value) / 128.0
+      expect (taken - 100.0 - levels[row]).abs() < 1.5
+    }
+  }
+}
+
 test "a masked channel has no say in the level, whether or not it's listed" (seed: u8, at: u8) {
   channel = Int(at) % 16
   listing = Plan(Request { ..request(16), mask: [channel] })

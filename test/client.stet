@@ -13,7 +13,11 @@ pub data Case {
   delay: Int,
   max_width: Int = 64,
   width: Int = 1,
+  drift: Bool = false,  // The stream then has a step down too, which takes more memory to follow.
 }
+
+// How to search. Any `settings` are more of the JSON, and begin with a comma.
+pub data Options { settings: Text = "", block_rows: Int = 1_000_000_000 }
 
 const pulse_time = 1000
 
@@ -31,14 +35,25 @@ pub fn with_server(work: fn(net.Port) fails error.Error) {
 }
 
 // Searches a band from 1500 to 1000 MHz, and returns all the replies.
-pub fn search(port: net.Port, channels: Int, max_width: Int, delays: [Int], cells: [u8]) -> Text {
+pub fn search(
+  port: net.Port,
+  channels: Int,
+  max_width: Int,
+  delays: [Int],
+  cells: [u8],
+  options: Options,
+) -> Text {
   band = `"top_mhz":1500,"bottom_mhz":1000`
   size = "\"channels\":{channels},\"max_width\":{max_width}"
   trials = delays.map(delay => "{delay}").join(",")
 
   client = net.connect("127.0.0.1", port)
-  client.add("search \{{band},{size},\"delays\":[{trials}]}\nrows {cells.size / channels}\n".bytes)
-  client.add(cells)
+  client.add("search \{{band},{size},\"delays\":[{trials}]{options.settings}}\n".bytes)
+  for block in cells.chunks(options.block_rows * channels) {
+    client.add("rows {block.size / channels}\n".bytes)
+    client.add(block)
+  }
+
   client.add("end\n".bytes)
   var received = List<u8>()
   while client.next() is some(bytes) { received.extend(bytes) }
@@ -56,7 +71,8 @@ pub fn shift(channels: Int, delay: Int, channel: Int) -> Int {
 
 pub fn check(port: net.Port, case: Case) {
   delays = List.filled_by(case.trials, trial => case.delay * (trial + 1) / case.trials)
-  text = search(port, case.channels, case.max_width, delays, observe(case))
+  options = Options { settings: if case.drift { `,"drift":true` } else { "" } }
+  text = search(port, case.channels, case.max_width, delays, observe(case), options)
   expected = "pulse time={pulse_time} width={case.width} delay={case.delay} "
   is_right = text.lines().filter(line => not is_progress(line)) is [_, found, last]
     and found.starts_with(expected)
@@ -77,6 +93,9 @@ fn observe(case: Case) -> List<u8> {
   var rng = random.new(case.delay)
   var cells = rng.bytes(case.channels * case.rows)
   for edit cell in cells { cell = 100 + cell % 16 }
+  if case.drift {
+    for edit cell in cells[case.rows * 3 / 4 * case.channels..] { cell -= 20 }
+  }
 
   for channel in 0..case.channels {
     first = pulse_time + shift(case.channels, case.delay, channel)

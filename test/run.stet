@@ -11,7 +11,10 @@ const at_limits: List<Case> = [
 
 fn main() {
   client.with_server(port => {
-    for case in at_limits { client.check(port, case) }
+    for case in at_limits {
+      for drift in [false, true] { client.check(port, Case { ..case, drift }) }
+    }
+
     _ = tasks.map([100, 200, 300], delay => {
       client.check(port, Case { channels: 256, rows: 20_000, trials: 50, delay, width: 2 })
     })

@@ -1,7 +1,7 @@
 // Observations in normal noise, and what the built server says of them.
 import net
 import random
-import ./client
+import ./client { Options }
 
 pub data Scene { channels: Int, max_width: Int, delays: List<Int>, cells: List<u8> }
 
@@ -13,9 +13,16 @@ pub data Replies { pulses: List<Candidate>, interference: List<Candidate>, text:
 
 // Values around 96.
 pub fn noise(count: Int, deviation: F64, seed: Int) -> List<u8> {
+  wandering(count, [0.0], deviation, seed)
+}
+
+// The same, with a level added to each row before it's rounded.
+pub fn wandering(channels: Int, levels: [F64], deviation: F64, seed: Int) -> List<u8> {
   var rng = random.new(seed), cells = List<u8>()
-  for _ in 0..count {
-    cells.push(u8((96.0 + deviation * rng.normal()).round().to_int_clamped(0, 255)))
+  for level in levels {
+    for _ in 0..channels {
+      cells.push(u8((96.0 + level + deviation * rng.normal()).round().to_int_clamped(0, 255)))
+    }
   }
 
   cells
@@ -49,8 +56,8 @@ pub fn Scene.plus_bell(self, time: Int, half_width: Int, height: Int) -> Scene {
   observed
 }
 
-pub fn Scene.search(self, port: net.Port) -> Replies {
-  text = client.search(port, @channels, @max_width, @delays, @cells)
+pub fn Scene.search(self, port: net.Port, options: Options = Options {}) -> Replies {
+  text = client.search(port, @channels, @max_width, @delays, @cells, options)
   replies = Replies {
     pulses: candidates(text, "pulse "),
     interference: candidates(text, "interference "),
