@@ -200,6 +200,17 @@ test "close bursts are each interference, and the gaps between close dips aren't
   expect found.all(one => times.has(one.time) and one.width == rows)
 }
 
+test "nor are the gaps between dips of different depths" {
+  var rng = random.new(each(0..30)), observed = sky.noisy(64, 256, 1), time = 20
+  for _ in 0..7 {
+    width = 1 + rng.below(16)
+    observed.add_pulse(time, delay: 0, width, height: [-4, -8, -20][rng.below(3)])
+    time += width + 2 + rng.below(14)
+  }
+
+  expect candidates(observed) == []
+}
+
 test "a burst in half of the band is one line of interference, and a dip there is nothing" {
   height = each(12, 80, -12, -80)
   var observed = sky.wandering(64, zigzag(256, [110]), 1)

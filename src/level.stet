@@ -35,6 +35,12 @@ fn Jump.is_plain(self) -> Bool {
   @height.abs() >= 2.0 * @doubt and @lean.abs() < same_lean and not @is_rest
 }
 
+// Whether another jump takes the band back to where it was before this one.
+fn Jump.matches(self, other: Jump) -> Bool {
+  (@height + other.height).abs()
+    <= min(@slack + other.slack, min(@height.abs(), other.height.abs()))
+}
+
 pub type Course {
   readings: Trace,
   runs: List<Rows>,
@@ -125,9 +131,9 @@ fn jumps_between(runs: [Rows], whole: Trace, top: Trace) -> List<Jump> {
   jumps
 }
 
-// Takes opposite jumps for the edges of one burst, the closest first.
+// Takes opposite jumps for the edges of one burst. Those that match go first, and then the closest.
 fn Course.pair_edges(edit self) {
-  while @closest_pair() is some(at) {
+  while @likeliest_pair() is some(at) {
     (first, second) = (@steps[at], @steps[at + 1])
     greater = if first.height.abs() >= second.height.abs() { first } else { second }
     @steps.remove_range(at, at + 2)
@@ -137,31 +143,26 @@ fn Course.pair_edges(edit self) {
     }
 
     lift(edit @bursts[first.row..second.row], height)
-    rest = Jump {
-      ..greater,
-      height: first.height + second.height,
-      slack: first.slack + second.slack,
-      is_rest: true,
+    rest = first.height + second.height
+    if rest.abs() > first.slack + second.slack {
+      @steps.insert(at, Jump { ..greater, height: rest, is_rest: true })
     }
-
-    if rest.height.abs() > rest.slack { @steps.insert(at, rest) }
   }
 }
 
-fn Course.closest_pair(self) -> Int? {
-  var closest: Int? = none, least_count = @bursts.size
+fn Course.likeliest_pair(self) -> Int? {
+  var best: Int? = none, best_rank = (true, @bursts.size)
   for at in 1..@steps.size {
     (first, second) = (@steps[at - 1], @steps[at])
     rows = Rows { first: first.row, end: second.row }
-    if rows.count() < least_count
-        and first.height * second.height < 0.0
-        and @is_brief(rows, first.height) {
-      closest = at - 1
-      least_count = rows.count()
+    rank = (not first.matches(second), rows.count())
+    if rank < best_rank and first.height * second.height < 0.0 and @is_brief(rows, first.height) {
+      best = at - 1
+      best_rank = rank
     }
   }
 
-  closest
+  best
 }
 
 // It's none unless the jumps are clearly one burst's. A mistake would make up a burst as wide as
@@ -170,7 +171,7 @@ fn Course.closest_pair(self) -> Int? {
 fn Course.height_between(self, first: Jump, second: Jump) -> F64? {
   least = min(first.height.abs(), second.height.abs())
   mismatch = (first.height + second.height).abs()
-  is_matched = mismatch <= min(first.slack + second.slack, least)
+  is_matched = first.matches(second)
   height = if is_matched { least + mismatch / 2.0 } else { least }
   is_close = second.row - first.row <= 2 * @readings.span
   doubt = (first.doubt + second.doubt) / 2.0 * if is_close { 1.0 } else { 1.1 }
