@@ -1,7 +1,8 @@
 # Notes
 
 ## Open questions
-None.
+- **Does the tenth that `drift` may cost hold for any band?** A faint pulse can't be told from the level, so it loses the share of the live band that it lights at once. At 20 widths that's about a ninth if half of the band is masked or dead, or if the top is four times the bottom, and as much for a wide pulse in under 8 channels. In 2 or 3 channels a bright one can also come out over a tenth stronger.
+- **How faint a sudden burst must `drift` still send?** Rule 5 has no floor. But a jump of under about a quarter of a channel's noise, in 256 channels, can't be told from wandering. It's taken out, since a made-up burst could hide a pulse.
 
 ## Rules that must always hold
 1. However I divide my rows into blocks, I get the same sums and the same candidates.
@@ -18,6 +19,10 @@ None.
 ## Other rules
 - Trial delays are whole rows, and the client converts from a dispersion measure.
 - A row is disturbed if it's in a run over which the whole band is five standard deviations above or below the rest of its stretch. Baselines, variances and spreads come from the other rows. A burst that misses the top or the bottom quarter of the band disturbs none.
+- With `drift`, the disturbed rows are instead those of the sudden bursts and dips, in any part of the band.
+- With `drift`, a channel is dead for a stretch if its value changes at most an eighth as often as that of the busiest unmasked channel.
+- A stretch's level is read from its own rows. Its unmasked channels are also read in the stretches on each side, even if they're masked there, but only to tell a step from a burst that crosses the boundary, and to follow a burst's trail.
+- With `drift`, the rows in which a step up is sent as interference are lost to a pulse, as any interference's are. A step down, or one up that may only end a dip, isn't sent.
 - A channel is masked for a stretch if its spread is over `noisy_factor` times the median of the live channels, or if it bursts alone.
 - A channel bursts alone if its standard deviation over the stretch is more than `noisy_factor` times the median of five neighbors, itself included. So a weaker burst is left in, and so is one where three of the five burst, even at different times. The test is skipped where the longest sweep takes more than a stretch to cross the five, since a pulse would look the same.
 - That test is also made on the disturbed rows and on the others separately. A channel that fails it is still left in if three of the five burst along one sweep, of any delay up to the longest, counting the stretches on each side. What the whole band does in a row doesn't count toward that.

@@ -38,6 +38,7 @@ are numbered from 0. Read the replies while you send.
 | `max_width` | 64 | The widest pulse to try: a power of two, up to 256 |
 | `threshold` | 7 | The least strength of a candidate, from 5 up |
 | `noisy_factor` | 3 | How many times noisier than the others a channel has to be to get masked, from 1.5 up |
+| `drift` | `false` | Whether to follow the whole band's level, and take its wandering out |
 
 For a dispersion measure DM, the delay is 4148.808 × DM × (1/bottom_mhz² − 1/top_mhz²) seconds,
 divided by the time of a row. The server works on a *stretch* of 16 × `max_width` rows at a time,
@@ -49,7 +50,7 @@ and at least 256, and answers for one once the next has arrived. It refuses a se
 | Reply | Meaning |
 |-|-|
 | `ready trials= stretch=` | The search has begun |
-| `pulse time= width= delay= strength= sum=` | A candidate. `time` is where it begins in the top channel, `delay` is its best trial, and `strength` is in standard deviations of the noise. `sum` is its exact total above the channels' baselines, in 128ths, less any values that a stronger burst took. Candidates come in order of time |
+| `pulse time= width= delay= strength= sum=` | A candidate. `time` is where it begins in the top channel, `delay` is its best trial, and `strength` is in standard deviations of the noise. `sum` is its exact total above the channels' baselines, and with `drift` above the level too, in 128ths, less any values that a stronger burst took. Candidates come in order of time |
 | `interference …` | The same, for a burst whose best delay is 0, or no more than half its width. Its `width` can be any number up to 4 × `max_width` |
 | `mask from= channels=` | From that row on, these channels are masked |
 | `searched before=` | Every candidate with an earlier time has been sent |
@@ -72,12 +73,61 @@ on, the server can't tell which level is normal, and nothing warns of that. Puls
 can then be lost, and the normal rows can be sent as interference or as false pulses. Raise
 `max_width` if your interference lasts that long.
 
+## A level that wanders
+**Turn `drift` on if your receiver's level moves within a stretch,** as it does when it warms or
+hums. The sign of that is many wide `interference` lines. Leave it off in a steady band, since it
+costs some of a pulse with a short delay, and faint interference.
+
+A level *wanders* if it adds the same to every live channel, and changes in each row by at most a
+hundredth of a channel's noise. With `drift`, the server reads the level from the live, unmasked
+channels, and takes it from each of them as one whole number of 128ths a row. It also follows a step
+that stays. Noise is measured, and masks are chosen, without the level.
+
+**What's sudden is interference, and what's gradual is the level.** A rise is sudden if it's clearly
+more than wandering and noise could make in the rows that it takes. In 256 channels, a jump of a
+third of a channel's noise nearly always is, and one of a sixth seldom is. It takes half while the
+level moves at its fastest, and eight times the channels halve all that. Sudden bursts and dips of
+up to 4 × `max_width` rows are left in, and treated as the last section says. Of a sudden rise that
+lasts longer, or fades slowly, only the first 8 rows are sent, and only if it's twice that high.
+
+**A pulse adds a little to the level, and loses that much.** This is the share of its steady
+strength that a pulse of strength 20 typically keeps, in 256 channels from 1500 to 1000 MHz. A
+brighter one keeps more.
+
+| Delay, in widths | Width 1 | Width 4 | Width 16 | Width 64 |
+|-|-|-|-|-|
+| 20 | 0.98 | 0.96 | 0.96 | |
+| 10 | 0.99 | 0.93 | 0.92 | 0.95 |
+| 5 | 1.00 | 0.88 | 0.83 | 0.85 |
+| 2 | 1.00 | 0.7 to 1 | 0.62 | 0.61 |
+| 1 | 1.00 | 0.6 to 1 | 0.39, or lost | Lost |
+
+What counts is how much of the live band a pulse lights at once. So at 20 widths it keeps about
+0.89 if half of the band is masked, or in a band from 1600 to 400 MHz, and a wide one can keep as
+little in under 8 channels. In a close train, each pulse loses the share of the time that they're on.
+
+**If the level moves faster,** twice the limit usually does no harm. Beyond that, its rises are sent
+as `interference`, the pulses in them are lost, and a few false ones can appear.
+
+**If it moves unevenly,** only the average is taken out, and the rest can make false pulses, with no
+warning. With a swing as high as the noise in 3000 rows, a tenth more in half of the band gave none,
+and three tenths more gave about one in every stretch.
+
+With `drift`, these also go wrong now and then:
+- A step within 4 × `max_width` rows of the stream's start or end looks like a burst or a dip that's
+  cut off, and can hide a pulse between it and that end. So can the start of a slow fade.
+- A few in 100 dips that fade or flicker give an `interference` line, and under 1 in 100 dips in
+  just part of the band give a false pulse.
+
 ## How it searches
 - **cutter.stet** cuts the stream into stretches, so nothing after it sees the client's blocks.
 - **noise.stet** and **stretch.stet** measure each channel in each stretch, mask the noisy ones and
   subtract the others' baselines. **band.stet** finds the rows to leave out of that, where the whole
   band rises or dips, and **trail.stet** follows a burst across a boundary before it's masked.
   **history.stet** keeps as many stretches as a sweep can span.
+- With `drift`, **drift.stet** does that measuring without the band's level. **gauge.stet** reads
+  the level in each row, **trace.stet** smooths it and finds its jumps, and **level.stet** tells the
+  bursts among those from the steps.
 - **sums.stet** adds the channels along each sweep, with the shifts from **plan.stet**.
 - **detect.stet** tries each width, and **group.stet** turns its detections into candidates,
   once **shadows.stet** has removed those that only cross a stronger one.
@@ -89,8 +139,9 @@ can then be lost, and the normal rows can be sent as interference or as false pu
   lemmas are in src/proofs/.
 
 On four cores, 1024 channels and 1000 trials run at about 19,000 rows a second, and 4096 channels
-at about 4,300. Heavy interference makes that several times slower. The largest search takes under
-512 MB, and the server accepts one connection for about each GB of memory.
+at about 4,300. Heavy interference makes that several times slower. With `drift`, plain noise runs
+at least three quarters as fast, and nine tenths with hundreds of trials. The largest search takes
+under 512 MB, and the server accepts one connection for about each GB of memory.
 
 ## What it gets wrong
 **A local burst in a small part of the band is usually called a pulse, and at almost any delay.**
@@ -139,7 +190,7 @@ stretch is then searched again without it.
 the baselines but not the sums. Power that wasn't averaged at all gave 23 in 8192 rows of 4096
 channels. Averaging two samples in each value gave none.
 
-**A level that wanders across the whole band within a stretch is reported as a burst.** Strength
+**Without `drift`, a level that wanders within a stretch is reported as a burst.** Strength
 assumes that noise is independent from row to row and channel to channel.
 
 ## What's proved
@@ -151,11 +202,12 @@ each block, and to pass all that they return to the code that writes the lines.
 - **Masks.** The channels that the `mask` lines name for a row are exactly those left out of it.
   They add nothing to any sum or to its noise, and they include every channel that was listed.
 - **Exact sums.** Every other value is 128 times its own byte, less the baseline that was measured
-  on that channel's own values in its stretch. A candidate is one of the trials and widths, or has
-  no delay and any width up to four times `max_width`. A pulse is never wider than `max_width`. A
-  candidate reaches the threshold. Its `sum` is exactly the values along its sweep, except for any
-  that an accepted detection took first. Its noise is the total of those channels' variances, over
-  the rows that the stream has.
+  on that channel's own values in its stretch. With `drift`, it's that byte less a baseline that's
+  the same all through the stretch, and in a live channel, less a level that's the same all along
+  the row. A candidate is one of the trials and widths, or has no delay and any width up to four
+  times `max_width`. A pulse is never wider than `max_width`. A candidate reaches the threshold. Its
+  `sum` is exactly the values along its sweep, except for any that an accepted detection took first.
+  Its noise is the total of those channels' variances, over the rows that the stream has.
 - **Boundaries.** Every time is searched at every trial and width. A burst's *strongest trial* is
   sent once it has settled, with its whole sum, wherever it falls among the blocks and stretches.
 - **One candidate for it.** No other candidate runs alongside that trial, and no two candidates run
@@ -187,7 +239,8 @@ Where the proofs stop:
 - They're about the values that masking leaves, and about which sweep is strongest. They don't say
   that it has the burst's true delay. See "What it gets wrong".
 - They use the server's own shifts, calm rows, baselines, variances and formula for strength, and
-  take those as given.
+  take those as given. With `drift` they say nothing of how the baselines, variances and levels are
+  measured, or which channels are live.
 
 ## What's only tested
 - The shifts, the baselines, the variances and the strength. One test works a pulse's whole line
@@ -197,6 +250,9 @@ Where the proofs stop:
 - That masking doesn't cost a pulse on a boundary, in three channels or more.
 - All of "Interference across the whole band", but for what's beyond the limit, which was only tried
   by hand.
+- That `drift` follows the level, keeps a pulse's strength, leaves sudden bursts in and gives no
+  false pulses, that masked and dead channels have no say in the level, and that dead ones stay
+  silent. The figures in "A level that wanders", and the speeds, were measured by hand.
 - That a real pulse gives one candidate with its true time, width and delay, also beside other
   pulses, in a close train or across interference, and that normal noise gives none.
 - That a stretch is only `crowded` when it's over a limit, and when `searched` is sent.
