@@ -154,13 +154,13 @@ test "a channel that goes against the level from one end of its range to the oth
   expect stretch.clean(plan, observed.cells, 256)[0].values[0] == 32_767
 }
 
-// A burst with no delay, which is at least half a deviation high or deep, and within the limit.
+// A burst with no delay, which is within the limit, and too high or deep to be wandering.
 data Sudden { width: u8, height: u8, is_dip: Bool }
 
 fn Sudden.rows(self) -> Int { 1 + @width % 64 }
 
 fn Sudden.add_to(self, edit observed: Sky, time: Int) {
-  height = 2 + 6 / @rows().isqrt() + Int(@height) / 4
+  height = 3 + 6 / @rows().isqrt() + Int(@height) / 4
   observed.add_pulse(time, delay: 0, @rows(), if @is_dip { -height } else { height })
 }
 
@@ -181,7 +181,18 @@ test "a sudden rise is interference and a dip is nothing, and neither harms a pu
     and 0.9 < pulse.strength() / alone.strength() < 1.1
 }
 
-test "close bursts are each interference, and the gaps between close dips aren't" (
+// How far a row is above the baselines and the level, on average.
+fn left_in(observed: Sky, row: Int) -> Int {
+  (channels, cells) = (observed.channels, observed.cells)
+  fresh = min(observed.rows() - row / 256 * 256, 256)
+  end = (row / 256 * 256 + fresh) * channels
+  first = end - 256 * channels
+  (before, after) = (cells[..first].last_items(end - first), cells[end..].first_items(end - first))
+  cleaned = stretch.clean(Plan(request(channels)), cells[first..end], fresh, before, after)
+  cleaned.sum(channel => Int(channel.values[row % 256])) / (channels * scale)
+}
+
+test "close bursts are each left in, and the gaps between close dips aren't interference" (
   runs: List<u8>,
   first: u8,
   width: u8,
@@ -191,13 +202,16 @@ test "close bursts are each interference, and the gaps between close dips aren't
   rows = 10 + Int(width) % 30
   times = List.filled_by(3, turn => 150 + Int(first) + turn * (rows + 4 + gap % 40))
   var observed = sky.wandering(64, zigzag(600, runs), gap)
+  full = Int(height) / 2 + if height < 0 { -8 } else { 8 }
+  for time in times { observed.add_pulse(time, delay: 0, rows, full) }
+  found = candidates(observed)
+  expect labeled(found, :pulse) == [] and (height >= 0 or found.is_empty())
   for time in times {
-    observed.add_pulse(time, 0, rows, height / 2 + if height < 0 { -8 } else { 8 })
+    expect (left_in(observed, time + rows / 2) - full).abs() <= 3
   }
 
-  found = candidates(observed)
-  expect labeled(found, :pulse) == [] and found.is_empty() == (height < 0)
-  expect found.all(one => times.has(one.time) and one.width == rows)
+  // One line can span a short gap, as it can without `drift`.
+  expect found.all(one => times.has(one.time) and times.has(one.time + one.width - rows))
 }
 
 test "nor are the gaps between dips of different depths" {
@@ -250,6 +264,12 @@ test "a burst is sent whole if a boundary or the stream's start or end cuts it" 
   observed.add_pulse(time, delay: 0, width: 64, height)
   expect candidates(observed).map(one => (one.time, Int(one.delay), Int(one.width)))
     == if height > 0 { [(time, 0, 64)] } else { [] }
+}
+
+test "so is a faint one in the stream's first rows, against a rising level" {
+  var observed = sky.wandering(64, zigzag(600, []), 0)
+  observed.add_pulse(time: 0, delay: 0, width: 35, height: 3)
+  expect candidates(observed).map(one => (one.time, Int(one.width))) == [(0, 35)]
 }
 
 test "a burst that begins suddenly is interference, however slowly it fades" {

@@ -30,10 +30,8 @@ data Jump {
 // Whether it can be believed without another jump to match it.
 fn Jump.is_sure(self) -> Bool { @height.abs() >= 1.25 * @doubt }
 
-// Whether it's well beyond that, and all of one jump in the whole band.
-fn Jump.is_plain(self) -> Bool {
-  @height.abs() >= 2.0 * @doubt and @lean.abs() < same_lean and not @is_rest
-}
+// Whether it's all of one jump, in the whole band.
+fn Jump.is_whole(self) -> Bool { @lean.abs() < same_lean and not @is_rest }
 
 // Whether another jump takes the band back to where it was before this one.
 fn Jump.matches(self, other: Jump) -> Bool {
@@ -71,9 +69,9 @@ pub fn in_surroundings(plan: Plan, band: Gauge, around: Surroundings) -> Course 
   bytes = concat([around.before, around.rows, around.after])
   var course = Course(plan, band, stretch.transposed(bytes, plan.channels))
   span = course.readings.span
-  course.add_cut_off((edge, rows, _) => {
-    if rows.count() <= 2 * span { edge.is_sure() } else { edge.is_plain() }
-  })
+  course.add_cut_off(
+    (edge, rows, _) => edge.is_sure() and (rows.count() <= 2 * span or edge.is_whole())
+  )
 
   course.add_onsets(plan, _ => true)
   course
@@ -206,7 +204,7 @@ fn Course.add_cut_off(edit self, is_burst: fn(Jump, Rows, F64) -> Bool) {
 // step count as a burst, unless it may only be the end of a dip.
 fn Course.add_onsets(edit self, plan: Plan, is_onset: fn(Jump) -> Bool) {
   var last_height = 0.0
-  for step in @steps.filter(one => one.is_plain()) {
+  for step in @steps.filter(one => one.is_whole() and one.height.abs() >= 2.0 * one.doubt) {
     follows_dip = step.height < -2.0 * last_height
       or @bursts[..step.row].last_items(@longest_burst).any(height => height < 0.0)
     if step.height > 0.0 and not follows_dip and is_onset(step) {
