@@ -172,7 +172,11 @@ pulse, or a gap of only a few rows. With far stronger interference 3 to 40 rows 
 such pulses was lost.
 
 **Faint interference is now and then called a pulse,** with a delay near its width, since noise can
-make that the better fit. About 1 in 300 bursts that fade in and out was.
+make that the better fit. About 1 in 300 bursts that fade in and out was, and as many close
+trains of faint sparks.
+
+**Close bursts that nearly fill half a stretch can all go unreported,** without `drift`. That was 1
+in 300 scenes of three equal bursts.
 
 **A stronger pulse takes a margin of its width, plus a row, on each side.** So it can cost a faint
 pulse that crosses it. And if only a few channels of a spark are left beside a bright pulse, they

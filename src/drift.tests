@@ -205,7 +205,7 @@ test "close bursts are each left in, and the gaps between close dips aren't inte
   full = Int(height) / 2 + if height < 0 { -8 } else { 8 }
   for time in times { observed.add_pulse(time, delay: 0, rows, full) }
   found = candidates(observed)
-  expect labeled(found, :pulse) == [] and (height >= 0 or found.is_empty())
+  expect labeled(found, :pulse) == [] and found.is_empty() == (height < 0)
   for time in times {
     expect (left_in(observed, time + rows / 2) - full).abs() <= 3
   }

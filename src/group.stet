@@ -163,7 +163,7 @@ pub fn regroup(plan: Plan, history: History, held: [Piece], fresh: [Detection]) 
 
     invariant are_apart(plan, candidates)
 
-    if since <= pieces[at].detection.time < until and leads(plan, pieces, at) {
+    if since <= pieces[at].detection.time < until and leads(plan, pieces, at, since, until) {
       pieces[at].is_reported = true
       candidates.push(pieces[at].detection)
     }
@@ -184,7 +184,12 @@ pub fn regroup(plan: Plan, history: History, held: [Piece], fresh: [Detection]) 
   forgotten = count_forgotten(all, pieces, until)
   Grouped {
     candidates,
-    held: still_needed(plan, if forgotten > 0 { pieces } else { all }, pieces, until),
+    held: still_needed(
+      plan,
+      if forgotten > 0 { pieces } else { all + heirs(plan, pieces, until) },
+      pieces,
+      until,
+    ),
     interference: sure_interference(pieces),
     forgotten,
     accepted: proof_only(accepted),
@@ -195,6 +200,19 @@ fn count_forgotten(all: [Piece], kept: [Piece], until: Int) -> Int {
   waiting = all.count(piece => piece.detection.time >= until)
   if waiting <= max_waiting { return 0 }
   waiting - kept.count(piece => piece.detection.time >= until)
+}
+
+// The unsettled pieces that a settled one may have given way to. If they're fitted interference,
+// the next stretch might not find them again, and then nothing would be sent for either.
+fn heirs(plan: Plan, kept: [Piece], until: Int) -> List<Piece> {
+  claim every piece in result { kept.has(piece) }
+
+  passed_over = kept.filter(piece => piece.detection.time < until and not piece.is_reported)
+  kept.filter(piece => {
+    piece.detection.time >= until
+      and piece.detection.delay == 0
+      and passed_over.any(other => are_alongside(plan, other.detection, piece.detection))
+  })
 }
 
 // A piece that faded gets another chance until it settles, since what took its values may prove to
@@ -219,14 +237,18 @@ fn still_needed(plan: Plan, waiting: [Piece], kept: [Piece], until: Int) -> List
   settled + waiting.filter(piece => piece.detection.time >= until)
 }
 
-// Whether a piece stands for its pulse.
-fn leads(plan: Plan, pieces: [Piece], at: Int) -> Bool {
+// Whether a piece stands for its pulse. Fitted interference can take its turn after a weaker piece,
+// and before it in the next stretch. So it only gives way to a weaker one that settles with it, or
+// each could give way to the other.
+fn leads(plan: Plan, pieces: [Piece], at: Int, since: Int, until: Int) -> Bool {
   require 0 <= at < pieces.size
-  claim result == is_leader(plan, pieces, at)
+  claim result == is_leader(plan, pieces, at, since, until)
 
   for other_at, other in pieces {
-    has_priority = other_at < at or other.is_reported
-    if has_priority and are_alongside(plan, other.detection, pieces[at].detection) { return false }
+    if not are_alongside(plan, other.detection, pieces[at].detection) { continue }
+    is_rival = since <= other.detection.time < until or not goes_first(pieces[at], other)
+    has_priority = (other_at < at and is_rival) or other.is_reported
+    if has_priority { return false }
   }
 
   true

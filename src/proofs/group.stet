@@ -57,16 +57,17 @@ spec fn is_cluster(plan: Plan, pieces: [Piece]) -> Bool {
 }
 
 // Whether no piece that has priority runs alongside this one.
-spec fn is_leader(plan: Plan, pieces: [Piece], at: Int) -> Bool {
+spec fn is_leader(plan: Plan, pieces: [Piece], at: Int, since: Int, until: Int) -> Bool {
   0 <= at < pieces.size and every other_at, other in pieces {
-    if other_at < at or other.is_reported {
+    is_rival = since <= other.detection.time < until or not goes_first(pieces[at], other)
+    if (other_at < at and is_rival) or other.is_reported {
       not runs_alongside(plan, other.detection, pieces[at].detection)
     }
   }
 }
 
 spec fn wins(plan: Plan, pieces: [Piece], at: Int, since: Int, until: Int) -> Bool {
-  is_leader(plan, pieces, at) and since <= pieces[at].detection.time < until
+  is_leader(plan, pieces, at, since, until) and since <= pieces[at].detection.time < until
 }
 
 spec fn comes_from(plan: Plan, history: History, piece: Piece, given: [Piece], since: Int) -> Bool {
