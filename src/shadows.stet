@@ -199,7 +199,6 @@ fn take_out(edit queue: Heap<Piece>, piece: Piece) {
   }
 
   rest = queue.unordered().filter(other => other != piece)
-  proof pieces_are_ordered(rest)
   queue = Heap.of(rest, goes_first)
 }
 

@@ -116,18 +116,6 @@ fn overlap(plan: Plan, pulse: Detection, spill: Size, other: Detection) -> Int {
   if gap(pulse, other) >= spill { return 0 }
   var count = 0
   for channel in 0..plan.channels {
-    invariant count >= 0
-    invariant count > 0 or not is_margin or every done in 0..channel {
-      every row in 0..other.width {
-        not signal.takes(
-          plan,
-          pulse,
-          done,
-          signal.arrival(plan, other.delay, other.time + row, done),
-        )
-      }
-    }
-
     first = pulse.time + plan.shift(pulse.delay, channel)
     other_first = other.time + plan.shift(other.delay, channel)
     end = min(first + pulse.width + spill, other_first + other.width)

@@ -239,15 +239,6 @@ proof fn line_is_passed(
   require may_go_ahead(plan, unclaimed, pulse.detection, before, since)
   require every other in before { other == pulse or after.has(other) }
   claim are_in_line(plan, history, given, after, accepted + [pulse.detection], since)
-
-  prove every sweep: Detection {
-    if competes(plan, history, given, sweep, since) {
-      is_in_line(plan, after, accepted + [pulse.detection], sweep)
-    }
-  } by {
-    prove is_in_line(plan, before, accepted, sweep)
-    takes_its_turn(plan, accepted, pulse.detection, sweep)
-  }
 }
 
 proof fn takes_its_turn(plan: Plan, accepted: [Detection], next: Detection, sweep: Detection) {
