@@ -1,23 +1,25 @@
 # Notes
 
 ## Open questions
-- **Does the tenth that `drift` may cost hold for any band?** A faint pulse can't be told from the level, so it loses the share of the live band that it lights at once. At 20 widths that's about a ninth if half of the band is masked or dead, or if the top is four times the bottom, and as much for a wide pulse in under 8 channels. In 2 or 3 channels a bright one can also come out over a tenth stronger.
-- **How faint a sudden burst must `drift` still send?** Rule 5 has no floor. But a jump of under about a quarter of a channel's noise, in 256 channels, can't be told from wandering. It's taken out, since a made-up burst could hide a pulse.
+None.
 
 ## Rules that must always hold
 1. However I divide my rows into blocks, I get the same sums and the same candidates.
 2. A pulse on a boundary is never lost, even to masking.
 3. Each trial's sum is exactly what the channels held along that trial's sweep.
-4. A masked channel contributes nothing to any candidate, and a channel that I list is always masked.
-5. A burst that is strongest with no delay is labeled as interference, even if I didn't list that trial. With `drift`, that goes for a sudden one.
+4. A masked channel contributes nothing to any candidate, and a channel that I list is masked for as long as that list is in effect.
+5. A burst that is strongest with no delay is labeled as interference, even if I didn't list that trial. With `drift`, that goes for a sudden one, unless it's too faint to tell from wandering.
 6. I get one candidate for each pulse, with its time, width, strength and best delay, also when pulses follow each other closely.
 7. Interference or a dip across the whole band, of up to four times `max_width` rows, neither hides a pulse that's clear of it nor makes a false one. That limit is for each burst, so long as together they fill under half of a stretch, or of a shorter stream. A pulse with a short delay may be merged with interference that's near it.
 8. With `drift`, a wandering level neither hides a pulse whose delay is at least 20 times its width, nor makes a false one. Nor does a step that stays make one.
 9. With `drift`, what's taken from a row is one whole number of 128ths, the same for each live, unmasked channel. A masked or dead channel has no say in it, a dead one stays silent, and wandering doesn't count toward a channel's noise.
 10. `drift` makes no reply later and refuses no search, and plain noise is searched at least two thirds as fast with it.
+11. A `mask` line replaces my whole list at exactly the first stretch of which I haven't yet sent a row, and the `mask` replies report it. Of several for one stretch, the last counts. If the stream never has that stretch, it changes nothing.
 
 ## Other rules
 - Trial delays are whole rows, and the client converts from a dispersion measure.
+- A `mask` line can be as long as the `search` line, which is 128 KiB. Any other line can have 64 bytes.
+- `drift` may cost a pulse more than a tenth if half of the band is masked or dead, if the top is four times the bottom, or in under 8 channels. In 2 or 3 channels a bright one can also come out over a tenth stronger.
 - A row is disturbed if it's in a run over which the whole band is five standard deviations above or below the rest of its stretch. Baselines, variances and spreads come from the other rows. A burst that misses the top or the bottom quarter of the band disturbs none.
 - With `drift`, the disturbed rows are instead those of the sudden bursts and dips, in any part of the band.
 - With `drift`, a channel is dead for a stretch if its value changes at most an eighth as often as that of the busiest unmasked channel.
