@@ -9,8 +9,8 @@ import ./series { Rows, Series }
 const least_disturbance = 5.0
 
 // Says for each row whether it's calm. A channel that may be masked has no say.
-pub fn calm_rows(plan: Plan, columns: [List<u8>], survey: Survey) -> List<Bool> {
-  mask = noise.choose_mask(plan, survey, _ => false)
+pub fn calm_rows(plan: Plan, is_listed: [Bool], columns: [List<u8>], survey: Survey) -> List<Bool> {
+  mask = noise.choose_mask(plan, is_listed, survey, _ => false)
   unmasked = List.filled_by(plan.channels, channel => channel).filter(channel => not mask[channel])
   voters = noise.without_dead(survey.noises, unmasked)
   levels = levels_of(columns, survey, voters)

@@ -1,11 +1,11 @@
+import ./feed
 import ./plan { Request }
 import ./sky { Sky }
-import ./stretch
 
 // Searches a sky of one stretch.
 fn search(plan: Plan, observed: Sky, delays: [Delay]) -> Found {
   var history = History(plan)
-  history.push(plan, stretch.clean(plan, observed.cells, 256))
+  history.push(plan, feed.clean(plan, observed.cells, 256))
   in_newest_stretch(plan, history, delays)
 }
 

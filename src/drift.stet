@@ -16,11 +16,11 @@ pub data Steadied {
 
 pub fn measure(plan: Plan, around: Surroundings, columns: [List<u8>]) -> Steadied {
   claim every channel in 0..plan.channels {
-    if plan.is_listed[channel] { result.mask[channel] }
+    if around.listed.here[channel] { result.mask[channel] }
   }
 
   tallies = columns.map(column => Tally.of(column))
-  var steadied = under_mask(plan, around, columns, tallies, plan.is_listed)
+  var steadied = under_mask(plan, around, columns, tallies, around.listed.here)
 
   // The first mask is chosen while loud channels still blur the level, so it can miss some others.
   for _ in 0..2 {
@@ -35,12 +35,13 @@ pub fn measure(plan: Plan, around: Surroundings, columns: [List<u8>]) -> Steadie
 // A burst's trail is followed above the level. That's only worth working out if one seems alone.
 fn Steadied.next_mask(self, plan: Plan, around: Surroundings) -> List<Bool> {
   claim every channel in 0..plan.channels {
-    if plan.is_listed[channel] { result[channel] }
+    if around.listed.here[channel] { result[channel] }
   }
 
-  if_alone = noise.choose_mask(plan, @survey, _ => false)
-  if if_alone == plan.is_listed { return if_alone }
-  if if_alone == noise.choose_mask(plan, @survey, _ => true) { return if_alone }
+  is_listed = around.listed.here
+  if_alone = noise.choose_mask(plan, is_listed, @survey, _ => false)
+  if if_alone == is_listed { return if_alone }
+  if if_alone == noise.choose_mask(plan, is_listed, @survey, _ => true) { return if_alone }
 
   levels = if @band is some(band) {
     level.in_surroundings(plan, band, around).levels()
@@ -49,7 +50,12 @@ fn Steadied.next_mask(self, plan: Plan, around: Surroundings) -> List<Bool> {
   }
 
   leveled = Surroundings { ..around, levels }
-  noise.choose_mask(plan, @survey, near => trail.leads_on(plan, leveled, @survey.noises, near))
+  noise.choose_mask(
+    plan,
+    is_listed,
+    @survey,
+    near => trail.leads_on(plan, leveled, @survey.noises, near),
+  )
 }
 
 // This starts afresh, so that a masked channel has as little say as a listed one.

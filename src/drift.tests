@@ -80,9 +80,9 @@ test "a bright pulse has no echo, even if it's faint in each channel and a bound
 test "such a pulse hardly moves what the channels that it hasn't reached measure" {
   plan = Plan(request(256))
   var observed = sky.noisy(256, 256, 1)
-  before = stretch.clean(plan, observed.cells, 256)
+  before = feed.clean(plan, observed.cells, 256)
   observed.add_pulse(time: 128, delay: 320, width: 16, height: each(8, 12, 40))
-  after = stretch.clean(plan, observed.cells, 256)
+  after = feed.clean(plan, observed.cells, 256)
 
   // These are the rows before it, in the bottom half of the band.
   [was, is_now] = [before, after].map(
@@ -93,8 +93,8 @@ test "such a pulse hardly moves what the channels that it hasn't reached measure
 
 test "wandering doesn't count toward a channel's noise" {
   plan = Plan(request(32))
-  steady = stretch.clean(sky.plan_for(32, [0]), sky.noisy(32, 256, 1).cells, 256)
-  moving = stretch.clean(plan, sky.wandering(32, zigzag(256, []), 1).cells, 256)
+  steady = feed.clean(sky.plan_for(32, [0]), sky.noisy(32, 256, 1).cells, 256)
+  moving = feed.clean(plan, sky.wandering(32, zigzag(256, []), 1).cells, 256)
   ratio = F64(moving.sum(one => one.variance)) / F64(steady.sum(one => one.variance))
   expect 0.99 < ratio < 1.01
 }
@@ -102,7 +102,7 @@ test "wandering doesn't count toward a channel's noise" {
 test "the level that's taken out is the band's own, to within its noise" (runs: List<u8>) {
   levels = zigzag(256, runs)
   observed = sky.wandering(64, levels, 1)
-  for channel, cleaned in stretch.clean(Plan(request(64)), observed.cells, 256) {
+  for channel, cleaned in feed.clean(Plan(request(64)), observed.cells, 256) {
     for row, value in cleaned.values {
       taken = F64(observed.cells[row * 64 + channel]) - F64(value) / 128.0
       expect (taken - 100.0 - levels[row]).abs() < 1.5
@@ -140,8 +140,8 @@ test "dead channels have no say in the level, and stay silent" {
   var observed = sky.wandering(channels, zigzag(256, []), 1)
   dead = List.filled_by(channels - live, at => live + at)
   for channel in dead { observed.kill(channel) }
-  cleaned = stretch.clean(Plan(request(channels)), observed.cells, 256)
-  listed = stretch.clean(Plan(Request { ..request(channels), mask: dead }), observed.cells, 256)
+  cleaned = feed.clean(Plan(request(channels)), observed.cells, 256)
+  listed = feed.clean(Plan(Request { ..request(channels), mask: dead }), observed.cells, 256)
   expect cleaned.map(one => one.values) == listed.map(one => one.values)
   expect stretch.masked_channels(cleaned) == []
 }
@@ -151,7 +151,7 @@ test "a channel that goes against the level from one end of its range to the oth
   for row in 0..256 { observed.raise(row, 0, -100) }
   observed.raise(row: 0, channel: 0, height: 255)
   plan = Plan(Request { ..request(8), noisy_factor: 1000.0 })
-  expect stretch.clean(plan, observed.cells, 256)[0].values[0] == 32_767
+  expect feed.clean(plan, observed.cells, 256)[0].values[0] == 32_767
 }
 
 // A burst with no delay, which is within the limit, and too high or deep to be wandering.
@@ -188,7 +188,7 @@ fn left_in(observed: Sky, row: Int) -> Int {
   end = (row / 256 * 256 + fresh) * channels
   first = end - 256 * channels
   (before, after) = (cells[..first].last_items(end - first), cells[end..].first_items(end - first))
-  cleaned = stretch.clean(Plan(request(channels)), cells[first..end], fresh, before, after)
+  cleaned = feed.clean(Plan(request(channels)), cells[first..end], fresh, before, after)
   cleaned.sum(channel => Int(channel.values[row % 256])) / (channels * scale)
 }
 

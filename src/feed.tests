@@ -1,9 +1,22 @@
-// Runs a whole search, for the other tests.
+// Runs a whole search, or cleans one stretch, for the other tests.
 import ./detect { Detection }
 import ./group
+import ./lists { Listed }
 import ./plan { Plan }
 import ./search { Event, Search }
 import ./sky { Sky }
+import ./stretch { Channel }
+
+// Cleans a stretch under the list from the settings.
+pub fn clean(
+  plan: Plan,
+  rows: [u8],
+  fresh: Size,
+  before: [u8] = [],
+  after: [u8] = [],
+) -> List<Channel> {
+  stretch.clean(plan, Listed.throughout(plan.is_listed), rows, fresh, before, after)
+}
 
 // Feeds the sky in pieces of at most `piece` bytes.
 pub fn events_of(plan: Plan, observed: Sky, piece: Int = 1 << 30) -> List<Event> {

@@ -150,21 +150,22 @@ pub fn Neighborhood.crossing_rows(self, plan: Plan) -> Int {
 // A channel that seems to burst alone is left in if `has_company` says so.
 pub fn choose_mask(
   plan: Plan,
+  is_listed: [Bool],
   survey: Survey,
   has_company: fn(Neighborhood) -> Bool,
 ) -> List<Bool> {
   claim result.size == plan.channels
   claim every channel in 0..plan.channels {
-    if plan.is_listed[channel] { result[channel] }
+    if is_listed[channel] { result[channel] }
   }
 
   noises = survey.noises
-  unlisted = List.filled_by(plan.channels, channel => channel).filter(c => not plan.is_listed[c])
+  unlisted = List.filled_by(plan.channels, channel => channel).filter(c => not is_listed[c])
 
   // Dead channels are left out, or a band that's half dead would have its live half masked.
   typical_spread = median(unlisted.map(c => noises[c].spread).filter(spread => spread > 0))
 
-  var mask = copy plan.is_listed
+  var mask = copy is_listed
   if typical_spread is some(typical) {
     for channel in unlisted {
       if F64(noises[channel].spread) > plan.noisy_factor * F64(typical) { mask[channel] = true }

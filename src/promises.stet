@@ -37,7 +37,8 @@ pub spec fn reflects_byte(plan: Plan, stream: [u8], run: Run, row: Int, channel:
       and value == scale * byte - floor
   }
 
-  stretch.noise_of(plan, measured_bytes(plan, stream, row), channel) is some(measured)
+  stretch.noise_of(plan, plan.is_listed, measured_bytes(plan, stream, row), channel)
+      is some(measured)
     and value == scale * byte - measured.baseline
     and variance == measured.variance
 }

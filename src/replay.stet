@@ -6,6 +6,7 @@ import ./again
 import ./detect { Detection, Found }
 import ./group { Piece }
 import ./history { History }
+import ./lists { Listed }
 import ./plan { Delay, Plan }
 import ./search { Event }
 import ./signal { Stretch }
@@ -201,7 +202,7 @@ pub fn masked_in(channels: Stretch) -> List<Int>? { stretch.masked_channels(chan
 pub fn batches_of(delays: [Delay]) -> List<[Delay]>? { sums.in_batches(delays) }
 
 pub fn cleaned(plan: Plan, rows: [u8], fresh: Size, before: [u8], after: [u8]) -> Stretch? {
-  stretch.clean(plan, rows, fresh, before, after)
+  stretch.clean(plan, Listed.throughout(plan.is_listed), rows, fresh, before, after)
 }
 
 pub fn pushed(history: History, plan: Plan, channels: Stretch) -> History? {

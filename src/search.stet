@@ -6,6 +6,7 @@ import ./cutter { Cutter }
 import ./detect { Detection, Found }
 import ./group { Grouped, Piece }
 import ./history { History }
+import ./lists { Listed }
 import ./plan { Delay, Plan }
 import ./promises
 import ./replay { Run }
@@ -167,8 +168,9 @@ fn Search.add_stretch(
     identical(replay.with_rows(@plan, (old self).run(), rows, fresh, before, after), some(@run()))
   }
 
-  channels = cores.compute(() => stretch.clean(@plan, rows, fresh, before, after))
-    else fail Interrupted {}
+  channels = cores.compute(
+    () => stretch.clean(@plan, Listed.throughout(@plan.is_listed), rows, fresh, before, after)
+  ) else fail Interrupted {}
 
   var events = List<Event>()
   mask = stretch.masked_channels(channels)

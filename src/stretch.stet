@@ -1,6 +1,7 @@
 // Turns a stretch of raw rows into channels that are ready to be summed.
 import ./band
 import ./drift
+import ./lists { Listed }
 import ./noise { Baseline, Noise, scale, Survey }
 import ./plan { Plan }
 import ./trail { Surroundings }
@@ -43,22 +44,22 @@ pub spec fn Channel.holds(self, plan: Plan, raw: [u8]) -> Bool {
 }
 
 // A channel's noise, which is measured on its own values in the calm rows.
-pub spec fn noise_of(plan: Plan, rows: [u8], channel: Int) -> Noise? {
+pub spec fn noise_of(plan: Plan, is_listed: [Bool], rows: [u8], channel: Int) -> Noise? {
   opaque
 
   raw = column_of(rows, plan.channels, channel)
   if raw.size < 1 or max(raw.size, rows.size) > 1 << 48 { return none }
-  calm = try calm_in(plan, rows)
+  calm = try calm_in(plan, is_listed, rows)
   if calm.has(false) and noise.measure_calm(raw, calm) returns measured { return measured }
   if not calm.has(false) and noise.measure(raw) returns measured { return measured }
   none
 }
 
-spec fn calm_in(plan: Plan, rows: [u8]) -> List<Bool>? {
-  if rows.size <= 1 << 48
+spec fn calm_in(plan: Plan, is_listed: [Bool], rows: [u8]) -> List<Bool>? {
+  if max(rows.size, is_listed.size) <= 1 << 48
       and transposed(rows, plan.channels) returns columns
       and noise.survey(columns) returns overall
-      and calm_rows(plan, columns, overall) returns calm {
+      and calm_rows(plan, is_listed, columns, overall) returns calm {
     return calm
   }
 
@@ -68,16 +69,22 @@ spec fn calm_in(plan: Plan, rows: [u8]) -> List<Bool>? {
 // Whether each channel has its own column's last `fresh` values, unless it's masked, as a listed
 // one is. With `drift` they all have the same levels. Without it, each has just its own baseline
 // and variance.
-pub spec fn are_clean(plan: Plan, rows: [u8], fresh: Int, channels: [Channel]) -> Bool {
+pub spec fn are_clean(
+  plan: Plan,
+  is_listed: [Bool],
+  rows: [u8],
+  fresh: Int,
+  channels: [Channel],
+) -> Bool {
   fresh >= 0 and channels.size == plan.channels and every at, channel in channels {
     column = column_of(rows, plan.channels, at)
     channel.holds(plan, column.last_items(fresh))
       and channel.levels == channels[0].levels
-      and (channel.is_masked or not plan.is_listed[at])
+      and (channel.is_masked or not is_listed[at])
       and (channel.is_masked
         or plan.drift
         or (not channel.is_live
-          and noise_of(plan, rows, at) is some(measured)
+          and noise_of(plan, is_listed, rows, at) is some(measured)
           and channel.baseline == measured.baseline
           and channel.variance == measured.variance))
   }
@@ -88,29 +95,37 @@ pub spec fn are_clean(plan: Plan, rows: [u8], fresh: Int, channels: [Channel]) -
 // and `after` those rows only help to choose the mask.
 pub fn clean(
   plan: Plan,
+  listed: Listed,
   rows: [u8],
   fresh: Size,
-  before: [u8] = [],
-  after: [u8] = [],
+  before: [u8],
+  after: [u8],
 ) -> List<Channel> {
   require 1 <= fresh <= min(rows.size / plan.channels, plan.stretch_rows)
-  claim are_clean(plan, rows, fresh, result)
+  claim are_clean(plan, listed.here, rows, fresh, result)
 
   columns = transposed(rows, plan.channels)
-  around = Surroundings { before, rows, after }
+  around = Surroundings { before, rows, after, listed }
   if plan.drift { return without_drift(plan, around, columns, fresh) }
 
   overall = noise.survey(columns)
-  calm = calm_rows(plan, columns, overall)
+  calm = calm_rows(plan, listed.here, columns, overall)
   survey = overall.within(columns, calm)
-  prove calm_in(plan, rows) == some(calm)
+  prove calm_in(plan, listed.here, rows) == some(calm)
   prove every at, column in columns {
     column == column_of(rows, plan.channels, at) and 1 <= column.size <= rows.size
   }
 
-  prove every at in 0..plan.channels { noise_of(plan, rows, at) == some(survey.noises[at]) }
+  prove every at in 0..plan.channels {
+    noise_of(plan, listed.here, rows, at) == some(survey.noises[at])
+  }
 
-  mask = noise.choose_mask(plan, survey, near => trail.leads_on(plan, around, survey.noises, near))
+  mask = noise.choose_mask(
+    plan,
+    listed.here,
+    survey,
+    near => trail.leads_on(plan, around, survey.noises, near),
+  )
   List.filled_by(plan.channels, channel => {
     if mask[channel] { return masked(plan) }
     leveled(plan, columns[channel].last_items(fresh), survey.noises[channel])
@@ -128,7 +143,7 @@ fn without_drift(
   claim every at, channel in result {
     channel.holds(plan, columns[at].last_items(fresh))
       and channel.levels == result[0].levels
-      and (channel.is_masked or not plan.is_listed[at])
+      and (channel.is_masked or not around.listed.here[at])
   }
 
   steadied = drift.measure(plan, around, columns)
@@ -144,9 +159,13 @@ fn without_drift(
 
 // Wide interference inflates the noise, which can hide a jammed channel or a fainter disturbance.
 // So if any rows are disturbed, this looks again with the noise of the others.
-fn calm_rows(plan: Plan, columns: [List<u8>], overall: Survey) -> List<Bool> {
-  calm = band.calm_rows(plan, columns, overall)
-  if calm.has(false) { band.calm_rows(plan, columns, overall.within(columns, calm)) } else { calm }
+fn calm_rows(plan: Plan, is_listed: [Bool], columns: [List<u8>], overall: Survey) -> List<Bool> {
+  calm = band.calm_rows(plan, is_listed, columns, overall)
+  if calm.has(false) {
+    band.calm_rows(plan, is_listed, columns, overall.within(columns, calm))
+  } else {
+    calm
+  }
 }
 
 // Returns each channel's values. It takes a few rows at a time, which then stay in the cache.

@@ -1,9 +1,10 @@
+import ./feed
 import ./plan { Request }
 import ./sky { Sky }
 
 fn mask_of(observed: Sky, longest_delay: u16 = 100) -> List<Int> {
   plan = sky.plan_for(observed.channels, [longest_delay])
-  masked_channels(clean(plan, observed.cells, 256))
+  masked_channels(feed.clean(plan, observed.cells, 256))
 }
 
 test "ordinary noise isn't masked" { expect mask_of(sky.noisy(32, 256, each(0..5))) == [] }
@@ -11,7 +12,7 @@ test "ordinary noise isn't masked" { expect mask_of(sky.noisy(32, 256, each(0..5
 test "a band of loud channels is masked, and left with nothing" {
   var observed = sky.noisy(16, 256, 1)
   for channel in 3..9 { observed.jam(channel, channel) }
-  channels = clean(sky.plan_for(16, [100]), observed.cells, 256)
+  channels = feed.clean(sky.plan_for(16, [100]), observed.cells, 256)
   expect masked_channels(channels) == [3, 4, 5, 6, 7, 8]
   expect channels[3].values == List.filled(256, i16(0)) and channels[3].variance == 0
 }
@@ -44,13 +45,13 @@ test "listed channels are masked, and have no say in the rest of the mask" {
   var observed = sky.noisy(16, 256, 1)
   for channel in listed + [12] { observed.jam(channel, channel) }
   plan = Plan(Request { ..sky.request(16, [100]), mask: listed })
-  expect masked_channels(clean(plan, observed.cells, 256)) == listed + [12]
+  expect masked_channels(feed.clean(plan, observed.cells, 256)) == listed + [12]
 }
 
 test "a short stretch is measured with the rows before it, and padded" {
   var observed = sky.flat(4, 256)
   observed.add_pulse(time: 255, delay: 0, width: 1, height: 20)
-  channels = clean(sky.plan_for(4, [0]), observed.cells, 2)
+  channels = feed.clean(sky.plan_for(4, [0]), observed.cells, 2)
   expect channels[0].values == [0, 20 * scale] + List.filled(254, i16(0))
 }
 
@@ -96,9 +97,10 @@ test "a jammed or dead channel has no more say in the mask than a listed one" (
   }
 
   request = sky.request(24, [4 * Int(longest_delay)])
-  masked_if_listed =
-    masked_channels(clean(Plan(Request { ..request, mask: dead + jammed }), observed.cells, 256))
-  expect masked_channels(clean(Plan(request), observed.cells, 256))
+  masked_if_listed = masked_channels(
+    feed.clean(Plan(Request { ..request, mask: dead + jammed }), observed.cells, 256)
+  )
+  expect masked_channels(feed.clean(Plan(request), observed.cells, 256))
     == masked_if_listed.filter(channel => not dead.has(channel))
 }
 
@@ -126,12 +128,12 @@ test "however the whole band rises and dips in a quarter of a stretch, the rest 
   observed.add_pulse(time: 0, delay: 0, width: 16, height: 8)
   observed.jam(3, seed)
   plan = sky.plan_for(observed.channels, [100])
-  before = clean(plan, observed.cells, 256)
+  before = feed.clean(plan, observed.cells, 256)
 
   first_width = Int(widths[0]) % 65
   observed.add_pulse(40, delay: 0, first_width, heights[0])
   observed.add_pulse(40 + first_width + gap / 2, 0, Int(widths[1]) % (65 - first_width), heights[1])
-  after = clean(plan, observed.cells, 256)
+  after = feed.clean(plan, observed.cells, 256)
 
   expect masked_channels(after) == [3]
   expect 0.9 < strength_at(after, 0) / strength_at(before, 0) < 1.1
@@ -174,7 +176,7 @@ test "plain noise has no disturbed rows, but for a rare fluke" {
   plan = sky.plan_for(8, [100])
   flukes = List.filled_by(200, seed => seed).count(seed => {
     columns = transposed(sky.noisy(8, 256, seed).cells, 8)
-    calm_rows(plan, columns, noise.survey(columns)).has(false)
+    calm_rows(plan, plan.is_listed, columns, noise.survey(columns)).has(false)
   })
 
   expect flukes <= 1
@@ -189,5 +191,6 @@ test "a bright pulse's sweep doesn't count as disturbed" {
     height: each(20, 40, 150),
   )
   columns = transposed(observed.cells, 32)
-  expect not calm_rows(sky.plan_for(32, [600]), columns, noise.survey(columns)).has(false)
+  plan = sky.plan_for(32, [600])
+  expect not calm_rows(plan, plan.is_listed, columns, noise.survey(columns)).has(false)
 }

@@ -1,5 +1,6 @@
 // Follows a channel's burst into its neighbors. A stretch may hold only one or two channels of a
 // pulse, and the rest of its trail is what tells that from a burst that's really alone.
+import ./lists { Listed }
 import ./noise { Neighborhood, Noise, scale }
 import ./plan { Plan }
 import ./series { Rows, running_totals }
@@ -12,6 +13,7 @@ pub data Surroundings {
   before: [u8],
   rows: [u8],
   after: [u8],
+  listed: read Listed,
   levels: [Int] = [],  // with `drift`, the band's level in each of all those rows
 }
 

@@ -49,7 +49,7 @@ proof fn rows_are_masked(
 
   claim next.history.signal.last() is some(channels)
     and next.history.signal == run.history.signal + [channels]
-    and stretch.are_clean(plan, rows, fresh, channels)
+    and stretch.are_clean(plan, plan.is_listed, rows, fresh, channels)
     and every at in 0..plan.channels { next.mask.has(at) == channels[at].is_masked }
 
   if max(rows.size, max(before.size, after.size)) <= 1 << 48
