@@ -2,7 +2,7 @@
 import ./detect { Detection }
 import ./group
 import ./lists { Listed }
-import ./plan { Plan }
+import ./plan { listing, Plan }
 import ./search { Event, Search }
 import ./sky { Sky }
 import ./stretch { Channel }
@@ -18,16 +18,37 @@ pub fn clean(
   stretch.clean(plan, Listed.throughout(plan.is_listed), rows, fresh, before, after)
 }
 
-// Feeds the sky in pieces of at most `piece` bytes.
-pub fn events_of(plan: Plan, observed: Sky, piece: Int = 1 << 30) -> List<Event> {
+// A new list, to be sent after some rows.
+pub data Relisting { rows: Int, mask: List<Int> }
+
+// Feeds the sky in pieces of at most `piece` bytes. The relistings have to be in order.
+pub fn events_of(
+  plan: Plan,
+  observed: Sky,
+  piece: Int = 1 << 30,
+  relistings: [Relisting] = [],
+) -> List<Event> {
   var running = Search(plan), events = List<Event>(), at = 0
-  while at < observed.cells.size {
-    bytes = observed.cells[at..].first_items(min(piece, running.room()))
+  for relisting in relistings {
+    end = relisting.rows * plan.channels
+    events.append(add_in_pieces(edit running, observed.cells[at..end], piece))
+    running.relist(listing(plan.channels, relisting.mask))
+    at = end
+  }
+
+  events.append(add_in_pieces(edit running, observed.cells[at..], piece))
+  events + running.finish()
+}
+
+fn add_in_pieces(edit running: Search, cells: [u8], piece: Int) -> List<Event> {
+  var events = List<Event>(), at = 0
+  while at < cells.size {
+    bytes = cells[at..].first_items(min(piece, running.room()))
     events.append(running.add(bytes))
     at += bytes.size
   }
 
-  events + running.finish()
+  events
 }
 
 pub fn candidates(plan: Plan, observed: Sky) -> List<Detection> {

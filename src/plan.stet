@@ -42,7 +42,7 @@ pub type Plan {
   pub readonly channels: ChannelCount,
   pub readonly delays: List<Delay>,  // rising from 0, with no repeats
   pub readonly longest_delay: Delay,
-  pub readonly is_listed: List<Bool>,  // for each channel, whether the client masked it
+  pub readonly is_listed: List<Bool>,  // for each channel, whether the settings mask it
   pub readonly max_width: Width,
   pub readonly threshold: Threshold,
   pub readonly noisy_factor: F64,
@@ -82,7 +82,7 @@ pub fn Plan.new(request: Request) -> Plan fails Refusal {
 
   Request { channels, top_mhz, bottom_mhz, mask, max_width, threshold, noisy_factor, .. } = request
   if top_mhz < bottom_mhz + 0.001 { fail Refusal.narrow_band }
-  if mask.any(channel => not (0 <= channel < channels)) { fail Refusal.no_such_channel }
+  is_listed = listing(channels, mask)
   if (max_width & (max_width - 1)) != 0 { fail Refusal.odd_width }
 
   // Interference is recognized by the trial with no delay, so that one is always searched.
@@ -96,12 +96,11 @@ pub fn Plan.new(request: Request) -> Plan fails Refusal {
   stretch_rows = max(256, 16 * max_width)
   if channels * (longest_delay + 3 * stretch_rows) > max_cells { fail Refusal.too_large }
 
-  listed = Set.of(mask)
   Plan {
     channels,
     delays,
     longest_delay,
-    is_listed: List.filled_by(channels, channel => listed.has(channel)),
+    is_listed,
     max_width,
     threshold,
     noisy_factor,
@@ -109,6 +108,19 @@ pub fn Plan.new(request: Request) -> Plan fails Refusal {
     stretch_rows,
     shares: List.filled_by(channels, channel => share_of_delay(request, channel)),
   }
+}
+
+// Says for each channel whether a client's list has it.
+pub fn listing(channels: ChannelCount, mask: [Int]) -> List<Bool> fails Refusal {
+  claim succeeds == mask.all(channel => 0 <= channel < channels)
+  claim if succeeds {
+    result.size == channels
+      and every channel, is_listed in result { is_listed == mask.has(channel) }
+  }
+
+  if mask.any(channel => not (0 <= channel < channels)) { fail Refusal.no_such_channel }
+  listed = Set.of(mask)
+  List.filled_by(channels, channel => listed.has(channel))
 }
 
 // Gas delays a pulse in proportion to the inverse square of its frequency.

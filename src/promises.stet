@@ -5,6 +5,7 @@ part proofs/bytes, proofs/candidates
 import ./detect { Detection }
 import ./group
 import ./history { History }
+import ./lists { Change, Listed }
 import ./noise { scale }
 import ./plan { Plan }
 import ./replay { Run, stretch_bytes }
@@ -16,14 +17,21 @@ import ./stretch { column_of }
 
 // Each value that goes into a sum is its own byte, less its channel's baseline, and with `drift`
 // less its row's level too if the channel is live. A channel that the `mask` lines name is left
-// out, along with its noise, and no other is.
-pub spec fn reflects_bytes(plan: Plan, stream: [u8], run: Run) -> Bool {
+// out, along with its noise, and no other is. They include all that are on its stretch's list.
+pub spec fn reflects_bytes(plan: Plan, changes: [Change], stream: [u8], run: Run) -> Bool {
   every row in 0..run.history.end_row {
-    every channel in 0..plan.channels { reflects_byte(plan, stream, run, row, channel) }
+    every channel in 0..plan.channels { reflects_byte(plan, changes, stream, run, row, channel) }
   }
 }
 
-pub spec fn reflects_byte(plan: Plan, stream: [u8], run: Run, row: Int, channel: Int) -> Bool {
+pub spec fn reflects_byte(
+  plan: Plan,
+  changes: [Change],
+  stream: [u8],
+  run: Run,
+  row: Int,
+  channel: Int,
+) -> Bool {
   opaque
 
   value = value_at(plan, run.history.signal, channel, row)
@@ -31,16 +39,21 @@ pub spec fn reflects_byte(plan: Plan, stream: [u8], run: Run, row: Int, channel:
   byte = stream.get(row * plan.channels + channel) else return value == 0 and variance == 0
   if mask_at(run.sent, row).has(channel) { return value == 0 and variance == 0 }
 
-  if plan.is_listed.get(channel) != false { return false }
+  is_listed = lists.list_at(plan, changes, start_of_stretch(plan, row))
+  if is_listed.get(channel) != false { return false }
   if plan.drift {
     return signal.floor_at(plan, run.history.signal, channel, row) is some(floor)
       and value == scale * byte - floor
   }
 
-  stretch.noise_of(plan, plan.is_listed, measured_bytes(plan, stream, row), channel)
-      is some(measured)
+  stretch.noise_of(plan, is_listed, measured_bytes(plan, stream, row), channel) is some(measured)
     and value == scale * byte - measured.baseline
     and variance == measured.variance
+}
+
+// How many bytes of the stream come before a row's stretch.
+pub spec fn start_of_stretch(plan: Plan, row: Int) -> Int {
+  row / plan.stretch_rows * stretch_bytes(plan)
 }
 
 // The channels that the latest `mask` line for a row names.
@@ -169,11 +182,11 @@ pub spec fn may_follow(plan: Plan, later: Event, earlier: Event) -> Bool {
 }
 
 // All that is promised of a search that has worked on `stream`.
-pub spec fn are_kept(plan: Plan, stream: [u8], run: Run) -> Bool {
+pub spec fn are_kept(plan: Plan, changes: [Change], stream: [u8], run: Run) -> Bool {
   opaque
 
   run.history.end_row * plan.channels >= stream.size
-    and reflects_bytes(plan, stream, run)
+    and reflects_bytes(plan, changes, stream, run)
     and sums_are_exact(plan, run)
     and loses_nothing(plan, run)
     and drops_nothing_silently(plan, run)
@@ -193,20 +206,21 @@ pub spec fn nothing_is_left(plan: Plan, stream: [u8], run: Run) -> Bool {
     }
 }
 
-pub proof fn are_kept_so_far(plan: Plan, bytes: [u8], after: [u8], run: Run) {
+pub proof fn are_kept_so_far(plan: Plan, changes: [Change], bytes: [u8], after: [u8], run: Run) {
   require bytes.size % stretch_bytes(plan) == 0
-    and identical(replay.of_stretches(plan, bytes, after), some(run))
-  claim are_kept(plan, bytes, run)
+    and identical(replay.of_stretches(plan, changes, bytes, after), some(run))
+  claim are_kept(plan, changes, bytes, run)
 
-  stretches_are_reflected(plan, bytes, after)
-  stretches_are_accounted_for(plan, bytes, after)
+  stretches_are_reflected(plan, changes, bytes, after)
+  stretches_are_accounted_for(plan, changes, bytes, after)
 }
 
-pub proof fn are_kept_at_the_end(plan: Plan, stream: [u8], run: Run) {
-  require stream.size % plan.channels == 0 and identical(replay.complete(plan, stream), some(run))
-  claim are_kept(plan, stream, run) and nothing_is_left(plan, stream, run)
+pub proof fn are_kept_at_the_end(plan: Plan, changes: [Change], stream: [u8], run: Run) {
+  require stream.size % plan.channels == 0
+    and identical(replay.complete(plan, changes, stream), some(run))
+  claim are_kept(plan, changes, stream, run) and nothing_is_left(plan, stream, run)
 
-  stream_is_reflected(plan, stream, run)
-  stream_is_accounted_for(plan, stream, run)
-  all_has_settled(plan, stream, run)
+  stream_is_reflected(plan, changes, stream, run)
+  stream_is_accounted_for(plan, changes, stream, run)
+  all_has_settled(plan, changes, stream, run)
 }

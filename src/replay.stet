@@ -1,12 +1,13 @@
-// What a search has done after some bytes, for claims. It only sees the plan and the bytes, so it
-// can't depend on how they arrived. `Search` is proved to give the same replies.
+// What a search has done after some bytes, for claims. It only sees the plan, the changes of list
+// and the bytes, so it can't depend on how they arrived. `Search` is proved to give the same
+// replies.
 //
 // It's none where a step would panic, as it does if a number overflows.
 import ./again
 import ./detect { Detection, Found }
 import ./group { Piece }
 import ./history { History }
-import ./lists { Listed }
+import ./lists { Change, Listed }
 import ./plan { Delay, Plan }
 import ./search { Event }
 import ./signal { Stretch }
@@ -40,43 +41,47 @@ pub spec fn before_last_stretch(plan: Plan, bytes: [u8]) -> [u8] {
 }
 
 // The search once `stream` has arrived. Its latest whole stretch is waiting for the next.
-pub spec fn so_far(plan: Plan, stream: [u8]) -> Run? {
+pub spec fn so_far(plan: Plan, changes: [Change], stream: [u8]) -> Run? {
   whole = stream[..stream.size - stream.size % stretch_bytes(plan)]
-  of_stretches(plan, but_last_stretch(plan, whole), whole.last_items(stretch_bytes(plan)))
+  of_stretches(plan, changes, but_last_stretch(plan, whole), whole.last_items(stretch_bytes(plan)))
 }
 
 // The search once `stream` has arrived and ended.
-pub spec fn complete(plan: Plan, stream: [u8]) -> Run? {
+pub spec fn complete(plan: Plan, changes: [Change], stream: [u8]) -> Run? {
   rest = stream.size % stretch_bytes(plan)
-  var run = try of_stretches(plan, stream[..stream.size - rest], stream[stream.size - rest..])
+  var run =
+    try of_stretches(plan, changes, stream[..stream.size - rest], stream[stream.size - rest..])
   fresh = rest / plan.channels
   end = run.history.end_row + fresh
   if fresh > 0 {
     rows = stream.last_items(stretch_bytes(plan))
-    run = try with_rows(plan, run, rows, fresh, before_last_stretch(plan, stream), [])
+    listed = lists.around(plan, changes, stream.size - rest)
+    run = try with_rows(plan, run, listed, rows, fresh, before_last_stretch(plan, stream), [])
   }
 
   settled(plan, run, end)
 }
 
 // The search of some whole stretches, which `after` follows.
-pub spec fn of_stretches(plan: Plan, bytes: [u8], after: [u8]) -> Run? {
+pub spec fn of_stretches(plan: Plan, changes: [Change], bytes: [u8], after: [u8]) -> Run? {
   decreases bytes.size
 
   last = bytes.size - stretch_bytes(plan)
   if last < 0 { return Run { history: try new_history(plan) } }
-  earlier = try of_stretches(plan, bytes[..last], bytes[last..])
-  with_whole_stretch(plan, earlier, bytes[last..], before_last_stretch(plan, bytes), after)
+  earlier = try of_stretches(plan, changes, bytes[..last], bytes[last..])
+  listed = lists.around(plan, changes, last)
+  with_whole_stretch(plan, earlier, listed, bytes[last..], before_last_stretch(plan, bytes), after)
 }
 
 pub spec fn with_whole_stretch(
   plan: Plan,
   run: Run,
+  listed: Listed,
   rows: [u8],
   before: [u8],
   after: [u8],
 ) -> Run? {
-  next = try with_rows(plan, run, rows, plan.stretch_rows, before, after)
+  next = try with_rows(plan, run, listed, rows, plan.stretch_rows, before, after)
   until = next.history.end_row - plan.settling_rows()
   if until > 0 { Run { ..next, sent: next.sent + [:searched(until)] } } else { next }
 }
@@ -92,6 +97,7 @@ pub spec fn settled(plan: Plan, run: Run, end: Int) -> Run? {
 pub spec fn with_rows(
   plan: Plan,
   run: Run,
+  listed: Listed,
   rows: [u8],
   fresh: Int,
   before: [u8],
@@ -104,7 +110,7 @@ pub spec fn with_rows(
     return none
   }
 
-  channels = try cleaned(plan, rows, fresh, before, after)
+  channels = try cleaned(plan, listed, rows, fresh, before, after)
   mask = try masked_in(channels)
   sent = if mask == run.mask { run.sent } else { run.sent + [:mask(run.history.end_row, mask)] }
   with_stretch(plan, Run { ..run, mask, sent }, channels)
@@ -201,8 +207,15 @@ pub fn silence(plan: Plan) -> Stretch? { stretch.silence(plan) }
 pub fn masked_in(channels: Stretch) -> List<Int>? { stretch.masked_channels(channels) }
 pub fn batches_of(delays: [Delay]) -> List<[Delay]>? { sums.in_batches(delays) }
 
-pub fn cleaned(plan: Plan, rows: [u8], fresh: Size, before: [u8], after: [u8]) -> Stretch? {
-  stretch.clean(plan, Listed.throughout(plan.is_listed), rows, fresh, before, after)
+pub fn cleaned(
+  plan: Plan,
+  listed: Listed,
+  rows: [u8],
+  fresh: Size,
+  before: [u8],
+  after: [u8],
+) -> Stretch? {
+  stretch.clean(plan, listed, rows, fresh, before, after)
 }
 
 pub fn pushed(history: History, plan: Plan, channels: Stretch) -> History? {

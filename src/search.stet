@@ -6,7 +6,7 @@ import ./cutter { Cutter }
 import ./detect { Detection, Found }
 import ./group { Grouped, Piece }
 import ./history { History }
-import ./lists { Listed }
+import ./lists { Change, Listed }
 import ./plan { Delay, Plan }
 import ./promises
 import ./replay { Run }
@@ -28,7 +28,10 @@ pub type Search {
   pub readonly plan: Plan,
   cutter: Cutter,
   last_searched: List<u8> = [],
-  waiting: List<u8> = [],  // the latest whole stretch
+  waiting: List<u8> = [],   // the latest whole stretch
+  listed: Listed,           // for that stretch
+  latest_list: List<Bool>,  // for the stretches that haven't begun
+  pub readonly changes: ProofOnly<List<Change>> = proof_only([]),
   history: History,
   mask: List<Int> = [],
   held: List<Piece> = [],
@@ -51,30 +54,55 @@ pub spec fn Search.is_open(self) -> Bool {
   @cutter.size == replay.stretch_bytes(@plan)
     and @last_searched == @searched_bytes().last_items(@cutter.size)
     and @waiting == @cutter.cut.last_items(@cutter.size)
-    and identical(replay.of_stretches(@plan, @searched_bytes(), @waiting), some(@run()))
+    and (every change in @changes { change.position <= @stream().size })
+    and @listed == lists.around(@plan, @changes, @cutter.cut.size - @cutter.size)
+    and @latest_list == lists.list_at(@plan, @changes, @stream().size)
+    and identical(replay.of_stretches(@plan, @changes, @searched_bytes(), @waiting), some(@run()))
 }
 
 pub fn Search.new(plan: Plan) -> Search {
   claim result.is_open() and identical(result.plan, plan)
-  claim result.stream() == [] and result.sent == []
+  claim result.stream() == [] and result.sent == [] and result.changes == []
 
-  Search { plan, cutter: Cutter(plan.stretch_rows * plan.channels), history: History(plan) }
+  Search {
+    plan,
+    cutter: Cutter(plan.stretch_rows * plan.channels),
+    listed: Listed.throughout(plan.is_listed),
+    latest_list: plan.is_listed,
+    history: History(plan),
+  }
 }
 
 // The most that the next call of `add` can take.
 pub fn Search.room(self) -> Int { @cutter.room() }
 
+// Replaces the client's list, from the first stretch that hasn't begun to arrive.
+pub fn Search.relist(edit self, is_listed: [Bool]) {
+  proved require @is_open()
+  claim @is_open() and identical(@plan, old @plan)
+  claim @stream() == (old self).stream() and @sent == old @sent
+  claim @changes == old @changes + [Change { position: @stream().size, is_listed }]
+
+  @changes = proof_only(@changes + [Change { position: @stream().size, is_listed }])
+  @latest_list = is_listed
+  if @cutter.rest.is_empty() { @listed.after = is_listed }
+}
+
 pub fn Search.add(edit self, bytes: [u8]) -> List<Event> {
   proved require @is_open()
-  claim identical(@plan, old @plan)
+  claim identical(@plan, old @plan) and @changes == old @changes
   claim if succeeds { @is_open() and @stream() == (old self).stream() + bytes }
   claim if succeeds { @sent == old @sent + result }
 
-  // What it has returned depends only on the stream, however that was divided.
-  claim if succeeds { identical(replay.so_far(@plan, @stream()), some(@run())) }
+  // What it has returned depends only on the lists and the stream, however that was divided.
+  claim if succeeds {
+    identical(replay.so_far(@plan, @changes, @stream()), some(@run()))
+  }
 
-  claim if succeeds { promises.are_kept(@plan, @searched_bytes(), @run()) } by {
-    promises.are_kept_so_far(@plan, @searched_bytes(), @waiting, @run())
+  claim if succeeds {
+    promises.are_kept(@plan, @changes, @searched_bytes(), @run())
+  } by {
+    promises.are_kept_so_far(@plan, @changes, @searched_bytes(), @waiting, @run())
   }
 
   spec earlier = @cutter.cut
@@ -84,6 +112,7 @@ pub fn Search.add(edit self, bytes: [u8]) -> List<Event> {
   events = @add_whole(waiting, before, rows)
   @last_searched = waiting
   @waiting = rows
+  @listed = @listed.next(@latest_list)
   events
 }
 
@@ -91,13 +120,17 @@ pub fn Search.add(edit self, bytes: [u8]) -> List<Event> {
 pub fn Search.finish(edit self) -> List<Event> {
   proved require @is_open() and @stream().size % @plan.channels == 0
   claim identical(@plan, old @plan) and @stream() == (old self).stream()
+  claim @changes == old @changes
   claim if succeeds { @sent == old @sent + result }
-  claim if succeeds { identical(replay.complete(@plan, @stream()), some(@run())) }
   claim if succeeds {
-    promises.are_kept(@plan, @stream(), @run())
+    identical(replay.complete(@plan, @changes, @stream()), some(@run()))
+  }
+
+  claim if succeeds {
+    promises.are_kept(@plan, @changes, @stream(), @run())
       and promises.nothing_is_left(@plan, @stream(), @run())
   } by {
-    promises.are_kept_at_the_end(@plan, @stream(), @run())
+    promises.are_kept_at_the_end(@plan, @changes, @stream(), @run())
   }
 
   prove @stream().size % @cutter.size == @cutter.rest.size
@@ -109,7 +142,13 @@ pub fn Search.finish(edit self) -> List<Event> {
     recent = before + waiting + @cutter.rest
     first = max(recent.size - @cutter.size, 0)
     events.append(
-      @add_stretch(recent[first..], fresh, recent[..first].last_items(@cutter.size), [])
+      @add_stretch(
+        @listed.next(@latest_list),
+        recent[first..],
+        fresh,
+        recent[..first].last_items(@cutter.size),
+        [],
+      )
     )
   }
 
@@ -117,7 +156,7 @@ pub fn Search.finish(edit self) -> List<Event> {
   silence = stretch.silence(@plan)
   while @settled_before() < end_of_stream {
     invariant identical(
-      replay.complete(@plan, @stream()),
+      replay.complete(@plan, @changes, @stream()),
       replay.settled(@plan, @run(), end_of_stream),
     )
 
@@ -146,17 +185,21 @@ fn Search.add_whole(edit self, rows: [u8], before: [u8], after: [u8]) -> List<Ev
   claim if succeeds { @sent == old @sent + result }
   claim if succeeds and rows.is_empty() { identical(@run(), (old self).run()) }
   claim if succeeds and not rows.is_empty() {
-    identical(replay.with_whole_stretch(@plan, (old self).run(), rows, before, after), some(@run()))
+    identical(
+      replay.with_whole_stretch(@plan, (old self).run(), @listed, rows, before, after),
+      some(@run()),
+    )
   }
 
   if rows.is_empty() { return [] }
-  var events = @add_stretch(rows, @plan.stretch_rows, before, after)
+  var events = @add_stretch(@listed, rows, @plan.stretch_rows, before, after)
   if @settled_before() > 0 { @announce(edit events, :searched(@settled_before())) }
   events
 }
 
 fn Search.add_stretch(
   edit self,
+  listed: Listed,
   rows: [u8],
   fresh: Size,
   before: [u8],
@@ -165,12 +208,14 @@ fn Search.add_stretch(
   claim identical(@plan, old @plan) and identical(@cutter, old @cutter)
   claim if succeeds { @sent == old @sent + result }
   claim if succeeds {
-    identical(replay.with_rows(@plan, (old self).run(), rows, fresh, before, after), some(@run()))
+    identical(
+      replay.with_rows(@plan, (old self).run(), listed, rows, fresh, before, after),
+      some(@run()),
+    )
   }
 
-  channels = cores.compute(
-    () => stretch.clean(@plan, Listed.throughout(@plan.is_listed), rows, fresh, before, after)
-  ) else fail Interrupted {}
+  channels = cores.compute(() => stretch.clean(@plan, listed, rows, fresh, before, after))
+    else fail Interrupted {}
 
   var events = List<Event>()
   mask = stretch.masked_channels(channels)

@@ -2,8 +2,8 @@
 part of promises
 
 // What holds between one stretch and the next.
-spec fn is_in_step(plan: Plan, stream: [u8], run: Run) -> Bool {
-  reflects_bytes(plan, stream, run)
+spec fn is_in_step(plan: Plan, changes: [Change], stream: [u8], run: Run) -> Bool {
+  reflects_bytes(plan, changes, stream, run)
     and run.history.end_row == run.history.signal.size * plan.stretch_rows
     and every row: Int {
       if row >= run.history.end_row { mask_at(run.sent, row) == run.mask }
@@ -30,13 +30,14 @@ proof fn search_leaves_masks(plan: Plan, run: Run, channels: Stretch, next: Run)
 proof fn rows_are_masked(
   plan: Plan,
   run: Run,
+  listed: Listed,
   rows: [u8],
   fresh: Int,
   before: [u8],
   after: [u8],
   next: Run,
 ) {
-  require identical(replay.with_rows(plan, run, rows, fresh, before, after), some(next))
+  require identical(replay.with_rows(plan, run, listed, rows, fresh, before, after), some(next))
   require every row: Int {
     if row >= run.history.end_row { mask_at(run.sent, row) == run.mask }
   }
@@ -49,12 +50,12 @@ proof fn rows_are_masked(
 
   claim next.history.signal.last() is some(channels)
     and next.history.signal == run.history.signal + [channels]
-    and stretch.are_clean(plan, plan.is_listed, rows, fresh, channels)
+    and stretch.are_clean(plan, listed.here, rows, fresh, channels)
     and every at in 0..plan.channels { next.mask.has(at) == channels[at].is_masked }
 
   if max(rows.size, max(before.size, after.size)) <= 1 << 48
       and 1 <= fresh <= min(rows.size / plan.channels, plan.stretch_rows)
-      and replay.cleaned(plan, rows, fresh, before, after) is some(channels)
+      and replay.cleaned(plan, listed, rows, fresh, before, after) is some(channels)
       and replay.masked_in(channels) is some(mask) {
     spec sent = if mask == run.mask {
       run.sent
@@ -68,6 +69,7 @@ proof fn rows_are_masked(
 
 proof fn rows_are_reflected(
   plan: Plan,
+  changes: [Change],
   stream: [u8],
   run: Run,
   fresh: Int,
@@ -77,23 +79,25 @@ proof fn rows_are_reflected(
 ) {
   spec first = run.history.end_row
   spec rows = stream.last_items(stretch_bytes(plan))
+  spec listed = lists.around(plan, changes, first * plan.channels)
 
   require first >= 0 and fresh >= 1 and stream.size == (first + fresh) * plan.channels
-  require is_in_step(plan, stream[..first * plan.channels], run)
-  require identical(replay.with_rows(plan, run, rows, fresh, before, after), some(next))
+  require is_in_step(plan, changes, stream[..first * plan.channels], run)
+  require identical(replay.with_rows(plan, run, listed, rows, fresh, before, after), some(next))
 
-  claim is_in_step(plan, stream, next) and next.history.end_row == first + plan.stretch_rows
+  claim is_in_step(plan, changes, stream, next)
+    and next.history.end_row == first + plan.stretch_rows
   claim fresh <= plan.stretch_rows
 
-  rows_are_masked(plan, run, rows, fresh, before, after, next)
+  rows_are_masked(plan, run, listed, rows, fresh, before, after, next)
   if next.history.signal.last() is some(channels) {
     prove every row in 0..next.history.end_row {
-      every channel in 0..plan.channels { reflects_byte(plan, stream, next, row, channel) }
+      every channel in 0..plan.channels { reflects_byte(plan, changes, stream, next, row, channel) }
     } by {
       signal.grows_at_the_end(plan, run.history.signal, channels, channel, row)
       if row < first {
         earlier_byte_stays(plan, stream, run.history.signal.size, row, channel)
-        prove reflects_byte(plan, stream[..first * plan.channels], run, row, channel)
+        prove reflects_byte(plan, changes, stream[..first * plan.channels], run, row, channel)
       } else {
         fresh_byte_is_found(plan, stream, run.history.signal.size, fresh, row, channel)
       }
@@ -137,29 +141,31 @@ proof fn fresh_byte_is_found(
   prove (at * plan.channels + channel < rows.size) == (row - first < fresh)
 }
 
-proof fn stretches_are_reflected(plan: Plan, bytes: [u8], after: [u8]) {
+proof fn stretches_are_reflected(plan: Plan, changes: [Change], bytes: [u8], after: [u8]) {
   require bytes.size % stretch_bytes(plan) == 0
   decreases bytes.size
-  claim if replay.of_stretches(plan, bytes, after) is some(run) {
-    is_in_step(plan, bytes, run) and bytes.size == run.history.end_row * plan.channels
+  claim if replay.of_stretches(plan, changes, bytes, after) is some(run) {
+    is_in_step(plan, changes, bytes, run) and bytes.size == run.history.end_row * plan.channels
   }
 
   spec last = bytes.size - stretch_bytes(plan)
   spec before = replay.before_last_stretch(plan, bytes)
+  spec listed = lists.around(plan, changes, last)
   if last >= 0
-      and replay.of_stretches(plan, bytes[..last], bytes[last..]) is some(run)
-      and replay.with_rows(plan, run, bytes[last..], plan.stretch_rows, before, after)
+      and replay.of_stretches(plan, changes, bytes[..last], bytes[last..]) is some(run)
+      and replay.with_rows(plan, run, listed, bytes[last..], plan.stretch_rows, before, after)
         is some(next) {
-    stretches_are_reflected(plan, bytes[..last], bytes[last..])
-    rows_are_reflected(plan, bytes, run, plan.stretch_rows, before, after, next)
+    stretches_are_reflected(plan, changes, bytes[..last], bytes[last..])
+    rows_are_reflected(plan, changes, bytes, run, plan.stretch_rows, before, after, next)
   }
 }
 
-proof fn silence_is_reflected(plan: Plan, stream: [u8], run: Run, end: Int) {
-  require is_in_step(plan, stream, run) and stream.size <= run.history.end_row * plan.channels
+proof fn silence_is_reflected(plan: Plan, changes: [Change], stream: [u8], run: Run, end: Int) {
+  require is_in_step(plan, changes, stream, run)
+    and stream.size <= run.history.end_row * plan.channels
   decreases end + plan.settling_rows() - run.history.end_row
   claim if replay.settled(plan, run, end) is some(last) {
-    is_in_step(plan, stream, last) and settled_before(plan, last) >= end
+    is_in_step(plan, changes, stream, last) and settled_before(plan, last) >= end
   }
 
   if run.history.end_row - plan.settling_rows() < end
@@ -167,27 +173,37 @@ proof fn silence_is_reflected(plan: Plan, stream: [u8], run: Run, end: Int) {
       and replay.with_stretch(plan, run, channels) is some(next) {
     search_leaves_masks(plan, run, channels, next)
 
-    silence_is_reflected(plan, stream, next, end)
+    silence_is_reflected(plan, changes, stream, next, end)
   }
 }
 
-proof fn stream_is_reflected(plan: Plan, stream: [u8], last: Run) {
-  require stream.size % plan.channels == 0 and identical(replay.complete(plan, stream), some(last))
-  claim is_in_step(plan, stream, last) and settled_before(plan, last) * plan.channels >= stream.size
+proof fn stream_is_reflected(plan: Plan, changes: [Change], stream: [u8], last: Run) {
+  require stream.size % plan.channels == 0
+    and identical(replay.complete(plan, changes, stream), some(last))
+  claim is_in_step(plan, changes, stream, last)
+    and settled_before(plan, last) * plan.channels >= stream.size
 
   spec rest = stream.size % stretch_bytes(plan)
   spec whole = stream[..stream.size - rest]
   spec fresh = rest / plan.channels
   spec before = replay.before_last_stretch(plan, stream)
-  stretches_are_reflected(plan, whole, stream[whole.size..])
-  if replay.of_stretches(plan, whole, stream[whole.size..]) is some(run) {
+  spec listed = lists.around(plan, changes, whole.size)
+  stretches_are_reflected(plan, changes, whole, stream[whole.size..])
+  if replay.of_stretches(plan, changes, whole, stream[whole.size..]) is some(run) {
     spec end = run.history.end_row + fresh
     if fresh == 0 {
-      silence_is_reflected(plan, stream, run, end)
-    } else if replay.with_rows(plan, run, stream.last_items(stretch_bytes(plan)), fresh, before, [])
-        is some(next) {
-      rows_are_reflected(plan, stream, run, fresh, before, [], next)
-      silence_is_reflected(plan, stream, next, end)
+      silence_is_reflected(plan, changes, stream, run, end)
+    } else if replay.with_rows(
+      plan,
+      run,
+      listed,
+      stream.last_items(stretch_bytes(plan)),
+      fresh,
+      before,
+      [],
+    ) is some(next) {
+      rows_are_reflected(plan, changes, stream, run, fresh, before, [], next)
+      silence_is_reflected(plan, changes, stream, next, end)
     }
   }
 }

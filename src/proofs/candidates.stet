@@ -310,6 +310,7 @@ proof fn was_peak_before(plan: Plan, run: Run, step: Step, next: Run, sweep: Det
 proof fn rows_are_accounted_for(
   plan: Plan,
   run: Run,
+  listed: Listed,
   rows: [u8],
   fresh: Int,
   before: [u8],
@@ -317,12 +318,12 @@ proof fn rows_are_accounted_for(
   next: Run,
 ) {
   require is_accounted_for(plan, run)
-    and identical(replay.with_rows(plan, run, rows, fresh, before, after), some(next))
+    and identical(replay.with_rows(plan, run, listed, rows, fresh, before, after), some(next))
   claim is_accounted_for(plan, next)
 
   if max(rows.size, max(before.size, after.size)) <= 1 << 48
       and 1 <= fresh <= min(rows.size / plan.channels, plan.stretch_rows)
-      and replay.cleaned(plan, rows, fresh, before, after) is some(channels)
+      and replay.cleaned(plan, listed, rows, fresh, before, after) is some(channels)
       and replay.masked_in(channels) is some(mask) {
     if mask == run.mask {
       stretch_is_accounted_for(plan, run, channels, next)
@@ -334,18 +335,21 @@ proof fn rows_are_accounted_for(
   }
 }
 
-proof fn stretches_are_accounted_for(plan: Plan, bytes: [u8], after: [u8]) {
+proof fn stretches_are_accounted_for(plan: Plan, changes: [Change], bytes: [u8], after: [u8]) {
   decreases bytes.size
-  claim if replay.of_stretches(plan, bytes, after) is some(run) { is_accounted_for(plan, run) }
+  claim if replay.of_stretches(plan, changes, bytes, after) is some(run) {
+    is_accounted_for(plan, run)
+  }
 
   spec last = bytes.size - stretch_bytes(plan)
   spec before = replay.before_last_stretch(plan, bytes)
+  spec listed = lists.around(plan, changes, last)
   if last >= 0
-      and replay.of_stretches(plan, bytes[..last], bytes[last..]) is some(run)
-      and replay.with_rows(plan, run, bytes[last..], plan.stretch_rows, before, after)
+      and replay.of_stretches(plan, changes, bytes[..last], bytes[last..]) is some(run)
+      and replay.with_rows(plan, run, listed, bytes[last..], plan.stretch_rows, before, after)
         is some(next) {
-    stretches_are_accounted_for(plan, bytes[..last], bytes[last..])
-    rows_are_accounted_for(plan, run, bytes[last..], plan.stretch_rows, before, after, next)
+    stretches_are_accounted_for(plan, changes, bytes[..last], bytes[last..])
+    rows_are_accounted_for(plan, run, listed, bytes[last..], plan.stretch_rows, before, after, next)
   }
 
   if last < 0 {
@@ -368,34 +372,35 @@ proof fn silence_is_accounted_for(plan: Plan, run: Run, end: Int) {
   }
 }
 
-proof fn stream_is_accounted_for(plan: Plan, stream: [u8], last: Run) {
-  require identical(replay.complete(plan, stream), some(last))
+proof fn stream_is_accounted_for(plan: Plan, changes: [Change], stream: [u8], last: Run) {
+  require identical(replay.complete(plan, changes, stream), some(last))
   claim is_accounted_for(plan, last)
 
   spec rest = stream.size % stretch_bytes(plan)
   spec whole = stream[..stream.size - rest]
   spec fresh = rest / plan.channels
   spec before = replay.before_last_stretch(plan, stream)
+  spec listed = lists.around(plan, changes, whole.size)
   spec rows = stream.last_items(stretch_bytes(plan))
-  stretches_are_accounted_for(plan, whole, stream[whole.size..])
-  if replay.of_stretches(plan, whole, stream[whole.size..]) is some(run) {
+  stretches_are_accounted_for(plan, changes, whole, stream[whole.size..])
+  if replay.of_stretches(plan, changes, whole, stream[whole.size..]) is some(run) {
     if fresh == 0 {
       silence_is_accounted_for(plan, run, run.history.end_row)
-    } else if replay.with_rows(plan, run, rows, fresh, before, []) is some(next) {
-      rows_are_accounted_for(plan, run, rows, fresh, before, [], next)
+    } else if replay.with_rows(plan, run, listed, rows, fresh, before, []) is some(next) {
+      rows_are_accounted_for(plan, run, listed, rows, fresh, before, [], next)
     }
   }
 }
 
-proof fn all_has_settled(plan: Plan, stream: [u8], run: Run) {
-  require is_accounted_for(plan, run) and reflects_bytes(plan, stream, run)
+proof fn all_has_settled(plan: Plan, changes: [Change], stream: [u8], run: Run) {
+  require is_accounted_for(plan, run) and reflects_bytes(plan, changes, stream, run)
   require settled_before(plan, run) * plan.channels >= stream.size
   claim nothing_is_left(plan, stream, run)
 
   prove every sweep: Detection {
     if stands_out(plan, run.history.signal, [], sweep) { sweep.time < settled_before(plan, run) }
   } by {
-    begins_in_the_stream(plan, stream, run, [], sweep)
+    begins_in_the_stream(plan, changes, stream, run, [], sweep)
   }
 
   prove every at in 0..run.accepted.size {
@@ -405,18 +410,19 @@ proof fn all_has_settled(plan: Plan, stream: [u8], run: Run) {
       }
     }
   } by {
-    begins_in_the_stream(plan, stream, run, run.accepted[first..at], run.accepted[at])
+    begins_in_the_stream(plan, changes, stream, run, run.accepted[first..at], run.accepted[at])
   }
 }
 
 proof fn begins_in_the_stream(
   plan: Plan,
+  changes: [Change],
   stream: [u8],
   run: Run,
   takers: [Detection],
   sweep: Detection,
 ) {
-  require run.history.shows(plan, []) and reflects_bytes(plan, stream, run)
+  require run.history.shows(plan, []) and reflects_bytes(plan, changes, stream, run)
   require stands_out(plan, run.history.signal, takers, sweep)
   claim sweep.time * plan.channels < stream.size
 
