@@ -114,6 +114,42 @@ test "the client is told when the mask changes" with scenarios {
   })
 }
 
+test "a mask line has no reply of its own, and replaces the whole list" with scenarios {
+  rows = block(sky.flat(16, 250).cells)
+  with_server(() => {
+    _ = send("a", search_line(`"delays":[20],"max_width":4,"mask":[2]`))
+    expect send("a", concat([rows, "mask [9,5,9]\n"])) == ""
+    replies =
+      send("a", concat([rows, "mask [5, 9]\r\n", rows, "mask []\n", rows, "mask [1]\nend\n"]))
+    expect replies.lines().filter(line => not line.starts_with("searched ")) == [
+      "mask from=0 channels=2",
+      "mask from=256 channels=5,9",
+      "mask from=768 channels=",
+      "done rows=1000",
+    ]
+  })
+}
+
+test "a bad mask line ends the search with an error that names mask" with scenarios {
+  list =
+    each(" [16]", " [-1]", " 2", " [1,", "", " ", "[1]", " [1] 2", " null", " [1.5]", ` ["\n"]`)
+  with_server(() => {
+    open_search("a")
+    reply = refusal("a", concat([block([0; 160]), "mask{list}\nend\n"]))
+    expect reply.starts_with("error ") and reply.contains("mask") and reply.lines().size == 1
+  })
+}
+
+test "a mask line can be as long as the search line, and no other command can" with scenarios {
+  with_server(() => {
+    for name in ["a", "b", "c"] { open_search(name) }
+    longest = "mask [1".pad_end((128 << 10) - 1) + "]"
+    expect send("a", "{longest}\nend\n") == "done rows=0\n"
+    expect refusal("b", "{longest} \nend\n") == "error the mask line is too long\n"
+    expect refusal("c", "rows 1".pad_end(70)) == "error the line is too long\n"
+  })
+}
+
 test "a candidate is sent a stretch after it has settled, and the rest at the end" with scenarios {
   var observed = sky.flat(16, 512)
   observed.add_pulse(time: 50, delay: 40, width: 2, height: 10)

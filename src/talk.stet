@@ -4,14 +4,14 @@ import net
 import tasks
 import server/listener
 import ./group
-import ./plan { Plan, Refusal, Request }
+import ./plan { listing, Plan, Refusal, Request }
 import ./search { Event, Interrupted, Search }
 
 const max_search_line = 128 << 10
 const max_command_line = 64
 
 type BlockRows = Int where 0 <= it <= 1_000_000_000
-type Command = rows(BlockRows) | end
+type Command = rows(BlockRows) | mask(is_listed: List<Bool>) | end
 
 pub const options: listener.Options = listener.Options {
   shutdown_timeout: 4s,
@@ -34,7 +34,8 @@ pub fn handle_connection(edit connection: listener.Connection) {
 }
 
 fn run_search(edit connection: listener.Connection) {
-  // The search gets the bytes that were just read, and all that it returns is passed on.
+  // The search gets the bytes and the lists that were just read, and all that it returns is passed
+  // on.
   claim before Search.add(_, bytes) {
     last listener.Connection.read_some returned read and read == bytes
   }
@@ -43,6 +44,11 @@ fn run_search(edit connection: listener.Connection) {
     Search.add.calls.size == listener.Connection.read_some.calls.size
   }
 
+  claim before Search.relist(_, is_listed) {
+    last read_command returned :mask(given) and given == is_listed
+  }
+
+  claim after read_command returned :mask(given) { Search.relist(is_listed: given) called }
   claim if succeeds { Search.finish returned _ }
   claim after Search.add returned events { send_events(events: events) called }
   claim after Search.finish returned events { send_events(events: events) called }
@@ -52,8 +58,17 @@ fn run_search(edit connection: listener.Connection) {
   connection.send("ready trials={plan.delays.size} stretch={plan.stretch_rows}\n")
 
   var running = Search(plan), total_rows = 0
-  while read_command(edit connection) is :rows(count) {
+  loop {
     invariant running.is_open() and identical(running.plan, plan)
+
+    count = match read_command(edit connection, plan) {
+      :rows(rows) => rows
+      :mask(is_listed) => {
+        running.relist(is_listed)
+        continue
+      }
+      :end => break
+    }
 
     // A block is never held whole, so it can be of any size.
     var left = count * plan.channels
@@ -91,10 +106,28 @@ fn event_line(event: Event) -> Text {
   }
 }
 
-fn read_command(edit connection: listener.Connection) -> Command {
+fn read_command(edit connection: listener.Connection, plan: Plan) -> Command {
   connection.mark_idle()  // A shutdown doesn't wait for a connection that is between blocks.
-  line = connection.read_line(max_command_line)
+  line = connection.read_line(max_command_line) catch :too_long { read_long_line(edit connection) }
+  if is_about_mask(line) { return :mask(parse_mask(line, plan)) }
   parse_command(line) else fail Mistake { reason: "expected rows COUNT or end" }
+}
+
+// A `mask` line has room for any list that the settings have.
+fn read_long_line(edit connection: listener.Connection) -> List<u8> {
+  if not is_about_mask(connection.buffered()) { fail listener.EndReason.too_long }
+  connection.read_line(max_search_line) catch :too_long {
+    fail Mistake { reason: "the mask line is too long" }
+  }
+}
+
+fn is_about_mask(line: [u8]) -> Bool { line.trim_start().starts_with("mask") }
+
+fn parse_mask(line: [u8], plan: Plan) -> List<Bool> {
+  list = line.trim_start().strip_prefix("mask ")
+    else fail Mistake { reason: "expected mask CHANNELS" }
+  mask = json.decode_strict<List<Int>>(list) catch e { fail Mistake { reason: "mask: {e}" } }
+  listing(plan.channels, mask) catch refusal { fail Mistake { reason: refusal.reason } }
 }
 
 fn parse_command(line: [u8]) -> Command? {
