@@ -23,7 +23,7 @@ None.
 - A row is disturbed if it's in a run over which the whole band is five standard deviations above or below the rest of its stretch. Baselines, variances and spreads come from the other rows. A burst that misses the top or the bottom quarter of the band disturbs none.
 - With `drift`, the disturbed rows are instead those of the sudden bursts and dips, in any part of the band.
 - With `drift`, a channel is dead for a stretch if its value changes at most an eighth as often as that of the busiest unmasked channel.
-- A stretch's level is read from its own rows. Its unmasked channels are also read in the stretches on each side, even if they're masked there, but only to tell a step from a burst that crosses the boundary, and to follow a burst's trail.
+- A stretch's level is read from its own rows. Its unmasked channels are also read in the stretches on each side, even if the server masked them there, but only to tell a step from a burst that crosses the boundary, and to follow a burst's trail. Where one is listed it isn't read, and is taken to do what the rest of the band does.
 - With `drift`, the rows in which a step up is sent as interference are lost to a pulse, as any interference's are. A step down, or one up that may only end a dip, isn't sent.
 - A channel is masked for a stretch if its spread is over `noisy_factor` times the median of the live channels, or if it bursts alone.
 - A channel bursts alone if its standard deviation over the stretch is more than `noisy_factor` times the median of five neighbors, itself included. So a weaker burst is left in, and so is one where three of the five burst, even at different times. The test is skipped where the longest sweep takes more than a stretch to cross the five, since a pulse would look the same.

@@ -1,6 +1,7 @@
 // Works out the band's level. It wanders, and it takes any step that stays. But where the band
 // jumps and soon jumps back, that's a burst or a dip, and no part of the level.
 import ./gauge { Gauge }
+import ./noise { scale }
 import ./plan { Plan }
 import ./series { Rows }
 import ./stretch
@@ -66,7 +67,11 @@ pub fn follow(plan: Plan, band: Gauge, columns: [List<u8>], around: Surroundings
 
 // The course of a stretch together with the rows on each side of it.
 pub fn in_surroundings(plan: Plan, band: Gauge, around: Surroundings) -> Course {
-  bytes = concat([around.before, around.rows, around.after])
+  var bytes = concat([around.before, around.rows, around.after])
+  (first, end) = (around.before.size, around.before.size + around.rows.size)
+  cover_listed(edit bytes[..first], plan, band, around.listed.before)
+  cover_listed(edit bytes[end..], plan, band, around.listed.after)
+
   var course = Course(plan, band, stretch.transposed(bytes, plan.channels))
   span = course.readings.span
   course.add_cut_off(
@@ -75,6 +80,27 @@ pub fn in_surroundings(plan: Plan, band: Gauge, around: Surroundings) -> Course 
 
   course.add_onsets(plan, _ => true)
   course
+}
+
+// Where a voter is listed, it's taken to do what the others do. So a step or a burst in the whole
+// band carries on past the boundary, and one in just those channels stops there.
+fn cover_listed(edit rows: [u8], plan: Plan, band: Gauge, is_listed: [Bool]) {
+  listed = band.voters.filter(voter => is_listed[voter.channel])
+  if listed.is_empty() or rows.is_empty() { return }
+
+  others = band.voters.filter(voter => not is_listed[voter.channel])
+  heights = if others.is_empty() {
+    List.filled(rows.size / plan.channels, i32(0))
+  } else {
+    Gauge { voters: others }.readings(stretch.transposed(rows, plan.channels))
+  }
+
+  for row, height in heights {
+    for voter in listed {
+      value = (voter.baseline + height + scale / 2) / scale
+      rows[row * plan.channels + voter.channel] = u8(value.clamp(0, 255))  // It would have clipped.
+    }
+  }
 }
 
 fn Course.new(plan: Plan, band: Gauge, columns: [List<u8>]) -> Course {

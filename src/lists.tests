@@ -68,3 +68,43 @@ test "a channel that comes off the list stays masked while it's jammed" {
   expect masks_in(events_of(plan, observed, relistings: [Relisting { rows: 10, mask: [] }]))
     == [:mask(0, [5, 9]), :mask(256, [5]), :mask(512, [])]
 }
+
+fn candidates_in(events: [Event]) -> List<Event> { events.filter(event => event is :candidate(_)) }
+
+// The channels are listed in just the second of three stretches.
+fn events_listing(plan: Plan, observed: sky.Sky, mask: [Int]) -> List<Event> {
+  relistings = [Relisting { rows: 256, mask }, Relisting { rows: 512, mask: [] }]
+  events_of(plan, observed, relistings: relistings)
+}
+
+test "a trail in listed channels is no company for a lone burst beside them" {
+  (time, lone, listed) = each((239, [3, 4], [5, 6, 7]), (491, [6, 7], [3, 4, 5]))
+  var observed = sky.noisy(16, 768, 1)
+  observed.add_in(lone[0], count: 2, time, delay: 80, width: 4, height: 150)
+  plan = plan_with(16, [], drift: each(false, true))
+  before = events_listing(plan, observed, listed)
+  observed.add_in(listed[0], count: 3, time, delay: 80, width: 4, height: 150)
+  expect events_listing(plan, observed, listed) == before and candidates_in(before) == []
+}
+
+test "with drift, a listed transmitter doesn't turn a step beside it into a burst" {
+  var observed = sky.noisy(32, 768, 1)
+  (time, height) = each((220, 12), (550, -12))
+  observed.add_pulse(time, delay: 0, width: 768, height)
+  (plan, mask) = (plan_with(32, [], drift: true), List.filled_by(12, at => 10 + at))
+  before = events_listing(plan, observed, mask)
+  observed.add_in(first: 10, count: 12, time: 256, delay: 0, width: 256, height: -40)
+  expect events_listing(plan, observed, mask) == before
+}
+
+test "with drift, a burst is interference though a list cuts it off" {
+  (lit, listed) = each((16, 16), (32, 4), (32, 16), (32, 31), (32, 32))
+  (time, width, found_at) = each((248, 8, 248), (240, 30, 240), (500, 28, 512))
+  var observed = sky.noisy(32, 768, 1)
+  observed.add_in(first: 0, count: lit, time, delay: 0, width, height: 30)
+  mask = List.filled_by(listed, channel => channel)
+  expect candidates_in(events_listing(plan_with(32, [], drift: true), observed, mask))
+      is [:candidate(found)]
+    and found.delay == 0
+    and time <= found.time <= found_at
+}

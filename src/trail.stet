@@ -70,7 +70,7 @@ fn is_on_sweep(
 
 // For each row, the square of how far a channel is above the rest of the band, or 0 if that's
 // within three deviations of its noise. So interference across the whole band is no company for a
-// burst.
+// burst. Nor is what a channel holds while it's listed.
 fn powers(
   plan: Plan,
   around: Surroundings,
@@ -85,8 +85,14 @@ fn powers(
     var excess = scale * Int(values[channel]) - noises[channel].baseline - drift
     if not is_clear(excess, noises[channel]) { return 0 }
 
-    level =
-      near.far.map(far => scale * Int(values[far]) - noises[far].baseline - drift).min() else 0
+    is_listed = around.list_in(plan, rows.first + at)
+    if is_listed[channel] { return 0 }
+
+    level = near.far
+        .filter(far => not is_listed[far])
+        .map(far => scale * Int(values[far]) - noises[far].baseline - drift)
+        .min()
+      else 0
     excess -= max(level, 0)
     if is_clear(excess, noises[channel]) { excess * excess } else { 0 }
   })
@@ -105,6 +111,11 @@ fn Surroundings.row(self, plan: Plan, row: Int) -> [u8]? {
 
   if at < @rows.size { return @rows.slice(at, at + plan.channels) }
   @after.slice(at - @rows.size, at - @rows.size + plan.channels)
+}
+
+fn Surroundings.list_in(self, plan: Plan, row: Int) -> [Bool] {
+  if row < 0 { return @listed.before }
+  if row * plan.channels < @rows.size { @listed.here } else { @listed.after }
 }
 
 fn Surroundings.level(self, plan: Plan, row: Int) -> Int {
