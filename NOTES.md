@@ -24,6 +24,7 @@ None.
 - With `drift`, the disturbed rows are instead those of the sudden bursts and dips, in any part of the band.
 - With `drift`, a channel is dead for a stretch if its value changes at most an eighth as often as that of the busiest unmasked channel.
 - A stretch's level is read from its own rows. Its unmasked channels are also read in the stretches on each side, even if the server masked them there, but only to tell a step from a burst that crosses the boundary, and to follow a burst's trail. Where one is listed it isn't read, and is taken to do what the rest of the band does.
+- A short last stretch is measured on the stream's last stretch's worth of rows. If a channel comes off the list there, its listed rows are stood in for by its own later noise, plus what the rest of the band did. If more channels come off than stay live and unmasked, that stretch is measured on its own rows, as a shorter stream is.
 - With `drift`, the rows in which a step up is sent as interference are lost to a pulse, as any interference's are. A step down, or one up that may only end a dip, isn't sent.
 - A channel is masked for a stretch if its spread is over `noisy_factor` times the median of the live channels, or if it bursts alone.
 - A channel bursts alone if its standard deviation over the stretch is more than `noisy_factor` times the median of five neighbors, itself included. So a weaker burst is left in, and so is one where three of the five burst, even at different times. The test is skipped where the longest sweep takes more than a stretch to cross the five, since a pulse would look the same.

@@ -108,3 +108,63 @@ test "with drift, a burst is interference though a list cuts it off" {
     and found.delay == 0
     and time <= found.time <= found_at
 }
+
+data Flash { time: u8, delay: u8, width: u8, height: i8 }
+
+test "what a channel holds while it's listed changes no reply" (
+  masks: [u8; 4],
+  flashes: List<Flash>,
+  last_rows: u8,
+  garbage: List<u8>,
+  drift: Bool,
+) {
+  var observed = sky.noisy(8, 769 + Int(last_rows), last_rows)
+  for flash in flashes.first_items(8) {
+    observed.add_pulse(4 * Int(flash.time), flash.delay % 3 * 40, flash.width, flash.height)
+  }
+
+  relistings = List.filled_by(4, at => {
+    mask = List.filled_by(8, channel => channel).filter(bit => ((masks[at] >> bit) & 1) == 1)
+    Relisting { rows: 256 * at, mask }
+  })
+
+  before = events_of(plan_with(8, [], drift), observed, relistings: relistings)
+  values = garbage + [0]
+  for row in 0..observed.rows() {
+    for channel in relistings[row / 256].mask {
+      observed.cells[8 * row + channel] = values[row / 3 % values.size]
+    }
+  }
+
+  expect events_of(plan_with(8, [], drift), observed, relistings: relistings) == before
+}
+
+// The first `count` of 32 channels are zeroed and listed until row 512.
+fn events_returning(take observed: sky.Sky, count: Int, drift: Bool) -> List<Event> {
+  observed.add_in(first: 0, count, time: 0, delay: 0, width: 512, height: -255)
+  plan = plan_with(32, List.filled_by(count, channel => channel), drift)
+  events_of(plan, observed, relistings: [Relisting { rows: 500, mask: [] }])
+}
+
+// With drift, the level climbs as fast as it may.
+fn climbing(rows: Int, seed: Int, drift: Bool) -> sky.Sky {
+  sky.wandering(32, List.filled_by(rows, row => if drift { 0.04 * F64(row) } else { 0.0 }), seed)
+}
+
+test "channels that come off the list for the stream's last few rows make no false candidate" {
+  (fresh, drift) = (each(1, 2, 3, 8, 30, 100, 255), each(false, true))
+  events = events_returning(climbing(512 + fresh, fresh, drift), each(1, 16, 17, 32), drift)
+  expect candidates_in(events) == []
+}
+
+test "they're searched in a short last stretch, also beside a rise or a dip" {
+  (count, drift) = (each(1, 8, 16, 32), each(false, true))
+  var observed = climbing(700, count, drift)
+  observed.add_pulse(time: 520, delay: 80, width: 2, height: 12)
+  observed.add_pulse(time: 630, delay: 0, width: 40, height: each(-20, 0, 20))
+  events = events_returning(observed, count, drift)
+  expect masks_in(events)[1..] == [:mask(512, [])]
+  expect events.filter(event => event is :candidate(one) and one.delay > 0) is [:candidate(found)]
+    and (found.time, found.delay) == (520, 80)
+    and 21.0 < found.strength() < 27.0
+}

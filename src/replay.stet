@@ -5,6 +5,7 @@
 // It's none where a step would panic, as it does if a number overflows.
 import ./again
 import ./detect { Detection, Found }
+import ./ending
 import ./group { Piece }
 import ./history { History }
 import ./lists { Change, Listed }
@@ -40,6 +41,22 @@ pub spec fn before_last_stretch(plan: Plan, bytes: [u8]) -> [u8] {
   but_last_stretch(plan, bytes).last_items(stretch_bytes(plan))
 }
 
+// The rows that a stream's last stretch is measured on. If it's short, they're not all its own.
+pub spec fn last_measured(plan: Plan, listed: Listed, stream: [u8]) -> List<u8>? {
+  rows = stream.last_items(stretch_bytes(plan))
+  fresh = stream.size % stretch_bytes(plan) / plan.channels
+  if fresh == 0 { rows } else { measurable(plan, listed, rows, fresh) }
+}
+
+// What's in view before the `rows` that a short last stretch is measured on.
+pub spec fn before_ending(plan: Plan, changes: [Change], stream: [u8], rows: [u8]) -> [u8] {
+  if rows.size != stretch_bytes(plan) { return [] }
+  rest = stream.size % stretch_bytes(plan)
+  listed = lists.around(plan, changes, stream.size - rest - stretch_bytes(plan))
+  before = before_last_stretch(plan, stream)
+  if listed.before == listed.here { before } else { before.last_items(rest) }
+}
+
 // The search once `stream` has arrived. Its latest whole stretch is waiting for the next.
 pub spec fn so_far(plan: Plan, changes: [Change], stream: [u8]) -> Run? {
   whole = stream[..stream.size - stream.size % stretch_bytes(plan)]
@@ -54,9 +71,17 @@ pub spec fn complete(plan: Plan, changes: [Change], stream: [u8]) -> Run? {
   fresh = rest / plan.channels
   end = run.history.end_row + fresh
   if fresh > 0 {
-    rows = stream.last_items(stretch_bytes(plan))
     listed = lists.around(plan, changes, stream.size - rest)
-    run = try with_rows(plan, run, listed, rows, fresh, before_last_stretch(plan, stream), [])
+    rows = try last_measured(plan, listed, stream)
+    run = try with_rows(
+      plan,
+      run,
+      listed,
+      rows,
+      fresh,
+      before_ending(plan, changes, stream, rows),
+      [],
+    )
   }
 
   settled(plan, run, end)
@@ -206,6 +231,10 @@ pub fn new_history(plan: Plan) -> History? { History(plan) }
 pub fn silence(plan: Plan) -> Stretch? { stretch.silence(plan) }
 pub fn masked_in(channels: Stretch) -> List<Int>? { stretch.masked_channels(channels) }
 pub fn batches_of(delays: [Delay]) -> List<[Delay]>? { sums.in_batches(delays) }
+
+pub fn measurable(plan: Plan, listed: Listed, rows: [u8], fresh: Size) -> List<u8>? {
+  ending.measurable(plan, listed, rows, fresh)
+}
 
 pub fn cleaned(
   plan: Plan,

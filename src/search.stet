@@ -4,6 +4,7 @@ import cores
 import ./again
 import ./cutter { Cutter }
 import ./detect { Detection, Found }
+import ./ending
 import ./group { Grouped, Piece }
 import ./history { History }
 import ./lists { Change, Listed }
@@ -139,17 +140,15 @@ pub fn Search.finish(edit self) -> List<Event> {
   var events = @add_whole(waiting, before, @cutter.rest)
   end_of_stream = @history.end_row + fresh
   if fresh > 0 {
-    recent = before + waiting + @cutter.rest
+    // All the rows before the stretch's own have to be under one list.
+    recent =
+      concat([if @listed.before == @listed.here { before[..] } else { [] }, waiting, @cutter.rest])
     first = max(recent.size - @cutter.size, 0)
-    events.append(
-      @add_stretch(
-        @listed.next(@latest_list),
-        recent[first..],
-        fresh,
-        recent[..first].last_items(@cutter.size),
-        [],
-      )
-    )
+    listed = @listed.next(@latest_list)
+    rows = cores.compute(() => ending.measurable(@plan, listed, recent[first..], fresh))
+      else fail Interrupted {}
+    earlier = if rows.size == @cutter.size { recent[..first].last_items(@cutter.size) } else { [] }
+    events.append(@add_stretch(listed, rows, fresh, earlier, []))
   }
 
   // Silence lets the sweeps that were cut off end, and the last pulses settle.
