@@ -17,7 +17,11 @@ pub data Case {
 }
 
 // How to search. Any `settings` are more of the JSON, and begin with a comma.
-pub data Options { settings: Text = "", block_rows: Int = 1_000_000_000 }
+pub data Options {
+  settings: Text = "",
+  block_rows: Int = 1_000_000_000,
+  lines: List<(Int, Text)> = [],  // each is sent after that many rows
+}
 
 const pulse_time = 1000
 
@@ -49,12 +53,19 @@ pub fn search(
 
   client = net.connect("127.0.0.1", port)
   client.add("search \{{band},{size},\"delays\":[{trials}]{options.settings}}\n".bytes)
-  for block in cells.chunks(options.block_rows * channels) {
-    client.add("rows {block.size / channels}\n".bytes)
-    client.add(block)
+  var sent_rows = 0
+  for (rows, line) in options.lines + [(cells.size / channels, "end")] {
+    for block in cells[sent_rows * channels..rows * channels].chunks(
+      options.block_rows * channels
+    ) {
+      client.add("rows {block.size / channels}\n".bytes)
+      client.add(block)
+    }
+
+    client.add("{line}\n".bytes)
+    sent_rows = rows
   }
 
-  client.add("end\n".bytes)
   var received = List<u8>()
   while client.next() is some(bytes) { received.extend(bytes) }
 

@@ -67,7 +67,7 @@ fn check_bursts(port: net.Port, swinging: Scene, alone: Replies) {
   check_found(replies, six, alone, interference: [2100, 3950])
   for block_rows in [1, 1000] {
     replies.check(
-      observed.search(port, Options { ..drifting, block_rows }) == replies,
+      observed.search(port, Options { settings: drifting.settings, block_rows }) == replies,
       "the same lines",
     )
   }

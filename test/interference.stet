@@ -23,6 +23,7 @@ fn main() {
       check_crowding(port, quiet)
       check_short_delay(port, quiet)
       check_train(port, quiet)
+      check_too_few_for_a_train(port, quiet)
     }
   })
 }
@@ -96,6 +97,18 @@ fn check_train(port: net.Port, quiet: Scene) {
   for turn, pulse in replies.pulses {
     is_right = (pulse.time - 1100 - 20 * turn).abs() <= 4 and (pulse.delay - 60).abs() <= 4
     replies.check(is_right, "a pulse at time {1100 + 20 * turn} and delay 60")
+  }
+}
+
+// The pulses are far sharper than the burst, but it still takes its values first.
+fn check_too_few_for_a_train(port: net.Port, quiet: Scene) {
+  var observed = quiet.plus(Burst { time: 1300, width: 64, height: 3 })
+  for times in [List.filled(1, 1200), [1100, 1200]] {
+    observed = observed.plus(Burst { time: times[0], delay: 400, width: 2, height: 12 })
+    replies = observed.search(port)
+    replies.check(replies.pulses.map(pulse => pulse.time) == times, "pulses at {times}")
+    is_right = replies.interference is [burst] and (burst.time - 1300).abs() <= 4
+    replies.check(is_right, "interference at 1300")
   }
 }
 
