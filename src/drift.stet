@@ -15,6 +15,7 @@ pub data Steadied {
 }
 
 pub fn measure(plan: Plan, around: Surroundings, columns: [List<u8>]) -> Steadied {
+  require around.listed.here.size == plan.channels
   claim every channel in 0..plan.channels {
     if around.listed.here[channel] { result.mask[channel] }
   }

@@ -14,6 +14,9 @@ pub fn measurable(plan: Plan, listed: Listed, rows: [u8], fresh: Size) -> List<u
   claim result.size == rows.size or result.size == fresh * plan.channels
   claim result.last_items(fresh * plan.channels) == rows.last_items(fresh * plan.channels)
   claim if listed.before == listed.here { result == rows }
+  claim if result.size == rows.size {
+    every at, byte in rows { result[at] == byte or listed.before[at % plan.channels] }
+  }
 
   channels = List.filled_by(plan.channels, channel => channel)
   returning = channels.filter(channel => listed.before[channel] and not listed.here[channel])
@@ -47,6 +50,9 @@ fn unmasked_throughout(plan: Plan, listed: Listed, rows: [u8]) -> List<Int> {
 // Fills a channel's earlier rows with the band's height in each, plus the noise of its `own`
 // values.
 fn stand_in(edit earlier: [u8], plan: Plan, channel: Int, own: [u8], heights: [i32]) {
+  require 0 <= channel < plan.channels
+  claim every at, byte in old earlier { earlier[at] == byte or at % plan.channels == channel }
+
   is_dead = noise.measure(own).spread == 0
   followed = heights.map(height => if is_dead { 0 } else { Int(height) })
   count = heights.size - own.size

@@ -16,9 +16,12 @@ pub fn Listed.next(take self, after: [Bool]) -> Listed {
 
 // A new list, which came after `position` bytes of the stream.
 pub spec data Change { position: Int, is_listed: List<Bool> }
+  where is_listed.size <= Size.max_items()
 
 // The list for the stretch that begins at the byte `start` is the last that came before any of it.
 pub spec fn list_at(plan: Plan, changes: [Change], start: Int) -> [Bool] {
+  claim result.size <= Size.max_items()
+
   last = changes.last() else return plan.is_listed
   if last.position <= start { return last.is_listed }
   list_at(plan, changes[..changes.size - 1], start)

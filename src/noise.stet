@@ -154,6 +154,7 @@ pub fn choose_mask(
   survey: Survey,
   has_company: fn(Neighborhood) -> Bool,
 ) -> List<Bool> {
+  require is_listed.size == plan.channels
   claim result.size == plan.channels
   claim every channel in 0..plan.channels {
     if is_listed[channel] { result[channel] }

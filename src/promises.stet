@@ -46,7 +46,8 @@ pub spec fn reflects_byte(
       and value == scale * byte - floor
   }
 
-  stretch.noise_of(plan, is_listed, measured_bytes(plan, stream, row), channel) is some(measured)
+  measured_bytes(plan, changes, stream, row) is some(rows)
+    and stretch.noise_of(plan, is_listed, rows, channel) is some(measured)
     and value == scale * byte - measured.baseline
     and variance == measured.variance
 }
@@ -64,10 +65,11 @@ pub spec fn mask_at(sent: [Event], row: Int) -> [Int] {
 }
 
 // A row's noise is measured on its stretch, or on the stream's last rows if that's cut short.
-pub spec fn measured_bytes(plan: Plan, stream: [u8], row: Int) -> [u8] {
-  if row < 0 { return [] }
+pub spec fn measured_bytes(plan: Plan, changes: [Change], stream: [u8], row: Int) -> List<u8>? {
+  if row < 0 { return none }
   end = (row / plan.stretch_rows + 1) * stretch_bytes(plan)
-  stream.first_items(end).last_items(stretch_bytes(plan))
+  listed = lists.around(plan, changes, start_of_stretch(plan, row))
+  replay.last_measured(plan, listed, stream.first_items(end))
 }
 
 pub spec fn was_sent(run: Run, candidate: Detection) -> Bool { run.sent.has(:candidate(candidate)) }

@@ -45,7 +45,9 @@ pub spec fn before_last_stretch(plan: Plan, bytes: [u8]) -> [u8] {
 pub spec fn last_measured(plan: Plan, listed: Listed, stream: [u8]) -> List<u8>? {
   rows = stream.last_items(stretch_bytes(plan))
   fresh = stream.size % stretch_bytes(plan) / plan.channels
-  if fresh == 0 { rows } else { measurable(plan, listed, rows, fresh) }
+  if fresh == 0 { return rows }
+  if rows.size > max_items or not (1 <= fresh <= plan.stretch_rows) { return none }
+  measurable(plan, listed, rows, fresh)
 }
 
 // What's in view before the `rows` that a short last stretch is measured on.
@@ -96,6 +98,28 @@ pub spec fn of_stretches(plan: Plan, changes: [Change], bytes: [u8], after: [u8]
   earlier = try of_stretches(plan, changes, bytes[..last], bytes[last..])
   listed = lists.around(plan, changes, last)
   with_whole_stretch(plan, earlier, listed, bytes[last..], before_last_stretch(plan, bytes), after)
+}
+
+// A new list changes nothing about the stretches that have been searched.
+pub proof fn searched_stays(
+  plan: Plan,
+  changes: [Change],
+  change: Change,
+  bytes: [u8],
+  after: [u8],
+) {
+  require bytes.is_empty() or change.position > bytes.size
+  decreases bytes.size
+  claim identical(
+    of_stretches(plan, changes + [change], bytes, after),
+    of_stretches(plan, changes, bytes, after),
+  )
+
+  spec last = bytes.size - stretch_bytes(plan)
+  if last >= 0 {
+    searched_stays(plan, changes, change, bytes[..last], bytes[last..])
+    prove lists.around(plan, changes + [change], last) == lists.around(plan, changes, last)
+  }
 }
 
 pub spec fn with_whole_stretch(

@@ -84,7 +84,9 @@ pub fn Search.relist(edit self, is_listed: [Bool]) {
   claim @stream() == (old self).stream() and @sent == old @sent
   claim @changes == old @changes + [Change { position: @stream().size, is_listed }]
 
-  @changes = proof_only(@changes + [Change { position: @stream().size, is_listed }])
+  spec change = Change { position: @stream().size, is_listed }
+  proof replay.searched_stays(@plan, @changes, change, @searched_bytes(), @waiting)
+  @changes = proof_only(@changes + [change])
   @latest_list = is_listed
   if @cutter.rest.is_empty() { @listed.after = is_listed }
 }
@@ -138,6 +140,7 @@ pub fn Search.finish(edit self) -> List<Event> {
   fresh = @cutter.rest.size / @plan.channels
   (before, waiting) = @take_stretches()
   var events = @add_whole(waiting, before, @cutter.rest)
+  prove identical(replay.of_stretches(@plan, @changes, @cutter.cut, @cutter.rest), some(@run()))
   end_of_stream = @history.end_row + fresh
   if fresh > 0 {
     // All the rows before the stretch's own have to be under one list.
@@ -145,9 +148,12 @@ pub fn Search.finish(edit self) -> List<Event> {
       concat([if @listed.before == @listed.here { before[..] } else { [] }, waiting, @cutter.rest])
     first = max(recent.size - @cutter.size, 0)
     listed = @listed.next(@latest_list)
-    rows = cores.compute(() => ending.measurable(@plan, listed, recent[first..], fresh))
-      else fail Interrupted {}
+    prove listed == lists.around(@plan, @changes, @cutter.cut.size)
+    prove recent[first..] == @stream().last_items(@cutter.size)
+    rows = measurable_on_helper(@plan, listed, recent[first..], fresh)
     earlier = if rows.size == @cutter.size { recent[..first].last_items(@cutter.size) } else { [] }
+    prove replay.last_measured(@plan, listed, @stream()) == some(rows)
+    prove earlier == replay.before_ending(@plan, @changes, @stream(), rows)
     events.append(@add_stretch(listed, rows, fresh, earlier, []))
   }
 
@@ -245,6 +251,14 @@ fn Search.search(edit self, channels: Stretch) -> List<Event> {
   events.append(grouped.candidates.map(candidate => Event.candidate(candidate)))
   @sent = proof_only(@sent + events)
   events
+}
+
+fn measurable_on_helper(plan: Plan, listed: Listed, rows: [u8], fresh: Size) -> List<u8> {
+  claim if succeeds {
+    identical(replay.measurable(plan, listed, rows, fresh), some(result))
+  }
+
+  cores.compute(() => ending.measurable(plan, listed, rows, fresh)) else fail Interrupted {}
 }
 
 fn detect_on_cores(plan: Plan, history: History) -> List<Found> {

@@ -80,7 +80,7 @@ pub spec fn are_clean(
     column = column_of(rows, plan.channels, at)
     channel.holds(plan, column.last_items(fresh))
       and channel.levels == channels[0].levels
-      and (channel.is_masked or not is_listed[at])
+      and (channel.is_masked or is_listed.get(at) == false)
       and (channel.is_masked
         or plan.drift
         or (not channel.is_live
@@ -143,7 +143,7 @@ fn without_drift(
   claim every at, channel in result {
     channel.holds(plan, columns[at].last_items(fresh))
       and channel.levels == result[0].levels
-      and (channel.is_masked or not around.listed.here[at])
+      and (channel.is_masked or around.listed.here.get(at) == false)
   }
 
   steadied = drift.measure(plan, around, columns)

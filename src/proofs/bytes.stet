@@ -72,17 +72,18 @@ proof fn rows_are_reflected(
   changes: [Change],
   stream: [u8],
   run: Run,
+  rows: [u8],
   fresh: Int,
   before: [u8],
   after: [u8],
   next: Run,
 ) {
   spec first = run.history.end_row
-  spec rows = stream.last_items(stretch_bytes(plan))
   spec listed = lists.around(plan, changes, first * plan.channels)
 
   require first >= 0 and fresh >= 1 and stream.size == (first + fresh) * plan.channels
   require is_in_step(plan, changes, stream[..first * plan.channels], run)
+  require replay.last_measured(plan, listed, stream) == some(rows)
   require identical(replay.with_rows(plan, run, listed, rows, fresh, before, after), some(next))
 
   claim is_in_step(plan, changes, stream, next)
@@ -96,46 +97,69 @@ proof fn rows_are_reflected(
     } by {
       signal.grows_at_the_end(plan, run.history.signal, channels, channel, row)
       if row < first {
-        earlier_byte_stays(plan, stream, run.history.signal.size, row, channel)
+        earlier_byte_stays(plan, changes, stream, run.history.signal.size, row, channel)
         prove reflects_byte(plan, changes, stream[..first * plan.channels], run, row, channel)
       } else {
-        fresh_byte_is_found(plan, stream, run.history.signal.size, fresh, row, channel)
+        fresh_byte_is_found(
+          plan, changes, stream, rows, run.history.signal.size, fresh, row, channel,
+        )
       }
     }
   }
 }
 
-proof fn earlier_byte_stays(plan: Plan, stream: [u8], stretches: Int, row: Int, channel: Int) {
+proof fn earlier_byte_stays(
+  plan: Plan,
+  changes: [Change],
+  stream: [u8],
+  stretches: Int,
+  row: Int,
+  channel: Int,
+) {
   spec first = stretches * plan.stretch_rows
 
   require 0 <= row < first and first * plan.channels <= stream.size and 0 <= channel < plan.channels
 
   spec earlier = stream[..first * plan.channels]
   claim stream.get(row * plan.channels + channel) == earlier.get(row * plan.channels + channel)
-  claim measured_bytes(plan, stream, row) == measured_bytes(plan, earlier, row)
+  claim measured_bytes(plan, changes, stream, row) == measured_bytes(plan, changes, earlier, row)
 }
 
 proof fn fresh_byte_is_found(
   plan: Plan,
+  changes: [Change],
   stream: [u8],
+  rows: [u8],
   stretches: Int,
   fresh: Int,
   row: Int,
   channel: Int,
 ) {
   spec first = stretches * plan.stretch_rows
-  spec rows = stream.last_items(stretch_bytes(plan))
+  spec listed = lists.around(plan, changes, first * plan.channels)
 
   require stretches >= 0
     and 1 <= fresh <= plan.stretch_rows
     and stream.size == (first + fresh) * plan.channels
   require first <= row < first + plan.stretch_rows and 0 <= channel < plan.channels
+  require replay.last_measured(plan, listed, stream) == some(rows)
 
-  claim measured_bytes(plan, stream, row) == rows
+  claim measured_bytes(plan, changes, stream, row) == some(rows)
   claim stream.get(row * plan.channels + channel)
     == column_of(rows, plan.channels, channel).last_items(fresh).get(row - first)
 
-  spec count = min(first + fresh, plan.stretch_rows)
+  prove row / plan.stretch_rows == stretches
+  prove start_of_stretch(plan, row) == first * plan.channels
+  prove stream.size % stretch_bytes(plan)
+    == if fresh == plan.stretch_rows { 0 } else { fresh * plan.channels }
+  prove rows.last_items(fresh * plan.channels) == stream.last_items(fresh * plan.channels)
+  spec count = if rows.size == fresh * plan.channels {
+    fresh
+  } else {
+    min(first + fresh, plan.stretch_rows)
+  }
+
+  prove rows.size == count * plan.channels
   prove rows.size / plan.channels == count
   spec at = count - fresh + row - first
   prove (at * plan.channels + channel < rows.size) == (row - first < fresh)
@@ -156,7 +180,17 @@ proof fn stretches_are_reflected(plan: Plan, changes: [Change], bytes: [u8], aft
       and replay.with_rows(plan, run, listed, bytes[last..], plan.stretch_rows, before, after)
         is some(next) {
     stretches_are_reflected(plan, changes, bytes[..last], bytes[last..])
-    rows_are_reflected(plan, changes, bytes, run, plan.stretch_rows, before, after, next)
+    rows_are_reflected(
+      plan,
+      changes,
+      bytes,
+      run,
+      bytes[last..],
+      plan.stretch_rows,
+      before,
+      after,
+      next,
+    )
   }
 }
 
@@ -186,23 +220,16 @@ proof fn stream_is_reflected(plan: Plan, changes: [Change], stream: [u8], last: 
   spec rest = stream.size % stretch_bytes(plan)
   spec whole = stream[..stream.size - rest]
   spec fresh = rest / plan.channels
-  spec before = replay.before_last_stretch(plan, stream)
   spec listed = lists.around(plan, changes, whole.size)
+  spec rows = replay.last_measured(plan, listed, stream) else []
+  spec before = replay.before_ending(plan, changes, stream, rows)
   stretches_are_reflected(plan, changes, whole, stream[whole.size..])
   if replay.of_stretches(plan, changes, whole, stream[whole.size..]) is some(run) {
     spec end = run.history.end_row + fresh
     if fresh == 0 {
       silence_is_reflected(plan, changes, stream, run, end)
-    } else if replay.with_rows(
-      plan,
-      run,
-      listed,
-      stream.last_items(stretch_bytes(plan)),
-      fresh,
-      before,
-      [],
-    ) is some(next) {
-      rows_are_reflected(plan, changes, stream, run, fresh, before, [], next)
+    } else if replay.with_rows(plan, run, listed, rows, fresh, before, []) is some(next) {
+      rows_are_reflected(plan, changes, stream, run, rows, fresh, before, [], next)
       silence_is_reflected(plan, changes, stream, next, end)
     }
   }

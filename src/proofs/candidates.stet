@@ -379,9 +379,9 @@ proof fn stream_is_accounted_for(plan: Plan, changes: [Change], stream: [u8], la
   spec rest = stream.size % stretch_bytes(plan)
   spec whole = stream[..stream.size - rest]
   spec fresh = rest / plan.channels
-  spec before = replay.before_last_stretch(plan, stream)
   spec listed = lists.around(plan, changes, whole.size)
-  spec rows = stream.last_items(stretch_bytes(plan))
+  spec rows = replay.last_measured(plan, listed, stream) else []
+  spec before = replay.before_ending(plan, changes, stream, rows)
   stretches_are_accounted_for(plan, changes, whole, stream[whole.size..])
   if replay.of_stretches(plan, changes, whole, stream[whole.size..]) is some(run) {
     if fresh == 0 {
