@@ -10,7 +10,9 @@ import ./detect { Detection }
 import ./history { History }
 import ./plan { BurstWidth, fringe, Plan }
 import ./series { Rows, Series }
-import ./signal { borders, end_of, is_tried, is_unrivaled, meets, runs_alongside, stands_out }
+import ./signal {
+  borders, end_of, is_tried, is_unrivaled, meets, runs_alongside, stands_out, Train,
+}
 import ./sums { Span, window_sum }
 
 // If more pieces than this haven't settled, those that have faded are forgotten.
@@ -56,6 +58,7 @@ pub data Grouped {
 
   // The detections that had strength of their own, in the order that they took their values.
   accepted: ProofOnly<List<Detection>>,
+  trains: ProofOnly<List<Train>>,  // those that let a pulse go first
 }
 
 // No sweep that's still to come can touch one that began before this row.
@@ -94,10 +97,14 @@ pub fn regroup(plan: Plan, history: History, held: [Piece], fresh: [Detection]) 
   claim every sweep: Detection {
     if is_shown
         and competes(plan, history, given, sweep, start)
-        and is_unrivaled(plan, result.accepted, sweep) {
+        and is_unrivaled(plan, result.trains, result.accepted, sweep) {
       is_reported_alone(plan, result.candidates, held, sweep, start <= sweep.time < stop)
         and if reaches(plan, sweep, stop) { detections_of(result.held).has(sweep) }
     }
+  }
+
+  claim if is_shown {
+    are_trains(plan, result.trains, history, given, result.accepted, start)
   }
 
   // Any other is held until it settles too, unless some were forgotten.
@@ -138,7 +145,9 @@ pub fn regroup(plan: Plan, history: History, held: [Piece], fresh: [Detection]) 
   until = settled_before(plan, history)
   since = until - plan.stretch_rows
   all = held + fresh.map(detection => Piece { detection })
-  var pieces = remove_shadows(plan, history, all, since)
+  turns = remove_shadows(plan, history, all, since)
+  trains = turns.trains
+  var pieces = turns.kept
   spec ordered = pieces
   spec accepted = detections_of(pieces)
 
@@ -173,12 +182,12 @@ pub fn regroup(plan: Plan, history: History, held: [Piece], fresh: [Detection]) 
   prove every sweep: Detection {
     if is_shown
         and competes(plan, history, given, sweep, start)
-        and is_unrivaled(plan, accepted, sweep) {
+        and is_unrivaled(plan, trains, accepted, sweep) {
       accepted.has(sweep)
         and is_reported_alone(plan, candidates, held, sweep, start <= sweep.time < stop)
     }
   } by {
-    unrivaled_leads(plan, ordered, sweep, since, until)
+    unrivaled_leads(plan, trains, ordered, sweep, since, until)
   }
 
   forgotten = count_forgotten(all, pieces, until)
@@ -193,6 +202,7 @@ pub fn regroup(plan: Plan, history: History, held: [Piece], fresh: [Detection]) 
     interference: sure_interference(pieces),
     forgotten,
     accepted: proof_only(accepted),
+    trains,
   }
 }
 
@@ -290,6 +300,39 @@ pub spec fn took_turns(plan: Plan, history: History, accepted: [Detection], sinc
   every at, sweep in accepted {
     sweep.time < since or stands_out(plan, history.signal, accepted[..at], sweep)
   }
+}
+
+// Whether each is a train, and none of its sweeps is made up.
+pub spec fn are_trains(
+  plan: Plan,
+  trains: [Train],
+  history: History,
+  given: [Piece],
+  accepted: [Detection],
+  since: Int,
+) -> Bool {
+  opaque
+
+  every train in trains {
+    signal.is_train(plan, train)
+      and was_left(plan, history, given, accepted, train.wide, since)
+      and every pulse in train.pulses { was_left(plan, history, given, accepted, pulse, since) }
+  }
+}
+
+// Whether a sweep had settled, or has just what was left of it at some turn.
+pub spec fn was_left(
+  plan: Plan,
+  history: History,
+  given: [Piece],
+  accepted: [Detection],
+  sweep: Detection,
+  since: Int,
+) -> Bool {
+  opaque
+
+  if sweep.time < since { return detections_of(given).has(sweep) }
+  any turn in 0..accepted.size + 1 { stands_out(plan, history.signal, accepted[..turn], sweep) }
 }
 
 // Whether a sweep may still run alongside one that begins at `row` or later.

@@ -97,12 +97,38 @@ pub spec fn is_exact(
   }
 }
 
+// Nothing is taken for a train unless it is one. It and its pulses reach the threshold, with the
+// exact sums of what some accepted detections had left of them.
+pub spec fn trains_are_real(plan: Plan, run: Run) -> Bool {
+  opaque
+
+  every train in run.trains {
+    signal.is_train(plan, train)
+      and is_real(plan, run.history.signal, run.accepted, train.wide)
+      and every pulse in train.pulses { is_real(plan, run.history.signal, run.accepted, pulse) }
+  }
+}
+
+pub spec fn is_real(
+  plan: Plan,
+  signal: [Stretch],
+  accepted: [Detection],
+  sweep: Detection,
+) -> Bool {
+  opaque
+
+  any end in 0..accepted.size + 1 {
+    any first in 0..end + 1 { stands_out(plan, signal, accepted[first..end], sweep) }
+  }
+}
+
 // Whether a sweep is a burst's strongest trial: it reaches the threshold, no nearby time fits it
 // better, and it outranks each other accepted detection that crosses it or runs alongside it. This
-// leaves out a sweep with a delay that ends in a stretch that was reported as crowded.
+// leaves out one that gives way to a train's pulse, and a sweep with a delay that ends in a stretch
+// that was reported as crowded.
 pub spec fn is_strongest(plan: Plan, run: Run, sweep: Detection) -> Bool {
   is_peak(plan, run.history.signal, sweep)
-    and is_unrivaled(plan, run.accepted, sweep)
+    and is_unrivaled(plan, run.trains, run.accepted, sweep)
     and (sweep.delay == 0 or every event in run.sent {
       if event is :crowded(from_row, _) { not (0 < end_of(sweep) - from_row <= plan.stretch_rows) }
     })
@@ -190,6 +216,7 @@ pub spec fn are_kept(plan: Plan, changes: [Change], stream: [u8], run: Run) -> B
   run.history.end_row * plan.channels >= stream.size
     and reflects_bytes(plan, changes, stream, run)
     and sums_are_exact(plan, run)
+    and trains_are_real(plan, run)
     and loses_nothing(plan, run)
     and drops_nothing_silently(plan, run)
     and sets_interference_aside(plan, run)

@@ -11,7 +11,7 @@ import ./history { History }
 import ./lists { Change, Listed }
 import ./plan { Delay, Plan }
 import ./search { Event }
-import ./signal { Stretch }
+import ./signal { Stretch, Train }
 import ./stretch
 import ./sums
 
@@ -23,6 +23,7 @@ pub spec data Run {
   held: List<Piece> = [],
   mask: List<Int> = [],
   accepted: List<Detection> = [],  // all that have had strength of their own, in any stretch
+  trains: List<Train> = [],        // all that have let a pulse go first
   sent: List<Event> = [],
 }
 
@@ -186,6 +187,7 @@ pub spec fn with_stretch(plan: Plan, run: Run, channels: Stretch) -> Run? {
     history,
     held: grouped.held,
     accepted: run.accepted + grouped.accepted,
+    trains: run.trains + grouped.trains,
     sent: run.sent + warning + grouped.candidates.map(candidate => Event.candidate(candidate)),
   }
 }

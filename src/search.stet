@@ -11,7 +11,7 @@ import ./lists { Change, Listed }
 import ./plan { Delay, Plan }
 import ./promises
 import ./replay { Run }
-import ./signal { Stretch }
+import ./signal { Stretch, Train }
 import ./stretch
 import ./sums
 
@@ -38,6 +38,7 @@ pub type Search {
   held: List<Piece> = [],
   pub readonly sent: ProofOnly<List<Event>> = proof_only([]),  // all that it has returned
   accepted: ProofOnly<List<Detection>> = proof_only([]),
+  trains: ProofOnly<List<Train>> = proof_only([]),
 }
 
 // All the bytes that have been added.
@@ -47,7 +48,14 @@ pub spec fn Search.stream(self) -> [u8] { @cutter.stream() }
 pub spec fn Search.searched_bytes(self) -> [u8] { replay.but_last_stretch(@plan, @cutter.cut) }
 
 pub spec fn Search.run(self) -> Run {
-  Run { history: @history, held: @held, mask: @mask, accepted: @accepted, sent: @sent }
+  Run {
+    history: @history,
+    held: @held,
+    mask: @mask,
+    accepted: @accepted,
+    trains: @trains,
+    sent: @sent,
+  }
 }
 
 // Whether it can take more of the stream, which it can't once it has finished or been interrupted.
@@ -242,6 +250,7 @@ fn Search.search(edit self, channels: Stretch) -> List<Event> {
   found = detect_on_cores(@plan, @history)
   grouped = group_twice(@plan, @history, @held, found.flat_map(job => job.detections))
   @accepted = proof_only(@accepted + grouped.accepted)
+  @trains = proof_only(@trains + grouped.trains)
   @held = grouped.held
 
   var events = List<Event>()

@@ -351,6 +351,23 @@ fn train_times(first: u8, count: u8, spacing: u8) -> List<Int> {
   List.filled_by(3 + count % 22, turn => 520 + 2 * Int(first) + (9 + spacing % 4) * turn)
 }
 
+test "a burst keeps its whole sum under sharper pulses, unless they make a stronger train" {
+  // They all settle in the first stretch.
+  count = each(1, 2, 3, 7)
+  var observed = sky.flat(32, 1024)
+  observed.add_pulse(time: 300, delay: 0, width: 64, height: 6)
+  for turn in 0..count {
+    observed.add_pulse(100 + 9 * turn, delay: 400, width: 2, height: 30)
+  }
+
+  found = candidates(Plan(Request { ..sky.request(32, [400]), max_width: 64 }), observed)
+  whole_sum = observed.cells[300 * 32..364 * 32].sum(cell => 128 * (Int(cell) - 100))
+  expect labeled(found, :pulse).size == count
+  expect labeled(found, :interference) is [burst]
+    and (burst.time, burst.width) == (300, 64)
+    and (burst.sum == whole_sum) == (count < 7)
+}
+
 test "a close train of sparks isn't split into pulses" (
   time: u8,
   count: u8,

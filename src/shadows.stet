@@ -1,34 +1,38 @@
 // Lets the pieces take their values in turn, strongest first, so that mere shadows fade.
 part of group
 
-// Returns the pieces that have strength of their own, in the order that they took their values.
-fn remove_shadows(
-  plan: Plan,
-  history: History,
-  take pieces: List<Piece>,
-  since: Int,
-) -> List<Piece> {
+data Turns {
+  kept: List<Piece>,  // those with strength of their own, in the order that they took their values
+  trains: ProofOnly<List<Train>>,  // those that let a pulse go first
+}
+
+fn remove_shadows(plan: Plan, history: History, take pieces: List<Piece>, since: Int) -> Turns {
   spec is_shown = history.shows(plan, [])
     and since >= history.first_row
     and every piece in old pieces { is_sound(plan, history, piece, since) }
-  claim if is_shown { took_turns(plan, history, detections_of(result), since) }
+  claim if is_shown { took_turns(plan, history, detections_of(result.kept), since) }
   claim if is_shown {
-    every piece in result { comes_from(plan, history, piece, old pieces, since) }
+    every piece in result.kept { comes_from(plan, history, piece, old pieces, since) }
   }
 
   claim every piece in old pieces {
-    if piece.detection.time < since { result.has(piece) }
+    if piece.detection.time < since { result.kept.has(piece) }
   }
 
   // The first to meet a detection is that detection itself, one that's at least as strong, or a
-  // sharper pulse.
+  // sharper pulse of a train.
+  claim if is_shown {
+    are_trains(plan, result.trains, history, old pieces, detections_of(result.kept), since)
+  }
+
   claim every sweep: Detection {
     if is_shown and competes(plan, history, old pieces, sweep, since) {
-      had_its_turn(plan, detections_of(result), sweep)
+      had_its_turn(plan, result.trains, detections_of(result.kept), sweep)
     }
   }
 
-  if pieces.is_empty() { return [] }  // This saves a copy of the history.
+  var trains: ProofOnly<List<Train>> = proof_only([])
+  if pieces.is_empty() { return Turns { kept: [], trains } }  // This saves a copy of the history.
 
   spec given = pieces
   proof pieces_are_ordered(given)
@@ -48,12 +52,16 @@ fn remove_shadows(
     }
 
     invariant if is_shown { took_turns(plan, history, detections_of(kept), since) }
+    invariant if is_shown {
+      are_trains(plan, trains, history, given, detections_of(kept), since)
+    }
+
     invariant every piece in given {
       if piece.detection.time < since { kept.has(piece) or queue.items().has(piece) }
     }
 
     invariant if is_shown {
-      are_in_line(plan, history, given, queue.items(), detections_of(kept), since)
+      are_in_line(plan, trains, history, given, queue.items(), detections_of(kept), since)
     }
 
     spec takers = detections_of(kept)
@@ -80,7 +88,7 @@ fn remove_shadows(
       if is_outranked(piece, queue) {
         put_back(edit queue, piece)
       } else if pulse_within(plan, history, unclaimed, piece.detection, queue.unordered(), since)
-          is some(pulse) {
+          is some(Forerunner { pulse, train }) {
         // The pulse goes first, and the piece waits for whatever is left.
         spec others = queue.items()
         put_back(edit queue, piece)
@@ -96,11 +104,20 @@ fn remove_shadows(
         }
 
         prove if is_shown {
-          are_in_line(plan, history, given, queue.items(), takers + [pulse.detection], since)
+          are_in_line(
+            plan,
+            trains + [train],
+            history,
+            given,
+            queue.items(),
+            takers + [pulse.detection],
+            since,
+          )
         } by {
-          line_stays(plan, history, given, waiting, others + [piece], takers, since)
+          line_stays(plan, trains, history, given, waiting, others + [piece], takers, since)
           line_is_passed(
             plan,
+            trains,
             history,
             unclaimed,
             given,
@@ -109,9 +126,19 @@ fn remove_shadows(
             takers,
             since,
             pulse,
+            train,
           )
         }
 
+        prove if is_shown {
+          are_trains(plan, trains + [train], history, given, takers + [pulse.detection], since)
+        } by {
+          survivor_was_left(plan, history, unclaimed, piece.detection, [next], given, takers, since)
+          train_is_added(plan, trains, history, unclaimed, others, given, takers, since, train)
+          trains_stay(plan, trains + [train], history, given, takers, pulse.detection, since)
+        }
+
+        trains = proof_only(trains + [train])
         erase(edit unclaimed, plan, pulse.detection, proof_only(takers))
         kept.push(pulse)
         prove detections_of(kept) == takers + [pulse.detection]
@@ -129,9 +156,34 @@ fn remove_shadows(
         }
 
         prove if is_shown {
-          are_in_line(plan, history, given, queue.items(), takers + [piece.detection], since)
+          are_in_line(
+            plan,
+            trains,
+            history,
+            given,
+            queue.items(),
+            takers + [piece.detection],
+            since,
+          )
         } by {
-          line_moves_on(plan, history, given, waiting, queue.items(), takers, since, next, piece)
+          line_moves_on(
+            plan,
+            trains,
+            history,
+            given,
+            waiting,
+            queue.items(),
+            takers,
+            since,
+            next,
+            piece,
+          )
+        }
+
+        prove if is_shown {
+          are_trains(plan, trains, history, given, takers + [piece.detection], since)
+        } by {
+          trains_stay(plan, trains, history, given, takers, piece.detection, since)
         }
 
         erase(edit unclaimed, plan, piece.detection, proof_only(takers))
@@ -142,17 +194,19 @@ fn remove_shadows(
     }
 
     prove if is_shown {
-      are_in_line(plan, history, given, queue.items(), takers, since)
+      are_in_line(plan, trains, history, given, queue.items(), takers, since)
     } by {
-      line_stays(plan, history, given, waiting, queue.items(), takers, since)
+      line_stays(plan, trains, history, given, waiting, queue.items(), takers, since)
     }
 
     // Heavy interference casts so many shadows that it's far quicker to sum them all together.
     misses += 1
     if misses == patience {
       left = survivors(plan, unclaimed, queue.unordered(), since)
-      prove if is_shown { are_in_line(plan, history, given, left, takers, since) } by {
-        line_stays(plan, history, given, queue.items(), left, takers, since)
+      prove if is_shown {
+        are_in_line(plan, trains, history, given, left, takers, since)
+      } by {
+        line_stays(plan, trains, history, given, queue.items(), left, takers, since)
       }
 
       prove if is_shown {
@@ -165,7 +219,7 @@ fn remove_shadows(
     }
   }
 
-  kept
+  Turns { kept, trains }
 }
 
 // These four say what the heap does in terms of which pieces it has.

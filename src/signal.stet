@@ -218,13 +218,69 @@ pub spec fn is_sharper(sweep: Detection, wide: Detection) -> Bool {
     and sweep.sum * wide.width >= 2 * wide.sum * sweep.width
 }
 
-pub spec fn goes_before(sweep: Detection, other: Detection) -> Bool {
-  sweep.outranks(other) and not is_sharper(other, sweep)
+// A wide sweep that was found to be a train, and the pulses in its rows. Each has the sum that was
+// left of it then.
+pub data Train { wide: Detection, pulses: List<Detection> }
+
+// Whether they're separate, sharper pulses, and three or more of them make up half of its sum.
+pub spec fn is_train(plan: Plan, train: Train) -> Bool {
+  opaque
+
+  Train { wide, pulses } = train
+  shares = pulses.map(pulse => share_along(plan, pulse, wide)).filter(share => share > 0)
+  shares.size >= 3
+    and 2 * shares.sum() >= wide.sum
+    and are_separate(plan, pulses)
+    and every pulse in pulses {
+      is_sharper(pulse, wide) and pulse.time < end_of(wide) and wide.time < end_of(pulse)
+    }
+}
+
+// Whether no two of them overlap at either end of the band, cross, or run alongside each other.
+pub spec fn are_separate(plan: Plan, pulses: [Detection]) -> Bool {
+  every at, b in pulses {
+    every a in pulses[..at] {
+      (precedes(a, b) or precedes(b, a)) and not runs_alongside(plan, a, b)
+    }
+  }
+}
+
+spec fn precedes(a: Detection, b: Detection) -> Bool {
+  a.time + a.width <= b.time and end_of(a) <= b.time + b.delay
+}
+
+// How much of a pulse's sum lies along another sweep, if it's evenly spread.
+pub spec fn share_along(plan: Plan, pulse: Detection, other: Detection) -> Int {
+  pulse.sum * shared_values(plan, pulse, other, plan.channels) / (pulse.width * plan.channels)
+}
+
+// How many values lie along both sweeps, in the first `channels` channels.
+pub spec fn shared_values(plan: Plan, a: Detection, b: Detection, channels: Int) -> Int {
+  claim if end_of(a) <= b.time or end_of(b) <= a.time { result == 0 }
+
+  if channels <= 0 { return 0 }
+  a_first = arrival(plan, a.delay, a.time, channels - 1)
+  b_first = arrival(plan, b.delay, b.time, channels - 1)
+  shared_values(plan, a, b, channels - 1)
+    + max(min(a_first + a.width, b_first + b.width) - max(a_first, b_first), 0)
+}
+
+// The stronger goes first, unless the weaker is a sharper pulse of a train. That train is the
+// stronger sweep itself, or one that's at least as strong.
+pub spec fn goes_before(trains: [Train], sweep: Detection, other: Detection) -> Bool {
+  sweep.outranks(other)
+    and not (is_sharper(other, sweep)
+      and any train in trains { train.pulses.has(other) and not sweep.outranks(train.wide) })
 }
 
 // Whether a sweep goes before each of the others that crosses it or runs alongside it.
-pub spec fn is_unrivaled(plan: Plan, others: [Detection], sweep: Detection) -> Bool {
+pub spec fn is_unrivaled(
+  plan: Plan,
+  trains: [Train],
+  others: [Detection],
+  sweep: Detection,
+) -> Bool {
   every other in others {
-    if other != sweep and meets(plan, other, sweep) { goes_before(sweep, other) }
+    if other != sweep and meets(plan, other, sweep) { goes_before(trains, sweep, other) }
   }
 }

@@ -5,6 +5,8 @@ part of group
 // Fewer pulses than this are never stronger together, if they're far enough apart to be told apart.
 const least_train = 3
 
+data Forerunner { pulse: Piece, train: ProofOnly<Train> }
+
 // If most of a piece is a train of pulses that are still waiting, this is one to take before it.
 fn pulse_within(
   plan: Plan,
@@ -13,12 +15,19 @@ fn pulse_within(
   wide: Detection,
   waiting: [Piece],
   since: Int,
-) -> Piece? {
-  claim if result is some(pulse) {
+) -> Forerunner? {
+  claim if result is some(Forerunner { pulse, .. }) {
     label(pulse.detection) == :pulse
       and is_survivor(plan, unclaimed, pulse, waiting, since)
       and may_go_ahead(plan, unclaimed, pulse.detection, waiting, since)
       and signal.is_sharper(pulse.detection, wide)
+  }
+
+  claim if result is some(Forerunner { pulse, train }) {
+    signal.is_train(plan, train)
+      and train.wide == wide
+      and train.pulses.has(pulse.detection)
+      and every sweep in train.pulses { is_surviving(plan, unclaimed, sweep, waiting, since) }
   }
 
   if wide.time < since or wide.width < 8 { return none }
@@ -28,12 +37,22 @@ fn pulse_within(
   shares = train.map(pulse => share_of(plan, pulse.detection, wide)).filter(share => share > 0)
   if shares.size < least_train or 2 * shares.sum() < wide.sum { return none }
 
+  spec noted = Train { wide, pulses: detections_of(train) }
+  prove every one in train {
+    is_survivor(plan, unclaimed, one, waiting, since) and gap(wide, one.detection) < 0
+  }
+
+  prove every sweep in noted.pulses { is_surviving(plan, unclaimed, sweep, waiting, since) }
+  prove train.map(pulse => share_of(plan, pulse.detection, wide))
+    == noted.pulses.map(pulse => signal.share_along(plan, pulse, wide))
+  prove signal.is_train(plan, noted)
+
   for pulse in train {
     // Sparks in a few channels fit almost any delay, but gain nothing from it.
     is_local = undelayed(plan, history, unclaimed, pulse.detection, since) is some(found)
       and pulse.detection.strength() <= 1.1 * found.at_same_width + 3.0
     if not is_local and has_a_clear_way(plan, unclaimed, pulse.detection, waiting, since) {
-      return pulse
+      return Forerunner { pulse, train: proof_only(noted) }
     }
   }
 
@@ -52,10 +71,13 @@ fn is_sharper(piece: Detection, wide: Detection) -> Bool {
 // From the strongest down, keeps each piece that neither crosses a kept one nor runs alongside it.
 fn in_succession(plan: Plan, take pieces: List<Piece>) -> List<Piece> {
   claim every piece in result { (old pieces).has(piece) }
+  claim signal.are_separate(plan, detections_of(result))
 
   pieces.sort_with(goes_first)
   var train = List<Piece>()
   for piece in pieces {
+    invariant signal.are_separate(plan, detections_of(train))
+
     next = piece.detection
     is_apart = train.all(kept => {
       (ends_before(kept.detection, next) or ends_before(next, kept.detection))
@@ -75,6 +97,8 @@ fn ends_before(a: Detection, b: Detection) -> Bool {
 
 // How much of a pulse's sum lies along another sweep, if it's evenly spread.
 fn share_of(plan: Plan, pulse: Detection, other: Detection) -> Int {
+  claim result == signal.share_along(plan, pulse, other)
+
   pulse.sum * overlap(plan, pulse, 0, other) / (pulse.width * plan.channels)
 }
 
@@ -99,7 +123,8 @@ fn has_a_clear_way(
 fn is_in_the_way(plan: Plan, rival: Detection, pulse: Detection) -> Bool {
   claim if label(pulse) == :pulse
       and meets(plan, pulse, rival)
-      and signal.goes_before(rival, pulse) {
+      and rival.outranks(pulse)
+      and not signal.is_sharper(pulse, rival) {
     result
   }
 
@@ -112,10 +137,15 @@ fn is_in_the_way(plan: Plan, rival: Detection, pulse: Detection) -> Bool {
 fn overlap(plan: Plan, pulse: Detection, spill: Size, other: Detection) -> Int {
   spec is_margin = not signal.is_interference(pulse) and spill == pulse.width + 1
   claim if is_margin and signal.crosses(plan, pulse, other) { result > 0 }
+  claim if spill == 0 {
+    result == signal.shared_values(plan, pulse, other, plan.channels)
+  }
 
   if gap(pulse, other) >= spill { return 0 }
   var count = 0
   for channel in 0..plan.channels {
+    invariant if spill == 0 { count == signal.shared_values(plan, pulse, other, channel) }
+
     first = pulse.time + plan.shift(pulse.delay, channel)
     other_first = other.time + plan.shift(other.delay, channel)
     end = min(first + pulse.width + spill, other_first + other.width)

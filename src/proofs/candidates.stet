@@ -5,6 +5,7 @@ part of promises
 spec fn is_accounted_for(plan: Plan, run: Run) -> Bool {
   run.history.shows(plan, [])
     and sums_are_exact(plan, run)
+    and trains_are_real(plan, run)
     and loses_nothing(plan, run)
     and drops_nothing_silently(plan, run)
     and are_in_order(plan, run.sent)
@@ -69,6 +70,7 @@ spec fn is_step(plan: Plan, run: Run, step: Step, next: Run) -> Bool {
     and identical(replay.regrouped(plan, next.history, run.held, step.fresh), some(step.grouped))
     and next.held == step.grouped.held
     and next.accepted == run.accepted + step.grouped.accepted
+    and next.trains == run.trains + step.grouped.trains
     and next.sent
       == run.sent + warning + step.grouped.candidates.map(candidate => Event.candidate(candidate))
 }
@@ -98,6 +100,7 @@ proof fn stretch_is_accounted_for(plan: Plan, run: Run, channels: Stretch, next:
     spec step = Step { channels, fresh: all, dropped, grouped }
     prove is_step(plan, run, step, next)
     step_keeps_sums(plan, run, step, next)
+    step_keeps_trains(plan, run, step, next)
     step_keeps_held(plan, run, step, next)
     step_keeps_order(plan, run, step, next)
     step_keeps_peaks(plan, run, step, next)
@@ -210,6 +213,64 @@ proof fn step_keeps_sums(plan: Plan, run: Run, step: Step, next: Run) {
   }
 }
 
+proof fn step_keeps_trains(plan: Plan, run: Run, step: Step, next: Run) {
+  require run.history.shows(plan, [])
+    and sums_are_exact(plan, run)
+    and trains_are_real(plan, run)
+    and held_is_real(plan, run)
+    and is_step(plan, run, step, next)
+  claim trains_are_real(plan, next)
+
+  spec more = step.grouped.accepted
+  spec since = settled_before(plan, run)
+  spec given = run.held + step.fresh.map(detection => group.Piece { detection })
+  prove group.are_trains(plan, step.grouped.trains, next.history, given, more, since)
+  prove every sweep: Detection {
+    if is_real(plan, run.history.signal, run.accepted, sweep) {
+      is_real(plan, next.history.signal, next.accepted, sweep)
+    }
+  } by {
+    real_stays(plan, run.history.signal, step.channels, run.accepted, more, sweep)
+  }
+
+  prove every sweep: Detection {
+    if group.was_left(plan, next.history, given, more, sweep, since) {
+      is_real(plan, next.history.signal, next.accepted, sweep)
+    }
+  } by {
+    if sweep.time < since {
+      prove run.accepted.has(sweep)
+      prove is_real(plan, run.history.signal, run.accepted, sweep)
+    } else {
+      prove every turn in 0..more.size + 1 {
+        next.accepted[run.accepted.size..run.accepted.size + turn] == more[..turn]
+      }
+    }
+  }
+}
+
+proof fn real_stays(
+  plan: Plan,
+  earlier: [Stretch],
+  channels: Stretch,
+  accepted: [Detection],
+  more: [Detection],
+  sweep: Detection,
+) {
+  require is_real(plan, earlier, accepted, sweep)
+  claim is_real(plan, earlier + [channels], accepted + more, sweep)
+
+  prove every end in 0..accepted.size + 1 {
+    every first in 0..end + 1 {
+      if stands_out(plan, earlier, accepted[first..end], sweep) {
+        stands_out(plan, earlier + [channels], (accepted + more)[first..end], sweep)
+      }
+    }
+  } by {
+    signal.ended_sweep_stays(plan, earlier, channels, accepted[first..end], sweep)
+  }
+}
+
 proof fn step_keeps_held(plan: Plan, run: Run, step: Step, next: Run) {
   require run.history.shows(plan, []) and held_is_real(plan, run) and is_step(plan, run, step, next)
   claim held_is_real(plan, next)
@@ -272,7 +333,7 @@ proof fn step_keeps_strongest(plan: Plan, run: Run, step: Step, next: Run, sweep
     group.competes(plan, next.history, given, sweep, since)
   }
 
-  prove is_unrivaled(plan, step.grouped.accepted, sweep)
+  prove is_unrivaled(plan, step.grouped.trains, step.grouped.accepted, sweep)
   prove every candidate in step.grouped.candidates { since <= candidate.time }
 
   prove if since <= sweep.time < settled_before(plan, next) {

@@ -33,6 +33,17 @@ spec fn is_survivor(
   any piece in pieces { is_left_of(plan, unclaimed, left, piece) }
 }
 
+spec fn is_surviving(
+  plan: Plan,
+  unclaimed: History,
+  sweep: Detection,
+  pieces: [Piece],
+  since: Int,
+) -> Bool {
+  is_survivor(plan, unclaimed, Piece { detection: sweep }, pieces, since)
+    or is_survivor(plan, unclaimed, Piece { detection: sweep, is_reported: true }, pieces, since)
+}
+
 // Whether a pulse meets no piece that has lost nothing and has to go before it.
 spec fn may_go_ahead(
   plan: Plan,
@@ -43,7 +54,9 @@ spec fn may_go_ahead(
 ) -> Bool {
   every piece in pieces {
     if piece.detection.time < since or is_left_of(plan, unclaimed, piece, piece) {
-      not (meets(plan, pulse, piece.detection) and signal.goes_before(piece.detection, pulse))
+      not (meets(plan, pulse, piece.detection)
+        and piece.detection.outranks(pulse)
+        and not signal.is_sharper(pulse, piece.detection))
     }
   }
 }
@@ -94,24 +107,31 @@ spec fn is_unmet(plan: Plan, accepted: [Detection], sweep: Detection) -> Bool {
 
 // Whether the first accepted detection that meets a sweep is at least as strong, or a sharper
 // pulse. It may be the sweep itself.
-spec fn had_its_turn(plan: Plan, accepted: [Detection], sweep: Detection) -> Bool {
+spec fn had_its_turn(plan: Plan, trains: [Train], accepted: [Detection], sweep: Detection) -> Bool {
   opaque
 
   any at, other in accepted {
     meets(plan, other, sweep)
-      and not signal.goes_before(sweep, other)
+      and not signal.goes_before(trains, sweep, other)
       and is_unmet(plan, accepted[..at], sweep)
   }
 }
 
 // Until a sweep has had its turn, it waits in the queue and nothing has met it.
-spec fn is_in_line(plan: Plan, queue: [Piece], accepted: [Detection], sweep: Detection) -> Bool {
-  had_its_turn(plan, accepted, sweep)
+spec fn is_in_line(
+  plan: Plan,
+  trains: [Train],
+  queue: [Piece],
+  accepted: [Detection],
+  sweep: Detection,
+) -> Bool {
+  had_its_turn(plan, trains, accepted, sweep)
     or (is_unmet(plan, accepted, sweep) and any piece in queue { piece.detection == sweep })
 }
 
 spec fn are_in_line(
   plan: Plan,
+  trains: [Train],
   history: History,
   given: [Piece],
   queue: [Piece],
@@ -121,7 +141,9 @@ spec fn are_in_line(
   opaque
 
   every sweep: Detection {
-    if competes(plan, history, given, sweep, since) { is_in_line(plan, queue, accepted, sweep) }
+    if competes(plan, history, given, sweep, since) {
+      is_in_line(plan, trains, queue, accepted, sweep)
+    }
   }
 }
 
@@ -171,6 +193,7 @@ proof fn unmet_stay_whole(
 // Dropping pieces that have been met loses no sweep its turn.
 proof fn line_stays(
   plan: Plan,
+  trains: [Train],
   history: History,
   given: [Piece],
   before: [Piece],
@@ -178,7 +201,7 @@ proof fn line_stays(
   accepted: [Detection],
   since: Int,
 ) {
-  require are_in_line(plan, history, given, before, accepted, since)
+  require are_in_line(plan, trains, history, given, before, accepted, since)
   require every piece in before {
     if competes(plan, history, given, piece.detection, since)
         and is_unmet(plan, accepted, piece.detection) {
@@ -186,12 +209,13 @@ proof fn line_stays(
     }
   }
 
-  claim are_in_line(plan, history, given, after, accepted, since)
+  claim are_in_line(plan, trains, history, given, after, accepted, since)
 }
 
 // Nor does accepting `piece`, which is what's left of `next`, if nothing in the queue outranks it.
 proof fn line_moves_on(
   plan: Plan,
+  trains: [Train],
   history: History,
   given: [Piece],
   before: [Piece],
@@ -201,7 +225,7 @@ proof fn line_moves_on(
   next: Piece,
   piece: Piece,
 ) {
-  require are_in_line(plan, history, given, before, accepted, since)
+  require are_in_line(plan, trains, history, given, before, accepted, since)
   require every other in before { other == next or after.has(other) }
   require every other in after { not goes_first(other, piece) }
   require if competes(plan, history, given, next.detection, since)
@@ -209,22 +233,23 @@ proof fn line_moves_on(
     piece == next
   }
 
-  claim are_in_line(plan, history, given, after, accepted + [piece.detection], since)
+  claim are_in_line(plan, trains, history, given, after, accepted + [piece.detection], since)
 
   prove every sweep: Detection {
     if competes(plan, history, given, sweep, since) {
-      is_in_line(plan, after, accepted + [piece.detection], sweep)
+      is_in_line(plan, trains, after, accepted + [piece.detection], sweep)
     }
   } by {
     // If it was still waiting, it's the piece itself or doesn't outrank it.
-    prove is_in_line(plan, before, accepted, sweep)
-    takes_its_turn(plan, accepted, piece.detection, sweep)
+    prove is_in_line(plan, trains, before, accepted, sweep)
+    takes_its_turn(plan, trains, accepted, piece.detection, sweep)
   }
 }
 
-// Nor does accepting a pulse that may go ahead of the queue.
+// Nor does accepting a train's pulse that may go ahead of the queue.
 proof fn line_is_passed(
   plan: Plan,
+  trains: [Train],
   history: History,
   unclaimed: History,
   given: [Piece],
@@ -233,27 +258,138 @@ proof fn line_is_passed(
   accepted: [Detection],
   since: Int,
   pulse: Piece,
+  train: Train,
 ) {
-  require are_in_line(plan, history, given, before, accepted, since)
+  require are_in_line(plan, trains, history, given, before, accepted, since)
   require stay_whole(plan, history, unclaimed, given, accepted, since)
   require may_go_ahead(plan, unclaimed, pulse.detection, before, since)
   require every other in before { other == pulse or after.has(other) }
-  claim are_in_line(plan, history, given, after, accepted + [pulse.detection], since)
-}
+  require train.pulses.has(pulse.detection)
+  require every other in before { not other.detection.outranks(train.wide) }
+  claim are_in_line(
+    plan,
+    trains + [train],
+    history,
+    given,
+    after,
+    accepted + [pulse.detection],
+    since,
+  )
 
-proof fn takes_its_turn(plan: Plan, accepted: [Detection], next: Detection, sweep: Detection) {
-  claim if had_its_turn(plan, accepted, sweep) { had_its_turn(plan, accepted + [next], sweep) }
-  claim if is_unmet(plan, accepted, sweep)
-      and meets(plan, next, sweep)
-      and not signal.goes_before(sweep, next) {
-    had_its_turn(plan, accepted + [next], sweep)
+  prove every sweep: Detection {
+    if competes(plan, history, given, sweep, since) {
+      is_in_line(plan, trains + [train], after, accepted + [pulse.detection], sweep)
+    }
+  } by {
+    prove is_in_line(plan, trains, before, accepted, sweep)
+    prove if had_its_turn(plan, trains, accepted, sweep) {
+      had_its_turn(plan, trains + [train], accepted, sweep)
+    }
+
+    takes_its_turn(plan, trains + [train], accepted, pulse.detection, sweep)
   }
 }
 
-proof fn unrivaled_leads(plan: Plan, pieces: [Piece], sweep: Detection, since: Int, until: Int) {
+proof fn survivor_was_left(
+  plan: Plan,
+  history: History,
+  unclaimed: History,
+  sweep: Detection,
+  pieces: [Piece],
+  given: [Piece],
+  accepted: [Detection],
+  since: Int,
+) {
+  require unclaimed.shows(plan, accepted)
+    and unclaimed.signal == history.signal
+    and unclaimed.first_row <= since
+  require is_surviving(plan, unclaimed, sweep, pieces, since)
+  require every piece in pieces { comes_from(plan, history, piece, given, since) }
+  claim was_left(plan, history, given, accepted, sweep, since)
+
+  if sweep.time >= since {
+    prove is_tried(plan, history.signal, sweep)
+    sums.window_is_the_signals(plan, unclaimed, accepted, sweep)
+    prove stands_out(plan, history.signal, accepted[..accepted.size], sweep)
+  }
+}
+
+proof fn trains_stay(
+  plan: Plan,
+  trains: [Train],
+  history: History,
+  given: [Piece],
+  accepted: [Detection],
+  next: Detection,
+  since: Int,
+) {
+  require are_trains(plan, trains, history, given, accepted, since)
+  claim are_trains(plan, trains, history, given, accepted + [next], since)
+
+  prove every sweep: Detection {
+    if was_left(plan, history, given, accepted, sweep, since) {
+      was_left(plan, history, given, accepted + [next], sweep, since)
+    }
+  } by {
+    prove every turn in 0..accepted.size + 1 { (accepted + [next])[..turn] == accepted[..turn] }
+  }
+}
+
+proof fn train_is_added(
+  plan: Plan,
+  trains: [Train],
+  history: History,
+  unclaimed: History,
+  pieces: [Piece],
+  given: [Piece],
+  accepted: [Detection],
+  since: Int,
+  train: Train,
+) {
+  require unclaimed.shows(plan, accepted)
+    and unclaimed.signal == history.signal
+    and unclaimed.first_row <= since
+  require every piece in pieces { comes_from(plan, history, piece, given, since) }
+  require are_trains(plan, trains, history, given, accepted, since) and signal.is_train(plan, train)
+  require was_left(plan, history, given, accepted, train.wide, since)
+  require every sweep in train.pulses { is_surviving(plan, unclaimed, sweep, pieces, since) }
+  claim are_trains(plan, trains + [train], history, given, accepted, since)
+
+  prove every sweep in train.pulses { was_left(plan, history, given, accepted, sweep, since) } by {
+    survivor_was_left(plan, history, unclaimed, sweep, pieces, given, accepted, since)
+  }
+}
+
+proof fn takes_its_turn(
+  plan: Plan,
+  trains: [Train],
+  accepted: [Detection],
+  next: Detection,
+  sweep: Detection,
+) {
+  claim if had_its_turn(plan, trains, accepted, sweep) {
+    had_its_turn(plan, trains, accepted + [next], sweep)
+  }
+
+  claim if is_unmet(plan, accepted, sweep)
+      and meets(plan, next, sweep)
+      and not signal.goes_before(trains, sweep, next) {
+    had_its_turn(plan, trains, accepted + [next], sweep)
+  }
+}
+
+proof fn unrivaled_leads(
+  plan: Plan,
+  trains: [Train],
+  pieces: [Piece],
+  sweep: Detection,
+  since: Int,
+  until: Int,
+) {
   spec accepted = detections_of(pieces)
 
-  require had_its_turn(plan, accepted, sweep) and is_unrivaled(plan, accepted, sweep)
+  require had_its_turn(plan, trains, accepted, sweep)
+    and is_unrivaled(plan, trains, accepted, sweep)
 
   claim any at, piece in pieces {
     piece.detection == sweep
