@@ -13,6 +13,7 @@ pub data Case {
   delay: Int,
   max_width: Int = 64,
   width: Int = 1,
+  listed: Int = 0,      // how many channels a `mask` line lists until the last stretch
   drift: Bool = false,  // The stream then has a step down too, which takes more memory to follow.
 }
 
@@ -82,10 +83,20 @@ pub fn shift(channels: Int, delay: Int, channel: Int) -> Int {
 
 pub fn check(port: net.Port, case: Case) {
   delays = List.filled_by(case.trials, trial => case.delay * (trial + 1) / case.trials)
-  options = Options { settings: if case.drift { `,"drift":true` } else { "" } }
+  var options = Options { settings: if case.drift { `,"drift":true` } else { "" } }
+  var masks = List<Text>()
+  if case.listed > 0 {
+    last_stretch = case.rows - case.rows % (16 * case.max_width)
+    list = List.filled_by(case.listed, channel => "{channel}").join(",")
+    options.lines = [(0, "mask [{list}]"), (last_stretch, "mask []")]
+    masks = ["mask from=0 channels={list}", "mask from={last_stretch} channels="]
+  }
+
   text = search(port, case.channels, case.max_width, delays, observe(case), options)
   expected = "pulse time={pulse_time} width={case.width} delay={case.delay} "
-  is_right = text.lines().filter(line => not is_progress(line)) is [_, found, last]
+  others = text.lines().filter(line => not is_progress(line) and not line.starts_with("mask "))
+  is_right = text.lines().filter(line => line.starts_with("mask ")).join("\n") == masks.join("\n")
+    and others is [_, found, last]
     and found.starts_with(expected)
     and last == "done rows={case.rows}"
   if not is_right {

@@ -15,6 +15,9 @@ fn main() {
       for drift in [false, true] { client.check(port, Case { ..case, drift }) }
     }
 
+    // The last stretch is short, and nearly half of the band comes off the list for it.
+    client.check(port, Case { ..at_limits[0], drift: true, listed: 4000 })
+
     _ = tasks.map([100, 200, 300], delay => {
       client.check(port, Case { channels: 256, rows: 20_000, trials: 50, delay, width: 2 })
     })
