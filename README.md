@@ -29,12 +29,15 @@ are numbered from 0. Read the replies while you send.
    A row has one unsigned byte for each channel, from the highest frequency to the lowest.
 3. Send a line `end`.
 
+Wherever `rows` or `end` may come, you can also send a line such as `mask [20,21]`. See "Changing
+the mask".
+
 | Setting | Default | Meaning |
 |-|-|-|
 | `channels` | | 2 to 8192, evenly spaced |
 | `top_mhz`, `bottom_mhz` | | The centers of the first and last channels, from 1 to 1000000 |
 | `delays` | | 1 to 4096 trials, each from 0 to 65535: how much later a pulse reaches the last channel than the first. The trial 0 is always added |
-| `mask` | `[]` | Channels to mask, whatever they hold |
+| `mask` | `[]` | Channels to mask, whatever they hold, until a `mask` line replaces the list |
 | `max_width` | 64 | The widest pulse to try: a power of two, up to 256 |
 | `threshold` | 7 | The least strength of a candidate, from 5 up |
 | `noisy_factor` | 3 | How many times noisier than the others a channel has to be to get masked, from 1.5 up |
@@ -57,6 +60,22 @@ and at least 256, and answers for one once the next has arrived. It refuses a se
 | `crowded from= dropped=` | There were too many detections in that stretch, and some were dropped. A faint pulse that hadn't been sent yet may be missing or mismeasured. A stretch can have two of these lines |
 | `done rows=` | The search is complete, and the connection closes. Without this line, it wasn't |
 | `error REASON` | The search is over, and the connection closes |
+
+## Changing the mask
+Send a line with `mask`, a space and a JSON list of channels. It works with and without `drift`, and
+the sweeps that are in progress carry on.
+- **It replaces your whole list,** including the one from the settings. `mask []` clears it.
+- **It takes effect at the first stretch of which you haven't yet sent a row.** With stretches of
+  1024, that's row 2048 if you've sent 1025 to 2048 rows. Of several for the same row, the last
+  counts. If the stream never has that row, it changes nothing.
+- A channel that comes off the list is searched again from that row on, unless the server masks it
+  for its own reasons. What it held while it was listed has no say in that, or in any other reply.
+  So if the stream ends soon after, it's measured on just those few rows, and with about ten or
+  fewer it can seem noisy by chance.
+- It has no reply of its own. The usual `mask from=` line reports it when that stretch is searched,
+  if the masked channels change.
+- It takes any list that the setting does, in any order and with repeats. Anything else ends the
+  search with an `error` that names `mask`.
 
 ## Interference across the whole band
 **The limit is 4 × `max_width` rows.** Where the whole band rises or dips for that long or less:
@@ -121,6 +140,8 @@ With `drift`, these also go wrong now and then:
 
 ## How it searches
 - **cutter.stet** cuts the stream into stretches, so nothing after it sees the client's blocks.
+  **lists.stet** says which of the client's lists goes with each, and **ending.stet** keeps listed
+  values out of the rows that a short last stretch is measured on.
 - **noise.stet** and **stretch.stet** measure each channel in each stretch, mask the noisy ones and
   subtract the others' baselines. **band.stet** finds the rows to leave out of that, where the whole
   band rises or dips, and **trail.stet** follows a burst across a boundary before it's masked.
@@ -198,13 +219,16 @@ channels. Averaging two samples in each value gave none.
 assumes that noise is independent from row to row and channel to channel.
 
 ## What's proved
-These are claims of `Search.add` and `Search.finish`, for any settings and any stream, unless the
-search panics or is interrupted. The connection is proved to give them the bytes that it reads for
-each block, and to pass all that they return to the code that writes the lines.
+These are claims of `Search.add` and `Search.finish`, for any settings, any stream and any changes
+of list, unless the search panics or is interrupted. The connection is proved to give the search the
+bytes of each block and the list of each `mask` command, and to pass all that it returns to the code
+that writes the lines.
 
-- **Blocks don't matter.** The replies depend only on the settings and the stream's bytes.
+- **Blocks don't matter.** The replies depend only on the settings, the stream's bytes, and the
+  lists and how much of the stream came before each.
 - **Masks.** The channels that the `mask` lines name for a row are exactly those left out of it.
-  They add nothing to any sum or to its noise, and they include every channel that was listed.
+  They add nothing to any sum or to its noise, and they include every channel on that row's list.
+  That's the last one that came before any of its stretch, or else the one from the settings.
 - **Exact sums.** Every other value is 128 times its own byte, less the baseline that was measured
   on that channel's own values in its stretch. With `drift`, it's that byte less a baseline that's
   the same all through the stretch, and in a live channel, less a level that's the same all along
@@ -230,27 +254,36 @@ runs alongside stronger interference with under half its delay. A *strongest tri
 width is a power of two and that reaches the threshold. It outranks the overlapping times at its own
 trial and width, and every other accepted detection that crosses it or runs alongside it, or is
 interference within its own width of it. The stronger outranks the weaker, and a tie goes to the
-shorter delay. And none of those others is a *sharper pulse*: one that's at most an eighth as wide
-and at least twice as high, so that the sweep could be a train of them.
+shorter delay.
+
+**Only a train is an exception.** A sweep isn't a strongest trial if one of those others is a
+*sharper pulse*, at most an eighth as wide and at least twice as high, in the rows of a *train*.
+That train has to be the sweep itself, or one that's at least as strong. It's proved that nothing is
+taken for a train unless three or more separate, sharper pulses make up half its sum, and each of
+them reaches the threshold with an exact sum. So one or two sharper pulses are no exception.
 
 Where the proofs stop:
 - They don't say that a burst is sent, or how it's labeled, if a stronger detection or its margin
   crosses it. That can be a trial that only picks up part of a bright pulse elsewhere. The same
-  goes for a burst that a sharper pulse crosses or runs alongside.
+  goes for a burst that's no train itself, but that a stronger train's sharper pulses meet. It loses
+  the values that they take, and that it's still sent is only tested.
 - Nor do they for interference that's fitted better by its own width than by a power of two. If
   it's sent, its sum is exact, but that it's sent, and not called a pulse, is only tested.
 - Nor for one that has a delay and ends in a stretch that's reported as `crowded`.
 - They're about the values that masking leaves, and about which sweep is strongest. They don't say
   that it has the burst's true delay. See "What it gets wrong".
 - They use the server's own shifts, calm rows, baselines, variances and formula for strength, and
-  take those as given. With `drift` they say nothing of how the baselines, variances and levels are
-  measured, or which channels are live.
+  take those as given. So they do with what stands in for listed values before a short last stretch.
+  With `drift` they say nothing of how the baselines, variances and levels are measured, or which
+  channels are live.
 
 ## What's only tested
 - The shifts, the baselines, the variances and the strength. One test works a pulse's whole line
   out from the bytes, sharing no code with the server.
 - Which channels count as noisy. What a listed channel holds has no say in that, and a loud or
   dead one has none in whether its neighbors burst alone. Nor has a rise or a dip in the whole band.
+- That a channel which comes off the list is searched again, that what it held while listed changes
+  no reply, and that a list changes nothing if the stream never has its row.
 - That masking doesn't cost a pulse on a boundary, in three channels or more.
 - All of "Interference across the whole band", but for what's beyond the limit, which was only tried
   by hand.
