@@ -119,7 +119,6 @@ pub proof fn searched_stays(
   spec last = bytes.size - stretch_bytes(plan)
   if last >= 0 {
     searched_stays(plan, changes, change, bytes[..last], bytes[last..])
-    prove lists.around(plan, changes + [change], last) == lists.around(plan, changes, last)
   }
 }
 

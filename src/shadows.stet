@@ -149,6 +149,7 @@ fn remove_shadows(plan: Plan, history: History, take pieces: List<Piece>, since:
         if found.contains(piece.detection) { put_back(edit queue, piece) }
         put_back(edit queue, Piece { detection: found.burst })
       } else {
+        // Its sum in what's unclaimed is just what the takers have left of the signal.
         prove if is_shown and piece.detection.time >= since {
           stands_out(plan, history.signal, takers, piece.detection)
         } by {
@@ -205,15 +206,12 @@ fn remove_shadows(plan: Plan, history: History, take pieces: List<Piece>, since:
       left = survivors(plan, unclaimed, queue.unordered(), since)
       prove if is_shown {
         are_in_line(plan, trains, history, given, left, takers, since)
-      } by {
-        line_stays(plan, trains, history, given, queue.items(), left, takers, since)
       }
 
       prove if is_shown {
         every piece in left { comes_from(plan, history, piece, given, since) }
       }
 
-      proof pieces_are_ordered(left)
       queue = Heap.of(left, goes_first)
       patience *= 4
     }
@@ -341,9 +339,6 @@ fn summed_again(plan: Plan, unclaimed: History, batch: [[Piece]]) -> List<Piece>
 
       first = piece.detection.time - spans[at].first_row
       sum = totals[first..first + piece.detection.width].sum(total => Int(total))
-      prove sum == window_sum(plan, unclaimed, piece.detection) by {
-        sums.window_of_sums(plan, unclaimed, spans[at], totals, piece.detection)
-      }
 
       detection = Detection { ..piece.detection, sum }
       if detection.strength() >= plan.threshold { kept.push(Piece { ..piece, detection }) }

@@ -76,8 +76,6 @@ fn in_succession(plan: Plan, take pieces: List<Piece>) -> List<Piece> {
   pieces.sort_with(goes_first)
   var train = List<Piece>()
   for piece in pieces {
-    invariant signal.are_separate(plan, detections_of(train))
-
     next = piece.detection
     is_apart = train.all(kept => {
       (ends_before(kept.detection, next) or ends_before(next, kept.detection))
@@ -144,8 +142,6 @@ fn overlap(plan: Plan, pulse: Detection, spill: Size, other: Detection) -> Int {
   if gap(pulse, other) >= spill { return 0 }
   var count = 0
   for channel in 0..plan.channels {
-    invariant if spill == 0 { count == signal.shared_values(plan, pulse, other, channel) }
-
     first = pulse.time + plan.shift(pulse.delay, channel)
     other_first = other.time + plan.shift(other.delay, channel)
     end = min(first + pulse.width + spill, other_first + other.width)

@@ -89,7 +89,6 @@ proof fn stretch_is_accounted_for(plan: Plan, run: Run, channels: Stretch, next:
   prove every piece in run.held {
     group.is_sound(plan, next.history, piece, settled_before(plan, run))
   } by {
-    prove signal.is_tried(plan, run.history.signal, piece.detection)
     signal.ended_sweep_stays(plan, run.history.signal, channels, [], piece.detection)
   }
 
@@ -224,7 +223,6 @@ proof fn step_keeps_trains(plan: Plan, run: Run, step: Step, next: Run) {
   spec more = step.grouped.accepted
   spec since = settled_before(plan, run)
   spec given = run.held + step.fresh.map(detection => group.Piece { detection })
-  prove group.are_trains(plan, step.grouped.trains, next.history, given, more, since)
   prove every sweep: Detection {
     if is_real(plan, run.history.signal, run.accepted, sweep) {
       is_real(plan, next.history.signal, next.accepted, sweep)

@@ -242,7 +242,6 @@ proof fn line_moves_on(
   } by {
     // If it was still waiting, it's the piece itself or doesn't outrank it.
     prove is_in_line(plan, trains, before, accepted, sweep)
-    takes_its_turn(plan, trains, accepted, piece.detection, sweep)
   }
 }
 
@@ -280,13 +279,6 @@ proof fn line_is_passed(
     if competes(plan, history, given, sweep, since) {
       is_in_line(plan, trains + [train], after, accepted + [pulse.detection], sweep)
     }
-  } by {
-    prove is_in_line(plan, trains, before, accepted, sweep)
-    prove if had_its_turn(plan, trains, accepted, sweep) {
-      had_its_turn(plan, trains + [train], accepted, sweep)
-    }
-
-    takes_its_turn(plan, trains + [train], accepted, pulse.detection, sweep)
   }
 }
 
@@ -308,7 +300,6 @@ proof fn survivor_was_left(
   claim was_left(plan, history, given, accepted, sweep, since)
 
   if sweep.time >= since {
-    prove is_tried(plan, history.signal, sweep)
     sums.window_is_the_signals(plan, unclaimed, accepted, sweep)
     prove stands_out(plan, history.signal, accepted[..accepted.size], sweep)
   }
@@ -330,8 +321,6 @@ proof fn trains_stay(
     if was_left(plan, history, given, accepted, sweep, since) {
       was_left(plan, history, given, accepted + [next], sweep, since)
     }
-  } by {
-    prove every turn in 0..accepted.size + 1 { (accepted + [next])[..turn] == accepted[..turn] }
   }
 }
 
@@ -357,24 +346,6 @@ proof fn train_is_added(
 
   prove every sweep in train.pulses { was_left(plan, history, given, accepted, sweep, since) } by {
     survivor_was_left(plan, history, unclaimed, sweep, pieces, given, accepted, since)
-  }
-}
-
-proof fn takes_its_turn(
-  plan: Plan,
-  trains: [Train],
-  accepted: [Detection],
-  next: Detection,
-  sweep: Detection,
-) {
-  claim if had_its_turn(plan, trains, accepted, sweep) {
-    had_its_turn(plan, trains, accepted + [next], sweep)
-  }
-
-  claim if is_unmet(plan, accepted, sweep)
-      and meets(plan, next, sweep)
-      and not signal.goes_before(trains, sweep, next) {
-    had_its_turn(plan, trains, accepted + [next], sweep)
   }
 }
 
