@@ -1,7 +1,7 @@
 # Notes
 
 ## Open questions
-- **May a train's pulses also go before another burst that they cross?** They do today, if the train as a whole is at least as strong as that burst. The burst then loses those values, though it's no train itself, so the proof has to leave it out too. Changing that would change the replies of a search with no `mask` line.
+- **May a train's pulses also go before another burst that they cross?** They do today, if the train as a whole is at least as strong as that burst. The burst can then lose those values, though it's no train itself, so the proof has to leave it out too. Changing that would change the replies of a search with no `mask` line.
 
 ## Rules that must always hold
 1. However I divide my rows into blocks, I get the same sums and the same candidates.

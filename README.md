@@ -260,13 +260,14 @@ shorter delay.
 *sharper pulse*, at most an eighth as wide and at least twice as high, in the rows of a *train*.
 That train has to be the sweep itself, or one that's at least as strong. It's proved that nothing is
 taken for a train unless three or more separate, sharper pulses make up half its sum, and each of
-them reaches the threshold with an exact sum. So one or two sharper pulses are no exception.
+them reaches the threshold with an exact sum. So one or two sharper pulses on their own are no
+exception.
 
 Where the proofs stop:
 - They don't say that a burst is sent, or how it's labeled, if a stronger detection or its margin
   crosses it. That can be a trial that only picks up part of a bright pulse elsewhere. The same
-  goes for a burst that's no train itself, but that a stronger train's sharper pulses meet. It loses
-  the values that they take, and that it's still sent is only tested.
+  goes for a burst that's no train itself, but that a stronger train's sharper pulses meet. It can
+  lose the values that they take, and that it's still sent is only tested.
 - Nor do they for interference that's fitted better by its own width than by a power of two. If
   it's sent, its sum is exact, but that it's sent, and not called a pulse, is only tested.
 - Nor for one that has a delay and ends in a stretch that's reported as `crowded`.
