@@ -53,7 +53,7 @@ and at least 256, and answers for one once the next has arrived. It refuses a se
 | Reply | Meaning |
 |-|-|
 | `ready trials= stretch=` | The search has begun |
-| `pulse time= width= delay= strength= sum=` | A candidate. `time` is where it begins in the top channel, `delay` is its best trial, and `strength` is in standard deviations of the noise. `sum` is its exact total above the channels' baselines, and with `drift` above the level too, in 128ths, less any values that a stronger burst took. Candidates come in order of time |
+| `pulse time= width= delay= strength= sum=` | A candidate. `time` is where it begins in the top channel, `delay` is its best trial, and `strength` is in standard deviations of the noise. `sum` is its exact total above the channels' baselines, and with `drift` above the level too, in 128ths, less any values that a stronger burst or a train's pulse took. Candidates come in order of time |
 | `interference …` | The same, for a burst whose best delay is 0, or no more than half its width. Its `width` can be any number up to 4 × `max_width` |
 | `mask from= channels=` | From that row on, these channels are masked |
 | `searched before=` | Every candidate with an earlier time has been sent |
@@ -219,72 +219,78 @@ channels. Averaging two samples in each value gave none.
 assumes that noise is independent from row to row and channel to channel.
 
 ## What's proved
-These are claims of `Search.add` and `Search.finish`, for any settings, any stream and any changes
-of list, unless the search panics or is interrupted. The connection is proved to give the search the
-bytes of each block and the list of each `mask` command, and to pass all that it returns to the code
-that writes the lines.
+These hold for any settings, any stream and any changes of list, unless the search panics or is
+interrupted. They're claims of `Search.add` and `Search.finish`. The connection is proved to give the
+search each block's bytes and each `mask` command's list, and to pass on all that it returns.
+
+A *sweep* is one time, trial and width, and a *detection* is a sweep that reaches the threshold.
+Detections take turns to take their values, and one is *accepted* if what's left for it still
+reaches the threshold. An accepted detection isn't always sent.
 
 - **Blocks don't matter.** The replies depend only on the settings, the stream's bytes, and the
   lists and how much of the stream came before each.
-- **Masks.** The channels that the `mask` lines name for a row are exactly those left out of it.
-  They add nothing to any sum or to its noise, and they include every channel on that row's list.
-  That's the last one that came before any of its stretch, or else the one from the settings.
-- **Exact sums.** Every other value is 128 times its own byte, less the baseline that was measured
-  on that channel's own values in its stretch. With `drift`, it's that byte less a baseline that's
-  the same all through the stretch, and in a live channel, less a level that's the same all along
-  the row. A candidate is one of the trials and widths, or has no delay and any width up to four
-  times `max_width`. A pulse is never wider than `max_width`. A candidate reaches the threshold. Its
-  `sum` is exactly the values along its sweep, except for any that an accepted detection took first.
-  Its noise is the total of those channels' variances, over the rows that the stream has.
-- **Boundaries.** Every time is searched at every trial and width. A burst's *strongest trial* is
-  sent once it has settled, with its whole sum, wherever it falls among the blocks and stretches.
-- **One candidate for it.** No other candidate runs alongside that trial, and no two candidates run
-  alongside each other. They come in order of time, and none has a time before a `searched` line
-  that was already sent.
-- **Interference.** If the strongest trial has no delay, its candidate is labeled as interference.
-  The trials are those that were asked for, and that one.
-- **No silent drops.** A detection that's the best time for its trial and width is kept until it
-  settles, unless a `crowded` line is sent.
-- **The end.** After `end`, every row has settled, and every strongest trial has been sent.
+- **Masks.** The channels that the `mask` replies name for a row are exactly those left out of it.
+  They add nothing to any sum or to its noise. They include every channel on the last list that
+  came before any of that row's stretch, or else on the one from the settings.
+- **Exact values.** Each unmasked value is 128 times its byte, less its channel's baseline for that
+  stretch. With `drift`, the live channels also lose one level that's the same all along the row.
+- **Exact sums.** A candidate reaches the threshold. Its `sum` is exactly the values along its
+  sweep, except for any that an accepted detection took first. Its noise is the total of those
+  channels' variances, over the rows that the stream has.
+- **Trials and widths.** The trials are those that you asked for, and 0. A candidate has one of
+  them. A pulse is never wider than `max_width`, nor interference than four times that.
+- **Boundaries.** Every time is searched at every trial, and at each power of two up to `max_width`.
+  A burst's *strongest trial* (see below) is sent with its whole sum, wherever it falls among the
+  blocks and stretches. After `end`, none is left unsent.
+- **Interference.** If a strongest trial has no delay, it's labeled as interference.
+- **One candidate for it.** No two candidates *run alongside* each other (see below).
+- **Order.** Candidates come in order of time, and none has a time before a `searched` line that
+  was already sent.
+- **Nothing is dropped for lack of room without a `crowded` line.** That goes for each detection
+  that's the best time for its trial and width. It can still lose its values to others, and not be
+  sent.
 
-A detection is *accepted* if it still reaches the threshold when its turn comes to take its values.
-Two sweeps *run alongside* each other if, at both ends of the band, the gap between them is at most
-their two widths plus two rows. Only the first `max_width` rows of each count, and a pulse never
-runs alongside stronger interference with under half its delay. A *strongest trial* is a sweep whose
-width is a power of two and that reaches the threshold. It outranks the overlapping times at its own
-trial and width, and every other accepted detection that crosses it or runs alongside it, or is
-interference within its own width of it. The stronger outranks the weaker, and a tie goes to the
-shorter delay.
+Two sweeps **run alongside** each other if, at both ends of the band, the gap between them is at
+most their two widths plus two rows. Only the first `max_width` rows of each count, and a pulse
+never runs alongside stronger interference with under half its delay.
 
-**Only a train is an exception.** A sweep isn't a strongest trial if one of those others is a
-*sharper pulse*, at most an eighth as wide and at least twice as high, in the rows of a *train*.
-That train has to be the sweep itself, or one that's at least as strong. It's proved that nothing is
-taken for a train unless three or more separate, sharper pulses make up half its sum, and each of
-them reaches the threshold with an exact sum. So one or two sharper pulses on their own are no
-exception.
+A detection is a **strongest trial** if all of these hold:
+- Its width is a power of two, and no overlapping time is better at that trial and width.
+- It's stronger than every other accepted detection that *meets* it. One meets it if it or its
+  margin crosses it, if it runs alongside it, or if it's interference no further away than the
+  detection is wide. A tie goes to the shorter delay.
+- It gives way to no train. It gives way if it's met by a *sharper pulse*, at most an eighth as wide
+  and at least twice as high, from a train that's at least as strong as itself. It's proved that a
+  sweep is only taken for a *train* if three or more separate, sharper pulses make up half its sum,
+  and each reaches the threshold. So one or two sharper pulses on their own don't count.
+- It has no delay, or it ends in a stretch that isn't reported as `crowded`.
 
-Where the proofs stop:
-- They don't say that a burst is sent, or how it's labeled, if a stronger detection or its margin
-  crosses it. That can be a trial that only picks up part of a bright pulse elsewhere. The same
-  goes for a burst that's no train itself, but that a stronger train's sharper pulses meet. It can
-  lose the values that they take, and that it's still sent is only tested.
-- Nor do they for interference that's fitted better by its own width than by a power of two. If
-  it's sent, its sum is exact, but that it's sent, and not called a pulse, is only tested.
-- Nor for one that has a delay and ends in a stretch that's reported as `crowded`.
-- They're about the values that masking leaves, and about which sweep is strongest. They don't say
-  that it has the burst's true delay. See "What it gets wrong".
-- They use the server's own shifts, calm rows, baselines, variances and formula for strength, and
-  take those as given. So they do with what stands in for listed values before a short last stretch.
-  With `drift` they say nothing of how the baselines, variances and levels are measured, or which
-  channels are live.
+### Where the proofs stop
+- **They don't say that a real pulse is found, or that a candidate is real.** They take the server's
+  own shifts, baselines, variances, levels and formula for strength as given, and its choice of
+  noisy and live channels. If those are off, a pulse can be lost or a false one sent, with no
+  warning. That does happen: see REVIEWS.md and "What it gets wrong".
+- **A burst that has no strongest trial isn't proved to be sent, or rightly labeled.** That leaves
+  out:
+  - Interference that's fitted better by its own rows than by a power of two, as most that's wider
+    than 8 rows is. If it's sent, its sum is exact.
+  - A burst that a stronger detection meets, even one that only picks up part of a bright pulse
+    elsewhere.
+  - A burst that a stronger train's sharper pulses meet. It loses the values that they take, and
+    under a long train it may not be sent at all.
+- **They don't say that a value counts toward only one candidate.** Where a train crosses another
+  burst, it can count toward two.
+- **They don't say that the strongest trial has the burst's true delay.**
 
 ## What's only tested
+The tests cover some scenes of each kind. REVIEWS.md has others in which the server goes wrong.
+
 - The shifts, the baselines, the variances and the strength. One test works a pulse's whole line
   out from the bytes, sharing no code with the server.
 - Which channels count as noisy. What a listed channel holds has no say in that, and a loud or
   dead one has none in whether its neighbors burst alone. Nor has a rise or a dip in the whole band.
 - That a channel which comes off the list is searched again, that what it held while listed changes
-  no reply, and that a list changes nothing if the stream never has its row.
+  no reply, and that a list masks nothing before its row, or at all if the stream never has that row.
 - That masking doesn't cost a pulse on a boundary, in three channels or more.
 - All of "Interference across the whole band", but for what's beyond the limit, which was only tried
   by hand.
