@@ -79,3 +79,55 @@ README.md or NOTES.md names each of these, or leaves it open. Only the last give
 - **Unaveraged power gives false pulses.** It gave one in 8192 rows of 4096 channels.
 - **With thousands of trials, a bright pulse crowds out a faint one.** With the trials 0 to 4095,
   (1500, 400, 8, 150) hid (1100, 200, 1, 8) in 4 of 4. `crowded` was sent.
+
+## 2027-01-08, second review, of af091e4
+This one varied the settings and the kind of data. Scenes and bursts are written as above. Tried
+through the built server, with nothing wrong found but what's listed below:
+- About 22,000 random scenes, with `max_width` from 1 to 256, five bands and 8 to 256 channels:
+  pulses on boundaries, beside rises and dips, across bursts, in trains, and under wandering or
+  steps, and bursts at the stream's ends or at a change of list. In 1,000 of them, a jammed channel
+  gave the very same replies as a listed one.
+- Data of 1, 2 and 4 bits, clipped noise, and uneven bandpasses with dropouts and saturation. Pulses
+  that are scattered, scintillating, in part of the band or between trials. Streams of 1 to 300 rows.
+- Odd JSON, CRLF, half-closed connections, and clients that took two minutes over 2200 rows.
+- Heavy interference in large searches. Delays up to 65,472 in 970 channels took 44 s for 70,000
+  rows. 4096 channels with 4096 trials took 57 s for 12,288 rows, and the most memory, 438 MB.
+
+### Bugs, worst first
+1. **One whole-band burst gets a distant pulse sent as interference.**
+   - Input: the trials 0, 1, … 999, the burst (1100, 0, 256, 60) and the pulse (1800, 80, 4, 15).
+     They're 444 rows apart.
+   - Right: `pulse time=1800 width=4 delay=80`, at about strength 40, as it is alone in 20 of 20.
+     The burst is within rule 7's limits. README.md says that when interference fills the quotas,
+     the stretch is searched again without it.
+   - Got: in 16 of 20, no `pulse`, but a line such as `interference time=1802 width=78 delay=0
+     strength=8.21`. `crowded` was sent, but that warns only of a faint pulse, and is also sent when
+     the pulse is found.
+   - The same for (1100, 0, 200, 30) with (1800, 20, 4, 7.5), in 19 of 20. With `drift`, the first
+     input was right, but (1800, 8, 2, 20), of strength 37, was lost beside that burst in 19 of 20.
+   - With the usual 250 trials the first input was right. But with those, `"max_width":256` and
+     8192 rows, (1100, 0, 800, 60) did the same to (3000, 80, 4, 15) in 17 of 20.
+2. **With `drift`, a bright pulse near the stream's start makes up interference before it.**
+   - Input: `"drift":true`, a band from 1600 to 400 MHz, and only the pulse (80, 200, 32, 30).
+   - Right: one `pulse` line (rule 6). The level is steady, and rows 0 to 79 hold only noise, so
+     it isn't the step near an end that README.md warns of.
+   - Got: in 15 of 100, also a line such as `interference time=0 width=70 delay=0 strength=70.37`,
+     with no warning. In 64 channels, with the pulse at time 44, it was 22 of 100, and none without
+     `drift` or at time 1500. From 1500 to 1000 MHz it's much rarer.
+
+### Gaps for the owner to decide
+These follow from what README.md or NOTES.md says. Only the first shows in the other replies.
+- **If over half of the band is switched off but still flickers, all the good channels are masked.**
+  With noise of 0.5 around 2 in channels 120 to 255, the `mask` line named 0 to 119, and the pulse
+  (1500, 400, 4, 10) in those was lost in 20 of 20. With a constant 2 it had strength 18. Should
+  such channels count as dead?
+- **A burst in one channel can be too weak to mask, and still be called a pulse.** In 64 channels,
+  (1500, 0, 20, 150) in channel 30 was, in 20 of 20, such as `time=1213 width=16 delay=868`. In 256
+  channels, 50 such rows in channel 100 were in 9 of 20.
+- **Near an end of the stream, one bad byte is a pulse,** since a sweep that's cut off can have just
+  one channel. (3, 0, 1, 150) in channel 255 gave `time=-497 width=1 delay=500`, at about strength
+  13, in 20 of 20. At row 100 it gave nothing. Should a sweep need some share of the band?
+- **Averaging two samples isn't enough in few channels,** though README.md asks for no more. Such
+  noise gave 62 false pulses in 20 draws of 4 channels, and 2 in 20 draws of 16.
+- **A bright pulse beyond the longest trial gets a wrong delay, and sometimes two lines.** (1500,
+  1300, 4, 150) gave 25 `pulse` lines in 20 draws, such as `time=1503 width=64 delay=996`.
