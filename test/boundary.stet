@@ -6,17 +6,17 @@ import ./scene { Burst, Scene }
 fn main() {
   client.with_server(port => {
     for time in 200..=260 {
-      pulse = Burst { time, delay: 800, width: 8, height: 120 }
+      pulse = Burst { time, delay: 800, width: 8, height: 120.0 }
       check_found(port, quiet(64, 800, time).plus_in(30, 33, pulse), pulse)
     }
 
     for time in 470..=510 {
-      pulse = Burst { time, delay: 60, width: 4, height: 120 }
+      pulse = Burst { time, delay: 60, width: 4, height: 120.0 }
       check_found(port, quiet(16, 60, time).plus_in(6, 8, pulse), pulse)
     }
 
     for (time, until) in [(500, 512), (508, 768)] {
-      lone = Burst { time, width: 8, height: 120 }
+      lone = Burst { time, width: 8, height: 120.0 }
       replies = quiet(64, 800, time).plus_in(30, 31, lone).search(port)
       masks = replies.text.lines().filter(line => line.starts_with("mask "))
       replies.check(

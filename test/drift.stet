@@ -9,7 +9,7 @@ const rows = 8192
 const drifting: Options = Options { settings: `,"drift":true` }
 
 const six: List<Burst> =
-  [600, 1900, 3070, 4500, 6100, 7200].map(time => Burst { time, delay: 400, width: 4, height: 6 })
+  [600, 1900, 3070, 4500, 6100, 7200].map(time => Burst { time, delay: 400, width: 4, height: 6.0 })
 
 fn main() {
   client.with_server(port => {
@@ -23,15 +23,15 @@ fn main() {
     check_pulses(with_six(random_walk()).search(port, drifting), six, alone)
     check_bursts(port, swinging, alone)
 
-    half_lit = swinging.plus_in(0, 127, Burst { time: 1400, width: 8, height: 40 })
+    half_lit = swinging.plus_in(0, 127, Burst { time: 1400, width: 8, height: 40.0 })
     check_found(half_lit.search(port, drifting), six, alone, interference: [1400])
-    stepped = steady.plus(Burst { time: 2600, width: rows - 2600, height: 20 })
+    stepped = steady.plus(Burst { time: 2600, width: rows - 2600, height: 20.0 })
     check_pulses(stepped.search(port, drifting), six, alone)
 
     check_faults(port, steady, swinging)
-    check_one(port, Burst { time: 1500, delay: 400, width: 8, height: 100 }, least_share: 0.9)
-    check_one(port, Burst { time: 1500, delay: 800, width: 64, height: 2 }, least_share: 0.8)
-    check_one(port, Burst { time: 1500, delay: 40, width: 8, height: 6 }, least_share: 2.0 / 3.0)
+    check_one(port, Burst { time: 1500, delay: 400, width: 8, height: 100.0 }, least_share: 0.9)
+    check_one(port, Burst { time: 1500, delay: 800, width: 64, height: 2.0 }, least_share: 0.8)
+    check_one(port, Burst { time: 1500, delay: 40, width: 8, height: 6.0 }, least_share: 2.0 / 3.0)
   })
 }
 
@@ -60,9 +60,9 @@ fn with_six(take observed: Scene) -> Scene {
 
 fn check_bursts(port: net.Port, swinging: Scene, alone: Replies) {
   observed = swinging
-    .plus(Burst { time: 2100, width: 2, height: 40 })
-    .plus(Burst { time: 3950, width: 256, height: 24 })
-    .plus(Burst { time: 5500, width: 64, height: -24 })
+    .plus(Burst { time: 2100, width: 2, height: 40.0 })
+    .plus(Burst { time: 3950, width: 256, height: 24.0 })
+    .plus(Burst { time: 5500, width: 64, height: -24.0 })
   replies = observed.search(port, drifting)
   check_found(replies, six, alone, interference: [2100, 3950])
   for block_rows in [1, 1000] {

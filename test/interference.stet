@@ -3,7 +3,7 @@ import net
 import ./client
 import ./scene { Burst, Candidate, Replies, Scene }
 
-const faint: Burst = Burst { time: 1100, delay: 300, width: 4, height: 6 }
+const faint: Burst = Burst { time: 1100, delay: 300, width: 4, height: 6.0 }
 
 fn main() {
   client.with_server(port => {
@@ -29,7 +29,7 @@ fn main() {
 }
 
 fn check_later_burst(port: net.Port, quiet: Scene, alone: F64) {
-  for height in [12, 24, 48, 100] {
+  for height in [12.0, 24.0, 48.0, 100.0] {
     replies = quiet.plus(faint).plus(Burst { time: 1800, width: 64, height }).search(port)
     check_strength(replies, alone)
     replies.check(not replies.interference.is_empty(), "interference")
@@ -37,7 +37,7 @@ fn check_later_burst(port: net.Port, quiet: Scene, alone: F64) {
 }
 
 fn check_dip(port: net.Port, quiet: Scene, alone: F64) {
-  dipped = quiet.plus(Burst { time: 1800, width: 64, height: -24 })
+  dipped = quiet.plus(Burst { time: 1800, width: 64, height: -24.0 })
   empty = dipped.search(port)
   empty.check(empty.pulses.is_empty() and empty.interference.is_empty(), "no candidates")
 
@@ -49,19 +49,19 @@ fn check_dip(port: net.Port, quiet: Scene, alone: F64) {
 fn check_wide_burst(port: net.Port, quiet: Scene, alone: F64) {
   for time in [1700, 1950] {
     for width in [128, 192, 256] {
-      replies = quiet.plus(Burst { time, width, height: 24 }).search(port)
+      replies = quiet.plus(Burst { time, width, height: 24.0 }).search(port)
       replies.check(replies.pulses.is_empty() and not replies.interference.is_empty(), "no pulse")
     }
   }
 
-  replies = quiet.plus(faint).plus(Burst { time: 1750, width: 256, height: 24 }).search(port)
+  replies = quiet.plus(faint).plus(Burst { time: 1750, width: 256, height: 24.0 }).search(port)
   check_strength(replies, alone)
   replies.check(not replies.interference.is_empty(), "interference")
 }
 
 fn check_crossing(port: net.Port, quiet: Scene) {
-  observed = quiet.plus(Burst { ..faint, height: 8 })
-  replies = observed.plus(Burst { time: 1200, width: 64, height: 120 }).search(port)
+  observed = quiet.plus(Burst { ..faint, height: 8.0 })
+  replies = observed.plus(Burst { time: 1200, width: 64, height: 120.0 }).search(port)
   replies.check(the_pulse(replies).strength >= 12.0, "a strength of 12")
   replies.check(not replies.interference.is_empty(), "interference")
 
@@ -74,16 +74,16 @@ fn check_crossing(port: net.Port, quiet: Scene) {
 // The burst's shadows fill every trial's quota, in the stretch where the pulse ends.
 fn check_crowding(port: net.Port, quiet: Scene) {
   observed = Scene { ..quiet, delays: List.filled_by(1000, delay => delay) }.plus(faint)
-  replies = observed.plus(Burst { time: 1500, width: 256, height: 100 }).search(port)
+  replies = observed.plus(Burst { time: 1500, width: 256, height: 100.0 }).search(port)
   replies.check(replies.text.contains("crowded from=1024 "), "a crowded stretch")
   check_strength(replies, the_pulse(observed.search(port)).strength)
 }
 
 // With no delay, this pulse still has three quarters of its strength, as a burst's tail might.
 fn check_short_delay(port: net.Port, quiet: Scene) {
-  observed = quiet.plus(Burst { time: 1100, delay: 40, width: 32, height: 3 })
+  observed = quiet.plus(Burst { time: 1100, delay: 40, width: 32, height: 3.0 })
   for time in [1175, 1179, 1016] {
-    replies = observed.plus(Burst { time, width: 80, height: 100 }).search(port)
+    replies = observed.plus(Burst { time, width: 80, height: 100.0 }).search(port)
     replies.check(replies.pulses is [pulse] and pulse.strength > 20.0, "one pulse, of strength 22")
   }
 }
@@ -102,9 +102,9 @@ fn check_train(port: net.Port, quiet: Scene) {
 
 // The pulses are far sharper than the burst, but it still takes its values first.
 fn check_too_few_for_a_train(port: net.Port, quiet: Scene) {
-  var observed = quiet.plus(Burst { time: 1300, width: 64, height: 3 })
+  var observed = quiet.plus(Burst { time: 1300, width: 64, height: 3.0 })
   for times in [List.filled(1, 1200), [1100, 1200]] {
-    observed = observed.plus(Burst { time: times[0], delay: 400, width: 2, height: 12 })
+    observed = observed.plus(Burst { time: times[0], delay: 400, width: 2, height: 12.0 })
     replies = observed.search(port)
     replies.check(replies.pulses.map(pulse => pulse.time) == times, "pulses at {times}")
     is_right = replies.interference is [burst] and (burst.time - 1300).abs() <= 4

@@ -21,7 +21,7 @@ fn main() {
 
 fn check_bursts(port: net.Port, take observed: Scene, settings: Str) {
   for time in [1500, 3500, 5600] {
-    observed = observed.plus_in(100, 115, Burst { time, width: 8, height: 100 })
+    observed = observed.plus_in(100, 115, Burst { time, width: 8, height: 100.0 })
   }
 
   check(observed.search(port, Options { settings }), masks: [], times: [1500, 3500, 5600])

@@ -5,7 +5,7 @@ import ./client { Options }
 
 pub data Scene { channels: Int, max_width: Int, delays: List<Int>, cells: List<u8> }
 
-pub data Burst { time: Int, delay: Int = 0, width: Int, height: Int }
+pub data Burst { time: Int, delay: Int = 0, width: Int, height: F64 }
 
 pub data Candidate { time: Int, width: Int, delay: Int, strength: F64 }
 
@@ -32,12 +32,14 @@ pub fn wandering(channels: Int, levels: [F64], deviation: F64, seed: Int) -> Lis
 pub fn Scene.plus(self, burst: Burst) -> Scene { @plus_in(0, @channels - 1, burst) }
 
 pub fn Scene.plus_in(self, first_channel: Int, last_channel: Int, burst: Burst) -> Scene {
-  var cells = copy @cells
+  var cells = copy @cells, owed = 0.0  // A fraction of the height is carried to the next value.
   for channel in first_channel..=last_channel {
     first = burst.time + client.shift(@channels, burst.delay, channel)
     for row in first..first + burst.width {
       edit cell = cells[row * @channels + channel]
-      cell = u8((Int(cell) + burst.height).clamp(0, 255))
+      owed += burst.height
+      cell = u8((F64(cell) + owed.floor()).to_int_clamped(0, 255))
+      owed -= owed.floor()
     }
   }
 
@@ -49,7 +51,7 @@ pub fn Scene.plus_bell(self, time: Int, half_width: Int, height: Int) -> Scene {
   var observed = copy self
   for offset in -2 * half_width..=2 * half_width {
     share = 0.5.pow((2.0 * F64(offset) / F64(half_width)).powi(2))
-    here = (F64(height) * share).round().to_int_clamped(0, height)
+    here = (F64(height) * share).round()
     observed = observed.plus(Burst { time: time + offset, width: 1, height: here })
   }
 

@@ -1,0 +1,60 @@
+// Searches for a pulse that's clear of whatever else is in its stretch, at a real observation's
+// size.
+import net
+import ./client
+import ./scene { Burst, Candidate, Replies, Scene }
+
+fn main() {
+  client.with_server(port => {
+    for seed in 0..2 {
+      quiet = Scene {
+        channels: 256,
+        max_width: 64,
+        delays: List.filled_by(250, trial => 4 * trial),
+        cells: scene.noise(256 * 4096, 12.0, seed),
+      }
+
+      check_three_bursts(port, quiet)
+    }
+  })
+}
+
+// Together they fill 480 of the stretch's 1024 rows.
+fn check_three_bursts(port: net.Port, quiet: Scene) {
+  pulse = Burst { time: 1050, delay: 160, width: 16, height: 2.5 }
+  alone = quiet.plus(pulse).search(port)
+  for height in [4.0, 8.0, 20.0] {
+    var observed = quiet.plus(pulse)
+    for time in [1300, 1490, 1680] { observed = observed.plus(Burst { time, width: 160, height }) }
+    replies = observed.search(port)
+    check_kept(replies, alone, pulse)
+    check_interference(replies, first_row: 1300, end_row: 1840)
+    replies.check(replies.interference.any(burst => burst.strength > 50.0), "a strength over 50")
+  }
+}
+
+fn check_kept(replies: Replies, alone: Replies, pulse: Burst) {
+  expected = sent_for(alone, pulse).strength
+  is_kept = (sent_for(replies, pulse).strength - expected).abs() <= expected / 10.0
+  replies.check(is_kept, "a strength of {expected}")
+}
+
+// There's one pulse, and some interference, which is all in these rows.
+fn check_interference(replies: Replies, first_row: Int, end_row: Int) {
+  is_inside = replies.interference.all(burst => {
+    first_row - 4 <= burst.time and burst.time + burst.width <= end_row + 4
+  })
+
+  replies.check(replies.pulses.size == 1, "one pulse")
+  replies.check(is_inside and not replies.interference.is_empty(), "interference from {first_row}")
+}
+
+fn sent_for(replies: Replies, pulse: Burst) -> Candidate {
+  slack = 4 + pulse.width
+  near = replies.pulses.filter(one => {
+    (one.time - pulse.time).abs() <= slack and (one.delay - pulse.delay).abs() <= slack
+  })
+
+  replies.check(near.size == 1, "a pulse at time {pulse.time} and delay {pulse.delay}")
+  near[0]
+}
