@@ -1,0 +1,65 @@
+// Whatever else is in its stretch, within the limits, a pulse that's clear of it is sent as it
+// would be alone. Stretches are 256 rows, and this pulse is in the first 48 of the second one.
+import ./detect { Detection }
+import ./feed { labeled }
+import ./plan { Plan, Request }
+import ./sky { Sky }
+
+const channels = 64
+const first_free_row = 312
+
+fn plan_with(drift: Bool) -> Plan {
+  Plan(Request { ..sky.request(channels, List.filled_by(9, trial => 20 * trial)), drift })
+}
+
+fn with_pulse(seed: Int) -> Sky {
+  var observed = sky.noisy(channels, 768, seed)
+  observed.add_pulse(time: 256, delay: 40, width: 8, height: 3)
+  observed
+}
+
+// The strength that it's sent with, or 0.
+fn strength_among(found: [Detection]) -> F64 {
+  near = labeled(found, :pulse).first_where(one => (one.time - 256).abs() <= 4 and one.delay == 40)
+  if near is some(pulse) { pulse.strength() } else { 0.0 }
+}
+
+fn share_kept(plan: Plan, seed: Int, found: [Detection]) -> F64 {
+  strength_among(found) / strength_among(feed.candidates(plan, with_pulse(seed)))
+}
+
+// A rise, or a dip if its height is negative.
+data Burst { time: Int, rows: Int, height: Int }
+
+fn Burst.is_sent_as(self, found: Detection) -> Bool {
+  @height > 0 and found.time < @time + @rows and @time < found.time + found.delay + found.width
+}
+
+// Up to five equal bursts, which together fill from a quarter to just under half of the stretch.
+data Crowd { count: u8, unfilled: u8, gap: u8, height: i8 }
+
+fn Crowd.bursts(self) -> List<Burst> {
+  count = 2 + Int(@count) % 4
+  rows = (124 - Int(@unfilled) % 60) / count
+  gap = 4 + Int(@gap) % ((512 - first_free_row) / count - rows - 4)
+  height = Int(@height) / 2 + if @height < 0 { -2 } else { 2 }
+  List.filled_by(count, turn => Burst { time: first_free_row + turn * (rows + gap), rows, height })
+}
+
+test "bursts in under half of a stretch are sent as they are, and cost a pulse nothing" (
+  crowd: Crowd,
+  seed: u8,
+) {
+  (plan, bursts) = (plan_with(drift: false), crowd.bursts())
+  var observed = with_pulse(seed)
+  for Burst { time, rows, height } in bursts { observed.add_pulse(time, delay: 0, rows, height) }
+  found = feed.candidates(plan, observed)
+  expect 0.9 < share_kept(plan, seed, found) < 1.1 and labeled(found, :pulse).size == 1
+
+  interference = labeled(found, :interference)
+  expect interference.all(one => bursts.any(burst => burst.is_sent_as(one)))
+
+  // Close bursts may be one candidate, which is then at least as strong as each.
+  strength = F64(bursts[0].height) / 4.0 * F64(channels * bursts[0].rows).sqrt()
+  expect strength < 0.0 or interference.any(one => one.strength() > 0.8 * strength)
+}
