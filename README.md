@@ -144,7 +144,8 @@ With `drift`, these also go wrong now and then:
   values out of the rows that a short last stretch is measured on.
 - **noise.stet** and **stretch.stet** measure each channel in each stretch, mask the noisy ones and
   subtract the others' baselines. **band.stet** finds the rows to leave out of that, where the whole
-  band rises or dips, and **trail.stet** follows a burst across a boundary before it's masked.
+  band rises or dips, with **totals.stet**. **trail.stet** follows a burst across a boundary before
+  it's masked.
   **history.stet** keeps as many stretches as a sweep can span.
 - With `drift`, **drift.stet** does that measuring without the band's level. **gauge.stet** reads
   the level in each row, **trace.stet** smooths it and finds its jumps, and **level.stet** tells the
@@ -195,9 +196,6 @@ such pulses was lost.
 **Faint interference is now and then called a pulse,** with a delay near its width, since noise can
 make that the better fit. About 1 in 300 bursts that fade in and out was, and as many close
 trains of faint sparks.
-
-**Close bursts that nearly fill half a stretch can all go unreported,** without `drift`. That was 1
-in 300 scenes of three equal bursts.
 
 **A stronger pulse takes a margin of its width, plus a row, on each side.** So it can cost a faint
 pulse that crosses it. And if only a few channels of a spark are left beside a bright pulse, they

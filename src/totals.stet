@@ -1,0 +1,145 @@
+// A total for each row of a stretch, and the runs of rows in which that's above or below the usual.
+import ./series { Rows, running_totals, Series }
+
+// A run of rows is disturbed if its total is this many standard deviations off. A fainter one
+// changes no pulse's strength by more than about 0.7.
+const least_disturbance = 5.0
+
+pub type Totals {
+  total_before: List<Int>,
+  variance: Int,  // of one row's total, in plain noise
+}
+
+pub fn Totals.new(totals: [i32], variance: Int) -> Totals {
+  Totals { total_before: running_totals(totals.map(total => Int(total))), variance }
+}
+
+// Rows in which the totals don't change. Its lean is how much of them moves down the band.
+data Steady { rows: Rows, lean: Int }
+
+// The runs that are off the usual level, but not for a pulse's sweep. They never fill more than
+// nine sixteenths of the rows.
+pub fn Totals.disturbances(self, lean_in: fn(Rows) -> Int) -> List<Rows> {
+  runs = @steady_runs()
+  if runs.size == 1 { return [] }
+  by_level = runs.sorted_by(run => @mean([run])).map(rows => Steady { rows, lean: lean_in(rows) })
+  level = @usual_level(by_level)
+  by_distance = by_level.sorted_by(run => (@mean([run.rows]) - level).abs())
+
+  // This asks for a little under half, since the gap between two faint bursts can be missed.
+  usual = first_to_fill(by_distance, (7 * count_in(runs)).ceil_div(16)).map(run => run.rows)
+  by_distance[usual.size..].filter(run => @is_disturbed(run, usual)).map(run => run.rows)
+}
+
+// It's the median level, unless a pulse has raised that. The mean is no guide, since it's as far
+// from the calm rows as from bursts that nearly fill half.
+fn Totals.usual_level(self, by_level: [Steady]) -> F64 {
+  lower_half = first_to_fill(by_level, @total_before.size / 2)
+  var at = lower_half.size - 1
+  while at > 0 and not lower_half[at..].any(run => @is_disturbed(run, [lower_half[at - 1].rows])) {
+    at -= 1
+  }
+
+  @mean([lower_half[at].rows])
+}
+
+// A sweep's lean is nearly all of its rise. A burst's is just noise, so this discounts that.
+fn Totals.is_disturbed(self, run: Steady, usual: [Rows]) -> Bool {
+  rise = (@mean([run.rows]) - @mean(usual)) * F64(run.rows.count())
+  lean = F64(run.lean) - 2.0 * F64(@variance * run.rows.count()).sqrt()
+  @deviations([run.rows], usual).abs() > least_disturbance and not (0.0 < rise < 3.0 * lean)
+}
+
+// As few of the first runs as have this many rows.
+fn first_to_fill(runs: [Steady], rows: Int) -> [Steady] {
+  filled = running_totals(runs.map(run => run.rows.count()))
+  runs[..filled.partition_point(count => count < rows)]
+}
+
+fn Totals.mean(self, runs: [Rows]) -> F64 {
+  F64(runs.sum(run => @total_before[run.end] - @total_before[run.first])) / F64(count_in(runs))
+}
+
+fn count_in(runs: [Rows]) -> Int { runs.sum(run => run.count()) }
+
+// How many standard deviations the mean of some rows is above that of some others.
+fn Totals.deviations(self, runs: [Rows], others: [Rows]) -> F64 {
+  variance = F64(@variance) / F64(count_in(runs)) + F64(@variance) / F64(count_in(others))
+  (@mean(runs) - @mean(others)) / variance.sqrt()
+}
+
+// Divides the rows into runs, no part of which stands out from the rest of it.
+fn Totals.steady_runs(self) -> List<Rows> {
+  var steady = List<Rows>(), uncut: List<Rows> = [Rows { first: 0, end: @total_before.size - 1 }]
+  while uncut.pop() is some(run) {
+    if @odd_part(run) is some(part) {
+      uncut.push(part)
+      uncut.extend(beside(part, run))
+    } else {
+      steady.push(run)
+    }
+  }
+
+  steady
+}
+
+fn beside(part: Rows, whole: Rows) -> List<Rows> {
+  [Rows { ..whole, end: part.first }, Rows { ..whole, first: part.end }].filter(
+    side => side.count() > 0
+  )
+}
+
+// The part of a run that's furthest above or below the rest, if it's far enough.
+fn Totals.odd_part(self, run: Rows) -> Rows? {
+  mean = (@total_before[run.end] - @total_before[run.first]) / run.count()
+  rises = List.filled_by(run.count(), at => {
+    @total_before[run.first + at + 1] - @total_before[run.first + at] - mean
+  })
+
+  variances = List.filled(rises.size, @variance)
+  var worst: Rows? = none, worst_deviations = least_disturbance
+  for series in [Series(rises, variances), Series(rises.map(rise => -rise), variances)] {
+    Rows { first, end } = try strongest(series, rises.size)
+    part = Rows { first: run.first + first, end: run.first + end }
+    deviations = @deviations([part], beside(part, run)).abs()
+    if deviations > worst_deviations {
+      worst = part
+      worst_deviations = deviations
+    }
+  }
+
+  worst
+}
+
+// The strongest run that has at most half of the rows.
+fn strongest(series: Series, rows: Int) -> Rows? {
+  var guesses = List<Rows>(), count = 1
+  while count <= rows / 2 {
+    guesses.push(series.highest(count, Rows { first: 0, end: rows }))
+    count *= 2
+  }
+
+  series.fitted(try guesses.max_by(guess => series.strength(guess)), rows / 2)
+}
+
+// The noise of each total is 1, and a sweep leans by 5 in each row.
+fn disturbed_in(runs: [(Int, i32)], sweep: Rows? = none) -> List<(Int, Int)> {
+  totals = Totals(runs.flat_map(((count, total)) => List.filled(count, total)), variance: 1)
+  totals
+    .disturbances(rows => if rows == sweep { 5 * rows.count() } else { 0 })
+    .map(rows => (rows.first, rows.end))
+    .sorted()
+}
+
+test "the level that most rows have is the usual one, though the others make a longer run" {
+  expect disturbed_in([(20, 0), (40, 9), (5, 0), (8, 9), (27, 0)]) == [(20, 60), (65, 73)]
+  expect disturbed_in([(26, 9), (48, 0), (26, 9)]) == [(26, 74)]
+}
+
+test "a sweep is no disturbance, and its rows count toward the level that it rises from" {
+  expect disturbed_in([(40, 0), (12, 5), (48, 9)], Rows { first: 40, end: 52 }) == [(52, 100)]
+}
+
+test "totals that never change have no disturbance" {
+  expect disturbed_in([(each(1, 2, 100), 7)]) == []
+}
