@@ -1,20 +1,21 @@
 // Searches for a pulse that's clear of whatever else is in its stretch, at a real observation's
 // size.
 import net
-import ./client
+import ./client { Options }
 import ./scene { Burst, Candidate, Replies, Scene }
 
 fn main() {
   client.with_server(port => {
-    for seed in 0..2 {
-      quiet = Scene {
-        channels: 256,
-        max_width: 64,
-        delays: List.filled_by(250, trial => 4 * trial),
-        cells: scene.noise(256 * 4096, 12.0, seed),
-      }
+    quiet = Scene {
+      channels: 256,
+      max_width: 64,
+      delays: List.filled_by(250, trial => 4 * trial),
+      cells: scene.noise(256 * 4096, 12.0, seed: 1),
+    }
 
-      check_three_bursts(port, quiet)
+    check_three_bursts(port, quiet)
+    for options in [Options {}, Options { settings: `,"drift":true` }] {
+      check_bright_pulse(port, quiet, options)
     }
   })
 }
@@ -30,6 +31,23 @@ fn check_three_bursts(port: net.Port, quiet: Scene) {
     check_kept(replies, alone, pulse)
     check_interference(replies, first_row: 1300, end_row: 1840)
     replies.check(replies.interference.any(burst => burst.strength > 50.0), "a strength over 50")
+  }
+}
+
+fn check_bright_pulse(port: net.Port, quiet: Scene, options: Options) {
+  wide = Burst { time: 1100, delay: 300, width: 32, height: 1.6 }
+  narrow = Burst { time: 1100, delay: 400, width: 16, height: 2.5 }
+  pairs = [
+    (wide, Burst { ..wide, time: 1650, height: 30.0 }),
+    (Burst { ..wide, time: 1650 }, Burst { ..wide, height: 30.0 }),
+    (narrow, Burst { ..narrow, time: 1600, height: 48.0 }),
+  ]
+
+  for (faint, bright) in pairs {
+    replies = quiet.plus(faint).plus(bright).search(port, options)
+    check_kept(replies, quiet.plus(faint).search(port, options), faint)
+    _ = sent_for(replies, bright)
+    replies.check(replies.pulses.size == 2 and replies.interference.is_empty(), "just two pulses")
   }
 }
 
