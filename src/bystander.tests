@@ -32,7 +32,7 @@ fn share_kept(plan: Plan, seed: Int, found: [Detection]) -> F64 {
 data Burst { time: Int, rows: Int, height: Int }
 
 fn Burst.is_sent_as(self, found: Detection) -> Bool {
-  @height > 0 and found.time < @time + @rows and @time < found.time + found.delay + found.width
+  @height > 0 and found.time < @time + @rows and @time < end_row(found)
 }
 
 // Up to five equal bursts, which together fill from a quarter to just under half of the stretch.
@@ -63,3 +63,27 @@ test "bursts in under half of a stretch are sent as they are, and cost a pulse n
   strength = F64(bursts[0].height) / 4.0 * F64(channels * bursts[0].rows).sqrt()
   expect strength < 0.0 or interference.any(one => one.strength() > 0.8 * strength)
 }
+
+// It's at least twice as high as the noise, in a quarter of the band or more.
+data Bright { time: u8, trial: u8, width: u8, height: u8, quarters: u8, first: u8 }
+
+test "a bright pulse costs nothing to a fainter one that it doesn't touch" (
+  bright: Bright,
+  drift: Bool,
+  seed: u8,
+) {
+  (time, delay) = (360 + Int(bright.time) / 2, 160 - 20 * (Int(bright.trial) % 6))
+  (width, height) = (16 - Int(bright.width) % 16, 8 + Int(bright.height).pow(2) / 512)
+  count = channels - Int(bright.quarters) % 4 * channels / 4
+  var observed = with_pulse(seed)
+  observed.add_in(Int(bright.first) % (channels - count + 1), count, time, delay, width, height)
+
+  plan = plan_with(drift)
+  found = feed.candidates(plan, observed)
+  expect 0.9 < share_kept(plan, seed, found) < 1.1
+
+  // Nor does the noise around it give a candidate.
+  expect found.count(one => end_row(one) < time or one.time > time + delay + width) == 1
+}
+
+fn end_row(found: Detection) -> Int { found.time + found.delay + found.width }
