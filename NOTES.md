@@ -15,12 +15,14 @@
 9. With `drift`, what's taken from a row is one whole number of 128ths, the same for each live, unmasked channel. A masked or dead channel has no say in it, a dead one stays silent, and wandering doesn't count toward a channel's noise.
 10. `drift` makes no reply later and refuses no search, and plain noise is searched at least two thirds as fast with it.
 11. A `mask` line replaces my whole list at exactly the first stretch of which I haven't yet sent a row, and the `mask` replies report it. Of several for one stretch, the last counts. If the stream never has that stretch, it changes nothing.
+12. A pulse that's at least twice as high as a channel's noise doesn't hide one that it doesn't touch, unless `crowded` reports it.
 
 ## Other rules
 - Trial delays are whole rows, and the client converts from a dispersion measure.
 - A `mask` line can be as long as the `search` line, which is 128 KiB. Any other line can have 64 bytes.
 - `drift` may cost a pulse more than a tenth if half of the band is masked or dead, if the top is four times the bottom, or in under 8 channels. In 2 or 3 channels a bright one can also come out over a tenth stronger.
 - A row is disturbed if it's in a run over which the whole band is five standard deviations above or below its stretch's usual rows, which are the seven sixteenths nearest the median level. A run whose rise moves down the band is a pulse's, and isn't disturbed. Baselines, variances and spreads come from the other rows. A burst that misses the top or the bottom quarter of the band disturbs none.
+- A value is bright if it's ten deviations high, or in a patch along a trial that noise hardly ever matches. Baselines and variances leave the bright values out, unless under a quarter of a channel's would be left. Spreads and lone bursts count them. With `drift`, they have no say in the level.
 - With `drift`, the disturbed rows are instead those of the sudden bursts and dips, in any part of the band.
 - With `drift`, a channel is dead for a stretch if its value changes at most an eighth as often as that of the busiest unmasked channel.
 - A stretch's level is read from its own rows. Its unmasked channels are also read in the stretches on each side, even if the server masked them there, but only to tell a step from a burst that crosses the boundary, and to follow a burst's trail. Where one is listed it isn't read, and is taken to do what the rest of the band does.

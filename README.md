@@ -144,9 +144,9 @@ With `drift`, these also go wrong now and then:
   values out of the rows that a short last stretch is measured on.
 - **noise.stet** and **stretch.stet** measure each channel in each stretch, mask the noisy ones and
   subtract the others' baselines. **band.stet** finds the rows to leave out of that, where the whole
-  band rises or dips, with **totals.stet**. **trail.stet** follows a burst across a boundary before
-  it's masked.
-  **history.stet** keeps as many stretches as a sweep can span.
+  band rises or dips, with **totals.stet**, and **bright.stet** finds the values of bright pulses.
+  **trail.stet** follows a burst across a boundary before it's masked. **history.stet** keeps as
+  many stretches as a sweep can span.
 - With `drift`, **drift.stet** does that measuring without the band's level. **gauge.stet** reads
   the level in each row, **trace.stet** smooths it and finds its jumps, and **level.stet** tells the
   bursts among those from the steps.

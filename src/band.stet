@@ -1,57 +1,92 @@
-// Finds the rows of a stretch in which the whole band rises or dips, so that its noise can be
-// measured without them.
-import ./noise { Noise, scale, Survey }
+// Finds the rows of a stretch in which the whole band rises or dips, and the values of its bright
+// pulses, so that its noise can be measured without them.
+import ./bright
+import ./noise { Noise, Ordinary, scale, Survey }
 import ./plan { Plan }
 import ./series { Rows, running_totals }
 import ./totals { Totals }
 
-// Says for each row whether it's calm. A channel that may be masked has no say.
-pub fn calm_rows(plan: Plan, is_listed: [Bool], columns: [List<u8>], survey: Survey) -> List<Bool> {
+pub fn ordinary(plan: Plan, is_listed: [Bool], columns: [List<u8>], overall: Survey) -> Ordinary {
+  ordinary_among(plan, is_listed, columns, overall, List.filled(columns[0].size, true))
+}
+
+// With `drift`, some rows are already known not to be `calm`.
+//
+// Whatever isn't noise inflates the noise, which can hide a jammed channel or something fainter.
+// So if there's any such thing, this looks again with the noise of the rest.
+pub fn ordinary_among(
+  plan: Plan,
+  is_listed: [Bool],
+  columns: [List<u8>],
+  overall: Survey,
+  calm: [Bool],
+) -> Ordinary {
+  known = Ordinary { calm, bright: List.filled(columns.size, List<Bool>()) }
+  first = look(plan, is_listed, columns, overall.within(columns, known), calm)
+  if first == known { return first }
+  look(plan, is_listed, columns, overall.within(columns, first), calm)
+}
+
+// A channel that may be masked has no say.
+fn look(
+  plan: Plan,
+  is_listed: [Bool],
+  columns: [List<u8>],
+  survey: Survey,
+  known: [Bool],
+) -> Ordinary {
   mask = noise.choose_mask(plan, is_listed, survey, _ => false)
   unmasked = List.filled_by(plan.channels, channel => channel).filter(channel => not mask[channel])
   voters = noise.without_dead(survey.noises, unmasked)
+  is_bright = bright.find(plan, columns, survey.noises, voters)
+  if plan.drift { return Ordinary { calm: known, bright: is_bright } }
   variance = voters.sum(channel => survey.noises[channel].variance)
 
-  var calm = List.filled(columns[0].size, true)
-  totals = Totals(levels_of(columns, survey, voters), variance)
+  var calm = copy known
+  totals = Totals(levels_of(columns, survey, is_bright, voters), variance)
   for rows in totals.disturbances(run => lean_in(columns, voters, run)) {
     each_row = List.filled_by(rows.count(), at => rows.first + at)
     if is_whole_band(columns, survey, voters, each_row) { calm[rows.first..rows.end].fill(false) }
   }
 
-  calm
+  Ordinary { calm, bright: is_bright }
 }
 
-// Adds up each row. Values beyond plain noise are left out unless they fill two fifths of it, so
-// that a bright pulse doesn't stand out in the rows that it sweeps across.
-fn levels_of(columns: [List<u8>], survey: Survey, channels: [Int]) -> List<i32> {
-  zeros = List.filled(columns[0].size, i32(0))
-  var plain = copy zeros, beyond = copy zeros, outliers = copy zeros
+// Adds up each row. Bright values are left out unless they fill two thirds of it, so that a
+// bright pulse doesn't stand out in the rows that it sweeps across.
+fn levels_of(
+  columns: [List<u8>],
+  survey: Survey,
+  is_bright: [List<Bool>],
+  channels: [Int],
+) -> List<i32> {
+  count = columns[0].size
+  var levels = List.filled(count, i32(-channels.sum(channel => survey.noises[channel].baseline)))
+  var in_bright = List.filled(count, 0), brights = List.filled(count, 0)
   for channel in channels {
-    add_channel(edit plain, edit beyond, edit outliers, columns[channel], survey.noises[channel])
+    add_channel(edit levels, columns[channel])
+    Noise { baseline, variance, .. } = survey.noises[channel]
+    for row, flag in is_bright[channel] {
+      if not flag { continue }
+      height = scale * Int(columns[channel][row]) - baseline
+      in_bright[row] += height
+
+      // A patch can overhang its pulse.
+      if height > 0 and height * height > variance { brights[row] += 1 }
+    }
   }
 
-  List.filled_by(zeros.size, row => {
-    plain[row] + if 5 * outliers[row] > 2 * channels.size { beyond[row] } else { 0 }
-  })
+  for row, edit level in levels {
+    if 3 * brights[row] < 2 * channels.size { level -= i32(in_bright[row]) }
+  }
+
+  levels
 }
 
-simd fn add_channel(
-  edit plain: [i32],
-  edit beyond: [i32],
-  edit outliers: [i32],
-  column: [u8],
-  measured: Noise,
-) {
-  require plain.size == column.size and beyond.size == column.size and outliers.size == column.size
+simd fn add_channel(edit levels: [i32], column: [u8]) {
+  require levels.size == column.size
 
-  (low, high, baseline) = (measured.lowest, measured.highest, i32(measured.baseline))
-  for row, value in column {
-    (is_plain, offset) = (low <= value <= high, scale * i32(value) - baseline)
-    plain[row] += if is_plain { offset } else { 0 }
-    beyond[row] += if is_plain { 0 } else { offset }
-    outliers[row] += if is_plain { 0 } else { 1 }
-  }
+  for row, value in column { levels[row] += scale * i32(value) }
 }
 
 // A sweep is in the higher channels early in a run, and in the lower ones late. This is twice the

@@ -1,8 +1,9 @@
 // Measures a stretch whose level wanders. The level is read against the baselines of the unmasked
 // channels, and those are measured without the level, so this begins with a guess.
+import ./band
 import ./gauge { Gauge, Voter }
 import ./level { Course }
-import ./noise { least_variance, Noise, scale, Survey }
+import ./noise { least_variance, Noise, Ordinary, scale, Survey }
 import ./plan { Plan }
 import ./trail { Surroundings }
 
@@ -44,8 +45,8 @@ fn Steadied.next_mask(self, plan: Plan, around: Surroundings) -> List<Bool> {
   if if_alone == is_listed { return if_alone }
   if if_alone == noise.choose_mask(plan, is_listed, @survey, _ => true) { return if_alone }
 
-  levels = if @band is some(band) {
-    level.in_surroundings(plan, band, around).levels()
+  levels = if @band is some(whole) {
+    level.in_surroundings(plan, whole, around).levels()
   } else {
     List.filled((around.before.size + around.rows.size + around.after.size) / plan.channels, 0)
   }
@@ -86,10 +87,13 @@ fn under_mask(
 
   // Bright bursts spoil the guess, and it's then worth another try with what was measured.
   guess = Gauge { voters: live.map(channel => tallies[channel].guess(channel, count)) }
-  var found = without_level(columns, is_live, level.follow(plan, guess, columns, around))
+  is_left_out = List.filled_by(mask.size, channel => mask[channel] or not is_live[channel])
+  var course = level.follow(plan, guess, columns, around)
+  var found = without_level(plan, columns, is_live, is_left_out, course)
   measured = improved(guess, found.survey)
-  if not guess.is_like(measured) {
-    found = without_level(columns, is_live, level.follow(plan, measured, columns, around))
+  if not guess.is_like(measured) or found.ordinary.bright.any(flags => not flags.is_empty()) {
+    course = level.follow(plan, measured, without_bright(columns, found), around)
+    found = without_level(plan, columns, is_live, is_left_out, course)
   }
 
   for channel in live {
@@ -142,11 +146,34 @@ fn improved(guess: Gauge, survey: Survey) -> Gauge {
   Gauge { voters }
 }
 
-data Leveled { levels: List<i32>, survey: Survey }
+data Leveled { levels: List<i32>, survey: Survey, ordinary: Ordinary }
+
+// A bright pulse would add to the level, and a fainter one in the same rows would lose that much.
+// So in the calm rows, its values give way to what their channels would have held without noise.
+fn without_bright(columns: [List<u8>], found: Leveled) -> List<List<u8>> {
+  var covered = copy columns
+  for channel, flags in found.ordinary.bright {
+    var owed = channel % scale  // Fractions are carried over, or they'd add up across the band.
+    for row, is_bright in flags {
+      if not (is_bright and found.ordinary.calm[row]) { continue }
+      value = found.survey.noises[channel].baseline + found.levels[row] + owed
+      owed = value.floor_mod(scale)
+      covered[channel][row] = u8(value.floor_div(scale).clamp(0, 255))
+    }
+  }
+
+  covered
+}
 
 // Noise is measured on bytes, so it's the level's whole units that are taken out for that. The
 // fractions that are left in are then allowed for.
-fn without_level(columns: [List<u8>], is_live: [Bool], course: Course) -> Leveled {
+fn without_level(
+  plan: Plan,
+  columns: [List<u8>],
+  is_live: [Bool],
+  is_left_out: [Bool],
+  course: Course,
+) -> Leveled {
   (levels, calm) = (course.levels(), course.calm_rows())
   middle = levels.sum() / levels.size
   units = levels.map(height => i16((height - middle + scale / 2).floor_div(scale)))
@@ -154,7 +181,9 @@ fn without_level(columns: [List<u8>], is_live: [Bool], course: Course) -> Levele
     if is_live[channel] { lowered(columns[channel], units) } else { copy columns[channel] }
   })
 
-  var survey = noise.survey(steady).within(steady, calm)
+  overall = noise.survey(steady)
+  ordinary = band.ordinary_among(plan, is_left_out, steady, overall, calm)
+  var survey = overall.within(steady, ordinary)
   var count = 0, total = 0, squares = 0
   for row, height in levels {
     if not calm[row] { continue }
@@ -182,7 +211,7 @@ fn without_level(columns: [List<u8>], is_live: [Bool], course: Course) -> Levele
     taken[row] = i32(height - mean - extra)
   }
 
-  Leveled { levels: taken, survey }
+  Leveled { levels: taken, survey, ordinary }
 }
 
 // What a channel would have held in a steady band, where it would have clipped too.

@@ -88,19 +88,33 @@ pub fn survey(columns: [List<u8>]) -> Survey {
   Survey { noises, burst_variances: [noises.map(measured => measured.burst_variance)] }
 }
 
-// Measures the noise in the calm rows alone. The steps between those and the others would hide a
-// lone burst, so bursts are also measured in each kind of row, as if the rest were plain noise.
-pub fn Survey.within(self, columns: [List<u8>], calm: [Bool]) -> Survey {
-  claim if calm.has(false) {
-    result.noises.size == columns.size and every channel, column in columns {
-      measure_calm(column, calm) returns _ and result.noises[channel] == measure_calm(column, calm)
-    }
-  } else {
+// Which of a stretch's values are noise: those in the calm rows that no bright pulse has raised.
+pub data Ordinary {
+  calm: List<Bool>,          // for each row
+  bright: List<List<Bool>>,  // for each channel's values, or empty if none of them is
+}
+
+pub fn Ordinary.is_all(self) -> Bool {
+  not @calm.has(false) and @bright.all(flags => flags.is_empty())
+}
+
+// Measures the noise in the ordinary values alone. The steps between the calm rows and the others
+// would hide a lone burst, so bursts are also measured in each kind of row, as if the rest were
+// plain noise.
+pub fn Survey.within(self, columns: [List<u8>], ordinary: Ordinary) -> Survey {
+  claim if ordinary.is_all() {
     result.noises == @noises
+  } else {
+    result.noises.size == columns.size and every channel, column in columns {
+      ordinary.measure(channel, column) returns _
+        and result.noises[channel] == ordinary.measure(channel, column)
+    }
   }
 
-  if not calm.has(false) { return self }
-  noises = columns.map(column => measure_calm(column, calm))
+  if ordinary.is_all() { return self }
+  noises = List.filled_by(columns.size, channel => ordinary.measure(channel, columns[channel]))
+  calm = ordinary.calm
+  if not calm.has(false) { return Survey { ..self, noises } }
   calm_count = calm.count(is_calm => is_calm)
   rows = List.filled_by(calm.size, row => row)
   disturbed_runs = rows.chunks_by(row => calm[row]).filter(run => not calm[run[0]])
@@ -113,9 +127,25 @@ pub fn Survey.within(self, columns: [List<u8>], calm: [Bool]) -> Survey {
   Survey { noises, burst_variances: @burst_variances + [in_calm, in_disturbed] }
 }
 
+// Bright values still count toward a channel's spread and its bursts, which are what get it masked.
+// And if they leave under a quarter of its values, they're taken for its noise.
+pub fn Ordinary.measure(self, channel: Int, values: [u8]) -> Noise {
+  measured = if @calm.has(false) { measure_calm(values, @calm) } else { measure(values) }
+  is_bright = @bright[channel]
+  if is_bright.is_empty() { return measured }
+
+  var kept = List<u8>()
+  for row, value in values {
+    if @calm[row] and not is_bright[row] { kept.push(value) }
+  }
+
+  if 4 * kept.size < values.size { return measured }
+  Noise { ..measure(kept), spread: measured.spread, burst_variance: measured.burst_variance }
+}
+
 // Plain values from the calm rows stand in for the others. If those were just left out, a pulse
 // would be a larger share of the rest, and so would add more to the noise.
-pub fn measure_calm(values: [u8], calm: [Bool]) -> Noise {
+fn measure_calm(values: [u8], calm: [Bool]) -> Noise {
   var kept = List<u8>()
   for row, value in values {
     if calm[row] { kept.push(value) }

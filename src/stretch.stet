@@ -2,7 +2,7 @@
 import ./band
 import ./drift
 import ./lists { Listed }
-import ./noise { Baseline, Noise, scale, Survey }
+import ./noise { Baseline, Noise, Ordinary, scale }
 import ./plan { Plan }
 import ./trail { Surroundings }
 
@@ -43,24 +43,24 @@ pub spec fn Channel.holds(self, plan: Plan, raw: [u8]) -> Bool {
     }
 }
 
-// A channel's noise, which is measured on its own values in the calm rows.
+// A channel's noise, which is measured on its own ordinary values.
 pub spec fn noise_of(plan: Plan, is_listed: [Bool], rows: [u8], channel: Int) -> Noise? {
   opaque
 
   raw = column_of(rows, plan.channels, channel)
   if raw.size < 1 or max(raw.size, rows.size) > 1 << 48 { return none }
-  calm = try calm_in(plan, is_listed, rows)
-  if calm.has(false) and noise.measure_calm(raw, calm) returns measured { return measured }
-  if not calm.has(false) and noise.measure(raw) returns measured { return measured }
+  ordinary = try ordinary_in(plan, is_listed, rows)
+  if not ordinary.is_all() and ordinary.measure(channel, raw) returns measured { return measured }
+  if ordinary.is_all() and noise.measure(raw) returns measured { return measured }
   none
 }
 
-spec fn calm_in(plan: Plan, is_listed: [Bool], rows: [u8]) -> List<Bool>? {
+spec fn ordinary_in(plan: Plan, is_listed: [Bool], rows: [u8]) -> Ordinary? {
   if max(rows.size, is_listed.size) <= 1 << 48
       and transposed(rows, plan.channels) returns columns
       and noise.survey(columns) returns overall
-      and calm_rows(plan, is_listed, columns, overall) returns calm {
-    return calm
+      and band.ordinary(plan, is_listed, columns, overall) returns ordinary {
+    return ordinary
   }
 
   none
@@ -109,9 +109,9 @@ pub fn clean(
   if plan.drift { return without_drift(plan, around, columns, fresh) }
 
   overall = noise.survey(columns)
-  calm = calm_rows(plan, listed.here, columns, overall)
-  survey = overall.within(columns, calm)
-  prove calm_in(plan, listed.here, rows) == some(calm)
+  ordinary = band.ordinary(plan, listed.here, columns, overall)
+  survey = overall.within(columns, ordinary)
+  prove ordinary_in(plan, listed.here, rows) == some(ordinary)
   prove every at, column in columns {
     column == column_of(rows, plan.channels, at) and 1 <= column.size <= rows.size
   }
@@ -155,17 +155,6 @@ fn without_drift(
     if steadied.is_live[at] { return following(plan, raw, measured, levels) }
     Channel { ..leveled(plan, raw, measured), levels: noted }
   })
-}
-
-// Wide interference inflates the noise, which can hide a jammed channel or a fainter disturbance.
-// So if any rows are disturbed, this looks again with the noise of the others.
-fn calm_rows(plan: Plan, is_listed: [Bool], columns: [List<u8>], overall: Survey) -> List<Bool> {
-  calm = band.calm_rows(plan, is_listed, columns, overall)
-  if calm.has(false) {
-    band.calm_rows(plan, is_listed, columns, overall.within(columns, calm))
-  } else {
-    calm
-  }
 }
 
 // Returns each channel's values. It takes a few rows at a time, which then stay in the cache.

@@ -176,7 +176,7 @@ test "plain noise has no disturbed rows, but for a rare fluke" {
   plan = sky.plan_for(8, [100])
   flukes = List.filled_by(200, seed => seed).count(seed => {
     columns = transposed(sky.noisy(8, 256, seed).cells, 8)
-    calm_rows(plan, plan.is_listed, columns, noise.survey(columns)).has(false)
+    band.ordinary(plan, plan.is_listed, columns, noise.survey(columns)).calm.has(false)
   })
 
   expect flukes <= 1
@@ -192,5 +192,5 @@ test "a bright pulse's sweep doesn't count as disturbed" {
   )
   columns = transposed(observed.cells, 32)
   plan = sky.plan_for(32, [600])
-  expect not calm_rows(plan, plan.is_listed, columns, noise.survey(columns)).has(false)
+  expect not band.ordinary(plan, plan.is_listed, columns, noise.survey(columns)).calm.has(false)
 }

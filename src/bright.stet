@@ -1,0 +1,205 @@
+// Finds the values that a bright pulse has raised, so that noise can be measured without them.
+// One value that's two deviations high could well be noise, but a patch of them along a sweep
+// isn't.
+import ./noise { Noise, scale }
+import ./plan { Plan }
+
+// A value that's this many deviations high is bright on its own.
+const glaring_deviations = 10
+
+// A patch has some rows of some neighboring channels, along a trial. Noise hardly ever scores its
+// points. A line finds a pulse of any width, and the others one that has few channels in a stretch.
+table Patch | channels: Int | rows: Int | points: Int {
+  column    | 1             | 16        | 19
+  block     | 4             | 4         | 21
+  line      | 36            | 1         | 36
+}
+
+// Searching the whole band for patches would take about as long as the search for pulses. So until
+// there's a sign of one, only one strip of this many is searched, and only for lines.
+const strips_per_probe = 8
+
+// Says for each channel which of its values are bright. The list is empty if none is.
+pub fn find(plan: Plan, columns: [List<u8>], noises: [Noise], voters: [Int]) -> List<List<Bool>> {
+  var bright = List.filled(columns.size, List<Bool>())
+  strips = divided(voters, Patch.line.channels)
+  has_any = List.filled_by(strips.size, at => at).any(at => {
+    strip = strips[at]
+    if is_bunched(columns, noises, strip) {
+      mark_strip(edit bright, plan, columns, noises, strip, Patch.all)
+    } else if at % strips_per_probe == 0
+        and (strips.size >= 4 or has_outlier(columns, noises, strip)) {
+      mark_strip(edit bright, plan, columns, noises, strip, [:line])
+    }
+
+    strip.any(channel => not bright[channel].is_empty())
+  })
+
+  if not has_any { return bright }
+  for strip in strips {
+    mark_strip(edit bright, plan, columns, noises, strip, Patch.all)
+  }
+
+  // The others have no say, but bright pulses may be all that makes them look noisy.
+  for channel in Set.of(List.filled_by(columns.size, at => at)).difference(Set.of(voters)) {
+    mark_strip(edit bright, plan, columns, noises, [channel], [:column])
+  }
+
+  bright
+}
+
+// Into even parts that have at least `least` each, if there are that many.
+fn divided(items: [Int], least: Int) -> List<[Int]> {
+  count = min(max(items.size / least, 1), items.size)
+  List.filled_by(count, at => items[items.size * at / count..items.size * (at + 1) / count])
+}
+
+// The highest byte that's no more than so many deviations above the baseline.
+fn limit(measured: Noise, deviations: Int) -> u8 {
+  u8(min((measured.baseline + deviations * measured.variance.isqrt()) / scale, 255))
+}
+
+// In a band of few strips, a pulse of one row does little harm unless it has such a value.
+fn has_outlier(columns: [List<u8>], noises: [Noise], channels: [Int]) -> Bool {
+  channels.any(channel => highest(columns[channel]) > limit(noises[channel], 5))
+}
+
+// Whether high values follow each other more often than they would by chance, as they do in a pulse
+// of more than one row.
+fn is_bunched(columns: [List<u8>], noises: [Noise], channels: [Int]) -> Bool {
+  var pairs = 0, by_chance = 0.0
+  for channel in channels {
+    (highs, high_pairs) = count_over(columns[channel], limit(noises[channel], 2))
+    pairs += high_pairs
+    by_chance += F64(highs * highs) / F64(columns[channel].size)
+  }
+
+  F64(pairs) > by_chance + 2.5 * by_chance.sqrt()
+}
+
+// How many values are over a limit, and how many of those follow another.
+simd fn count_over(column: [u8], most: u8) -> (Int, Int) {
+  require 1 <= column.size <= 4096
+
+  var highs: u16 = 0, pairs: u16 = 0
+  earlier = column[..column.size - 1]
+  for row, value in column[1..] {
+    highs +%= if value > most { 1 } else { 0 }
+    pairs +%= if min(value, earlier[row]) > most { 1 } else { 0 }
+  }
+
+  (highs, pairs)
+}
+
+fn mark_strip(
+  edit bright: [List<Bool>],
+  plan: Plan,
+  columns: [List<u8>],
+  noises: [Noise],
+  strip: [Int],
+  patches: [Patch],
+) {
+  for channel in strip {
+    most = limit(noises[channel], glaring_deviations)
+    if highest(columns[channel]) <= most { continue }
+    bright[channel] = columns[channel].map(value => value > most)
+  }
+
+  for patch in patches {
+    for channels in divided(strip, patch.channels) {
+      mark_group(edit bright, plan, columns, noises, channels, patch)
+    }
+  }
+}
+
+// The trials that fit best go first, and what they mark loses its points. So a sweep that only
+// crosses a bright pulse isn't marked.
+fn mark_group(
+  edit bright: [List<Bool>],
+  plan: Plan,
+  columns: [List<u8>],
+  noises: [Noise],
+  channels: [Int],
+  patch: Patch,
+) {
+  sweeps = sweeps_across(plan, channels)
+  count = columns[0].size
+  var points = channels.map(channel => points_of(columns[channel], noises[channel]))
+
+  // Each channel over the patch's own adds some noise.
+  enough = patch.points + max(channels.size - patch.channels, 0) * patch.rows / 2
+  bests = sweeps.map(lags => highest(scores_along(points, lags, patch.rows)))
+  fitting = List.filled_by(sweeps.size, at => at).filter(at => bests[at] >= enough)
+  for turn in fitting.sorted_by(at => 255 - bests[at]) {
+    scores = scores_along(points, sweeps[turn], patch.rows)
+    for last, score in scores {
+      if score < enough { continue }
+
+      // One that hangs far over a pulse's edge would take much of the noise with it.
+      nearby = scores[max(last - patch.rows / 2, 0)..].first_items(patch.rows + 1)
+      if patch.rows > 1 and 8 * Int(score) < 7 * Int(highest(nearby)) { continue }
+      for at, lag in sweeps[turn] {
+        // The row on each side is for a pulse whose delay is between two trials.
+        (first, end) = ((last - lag - patch.rows).clamp(0, count), (last - lag + 2).clamp(0, count))
+        if first == end { continue }
+        points[at][first..end].fill(0)
+        bright[channels[at]].grow_to(count, false)
+        bright[channels[at]][first..end].fill(true)
+      }
+    }
+  }
+}
+
+// For each trial, how many rows before the last of some channels it reaches each of them. Of those
+// that take the same time, there's only the first, and there's none that takes over two stretches.
+fn sweeps_across(plan: Plan, channels: [Int]) -> List<List<Int>> {
+  var sweeps: List<List<Int>> = [List.filled(channels.size, 0)]
+  if channels.size == 1 { return sweeps }
+  for delay in plan.delays {
+    last = plan.shift(delay, channels[channels.size - 1])
+    crossing = last - plan.shift(delay, channels[0])
+    if crossing > 2 * plan.stretch_rows { break }
+    if crossing > sweeps[sweeps.size - 1][0] {
+      sweeps.push(channels.map(channel => last - plan.shift(delay, channel)))
+    }
+  }
+
+  sweeps
+}
+
+// A value scores a point for each whole deviation that it's above its baseline, up to three. Noise
+// averages under a fifth of a point, and a pulse of two deviations has one and a half. A glaring
+// value has none, so that the noise around it is left in.
+simd fn points_of(column: [u8], measured: Noise) -> List<u8> {
+  (one, two, three) = (limit(measured, 1), limit(measured, 2), limit(measured, 3))
+  most = limit(measured, glaring_deviations)
+  var points = List.filled(column.size, u8(0))
+  for row, value in column {
+    scored = u8(Int(value > one) + Int(value > two) + Int(value > three))
+    points[row] = if value > most { 0 } else { scored }
+  }
+
+  points
+}
+
+// The points of each patch, by its last row in its last channel. The stretch cuts some of them off.
+simd fn scores_along(points: [List<u8>], lags: [Int], rows: Int) -> List<u8> {
+  var scores = List.filled(points[0].size + lags[0] + rows - 1, u8(0))
+  for at, column in points {
+    for first in lags[at]..lags[at] + rows {
+      edit reached = scores[first..][..column.size]
+
+      // No patch has over 85 values, so this never wraps.
+      for row, value in column { reached[row] +%= value }
+    }
+  }
+
+  scores
+}
+
+simd fn highest(scores: [u8]) -> u8 {
+  var most: u8 = 0
+  for score in scores { most = max(most, score) }
+
+  most
+}
