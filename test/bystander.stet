@@ -16,6 +16,8 @@ fn main() {
     check_three_bursts(port, quiet)
     for options in [Options {}, Options { settings: `,"drift":true` }] {
       check_bright_pulse(port, quiet, options)
+      check_lost_packets(port, quiet, options)
+      check_partial_rise(port, quiet, options)
     }
   })
 }
@@ -49,6 +51,32 @@ fn check_bright_pulse(port: net.Port, quiet: Scene, options: Options) {
     _ = sent_for(replies, bright)
     replies.check(replies.pulses.size == 2 and replies.interference.is_empty(), "just two pulses")
   }
+}
+
+fn check_lost_packets(port: net.Port, quiet: Scene, options: Options) {
+  pulse = Burst { time: 1100, delay: 200, width: 4, height: 7.5 }
+  alone = quiet.plus(pulse).search(port, options)
+  for (end, step) in [(64, 1), (16, 1), (192, 1), (256, 4)] {
+    var lossy = copy quiet
+    for row in 1700..1800 {
+      for channel in 0..end by step { lossy.cells[row * 256 + channel] = 0 }
+    }
+
+    empty = lossy.search(port, options)
+    empty.check(empty.pulses.is_empty() and empty.interference.is_empty(), "no candidates")
+
+    replies = lossy.plus(pulse).search(port, options)
+    check_kept(replies, alone, pulse)
+    replies.check(replies.pulses.size == 1 and replies.interference.is_empty(), "just one pulse")
+  }
+}
+
+fn check_partial_rise(port: net.Port, quiet: Scene, options: Options) {
+  pulse = Burst { time: 1100, delay: 400, width: 16, height: 2.5 }
+  rise = Burst { time: 1800, width: 200, height: 12.0 }
+  replies = quiet.plus(pulse).plus_in(0, 191, rise).search(port, options)
+  check_kept(replies, quiet.plus(pulse).search(port, options), pulse)
+  check_interference(replies, first_row: 1800, end_row: 2000)
 }
 
 fn check_kept(replies: Replies, alone: Replies, pulse: Burst) {
