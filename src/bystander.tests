@@ -8,8 +8,8 @@ import ./sky { Sky }
 const channels = 64
 const first_free_row = 312
 
-fn plan_with(drift: Bool) -> Plan {
-  Plan(Request { ..sky.request(channels, List.filled_by(9, trial => 20 * trial)), drift })
+fn request(drift: Bool) -> Request {
+  Request { ..sky.request(channels, List.filled_by(9, trial => 20 * trial)), drift }
 }
 
 fn with_pulse(seed: Int) -> Sky {
@@ -50,7 +50,7 @@ test "bursts in under half of a stretch are sent as they are, and cost a pulse n
   crowd: Crowd,
   seed: u8,
 ) {
-  (plan, bursts) = (plan_with(drift: false), crowd.bursts())
+  (plan, bursts) = (Plan(request(drift: false)), crowd.bursts())
   var observed = with_pulse(seed)
   for Burst { time, rows, height } in bursts { observed.add_pulse(time, delay: 0, rows, height) }
   found = feed.candidates(plan, observed)
@@ -78,7 +78,7 @@ test "a bright pulse costs nothing to a fainter one that it doesn't touch" (
   var observed = with_pulse(seed)
   observed.add_in(Int(bright.first) % (channels - count + 1), count, time, delay, width, height)
 
-  plan = plan_with(drift)
+  plan = Plan(request(drift))
   found = feed.candidates(plan, observed)
   expect 0.9 < share_kept(plan, seed, found) < 1.1
 
@@ -87,3 +87,34 @@ test "a bright pulse costs nothing to a fainter one that it doesn't touch" (
 }
 
 fn end_row(found: Detection) -> Int { found.time + found.delay + found.width }
+
+// A burst in some neighboring channels, or in every second or third of those.
+data Partial { time: u8, rows: u8, height: u8, count: u8, first: u8, step: u8 }
+
+// Returns the burst, which is at least `least_height` high or deep.
+fn Partial.add_to(self, edit observed: Sky, least_height: Int) -> Burst {
+  size = (Int(@height) - 128).pow(2) / 128 + least_height  // The faint ones are the hardest.
+  height = if @height < 128 { -size } else { size }
+  burst = Burst { time: first_free_row + @time / 2, rows: 64 - Int(@rows) % 64, height }
+  count = 1 + (Int(@count) + channels / 4) % channels
+  first = Int(@first) % (channels - count + 1)
+  for channel in first..first + count by 1 + Int(@step) % 3 {
+    observed.add_in(channel, count: 1, burst.time, delay: 0, burst.rows, height)
+  }
+
+  burst
+}
+
+test "a rise or a dip in part of the band costs a pulse nothing, and the noise gives no candidate" (
+  partial: Partial,
+  drift: Bool,
+  seed: u8,
+) {
+  // No channel is masked for it, which would cost the pulse that channel.
+  plan = Plan(Request { ..request(drift), noisy_factor: 1000.0 })
+  var observed = with_pulse(seed)
+  burst = partial.add_to(edit observed, least_height: if drift { 8 } else { 0 })
+  found = feed.candidates(plan, observed)
+  expect 0.9 < share_kept(plan, seed, found) < 1.1
+  expect found.count(one => not burst.is_sent_as(one)) == 1
+}
