@@ -10,7 +10,7 @@
 4. A masked channel contributes nothing to any candidate, and a channel that I list is masked for as long as that list is in effect.
 5. A burst that is strongest with no delay is labeled as interference, even if I didn't list that trial. With `drift`, that goes for a sudden one, unless it's too faint to tell from wandering.
 6. I get one candidate for each pulse, with its time, width, strength and best delay, also when pulses follow each other closely.
-7. Interference or a dip across the whole band, of up to four times `max_width` rows, neither hides a pulse that's clear of it nor makes a false one. That limit is for each burst, so long as together they fill under half of a stretch, or of a shorter stream. A pulse with a short delay may be merged with interference that's near it.
+7. Interference or a dip, in all or part of the band, of up to four times `max_width` rows, neither hides a pulse that's clear of it nor makes a false one. That limit is for each burst, so long as together they fill under half of a stretch, or of a shorter stream. A pulse with a short delay may be merged with interference that's near it.
 8. With `drift`, a wandering level neither hides a pulse whose delay is at least 20 times its width, nor makes a false one. Nor does a step that stays make one.
 9. With `drift`, what's taken from a row is one whole number of 128ths, the same for each live, unmasked channel. A masked or dead channel has no say in it, a dead one stays silent, and wandering doesn't count toward a channel's noise.
 10. `drift` makes no reply later and refuses no search, and plain noise is searched at least two thirds as fast with it.
@@ -21,9 +21,9 @@
 - Trial delays are whole rows, and the client converts from a dispersion measure.
 - A `mask` line can be as long as the `search` line, which is 128 KiB. Any other line can have 64 bytes.
 - `drift` may cost a pulse more than a tenth if half of the band is masked or dead, if the top is four times the bottom, or in under 8 channels. In 2 or 3 channels a bright one can also come out over a tenth stronger.
-- A row is disturbed if it's in a run over which the whole band is five standard deviations above or below its stretch's usual rows, which are the seven sixteenths nearest the median level. A run whose rise moves down the band is a pulse's, and isn't disturbed. Baselines, variances and spreads come from the other rows. A burst that misses the top or the bottom quarter of the band disturbs none.
+- A row is disturbed if it's in a run over which the band's total is about five standard deviations above or below its stretch's median level, however few of the channels make that up. A run whose rise moves down the band is a pulse's, and isn't disturbed. Seven sixteenths of the rows never are. Baselines, variances and spreads come from the other rows.
 - A value is bright if it's ten deviations high, or in a patch along a trial that noise hardly ever matches. Baselines and variances leave the bright values out, unless under a quarter of a channel's would be left. Spreads and lone bursts count them. With `drift`, they have no say in the level.
-- With `drift`, the disturbed rows are instead those of the sudden bursts and dips, in any part of the band.
+- With `drift`, the rows of the sudden bursts and dips are disturbed, and the rest are tested without the level.
 - With `drift`, a channel is dead for a stretch if its value changes at most an eighth as often as that of the busiest unmasked channel.
 - A stretch's level is read from its own rows. Its unmasked channels are also read in the stretches on each side, even if the server masked them there, but only to tell a step from a burst that crosses the boundary, and to follow a burst's trail. Where one is listed it isn't read, and is taken to do what the rest of the band does.
 - A short last stretch is measured on the stream's last stretch's worth of rows. If a channel comes off the list there, its listed rows are stood in for by its own later noise, plus what the rest of the band did. If more channels come off than stay live and unmasked, that stretch is measured on its own rows, as a shorter stream is.

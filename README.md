@@ -143,8 +143,8 @@ With `drift`, these also go wrong now and then:
   **lists.stet** says which of the client's lists goes with each, and **ending.stet** keeps listed
   values out of the rows that a short last stretch is measured on.
 - **noise.stet** and **stretch.stet** measure each channel in each stretch, mask the noisy ones and
-  subtract the others' baselines. **band.stet** finds the rows to leave out of that, where the whole
-  band rises or dips, with **totals.stet**, and **bright.stet** finds the values of bright pulses.
+  subtract the others' baselines. **band.stet** finds the rows to leave out of that, where all or
+  part of the band rises or dips, with **totals.stet**, and **bright.stet** finds the values of bright pulses.
   **trail.stet** follows a burst across a boundary before it's masked. **history.stet** keeps as
   many stretches as a sweep can span.
 - With `drift`, **drift.stet** does that measuring without the band's level. **gauge.stet** reads

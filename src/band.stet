@@ -1,31 +1,40 @@
-// Finds the rows of a stretch in which the whole band rises or dips, and the values of its bright
-// pulses, so that its noise can be measured without them.
+// Finds the rows of a stretch in which all or part of the band rises or dips, and the values of its
+// bright pulses, so that its noise can be measured without them.
 import ./bright
 import ./noise { Noise, Ordinary, scale, Survey }
 import ./plan { Plan }
-import ./series { Rows, running_totals }
+import ./series { running_totals }
 import ./totals { Totals }
 
-pub fn ordinary(plan: Plan, is_listed: [Bool], columns: [List<u8>], overall: Survey) -> Ordinary {
-  ordinary_among(plan, is_listed, columns, overall, List.filled(columns[0].size, true))
+// With `drift`, the band's level has already told this much of each row.
+pub data Known {
+  calm: List<Bool>,    // false in a sudden burst or dip
+  left_in: List<Int>,  // the fraction of the level that's still in each value, scaled
 }
 
-// With `drift`, some rows are already known not to be `calm`.
-//
+pub fn ordinary(plan: Plan, is_listed: [Bool], columns: [List<u8>], overall: Survey) -> Ordinary {
+  rows = columns[0].size
+  known = Known { calm: List.filled(rows, true), left_in: List.filled(rows, 0) }
+  ordinary_given(plan, is_listed, columns, overall, known)
+}
+
 // Whatever isn't noise inflates the noise, which can hide a jammed channel or something fainter.
 // So if there's any such thing, this looks again with the noise of the rest.
-pub fn ordinary_among(
+pub fn ordinary_given(
   plan: Plan,
   is_listed: [Bool],
   columns: [List<u8>],
   overall: Survey,
-  calm: [Bool],
+  known: Known,
 ) -> Ordinary {
-  known = Ordinary { calm, bright: List.filled(columns.size, List<Bool>()) }
-  first = look(plan, is_listed, columns, overall.within(columns, known), calm)
-  if first == known { return first }
-  look(plan, is_listed, columns, overall.within(columns, first), calm)
+  guess = Ordinary { calm: known.calm, bright: List.filled(columns.size, List<Bool>()) }
+  first = look(plan, is_listed, columns, overall.within(columns, guess), known, seems_calm: [])
+  if first == guess { return first }
+  look(plan, is_listed, columns, overall.within(columns, first), known, first.calm)
 }
+
+// The channels that have a say, and the values in them that are taken for a pulse's.
+data Band { columns: [List<u8>], noises: [Noise], voters: [Int], in_pulse: List<List<Bool>> }
 
 // A channel that may be masked has no say.
 fn look(
@@ -33,89 +42,95 @@ fn look(
   is_listed: [Bool],
   columns: [List<u8>],
   survey: Survey,
-  known: [Bool],
+  known: Known,
+  seems_calm: [Bool],
 ) -> Ordinary {
   mask = noise.choose_mask(plan, is_listed, survey, _ => false)
   unmasked = List.filled_by(plan.channels, channel => channel).filter(channel => not mask[channel])
   voters = noise.without_dead(survey.noises, unmasked)
   is_bright = bright.find(plan, columns, survey.noises, voters)
-  if plan.drift { return Ordinary { calm: known, bright: is_bright } }
-  variance = voters.sum(channel => survey.noises[channel].variance)
 
-  var calm = copy known
-  totals = Totals(levels_of(columns, survey, is_bright, voters), variance)
-  for rows in totals.disturbances(run => lean_in(columns, voters, run)) {
-    each_row = List.filled_by(rows.count(), at => rows.first + at)
-    if is_whole_band(columns, survey, voters, each_row) { calm[rows.first..rows.end].fill(false) }
-  }
+  // A low rise is bright in just some patches, and what those left of it could pass for calm. So
+  // they're only taken for a pulse in the rows that seemed calm at the last look.
+  in_pulse = List.filled_by(columns.size, channel => {
+    (column, flags) = (columns[channel], is_bright[channel])
+    most = survey.noises[channel].limit(deviations: 4)
+    if flags.is_empty() and bright.highest(column) <= most { return [] }
+    List.filled_by(column.size, row => {
+      column[row] > most or (flags.get(row) == true and seems_calm.get(row) == true)
+    })
+  })
 
+  calm = Band { columns, noises: survey.noises, voters, in_pulse }.calm_rows(known)
   Ordinary { calm, bright: is_bright }
 }
 
-// Adds up each row. Bright values are left out unless they fill two thirds of it, so that a
-// bright pulse doesn't stand out in the rows that it sweeps across.
-fn levels_of(
-  columns: [List<u8>],
-  survey: Survey,
-  is_bright: [List<Bool>],
-  channels: [Int],
-) -> List<i32> {
-  count = columns[0].size
-  var levels = List.filled(count, i32(-channels.sum(channel => survey.noises[channel].baseline)))
-  var in_bright = List.filled(count, 0), brights = List.filled(count, 0)
-  for channel in channels {
-    add_channel(edit levels, columns[channel])
-    Noise { baseline, variance, .. } = survey.noises[channel]
-    for row, flag in is_bright[channel] {
-      if not flag { continue }
-      height = scale * Int(columns[channel][row]) - baseline
-      in_bright[row] += height
+fn Band.calm_rows(self, known: Known) -> List<Bool> {
+  in_all = @row_totals()
+  rows = List.filled_by(in_all.size, row => row).filter(row => known.calm[row])
+  totals = Totals(
+    rows.map(row => in_all[row] - @voters.size * known.left_in[row]),
+    variance: @voters.sum(channel => @noises[channel].variance),
+  )
 
-      // A patch can overhang its pulse.
-      if height > 0 and height * height > variance { brights[row] += 1 }
+  var calm = copy known.calm
+  for run in totals.disturbances(run => @lean_in(rows[run.first..run.end])) {
+    for row in rows[run.first..run.end] { calm[row] = false }
+  }
+
+  calm
+}
+
+// A pulse's values are left out of a row unless they fill two thirds of it, so that a bright one
+// doesn't stand out in the rows that it sweeps across.
+fn Band.row_totals(self) -> List<Int> {
+  count = @columns[0].size
+  var bytes = List.filled(count, u32(0))
+  var of_pulse = List.filled(count, 0), filled = List.filled(count, 0)
+  for channel in @voters {
+    add_channel(edit bytes, @columns[channel])
+    if @in_pulse[channel].is_empty() { continue }
+
+    // A patch can hang over its pulse's edge, and the noise there fills nothing.
+    most_noise = @noises[channel].limit(deviations: 1)
+    for row, is_pulse in @in_pulse[channel] {
+      if not is_pulse { continue }
+      of_pulse[row] += @height(channel, row)
+      filled[row] += Int(@columns[channel][row] > most_noise)
     }
   }
 
-  for row, edit level in levels {
-    if 3 * brights[row] < 2 * channels.size { level -= i32(in_bright[row]) }
-  }
-
-  levels
+  baselines = @voters.sum(channel => @noises[channel].baseline)
+  List.filled_by(count, row => {
+    left_out = if 3 * filled[row] < 2 * @voters.size { of_pulse[row] } else { 0 }
+    scale * Int(bytes[row]) - baselines - left_out
+  })
 }
 
-simd fn add_channel(edit levels: [i32], column: [u8]) {
-  require levels.size == column.size
+// There are too few channels for this to wrap.
+simd fn add_channel(edit totals: [u32], column: [u8]) {
+  require totals.size == column.size
 
-  for row, value in column { levels[row] += scale * i32(value) }
+  for row, value in column { totals[row] +%= value }
+}
+
+fn Band.height(self, channel: Int, row: Int) -> Int {
+  scale * Int(@columns[channel][row]) - @noises[channel].baseline
 }
 
 // A sweep is in the higher channels early in a run, and in the lower ones late. This is twice the
 // most that the channels above any one have more in its first half than in its second.
-fn lean_in(columns: [List<u8>], voters: [Int], rows: Rows) -> Int {
-  half = rows.count() / 2
-  falls = running_totals(voters.map(channel => {
-    values = columns[channel][rows.first..rows.end]
-    values.first_items(half).sum(value => Int(value))
-      - values.last_items(half).sum(value => Int(value))
+fn Band.lean_in(self, rows: [Int]) -> Int {
+  half = rows.size / 2
+  falls = running_totals(@voters.map(channel => {
+    @without_pulse(channel, rows.first_items(half)) - @without_pulse(channel, rows.last_items(half))
   }))
 
   // A burst that fades in the whole band has no lean.
-  leans = List.filled_by(voters.size, at => falls[at] - falls[voters.size] * at / voters.size)
-  2 * scale * (leans.max() else 0)
+  size = @voters.size
+  2 * (List.filled_by(size, at => falls[at] - falls[size] * at / size).max() else 0)
 }
 
-// A pulse reaches the bottom quarter of the band late in its run, and leaves the top quarter early.
-// An even burst has an eighth of its total in each of those corners, and this asks for a 40th.
-fn is_whole_band(columns: [List<u8>], survey: Survey, voters: [Int], rows: [Int]) -> Bool {
-  (quarter, half) = (voters.size.ceil_div(4), rows.size.ceil_div(2))
-  total = sum_in(columns, survey, voters, rows)
-  late_top = sum_in(columns, survey, voters.first_items(quarter), rows.last_items(half))
-  early_bottom = sum_in(columns, survey, voters.last_items(quarter), rows.first_items(half))
-  [late_top, early_bottom].all(corner => 40 * corner * total.sign() >= total.abs())
-}
-
-fn sum_in(columns: [List<u8>], survey: Survey, channels: [Int], rows: [Int]) -> Int {
-  channels.sum(channel => {
-    rows.sum(row => scale * Int(columns[channel][row]) - survey.noises[channel].baseline)
-  })
+fn Band.without_pulse(self, channel: Int, rows: [Int]) -> Int {
+  rows.sum(row => if @in_pulse[channel].get(row) == true { 0 } else { @height(channel, row) })
 }

@@ -1,7 +1,7 @@
 // Finds the values that a bright pulse has raised, so that noise can be measured without them.
 // One value that's two deviations high could well be noise, but a patch of them along a sweep
 // isn't.
-import ./noise { Noise, scale }
+import ./noise { Noise }
 import ./plan { Plan }
 
 // A value that's this many deviations high is bright on its own.
@@ -54,14 +54,9 @@ fn divided(items: [Int], least: Int) -> List<[Int]> {
   List.filled_by(count, at => items[items.size * at / count..items.size * (at + 1) / count])
 }
 
-// The highest byte that's no more than so many deviations above the baseline.
-fn limit(measured: Noise, deviations: Int) -> u8 {
-  u8(min((measured.baseline + deviations * measured.variance.isqrt()) / scale, 255))
-}
-
 // In a band of few strips, a pulse of one row does little harm unless it has such a value.
 fn has_outlier(columns: [List<u8>], noises: [Noise], channels: [Int]) -> Bool {
-  channels.any(channel => highest(columns[channel]) > limit(noises[channel], 5))
+  channels.any(channel => highest(columns[channel]) > noises[channel].limit(5))
 }
 
 // Whether high values follow each other more often than they would by chance, as they do in a pulse
@@ -69,7 +64,7 @@ fn has_outlier(columns: [List<u8>], noises: [Noise], channels: [Int]) -> Bool {
 fn is_bunched(columns: [List<u8>], noises: [Noise], channels: [Int]) -> Bool {
   var pairs = 0, by_chance = 0.0
   for channel in channels {
-    (highs, high_pairs) = count_over(columns[channel], limit(noises[channel], 2))
+    (highs, high_pairs) = count_over(columns[channel], noises[channel].limit(2))
     pairs += high_pairs
     by_chance += F64(highs * highs) / F64(columns[channel].size)
   }
@@ -100,7 +95,7 @@ fn mark_strip(
   patches: [Patch],
 ) {
   for channel in strip {
-    most = limit(noises[channel], glaring_deviations)
+    most = noises[channel].limit(glaring_deviations)
     if highest(columns[channel]) <= most { continue }
     bright[channel] = columns[channel].map(value => value > most)
   }
@@ -171,8 +166,8 @@ fn sweeps_across(plan: Plan, channels: [Int]) -> List<List<Int>> {
 // averages under a fifth of a point, and a pulse of two deviations has one and a half. A glaring
 // value has none, so that the noise around it is left in.
 simd fn points_of(column: [u8], measured: Noise) -> List<u8> {
-  (one, two, three) = (limit(measured, 1), limit(measured, 2), limit(measured, 3))
-  most = limit(measured, glaring_deviations)
+  (one, two, three) = (measured.limit(1), measured.limit(2), measured.limit(3))
+  most = measured.limit(glaring_deviations)
   var points = List.filled(column.size, u8(0))
   for row, value in column {
     scored = u8(Int(value > one) + Int(value > two) + Int(value > three))
@@ -197,9 +192,9 @@ simd fn scores_along(points: [List<u8>], lags: [Int], rows: Int) -> List<u8> {
   scores
 }
 
-simd fn highest(scores: [u8]) -> u8 {
+pub simd fn highest(values: [u8]) -> u8 {
   var most: u8 = 0
-  for score in scores { most = max(most, score) }
+  for value in values { most = max(most, value) }
 
   most
 }

@@ -1,6 +1,6 @@
 // Measures a stretch whose level wanders. The level is read against the baselines of the unmasked
 // channels, and those are measured without the level, so this begins with a guess.
-import ./band
+import ./band { Known }
 import ./gauge { Gauge, Voter }
 import ./level { Course }
 import ./noise { least_variance, Noise, Ordinary, scale, Survey }
@@ -174,23 +174,24 @@ fn without_level(
   is_left_out: [Bool],
   course: Course,
 ) -> Leveled {
-  (levels, calm) = (course.levels(), course.calm_rows())
+  levels = course.levels()
   middle = levels.sum() / levels.size
   units = levels.map(height => i16((height - middle + scale / 2).floor_div(scale)))
   steady = List.filled_by(columns.size, channel => {
     if is_live[channel] { lowered(columns[channel], units) } else { copy columns[channel] }
   })
 
+  left_in = List.filled_by(levels.size, row => levels[row] - scale * Int(units[row]))
   overall = noise.survey(steady)
-  ordinary = band.ordinary_among(plan, is_left_out, steady, overall, calm)
+  known = Known { calm: course.calm_rows(), left_in }
+  ordinary = band.ordinary_given(plan, is_left_out, steady, overall, known)
   var survey = overall.within(steady, ordinary)
   var count = 0, total = 0, squares = 0
-  for row, height in levels {
-    if not calm[row] { continue }
-    left_in = height - scale * Int(units[row])
+  for row, height in left_in {
+    if not ordinary.calm[row] { continue }
     count += 1
-    total += left_in
-    squares += left_in * left_in
+    total += height
+    squares += height * height
   }
 
   variance = (count * squares - total * total) / (count * count)

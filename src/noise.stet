@@ -25,6 +25,11 @@ pub data Noise {
   burst_variance: Int,  // the scaled variance of all the values
 }
 
+// The highest byte that's no more than so many deviations above the baseline.
+pub fn Noise.limit(self, deviations: Int) -> u8 {
+  u8(min((@baseline + deviations * @variance.isqrt()) / scale, 255))
+}
+
 pub fn measure(values: [u8]) -> Noise {
   require not values.is_empty()
 

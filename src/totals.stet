@@ -1,54 +1,74 @@
 // A total for each row of a stretch, and the runs of rows in which that's above or below the usual.
 import ./series { Rows, running_totals, Series }
 
-// A run of rows is disturbed if its total is this many standard deviations off. A fainter one
-// changes no pulse's strength by more than about 0.7.
-const least_disturbance = 5.0
+// A stretch is disturbed if the total of some run of rows is this many standard deviations off. A
+// fainter run changes no pulse's strength by more than about 0.7.
+const first_deviations = 5.0
+
+// Several can add up, so once there's one, it takes just this many to find another.
+const further_deviations = 4.5
+
+// This many is clear of the noise in a run that has already been found.
+const clear_deviations = 4.0
 
 pub type Totals {
   total_before: List<Int>,
   variance: Int,  // of one row's total, in plain noise
 }
 
-pub fn Totals.new(totals: [i32], variance: Int) -> Totals {
-  Totals { total_before: running_totals(totals.map(total => Int(total))), variance }
+pub fn Totals.new(totals: [Int], variance: Int) -> Totals {
+  Totals { total_before: running_totals(totals), variance }
 }
 
 // Rows in which the totals don't change. Its lean is how much of them moves down the band.
-data Steady { rows: Rows, lean: Int }
+data Steady { rows: Rows, level: F64, lean: Int }
 
 // The runs that are off the usual level, but not for a pulse's sweep. They never fill more than
 // nine sixteenths of the rows.
 pub fn Totals.disturbances(self, lean_in: fn(Rows) -> Int) -> List<Rows> {
   runs = @steady_runs()
   if runs.size == 1 { return [] }
-  by_level = runs.sorted_by(run => @mean([run])).map(rows => Steady { rows, lean: lean_in(rows) })
-  level = @usual_level(by_level)
-  by_distance = by_level.sorted_by(run => (@mean([run.rows]) - level).abs())
+  steady = runs.map(rows => Steady { rows, level: @mean([rows]), lean: lean_in(rows) })
+  usual = @usual_level(steady)
+  by_distance = steady.sorted_by(run => {
+    if @is_sweep(run, usual) { 0.0 } else { (run.level - usual).abs() }
+  })
 
-  // This asks for a little under half, since the gap between two faint bursts can be missed.
-  usual = first_to_fill(by_distance, (7 * count_in(runs)).ceil_div(16)).map(run => run.rows)
-  by_distance[usual.size..].filter(run => @is_disturbed(run, usual)).map(run => run.rows)
+  // This keeps a little under half, since the gap between two faint bursts can be missed.
+  kept = first_to_fill(by_distance, (7 * count_in(runs)).ceil_div(16))
+  by_distance[kept.size..]
+    .filter(run => run.rise(usual).abs() > clear_deviations * @noise_in(run.rows))
+    .filter(run => not @is_sweep(run, usual))
+    .map(run => run.rows)
 }
 
-// It's the median level, unless a pulse has raised that. The mean is no guide, since it's as far
-// from the calm rows as from bursts that nearly fill half.
-fn Totals.usual_level(self, by_level: [Steady]) -> F64 {
+// The median level, or the one that a pulse rose from to there. The mean is no guide, since it's as
+// far from the calm rows as from bursts that nearly fill half.
+fn Totals.usual_level(self, runs: [Steady]) -> F64 {
+  by_level = runs.sorted_by(run => run.level)
   lower_half = first_to_fill(by_level, @total_before.size / 2)
-  var at = lower_half.size - 1
-  while at > 0 and not lower_half[at..].any(run => @is_disturbed(run, [lower_half[at - 1].rows])) {
-    at -= 1
-  }
+  floor = lower_half.first_where(candidate => {
+    above = lower_half.filter(run => run.level > candidate.level)
+    swept = above.filter(run => {
+      least = clear_deviations * @noise_in(run.rows)
+      min(F64(run.lean), run.rise(candidate.level)) > least and @is_sweep(run, candidate.level)
+    })
 
-  @mean([lower_half[at].rows])
+    2 * swept.sum(run => run.rows.count()) >= above.sum(run => run.rows.count())
+  })
+
+  floor?.level else panic("none is above the last")
 }
 
-// A sweep's lean is nearly all of its rise. A burst's is just noise, so this discounts that.
-fn Totals.is_disturbed(self, run: Steady, usual: [Rows]) -> Bool {
-  rise = (@mean([run.rows]) - @mean(usual)) * F64(run.rows.count())
-  lean = F64(run.lean) - 2.0 * F64(@variance * run.rows.count()).sqrt()
-  @deviations([run.rows], usual).abs() > least_disturbance and not (0.0 < rise < 3.0 * lean)
+// A sweep's lean is nearly all of its rise. A burst's is just noise.
+fn Totals.is_sweep(self, run: Steady, usual: F64) -> Bool {
+  0.0 < run.rise(usual) < 4.0 * (F64(run.lean) - @noise_in(run.rows))
 }
+
+fn Steady.rise(self, level: F64) -> F64 { (@level - level) * F64(@rows.count()) }
+
+// The standard deviation of some rows' sum.
+fn Totals.noise_in(self, rows: Rows) -> F64 { F64(@variance * rows.count()).sqrt() }
 
 // As few of the first runs as have this many rows.
 fn first_to_fill(runs: [Steady], rows: Int) -> [Steady] {
@@ -72,7 +92,8 @@ fn Totals.deviations(self, runs: [Rows], others: [Rows]) -> F64 {
 fn Totals.steady_runs(self) -> List<Rows> {
   var steady = List<Rows>(), uncut: List<Rows> = [Rows { first: 0, end: @total_before.size - 1 }]
   while uncut.pop() is some(run) {
-    if @odd_part(run) is some(part) {
+    is_first = steady.is_empty() and uncut.is_empty()
+    if @odd_part(run, if is_first { first_deviations } else { further_deviations }) is some(part) {
       uncut.push(part)
       uncut.extend(beside(part, run))
     } else {
@@ -90,14 +111,14 @@ fn beside(part: Rows, whole: Rows) -> List<Rows> {
 }
 
 // The part of a run that's furthest above or below the rest, if it's far enough.
-fn Totals.odd_part(self, run: Rows) -> Rows? {
+fn Totals.odd_part(self, run: Rows, least_deviations: F64) -> Rows? {
   mean = (@total_before[run.end] - @total_before[run.first]) / run.count()
   rises = List.filled_by(run.count(), at => {
     @total_before[run.first + at + 1] - @total_before[run.first + at] - mean
   })
 
   variances = List.filled(rises.size, @variance)
-  var worst: Rows? = none, worst_deviations = least_disturbance
+  var worst: Rows? = none, worst_deviations = least_deviations
   for series in [Series(rises, variances), Series(rises.map(rise => -rise), variances)] {
     Rows { first, end } = try strongest(series, rises.size)
     part = Rows { first: run.first + first, end: run.first + end }
@@ -123,7 +144,7 @@ fn strongest(series: Series, rows: Int) -> Rows? {
 }
 
 // The noise of each total is 1, and a sweep leans by 5 in each row.
-fn disturbed_in(runs: [(Int, i32)], sweep: Rows? = none) -> List<(Int, Int)> {
+fn disturbed_in(runs: [(Int, Int)], sweep: Rows? = none) -> List<(Int, Int)> {
   totals = Totals(runs.flat_map(((count, total)) => List.filled(count, total)), variance: 1)
   totals
     .disturbances(rows => if rows == sweep { 5 * rows.count() } else { 0 })
