@@ -4,6 +4,8 @@ import net
 import ./client { Options }
 import ./scene { Burst, Candidate, Replies, Scene }
 
+const drifting: Options = Options { settings: `,"drift":true` }
+
 fn main() {
   client.with_server(port => {
     quiet = Scene {
@@ -14,11 +16,14 @@ fn main() {
     }
 
     check_three_bursts(port, quiet)
-    for options in [Options {}, Options { settings: `,"drift":true` }] {
+    for options in [Options {}, drifting] {
       check_bright_pulse(port, quiet, options)
       check_lost_packets(port, quiet, options)
       check_partial_rise(port, quiet, options)
+      check_half_pulses(port, quiet, options)
     }
+
+    check_half_bursts(port, quiet)
   })
 }
 
@@ -77,6 +82,26 @@ fn check_partial_rise(port: net.Port, quiet: Scene, options: Options) {
   replies = quiet.plus(pulse).plus_in(0, 191, rise).search(port, options)
   check_kept(replies, quiet.plus(pulse).search(port, options), pulse)
   check_interference(replies, first_row: 1800, end_row: 2000)
+}
+
+fn check_half_bursts(port: net.Port, quiet: Scene) {
+  for height in [4.0, 6.0] {
+    for first in [0, 128, 64] {
+      burst = Burst { time: 1800, width: 100, height }
+      replies = quiet.plus_in(first, first + 127, burst).search(port, drifting)
+      replies.check(replies.pulses.is_empty(), "no pulse")
+    }
+  }
+}
+
+fn check_half_pulses(port: net.Port, quiet: Scene, options: Options) {
+  in_top = Burst { time: 1500, delay: 400, width: 4, height: 10.0 }
+  in_bottom = Burst { time: 1500, delay: 800, width: 16, height: 6.0 }
+  for (first, pulse, strength) in [(0, in_top, 13.0), (128, in_bottom, 15.0)] {
+    replies = quiet.plus_in(first, first + 127, pulse).search(port, options)
+    replies.check(replies.pulses.size == 1 and replies.interference.is_empty(), "just one pulse")
+    replies.check((sent_for(replies, pulse).strength - strength).abs() < 3.0, "about {strength}")
+  }
 }
 
 fn check_kept(replies: Replies, alone: Replies, pulse: Burst) {
