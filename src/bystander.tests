@@ -118,3 +118,36 @@ test "a rise or a dip in part of the band costs a pulse nothing, and the noise g
   expect 0.9 < share_kept(plan, seed, found) < 1.1
   expect found.count(one => not burst.is_sent_as(one)) == 1
 }
+
+// From a tenth of the noise up to all of it, in at least half of the band.
+data Faint { time: u8, rows: u8, tenths: u8, is_dip: Bool, more: u8, first: u8 }
+
+test "with drift, a burst in half of the band or more is never a pulse, and a dip is nothing" (
+  faint: Faint,
+  is_falling: Bool,
+  seed: u8,
+) {
+  // The noise is 10, so that the burst can be faint, and the level moves as fast as it may.
+  levels =
+    List.filled_by(512, row => F64(256 - (row - 100).abs()) * if is_falling { 0.1 } else { 0.0 })
+  var observed = sky.wandering(512, levels, seed, deviation: 10.0)
+  count = 256 + Int(faint.more)
+  size = 1 + (Int(faint.tenths) + 3) % 10
+  burst = Burst {
+    time: 70 + Int(faint.time),
+    rows: 64 - Int(faint.rows) % 48,
+    height: if faint.is_dip { -size } else { size },
+  }
+
+  observed.add_in(
+    Int(faint.first) % (513 - count),
+    count,
+    burst.time,
+    delay: 0,
+    burst.rows,
+    burst.height,
+  )
+
+  found = feed.candidates(Plan(Request { ..request(drift: true), channels: 512 }), observed)
+  expect labeled(found, :pulse) == [] and found.all(one => burst.is_sent_as(one))
+}
