@@ -24,6 +24,7 @@
 - A row is disturbed if it's in a run over which the band's total is about five standard deviations above or below its stretch's median level, however few of the channels make that up. A run whose rise moves down the band is a pulse's, and isn't disturbed. Seven sixteenths of the rows never are. Baselines, variances and spreads come from the other rows.
 - A value is bright if it's ten deviations high, or in a patch along a trial that noise hardly ever matches. Baselines and variances leave the bright values out, unless under a quarter of a channel's would be left. Spreads and lone bursts count them. With `drift`, they have no say in the level.
 - With `drift`, the rows of the sudden bursts and dips are disturbed, and the rest are tested without the level.
+- With `drift`, a part of the band that suddenly rises or dips has no say in the level for those rows. The part whose level jumps is the one that moved. If the jumps don't say, the low part dipped, unless the high part is an eighth of the band or less.
 - With `drift`, a channel is dead for a stretch if its value changes at most an eighth as often as that of the busiest unmasked channel.
 - A stretch's level is read from its own rows. Its unmasked channels are also read in the stretches on each side, even if the server masked them there, but only to tell a step from a burst that crosses the boundary, and to follow a burst's trail. Where one is listed it isn't read, and is taken to do what the rest of the band does.
 - A short last stretch is measured on the stream's last stretch's worth of rows. If a channel comes off the list there, its listed rows are stood in for by its own later noise, plus what the rest of the band did. If more channels come off than stay live and unmasked, that stretch is measured on its own rows, as a shorter stream is.

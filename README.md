@@ -149,7 +149,8 @@ With `drift`, these also go wrong now and then:
   many stretches as a sweep can span.
 - With `drift`, **drift.stet** does that measuring without the band's level. **gauge.stet** reads
   the level in each row, **trace.stet** smooths it and finds its jumps, and **level.stet** tells the
-  bursts among those from the steps.
+  bursts among those from the steps. **uneven.stet** keeps a burst in just part of the band out of
+  those readings.
 - **sums.stet** adds the channels along each sweep, with the shifts from **plan.stet**.
 - **detect.stet** tries each width, and **group.stet** turns its detections into candidates,
   once **shadows.stet** has removed those that only cross a stronger one.

@@ -3,7 +3,6 @@
 import ./bright
 import ./noise { Noise, Ordinary, scale, Survey }
 import ./plan { Plan }
-import ./series { running_totals }
 import ./totals { Totals }
 
 // With `drift`, the band's level has already told this much of each row.
@@ -36,7 +35,7 @@ pub fn ordinary_given(
 // The channels that have a say, and the values in them that are taken for a pulse's.
 data Band { columns: [List<u8>], noises: [Noise], voters: [Int], in_pulse: List<List<Bool>> }
 
-// A channel that may be masked has no say.
+// A channel that may be masked has no say. With `drift`, those have already been chosen.
 fn look(
   plan: Plan,
   is_listed: [Bool],
@@ -45,7 +44,12 @@ fn look(
   known: Known,
   seems_calm: [Bool],
 ) -> Ordinary {
-  mask = noise.choose_mask(plan, is_listed, survey, _ => false)
+  mask = if plan.drift {
+    copy is_listed
+  } else {
+    noise.choose_mask(plan, is_listed, survey, _ => false)
+  }
+
   unmasked = List.filled_by(plan.channels, channel => channel).filter(channel => not mask[channel])
   voters = noise.without_dead(survey.noises, unmasked)
   is_bright = bright.find(plan, columns, survey.noises, voters)
@@ -68,13 +72,13 @@ fn look(
 fn Band.calm_rows(self, known: Known) -> List<Bool> {
   in_all = @row_totals()
   rows = List.filled_by(in_all.size, row => row).filter(row => known.calm[row])
-  totals = Totals(
+  in_calm = Totals(
     rows.map(row => in_all[row] - @voters.size * known.left_in[row]),
     variance: @voters.sum(channel => @noises[channel].variance),
   )
 
   var calm = copy known.calm
-  for run in totals.disturbances(run => @lean_in(rows[run.first..run.end])) {
+  for run in in_calm.disturbances(run => @lean_in(rows[run.first..run.end])) {
     for row in rows[run.first..run.end] { calm[row] = false }
   }
 
@@ -118,17 +122,11 @@ fn Band.height(self, channel: Int, row: Int) -> Int {
   scale * Int(@columns[channel][row]) - @noises[channel].baseline
 }
 
-// A sweep is in the higher channels early in a run, and in the lower ones late. This is twice the
-// most that the channels above any one have more in its first half than in its second.
 fn Band.lean_in(self, rows: [Int]) -> Int {
   half = rows.size / 2
-  falls = running_totals(@voters.map(channel => {
+  totals.lean_of(@voters.map(channel => {
     @without_pulse(channel, rows.first_items(half)) - @without_pulse(channel, rows.last_items(half))
   }))
-
-  // A burst that fades in the whole band has no lean.
-  size = @voters.size
-  2 * (List.filled_by(size, at => falls[at] - falls[size] * at / size).max() else 0)
 }
 
 fn Band.without_pulse(self, channel: Int, rows: [Int]) -> Int {

@@ -3,9 +3,10 @@
 import ./band { Known }
 import ./gauge { Gauge, Voter }
 import ./level { Course }
-import ./noise { least_variance, Noise, Ordinary, scale, Survey }
+import ./noise { least_variance, Noise, scale, Survey }
 import ./plan { Plan }
 import ./trail { Surroundings }
+import ./uneven
 
 pub data Steadied {
   mask: List<Bool>,
@@ -88,11 +89,15 @@ fn under_mask(
   // Bright bursts spoil the guess, and it's then worth another try with what was measured.
   guess = Gauge { voters: live.map(channel => tallies[channel].guess(channel, count)) }
   is_left_out = List.filled_by(mask.size, channel => mask[channel] or not is_live[channel])
-  var course = level.follow(plan, guess, columns, around)
-  var found = without_level(plan, columns, is_live, is_left_out, course)
+  var found =
+    without_level(plan, columns, is_live, is_left_out, level.follow(plan, guess, columns, around))
+
+  // So it is if some values should have had no say in the level.
   measured = improved(guess, found.survey)
-  if not guess.is_like(measured) or found.ordinary.bright.any(flags => not flags.is_empty()) {
-    course = level.follow(plan, measured, without_bright(columns, found), around)
+  dimmed = without_bright(measured, columns, found.bright)
+  covered = uneven.evened(plan, measured, dimmed else columns) else dimmed
+  if covered is not none or not guess.is_like(measured) {
+    course = level.follow(plan, measured, covered else columns, around)
     found = without_level(plan, columns, is_live, is_left_out, course)
   }
 
@@ -146,24 +151,31 @@ fn improved(guess: Gauge, survey: Survey) -> Gauge {
   Gauge { voters }
 }
 
-data Leveled { levels: List<i32>, survey: Survey, ordinary: Ordinary }
-
 // A bright pulse would add to the level, and a fainter one in the same rows would lose that much.
-// So in the calm rows, its values give way to what their channels would have held without noise.
-fn without_bright(columns: [List<u8>], found: Leveled) -> List<List<u8>> {
-  var covered = copy columns
-  for channel, flags in found.ordinary.bright {
-    var owed = channel % scale  // Fractions are carried over, or they'd add up across the band.
-    for row, is_bright in flags {
-      if not (is_bright and found.ordinary.calm[row]) { continue }
-      value = found.survey.noises[channel].baseline + found.levels[row] + owed
-      owed = value.floor_mod(scale)
-      covered[channel][row] = u8(value.floor_div(scale).clamp(0, 255))
+// So its values take the mean of the rest of their row. It's none if that changes nothing.
+fn without_bright(band: Gauge, columns: [List<u8>], bright: [List<Bool>]) -> List<List<u8>>? {
+  if band.voters.all(voter => bright[voter.channel].is_empty()) { return none }
+  var dimmed = copy columns
+  deviation = band.channel_noise()
+  for row in 0..columns[0].size {
+    lit = band.voters.filter(voter => bright[voter.channel].get(row) == true)
+    if lit.is_empty() or 3 * lit.size >= 2 * band.voters.size { continue }
+
+    // In a rise of the whole band, they're hardly higher than the rest.
+    rest = gauge.mean_in(
+      columns,
+      band.voters.filter(voter => bright[voter.channel].get(row) != true),
+      row,
+    )
+    if gauge.mean_in(columns, lit, row) > rest + deviation {
+      gauge.put_at(edit dimmed, lit, row, rest)
     }
   }
 
-  covered
+  if dimmed == columns { none } else { dimmed }
 }
+
+data Leveled { levels: List<i32>, survey: Survey, bright: List<List<Bool>> }
 
 // Noise is measured on bytes, so it's the level's whole units that are taken out for that. The
 // fractions that are left in are then allowed for.
@@ -212,7 +224,7 @@ fn without_level(
     taken[row] = i32(height - mean - extra)
   }
 
-  Leveled { levels: taken, survey, ordinary }
+  Leveled { levels: taken, survey, bright: ordinary.bright }
 }
 
 // What a channel would have held in a steady band, where it would have clipped too.

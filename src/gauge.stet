@@ -106,6 +106,22 @@ fn Gauge.median_in(self, columns: [List<u8>], row: Int) -> i32 {
 
 inline fn height_of(value: u8, baseline: Baseline) -> i32 { scale * i32(value) - i32(baseline) }
 
+// How far some voters are above their baselines in one row, on average.
+pub fn mean_in(columns: [List<u8>], voters: [Voter], row: Int) -> F64 {
+  F64(voters.sum(voter => Int(height_of(columns[voter.channel][row], voter.baseline))))
+    / F64(voters.size)
+}
+
+// Puts some voters at a level in one row. Fractions are carried over, or they'd add up.
+pub fn put_at(edit columns: [List<u8>], voters: [Voter], row: Int, level: F64) {
+  var owed = 0.0
+  for voter in voters {
+    wanted = (F64(voter.baseline) + level) / F64(scale) + owed
+    owed = wanted - wanted.round()
+    columns[voter.channel][row] = u8(wanted.round().to_int_clamped(0, 255))
+  }
+}
+
 // For each row, how many values are near its center, and the total of their heights.
 data Near { counts: List<i32>, totals: List<i32> }
 

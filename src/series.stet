@@ -8,6 +8,8 @@ pub data Rows { first: Int, end: Int }
 
 pub fn Rows.count(self) -> Int { @end - @first }
 
+pub fn Rows.overlaps(self, other: Rows) -> Bool { @first < other.end and other.first < @end }
+
 pub type Series { sum_before: List<Int>, variance_before: List<Int> }
 
 pub fn Series.new(numbers: [Int], variances: [Int]) -> Series {

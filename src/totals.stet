@@ -20,6 +20,14 @@ pub fn Totals.new(totals: [Int], variance: Int) -> Totals {
   Totals { total_before: running_totals(totals), variance }
 }
 
+// A sweep is in the higher channels early in a run, and in the lower ones late. Given how much more
+// each part of the band has in the first half than in the second, this is twice the most that the
+// parts above any one have. A burst that fades in the whole band has no lean.
+pub fn lean_of(falls: [Int]) -> Int {
+  (above, size) = (running_totals(falls), falls.size)
+  2 * (List.filled_by(size, at => above[at] - above[size] * at / size).max() else 0)
+}
+
 // Rows in which the totals don't change. Its lean is how much of them moves down the band.
 data Steady { rows: Rows, level: F64, lean: Int }
 

@@ -18,10 +18,7 @@ pub type Trace {
 pub fn Trace.new(band: Gauge, columns: [List<u8>]) -> Trace {
   noise = band.channel_noise() / F64(band.voters.size).sqrt()
   pace = band.channel_noise() / 100.0
-
-  // A longer span takes less from a pulse. With this one, what's left of the sharpest turn that
-  // wandering can make has a strength of 1.6.
-  span = (5.0 * noise / pace).pow(2.0 / 3.0).round().to_int() else panic("it's 3 to 63")
+  span = span_for(band)
   readings = band.readings(columns)
   var total_before = List.filled(readings.size + 1, 0.0), total = 0
   for row, reading in readings {
@@ -30,6 +27,12 @@ pub fn Trace.new(band: Gauge, columns: [List<u8>]) -> Trace {
   }
 
   Trace { total_before, noise, pace, span }
+}
+
+// A longer span takes less from a pulse. With this one, what's left of the sharpest turn that
+// wandering can make has a strength of 1.6.
+pub fn span_for(band: Gauge) -> Size {
+  (500.0 / F64(band.voters.size).sqrt()).pow(2.0 / 3.0).round().to_int() else panic("it's 3 to 63")
 }
 
 pub fn Trace.size(self) -> Int { @total_before.size - 1 }
