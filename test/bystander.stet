@@ -24,6 +24,7 @@ fn main() {
     }
 
     check_half_bursts(port, quiet)
+    check_crowding(port, Scene { ..quiet, delays: List.filled_by(1000, delay => delay) })
   })
 }
 
@@ -102,6 +103,36 @@ fn check_half_pulses(port: net.Port, quiet: Scene, options: Options) {
     replies.check(replies.pulses.size == 1 and replies.interference.is_empty(), "just one pulse")
     replies.check((sent_for(replies, pulse).strength - strength).abs() < 3.0, "about {strength}")
   }
+}
+
+// The burst's shadows fill every trial's quota, in the stretch where the pulse ends.
+fn check_crowding(port: net.Port, quiet: Scene) {
+  burst = Burst { time: 1100, width: 256, height: 60.0 }
+  pulse = Burst { time: 1800, delay: 80, width: 4, height: 15.0 }
+  check_distant(port, quiet, burst, pulse, Options {})
+  check_distant(
+    port,
+    quiet,
+    Burst { ..burst, width: 200, height: 30.0 },
+    Burst { ..pulse, delay: 20, height: 7.5 },
+    Options {},
+  )
+  check_distant(port, quiet, burst, Burst { ..pulse, delay: 8, width: 2, height: 20.0 }, drifting)
+
+  longer = Scene { ..quiet, max_width: 256, cells: scene.noise(256 * 8192, 12.0, seed: 1) }
+  check_distant(
+    port,
+    longer,
+    Burst { ..burst, width: 800 },
+    Burst { ..pulse, time: 3000 },
+    Options {},
+  )
+}
+
+fn check_distant(port: net.Port, quiet: Scene, burst: Burst, pulse: Burst, options: Options) {
+  replies = quiet.plus(pulse).plus(burst).search(port, options)
+  check_kept(replies, quiet.plus(pulse).search(port, options), pulse)
+  check_interference(replies, burst.time, burst.time + burst.width)
 }
 
 fn check_kept(replies: Replies, alone: Replies, pulse: Burst) {
