@@ -53,6 +53,25 @@ test "a trial over its quota keeps its strongest, and counts the rest" {
   expect some_of.detections.count(peak => peak.width == 1) == 32
 }
 
+// The gap is between the pulse's rows and those of a burst with no delay.
+data Distant { delay: u8, width_power: u8, height: u8, gap: u8, is_before: Bool }
+
+test "however a burst crowds its trial, a pulse that's clear of it is still detected" (
+  distant: Distant,
+  seed: u8,
+) {
+  (delay, width) = (1 + Int(distant.delay) % 40, 1 << (distant.width_power % 4))
+  gap = 8 + Int(distant.gap) % 40
+  time = if distant.is_before { 96 - gap - delay - width } else { 96 + 64 + gap }
+  var observed = sky.noisy(16, 256, seed)
+  observed.add_pulse(time, delay, width, height: 16 + Int(distant.height) / 4)
+  observed.add_pulse(time: 96, delay: 0, width: 64, height: 150)
+
+  found = search(sky.plan_for(16, List.filled_by(4096, at => at)), observed, [delay])
+  expect found.dropped > 0
+  expect found.detections.any(peak => (peak.time, Int(peak.width)) == (time, width))
+}
+
 test "the trial with no delay has no quota" {
   found = search_pulsar(delay: 0, trials: 4096)
   expect found.dropped == 0 and found.detections.size > 64
