@@ -42,6 +42,6 @@
 - Where two candidates' sweeps cross, the values there count only toward the stronger one's sum. Those in its margin count toward neither. A pulse's margin is its width plus a row. That of interference is its delay plus a row, and the rows in which it's still falling away, up to half its width. The weaker one's noise isn't reduced to match.
 - A sweep that the stream's start or end cuts off is searched in the channels that it has, and only those count toward its noise. So a time can be negative.
 - A candidate is sent one stretch after the end of the first stretch that's more than the longest delay, four times `max_width` and two rows past its time.
-- The trials of a stretch share 262,144 detections evenly, and `crowded` reports any over that. The trial with no delay has no quota.
+- The trials of a stretch share 262,144 detections evenly, and `crowded` reports any over that. Each keeps its strongest detection in every few rows first, and then the strongest of the rest. The trial with no delay has no quota.
 - A detection that fades as a shadow gets another chance in each stretch until it settles, unless over 262,144 haven't settled. The faded ones are then dropped, and a `crowded` line of their own reports it.
 - A client that disconnects without `end`, or is silent for a minute, doesn't get the candidates that hadn't settled. Nor does one that a shutdown interrupts. Nothing is saved.

@@ -95,9 +95,8 @@ pub fn in_newest_stretch(plan: Plan, history: History, delays: [Delay]) -> Found
 
     // Interference is never dropped, since what was left of it would cast shadows.
     if span.delay > 0 and peaks.size > quota(plan) {
-      peaks.sort_with((a, b) => a.outranks(b))
       found.dropped += peaks.size - quota(plan)
-      peaks.truncate(quota(plan))
+      peaks = within_quota(plan, peaks)
     }
 
     found.detections.append(peaks)
@@ -126,12 +125,11 @@ pub fn in_cleared(
   var found = List<Detection>()
   for trial, span in spans {
     variances = sums.variances_along(plan, history, span)
-    var peaks = in_trial(plan, span, totals_left[trial], variances)
+    peaks = in_trial(plan, span, totals_left[trial], variances)
     if peaks.is_empty() { continue }
-    peaks.sort_with((a, b) => a.outranks(b))
 
     totals = sums.along(plan, history, [span])[0]
-    strongest = peaks.first_items(quota(plan))
+    strongest = within_quota(plan, peaks)
     prove every peak in strongest {
       is_strong_in(plan, span, totals_left[trial], variances, peak)
     }
@@ -175,6 +173,24 @@ pub fn newest_span(plan: Plan, history: History, delay: Delay) -> Span {
 }
 
 fn quota(plan: Plan) -> Int { max_detections / plan.delays.size }
+
+// Up to half of the quota goes to the strongest peak in each few rows, and the rest to the
+// strongest of the others. So one burst's shadows can't crowd out a pulse that's clear of it.
+fn within_quota(plan: Plan, peaks: [Detection]) -> List<Detection> {
+  claim every peak in result { peaks.has(peak) }
+
+  var ordered = copy peaks
+  ordered.sort_with((a, b) => a.outranks(b))
+  rows = (2 * plan.stretch_rows).ceil_div(quota(plan))
+  var places = Set<Int>(), leaders = List<Detection>(), others = List<Detection>()
+  for peak in ordered {
+    if places.add(peak.time.floor_div(rows)) { leaders.push(peak) } else { others.push(peak) }
+  }
+
+  leaders.append(others)
+  leaders.truncate(quota(plan))
+  leaders
+}
 
 pub spec fn ends_in_newest(plan: Plan, history: History, sweep: Detection) -> Bool {
   0 <= history.end_row - end_of(sweep) < plan.stretch_rows
