@@ -31,18 +31,18 @@ pub fn Noise.limit(self, deviations: Int) -> u8 {
 }
 
 pub fn measure(values: [u8]) -> Noise {
-  require not values.is_empty()
+  require 1 <= values.size <= 1 << 16
 
-  var counts = [0; 256]
-  for value in values { counts[value] += 1 }
+  var counts = [u32(0); 256]
+  for value in values { counts[value] +%= 1 }
 
-  var median = 0, below = counts[0]
+  var median = 0, below = Int(counts[0])
   while 2 * below < values.size {
     median += 1
     below += counts[median]
   }
 
-  var spread = 0, near = counts[median]
+  var spread = 0, near = Int(counts[median])
   while 8 * near < 7 * values.size {
     spread += 1
     if median - spread >= 0 { near += counts[median - spread] }
@@ -50,7 +50,8 @@ pub fn measure(values: [u8]) -> Noise {
   }
 
   reach = 4 * (spread + 1)  // over six standard deviations of normal noise
-  (baseline, variance) = mean_and_variance(counts, max(median - reach, 0), min(median + reach, 255))
+  (baseline, variance) =
+    mean_and_variance(counts, u8(max(median - reach, 0)), u8(min(median + reach, 255)))
   (_, burst_variance) = mean_and_variance(counts, 0, 255)
   Noise {
     baseline,
@@ -63,14 +64,17 @@ pub fn measure(values: [u8]) -> Noise {
 }
 
 // Both are scaled, and cover the values from `low` to `high`, of which there has to be one.
-fn mean_and_variance(counts: [Int], low: Int, high: Int) -> (Int, Int) {
-  var count = 0, sum = 0, squares = 0
-  for value in low..=high {
-    count += counts[value]
-    sum += counts[value] * value
-    squares += counts[value] * value * value
+simd fn mean_and_variance(counts: [u32; 256], low: u8, high: u8) -> (Int, Int) {
+  // There are too few values for these to wrap.
+  var in_range: u32 = 0, total: u32 = 0, total_of_squares: u32 = 0
+  for value in 0..256 {
+    here = if low <= value <= high { counts[value] } else { 0 }
+    in_range +%= here
+    total +%= here *% u32(value)
+    total_of_squares +%= here *% u32(value * value)
   }
 
+  (count, sum, squares) = (Int(in_range), Int(total), Int(total_of_squares))
   mean = (scale * sum + count / 2) / count
   (mean, scale * scale * (count * squares - sum * sum) / (count * count))
 }

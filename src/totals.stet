@@ -120,6 +120,7 @@ fn beside(part: Rows, whole: Rows) -> List<Rows> {
 
 // The part of a run that's furthest above or below the rest, if it's far enough.
 fn Totals.odd_part(self, run: Rows, least_deviations: F64) -> Rows? {
+  if @is_plain(run, least_deviations) { return none }
   mean = (@total_before[run.end] - @total_before[run.first]) / run.count()
   rises = List.filled_by(run.count(), at => {
     @total_before[run.first + at + 1] - @total_before[run.first + at] - mean
@@ -138,6 +139,28 @@ fn Totals.odd_part(self, run: Rows, least_deviations: F64) -> Rows? {
   }
 
   worst
+}
+
+// A quick test, for plain noise. A part that stands out would have four fifths of that at some
+// power of two.
+simd fn Totals.is_plain(self, run: Rows, least_deviations: F64) -> Bool {
+  before = @total_before[run.first..run.end + 1].map(total => F64(total))
+  mean = @mean([run])
+  var count = 1
+  while count <= run.count() / 2 {
+    share = F64(count) / F64(run.count())
+    most = 0.8 * least_deviations * (F64(@variance * count) * (1.0 - share)).sqrt()
+    (later, usual) = (before[count..], mean * F64(count))
+    var beyond = 0
+    for at, total in before[..later.size] {
+      beyond +%= Int((later[at] - total - usual).abs() > most)
+    }
+
+    if beyond > 0 { return false }
+    count *= 2
+  }
+
+  true
 }
 
 // The strongest run that has at most half of the rows.
