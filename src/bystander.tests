@@ -151,3 +151,13 @@ test "with drift, a burst in half of the band or more is never a pulse, and a di
   found = feed.candidates(Plan(Request { ..request(drift: true), channels: 512 }), observed)
   expect labeled(found, :pulse) == [] and found.all(one => burst.is_sent_as(one))
 }
+
+test "a narrow rise isn't taken for a slow sweep that would cross a pulse" {
+  // This trial takes about 30 rows to cross the rise's channels, so it fits as well as no delay.
+  plan = Plan(Request { ..request(drift: false), delays: [40, 300] })
+  seed = each(0..8)
+  var observed = with_pulse(seed)
+  observed.add_in(first: 60, count: 4, time: 360, delay: 0, width: 64, height: 12)
+  found = feed.candidates(plan, observed)
+  expect labeled(found, :pulse).size == 1 and 0.9 < share_kept(plan, seed, found) < 1.1
+}
