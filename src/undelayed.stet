@@ -11,8 +11,8 @@ data Undelayed {
   at_same_width: F64,  // the most strength that they have at the piece's own width
 }
 
-// It's none for a piece that has settled, or that's so slow that interference can't fill much of
-// it.
+// It's none for a piece that has settled, or that takes over a stretch and a half. Interference
+// can't fill much of that, and its rows would be too many to sum.
 fn undelayed(
   plan: Plan,
   history: History,
@@ -25,7 +25,7 @@ fn undelayed(
     is_tried(plan, history.signal, found.burst)
   }
 
-  if piece.time < since or piece.delay + piece.width > plan.stretch_rows { return none }
+  if piece.time < since or 2 * (piece.delay + piece.width) > 3 * plan.stretch_rows { return none }
   reach = plan.max_interference_width()
   first_row = max(piece.time - reach, since)
   span = Span {
