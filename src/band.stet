@@ -54,19 +54,29 @@ fn look(
   voters = noise.without_dead(survey.noises, unmasked)
   is_bright = bright.find(plan, columns, survey.noises, voters)
 
-  // A low rise is bright in just some patches, and what those left of it could pass for calm. So
-  // they're only taken for a pulse in the rows that seemed calm at the last look.
+  // Any high value is taken for a pulse's. But a low rise is bright in just some patches, and what
+  // those left of it could pass for calm, so they only count in rows that seemed calm last time.
   in_pulse = List.filled_by(columns.size, channel => {
-    (column, flags) = (columns[channel], is_bright[channel])
-    most = survey.noises[channel].limit(deviations: 4)
-    if flags.is_empty() and bright.highest(column) <= most { return [] }
-    List.filled_by(column.size, row => {
-      column[row] > most or (flags.get(row) == true and seems_calm.get(row) == true)
-    })
+    var flags = over(columns[channel], survey.noises[channel].limit(deviations: 4))
+    if not is_bright[channel].is_empty() { flags.grow_to(columns[channel].size, false) }
+    for row, flag in is_bright[channel] {
+      if flag and seems_calm.get(row) == true { flags[row] = true }
+    }
+
+    flags
   })
 
   calm = Band { columns, noises: survey.noises, voters, in_pulse }.calm_rows(known)
   Ordinary { calm, bright: is_bright }
+}
+
+// Says for each value whether it's over a limit. The list is empty if none is.
+simd fn over(column: [u8], most: u8) -> List<Bool> {
+  if bright.highest(column) <= most { return [] }
+  var flags = List.filled(column.size, false)
+  for row, value in column { flags[row] = value > most }
+
+  flags
 }
 
 fn Band.calm_rows(self, known: Known) -> List<Bool> {
@@ -90,18 +100,10 @@ fn Band.calm_rows(self, known: Known) -> List<Bool> {
 fn Band.row_totals(self) -> List<Int> {
   count = @columns[0].size
   var bytes = List.filled(count, u32(0))
-  var of_pulse = List.filled(count, 0), filled = List.filled(count, 0)
+  var of_pulse = List.filled(count, i32(0)), filled = List.filled(count, i32(0))
   for channel in @voters {
     add_channel(edit bytes, @columns[channel])
-    if @in_pulse[channel].is_empty() { continue }
-
-    // A patch can hang over its pulse's edge, and the noise there fills nothing.
-    most_noise = @noises[channel].limit(deviations: 1)
-    for row, is_pulse in @in_pulse[channel] {
-      if not is_pulse { continue }
-      of_pulse[row] += @height(channel, row)
-      filled[row] += Int(@columns[channel][row] > most_noise)
-    }
+    add_pulse(edit of_pulse, edit filled, @columns[channel], @in_pulse[channel], @noises[channel])
   }
 
   baselines = @voters.sum(channel => @noises[channel].baseline)
@@ -111,11 +113,29 @@ fn Band.row_totals(self) -> List<Int> {
   })
 }
 
-// There are too few channels for this to wrap.
+// There are too few channels for these two to wrap.
 simd fn add_channel(edit totals: [u32], column: [u8]) {
   require totals.size == column.size
 
   for row, value in column { totals[row] +%= value }
+}
+
+simd fn add_pulse(
+  edit totals: [i32],
+  edit filled: [i32],
+  column: [u8],
+  in_pulse: [Bool],
+  measured: Noise,
+) {
+  require totals.size == column.size and filled.size == column.size and in_pulse.size <= column.size
+
+  // A patch can hang over its pulse's edge, and the noise there fills nothing.
+  (baseline, most_noise) = (i32(measured.baseline), measured.limit(deviations: 1))
+  for row, is_pulse in in_pulse {
+    value = column[row]
+    totals[row] +%= if is_pulse { scale * i32(value) - baseline } else { 0 }
+    filled[row] +%= if is_pulse & (value > most_noise) { 1 } else { 0 }
+  }
 }
 
 fn Band.height(self, channel: Int, row: Int) -> Int {

@@ -27,23 +27,21 @@ pub fn find(plan: Plan, columns: [List<u8>], noises: [Noise], voters: [Int]) -> 
   has_any = List.filled_by(strips.size, at => at).any(at => {
     strip = strips[at]
     if is_bunched(columns, noises, strip) {
-      mark_strip(edit bright, plan, columns, noises, strip, Patch.all)
+      mark_strip(edit bright, plan, columns, noises, strip)
     } else if at % strips_per_probe == 0
         and (strips.size >= 4 or has_outlier(columns, noises, strip)) {
-      mark_strip(edit bright, plan, columns, noises, strip, [:line])
+      mark_group(edit bright, plan, columns, noises, strip, :line)
     }
 
     strip.any(channel => not bright[channel].is_empty())
   })
 
   if not has_any { return bright }
-  for strip in strips {
-    mark_strip(edit bright, plan, columns, noises, strip, Patch.all)
-  }
+  for strip in strips { mark_strip(edit bright, plan, columns, noises, strip) }
 
   // The others have no say, but bright pulses may be all that makes them look noisy.
   for channel in Set.of(List.filled_by(columns.size, at => at)).difference(Set.of(voters)) {
-    mark_strip(edit bright, plan, columns, noises, [channel], [:column])
+    mark_strip(edit bright, plan, columns, noises, [channel])
   }
 
   bright
@@ -93,7 +91,6 @@ fn mark_strip(
   columns: [List<u8>],
   noises: [Noise],
   strip: [Int],
-  patches: [Patch],
 ) {
   for channel in strip {
     most = noises[channel].limit(glaring_deviations)
@@ -101,10 +98,10 @@ fn mark_strip(
     plain = noises[channel].limit(4)
     bright[channel] = columns[channel]
       .chunks_by(value => value > plain)
-      .flat_map(run => { List.filled(run.size, highest(run) > most) })
+      .flat_map(run => List.filled(run.size, highest(run) > most))
   }
 
-  for patch in patches {
+  for patch in Patch.all {
     for channels in divided(strip, patch.channels) {
       mark_group(edit bright, plan, columns, noises, channels, patch)
     }
