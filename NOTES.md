@@ -1,7 +1,7 @@
 # Notes
 
 ## Open questions
-- **May a train's pulses also go before another burst that they cross?** They do today, if the train as a whole is at least as strong as that burst. The burst can then lose those values, though it's no train itself, so the proof has to leave it out too. Changing that would change the replies of a search with no `mask` line.
+None.
 
 ## Rules that must always hold
 1. However I divide my rows into blocks, I get the same sums and the same candidates.
@@ -34,11 +34,12 @@
 - That test is also made on the disturbed rows and on the others separately. A channel that fails it is still left in if three of the five burst along one sweep, of any delay up to the longest, counting the stretches on each side. What the whole band does in a row doesn't count toward that.
 - Listed channels and those with too much spread aren't anyone's neighbors. Nor are dead ones, unless fewer than five others have any noise.
 - A channel's shift is rounded to the nearest row, and halves round up. So may a fraction within 1/65536 of a half.
-- A pulse or a local signal that's on for more than an eighth of a stretch is counted in the noise too, which weakens it and can get its channels masked, so raise `max_width` for broad pulses.
+- A pulse or a local signal that's on for more than an eighth of a stretch counts toward its channels' spread, which can get them masked, so raise `max_width` for broad pulses.
 - Two bursts are one candidate if the gap between them is at most their two widths plus two rows, at both ends of the band. No more than `max_width` rows of either count. But a pulse is never merged into stronger interference that has under half its delay, unless it begins at that interference's edge and its delay adds less than 3 to its strength. It's then taken for a tail.
 - A pulse's width is a power of two. Interference usually has its own width, unless it's a sharp spark of eight rows or fewer, which has the nearest power of two.
 - Pulses that follow each other closely, or one that's wider than `max_width`, are sent as interference if they're stronger together with no delay, unless the delay adds more than a tenth, plus 6, to the strength of each.
 - A wide burst is a train of pulses if three or more of them make up half its sum, and each is at most an eighth as wide and at least twice as high. Such a pulse takes its values before that burst, though it's weaker, if its delay adds more than a tenth, plus 3, to its strength.
+- A train's pulses also go before another burst that they cross, if the train as a whole is at least as strong as that burst.
 - Where two candidates' sweeps cross, the values there count only toward the stronger one's sum. Those in its margin count toward neither. A pulse's margin is its width plus a row. That of interference is its delay plus a row, and the rows in which it's still falling away, up to half its width. The weaker one's noise isn't reduced to match.
 - A sweep that the stream's start or end cuts off is searched in the channels that it has, and only those count toward its noise. So a time can be negative.
 - A candidate is sent one stretch after the end of the first stretch that's more than the longest delay, four times `max_width` and two rows past its time.

@@ -77,20 +77,37 @@ the sweeps that are in progress carry on.
 - It takes any list that the setting does, in any order and with repeats. Anything else ends the
   search with an `error` that names `mask`.
 
-## Interference across the whole band
-**The limit is 4 × `max_width` rows.** Where the whole band rises or dips for that long or less:
+## Rises and dips
+**The limit is 4 × `max_width` rows,** and together they must fill under half of a stretch. Where
+all or part of the band rises or dips within that limit, as it does when packets are lost:
 - A pulse that's clear of those rows keeps its strength, to within a tenth, and the noise around
-  them gives no candidates. A dip is no candidate itself.
+  them gives no candidates. A dip is no candidate itself. But a channel can still be masked for it,
+  and the pulse then goes without that channel.
 - A rise gives one or more `interference` lines and no `pulse`, or nothing if no `max_width` rows of
-  it reach the threshold.
+  it reach the threshold. One in a small part of the band may be called a pulse.
 - A pulse that crosses a rise loses only those rows, and one to three on each side. If the rise
   fades in or out, its tails count as its rows.
+
+**One that's under 5 deviations is left in the noise.** That's its total over all of its rows and
+the whole band, so a narrow one has to be higher or longer. It changes a pulse's strength by at most
+about 0.7, though several can add up.
 
 **Beyond the limit,** a rise is sent as several lines, or as one for just a part. Baselines still
 hold while the rises and dips fill less than half of a stretch, or of a shorter stream. From half
 on, the server can't tell which level is normal, and nothing warns of that. Pulses in that stretch
 can then be lost, and the normal rows can be sent as interference or as false pulses. Raise
 `max_width` if your interference lasts that long.
+
+## A bright pulse beside a faint one
+**A pulse that's at least twice as high as a channel's noise is left out of the noise.** A fainter
+one that it doesn't touch keeps its strength, to within a tenth, with and without `drift`.
+
+**A lower one raises the baselines, in whole or in part.** It typically costs a pulse in the same
+stretch its own strength × √(its width × that pulse's width) / the stretch's rows, and at worst
+about twice that. So one of strength 60 costs about 2 if both are 32 rows wide, in stretches of
+1024. The cost is greatest where it's about as high as the noise, and is nearly gone at one and a
+half times that. In 256 channels, the most that was seen was 4 for two pulses of 32 rows, and 11 for
+two of 64. With `drift` it's half as much or less.
 
 ## A level that wanders
 **Turn `drift` on if your receiver's level moves within a stretch,** as it does when it warms or
@@ -106,8 +123,13 @@ that stays. Noise is measured, and masks are chosen, without the level.
 more than wandering and noise could make in the rows that it takes. In 256 channels, a jump of a
 third of a channel's noise nearly always is, and one of a sixth seldom is. It takes half while the
 level moves at its fastest, and eight times the channels halve all that. Sudden bursts and dips of
-up to 4 × `max_width` rows are left in, and treated as the last section says. Of a sudden rise that
+up to 4 × `max_width` rows are left in, and treated as "Rises and dips" says. Of a sudden rise that
 lasts longer, or fades slowly, only the first 8 rows are sent, and only if it's twice that high.
+
+**A sudden burst in part of the band is left in too,** if that part is about 9 deviations from the
+rest over `max_width` rows. In half of 256 channels that takes a sixth of a channel's noise, and a
+quarter is nearly always enough. A fainter one is taken for the level, and gives nothing. Right at
+that limit, about 1 in 20 is called a pulse.
 
 **A pulse adds a little to the level, and loses that much.** This is the share of its steady
 strength that a pulse of strength 20 typically keeps, in 256 channels from 1500 to 1000 MHz. A
@@ -121,9 +143,9 @@ brighter one keeps more.
 | 2 | 1.00 | 0.7 to 1 | 0.62 | 0.61 |
 | 1 | 1.00 | 0.6 to 1 | 0.39, or lost | Lost |
 
-What counts is how much of the live band a pulse lights at once. So at 20 widths it keeps about
-0.89 if half of the band is masked, or in a band from 1600 to 400 MHz, and a wide one can keep as
-little in under 8 channels. In a close train, each pulse loses the share of the time that they're on.
+What counts is how much of the live band a pulse lights at once. So at 20 widths it keeps about 0.89
+if half of the band is masked, or in a band from 1600 to 400 MHz, and a wide one can keep as little
+in under 8 channels. In a close train, each pulse loses the share of the time that they're on.
 
 **If the level moves faster,** twice the limit usually does no harm. Beyond that, its rises are sent
 as `interference`, the pulses in them are lost, and a few false ones can appear.
@@ -135,18 +157,22 @@ and three tenths more gave about one in every stretch.
 With `drift`, these also go wrong now and then:
 - A step within 4 × `max_width` rows of the stream's start or end looks like a burst or a dip that's
   cut off, and can hide a pulse between it and that end. So can the start of a slow fade.
-- A few in 100 dips that fade or flicker give an `interference` line, and under 1 in 100 dips in
-  just part of the band give a false pulse.
+- A few in 100 dips that fade or flicker give an `interference` line, and about 1 in 100 dips in
+  just part of the band gives a false candidate.
+- While the level moves at its fastest, the gap between two close dips can be sent as interference.
+  That was about 4 in 100 scenes of several rises and dips.
+- A wide pulse whose delay is under about 5 widths can come out a third stronger or weaker, if a
+  burst shares its stretch. That was about 2 in 100 such scenes.
 
 ## How it searches
 - **cutter.stet** cuts the stream into stretches, so nothing after it sees the client's blocks.
   **lists.stet** says which of the client's lists goes with each, and **ending.stet** keeps listed
   values out of the rows that a short last stretch is measured on.
 - **noise.stet** and **stretch.stet** measure each channel in each stretch, mask the noisy ones and
-  subtract the others' baselines. **band.stet** finds the rows to leave out of that, where all or
-  part of the band rises or dips, with **totals.stet**, and **bright.stet** finds the values of bright pulses.
-  **trail.stet** follows a burst across a boundary before it's masked. **history.stet** keeps as
-  many stretches as a sweep can span.
+  subtract the others' baselines. **band.stet** says what to leave out of that: the rows in which
+  **totals.stet** finds a rise or a dip, and the values that **bright.stet** finds in a bright
+  pulse. **trail.stet** follows a burst across a boundary before it's masked. **history.stet** keeps
+  as many stretches as a sweep can span.
 - With `drift`, **drift.stet** does that measuring without the band's level. **gauge.stet** reads
   the level in each row, **trace.stet** smooths it and finds its jumps, and **level.stet** tells the
   bursts among those from the steps. **uneven.stet** keeps a burst in just part of the band out of
@@ -161,10 +187,11 @@ With `drift`, these also go wrong now and then:
 - **promises.stet** states what's proved, in the terms of **signal.stet** and **replay.stet**. The
   lemmas are in src/proofs/.
 
-On four cores, 1024 channels and 1000 trials run at about 19,000 rows a second, and 4096 channels
-at about 4,300. Heavy interference makes that several times slower. With `drift`, plain noise runs
-at least three quarters as fast, and nine tenths with hundreds of trials. The largest search takes
-under 512 MB, and the server accepts one connection for about each GB of memory.
+On four cores, 1024 channels and 1000 trials run at about 19,000 rows a second, and 4096 channels at
+about 4,300. Heavy interference, or a bright pulse in every stretch, makes that several times
+slower. With `drift`, plain noise runs at least three quarters as fast, and nine tenths with
+hundreds of trials. The largest search takes under 512 MB, and the server accepts one connection for
+about each GB of memory.
 
 ## What it gets wrong
 **A local burst in a small part of the band is usually called a pulse, and at almost any delay.**
@@ -186,13 +213,14 @@ with noise of 12 and the trials 0, 4, … 996. The rest were too faint to find.
 | 100 to 163 | 25 | 100 | 0 | | |
 | All | 2 | 70 | 0 | | |
 
-A reply doesn't say how much of the band a candidate lit. If you know of such channels, list them
-in `mask`.
+Such a false pulse takes the values along its sweep, so it can cost a real one that it crosses. A
+reply doesn't say how much of the band a candidate lit. If you know of such channels, list them in
+`mask`.
 
-**A pulse with a short delay can be merged with interference that's near it.** That takes a delay
-of no more than a few times its width, and either interference that's hardly stronger than the
-pulse, or a gap of only a few rows. With far stronger interference 3 to 40 rows away, about 1 in 1000
-such pulses was lost.
+**A pulse with a short delay can be merged with interference that's near it.** That takes a delay of
+no more than a few times its width, and either interference that's hardly stronger than the pulse,
+or a gap of only a few rows. With far stronger interference 3 to 40 rows away, about 1 in 1000 such
+pulses was lost.
 
 **Faint interference is now and then called a pulse,** with a delay near its width, since noise can
 make that the better fit. About 1 in 300 bursts that fade in and out was, and as many close
@@ -202,13 +230,17 @@ trains of faint sparks.
 pulse that crosses it. And if only a few channels of a spark are left beside a bright pulse, they
 can be called a pulse, as any narrow burst can.
 
-**A bright pulse that's about as wide as `max_width` adds to the noise that it's measured against.**
-If it's 3 to 9 deviations high in each channel, its strength can differ by more than a tenth from
-one scene to the next.
+**A pulse adds to the noise that it's measured against,** unless it's bright enough to be left out.
+One that's as wide as `max_width` loses about a sixteenth of its strength that way. Beside bursts
+that fill a third of its stretch or more, it can lose a little over a tenth more.
 
-**With thousands of trials, one bright pulse can cost a faint one that it doesn't touch.** Its
-shadows fill the trials' quotas, which `crowded` reports. Interference fills them too, but the
-stretch is then searched again without it.
+**Faint bursts that nearly fill half a stretch can be taken for the normal level.** It takes ones
+that are hardly over a deviation in each row's total, and was under 1 in 100 scenes of several.
+
+**With thousands of trials, a bright pulse's shadows can fill the trials' quotas,** which `crowded`
+reports. So can interference. Each trial still keeps its strongest detection in every few rows, up
+to a 32nd of a stretch, so only a faint pulse that's that near the shadows can be lost. After
+interference, the stretch is also searched again without it.
 
 **Very skewed noise gives false pulses in a large search,** since its highest values are left out of
 the baselines but not the sums. Power that wasn't averaged at all gave 23 in 8192 rows of 4096
@@ -219,8 +251,8 @@ assumes that noise is independent from row to row and channel to channel.
 
 ## What's proved
 These hold for any settings, any stream and any changes of list, unless the search panics or is
-interrupted. They're claims of `Search.add` and `Search.finish`. The connection is proved to give the
-search each block's bytes and each `mask` command's list, and to pass on all that it returns.
+interrupted. They're claims of `Search.add` and `Search.finish`. The connection is proved to give
+the search each block's bytes and each `mask` command's list, and to pass on all that it returns.
 
 A *sweep* is one time, trial and width, and a *detection* is a sweep that reaches the threshold.
 Detections take turns to take their values, and one is *accepted* if what's left for it still
@@ -289,13 +321,15 @@ The tests cover some scenes of each kind. REVIEWS.md has others in which the ser
 - Which channels count as noisy. What a listed channel holds has no say in that, and a loud or
   dead one has none in whether its neighbors burst alone. Nor has a rise or a dip in the whole band.
 - That a channel which comes off the list is searched again, that what it held while listed changes
-  no reply, and that a list masks nothing before its row, or at all if the stream never has that row.
+  no reply, and that a list masks nothing before its row, or at all if the stream never has that
+  row.
 - That masking doesn't cost a pulse on a boundary, in three channels or more.
-- All of "Interference across the whole band", but for what's beyond the limit, which was only tried
-  by hand.
-- That `drift` follows the level, keeps a pulse's strength, leaves sudden bursts in and gives no
-  false pulses, that masked and dead channels have no say in the level, and that dead ones stay
-  silent. The figures in "A level that wanders", and the speeds, were measured by hand.
+- "Rises and dips", and that a bright pulse or a crowded trial doesn't cost a pulse that's clear of
+  it. What's too faint, too low or beyond the limit was only tried by hand.
+- That `drift` follows the level, keeps a pulse's strength, leaves sudden bursts in, in all or part
+  of the band, and gives no false pulses, that masked and dead channels have no say in the level,
+  and that dead ones stay silent. The figures in "A level that wanders", and the speeds, were
+  measured by hand.
 - That a real pulse gives one candidate with its true time, width and delay, also beside other
   pulses, in a close train or across interference, and that normal noise gives none.
 - That a stretch is only `crowded` when it's over a limit, and when `searched` is sent.
