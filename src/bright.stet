@@ -4,8 +4,8 @@
 import ./noise { Noise }
 import ./plan { Plan }
 
-// A value that's this many deviations high is bright on its own, and so is the run of high values
-// that it's in.
+// A value that's this many deviations high is bright on its own. So are those that it's in a run
+// with, if they're over six.
 const glaring_deviations = 10
 
 // A patch has some rows of some neighboring channels, along a trial. Noise hardly ever scores its
@@ -95,7 +95,7 @@ fn mark_strip(
   for channel in strip {
     most = noises[channel].limit(glaring_deviations)
     if highest(columns[channel]) <= most { continue }
-    plain = noises[channel].limit(4)
+    plain = noises[channel].limit(6)
     bright[channel] = columns[channel]
       .chunks_by(value => value > plain)
       .flat_map(run => List.filled(run.size, highest(run) > most))
