@@ -22,10 +22,12 @@ pub fn Totals.new(totals: [Int], variance: Int) -> Totals {
 
 // A sweep is in the higher channels early in a run, and in the lower ones late. Given how much more
 // each part of the band has in the first half than in the second, this is twice the most that the
-// parts above any one have. A burst that fades in the whole band has no lean.
+// parts above any one have, or lack. A burst that fades in the whole band has no lean.
 pub fn lean_of(falls: [Int]) -> Int {
   (above, size) = (running_totals(falls), falls.size)
-  2 * (List.filled_by(size, at => above[at] - above[size] * at / size).max() else 0)
+  2
+    * (List.filled_by(size, at => above[at] - above[size] * at / size).max_by(lean => lean.abs())
+      else 0)
 }
 
 // Rows in which the totals don't change. Its lean is how much of them moves down the band.
@@ -57,7 +59,9 @@ fn Totals.usual_level(self, runs: [Steady]) -> F64 {
   lower_half = first_to_fill(by_level, @total_before.size / 2)
   floor = lower_half.first_where(candidate => {
     above = lower_half.filter(run => run.level > candidate.level)
-    swept = above.filter(run => {
+
+    // A pulse can share a run with a faint burst, and the run may then lean either way.
+    swept = above.map(run => Steady { ..run, lean: run.lean.abs() }).filter(run => {
       least = clear_deviations * @noise_in(run.rows)
       min(F64(run.lean), run.rise(candidate.level)) > least and @is_sweep(run, candidate.level)
     })
