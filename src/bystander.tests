@@ -164,7 +164,8 @@ test "a narrow rise isn't taken for a slow sweep that would cross a pulse" {
 
 test "a pulse and a faint rise that fill half of a stretch between them aren't its usual level" {
   plan = Plan(request(drift: false))
-  var observed = with_pulse(138)
-  observed.add_in(first: 0, count: 18, time: 321, delay: 0, width: 64, height: 2)
-  expect 0.9 < share_kept(plan, 138, feed.candidates(plan, observed)) < 1.1
+  (seed, count, time) = each((138, 18, 321), (0, 15, 419))
+  var observed = with_pulse(seed)
+  observed.add_in(first: 0, count, time, delay: 0, width: 64, height: 2)
+  expect 0.9 < share_kept(plan, seed, feed.candidates(plan, observed)) < 1.1
 }

@@ -52,24 +52,24 @@ pub fn Totals.disturbances(self, lean_in: fn(Rows) -> Int) -> List<Rows> {
     .map(run => run.rows)
 }
 
-// The median level, or the one that a pulse rose from to there. The mean is no guide, since it's as
-// far from the calm rows as from bursts that nearly fill half.
+// The median level. The mean is no guide, since it's as far from the calm rows as from bursts that
+// nearly fill half.
 fn Totals.usual_level(self, runs: [Steady]) -> F64 {
-  by_level = runs.sorted_by(run => run.level)
-  lower_half = first_to_fill(by_level, @total_before.size / 2)
-  floor = lower_half.first_where(candidate => {
-    above = lower_half.filter(run => run.level > candidate.level)
+  floors = runs.map(run => Steady { ..run, level: @floor_of(run) }).sorted_by(run => run.level)
+  lower_half = first_to_fill(floors, @total_before.size / 2)
+  median = lower_half[lower_half.size - 1].level
 
-    // A pulse can share a run with a faint burst, and the run may then lean either way.
-    swept = above.map(run => Steady { ..run, lean: run.lean.abs() }).filter(run => {
-      least = clear_deviations * @noise_in(run.rows)
-      min(F64(run.lean), run.rise(candidate.level)) > least and @is_sweep(run, candidate.level)
-    })
+  // A pulse's floor is only a rough guess, so this takes the nearest level that has no pulse.
+  plain = runs.filter(run => @floor_of(run) == run.level)
+  plain.min_by(run => (run.level - median).abs())?.level else median
+}
 
-    2 * swept.sum(run => run.rows.count()) >= above.sum(run => run.rows.count())
-  })
-
-  floor?.level else panic("none is above the last")
+// About what a run's level would be without any pulse in it. If a faint burst shares the run, it
+// can lean either way.
+fn Totals.floor_of(self, run: Steady) -> F64 {
+  lean = F64(run.lean.abs())
+  if lean < clear_deviations * @noise_in(run.rows) { return run.level }
+  run.level - 1.25 * lean / F64(run.rows.count())
 }
 
 // A sweep's lean is nearly all of its rise. A burst's is just noise.
