@@ -169,3 +169,10 @@ test "a pulse and a faint rise that fill half of a stretch between them aren't i
   observed.add_in(first: 0, count, time, delay: 0, width: 64, height: 2)
   expect 0.9 < share_kept(plan, seed, feed.candidates(plan, observed)) < 1.1
 }
+
+test "with drift, the channels that didn't lose their packets aren't taken for a bright pulse" {
+  var observed = with_pulse(0)
+  observed.add_in(first: 0, count: 19, first_free_row, delay: 0, width: 64, height: -255)
+  plan = Plan(Request { ..request(drift: true), noisy_factor: 1000.0 })
+  expect feed.candidates(plan, observed).map(one => one.time) == [256]
+}

@@ -94,7 +94,7 @@ fn under_mask(
 
   // So it is if some values should have had no say in the level.
   measured = improved(guess, found.survey)
-  dimmed = without_bright(measured, columns, found.bright)
+  dimmed = without_bright(plan, measured, columns, found.bright)
   covered = uneven.evened(plan, measured, dimmed else columns) else dimmed
   if covered is not none or not guess.is_like(measured) {
     course = level.follow(plan, measured, covered else columns, around)
@@ -153,7 +153,12 @@ fn improved(guess: Gauge, survey: Survey) -> Gauge {
 
 // A bright pulse would add to the level, and a fainter one in the same rows would lose that much.
 // So its values take the mean of the rest of their row. It's none if that changes nothing.
-fn without_bright(band: Gauge, columns: [List<u8>], bright: [List<Bool>]) -> List<List<u8>>? {
+fn without_bright(
+  plan: Plan,
+  band: Gauge,
+  columns: [List<u8>],
+  bright: [List<Bool>],
+) -> List<List<u8>>? {
   if band.voters.all(voter => bright[voter.channel].is_empty()) { return none }
   var dimmed = copy columns
   deviation = band.channel_noise()
@@ -161,13 +166,15 @@ fn without_bright(band: Gauge, columns: [List<u8>], bright: [List<Bool>]) -> Lis
     lit = band.voters.filter(voter => bright[voter.channel].get(row) == true)
     if lit.is_empty() or 3 * lit.size >= 2 * band.voters.size { continue }
 
-    // In a rise of the whole band, they're hardly higher than the rest.
-    rest = gauge.mean_in(
-      columns,
-      band.voters.filter(voter => bright[voter.channel].get(row) != true),
-      row,
-    )
-    if gauge.mean_in(columns, lit, row) > rest + deviation {
+    unlit = band.voters.filter(voter => bright[voter.channel].get(row) != true)
+    rest = gauge.mean_in(columns, unlit, row)
+    nearby = [row - plan.max_width, row + plan.max_width]
+      .filter(other => 0 <= other < columns[0].size)
+      .map(other => gauge.mean_in(columns, lit, other))
+
+    // In a rise of the whole band, they're hardly higher than the rest. And if they only looked
+    // bright because the level followed the rest down, they're no higher than in nearby rows.
+    if gauge.mean_in(columns, lit, row) > max(rest, nearby.min() else rest) + deviation {
       gauge.put_at(edit dimmed, lit, row, rest)
     }
   }
