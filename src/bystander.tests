@@ -176,3 +176,10 @@ test "with drift, the channels that didn't lose their packets aren't taken for a
   plan = Plan(Request { ..request(drift: true), noisy_factor: 1000.0 })
   expect feed.candidates(plan, observed).map(one => one.time) == [256]
 }
+
+test "calm rows aren't taken for dips, where bursts make a pulse's rows the median" {
+  plan = Plan(request(drift: false))
+  var observed = with_pulse(116)
+  for time in 312..=460 by 37 { observed.add_pulse(time, delay: 0, width: 18, height: 2) }
+  expect 0.9 < share_kept(plan, 116, feed.candidates(plan, observed)) < 1.1
+}

@@ -68,7 +68,9 @@ fn Totals.usual_level(self, runs: [Steady]) -> F64 {
 // can lean either way.
 fn Totals.floor_of(self, run: Steady) -> F64 {
   lean = F64(run.lean.abs())
-  if lean < clear_deviations * @noise_in(run.rows) { return run.level }
+
+  // Noise leans this much in about one run of twelve, which hardly moves the median.
+  if lean < 2.5 * @noise_in(run.rows) { return run.level }
   run.level - 1.25 * lean / F64(run.rows.count())
 }
 
