@@ -57,11 +57,14 @@ pub fn Totals.disturbances(self, lean_in: fn(Rows) -> Int) -> List<Rows> {
 fn Totals.usual_level(self, runs: [Steady]) -> F64 {
   floors = runs.map(run => Steady { ..run, level: @floor_of(run) }).sorted_by(run => run.level)
   lower_half = first_to_fill(floors, @total_before.size / 2)
-  median = lower_half[lower_half.size - 1].level
+  median = lower_half[lower_half.size - 1]
 
-  // A pulse's floor is only a rough guess, so this takes the nearest level that has no pulse.
-  plain = runs.filter(run => @floor_of(run) == run.level)
-  plain.min_by(run => (run.level - median).abs())?.level else median
+  // A pulse's floor is only a rough guess. So this takes the nearest level that has no pulse,
+  // unless the run's own is nearer.
+  runs
+      .filter(run => @floor_of(run) == run.level or run.rows == median.rows)
+      .min_by(run => (run.level - median.level).abs())?.level
+    else panic("the median is one of the runs")
 }
 
 // About what a run's level would be without any pulse in it. If a faint burst shares the run, it
@@ -196,6 +199,12 @@ test "the level that most rows have is the usual one, though the others make a l
 
 test "a sweep is no disturbance, and its rows count toward the level that it rises from" {
   expect disturbed_in([(40, 0), (12, 5), (48, 9)], Rows { first: 40, end: 52 }) == [(52, 100)]
+}
+
+test "a burst isn't the usual level, even if all the other runs lean" {
+  totals = Totals(List.filled(50, 0) + List.filled(10, 90) + List.filled(40, 0), variance: 1)
+  expect totals.disturbances(rows => if rows.count() > 10 { 20 } else { 0 })
+    == [Rows { first: 50, end: 60 }]
 }
 
 test "totals that never change have no disturbance" {
