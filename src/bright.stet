@@ -3,6 +3,7 @@
 // isn't.
 import ./noise { Noise }
 import ./plan { Plan }
+import ./series { Rows }
 
 // A value that's this many deviations high is bright on its own. So are those that it's in a run
 // with, if they're over six.
@@ -121,29 +122,51 @@ fn mark_group(
   sweeps = sweeps_across(plan, channels)
   count = columns[0].size
   var points = channels.map(channel => points_of(columns[channel], noises[channel]))
+  limits = channels.map(channel => noises[channel].limit(2))
 
   // Each channel over the patch's own adds some noise.
   enough = patch.points + max(channels.size - patch.channels, 0) * patch.rows / 2
-  bests = sweeps.map(lags => highest(scores_along(points, lags, patch.rows)))
-  fitting = List.filled_by(sweeps.size, at => at).filter(at => bests[at] >= enough)
-  for turn in fitting.sorted_by(at => 255 - bests[at]) {
-    scores = scores_along(points, sweeps[turn], patch.rows)
-    for last, score in scores {
-      if score < enough { continue }
+  fits = sweeps.map(lags => {
+    scores = scores_along(points, lags, patch.rows)
+    if highest(scores) < enough {
+      0
+    } else {
+      scores.sum(score => max(score - enough + 1, 0).pow(2))
+    }
+  })
 
-      // One that hangs far over a pulse's edge would take much of the noise with it.
-      nearby = scores[max(last - patch.rows / 2, 0)..].first_items(patch.rows + 1)
-      if patch.rows > 1 and 8 * Int(score) < 7 * Int(highest(nearby)) { continue }
-      for at, lag in sweeps[turn] {
+  fitting = List.filled_by(sweeps.size, at => at).filter(at => fits[at] > 0)
+  for turn in fitting.sorted_by(at => -fits[at]) {
+    for last, score in scores_along(points, sweeps[turn], patch.rows) {
+      if score < enough { continue }
+      for at, channel in channels {
+        end = last - sweeps[turn][at] + 1
+        in_patch = Rows { first: (end - patch.rows).clamp(0, count), end: end.clamp(0, count) }
+        lit = if patch.rows == 1 {
+          in_patch
+        } else {
+          trimmed(in_patch, columns[channel], limits[at])
+        }
+
+        if lit.count() == 0 { continue }
+
         // The row on each side is for a pulse whose delay is between two trials.
-        (first, end) = ((last - lag - patch.rows).clamp(0, count), (last - lag + 2).clamp(0, count))
-        if first == end { continue }
-        points[at][first..end].fill(0)
-        bright[channels[at]].grow_to(count, false)
-        bright[channels[at]][first..end].fill(true)
+        (first, until) = (max(lit.first - 1, 0), min(lit.end + 1, count))
+        points[at][first..until].fill(0)
+        bright[channel].grow_to(count, false)
+        bright[channel][first..until].fill(true)
       }
     }
   }
+}
+
+// From the first of some rows that's over a limit to the last. A patch can hang far over a pulse's
+// edge, and would take much of the noise with it.
+fn trimmed(rows: Rows, column: [u8], most: u8) -> Rows {
+  values = column[rows.first..rows.end]
+  first = values.find_where(value => value > most) else 0
+  last = values.find_last_where(value => value > most) else -1
+  Rows { first: rows.first + first, end: rows.first + last + 1 }
 }
 
 // For each trial, how many rows before the last of some channels it reaches each of them. Of those

@@ -183,3 +183,10 @@ test "calm rows aren't taken for dips, where bursts make a pulse's rows the medi
   for time in 312..=460 by 37 { observed.add_pulse(time, delay: 0, width: 18, height: 2) }
   expect 0.9 < share_kept(plan, 116, feed.candidates(plan, observed)) < 1.1
 }
+
+test "the calm rows between bright bursts are still measured" {
+  plan = Plan(request(drift: false))
+  var observed = with_pulse(177)
+  for time in 312..=452 by 35 { observed.add_pulse(time, delay: 0, width: 24, height: 18) }
+  expect 0.9 < share_kept(plan, 177, feed.candidates(plan, observed)) < 1.1
+}
