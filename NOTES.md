@@ -1,7 +1,7 @@
 # Notes
 
 ## Open questions
-None.
+- **Must rule 10's two thirds hold for a search of just two trials?** It's taken not to. Such a search is about two thirds as fast with `drift`, and two fifths in 64 channels, because it has become faster without `drift`. With ten trials it's four fifths.
 
 ## Rules that must always hold
 1. However I divide my rows into blocks, I get the same sums and the same candidates.

@@ -189,9 +189,9 @@ With `drift`, these also go wrong now and then:
 
 On four cores, 1024 channels and 1000 trials run at about 19,000 rows a second, and 4096 channels at
 about 4,300. Heavy interference, or a bright pulse in every stretch, makes that several times
-slower. With `drift`, plain noise runs at least three quarters as fast, and nine tenths with
-hundreds of trials. The largest search takes under 512 MB, and the server accepts one connection for
-about each GB of memory.
+slower. With `drift`, plain noise runs at least three quarters as fast with ten trials or more, and
+nine tenths with hundreds. With just two it's about two thirds, and was once two fifths. The largest
+search takes under 512 MB, and the server accepts one connection for about each GB of memory.
 
 ## What it gets wrong
 **A local burst in a small part of the band is usually called a pulse, and at almost any delay.**
