@@ -28,14 +28,14 @@ pub fn wandering(channels: Int, levels: [F64], deviation: F64, seed: Int) -> Lis
   cells
 }
 
-// The same scene, with a burst in every channel.
+// The same scene, with a burst in every channel, as far as it lies in the stream.
 pub fn Scene.plus(self, burst: Burst) -> Scene { @plus_in(0, @channels - 1, burst) }
 
 pub fn Scene.plus_in(self, first_channel: Int, last_channel: Int, burst: Burst) -> Scene {
   var cells = copy @cells, owed = 0.0  // A fraction of the height is carried to the next value.
   for channel in first_channel..=last_channel {
     first = burst.time + client.shift(@channels, burst.delay, channel)
-    for row in first..first + burst.width {
+    for row in max(first, 0)..min(first + burst.width, @cells.size / @channels) {
       edit cell = cells[row * @channels + channel]
       owed += burst.height
       cell = u8((F64(cell) + owed.floor()).to_int_clamped(0, 255))

@@ -1,0 +1,78 @@
+// Searches for a bright pulsar that turns on and off, at a real observation's size.
+import net
+import ./client { Options }
+import ./scene { Burst, Candidate, Replies, Scene }
+
+const rows = 4096
+const delay = 400
+
+fn main() {
+  client.with_server(port => {
+    quiet = Scene {
+      channels: 256,
+      max_width: 64,
+      delays: List.filled_by(250, trial => 4 * trial),
+      cells: scene.noise(256 * rows, 12.0, seed: 1),
+    }
+
+    for options in [Options { settings: `,"drift":true` }, Options {}] {
+      for pulses in pulsars() {
+        check_just(with_all(quiet, pulses).search(port, options), pulses)
+      }
+
+      check_faint_pulses(port, quiet, options)
+    }
+  })
+}
+
+fn turns(first: Int, count: Int, period: Int, width: Int = 4, height: F64 = 24.0) -> List<Burst> {
+  List.filled_by(count, turn => Burst { time: first + period * turn, delay, width, height })
+}
+
+fn pulsars() -> List<List<Burst>> {
+  [18.0, 24.0, 36.0, 48.0].map(height => turns(1300, count: 34, period: 33, width: 4, height)) + [
+    turns(1300, count: 18, period: 60),
+    turns(1300, count: 18, period: 60, width: 8),
+    turns(1300, count: 55, period: 20, width: 1),
+    turns(-400, count: 58, period: 33) + turns(2504, count: 49, period: 33),
+    turns(10, count: 200, period: 12, width: 1),
+  ]
+}
+
+fn with_all(take observed: Scene, pulses: [Burst]) -> Scene {
+  for pulse in pulses { observed = observed.plus(pulse) }
+  observed
+}
+
+fn check_faint_pulses(port: net.Port, quiet: Scene, options: Options) {
+  before = Burst { time: 1100, delay: 200, width: 4, height: 5.0 }
+  after = Burst { time: 2720, delay: 320, width: 16, height: 2.5 }
+  for (faint, first, at) in [(before, 1500, 0), (after, 1300, 30)] {
+    var pulses = turns(first, count: 30, period: 33)
+    pulses.insert(at, faint)
+    replies = with_all(quiet, pulses).search(port, options)
+    check_just(replies, pulses)
+
+    alone = quiet.plus(faint).search(port, options).pulses[0].strength
+    is_kept = (replies.pulses[at].strength - alone).abs() <= alone / 10.0
+    replies.check(is_kept, "a strength of {alone}")
+  }
+}
+
+// A turn that the stream cuts off may be sent with another time and delay, or not at all.
+fn check_just(replies: Replies, pulses: [Burst]) {
+  whole = pulses.filter(pulse => is_whole(pulse.time))
+  sent = replies.pulses.filter(one => whole.size == pulses.size or is_whole(one.time))
+  replies.check(replies.interference.is_empty(), "no interference")
+  replies.check(sent.size == whole.size, "{whole.size} pulses")
+  for at, pulse in whole {
+    replies.check(is_near(sent[at], pulse), "a pulse at {pulse.time}")
+  }
+}
+
+fn is_whole(time: Int) -> Bool { 0 <= time <= rows - delay - 4 }
+
+fn is_near(found: Candidate, pulse: Burst) -> Bool {
+  (found.time - pulse.time).abs() <= pulse.width
+    and (found.delay - pulse.delay).abs() <= pulse.width
+}
