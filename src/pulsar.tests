@@ -1,0 +1,87 @@
+// With `drift`, a pulsar gives one pulse for each turn and nothing else, wherever it starts or
+// stops.
+import ./detect { Detection }
+import ./feed { labeled }
+import ./plan { Plan, Request }
+import ./sky { Sky }
+
+// Stretches are 256 rows, and the trials are 0, 20, ... 320.
+fn plan_for(observed: Sky) -> Plan {
+  request = sky.request(observed.channels, List.filled_by(17, trial => 20 * trial))
+  Plan(Request { ..request, drift: true })
+}
+
+data Pulsar { delay: Int, width: Int, period: Int, height: Int }
+
+// Returns the times of its turns, from `first` until `end`.
+fn Pulsar.add_to(self, edit observed: Sky, first: Int, end: Int) -> List<Int> {
+  times = List.filled_by((end - first).ceil_div(@period), turn => first + turn * @period)
+  for time in times { observed.add_pulse(time, @delay, @width, @height) }
+  times
+}
+
+// A turn that the stream cuts off may be sent with another time and delay, or not at all.
+fn Pulsar.expect_just(self, times: [Int], found: [Detection], rows: Int) {
+  (first, last) = (times[0], times[times.size - 1])
+  latest = rows - @delay - @width
+  sent =
+    found.filter(one => (one.time >= 0 or first >= 0) and (one.time <= latest or last <= latest))
+  whole = times.filter(time => 0 <= time <= latest)
+  expect labeled(found, :interference) == []
+  expect sent.map(one => (one.time, Int(one.delay))) == whole.map(time => (time, @delay))
+}
+
+// Any pulsar that's on for at most an eighth of the time, and whose delay is at least 20 widths.
+data Drawn { width_power: u8, trial: u8, rest: u8, height: u8, is_wide_band: Bool }
+
+fn Drawn.channels(self) -> Int {
+  if @is_wide_band { 512 } else { 128 }
+}
+
+// It has a strength of 24 or more, up to one that saturates. The low ones are the hardest.
+fn Drawn.pulsar(self) -> Pulsar {
+  width = 1 << ((Int(@width_power) + 2) % 5)
+  Pulsar {
+    delay: 20 * (width + Int(@trial) % (17 - width)),
+    width,
+    period: 8 * width + Int(@rest).pow(2) * width / 4096,
+    height: 96.ceil_div((@channels() * width).isqrt())
+      + Int(@height) % 16
+      + Int(@height).pow(3) / 100_000,
+  }
+}
+
+test "a pulsar that falls silent and comes back gives just its pulses" (
+  drawn: Drawn,
+  stop: u8,
+  silence: u8,
+  seed: u8,
+) {
+  pulsar = drawn.pulsar()
+  var observed = sky.noisy(drawn.channels(), 1024, seed)
+  times = pulsar.add_to(edit observed, first: -pulsar.delay, end: stop)
+    + pulsar.add_to(edit observed, first: Int(stop) + pulsar.period + silence, end: 1024)
+  pulsar.expect_just(times, feed.candidates(plan_for(observed), observed), observed.rows())
+}
+
+test "a pulse that's clear of a pulsar keeps its strength, before it or after it" (
+  drawn: Drawn,
+  start: u8,
+  rows_on: u8,
+  is_after: Bool,
+  seed: u8,
+) {
+  pulsar = drawn.pulsar()
+  first = 180 + Int(start)
+  end = first + 256 - rows_on
+  time = if is_after { end + pulsar.delay + 2 * pulsar.width } else { first - 180 }
+  var observed = sky.noisy(drawn.channels(), max(time + 180, end + 400), seed)
+  observed.add_pulse(time, delay: 160, width: 8, height: if drawn.is_wide_band { 1 } else { 2 })
+  [alone] = feed.candidates(plan_for(observed), observed) else panic("expected one candidate")
+
+  times = pulsar.add_to(edit observed, first, end)
+  var found = feed.candidates(plan_for(observed), observed)
+  faint = found.remove(if is_after { found.size - 1 } else { 0 })
+  expect (faint.time - time).abs() <= 2 and 0.9 < faint.strength() / alone.strength() < 1.1
+  pulsar.expect_just(times, found, observed.rows())
+}
