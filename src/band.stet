@@ -5,15 +5,17 @@ import ./noise { Noise, Ordinary, scale, Survey }
 import ./plan { Plan }
 import ./totals { Totals }
 
-// With `drift`, the band's level has already told this much of each row.
+// With `drift`, this much is already known of each row.
 pub data Known {
-  calm: List<Bool>,    // false in a sudden burst or dip
-  left_in: List<Int>,  // the fraction of the level that's still in each value, scaled
+  calm: List<Bool>,     // false in a sudden burst or dip
+  left_in: List<Int>,   // the fraction of the level that's still in each value, scaled
+  swept: [List<Bool>],  // for each channel, the values in a slow pulse, or empty if none is
 }
 
 pub fn ordinary(plan: Plan, is_listed: [Bool], columns: [List<u8>], overall: Survey) -> Ordinary {
   rows = columns[0].size
-  known = Known { calm: List.filled(rows, true), left_in: List.filled(rows, 0) }
+  swept = List.filled(columns.size, List<Bool>())
+  known = Known { calm: List.filled(rows, true), left_in: List.filled(rows, 0), swept }
   ordinary_given(plan, is_listed, columns, overall, known)
 }
 
@@ -26,7 +28,7 @@ pub fn ordinary_given(
   overall: Survey,
   known: Known,
 ) -> Ordinary {
-  guess = Ordinary { calm: known.calm, bright: List.filled(columns.size, List<Bool>()) }
+  guess = Ordinary { calm: known.calm, bright: known.swept }
   first = look(plan, is_listed, columns, overall.within(columns, guess), known, seems_calm: [])
   if first == guess { return first }
   look(plan, is_listed, columns, overall.within(columns, first), known, first.calm)
@@ -52,15 +54,16 @@ fn look(
 
   unmasked = List.filled_by(plan.channels, channel => channel).filter(channel => not mask[channel])
   voters = noise.without_dead(survey.noises, unmasked)
-  is_bright = bright.find(plan, columns, survey.noises, voters)
+  is_bright = bright.find_besides(plan, columns, survey.noises, voters, known.swept)
 
   // Any high value is taken for a pulse's. But a low rise is bright in just some patches, and what
-  // those left of it could pass for calm, so they only count in rows that seemed calm last time.
+  // those left of it could pass for calm, so patches only count in rows that seemed calm last time.
   in_pulse = List.filled_by(columns.size, channel => {
     var flags = over(columns[channel], survey.noises[channel].limit(deviations: 4))
     if not is_bright[channel].is_empty() { flags.grow_to(columns[channel].size, false) }
     for row, flag in is_bright[channel] {
-      if flag and seems_calm.get(row) == true { flags[row] = true }
+      is_swept = known.swept[channel].get(row) == true
+      if flag and (is_swept or seems_calm.get(row) == true) { flags[row] = true }
     }
 
     flags

@@ -48,6 +48,34 @@ pub fn find(plan: Plan, columns: [List<u8>], noises: [Noise], voters: [Int]) -> 
   bright
 }
 
+// The same, where some values are already known to be a pulse's. They're hidden from the patches,
+// which would hang over their edges and take the highest of the noise there.
+pub fn find_besides(
+  plan: Plan,
+  columns: [List<u8>],
+  noises: [Noise],
+  voters: [Int],
+  known: [List<Bool>],
+) -> List<List<Bool>> {
+  if known.all(flags => flags.is_empty()) { return find(plan, columns, noises, voters) }
+  var hidden = copy columns
+  for channel, flags in known {
+    for row, is_known in flags {
+      if is_known { hidden[channel][row] = 0 }
+    }
+  }
+
+  var bright = find(plan, hidden, noises, voters)
+  for channel, flags in known {
+    bright[channel].grow_to(flags.size, false)
+    for row, is_known in flags {
+      if is_known { bright[channel][row] = true }
+    }
+  }
+
+  bright
+}
+
 // Into even parts that have at least `least` each, if there are that many.
 fn divided(items: [Int], least: Int) -> List<[Int]> {
   count = min(max(items.size / least, 1), items.size)
@@ -70,6 +98,28 @@ fn is_bunched(columns: [List<u8>], noises: [Noise], channels: [Int]) -> Bool {
   }
 
   F64(pairs) > by_chance + 2.5 * by_chance.sqrt()
+}
+
+// Whether high values are clearly more common in some rows than in others, as they are where a
+// pulsar turns on or off. That shows even if its pulses add so much to the noise that none is
+// bright.
+pub simd fn comes_and_goes(columns: [List<u8>], noises: [Noise], voters: [Int]) -> Bool {
+  var in_row = List.filled(columns[0].size, u8(0))
+
+  // This many channels are enough to tell, and too few for a count to wrap.
+  for channel in voters.first_items(64) {
+    most = noises[channel].limit(2)
+    for row, value in columns[channel][..in_row.size] {
+      in_row[row] +%= if value > most { 1 } else { 0 }
+    }
+  }
+
+  rows = in_row.size / 8
+  highs = List.filled_by(8, at => in_row[at * rows..][..rows].sum(count => Int(count)))
+
+  // Noise makes these squares about seven times the mean, and hardly ever five times that.
+  mean = F64(highs.sum()) / 8.0
+  highs.sum(count => (F64(count) - mean).powi(2)) > 35.0 * mean
 }
 
 // How many values are over a limit, and how many of those follow another.
@@ -202,7 +252,7 @@ simd fn points_of(column: [u8], measured: Noise) -> List<u8> {
 }
 
 // The points of each patch, by its last row in its last channel. The stretch cuts some of them off.
-simd fn scores_along(points: [List<u8>], lags: [Int], rows: Int) -> List<u8> {
+pub simd fn scores_along(points: [List<u8>], lags: [Int], rows: Int) -> List<u8> {
   var scores = List.filled(points[0].size + lags[0] + rows - 1, u8(0))
   for at, column in points {
     for first in lags[at]..lags[at] + rows {

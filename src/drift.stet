@@ -1,10 +1,12 @@
 // Measures a stretch whose level wanders. The level is read against the baselines of the unmasked
 // channels, and those are measured without the level, so this begins with a guess.
 import ./band { Known }
+import ./bright
 import ./gauge { Gauge, Voter }
 import ./level { Course }
-import ./noise { least_variance, Noise, scale, Survey }
+import ./noise { least_variance, Noise, Ordinary, scale, Survey }
 import ./plan { Plan }
+import ./swept { Swept }
 import ./trail { Surroundings }
 import ./uneven
 
@@ -86,32 +88,52 @@ fn under_mask(
     }
   }
 
-  // Bright bursts spoil the guess, and it's then worth another try with what was measured.
   guess = Gauge { voters: live.map(channel => tallies[channel].guess(channel, count)) }
   is_left_out = List.filled_by(mask.size, channel => mask[channel] or not is_live[channel])
-  var found =
-    without_level(plan, columns, is_live, is_left_out, level.follow(plan, guess, columns, around))
-
-  // So it is if some values should have had no say in the level.
-  measured = improved(guess, found.survey)
-  dimmed = without_bright(plan, measured, columns, found.bright)
-  covered = uneven.evened(plan, measured, dimmed else columns) else dimmed
-  if covered is not none or not guess.is_like(measured) {
-    course = level.follow(plan, measured, covered else columns, around)
-    found = without_level(plan, columns, is_live, is_left_out, course)
-  }
-
+  var found = Subject { plan, around, columns, is_live, is_left_out }.settle(guess)
   for channel in live {
     keep_in_range(edit found.levels, columns[channel], found.survey.noises[channel].baseline)
   }
 
-  Steadied {
-    mask,
-    is_live,
-    levels: found.levels,
-    survey: found.survey,
-    band: improved(guess, found.survey),
+  Steadied { mask, is_live, levels: found.levels, survey: found.survey, band: found.band }
+}
+
+// What stays the same, however often a stretch is measured under one mask.
+data Subject {
+  plan: read Plan,
+  around: read Surroundings,
+  columns: [List<u8>],
+  is_live: [Bool],
+  is_left_out: [Bool],
+}
+
+// The level and the baselines have to leave out the same pulses. If just the level had a pulsar in
+// it, the baselines would sink by as much, and the noise would stand out wherever the pulsar is
+// off.
+fn Subject.settle(self, first_guess: Gauge) -> Leveled {
+  var guess = first_guess, swept = Swept(@plan), covered: List<List<u8>>? = none
+  var found = @without_level(guess, @columns, swept)
+
+  // Plain noise gives none of these signs, and so is measured just once.
+  if found.may_have_pulses
+      or not guess.is_like(found.band)
+      or uneven.is_uneven(@plan, found.band, @columns) {
+    // A close train spoils all that was measured with it in, so that begins again with a new guess.
+    while swept.find_more(@plan, found.band, covered else @columns) {
+      guess = guess_without(swept, guess, @columns)
+      found = @without_level(guess, swept.covered(guess, @columns), swept)
+      covered = swept.covered(found.band, @columns)
+    }
+
+    covered = found.without_bright(@plan, covered else @columns, swept) else covered
+    covered = uneven.evened(@plan, found.band, covered else @columns) else covered
   }
+
+  // Bright bursts spoil the guess, and it's then worth another try with what was measured. So it is
+  // if some values should have had no say in the level.
+  if covered is none and guess.is_like(found.band) { return found }
+  again = @without_level(found.band, covered else @columns, swept)
+  Leveled { ..again, band: improved(guess, again.survey) }
 }
 
 // What can be told of a channel before the level is known.
@@ -140,6 +162,15 @@ fn Tally.guess(self, channel: Int, rows: Int) -> Voter {
   Voter { channel, baseline: scale * @sum / rows, variance }
 }
 
+fn guess_without(swept: Swept, band: Gauge, columns: [List<u8>]) -> Gauge {
+  voters = band.voters.map(voter => {
+    rest = swept.rest_of(voter.channel, columns[voter.channel])
+    Tally.of(rest).guess(voter.channel, rest.size)
+  })
+
+  Gauge { voters }
+}
+
 // A wide pulse adds more to the variance that was measured, and a spark to the one that was
 // guessed.
 fn improved(guess: Gauge, survey: Survey) -> Gauge {
@@ -152,47 +183,57 @@ fn improved(guess: Gauge, survey: Survey) -> Gauge {
 }
 
 // A bright pulse would add to the level, and a fainter one in the same rows would lose that much.
-// So its values take the mean of the rest of their row. It's none if that changes nothing.
-fn without_bright(
-  plan: Plan,
-  band: Gauge,
-  columns: [List<u8>],
-  bright: [List<Bool>],
-) -> List<List<u8>>? {
-  if band.voters.all(voter => bright[voter.channel].is_empty()) { return none }
+// So its values take the mean of the rest of their row, unless `columns` already has them covered.
+// It's none if that changes nothing.
+fn Leveled.without_bright(self, plan: Plan, columns: [List<u8>], swept: Swept) -> List<List<u8>>? {
+  (voters, is_bright) = (@band.voters, @ordinary.bright)
+  if voters.all(voter => is_bright[voter.channel] == swept.in_pulse[voter.channel]) { return none }
   var dimmed = copy columns
-  deviation = band.channel_noise()
+  deviation = @band.channel_noise()
   for row in 0..columns[0].size {
-    lit = band.voters.filter(voter => bright[voter.channel].get(row) == true)
-    if lit.is_empty() or 3 * lit.size >= 2 * band.voters.size { continue }
+    lit = voters.filter(voter => {
+      is_bright[voter.channel].get(row) == true and not swept.has(voter.channel, row)
+    })
 
-    unlit = band.voters.filter(voter => bright[voter.channel].get(row) != true)
+    if lit.is_empty() { continue }
+    unlit = voters.filter(voter => is_bright[voter.channel].get(row) != true)
+    if lit.size >= 2 * unlit.size { continue }
+
+    // A pulsar's other turns may be in the nearby rows.
     rest = gauge.mean_in(columns, unlit, row)
-    nearby = [row - plan.max_width, row + plan.max_width]
-      .filter(other => 0 <= other < columns[0].size)
-      .map(other => gauge.mean_in(columns, lit, other))
+    nearby = [row - plan.max_width, row + plan.max_width].filter_map(other => {
+      if not (0 <= other < columns[0].size) { return none }
+      dark = lit.filter(voter => is_bright[voter.channel].get(other) != true)
+      if 2 * dark.size < lit.size { rest } else { gauge.mean_in(columns, dark, other) }
+    })
 
     // In a rise of the whole band, they're hardly higher than the rest. And if they only looked
-    // bright because the level followed the rest down, they're no higher than in nearby rows.
-    if gauge.mean_in(columns, lit, row) > max(rest, nearby.min() else rest) + deviation {
-      gauge.put_at(edit dimmed, lit, row, rest)
+    // bright because the level followed the rest down, they're no higher than in nearby rows. It
+    // takes less in a calm row, since most of a narrow pulse's bright values are just its margins.
+    excess = gauge.mean_in(columns, lit, row) - max(rest, nearby.min() else rest)
+    if excess > if @ordinary.calm[row] { deviation / 3.0 } else { deviation } {
+      // The swept values too, since they may have been covered from these.
+      all_lit = voters.filter(voter => is_bright[voter.channel].get(row) == true)
+      gauge.put_at(edit dimmed, all_lit, row, rest)
     }
   }
 
   if dimmed == columns { none } else { dimmed }
 }
 
-data Leveled { levels: List<i32>, survey: Survey, bright: List<List<Bool>> }
+data Leveled {
+  levels: List<i32>,
+  survey: Survey,
+  ordinary: Ordinary,  // what that was measured on
+  band: Gauge,         // with the noise that was measured
+  may_have_pulses: Bool,
+}
 
-// Noise is measured on bytes, so it's the level's whole units that are taken out for that. The
-// fractions that are left in are then allowed for.
-fn without_level(
-  plan: Plan,
-  columns: [List<u8>],
-  is_live: [Bool],
-  is_left_out: [Bool],
-  course: Course,
-) -> Leveled {
+// The level is read from `covered`. Noise is measured on bytes, so it's the level's whole units
+// that are taken out for that. The fractions that are left in are then allowed for.
+fn Subject.without_level(self, guess: Gauge, covered: [List<u8>], swept: Swept) -> Leveled {
+  Subject { plan, around, columns, is_live, is_left_out } = self
+  course = level.follow(plan, guess, covered, around)
   levels = course.levels()
   middle = levels.sum() / levels.size
   units = levels.map(height => i16((height - middle + scale / 2).floor_div(scale)))
@@ -202,7 +243,7 @@ fn without_level(
 
   left_in = List.filled_by(levels.size, row => levels[row] - scale * Int(units[row]))
   overall = noise.survey(steady)
-  known = Known { calm: course.calm_rows(), left_in }
+  known = Known { calm: course.calm_rows(), left_in, swept: swept.in_pulse }
   ordinary = band.ordinary_given(plan, is_left_out, steady, overall, known)
   var survey = overall.within(steady, ordinary)
   var count = 0, total = 0, squares = 0
@@ -231,7 +272,9 @@ fn without_level(
     taken[row] = i32(height - mean - extra)
   }
 
-  Leveled { levels: taken, survey, bright: ordinary.bright }
+  may_have_pulses = ordinary.bright.any(flags => not flags.is_empty())
+    or bright.comes_and_goes(steady, survey.noises, guess.voters.map(voter => voter.channel))
+  Leveled { levels: taken, band: improved(guess, survey), survey, ordinary, may_have_pulses }
 }
 
 // What a channel would have held in a steady band, where it would have clipped too.

@@ -112,11 +112,17 @@ pub fn mean_in(columns: [List<u8>], voters: [Voter], row: Int) -> F64 {
     / F64(voters.size)
 }
 
-// Puts some voters at a level in one row. Fractions are carried over, or they'd add up.
+// Puts some voters at a level in one row.
 pub fn put_at(edit columns: [List<u8>], voters: [Voter], row: Int, level: F64) {
+  put_each_at(edit columns, voters, row, _ => level)
+}
+
+// The same, with a level for each position among them. Fractions are carried over, or they'd add
+// up.
+pub fn put_each_at(edit columns: [List<u8>], voters: [Voter], row: Int, level: fn(Int) -> F64) {
   var owed = 0.0
-  for voter in voters {
-    wanted = (F64(voter.baseline) + level) / F64(scale) + owed
+  for at, voter in voters {
+    wanted = (F64(voter.baseline) + level(at)) / F64(scale) + owed
     owed = wanted - wanted.round()
     columns[voter.channel][row] = u8(wanted.round().to_int_clamped(0, 255))
   }

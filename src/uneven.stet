@@ -41,6 +41,11 @@ pub fn evened(plan: Plan, band: Gauge, columns: [List<u8>]) -> List<List<u8>>? {
   covered
 }
 
+// Whether the sections differ in any rows, for a burst or for a pulse.
+pub fn is_uneven(plan: Plan, band: Gauge, columns: [List<u8>]) -> Bool {
+  most_uneven(plan, sections_of(band, columns), []) is not none
+}
+
 // Some voters, and the total of their heights in the rows before each.
 data Part { voters: List<Voter>, total_before: List<Int> }
 

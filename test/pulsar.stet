@@ -17,7 +17,7 @@ fn main() {
 
     for options in [Options { settings: `,"drift":true` }, Options {}] {
       for pulses in pulsars() {
-        check_just(with_all(quiet, pulses).search(port, options), pulses)
+        check_just(with_all(copy quiet, pulses).search(port, options), pulses)
       }
 
       check_faint_pulses(port, quiet, options)
@@ -50,7 +50,7 @@ fn check_faint_pulses(port: net.Port, quiet: Scene, options: Options) {
   for (faint, first, at) in [(before, 1500, 0), (after, 1300, 30)] {
     var pulses = turns(first, count: 30, period: 33)
     pulses.insert(at, faint)
-    replies = with_all(quiet, pulses).search(port, options)
+    replies = with_all(copy quiet, pulses).search(port, options)
     check_just(replies, pulses)
 
     alone = quiet.plus(faint).search(port, options).pulses[0].strength
