@@ -85,3 +85,16 @@ test "a pulse that's clear of a pulsar keeps its strength, before it or after it
   expect (faint.time - time).abs() <= 2 and 0.9 < faint.strength() / alone.strength() < 1.1
   pulsar.expect_just(times, found, observed.rows())
 }
+
+// A sweep of 256 rows is twice as strong as any one pulse of such a train.
+fn expect_fine_train(pulsar: Pulsar, first: Int, end: Int, seed: Int) {
+  var observed = sky.noisy(256, 2304, seed)
+  times = pulsar.add_to(edit observed, first, end)
+  plan = Plan(Request { ..sky.request(256, [pulsar.delay]), max_width: 64, drift: true })
+  pulsar.expect_just(times, feed.candidates(plan, observed), observed.rows())
+}
+
+test "a close train of one-row pulses isn't interference where the stream's start cuts it off" {
+  pulsar = Pulsar { delay: 760, width: 1, period: 8, height: 7 }
+  expect_fine_train(pulsar, first: -760, end: 1200, seed: 1)
+}
