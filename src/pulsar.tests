@@ -98,3 +98,25 @@ test "a close train of one-row pulses isn't interference where the stream's star
   pulsar = Pulsar { delay: 760, width: 1, period: 8, height: 7 }
   expect_fine_train(pulsar, first: -760, end: 1200, seed: 1)
 }
+
+test "nor is any such train, wherever it starts and stops, with a delay of about a stretch" (
+  longer: u8,
+  rest: u8,
+  height: u8,
+  start: u8,
+  stop: u8,
+) {
+  pulsar = Pulsar {
+    delay: 760 + 2 * Int(longer),
+    width: 1,
+    period: 8 + rest % 3,
+    height: 7 + height / 8,
+  }
+
+  expect_fine_train(
+    pulsar,
+    first: 4 * Int(start) - pulsar.delay,
+    end: 2304 - 4 * Int(stop),
+    seed: height,
+  )
+}
