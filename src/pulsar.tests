@@ -95,8 +95,8 @@ fn expect_fine_train(pulsar: Pulsar, first: Int, end: Int, seed: Int) {
 }
 
 test "a close train of one-row pulses isn't interference where the stream's start cuts it off" {
-  pulsar = Pulsar { delay: 760, width: 1, period: 8, height: 7 }
-  expect_fine_train(pulsar, first: -760, end: 1200, seed: 1)
+  (delay, height, end, seed) = each((760, 7, 1200, 1), (1040, 27, 2304, 160))
+  expect_fine_train(Pulsar { delay, width: 1, period: 8, height }, first: -delay, end, seed)
 }
 
 test "nor is any such train, wherever it starts and stops, with a delay of about a stretch" (
@@ -119,4 +119,15 @@ test "nor is any such train, wherever it starts and stops, with a delay of about
     end: 2304 - 4 * Int(stop),
     seed: height,
   )
+}
+
+test "a burst that such a train crosses is still sent as interference" {
+  var observed = sky.noisy(256, 1024, 1)
+  pulsar = Pulsar { delay: 400, width: 1, period: 8, height: 16 }
+  times = pulsar.add_to(edit observed, first: 100, end: 600)
+  observed.add_pulse(time: 500, delay: 0, width: 100, height: each(2, 5, 20))
+  plan = Plan(Request { ..sky.request(256, [400]), max_width: 64, drift: true })
+  found = feed.candidates(plan, observed)
+  expect labeled(found, :pulse).map(one => one.time) == times
+  expect labeled(found, :interference) is [burst] and 500 <= burst.time + burst.width / 2 < 600
 }

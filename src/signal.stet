@@ -211,11 +211,12 @@ pub spec fn meets(plan: Plan, other: Detection, sweep: Detection) -> Bool {
 }
 
 // Whether a sweep is a pulse that's at most an eighth as wide as another, and at least twice as
-// high. The other may then be a train of such pulses.
-pub spec fn is_sharper(sweep: Detection, wide: Detection) -> Bool {
+// high. The other may then be a train of such pulses. With `drift`, the height of one that the
+// stream's start cuts off is that of the values that it has.
+pub spec fn is_sharper(plan: Plan, sweep: Detection, wide: Detection) -> Bool {
   not is_interference(sweep)
     and 8 * sweep.width <= wide.width
-    and sweep.sum * wide.width >= 2 * wide.sum * sweep.width
+    and if plan.drift and sweep.time < 0 { sweep.sum * wide.variance >= 2 * wide.sum * sweep.variance } else { sweep.sum * wide.width >= 2 * wide.sum * sweep.width }
 }
 
 // A wide sweep that was found to be a train, and the pulses in its rows. Each has the sum that was
@@ -223,16 +224,19 @@ pub spec fn is_sharper(sweep: Detection, wide: Detection) -> Bool {
 pub data Train { wide: Detection, pulses: List<Detection> }
 
 // Whether they're separate, sharper pulses, and three or more of them make up half of its sum.
+// With `drift`, any share will do if the first is at most a 32nd as wide, and either there are eight
+// or the stream's start cuts it off.
 pub spec fn is_train(plan: Plan, train: Train) -> Bool {
   opaque
 
   Train { wide, pulses } = train
   shares = pulses.map(pulse => share_along(plan, pulse, wide)).filter(share => share > 0)
   shares.size >= 3
-    and 2 * shares.sum() >= wide.sum
+    and (2 * shares.sum() >= wide.sum
+      or (plan.drift and pulses.first() is some(first) and 32 * first.width <= wide.width and (shares.size >= 8 or first.time < 0)))
     and are_separate(plan, pulses)
     and every pulse in pulses {
-      is_sharper(pulse, wide) and pulse.time < end_of(wide) and wide.time < end_of(pulse)
+      is_sharper(plan, pulse, wide) and pulse.time < end_of(wide) and wide.time < end_of(pulse)
     }
 }
 
@@ -267,9 +271,9 @@ pub spec fn shared_values(plan: Plan, a: Detection, b: Detection, channels: Int)
 
 // The stronger goes first, unless the weaker is a sharper pulse of a train. That train is the
 // stronger sweep itself, or one that's at least as strong.
-pub spec fn goes_before(trains: [Train], sweep: Detection, other: Detection) -> Bool {
+pub spec fn goes_before(plan: Plan, trains: [Train], sweep: Detection, other: Detection) -> Bool {
   sweep.outranks(other)
-    and not (is_sharper(other, sweep)
+    and not (is_sharper(plan, other, sweep)
       and any train in trains { train.pulses.has(other) and not sweep.outranks(train.wide) })
 }
 
@@ -281,6 +285,6 @@ pub spec fn is_unrivaled(
   sweep: Detection,
 ) -> Bool {
   every other in others {
-    if other != sweep and meets(plan, other, sweep) { goes_before(trains, sweep, other) }
+    if other != sweep and meets(plan, other, sweep) { goes_before(plan, trains, sweep, other) }
   }
 }

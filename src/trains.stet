@@ -20,7 +20,7 @@ fn pulse_within(
     label(pulse.detection) == :pulse
       and is_survivor(plan, unclaimed, pulse, waiting, since)
       and may_go_ahead(plan, unclaimed, pulse.detection, waiting, since)
-      and signal.is_sharper(pulse.detection, wide)
+      and signal.is_sharper(plan, pulse.detection, wide)
   }
 
   claim if result is some(Forerunner { pulse, train }) {
@@ -31,11 +31,17 @@ fn pulse_within(
   }
 
   if wide.time < since or wide.width < 8 { return none }
-  near = waiting.filter(one => gap(wide, one.detection) < 0 and is_sharper(one.detection, wide))
-  sharp = survivors(plan, unclaimed, near, since).filter(one => is_sharper(one.detection, wide))
+  near = waiting.filter(one => gap(wide, one.detection) < 0 and is_sharper(plan, one.detection, wide))
+  sharp = survivors(plan, unclaimed, near, since).filter(one => is_sharper(plan, one.detection, wide))
   train = in_succession(plan, sharp)
   shares = train.map(pulse => share_of(plan, pulse.detection, wide)).filter(share => share > 0)
-  if shares.size < least_train or 2 * shares.sum() < wide.sum { return none }
+  if shares.size < least_train { return none }
+
+  // The shares fall short where the stream cuts a train off, or its last pulses haven't arrived. A
+  // close train of very narrow pulses is then lost to sweeps that are stronger than any of them.
+  strongest = train[0].detection
+  is_fine = plan.drift and 32 * strongest.width <= wide.width and (shares.size >= 8 or strongest.time < 0)
+  if 2 * shares.sum() < wide.sum and not is_fine { return none }
 
   spec noted = Train { wide, pulses: detections_of(train) }
   prove every one in train {
@@ -59,13 +65,15 @@ fn pulse_within(
   none
 }
 
-// Whether a piece is a pulse that's far narrower than another, and at least twice as high.
-fn is_sharper(piece: Detection, wide: Detection) -> Bool {
-  claim result == signal.is_sharper(piece, wide)
+// Whether a piece is a pulse that's far narrower than another, and at least twice as high. With
+// `drift`, one that the stream's start cuts off is judged by its variance, which counts just the
+// values that it has.
+fn is_sharper(plan: Plan, piece: Detection, wide: Detection) -> Bool {
+  claim result == signal.is_sharper(plan, piece, wide)
 
   8 * piece.width <= wide.width
     and label(piece) == :pulse
-    and piece.sum * wide.width >= 2 * wide.sum * piece.width
+    and if plan.drift and piece.time < 0 { i128(piece.sum) * i128(wide.variance) >= 2 * i128(wide.sum) * i128(piece.variance) } else { piece.sum * wide.width >= 2 * wide.sum * piece.width }
 }
 
 // From the strongest down, keeps each piece that neither crosses a kept one nor runs alongside it.
@@ -122,11 +130,11 @@ fn is_in_the_way(plan: Plan, rival: Detection, pulse: Detection) -> Bool {
   claim if label(pulse) == :pulse
       and meets(plan, pulse, rival)
       and rival.outranks(pulse)
-      and not signal.is_sharper(pulse, rival) {
+      and not signal.is_sharper(plan, pulse, rival) {
     result
   }
 
-  not is_sharper(pulse, rival)
+  not is_sharper(plan, pulse, rival)
     and rival.outranks(pulse)
     and (are_alongside(plan, pulse, rival) or overlap(plan, pulse, margin(pulse), rival) > 0)
 }

@@ -56,7 +56,7 @@ spec fn may_go_ahead(
     if piece.detection.time < since or is_left_of(plan, unclaimed, piece, piece) {
       not (meets(plan, pulse, piece.detection)
         and piece.detection.outranks(pulse)
-        and not signal.is_sharper(pulse, piece.detection))
+        and not signal.is_sharper(plan, pulse, piece.detection))
     }
   }
 }
@@ -112,7 +112,7 @@ spec fn had_its_turn(plan: Plan, trains: [Train], accepted: [Detection], sweep: 
 
   any at, other in accepted {
     meets(plan, other, sweep)
-      and not signal.goes_before(trains, sweep, other)
+      and not signal.goes_before(plan, trains, sweep, other)
       and is_unmet(plan, accepted[..at], sweep)
   }
 }
