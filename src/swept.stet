@@ -52,11 +52,8 @@ pub fn Swept.find_more(edit self, plan: Plan, band: Gauge, covered: [List<u8>]) 
   readings = band.readings(covered)
   points = band.voters.map(voter => points_of(covered[voter.channel], voter, readings))
   trials = @delays
-    .map(delay => {
-      pulses = Profile(plan, band, points, delay).pulses(plan, first_strength)
-      Trial { delay, pulses: pulses.filter(pulse => pulse.is_strong(plan)) }
-    })
-    .filter(trial => trial.matters(plan))
+    .map(delay => Trial.of(plan, Profile(plan, band, points, delay)))
+    .filter(trial => not trial.pulses.is_empty())
   best = trials.max_by(trial => trial.pulses.sum(pulse => pulse.strength.powi(2))) else return false
 
   pulses = if best.is_train() {
@@ -150,6 +147,11 @@ fn Pulse.is_strong(self, plan: Plan) -> Bool {
   is_high or @strength >= 2.0 * plan.threshold
 }
 
+// That takes 9 deviations over `max_width` rows, and about half of a pulse counts toward them.
+fn Pulse.makes_uneven(self, plan: Plan) -> Bool {
+  @strength * (F64(@rows.count()) / F64(plan.max_width)).sqrt() > 18.0
+}
+
 // Its true width is seldom a power of two, and its delay may be between two trials.
 fn Pulse.with_margins(self) -> Rows {
   margin = @rows.count().ceil_div(4)
@@ -158,14 +160,17 @@ fn Pulse.with_margins(self) -> Rows {
 
 data Trial { delay: Delay, pulses: List<Pulse> }
 
-fn Trial.is_train(self) -> Bool { @pulses.size >= 3 }
+// One or two pulses hardly move the level or the baselines, unless each would make the band uneven.
+// So the others are left as they'd be if nothing had set this search off.
+fn Trial.of(plan: Plan, profile: Profile) -> Trial {
+  pulses = profile.pulses(plan, first_strength).filter(pulse => pulse.is_strong(plan))
+  var trial = Trial { delay: profile.delay, pulses }
+  if not trial.is_train() { trial.pulses.retain(pulse => pulse.makes_uneven(plan)) }
 
-// One or two pulses hardly move the level or the baselines, unless they'd make the band uneven. So
-// they're treated the same, whether or not something else has set this search off.
-fn Trial.matters(self, plan: Plan) -> Bool {
-  total = @pulses.sum(pulse => pulse.strength * F64(pulse.rows.count()).sqrt())
-  @is_train() or total > 20.0 * F64(plan.max_width).sqrt()
+  trial
 }
+
+fn Trial.is_train(self) -> Bool { @pulses.size >= 3 }
 
 // For each row of a trial's sums, how many of its values are in the stretch, and their strength.
 data Profile { delay: Delay, counts: List<i32>, strengths: List<F32> }
