@@ -106,8 +106,9 @@ fn is_bunched(columns: [List<u8>], noises: [Noise], channels: [Int]) -> Bool {
 pub simd fn comes_and_goes(columns: [List<u8>], noises: [Noise], voters: [Int]) -> Bool {
   var in_row = List.filled(columns[0].size, u8(0))
 
-  // This many channels are enough to tell, and too few for a count to wrap.
-  for channel in voters.first_items(64) {
+  // This many channels from all over the band are enough to tell, and too few for a count to wrap.
+  for at in 0..voters.size by voters.size.ceil_div(128) {
+    channel = voters[at]
     most = noises[channel].limit(2)
     for row, value in columns[channel][..in_row.size] {
       in_row[row] +%= if value > most { 1 } else { 0 }

@@ -131,3 +131,13 @@ test "a burst that such a train crosses is still sent as interference" {
   expect labeled(found, :pulse).map(one => one.time) == times
   expect labeled(found, :interference) is [burst] and 500 <= burst.time + burst.width / 2 < 600
 }
+
+test "a pulsar that's only left in the bottom of the band isn't taken for its noise" {
+  var observed = sky.noisy(128, 836, 0)
+  observed.add_pulse(time: 598, delay: 160, width: 8, height: 2)
+  [alone] = feed.candidates(plan_for(observed), observed) else panic("expected one candidate")
+
+  _ = Pulsar { delay: 160, width: 1, period: 8, height: 19 }.add_to(edit observed, 180, end: 436)
+  expect feed.candidates(plan_for(observed), observed).last() is some(faint)
+    and 0.9 < faint.strength() / alone.strength() < 1.1
+}

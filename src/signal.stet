@@ -216,7 +216,11 @@ pub spec fn meets(plan: Plan, other: Detection, sweep: Detection) -> Bool {
 pub spec fn is_sharper(plan: Plan, sweep: Detection, wide: Detection) -> Bool {
   not is_interference(sweep)
     and 8 * sweep.width <= wide.width
-    and if plan.drift and sweep.time < 0 { sweep.sum * wide.variance >= 2 * wide.sum * sweep.variance } else { sweep.sum * wide.width >= 2 * wide.sum * sweep.width }
+    and if plan.drift and sweep.time < 0 {
+      sweep.sum * wide.variance >= 2 * wide.sum * sweep.variance
+    } else {
+      sweep.sum * wide.width >= 2 * wide.sum * sweep.width
+    }
 }
 
 // A wide sweep that was found to be a train, and the pulses in its rows. Each has the sum that was
@@ -224,8 +228,8 @@ pub spec fn is_sharper(plan: Plan, sweep: Detection, wide: Detection) -> Bool {
 pub data Train { wide: Detection, pulses: List<Detection> }
 
 // Whether they're separate, sharper pulses, and three or more of them make up half of its sum.
-// With `drift`, any share will do if the first is at most a 32nd as wide, and either there are eight
-// or the stream's start cuts it off.
+// With `drift`, any share will do if the first is at most a 32nd as wide, and either there are
+// eight or the stream's start cuts it off.
 pub spec fn is_train(plan: Plan, train: Train) -> Bool {
   opaque
 
@@ -233,7 +237,10 @@ pub spec fn is_train(plan: Plan, train: Train) -> Bool {
   shares = pulses.map(pulse => share_along(plan, pulse, wide)).filter(share => share > 0)
   shares.size >= 3
     and (2 * shares.sum() >= wide.sum
-      or (plan.drift and pulses.first() is some(first) and 32 * first.width <= wide.width and (shares.size >= 8 or first.time < 0)))
+      or (plan.drift
+        and pulses.first() is some(first)
+        and 32 * first.width <= wide.width
+        and (shares.size >= 8 or first.time < 0)))
     and are_separate(plan, pulses)
     and every pulse in pulses {
       is_sharper(plan, pulse, wide) and pulse.time < end_of(wide) and wide.time < end_of(pulse)

@@ -31,8 +31,10 @@ fn pulse_within(
   }
 
   if wide.time < since or wide.width < 8 { return none }
-  near = waiting.filter(one => gap(wide, one.detection) < 0 and is_sharper(plan, one.detection, wide))
-  sharp = survivors(plan, unclaimed, near, since).filter(one => is_sharper(plan, one.detection, wide))
+  near =
+    waiting.filter(one => gap(wide, one.detection) < 0 and is_sharper(plan, one.detection, wide))
+  sharp =
+    survivors(plan, unclaimed, near, since).filter(one => is_sharper(plan, one.detection, wide))
   train = in_succession(plan, sharp)
   shares = train.map(pulse => share_of(plan, pulse.detection, wide)).filter(share => share > 0)
   if shares.size < least_train { return none }
@@ -40,7 +42,8 @@ fn pulse_within(
   // The shares fall short where the stream cuts a train off, or its last pulses haven't arrived. A
   // close train of very narrow pulses is then lost to sweeps that are stronger than any of them.
   strongest = train[0].detection
-  is_fine = plan.drift and 32 * strongest.width <= wide.width and (shares.size >= 8 or strongest.time < 0)
+  is_fine =
+    plan.drift and 32 * strongest.width <= wide.width and (shares.size >= 8 or strongest.time < 0)
   if 2 * shares.sum() < wide.sum and not is_fine { return none }
 
   spec noted = Train { wide, pulses: detections_of(train) }
@@ -73,7 +76,11 @@ fn is_sharper(plan: Plan, piece: Detection, wide: Detection) -> Bool {
 
   8 * piece.width <= wide.width
     and label(piece) == :pulse
-    and if plan.drift and piece.time < 0 { i128(piece.sum) * i128(wide.variance) >= 2 * i128(wide.sum) * i128(piece.variance) } else { piece.sum * wide.width >= 2 * wide.sum * piece.width }
+    and if plan.drift and piece.time < 0 {
+      i128(piece.sum) * i128(wide.variance) >= 2 * i128(wide.sum) * i128(piece.variance)
+    } else {
+      piece.sum * wide.width >= 2 * wide.sum * piece.width
+    }
 }
 
 // From the strongest down, keeps each piece that neither crosses a kept one nor runs alongside it.
