@@ -177,6 +177,13 @@ test "with drift, the channels that didn't lose their packets aren't taken for a
   expect feed.candidates(plan, observed).map(one => one.time) == [256]
 }
 
+test "nor is a faint pulse beside such a dip" {
+  plan = Plan(Request { ..request(drift: true), noisy_factor: 1000.0 })
+  var observed = with_pulse(1)
+  observed.add_in(first: 0, count: 18, first_free_row, delay: 0, width: 62, height: -136)
+  expect 0.9 < share_kept(plan, 1, feed.candidates(plan, observed)) < 1.1
+}
+
 test "calm rows aren't taken for dips, where bursts make a pulse's rows the median" {
   plan = Plan(request(drift: false))
   var observed = with_pulse(116)

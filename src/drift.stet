@@ -4,7 +4,7 @@ import ./band { Known }
 import ./bright
 import ./gauge { Gauge, Voter }
 import ./level { Course }
-import ./noise { least_variance, Noise, Ordinary, scale, Survey }
+import ./noise { least_variance, Noise, scale, Survey }
 import ./plan { Plan }
 import ./swept { Swept }
 import ./trail { Surroundings }
@@ -186,7 +186,7 @@ fn improved(guess: Gauge, survey: Survey) -> Gauge {
 // So its values take the mean of the rest of their row, unless `columns` already has them covered.
 // It's none if that changes nothing.
 fn Leveled.without_bright(self, plan: Plan, columns: [List<u8>], swept: Swept) -> List<List<u8>>? {
-  (voters, is_bright) = (@band.voters, @ordinary.bright)
+  (voters, is_bright) = (@band.voters, @bright)
   if voters.all(voter => is_bright[voter.channel] == swept.in_pulse[voter.channel]) { return none }
   var dimmed = copy columns
   deviation = @band.channel_noise()
@@ -199,19 +199,18 @@ fn Leveled.without_bright(self, plan: Plan, columns: [List<u8>], swept: Swept) -
     unlit = voters.filter(voter => is_bright[voter.channel].get(row) != true)
     if lit.size >= 2 * unlit.size { continue }
 
-    // A pulsar's other turns may be in the nearby rows.
+    // A pulsar's other turns may be in the nearby rows, so this goes on past any that are bright.
     rest = gauge.mean_in(columns, unlit, row)
-    nearby = [row - plan.max_width, row + plan.max_width].filter_map(other => {
+    nearby = [-1, 1].filter_map(step => {
+      var other = row + step * plan.max_width
+      while is_bright[lit[lit.size / 2].channel].get(other) == true { other += step }
       if not (0 <= other < columns[0].size) { return none }
-      dark = lit.filter(voter => is_bright[voter.channel].get(other) != true)
-      if 2 * dark.size < lit.size { rest } else { gauge.mean_in(columns, dark, other) }
+      gauge.mean_in(columns, lit.filter(voter => not is_bright[voter.channel][other]), other)
     })
 
     // In a rise of the whole band, they're hardly higher than the rest. And if they only looked
-    // bright because the level followed the rest down, they're no higher than in nearby rows. It
-    // takes less in a calm row, since most of a narrow pulse's bright values are just its margins.
-    excess = gauge.mean_in(columns, lit, row) - max(rest, nearby.min() else rest)
-    if excess > if @ordinary.calm[row] { deviation / 3.0 } else { deviation } {
+    // bright because the level followed the rest down, they're no higher than in nearby rows.
+    if gauge.mean_in(columns, lit, row) > max(rest, nearby.min() else rest) + deviation {
       // The swept values too, since they may have been covered from these.
       all_lit = voters.filter(voter => is_bright[voter.channel].get(row) == true)
       gauge.put_at(edit dimmed, all_lit, row, rest)
@@ -224,8 +223,8 @@ fn Leveled.without_bright(self, plan: Plan, columns: [List<u8>], swept: Swept) -
 data Leveled {
   levels: List<i32>,
   survey: Survey,
-  ordinary: Ordinary,  // what that was measured on
-  band: Gauge,         // with the noise that was measured
+  bright: List<List<Bool>>,
+  band: Gauge,  // with the noise that was measured
   may_have_pulses: Bool,
 }
 
@@ -274,7 +273,13 @@ fn Subject.without_level(self, guess: Gauge, covered: [List<u8>], swept: Swept) 
 
   may_have_pulses = ordinary.bright.any(flags => not flags.is_empty())
     or bright.comes_and_goes(steady, survey.noises, guess.voters.map(voter => voter.channel))
-  Leveled { levels: taken, band: improved(guess, survey), survey, ordinary, may_have_pulses }
+  Leveled {
+    levels: taken,
+    band: improved(guess, survey),
+    survey,
+    bright: ordinary.bright,
+    may_have_pulses,
+  }
 }
 
 // What a channel would have held in a steady band, where it would have clipped too.
