@@ -14,8 +14,8 @@ There's no sign-in, so listen only where your own clients can reach it. In anoth
     ready trials=51 stretch=1024
     mask from=0 channels=20
     searched before=266
-    pulse time=900 width=4 delay=300 strength=18.73 sum=176053
-    interference time=1050 width=2 delay=0 strength=144.47 sum=957430
+    pulse time=900 width=4 delay=300 strength=18.73 sum=176043
+    interference time=1050 width=2 delay=0 strength=144.48 sum=957444
     searched before=1290
     searched before=2314
     done rows=4000
@@ -145,7 +145,14 @@ brighter one keeps more.
 
 What counts is how much of the live band a pulse lights at once. So at 20 widths it keeps about 0.89
 if half of the band is masked, or in a band from 1600 to 400 MHz, and a wide one can keep as little
-in under 8 channels. In a close train, each pulse loses the share of the time that they're on.
+in under 8 channels.
+
+**A pulsar may turn on and off anywhere.** You get one `pulse` for each turn and nothing else, and a
+pulse that's clear of its rows keeps its strength, to within a tenth. That's for any brightness, if
+its pulses are within `max_width`, are on for at most an eighth of the time, and have a delay of at
+least 20 widths. Its turns are left out of the level and the noise, for up to four pulsars in a
+stretch. Those under about twice the threshold stay in, and each loses the share of the time that
+they're on.
 
 **If the level moves faster,** twice the limit usually does no harm. Beyond that, its rises are sent
 as `interference`, the pulses in them are lost, and a few false ones can appear.
@@ -162,7 +169,11 @@ With `drift`, these also go wrong now and then:
 - While the level moves at its fastest, the gap between two close dips can be sent as interference.
   That was about 4 in 100 scenes of several rises and dips.
 - A wide pulse whose delay is under about 5 widths can come out a third stronger or weaker, if a
-  burst shares its stretch. That was about 2 in 100 such scenes.
+  burst shares its stretch. That was about 2 in 100 such scenes. Beside a pulsar, one of 5 widths
+  was once a seventh too strong.
+- In 64 channels or fewer, a faint pulsar whose pulses are one row wide, and that's on all through a
+  stretch, can be taken for noise. Its turns then lose up to half of their strength, and may be
+  missed.
 
 ## How it searches
 - **cutter.stet** cuts the stream into stretches, so nothing after it sees the client's blocks.
@@ -176,7 +187,8 @@ With `drift`, these also go wrong now and then:
 - With `drift`, **drift.stet** does that measuring without the band's level. **gauge.stet** reads
   the level in each row, **trace.stet** smooths it and finds its jumps, and **level.stet** tells the
   bursts among those from the steps. **uneven.stet** keeps a burst in just part of the band out of
-  those readings.
+  those readings, and **swept.stet** finds a pulsar's turns, to keep them out of both the readings
+  and the noise.
 - **sums.stet** adds the channels along each sweep, with the shifts from **plan.stet**.
 - **detect.stet** tries each width, and **group.stet** turns its detections into candidates,
   once **shadows.stet** has removed those that only cross a stronger one.
@@ -229,6 +241,15 @@ trains of faint sparks.
 **A stronger pulse takes a margin of its width, plus a row, on each side.** So it can cost a faint
 pulse that crosses it. And if only a few channels of a spark are left beside a bright pulse, they
 can be called a pulse, as any narrow burst can.
+
+**A close train needs a trial at its own delay.** Between two trials its pulses come out wider. So
+those of one row in every eight can run alongside each other, and be merged or now and then sent as
+interference. Without `drift`, such a train can also be sent as interference if its delay is over
+about half of a stretch.
+
+**A pulse that crosses a deep dip is charged for it.** If it's lost that way, what's left of it on
+each side can be sent as interference or with a wrong delay. With `drift`, that was about 8 in 100
+scenes of a pulse or a pulsar across lost packets or a dip.
 
 **A pulse adds to the noise that it's measured against,** unless it's bright enough to be left out.
 One that's as wide as `max_width` loses about a sixteenth of its strength that way. Beside bursts
@@ -294,6 +315,9 @@ A detection is a **strongest trial** if all of these hold:
   and at least twice as high, from a train that's at least as strong as itself. It's proved that a
   sweep is only taken for a *train* if three or more separate, sharper pulses make up half its sum,
   and each reaches the threshold. So one or two sharper pulses on their own don't count.
+  With `drift`, any share of its sum will do if one of them is at most a 32nd as wide, and either
+  there are eight or that one begins before the stream. And the height of a pulse that begins before
+  the stream is then its sum over its variance, which counts just the values that it has.
 - It has no delay, or it ends in a stretch that isn't reported as `crowded`.
 
 ### Where the proofs stop
@@ -330,6 +354,8 @@ The tests cover some scenes of each kind. REVIEWS.md has others in which the ser
   of the band, and gives no false pulses, that masked and dead channels have no say in the level,
   and that dead ones stay silent. The figures in "A level that wanders", and the speeds, were
   measured by hand.
+- That with `drift`, a pulsar that turns on or off gives just its pulses, and costs nothing to a
+  pulse that's clear of it.
 - That a real pulse gives one candidate with its true time, width and delay, also beside other
   pulses, in a close train or across interference, and that normal noise gives none.
 - That a stretch is only `crowded` when it's over a limit, and when `searched` is sent.
