@@ -201,9 +201,11 @@ With `drift`, these also go wrong now and then:
 
 On four cores, 1024 channels and 1000 trials run at about 19,000 rows a second, and 4096 channels at
 about 4,300. Heavy interference, or a bright pulse in every stretch, makes that several times
-slower. With `drift`, plain noise runs at least three quarters as fast with ten trials or more, and
-nine tenths with hundreds. With just two it's about two thirds, and was once two fifths. The largest
-search takes under 512 MB, and the server accepts one connection for about each GB of memory.
+slower. With `drift`, such a stretch is also searched for pulsars on one core, which takes up to a
+third longer with 1000 trials, and up to three times as long with 4096. Plain noise runs at least
+three quarters as fast with `drift` as without, with ten trials or more, and nine tenths with
+hundreds. With just two it's about two thirds, and was once two fifths. The largest search takes
+under 512 MB, and the server accepts one connection for about each GB of memory.
 
 ## What it gets wrong
 **A local burst in a small part of the band is usually called a pulse, and at almost any delay.**
@@ -244,8 +246,9 @@ can be called a pulse, as any narrow burst can.
 
 **A close train needs a trial at its own delay.** Between two trials its pulses come out wider. So
 those of one row in every eight can run alongside each other, and be merged or now and then sent as
-interference. Without `drift`, such a train can also be sent as interference if its delay is over
-about half of a stretch.
+interference. With `drift`, in 64 channels, a faint one once gave a line in the noise before it.
+Without `drift`, such a train can also be sent as interference if its delay is over about half of a
+stretch.
 
 **A pulse that crosses a deep dip is charged for it.** If it's lost that way, what's left of it on
 each side can be sent as interference or with a wrong delay. With `drift`, that was about 8 in 100

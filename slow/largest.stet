@@ -1,4 +1,4 @@
-// Searches with the most trials and the most memory together. It takes about 2 minutes with an
+// Searches with the most trials and the most memory together. It takes about 6 minutes with an
 // optimized server. Set PROGRAM to that server's path, and PORT to a free port.
 import /test/client { Case }
 
