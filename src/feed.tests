@@ -60,3 +60,12 @@ pub fn candidates(plan: Plan, observed: Sky) -> List<Detection> {
 pub fn labeled(found: [Detection], label: group.Label) -> List<Detection> {
   found.filter(one => group.label(one) == label)
 }
+
+// Stretches are 256 rows, and the trials are 0, 10, ... 300.
+pub fn wide_plan(channels: Int) -> Plan { sky.plan_for(channels, List.filled_by(31, i => 10 * i)) }
+
+// Each candidate's time, delay and width, under that plan.
+pub fn shapes(observed: Sky) -> List<(Int, Int, Int)> {
+  candidates(wide_plan(observed.channels), observed)
+    .map(found => { (Int(found.time), Int(found.delay), Int(found.width)) })
+}
