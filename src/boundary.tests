@@ -1,6 +1,6 @@
 // A pulse is found whole wherever it falls among the stretches, and at the stream's ends.
+import /test/sky
 import ./feed { candidates, events_of, shapes }
-import ./sky
 
 test "a pulse gives one candidate wherever it falls" (time: u16, trial: u8, seed: u8) {
   delay = 10 * (Int(trial) % 31)
@@ -56,7 +56,7 @@ test "a sweep that the stream's end cuts off is as strong wherever in a stretch 
   strengths = [512, 513, 540, 700].map(rows => {
     var observed = sky.flat(32, rows)
     observed.add_pulse(time: rows - 50, delay: 300, width: 2, height: 8)
-    candidates(sky.plan_for(32, [300]), observed).map(found => found.strength().round())
+    candidates(feed.plan_for(32, [300]), observed).map(found => found.strength().round())
   })
 
   expect strengths[0].size == 1 and strengths.all(strength => strength == strengths[0])
@@ -68,7 +68,7 @@ test "a faint pulse on a boundary isn't lost among the shadows of a bright pulsa
   var observed = sky.noisy(32, 1100, 12)
   observed.add_pulse(time, delay: 300, width: 1, height: 11)
   for turn in [170, 370, 570, 740] { observed.add_pulse(turn, delay: 300, width: 4, height: 150) }
-  found = candidates(sky.plan_for(32, List.filled_by(601, delay => delay)), observed)
+  found = candidates(feed.plan_for(32, List.filled_by(601, delay => delay)), observed)
   expect found.map(one => (one.time, Int(one.delay)))
     == [170, 370, 570, time, 740].map(start => (start, 300))
 }
@@ -92,7 +92,7 @@ test "a bright pulse in three or more channels is found whole, wherever a bounda
   var observed = sky.noisy(16, 256 - before + lit_rows + rows_after + 1, first)
   observed.add_in(top, lit, time, delay, width, height: 140)
 
-  events = events_of(sky.plan_for(16, [delay, 800]), observed)
+  events = events_of(feed.plan_for(16, [delay, 800]), observed)
   found = events.filter(event => event is not :searched(_))
   expect found is [:candidate(only)] and (only.time, only.delay, only.width) == (time, delay, width)
 }

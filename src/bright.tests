@@ -1,4 +1,5 @@
-import ./sky { Sky }
+import /test/sky { Sky }
+import ./feed
 import ./stretch
 
 // The bright rows of each channel. The noise is measured without whatever was added.
@@ -6,7 +7,7 @@ fn bright_rows(quiet: Sky, observed: Sky) -> List<List<Int>> {
   noises = noise.survey(stretch.transposed(quiet.cells, quiet.channels)).noises
   columns = stretch.transposed(observed.cells, quiet.channels)
   voters = List.filled_by(quiet.channels, channel => channel)
-  find(sky.plan_for(quiet.channels, [40, 80, 120]), columns, noises, voters)
+  find(feed.plan_for(quiet.channels, [40, 80, 120]), columns, noises, voters)
     .map(flags => List.filled_by(flags.size, row => row).filter(row => flags[row]))
 }
 

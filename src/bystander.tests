@@ -1,15 +1,15 @@
 // Whatever else is in its stretch, within the limits, a pulse that's clear of it is sent as it
 // would be alone. Stretches are 256 rows, and this pulse is in the first 48 of the second one.
+import /test/sky { Sky }
 import ./detect { Detection }
 import ./feed { labeled }
 import ./plan { Plan, Request }
-import ./sky { Sky }
 
 const channels = 64
 const first_free_row = 312
 
 fn request(drift: Bool) -> Request {
-  Request { ..sky.request(channels, List.filled_by(9, trial => 20 * trial)), drift }
+  Request { ..feed.request(channels, List.filled_by(9, trial => 20 * trial)), drift }
 }
 
 fn with_pulse(seed: Int) -> Sky {

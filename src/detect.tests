@@ -1,6 +1,6 @@
+import /test/sky { Sky }
 import ./feed
 import ./plan { Request }
-import ./sky { Sky }
 
 // Searches a sky of one stretch.
 fn search(plan: Plan, observed: Sky, delays: [Delay]) -> Found {
@@ -13,7 +13,7 @@ test "the strongest detection has the pulse's time, delay, width and sum" {
   (time, width) = each((0, 1), (100, 4), (200, 16))
   var observed = sky.flat(16, 256)
   observed.add_pulse(time, delay: 40, width, height: 10)
-  plan = sky.plan_for(16, [20, 40, 60])
+  plan = feed.plan_for(16, [20, 40, 60])
   best = search(plan, observed, plan.delays).detections.max_by(found => found.strength())
     else panic("nothing was found")
   expect (best.time, best.delay, best.width, best.sum) == (time, 40, width, 16 * width * 10 * 128)
@@ -23,17 +23,17 @@ test "strength is counted in the noise's standard deviations" {
   // 64 channels of 4 rows that are each one deviation high make 16 deviations.
   var observed = sky.noisy(64, 256, each(0..4))
   observed.add_pulse(time: 100, delay: 40, width: 4, height: 4)
-  found = search(sky.plan_for(64, [40]), observed, [40])
+  found = search(feed.plan_for(64, [40]), observed, [40])
   expect 13.0 < (found.detections.map(peak => peak.strength()).max() else 0.0) < 19.0
 }
 
 test "noise alone isn't detected" {
-  plan = sky.plan_for(32, [20, 40, 60])
+  plan = feed.plan_for(32, [20, 40, 60])
   expect search(plan, sky.noisy(32, 256, each(0..8)), plan.delays) == Found {}
 }
 
 test "a sum that is exactly at the threshold is detected" {
-  plan = Plan(Request { ..sky.request(2, [0]), max_width: 1 })
+  plan = Plan(Request { ..feed.request(2, [0]), max_width: 1 })
   peaks = in_trial(plan, Span { delay: 0, first_row: 0, count: 3 }, [69, 70, 71], [100, 100, 121])
   expect peaks.map(peak => peak.time) == [1]
 }
@@ -42,7 +42,7 @@ test "a sum that is exactly at the threshold is detected" {
 fn search_pulsar(delay: Delay, trials: Int) -> Found {
   var observed = sky.flat(4, 256)
   for time in 0..256 by 8 { observed.add_pulse(time, delay, width: 1, height: 100) }
-  search(sky.plan_for(4, List.filled_by(trials, at => at)), observed, [delay])
+  search(feed.plan_for(4, List.filled_by(trials, at => at)), observed, [delay])
 }
 
 test "a trial over its quota keeps its strongest, and counts the rest" {
@@ -67,7 +67,7 @@ test "however a burst crowds its trial, a pulse that's clear of it is still dete
   observed.add_pulse(time, delay, width, height: 16 + Int(distant.height) / 4)
   observed.add_pulse(time: 96, delay: 0, width: 64, height: 150)
 
-  found = search(sky.plan_for(16, List.filled_by(4096, at => at)), observed, [delay])
+  found = search(feed.plan_for(16, List.filled_by(4096, at => at)), observed, [delay])
   expect found.dropped > 0
   expect found.detections.any(peak => (peak.time, Int(peak.width)) == (time, width))
 }

@@ -1,13 +1,13 @@
 import random
+import /test/sky { Flash, Sky }
 import ./detect { Detection }
 import ./feed { events_of, labeled }
 import ./plan { ChannelCount, Request }
-import ./sky { Sky }
 import ./stretch
 
 // Stretches are 256 rows, and the trials are 0, 20, ... 320.
 fn request(channels: ChannelCount) -> Request {
-  Request { ..sky.request(channels, List.filled_by(17, trial => 20 * trial)), drift: true }
+  Request { ..feed.request(channels, List.filled_by(17, trial => 20 * trial)), drift: true }
 }
 
 fn candidates(observed: Sky, drift: Bool = true) -> List<Detection> {
@@ -93,7 +93,7 @@ test "such a pulse hardly moves what the channels that it hasn't reached measure
 
 test "wandering doesn't count toward a channel's noise" {
   plan = Plan(request(32))
-  steady = feed.clean(sky.plan_for(32, [0]), sky.noisy(32, 256, 1).cells, 256)
+  steady = feed.clean(feed.plan_for(32, [0]), sky.noisy(32, 256, 1).cells, 256)
   moving = feed.clean(plan, sky.wandering(32, zigzag(256, []), 1).cells, 256)
   ratio = F64(moving.sum(one => one.variance)) / F64(steady.sum(one => one.variance))
   expect 0.99 < ratio < 1.01
@@ -297,18 +297,16 @@ test "the end of a dip that's over the limit isn't a burst" {
   expect candidates(observed) == []
 }
 
-data Flash { time: u8, delay: u8, width: u8, height: i8, channels: u8 }
-
 test "any sky gives the same replies in pieces of any size" (
-  flashes: List<Flash>,
+  flashes: List<(Flash, u8)>,
   rows: u16,
   is_flat: Bool,
   piece: u8,
   widest: u8,
 ) {
   var observed = if is_flat { sky.flat(6, rows % 800) } else { sky.noisy(6, rows % 800, piece) }
-  for Flash { time, delay, width, height, channels } in flashes {
-    observed.add_in(0, 6 - channels % 6, 3 * Int(time), delay, width, 2 * Int(height))
+  for (Flash { time, delay, width, height }, unlit) in flashes {
+    observed.add_in(0, 6 - unlit % 6, 3 * Int(time), delay, width, 2 * Int(height))
   }
 
   plan = Plan(Request { ..request(6), delays: [3, 120], max_width: 1 << (widest % 5) })

@@ -1,11 +1,18 @@
-// Runs a whole search, or cleans one stretch, for the other tests.
+// Plans a search, and runs all of it or cleans one stretch, for the other tests.
+import /test/sky { Sky }
 import ./detect { Detection }
 import ./group
 import ./lists { Listed }
-import ./plan { listing, Plan }
+import ./plan { ChannelCount, Delays, listing, Plan, Request }
 import ./search { Event, Search }
-import ./sky { Sky }
 import ./stretch { Channel }
+
+// The band is a sky's usual one, and stretches are 256 rows.
+pub fn request(channels: ChannelCount, delays: Delays) -> Request {
+  Request { channels, top_mhz: 1500.0, bottom_mhz: 1000.0, delays, max_width: 16 }
+}
+
+pub fn plan_for(channels: ChannelCount, delays: Delays) -> Plan { Plan(request(channels, delays)) }
 
 // Cleans a stretch under the list from the settings.
 pub fn clean(
@@ -62,7 +69,7 @@ pub fn labeled(found: [Detection], label: group.Label) -> List<Detection> {
 }
 
 // Stretches are 256 rows, and the trials are 0, 10, ... 300.
-pub fn wide_plan(channels: Int) -> Plan { sky.plan_for(channels, List.filled_by(31, i => 10 * i)) }
+pub fn wide_plan(channels: Int) -> Plan { plan_for(channels, List.filled_by(31, i => 10 * i)) }
 
 // Each candidate's time, delay and width, under that plan.
 pub fn shapes(observed: Sky) -> List<(Int, Int, Int)> {

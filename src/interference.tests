@@ -1,13 +1,13 @@
 // A burst with no delay is labeled as interference, and spares the pulses around it.
+import /test/sky { Sky }
 import ./feed { candidates, labeled, shapes, wide_plan }
 import ./group
-import ./sky { Sky }
 
 test "a burst with no delay is interference, even if no trial asks for that" {
   var observed = sky.noisy(16, 400, 5)
   observed.add_pulse(time: 100, delay: 0, width: 2, height: 60)
   observed.add_pulse(time: 300, delay: 50, width: 2, height: 60)
-  found = candidates(sky.plan_for(16, [25, 50]), observed)
+  found = candidates(feed.plan_for(16, [25, 50]), observed)
   expect found.map(one => (one.time, group.label(one))) == [(100, :interference), (300, :pulse)]
 }
 
@@ -28,7 +28,7 @@ test "a sweep that crosses many bursts doesn't add them up into a pulse" {
 test "noise can't pass a local burst off as a pulse with a slight delay" {
   var observed = sky.noisy(16, 256, each(0..3))
   observed.add_pulse(time: 100, delay: 0, width: each(3, 6, 12, 20), height: 60)
-  found = candidates(sky.plan_for(16, List.filled_by(10, delay => delay)), observed)
+  found = candidates(feed.plan_for(16, List.filled_by(10, delay => delay)), observed)
   expect found.map(one => group.label(one)) == [:interference]
 }
 
@@ -66,14 +66,14 @@ test "interference of up to four times the widest pulse is never called a pulse"
 ) {
   var observed = sky.noisy(16, 600, width % 4)
   add_interference(edit observed, profile, 2 * Int(time), 1 + width % 64, 24 + Int(height) / 2)
-  found = candidates(sky.plan_for(16, List.filled_by(25, trial => 4 * trial)), observed)
+  found = candidates(feed.plan_for(16, List.filled_by(25, trial => 4 * trial)), observed)
   expect labeled(found, :pulse) == [] and labeled(found, :interference) != []
 }
 
 test "faint interference that's wider than the widest pulse isn't called one either" {
   var observed = sky.noisy(16, 400, each(0..6))
   observed.add_pulse(time: 220, delay: 0, width: each(20, 40, 64), height: 3)
-  found = candidates(sky.plan_for(16, List.filled_by(25, trial => 4 * trial)), observed)
+  found = candidates(feed.plan_for(16, List.filled_by(25, trial => 4 * trial)), observed)
   expect found.map(one => group.label(one)) == [:interference]
 }
 
@@ -81,7 +81,7 @@ test "close bursts that settle in different stretches don't all give way to each
   var observed = sky.noisy(64, 600, each(0..12))
   (times, width) = each(([338, 382, 426], 37), ([376, 394, 412], 12))
   for time in times { observed.add_pulse(time, delay: 0, width, height: 8) }
-  expect labeled(candidates(sky.plan_for(64, [20, 320]), observed), :interference) != []
+  expect labeled(candidates(feed.plan_for(64, [20, 320]), observed), :interference) != []
 }
 
 test "the rows beside interference count toward a pulse that crosses it" (time: u8, width: u8) {
@@ -103,7 +103,7 @@ test "the rows beside interference count toward a pulse that crosses it" (time: 
 // Puts interference three or more rows from a pulse, before it if `gap` is negative and otherwise
 // after it. The pulse has to be unharmed.
 fn expect_unharmed(delay: Int, width: Int, gap: Int, rows: Int, height: Int) {
-  plan = sky.plan_for(32, List.filled_by(16, trial => 10 * trial))
+  plan = feed.plan_for(32, List.filled_by(16, trial => 10 * trial))
   var observed = sky.noisy(32, 600, 1)
   observed.add_pulse(time: 230, delay, width, height: 16 / width.isqrt())
   [alone] = candidates(plan, observed) else panic("expected one candidate")
@@ -148,12 +148,12 @@ test "the tails of interference that fades in or out aren't pulses, or lines of 
     observed.add_pulse(120 + Int(time) + offset, delay: 0, width: 1, here)
   }
 
-  found = candidates(sky.plan_for(32, List.filled_by(25, trial => 2 * trial)), observed)
+  found = candidates(feed.plan_for(32, List.filled_by(25, trial => 2 * trial)), observed)
   expect found.map(one => group.label(one)) == [:interference]
 }
 
 test "the widest pulse keeps its strength near a rise or a dip, however bright it is" {
-  plan = sky.plan_for(256, [150])
+  plan = feed.plan_for(256, [150])
   var observed = sky.noisy(256, 256, 1)
   observed.add_pulse(time: 10, delay: 150, width: 16, height: each(4, 12, 20, 32, 36, 40, 60))
   [alone] = candidates(plan, observed) else panic("expected one candidate")
@@ -179,6 +179,6 @@ test "bright interference with a slight delay leaves no slivers that become puls
   rows = 8 + Int(width) % 9
   var observed = sky.noisy(64, 256, width % 4)
   observed.add_pulse(time: 100, Int(delay) % (rows / 2), rows, height: 20 + Int(height) / 2)
-  found = candidates(sky.plan_for(64, List.filled_by(12, trial => 3 * trial)), observed)
+  found = candidates(feed.plan_for(64, List.filled_by(12, trial => 3 * trial)), observed)
   expect found.map(one => group.label(one)) == [:interference]
 }

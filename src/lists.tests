@@ -1,11 +1,11 @@
+import /test/sky { Flash, Sky }
 import ./feed { events_of, Relisting }
 import ./plan { ChannelCount, Request }
 import ./search { Event }
-import ./sky
 
 // Stretches are 256 rows.
 fn plan_with(channels: ChannelCount, mask: [Int], drift: Bool) -> Plan {
-  Plan(Request { ..sky.request(channels, [40, 80]), mask, drift })
+  Plan(Request { ..feed.request(channels, [40, 80]), mask, drift })
 }
 
 fn masks_in(events: [Event]) -> List<Event> { events.filter(event => event is :mask(_, _)) }
@@ -63,7 +63,7 @@ test "a sweep in progress loses just the rows in which its channels are listed" 
 test "a channel that comes off the list stays masked while it's jammed" {
   var jammed = sky.noisy(16, 512, 1)
   jammed.jam(5, 1)
-  observed = sky.Sky { channels: 16, cells: jammed.cells + sky.noisy(16, 256, 2).cells }
+  observed = Sky { channels: 16, cells: jammed.cells + sky.noisy(16, 256, 2).cells }
   plan = plan_with(16, [5, 9], drift: each(false, true))
   expect masks_in(events_of(plan, observed, relistings: [Relisting { rows: 10, mask: [] }]))
     == [:mask(0, [5, 9]), :mask(256, [5]), :mask(512, [])]
@@ -72,7 +72,7 @@ test "a channel that comes off the list stays masked while it's jammed" {
 fn candidates_in(events: [Event]) -> List<Event> { events.filter(event => event is :candidate(_)) }
 
 // The channels are listed in just the second of three stretches.
-fn events_listing(plan: Plan, observed: sky.Sky, mask: [Int]) -> List<Event> {
+fn events_listing(plan: Plan, observed: Sky, mask: [Int]) -> List<Event> {
   relistings = [Relisting { rows: 256, mask }, Relisting { rows: 512, mask: [] }]
   events_of(plan, observed, relistings: relistings)
 }
@@ -109,8 +109,6 @@ test "with drift, a burst is interference though a list cuts it off" {
     and time <= found.time <= found_at
 }
 
-data Flash { time: u8, delay: u8, width: u8, height: i8 }
-
 test "what a channel holds while it's listed changes no reply" (
   masks: [u8; 4],
   flashes: List<Flash>,
@@ -140,14 +138,14 @@ test "what a channel holds while it's listed changes no reply" (
 }
 
 // The first `count` of 32 channels are zeroed and listed until row 512.
-fn events_returning(take observed: sky.Sky, count: Int, drift: Bool) -> List<Event> {
+fn events_returning(take observed: Sky, count: Int, drift: Bool) -> List<Event> {
   observed.add_in(first: 0, count, time: 0, delay: 0, width: 512, height: -255)
   plan = plan_with(32, List.filled_by(count, channel => channel), drift)
   events_of(plan, observed, relistings: [Relisting { rows: 500, mask: [] }])
 }
 
 // With drift, the level climbs as fast as it may.
-fn climbing(rows: Int, seed: Int, drift: Bool) -> sky.Sky {
+fn climbing(rows: Int, seed: Int, drift: Bool) -> Sky {
   sky.wandering(32, List.filled_by(rows, row => if drift { 0.04 * F64(row) } else { 0.0 }), seed)
 }
 

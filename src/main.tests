@@ -1,7 +1,7 @@
 // These tests run the real main on a simulated network and clock.
 import tasks
 import server/scenarios { checkpoint, send_sigterm, wait, write_bytes, write_bytes_until }
-import ./sky
+import /test/sky
 
 const band = `"channels":16,"top_mhz":1500,"bottom_mhz":1000`
 

@@ -1,13 +1,13 @@
 // A masked channel adds nothing to a search. stretch.tests has which channels a stretch masks, and
 // lists.tests has the changes of list.
+import /test/sky
 import ./feed { candidates, events_of }
 import ./plan { Plan, Request }
 import ./search { Event }
-import ./sky
 
 test "what a listed channel holds changes nothing" (seed: u8, channel: u8) {
   listed = Int(channel) % 16
-  plan = Plan(Request { ..sky.request(16, [20, 40]), mask: [listed] })
+  plan = Plan(Request { ..feed.request(16, [20, 40]), mask: [listed] })
   var observed = sky.noisy(16, 400, seed)
   observed.add_pulse(time: 230, delay: 40, width: 2, height: 20)
   before = events_of(plan, observed)
@@ -19,15 +19,15 @@ test "a noisy channel contributes as little as a listed one" {
   var observed = sky.noisy(16, 600, 10)
   observed.jam(5, 1)
   observed.add_pulse(time: 230, delay: 40, width: 2, height: 20)
-  listing = Plan(Request { ..sky.request(16, [20, 40]), mask: [5] })
-  expect events_of(sky.plan_for(16, [20, 40]), observed) == events_of(listing, observed)
+  listing = Plan(Request { ..feed.request(16, [20, 40]), mask: [5] })
+  expect events_of(feed.plan_for(16, [20, 40]), observed) == events_of(listing, observed)
   expect candidates(listing, observed).size == 1
 }
 
 test "with every channel masked, nothing is found" {
   var observed = sky.noisy(2, 300, 11)
   observed.add_pulse(time: 100, delay: 0, width: 1, height: 150)
-  expect candidates(Plan(Request { ..sky.request(2, [20]), mask: [0, 1] }), observed) == []
+  expect candidates(Plan(Request { ..feed.request(2, [20]), mask: [0, 1] }), observed) == []
 }
 
 // The channels that are masked in a row.
@@ -61,6 +61,6 @@ test "a lone burst beside a boundary is masked, unless a sweep carries it on" (
     :whole_band => observed.add_pulse(time, delay: 0, width: 8, height: 120)
   }
 
-  events = events_of(sky.plan_for(16, [300]), observed)
+  events = events_of(feed.plan_for(16, [300]), observed)
   expect mask_in(events, 0) == List.filled_by(count, at => first + at)
 }

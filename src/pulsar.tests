@@ -1,13 +1,13 @@
 // With `drift`, a pulsar gives one pulse for each turn and nothing else, wherever it starts or
 // stops.
+import /test/sky { Sky }
 import ./detect { Detection }
 import ./feed { labeled }
 import ./plan { Plan, Request }
-import ./sky { Sky }
 
 // Stretches are 256 rows, and the trials are 0, 20, ... 320.
 fn plan_for(observed: Sky) -> Plan {
-  request = sky.request(observed.channels, List.filled_by(17, trial => 20 * trial))
+  request = feed.request(observed.channels, List.filled_by(17, trial => 20 * trial))
   Plan(Request { ..request, drift: true })
 }
 
@@ -90,7 +90,7 @@ test "a pulse that's clear of a pulsar keeps its strength, before it or after it
 fn expect_fine_train(pulsar: Pulsar, first: Int, end: Int, seed: Int) {
   var observed = sky.noisy(256, 2304, seed)
   times = pulsar.add_to(edit observed, first, end)
-  plan = Plan(Request { ..sky.request(256, [pulsar.delay]), max_width: 64, drift: true })
+  plan = Plan(Request { ..feed.request(256, [pulsar.delay]), max_width: 64, drift: true })
   pulsar.expect_just(times, feed.candidates(plan, observed), observed.rows())
 }
 
@@ -126,7 +126,7 @@ test "a burst that such a train crosses is still sent as interference" {
   pulsar = Pulsar { delay: 400, width: 1, period: 8, height: 16 }
   times = pulsar.add_to(edit observed, first: 100, end: 600)
   observed.add_pulse(time: 500, delay: 0, width: 100, height: each(2, 5, 20))
-  plan = Plan(Request { ..sky.request(256, [400]), max_width: 64, drift: true })
+  plan = Plan(Request { ..feed.request(256, [400]), max_width: 64, drift: true })
   found = feed.candidates(plan, observed)
   expect labeled(found, :pulse).map(one => one.time) == times
   expect labeled(found, :interference) is [burst] and 500 <= burst.time + burst.width / 2 < 600

@@ -1,7 +1,7 @@
 // Noise gives nothing, and one pulse gives one candidate.
+import /test/sky { Flash }
 import ./feed { events_of, shapes }
 import ./plan { Request }
-import ./sky
 
 test "noise gives no candidates, however long the stream is" {
   expect shapes(sky.noisy(16, each(0, 1, 2, 9, 255, 256, 257, 2000), 1)) == []
@@ -41,8 +41,6 @@ test "a pulse that's wider than the widest that's tried gives one candidate" {
   expect shapes(observed).size == 1
 }
 
-data Flash { time: u8, delay: u8, width: u8, height: i8 }
-
 test "any sky is reported in order, and the same in pieces of any size" (
   flashes: List<Flash>,
   piece: u8,
@@ -53,7 +51,7 @@ test "any sky is reported in order, and the same in pieces of any size" (
     observed.add_pulse(3 * Int(flash.time), flash.delay, flash.width % 20, flash.height)
   }
 
-  plan = Plan(Request { ..sky.request(6, [3, 50, 120, 255]), max_width: 1 << (widest % 5) })
+  plan = Plan(Request { ..feed.request(6, [3, 50, 120, 255]), max_width: 1 << (widest % 5) })
   events = events_of(plan, observed)
   expect events_of(plan, observed, 1 + Int(piece)) == events
 

@@ -1,9 +1,9 @@
+import /test/sky { Sky }
 import ./feed
 import ./plan { Request }
-import ./sky { Sky }
 
 fn mask_of(observed: Sky, longest_delay: u16 = 100) -> List<Int> {
-  plan = sky.plan_for(observed.channels, [longest_delay])
+  plan = feed.plan_for(observed.channels, [longest_delay])
   masked_channels(feed.clean(plan, observed.cells, 256))
 }
 
@@ -12,7 +12,7 @@ test "ordinary noise isn't masked" { expect mask_of(sky.noisy(32, 256, each(0..5
 test "a band of loud channels is masked, and left with nothing" {
   var observed = sky.noisy(16, 256, 1)
   for channel in 3..9 { observed.jam(channel, channel) }
-  channels = feed.clean(sky.plan_for(16, [100]), observed.cells, 256)
+  channels = feed.clean(feed.plan_for(16, [100]), observed.cells, 256)
   expect masked_channels(channels) == [3, 4, 5, 6, 7, 8]
   expect channels[3].values == List.filled(256, i16(0)) and channels[3].variance == 0
 }
@@ -44,14 +44,14 @@ test "listed channels are masked, and have no say in the rest of the mask" {
   listed = List.filled_by(10, channel => channel)
   var observed = sky.noisy(16, 256, 1)
   for channel in listed + [12] { observed.jam(channel, channel) }
-  plan = Plan(Request { ..sky.request(16, [100]), mask: listed })
+  plan = Plan(Request { ..feed.request(16, [100]), mask: listed })
   expect masked_channels(feed.clean(plan, observed.cells, 256)) == listed + [12]
 }
 
 test "a short stretch is measured with the rows before it, and padded" {
   var observed = sky.flat(4, 256)
   observed.add_pulse(time: 255, delay: 0, width: 1, height: 20)
-  channels = feed.clean(sky.plan_for(4, [0]), observed.cells, 2)
+  channels = feed.clean(feed.plan_for(4, [0]), observed.cells, 2)
   expect channels[0].values == [0, 20 * scale] + List.filled(254, i16(0))
 }
 
@@ -96,7 +96,7 @@ test "a jammed or dead channel has no more say in the mask than a listed one" (
     if fault == :jammed { jammed.push(channel) }
   }
 
-  request = sky.request(24, [4 * Int(longest_delay)])
+  request = feed.request(24, [4 * Int(longest_delay)])
   masked_if_listed = masked_channels(
     feed.clean(Plan(Request { ..request, mask: dead + jammed }), observed.cells, 256)
   )
@@ -127,7 +127,7 @@ test "however the whole band rises and dips in a quarter of a stretch, the rest 
   var observed = sky.noisy(channels, 256, seed)
   observed.add_pulse(time: 0, delay: 0, width: 16, height: 8)
   observed.jam(3, seed)
-  plan = sky.plan_for(observed.channels, [100])
+  plan = feed.plan_for(observed.channels, [100])
   before = feed.clean(plan, observed.cells, 256)
 
   first_width = Int(widths[0]) % 65
@@ -173,7 +173,7 @@ test "a lone burst during a dip is masked" {
 }
 
 test "plain noise has no disturbed rows, but for a rare fluke" {
-  plan = sky.plan_for(8, [100])
+  plan = feed.plan_for(8, [100])
   flukes = List.filled_by(200, seed => seed).count(seed => {
     columns = transposed(sky.noisy(8, 256, seed).cells, 8)
     band.ordinary(plan, plan.is_listed, columns, noise.survey(columns)).calm.has(false)
@@ -191,6 +191,6 @@ test "a bright pulse's sweep doesn't count as disturbed" {
     height: each(20, 40, 150),
   )
   columns = transposed(observed.cells, 32)
-  plan = sky.plan_for(32, [600])
+  plan = feed.plan_for(32, [600])
   expect not band.ordinary(plan, plan.is_listed, columns, noise.survey(columns)).calm.has(false)
 }

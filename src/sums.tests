@@ -1,6 +1,7 @@
 import random
+import /test/sky
+import ./feed
 import ./noise { Baseline, Noise }
-import ./sky
 import ./stretch { Channel }
 
 fn noise_with(baseline: Baseline, variance: Size) -> Noise {
@@ -9,14 +10,14 @@ fn noise_with(baseline: Baseline, variance: Size) -> Noise {
 
 fn random_channel(edit rng: random.Rng) -> Channel {
   measured = noise_with(baseline: rng.below(32_641), variance: rng.below(1000))
-  stretch.leveled(sky.plan_for(2, [0]), rng.bytes(256), measured)
+  stretch.leveled(feed.plan_for(2, [0]), rng.bytes(256), measured)
 }
 
 test "sums and variances are those of a plain walk along each sweep" (seed: u8, size: u8) {
   var rng = random.new(seed)
   channels = 2 + Int(size) % 18
   delays: List<Delay> = [0, rng.below(300), 300]
-  plan = sky.plan_for(channels, delays)
+  plan = feed.plan_for(channels, delays)
 
   // The fourth stretch pushes the first out of the history.
   var history = History(plan), stretches = List<List<Channel>>()
@@ -47,7 +48,7 @@ test "sums and variances are those of a plain walk along each sweep" (seed: u8, 
 
 test "the most channels at full strength fit in a sum" {
   (raw, baseline, value) = each((u8(255), 0, 32_640), (0, 32_640, -32_640))
-  plan = sky.plan_for(8192, [0])
+  plan = feed.plan_for(8192, [0])
   var history = History(plan)
   loud = stretch.leveled(plan, List.filled(256, raw), noise_with(baseline, variance: 1))
   history.push(plan, List.filled(8192, loud))

@@ -1,7 +1,7 @@
 // Pulses that follow each other closely are each sent, and not taken for one wide burst.
+import /test/sky
 import ./feed { candidates, labeled, shapes }
 import ./plan { Plan, Request }
-import ./sky
 
 test "a pulsar whose sweeps overlap in time gives a candidate for each turn" {
   var observed = sky.noisy(32, 1100, 7)
@@ -40,7 +40,7 @@ test "each pulse of a close train is sent, though they're stronger together" (
     observed.add_pulse(start, delay, width: 2, height: 8 + height / 2)
   }
 
-  found = candidates(Plan(Request { ..sky.request(64, [20, 40, 60]), max_width: 64 }), observed)
+  found = candidates(Plan(Request { ..feed.request(64, [20, 40, 60]), max_width: 64 }), observed)
   expect found.map(one => (one.time, Int(one.delay), Int(one.width)))
     == times.map(start => (start, delay, 2))
 }
@@ -59,7 +59,7 @@ test "a burst keeps its whole sum under sharper pulses, unless they make a stron
     observed.add_pulse(100 + 9 * turn, delay: 400, width: 2, height: 30)
   }
 
-  found = candidates(Plan(Request { ..sky.request(32, [400]), max_width: 64 }), observed)
+  found = candidates(Plan(Request { ..feed.request(32, [400]), max_width: 64 }), observed)
   whole_sum = observed.cells[300 * 32..364 * 32].sum(cell => 128 * (Int(cell) - 100))
   expect labeled(found, :pulse).size == count
   expect labeled(found, :interference) is [burst]
@@ -78,7 +78,7 @@ test "a close train of sparks isn't split into pulses" (
     observed.add_pulse(start, delay: 0, width: 2, height: 8 + height / 2)
   }
 
-  found = candidates(Plan(Request { ..sky.request(32, [2, 4, 20, 60]), max_width: 64 }), observed)
+  found = candidates(Plan(Request { ..feed.request(32, [2, 4, 20, 60]), max_width: 64 }), observed)
 
   // Noise can make a delay the best fit for the widest sweep across them.
   expect found != [] and labeled(found, :pulse).all(pulse => pulse.width == 64)

@@ -1,16 +1,12 @@
-// Made-up observations for the other tests. They work out a sweep for themselves, and share no
-// code with the server.
+// Made-up observations, for the tests in src/ and for the scripts. They work out a sweep for
+// themselves, and share no code with the server.
 import random
-import ./plan { ChannelCount, Delays, Plan, Request }
 
 // The band is 1500 down to 1000 MHz.
 pub data Sky { channels: Int, cells: List<u8> }
 
-pub fn request(channels: ChannelCount, delays: Delays) -> Request {
-  Request { channels, top_mhz: 1500.0, bottom_mhz: 1000.0, delays, max_width: 16 }
-}
-
-pub fn plan_for(channels: ChannelCount, delays: Delays) -> Plan { Plan(request(channels, delays)) }
+// A burst whose every part is drawn, for a test to scale as it needs.
+pub data Flash { time: u8, delay: u8, width: u8, height: i8 }
 
 // Every value is 100.
 pub fn flat(channels: Int, rows: Int) -> Sky {
