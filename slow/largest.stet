@@ -1,6 +1,7 @@
 // Searches with the most trials and the most memory together. It takes about 6 minutes with an
 // optimized server. Set PROGRAM to that server's path, and PORT to a free port.
-import /test/client { Case }
+import /test/client
+import /test/large { Case }
 
 const largest: List<Case> = [
   Case { channels: 8192, rows: 6200, trials: 4096, delay: 5120 },
@@ -11,7 +12,7 @@ const largest: List<Case> = [
 fn main() {
   client.with_server(port => {
     for case in largest {
-      for drift in [false, true] { client.check(port, Case { ..case, drift }) }
+      for drift in [false, true] { large.check(port, Case { ..case, drift }) }
     }
   })
 }

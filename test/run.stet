@@ -1,6 +1,7 @@
 // Takes the built server to each of its limits, and then runs several searches at once.
 import tasks
-import ./client { Case }
+import ./client
+import ./large { Case }
 
 const at_limits: List<Case> = [
   Case { channels: 8192, rows: 6200, trials: 4, delay: 5120 },
@@ -12,14 +13,14 @@ const at_limits: List<Case> = [
 fn main() {
   client.with_server(port => {
     for case in at_limits {
-      for drift in [false, true] { client.check(port, Case { ..case, drift }) }
+      for drift in [false, true] { large.check(port, Case { ..case, drift }) }
     }
 
     // The last stretch is short, and nearly half of the band comes off the list for it.
-    client.check(port, Case { ..at_limits[0], drift: true, listed: 4000 })
+    large.check(port, Case { ..at_limits[0], drift: true, listed: 4000 })
 
     _ = tasks.map([100, 200, 300], delay => {
-      client.check(port, Case { channels: 256, rows: 20_000, trials: 50, delay, width: 2 })
+      large.check(port, Case { channels: 256, rows: 20_000, trials: 50, delay, width: 2 })
     })
   })
 }
