@@ -1,7 +1,8 @@
 // Moves a bright pulse in a few channels across the place where two stretches meet.
 import net
-import ./client
-import ./scene { Burst, Scene }
+import ./client { Settings }
+import ./scene { Scene }
+import ./sky { Burst }
 
 fn main() {
   client.with_server(port => {
@@ -18,7 +19,7 @@ fn main() {
     for (time, until) in [(500, 512), (508, 768)] {
       lone = Burst { time, width: 8, height: 120.0 }
       replies = quiet(64, 800, time).plus_in(30, 31, lone).search(port)
-      masks = replies.text.lines().filter(line => line.starts_with("mask "))
+      masks = replies.masks()
       replies.check(
         masks == ["mask from=256 channels=30,31", "mask from={until} channels="],
         "masks",
@@ -29,7 +30,10 @@ fn main() {
 }
 
 fn quiet(channels: Int, delay: Int, seed: Int) -> Scene {
-  Scene { channels, max_width: 16, delays: [delay], cells: scene.noise(channels * 1536, 4.0, seed) }
+  Scene {
+    sky: sky.wandering(channels, List.filled(1536, 0.0), seed, mean: 96.0),
+    settings: Settings { delays: [delay], max_width: 16 },
+  }
 }
 
 fn check_found(port: net.Port, observed: Scene, sent: Burst) {

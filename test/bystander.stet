@@ -1,30 +1,23 @@
 // Searches for a pulse that's clear of whatever else is in its stretch, at a real observation's
 // size.
 import net
-import ./client { Options }
-import ./scene { Burst, Candidate, Replies, Scene }
-
-const drifting: Options = Options { settings: `,"drift":true` }
+import ./client
+import ./scene { Candidate, Replies, Scene }
+import ./sky { Burst }
 
 fn main() {
   client.with_server(port => {
-    quiet = Scene {
-      channels: 256,
-      max_width: 64,
-      delays: List.filled_by(250, trial => 4 * trial),
-      cells: scene.noise(256 * 4096, 12.0, seed: 1),
-    }
-
+    quiet = scene.usual(rows: 4096)
     check_three_bursts(port, quiet)
-    for options in [Options {}, drifting] {
-      check_bright_pulse(port, quiet, options)
-      check_lost_packets(port, quiet, options)
-      check_partial_rise(port, quiet, options)
-      check_half_pulses(port, quiet, options)
+    for either in quiet.with_and_without_drift() {
+      check_bright_pulse(port, either)
+      check_lost_packets(port, either)
+      check_partial_rise(port, either)
+      check_half_pulses(port, either)
     }
 
-    check_half_bursts(port, quiet)
-    check_crowding(port, Scene { ..quiet, delays: List.filled_by(1000, delay => delay) })
+    check_half_bursts(port, quiet.with_drift())
+    check_crowding(port, quiet.with_every_trial())
   })
 }
 
@@ -42,7 +35,7 @@ fn check_three_bursts(port: net.Port, quiet: Scene) {
   }
 }
 
-fn check_bright_pulse(port: net.Port, quiet: Scene, options: Options) {
+fn check_bright_pulse(port: net.Port, quiet: Scene) {
   wide = Burst { time: 1100, delay: 300, width: 32, height: 1.6 }
   narrow = Burst { time: 1100, delay: 400, width: 16, height: 2.5 }
   pairs = [
@@ -52,36 +45,36 @@ fn check_bright_pulse(port: net.Port, quiet: Scene, options: Options) {
   ]
 
   for (faint, bright) in pairs {
-    replies = quiet.plus(faint).plus(bright).search(port, options)
-    check_kept(replies, quiet.plus(faint).search(port, options), faint)
+    replies = quiet.plus(faint).plus(bright).search(port)
+    check_kept(replies, quiet.plus(faint).search(port), faint)
     _ = sent_for(replies, bright)
     replies.check(replies.pulses.size == 2 and replies.interference.is_empty(), "just two pulses")
   }
 }
 
-fn check_lost_packets(port: net.Port, quiet: Scene, options: Options) {
+fn check_lost_packets(port: net.Port, quiet: Scene) {
   pulse = Burst { time: 1100, delay: 200, width: 4, height: 7.5 }
-  alone = quiet.plus(pulse).search(port, options)
+  alone = quiet.plus(pulse).search(port)
   for (end, step) in [(64, 1), (16, 1), (192, 1), (256, 4)] {
     var lossy = copy quiet
-    for row in 1700..1800 {
-      for channel in 0..end by step { lossy.cells[row * 256 + channel] = 0 }
+    for channel in 0..end by step {
+      lossy.sky.add_in(channel, count: 1, time: 1700, delay: 0, width: 100, height: -255)
     }
 
-    empty = lossy.search(port, options)
+    empty = lossy.search(port)
     empty.check(empty.pulses.is_empty() and empty.interference.is_empty(), "no candidates")
 
-    replies = lossy.plus(pulse).search(port, options)
+    replies = lossy.plus(pulse).search(port)
     check_kept(replies, alone, pulse)
     replies.check(replies.pulses.size == 1 and replies.interference.is_empty(), "just one pulse")
   }
 }
 
-fn check_partial_rise(port: net.Port, quiet: Scene, options: Options) {
+fn check_partial_rise(port: net.Port, quiet: Scene) {
   pulse = Burst { time: 1100, delay: 400, width: 16, height: 2.5 }
   rise = Burst { time: 1800, width: 200, height: 12.0 }
-  replies = quiet.plus(pulse).plus_in(0, 191, rise).search(port, options)
-  check_kept(replies, quiet.plus(pulse).search(port, options), pulse)
+  replies = quiet.plus(pulse).plus_in(0, 191, rise).search(port)
+  check_kept(replies, quiet.plus(pulse).search(port), pulse)
   check_interference(replies, first_row: 1800, end_row: 2000)
 }
 
@@ -89,17 +82,17 @@ fn check_half_bursts(port: net.Port, quiet: Scene) {
   for height in [4.0, 6.0] {
     for first in [0, 128, 64] {
       burst = Burst { time: 1800, width: 100, height }
-      replies = quiet.plus_in(first, first + 127, burst).search(port, drifting)
+      replies = quiet.plus_in(first, first + 127, burst).search(port)
       replies.check(replies.pulses.is_empty(), "no pulse")
     }
   }
 }
 
-fn check_half_pulses(port: net.Port, quiet: Scene, options: Options) {
+fn check_half_pulses(port: net.Port, quiet: Scene) {
   in_top = Burst { time: 1500, delay: 400, width: 4, height: 10.0 }
   in_bottom = Burst { time: 1500, delay: 800, width: 16, height: 6.0 }
   for (first, pulse, strength) in [(0, in_top, 13.0), (128, in_bottom, 15.0)] {
-    replies = quiet.plus_in(first, first + 127, pulse).search(port, options)
+    replies = quiet.plus_in(first, first + 127, pulse).search(port)
     replies.check(replies.pulses.size == 1 and replies.interference.is_empty(), "just one pulse")
     replies.check((sent_for(replies, pulse).strength - strength).abs() < 3.0, "about {strength}")
   }
@@ -109,29 +102,21 @@ fn check_half_pulses(port: net.Port, quiet: Scene, options: Options) {
 fn check_crowding(port: net.Port, quiet: Scene) {
   burst = Burst { time: 1100, width: 256, height: 60.0 }
   pulse = Burst { time: 1800, delay: 80, width: 4, height: 15.0 }
-  check_distant(port, quiet, burst, pulse, Options {})
-  check_distant(
-    port,
-    quiet,
-    Burst { ..burst, width: 200, height: 30.0 },
-    Burst { ..pulse, delay: 20, height: 7.5 },
-    Options {},
-  )
-  check_distant(port, quiet, burst, Burst { ..pulse, delay: 8, width: 2, height: 20.0 }, drifting)
+  check_distant(port, quiet, burst, pulse)
 
-  longer = Scene { ..quiet, max_width: 256, cells: scene.noise(256 * 8192, 12.0, seed: 1) }
-  check_distant(
-    port,
-    longer,
-    Burst { ..burst, width: 800 },
-    Burst { ..pulse, time: 3000 },
-    Options {},
-  )
+  lower = Burst { ..burst, width: 200, height: 30.0 }
+  check_distant(port, quiet, lower, Burst { ..pulse, delay: 20, height: 7.5 })
+
+  narrow = Burst { ..pulse, delay: 8, width: 2, height: 20.0 }
+  check_distant(port, quiet.with_drift(), burst, narrow)
+
+  longer = scene.usual(rows: 8192).with_every_trial().set(asked => asked.max_width = 256)
+  check_distant(port, longer, Burst { ..burst, width: 800 }, Burst { ..pulse, time: 3000 })
 }
 
-fn check_distant(port: net.Port, quiet: Scene, burst: Burst, pulse: Burst, options: Options) {
-  replies = quiet.plus(pulse).plus(burst).search(port, options)
-  check_kept(replies, quiet.plus(pulse).search(port, options), pulse)
+fn check_distant(port: net.Port, quiet: Scene, burst: Burst, pulse: Burst) {
+  replies = quiet.plus(pulse).plus(burst).search(port)
+  check_kept(replies, quiet.plus(pulse).search(port), pulse)
   check_interference(replies, burst.time, burst.time + burst.width)
 }
 

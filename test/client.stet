@@ -1,12 +1,24 @@
 // Drives the built server over real sockets, for the scripts.
 import error
 import exec
+import format { Flat }
+import json { Json }
 import net
 import settings
+import ./sky { Sky }
 
-// How to search. Any `settings` are more of the JSON, and begin with a comma.
-pub data Options {
-  settings: Text = "",
+// The band comes from the sky. A setting that's none isn't sent, so it has the server's default.
+pub data Settings is Json {
+  delays: List<Int>,
+  mask: List<Int>? = none,
+  max_width: Int? = none,
+  drift: Bool? = none,
+}
+
+data SearchLine is Json { channels: Int, top_mhz: Int, bottom_mhz: Int, others: Flat<Settings> }
+
+// How to send the rows.
+pub data Sending {
   block_rows: Int = 1_000_000_000,
   lines: List<(Int, Text)> = [],  // each is sent after that many rows
 }
@@ -24,26 +36,17 @@ pub fn with_server(work: fn(net.Port) fails error.Error) {
   if exec.stop(server, :term, 10s) is not :exited(0) { panic("the server didn't stop cleanly") }
 }
 
-// Searches a band from 1500 to 1000 MHz, and returns all the replies.
-pub fn search(
-  port: net.Port,
-  channels: Int,
-  max_width: Int,
-  delays: [Int],
-  cells: [u8],
-  options: Options,
-) -> Text {
-  band = `"top_mhz":1500,"bottom_mhz":1000`
-  size = "\"channels\":{channels},\"max_width\":{max_width}"
-  trials = delays.map(delay => "{delay}").join(",")
-
+// Returns all the replies.
+pub fn search(port: net.Port, observed: Sky, asked: Settings, sending: Sending) -> Text {
+  Sky { channels, cells } = observed
+  first_line = SearchLine { channels, top_mhz: 1500, bottom_mhz: 1000, others: Flat(asked) }
   client = net.connect("127.0.0.1", port)
-  client.add("search \{{band},{size},\"delays\":[{trials}]{options.settings}}\n".bytes)
+  client.add("search {json.encode(first_line)}\n".bytes)
+
   var sent_rows = 0
-  for (rows, line) in options.lines + [(cells.size / channels, "end")] {
-    for block in cells[sent_rows * channels..rows * channels].chunks(
-      options.block_rows * channels
-    ) {
+  for (rows, line) in sending.lines + [(observed.rows(), "end")] {
+    unsent = cells[sent_rows * channels..rows * channels]
+    for block in unsent.chunks(sending.block_rows * channels) {
       client.add("rows {block.size / channels}\n".bytes)
       client.add(block)
     }
@@ -56,12 +59,4 @@ pub fn search(
   while client.next() is some(bytes) { received.extend(bytes) }
 
   received.utf8_lossy()
-}
-
-// How many rows later than the top channel a pulse reaches `channel`.
-pub fn shift(channels: Int, delay: Int, channel: Int) -> Int {
-  // Frequencies are counted in channel steps.
-  top = 3 * (channels - 1)
-  here = top - channel
-  (8 * delay * (top * top - here * here) + 5 * here * here) / (10 * here * here)
 }

@@ -2,31 +2,32 @@
 import math { tau }
 import net
 import random
-import ./client { Options }
-import ./scene { Burst, Replies, Scene }
+import ./client { Sending }
+import ./scene { Replies, Scene }
+import ./sky { Burst }
 
 const rows = 8192
-const drifting: Options = Options { settings: `,"drift":true` }
 
 const six: List<Burst> =
   [600, 1900, 3070, 4500, 6100, 7200].map(time => Burst { time, delay: 400, width: 4, height: 6.0 })
 
 fn main() {
   client.with_server(port => {
-    steady = with_six(swing(0.0, 3000))
-    swinging = with_six(swing(12.0, 3000))
+    steady = swing(0.0, 3000).plus_all(six)
+    swinging = swing(12.0, 3000).plus_all(six)
     alone = steady.search(port)
-    for observed in [steady, swinging, with_six(swing(3.0, 3000)), with_six(swing(3.0, 200))] {
-      check_found(observed.search(port, drifting), six, alone, interference: [])
+    gentle = [3000, 200].map(period => swing(3.0, period).plus_all(six))
+    for observed in [steady, swinging] + gentle {
+      check_found(observed.with_drift().search(port), six, alone, interference: [])
     }
 
-    check_pulses(with_six(random_walk()).search(port, drifting), six, alone)
+    check_pulses(random_walk().plus_all(six).with_drift().search(port), six, alone)
     check_bursts(port, swinging, alone)
 
     half_lit = swinging.plus_in(0, 127, Burst { time: 1400, width: 8, height: 40.0 })
-    check_found(half_lit.search(port, drifting), six, alone, interference: [1400])
+    check_found(half_lit.with_drift().search(port), six, alone, interference: [1400])
     stepped = steady.plus(Burst { time: 2600, width: rows - 2600, height: 20.0 })
-    check_pulses(stepped.search(port, drifting), six, alone)
+    check_pulses(stepped.with_drift().search(port), six, alone)
 
     check_faults(port, steady, swinging)
     check_one(port, Burst { time: 1500, delay: 400, width: 8, height: 100.0 }, least_share: 0.9)
@@ -35,13 +36,8 @@ fn main() {
   })
 }
 
-fn following(levels: [F64]) -> Scene {
-  delays = List.filled_by(250, trial => 4 * trial)
-  Scene { channels: 256, max_width: 64, delays, cells: scene.wandering(256, levels, 12.0, 1) }
-}
-
 fn swing(height: F64, period: Int) -> Scene {
-  following(List.filled_by(rows, row => height * (tau * F64(row) / F64(period)).sin()))
+  scene.wandering(List.filled_by(rows, row => height * (tau * F64(row) / F64(period)).sin()))
 }
 
 fn random_walk() -> Scene {
@@ -50,12 +46,7 @@ fn random_walk() -> Scene {
     levels[row] = levels[row - 1] + if rng.below(2) == 0 { 0.1 } else { -0.1 }
   }
 
-  following(levels)
-}
-
-fn with_six(take observed: Scene) -> Scene {
-  for pulse in six { observed = observed.plus(pulse) }
-  observed
+  scene.wandering(levels)
 }
 
 fn check_bursts(port: net.Port, swinging: Scene, alone: Replies) {
@@ -63,46 +54,36 @@ fn check_bursts(port: net.Port, swinging: Scene, alone: Replies) {
     .plus(Burst { time: 2100, width: 2, height: 40.0 })
     .plus(Burst { time: 3950, width: 256, height: 24.0 })
     .plus(Burst { time: 5500, width: 64, height: -24.0 })
-  replies = observed.search(port, drifting)
+  replies = observed.with_drift().search(port)
   check_found(replies, six, alone, interference: [2100, 3950])
   for block_rows in [1, 1000] {
-    replies.check(
-      observed.search(port, Options { settings: drifting.settings, block_rows }) == replies,
-      "the same lines",
-    )
+    in_blocks = observed.with_drift().search(port, Sending { block_rows })
+    replies.check(in_blocks == replies, "the same lines")
   }
 
   unset = observed.search(port)
-  unset.check(
-    observed.search(port, Options { settings: `,"drift":false` }) == unset,
-    "the same lines",
-  )
+  unset.check(observed.set(asked => asked.drift = false).search(port) == unset, "the same lines")
 }
 
 fn check_faults(port: net.Port, steady: Scene, swinging: Scene) {
-  replies = with_faults(swinging, 1).search(port, drifting)
+  replies = with_faults(swinging, 1).with_drift().search(port)
   check_found(replies, six, with_faults(steady, 1).search(port), interference: [])
-  masks = replies.text.lines().filter(line => line.starts_with("mask "))
-  replies.check(masks == ["mask from=0 channels=20"], "channel 20 to be masked")
+  replies.check(replies.masks() == ["mask from=0 channels=20"], "channel 20 to be masked")
 
-  listing = Options { settings: `,"drift":true,"mask":[20]` }
-  listed = with_faults(swinging, 1).search(port, listing)
-  listed.check(with_faults(swinging, 2).search(port, listing) == listed, "the same lines")
+  listing = swinging.with_drift().set(asked => asked.mask = [20])
+  listed = with_faults(listing, 1).search(port)
+  listed.check(with_faults(listing, 2).search(port) == listed, "the same lines")
 }
 
 // Channel 20 is jammed, and the bottom quarter of the band is dead.
 fn with_faults(take observed: Scene, seed: Int) -> Scene {
-  var rng = random.new(seed)
-  for row in 0..rows {
-    observed.cells[row * 256 + 20] = u8(rng.below(256))
-    observed.cells[row * 256 + 192..row * 256 + 256].fill(0)
-  }
-
+  observed.sky.jam(20, seed)
+  for channel in 192..256 { observed.sky.kill(channel) }
   observed
 }
 
 fn check_one(port: net.Port, pulse: Burst, least_share: F64) {
-  replies = swing(12.0, 3000).plus(pulse).search(port, drifting)
+  replies = swing(12.0, 3000).plus(pulse).with_drift().search(port)
   check_pulses(replies, [pulse], swing(0.0, 3000).plus(pulse).search(port), least_share)
   replies.check(replies.interference.is_empty(), "no interference")
 }

@@ -1,20 +1,15 @@
 // Searches for a faint pulse near interference across the whole band, at a real observation's size.
 import net
 import ./client
-import ./scene { Burst, Candidate, Replies, Scene }
+import ./scene { Candidate, Replies, Scene }
+import ./sky { Burst }
 
 const faint: Burst = Burst { time: 1100, delay: 300, width: 4, height: 6.0 }
 
 fn main() {
   client.with_server(port => {
     for seed in 0..2 {
-      quiet = Scene {
-        channels: 256,
-        max_width: 64,
-        delays: List.filled_by(250, trial => 4 * trial),
-        cells: scene.noise(256 * 3072, 12.0, seed),
-      }
-
+      quiet = scene.usual(rows: 3072, seed)
       alone = the_pulse(quiet.plus(faint).search(port)).strength
       check_later_burst(port, quiet, alone)
       check_dip(port, quiet, alone)
@@ -73,7 +68,7 @@ fn check_crossing(port: net.Port, quiet: Scene) {
 
 // The burst's shadows fill every trial's quota, in the stretch where the pulse ends.
 fn check_crowding(port: net.Port, quiet: Scene) {
-  observed = Scene { ..quiet, delays: List.filled_by(1000, delay => delay) }.plus(faint)
+  observed = quiet.with_every_trial().plus(faint)
   replies = observed.plus(Burst { time: 1500, width: 256, height: 100.0 }).search(port)
   replies.check(replies.text.contains("crowded from=1024 "), "a crowded stretch")
   check_strength(replies, the_pulse(observed.search(port)).strength)

@@ -1,7 +1,8 @@
 // Searches at the server's limits, for run.stet and slow/largest.stet.
 import net
 import random
-import ./client { Options }
+import ./client { Sending, Settings }
+import ./sky { Sky }
 
 const pulse_time = 1000
 
@@ -19,16 +20,16 @@ pub data Case {
 
 pub fn check(port: net.Port, case: Case) {
   delays = List.filled_by(case.trials, trial => case.delay * (trial + 1) / case.trials)
-  var options = Options { settings: if case.drift { `,"drift":true` } else { "" } }
-  var masks = List<Text>()
+  asked = Settings { delays, max_width: case.max_width, drift: case.drift }
+  var sending = Sending {}, masks = List<Text>()
   if case.listed > 0 {
     last_stretch = case.rows - case.rows % (16 * case.max_width)
     list = List.filled_by(case.listed, channel => "{channel}").join(",")
-    options.lines = [(0, "mask [{list}]"), (last_stretch, "mask []")]
+    sending.lines = [(0, "mask [{list}]"), (last_stretch, "mask []")]
     masks = ["mask from=0 channels={list}", "mask from={last_stretch} channels="]
   }
 
-  text = client.search(port, case.channels, case.max_width, delays, observe(case), options)
+  text = client.search(port, observe(case), asked, sending)
   expected = "pulse time={pulse_time} width={case.width} delay={case.delay} "
   others = text.lines().filter(line => not is_progress(line) and not line.starts_with("mask "))
   is_right = text.lines().filter(line => line.starts_with("mask ")).join("\n") == masks.join("\n")
@@ -47,7 +48,7 @@ fn is_progress(line: Str) -> Bool {
   line.starts_with("searched ") or line.starts_with("crowded ")
 }
 
-fn observe(case: Case) -> List<u8> {
+fn observe(case: Case) -> Sky {
   var rng = random.new(case.delay)
   var cells = rng.bytes(case.channels * case.rows)
   for edit cell in cells { cell = 100 + cell % 16 }
@@ -55,10 +56,7 @@ fn observe(case: Case) -> List<u8> {
     for edit cell in cells[case.rows * 3 / 4 * case.channels..] { cell -= 20 }
   }
 
-  for channel in 0..case.channels {
-    first = pulse_time + client.shift(case.channels, case.delay, channel)
-    for row in first..first + case.width { cells[row * case.channels + channel] += 20 }
-  }
-
-  cells
+  var observed = Sky { channels: case.channels, cells }
+  observed.add_pulse(pulse_time, case.delay, case.width, height: 20)
+  observed
 }

@@ -1,85 +1,77 @@
 // Changes the mask partway through a stream, at a real observation's size.
 import net
-import random
-import ./client { Options }
-import ./scene { Burst, Replies, Scene }
-
-const rows = 8192
+import ./client { Sending }
+import ./scene { Replies, Scene }
+import ./sky { Burst, Sky }
 
 fn main() {
-  delays = List.filled_by(250, trial => 4 * trial)
-  quiet = Scene { channels: 256, max_width: 64, delays, cells: scene.noise(256 * rows, 12.0, 1) }
   client.with_server(port => {
-    for settings in ["", `,"drift":true`] {
-      check_bursts(port, copy quiet, settings)
-      check_replacing(port, quiet, settings)
-      check_jammed(port, copy quiet, settings)
-      check_lists(port, quiet, settings)
+    for quiet in scene.usual(rows: 8192).with_and_without_drift() {
+      check_bursts(port, quiet)
+      check_replacing(port, quiet)
+      check_jammed(port, quiet)
+      check_lists(port, quiet)
     }
   })
 }
 
-fn check_bursts(port: net.Port, take observed: Scene, settings: Str) {
+fn check_bursts(port: net.Port, take observed: Scene) {
   for time in [1500, 3500, 5600] {
     observed = observed.plus_in(100, 115, Burst { time, width: 8, height: 100.0 })
   }
 
-  check(observed.search(port, Options { settings }), masks: [], times: [1500, 3500, 5600])
+  check(observed.search(port), masks: [], times: [1500, 3500, 5600])
 
-  lit = run_of(100, 16)
+  lit = List.filled_by(16, at => 100 + at)
+  list = joined(lit)
   [first, early, middle, last, late] = [0, 1025, 2000, 2048, 2049].map(sent => {
-    observed.search(port, Options { settings, lines: [(sent, "mask [{lit}]")] })
+    observed.search(port, Sending { lines: [(sent, "mask [{list}]")] })
   }) else panic("there are five")
 
-  check(middle, masks: ["from=2048 channels={lit}"], times: [1500])
+  check(middle, masks: ["from=2048 channels={list}"], times: [1500])
   middle.check(early == middle and last == middle, "the same lines")
-  check(late, masks: ["from=3072 channels={lit}"], times: [1500])
-  check(first, masks: ["from=0 channels={lit}"], times: [])
-  in_settings = observed.search(port, Options { settings: "{settings},\"mask\":[{lit}]" })
+  check(late, masks: ["from=3072 channels={list}"], times: [1500])
+  check(first, masks: ["from=0 channels={list}"], times: [])
+  in_settings = observed.set(asked => asked.mask = lit).search(port)
   first.check(first == in_settings, "the same lines")
 }
 
-fn check_replacing(port: net.Port, quiet: Scene, settings: Str) {
-  replaced = quiet.search(port, Options {
-    settings: "{settings},\"mask\":[20]",
+fn check_replacing(port: net.Port, quiet: Scene) {
+  replacing = Sending {
     lines: [(1000, "mask [30,5,30]"), (2000, "mask [5,30]"), (3000, "mask []")],
-  })
-
-  check(replaced, ["from=0 channels=20", "from=1024 channels=5,30", "from=3072 channels="], [])
-
-  overtaken = Options {
-    settings,
-    lines: [(1100, "mask [1]"), (1200, "mask [2]"), (8000, "mask [3]")],
   }
 
+  replaced = quiet.set(asked => asked.mask = [20]).search(port, replacing)
+  check(replaced, ["from=0 channels=20", "from=1024 channels=5,30", "from=3072 channels="], [])
+
+  overtaken = Sending { lines: [(1100, "mask [1]"), (1200, "mask [2]"), (8000, "mask [3]")] }
   check(quiet.search(port, overtaken), masks: ["from=2048 channels=2"], times: [])
 }
 
-fn check_jammed(port: net.Port, take observed: Scene, settings: Str) {
-  var rng = random.new(1)
-  for row in 0..rows { observed.cells[row * 256 + 20] = u8(rng.below(256)) }
-  replies = observed.search(port, Options { settings, lines: [(2000, "mask [30]")] })
+fn check_jammed(port: net.Port, take observed: Scene) {
+  observed.sky.jam(20, seed: 1)
+  replies = observed.search(port, Sending { lines: [(2000, "mask [30]")] })
   check(replies, masks: ["from=0 channels=20", "from=2048 channels=20,30"], times: [])
 }
 
-fn check_lists(port: net.Port, quiet: Scene, settings: Str) {
+fn check_lists(port: net.Port, quiet: Scene) {
+  ten_rows = Sky { channels: 256, cells: quiet.sky.cells[..10 * 256] }
   for line in ["mask [256]", "mask [-1]", "mask 20", "mask [1,", "mask"] {
-    options = Options { settings, lines: [(10, line)] }
-    text = client.search(port, 256, 64, quiet.delays, quiet.cells[..10 * 256], options)
+    text = client.search(port, ten_rows, quiet.settings, Sending { lines: [(10, line)] })
     is_refused = text.lines() is [_, last] and last.starts_with("error ") and last.contains("mask")
     if not is_refused { panic("a bad list wasn't refused") }
   }
 
-  widest = Scene { ..quiet, channels: 8192, cells: [] }
-  options = Options { settings, lines: [(0, "mask [{run_of(0, 8192)}]")] }
-  check(widest.search(port, options), masks: [], times: [])
+  widest = Scene { ..quiet, sky: sky.flat(8192, rows: 0) }
+  all = joined(List.filled_by(8192, channel => channel))
+  check(widest.search(port, Sending { lines: [(0, "mask [{all}]")] }), masks: [], times: [])
 }
 
-fn run_of(first: Int, count: Int) -> Text { List.filled_by(count, at => "{first + at}").join(",") }
+fn joined(channels: [Int]) -> Text { channels.map(channel => "{channel}").join(",") }
 
 // A burst in a few channels fits many delays, so its time is only roughly right.
 fn check(replies: Replies, masks: [Text], times: [Int]) {
-  told = replies.text.lines().filter(line => line.starts_with("mask "))
+  told = replies.masks()
   replies.check(told.join("\n") == masks.map(mask => "mask {mask}").join("\n"), "the masks {masks}")
 
   found = (replies.pulses + replies.interference).map(one => one.time).sorted()

@@ -1,26 +1,17 @@
 // Searches for a bright pulsar that turns on and off, at a real observation's size.
 import net
-import ./client { Options }
-import ./scene { Burst, Candidate, Replies, Scene }
+import ./client
+import ./scene { Candidate, Replies, Scene }
+import ./sky { Burst }
 
 const rows = 4096
 const delay = 400
 
 fn main() {
   client.with_server(port => {
-    quiet = Scene {
-      channels: 256,
-      max_width: 64,
-      delays: List.filled_by(250, trial => 4 * trial),
-      cells: scene.noise(256 * rows, 12.0, seed: 1),
-    }
-
-    for options in [Options { settings: `,"drift":true` }, Options {}] {
-      for pulses in pulsars() {
-        check_just(with_all(copy quiet, pulses).search(port, options), pulses)
-      }
-
-      check_faint_pulses(port, quiet, options)
+    for quiet in scene.usual(rows).with_and_without_drift() {
+      for pulses in pulsars() { check_just(quiet.plus_all(pulses).search(port), pulses) }
+      check_faint_pulses(port, quiet)
     }
   })
 }
@@ -39,21 +30,16 @@ fn pulsars() -> List<List<Burst>> {
   ]
 }
 
-fn with_all(take observed: Scene, pulses: [Burst]) -> Scene {
-  for pulse in pulses { observed = observed.plus(pulse) }
-  observed
-}
-
-fn check_faint_pulses(port: net.Port, quiet: Scene, options: Options) {
+fn check_faint_pulses(port: net.Port, quiet: Scene) {
   before = Burst { time: 1100, delay: 200, width: 4, height: 5.0 }
   after = Burst { time: 2720, delay: 320, width: 16, height: 2.5 }
   for (faint, first, at) in [(before, 1500, 0), (after, 1300, 30)] {
     var pulses = turns(first, count: 30, period: 33)
     pulses.insert(at, faint)
-    replies = with_all(copy quiet, pulses).search(port, options)
+    replies = quiet.plus_all(pulses).search(port)
     check_just(replies, pulses)
 
-    alone = quiet.plus(faint).search(port, options).pulses[0].strength
+    alone = quiet.plus(faint).search(port).pulses[0].strength
     is_kept = (replies.pulses[at].strength - alone).abs() <= alone / 10.0
     replies.check(is_kept, "a strength of {alone}")
   }

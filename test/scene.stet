@@ -1,49 +1,57 @@
 // Observations in normal noise, and what the built server says of them.
 import net
-import random
-import ./client { Options }
+import ./client { Sending, Settings }
+import ./sky { Burst, Sky }
 
-pub data Scene { channels: Int, max_width: Int, delays: List<Int>, cells: List<u8> }
-
-pub data Burst { time: Int, delay: Int = 0, width: Int, height: F64 }
+pub data Scene { sky: Sky, settings: Settings }
 
 pub data Candidate { time: Int, width: Int, delay: Int, strength: F64 }
 
 pub data Replies { pulses: List<Candidate>, interference: List<Candidate>, text: Text }
 
-// Values around 96.
-pub fn noise(count: Int, deviation: F64, seed: Int) -> List<u8> {
-  wandering(count, [0.0], deviation, seed)
+// A real observation's size: 256 channels with noise of 12 around 96, and the trials 0, 4, ... 996.
+pub fn usual(rows: Int, seed: Int = 1) -> Scene { wandering(List.filled(rows, 0.0), seed) }
+
+// The same, with a level added to each row.
+pub fn wandering(levels: [F64], seed: Int = 1) -> Scene {
+  Scene {
+    sky: sky.wandering(256, levels, seed, deviation: 12.0, mean: 96.0),
+    settings: Settings { delays: List.filled_by(250, trial => 4 * trial) },
+  }
 }
 
-// The same, with a level added to each row before it's rounded.
-pub fn wandering(channels: Int, levels: [F64], deviation: F64, seed: Int) -> List<u8> {
-  var rng = random.new(seed), cells = List<u8>()
-  for level in levels {
-    for _ in 0..channels {
-      cells.push(u8((96.0 + level + deviation * rng.normal()).round().to_int_clamped(0, 255)))
-    }
-  }
+// The same sky, with other settings.
+pub fn Scene.set(self, change: fn(edit Settings)) -> Scene {
+  var changed = copy self
+  change(edit changed.settings)
+  changed
+}
 
-  cells
+pub fn Scene.with_drift(self) -> Scene { @set(asked => asked.drift = true) }
+
+pub fn Scene.with_and_without_drift(self) -> List<Scene> { [@with_drift(), self] }
+
+// With the trials 0, 1, ... 999, a bright burst's shadows fill every quota.
+pub fn Scene.with_every_trial(self) -> Scene {
+  @set(asked => asked.delays = List.filled_by(1000, delay => delay))
 }
 
 // The same scene, with a burst in every channel, as far as it lies in the stream.
-pub fn Scene.plus(self, burst: Burst) -> Scene { @plus_in(0, @channels - 1, burst) }
+pub fn Scene.plus(self, burst: Burst) -> Scene { @plus_all([burst]) }
 
-pub fn Scene.plus_in(self, first_channel: Int, last_channel: Int, burst: Burst) -> Scene {
-  var cells = copy @cells, owed = 0.0  // A fraction of the height is carried to the next value.
-  for channel in first_channel..=last_channel {
-    first = burst.time + client.shift(@channels, burst.delay, channel)
-    for row in max(first, 0)..min(first + burst.width, @cells.size / @channels) {
-      edit cell = cells[row * @channels + channel]
-      owed += burst.height
-      cell = u8((F64(cell) + owed.floor()).to_int_clamped(0, 255))
-      owed -= owed.floor()
-    }
+pub fn Scene.plus_all(self, bursts: [Burst]) -> Scene {
+  var observed = copy self
+  for burst in bursts {
+    observed.sky.add_burst(burst, first: 0, count: @sky.channels)
   }
 
-  Scene { channels: @channels, max_width: @max_width, delays: copy @delays, cells }
+  observed
+}
+
+pub fn Scene.plus_in(self, first_channel: Int, last_channel: Int, burst: Burst) -> Scene {
+  var observed = copy self
+  observed.sky.add_burst(burst, first_channel, count: last_channel - first_channel + 1)
+  observed
 }
 
 // Adds interference that peaks at `time`, and is `half_width` rows wide at half its height.
@@ -51,24 +59,26 @@ pub fn Scene.plus_bell(self, time: Int, half_width: Int, height: Int) -> Scene {
   var observed = copy self
   for offset in -2 * half_width..=2 * half_width {
     share = 0.5.pow((2.0 * F64(offset) / F64(half_width)).powi(2))
-    here = (F64(height) * share).round()
-    observed = observed.plus(Burst { time: time + offset, width: 1, height: here })
+    here = (F64(height) * share).round().to_int_clamped(0, 255)
+    observed.sky.add_pulse(time + offset, delay: 0, width: 1, here)
   }
 
   observed
 }
 
-pub fn Scene.search(self, port: net.Port, options: Options = Options {}) -> Replies {
-  text = client.search(port, @channels, @max_width, @delays, @cells, options)
+pub fn Scene.search(self, port: net.Port, sending: Sending = Sending {}) -> Replies {
+  text = client.search(port, @sky, @settings, sending)
   replies = Replies {
     pulses: candidates(text, "pulse "),
     interference: candidates(text, "interference "),
     text,
   }
 
-  replies.check(text.ends_with("done rows={@cells.size / @channels}\n"), "the search to finish")
+  replies.check(text.ends_with("done rows={@sky.rows()}\n"), "the search to finish")
   replies
 }
+
+pub fn Replies.masks(self) -> List<Str> { @text.lines().filter(line => line.starts_with("mask ")) }
 
 pub fn Replies.check(self, is_right: Bool, wanted: Str) {
   if is_right { return }

@@ -5,6 +5,9 @@ import random
 // The band is 1500 down to 1000 MHz.
 pub data Sky { channels: Int, cells: List<u8> }
 
+// A rise, or a dip if its height is negative. It begins at `time` in the top channel.
+pub data Burst { time: Int, delay: Int = 0, width: Int, height: F64 }
+
 // A burst whose every part is drawn, for a test to scale as it needs.
 pub data Flash { time: u8, delay: u8, width: u8, height: i8 }
 
@@ -19,11 +22,17 @@ pub fn noisy(channels: Int, rows: Int, seed: Int) -> Sky {
 }
 
 // The same noise, with a level added to each row before it's rounded.
-pub fn wandering(channels: Int, levels: [F64], seed: Int, deviation: F64 = 4.0) -> Sky {
+pub fn wandering(
+  channels: Int,
+  levels: [F64],
+  seed: Int,
+  deviation: F64 = 4.0,
+  mean: F64 = 100.0,
+) -> Sky {
   var rng = random.new(seed), cells = List<u8>()
   for level in levels {
     for _ in 0..channels {
-      cells.push(u8((100.0 + level + deviation * rng.normal()).round().to_int_clamped(0, 255)))
+      cells.push(u8((mean + level + deviation * rng.normal()).round().to_int_clamped(0, 255)))
     }
   }
 
@@ -60,9 +69,18 @@ pub fn Sky.add_in(
   width: Int,
   height: Int,
 ) {
+  @add_burst(Burst { time, delay, width, height: F64(height) }, first, count)
+}
+
+// The same, at a height that needn't be whole. The fraction is carried to the next value.
+pub fn Sky.add_burst(edit self, burst: Burst, first: Int, count: Int) {
+  var owed = 0.0
   for channel in first..first + count {
-    for row in 0..width {
-      @raise(@arrival(time, delay, channel) + row, channel, height)
+    start = @arrival(burst.time, burst.delay, channel)
+    for row in max(start, 0)..min(start + burst.width, @rows()) {
+      owed += burst.height
+      @raise(row, channel, owed.floor().to_int() else panic("a height is finite"))
+      owed -= owed.floor()
     }
   }
 }
