@@ -1,6 +1,7 @@
 // Whatever else is in its stretch, within the limits, a pulse that's clear of it is sent as it
 // would be alone. Stretches are 256 rows, and this pulse is in the first 48 of the second one.
 import /test/sky { Sky }
+import /test/strength { keeps_strength }
 import ./detect { Detection }
 import ./feed { labeled }
 import ./plan { Plan, Request }
@@ -24,8 +25,8 @@ fn strength_among(found: [Detection]) -> F64 {
   if near is some(pulse) { pulse.strength() } else { 0.0 }
 }
 
-fn share_kept(plan: Plan, seed: Int, found: [Detection]) -> F64 {
-  strength_among(found) / strength_among(feed.candidates(plan, with_pulse(seed)))
+fn is_unharmed(plan: Plan, seed: Int, found: [Detection]) -> Bool {
+  keeps_strength(strength_among(found), strength_among(feed.candidates(plan, with_pulse(seed))))
 }
 
 // A rise, or a dip if its height is negative.
@@ -54,7 +55,7 @@ test "bursts in under half of a stretch are sent as they are, and cost a pulse n
   var observed = with_pulse(seed)
   for Burst { time, rows, height } in bursts { observed.add_pulse(time, delay: 0, rows, height) }
   found = feed.candidates(plan, observed)
-  expect 0.9 < share_kept(plan, seed, found) < 1.1 and labeled(found, :pulse).size == 1
+  expect is_unharmed(plan, seed, found) and labeled(found, :pulse).size == 1
 
   interference = labeled(found, :interference)
   expect interference.all(one => bursts.any(burst => burst.is_sent_as(one)))
@@ -80,7 +81,7 @@ test "a bright pulse costs nothing to a fainter one that it doesn't touch" (
 
   plan = Plan(request(drift))
   found = feed.candidates(plan, observed)
-  expect 0.9 < share_kept(plan, seed, found) < 1.1
+  expect is_unharmed(plan, seed, found)
 
   // Nor does the noise around it give a candidate.
   expect found.count(one => end_row(one) < time or one.time > time + delay + width) == 1
@@ -115,7 +116,7 @@ test "a rise or a dip in part of the band costs a pulse nothing, and the noise g
   var observed = with_pulse(seed)
   burst = partial.add_to(edit observed, least_height: if drift { 8 } else { 0 })
   found = feed.candidates(plan, observed)
-  expect 0.9 < share_kept(plan, seed, found) < 1.1
+  expect is_unharmed(plan, seed, found)
   expect found.count(one => not burst.is_sent_as(one)) == 1
 }
 
@@ -159,7 +160,7 @@ test "a narrow rise isn't taken for a slow sweep that would cross a pulse" {
   var observed = with_pulse(seed)
   observed.add_in(first: 60, count: 4, time: 360, delay: 0, width: 64, height: 12)
   found = feed.candidates(plan, observed)
-  expect labeled(found, :pulse).size == 1 and 0.9 < share_kept(plan, seed, found) < 1.1
+  expect labeled(found, :pulse).size == 1 and is_unharmed(plan, seed, found)
 }
 
 test "a pulse and a faint rise that fill half of a stretch between them aren't its usual level" {
@@ -167,7 +168,7 @@ test "a pulse and a faint rise that fill half of a stretch between them aren't i
   (seed, count, time) = each((138, 18, 321), (0, 15, 419))
   var observed = with_pulse(seed)
   observed.add_in(first: 0, count, time, delay: 0, width: 64, height: 2)
-  expect 0.9 < share_kept(plan, seed, feed.candidates(plan, observed)) < 1.1
+  expect is_unharmed(plan, seed, feed.candidates(plan, observed))
 }
 
 test "with drift, the channels that didn't lose their packets aren't taken for a bright pulse" {
@@ -181,19 +182,19 @@ test "nor is a faint pulse beside such a dip" {
   plan = Plan(Request { ..request(drift: true), noisy_factor: 1000.0 })
   var observed = with_pulse(1)
   observed.add_in(first: 0, count: 18, first_free_row, delay: 0, width: 62, height: -136)
-  expect 0.9 < share_kept(plan, 1, feed.candidates(plan, observed)) < 1.1
+  expect is_unharmed(plan, 1, feed.candidates(plan, observed))
 }
 
 test "calm rows aren't taken for dips, where bursts make a pulse's rows the median" {
   plan = Plan(request(drift: false))
   var observed = with_pulse(116)
   for time in 312..=460 by 37 { observed.add_pulse(time, delay: 0, width: 18, height: 2) }
-  expect 0.9 < share_kept(plan, 116, feed.candidates(plan, observed)) < 1.1
+  expect is_unharmed(plan, 116, feed.candidates(plan, observed))
 }
 
 test "the calm rows between bright bursts are still measured" {
   plan = Plan(request(drift: false))
   var observed = with_pulse(177)
   for time in 312..=452 by 35 { observed.add_pulse(time, delay: 0, width: 24, height: 18) }
-  expect 0.9 < share_kept(plan, 177, feed.candidates(plan, observed)) < 1.1
+  expect is_unharmed(plan, 177, feed.candidates(plan, observed))
 }

@@ -1,5 +1,6 @@
 import random
 import /test/sky { Flash, Sky }
+import /test/strength { keeps_strength }
 import ./detect { Detection }
 import ./feed { events_of, labeled }
 import ./plan { ChannelCount, Request }
@@ -57,7 +58,7 @@ test "a pulse with a long delay keeps its strength, wherever it is and however t
   [alone] = candidates(steady, drift: false) else panic("expected one candidate")
   expect candidates(observed) is [found]
     and (found.time, found.delay, found.width) == (start, delay, width)
-    and 0.9 < found.strength() / alone.strength() < 1.1
+    and keeps_strength(found.strength(), alone.strength())
 }
 
 test "a bright pulse keeps its strength in a band of just a few channels" {
@@ -178,7 +179,7 @@ test "a sudden rise is interference and a dip is nothing, and neither harms a pu
   expect labeled(found, :interference).is_empty() == burst.is_dip
   expect labeled(found, :pulse) is [pulse]
     and (pulse.time, pulse.delay) == (350, 160)
-    and 0.9 < pulse.strength() / alone.strength() < 1.1
+    and keeps_strength(pulse.strength(), alone.strength())
 }
 
 // How far a row is above the baselines and the level, on average.

@@ -1,5 +1,6 @@
 // A burst with no delay is labeled as interference, and spares the pulses around it.
 import /test/sky { Sky }
+import /test/strength { keeps_strength }
 import ./feed { candidates, labeled, shapes, wide_plan }
 import ./group
 
@@ -112,7 +113,7 @@ fn expect_unharmed(delay: Int, width: Int, gap: Int, rows: Int, height: Int) {
   observed.add_pulse(time, delay: 0, rows, height)
   expect labeled(candidates(plan, observed), :pulse) is [found]
     and (found.time, found.delay, found.width) == (alone.time, alone.delay, alone.width)
-    and 0.9 < found.strength() / alone.strength() < 1.1
+    and keeps_strength(found.strength(), alone.strength())
 }
 
 test "a pulse that's clear of a rise or a dip keeps its strength, however near it is" (
@@ -160,7 +161,7 @@ test "the widest pulse keeps its strength near a rise or a dip, however bright i
 
   observed.add_pulse(time: 190, delay: 0, width: 64, height: each(-20, 20))
   expect labeled(candidates(plan, observed), :pulse) is [found]
-    and 0.9 < found.strength() / alone.strength() < 1.1
+    and keeps_strength(found.strength(), alone.strength())
 }
 
 test "a wide pulse that ends just before bright interference is found" {

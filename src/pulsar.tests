@@ -1,6 +1,7 @@
 // With `drift`, a pulsar gives one pulse for each turn and nothing else, wherever it starts or
 // stops.
 import /test/sky { Sky }
+import /test/strength { keeps_strength }
 import ./detect { Detection }
 import ./feed { labeled }
 import ./plan { Plan, Request }
@@ -82,7 +83,7 @@ test "a pulse that's clear of a pulsar keeps its strength, before it or after it
   times = pulsar.add_to(edit observed, first, end)
   var found = feed.candidates(plan_for(observed), observed)
   faint = found.remove(if is_after { found.size - 1 } else { 0 })
-  expect (faint.time - time).abs() <= 2 and 0.9 < faint.strength() / alone.strength() < 1.1
+  expect (faint.time - time).abs() <= 2 and keeps_strength(faint.strength(), alone.strength())
   pulsar.expect_just(times, found, observed.rows())
 }
 
@@ -139,5 +140,5 @@ test "a pulsar that's only left in the bottom of the band isn't taken for its no
 
   _ = Pulsar { delay: 160, width: 1, period: 8, height: 19 }.add_to(edit observed, 180, end: 436)
   expect feed.candidates(plan_for(observed), observed).last() is some(faint)
-    and 0.9 < faint.strength() / alone.strength() < 1.1
+    and keeps_strength(faint.strength(), alone.strength())
 }

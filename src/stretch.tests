@@ -1,4 +1,5 @@
 import /test/sky { Sky }
+import /test/strength { keeps_strength }
 import ./feed
 import ./plan { Request }
 
@@ -136,7 +137,7 @@ test "however the whole band rises and dips in a quarter of a stretch, the rest 
   after = feed.clean(plan, observed.cells, 256)
 
   expect masked_channels(after) == [3]
-  expect 0.9 < strength_at(after, 0) / strength_at(before, 0) < 1.1
+  expect keeps_strength(strength_at(after, 0), strength_at(before, 0))
   expect (strength_at(after, 20) - strength_at(before, 20)).abs() < 2.0
 }
 

@@ -24,7 +24,7 @@ fn main() {
         masks == ["mask from=256 channels=30,31", "mask from={until} channels="],
         "masks",
       )
-      replies.check(replies.pulses.is_empty() and replies.interference.is_empty(), "no candidates")
+      replies.check_just([])
     }
   })
 }

@@ -2,7 +2,7 @@
 // size.
 import net
 import ./client
-import ./scene { Candidate, Replies, Scene }
+import ./scene { Replies, Scene }
 import ./sky { Burst }
 
 fn main() {
@@ -29,7 +29,7 @@ fn check_three_bursts(port: net.Port, quiet: Scene) {
     var observed = quiet.plus(pulse)
     for time in [1300, 1490, 1680] { observed = observed.plus(Burst { time, width: 160, height }) }
     replies = observed.search(port)
-    check_kept(replies, alone, pulse)
+    replies.check_kept(pulse, alone)
     check_interference(replies, first_row: 1300, end_row: 1840)
     replies.check(replies.interference.any(burst => burst.strength > 50.0), "a strength over 50")
   }
@@ -46,9 +46,8 @@ fn check_bright_pulse(port: net.Port, quiet: Scene) {
 
   for (faint, bright) in pairs {
     replies = quiet.plus(faint).plus(bright).search(port)
-    check_kept(replies, quiet.plus(faint).search(port), faint)
-    _ = sent_for(replies, bright)
-    replies.check(replies.pulses.size == 2 and replies.interference.is_empty(), "just two pulses")
+    replies.check_kept(faint, quiet.plus(faint).search(port))
+    replies.check_just([faint, bright].sorted_by(pulse => pulse.time))
   }
 }
 
@@ -61,12 +60,11 @@ fn check_lost_packets(port: net.Port, quiet: Scene) {
       lossy.sky.add_in(channel, count: 1, time: 1700, delay: 0, width: 100, height: -255)
     }
 
-    empty = lossy.search(port)
-    empty.check(empty.pulses.is_empty() and empty.interference.is_empty(), "no candidates")
+    lossy.search(port).check_just([])
 
     replies = lossy.plus(pulse).search(port)
-    check_kept(replies, alone, pulse)
-    replies.check(replies.pulses.size == 1 and replies.interference.is_empty(), "just one pulse")
+    replies.check_kept(pulse, alone)
+    replies.check_just([pulse])
   }
 }
 
@@ -74,7 +72,7 @@ fn check_partial_rise(port: net.Port, quiet: Scene) {
   pulse = Burst { time: 1100, delay: 400, width: 16, height: 2.5 }
   rise = Burst { time: 1800, width: 200, height: 12.0 }
   replies = quiet.plus(pulse).plus_in(0, 191, rise).search(port)
-  check_kept(replies, quiet.plus(pulse).search(port), pulse)
+  replies.check_kept(pulse, quiet.plus(pulse).search(port))
   check_interference(replies, first_row: 1800, end_row: 2000)
 }
 
@@ -93,8 +91,8 @@ fn check_half_pulses(port: net.Port, quiet: Scene) {
   in_bottom = Burst { time: 1500, delay: 800, width: 16, height: 6.0 }
   for (first, pulse, strength) in [(0, in_top, 13.0), (128, in_bottom, 15.0)] {
     replies = quiet.plus_in(first, first + 127, pulse).search(port)
-    replies.check(replies.pulses.size == 1 and replies.interference.is_empty(), "just one pulse")
-    replies.check((sent_for(replies, pulse).strength - strength).abs() < 3.0, "about {strength}")
+    replies.check_just([pulse])
+    replies.check((replies.strength_of(pulse) - strength).abs() < 3.0, "about {strength}")
   }
 }
 
@@ -116,14 +114,8 @@ fn check_crowding(port: net.Port, quiet: Scene) {
 
 fn check_distant(port: net.Port, quiet: Scene, burst: Burst, pulse: Burst) {
   replies = quiet.plus(pulse).plus(burst).search(port)
-  check_kept(replies, quiet.plus(pulse).search(port), pulse)
+  replies.check_kept(pulse, quiet.plus(pulse).search(port))
   check_interference(replies, burst.time, burst.time + burst.width)
-}
-
-fn check_kept(replies: Replies, alone: Replies, pulse: Burst) {
-  expected = sent_for(alone, pulse).strength
-  is_kept = (sent_for(replies, pulse).strength - expected).abs() <= expected / 10.0
-  replies.check(is_kept, "a strength of {expected}")
 }
 
 // There's one pulse, and some interference, which is all in these rows.
@@ -134,14 +126,4 @@ fn check_interference(replies: Replies, first_row: Int, end_row: Int) {
 
   replies.check(replies.pulses.size == 1, "one pulse")
   replies.check(is_inside and not replies.interference.is_empty(), "interference from {first_row}")
-}
-
-fn sent_for(replies: Replies, pulse: Burst) -> Candidate {
-  slack = 4 + pulse.width
-  near = replies.pulses.filter(one => {
-    (one.time - pulse.time).abs() <= slack and (one.delay - pulse.delay).abs() <= slack
-  })
-
-  replies.check(near.size == 1, "a pulse at time {pulse.time} and delay {pulse.delay}")
-  near[0]
 }

@@ -18,16 +18,16 @@ fn main() {
     alone = steady.search(port)
     gentle = [3000, 200].map(period => swing(3.0, period).plus_all(six))
     for observed in [steady, swinging] + gentle {
-      check_found(observed.with_drift().search(port), six, alone, interference: [])
+      check_found(observed.with_drift().search(port), alone, interference: [])
     }
 
-    check_pulses(random_walk().plus_all(six).with_drift().search(port), six, alone)
+    check_six(random_walk().plus_all(six).with_drift().search(port), alone)
     check_bursts(port, swinging, alone)
 
     half_lit = swinging.plus_in(0, 127, Burst { time: 1400, width: 8, height: 40.0 })
-    check_found(half_lit.with_drift().search(port), six, alone, interference: [1400])
+    check_found(half_lit.with_drift().search(port), alone, interference: [1400])
     stepped = steady.plus(Burst { time: 2600, width: rows - 2600, height: 20.0 })
-    check_pulses(stepped.with_drift().search(port), six, alone)
+    check_six(stepped.with_drift().search(port), alone)
 
     check_faults(port, steady, swinging)
     check_one(port, Burst { time: 1500, delay: 400, width: 8, height: 100.0 }, least_share: 0.9)
@@ -55,7 +55,7 @@ fn check_bursts(port: net.Port, swinging: Scene, alone: Replies) {
     .plus(Burst { time: 3950, width: 256, height: 24.0 })
     .plus(Burst { time: 5500, width: 64, height: -24.0 })
   replies = observed.with_drift().search(port)
-  check_found(replies, six, alone, interference: [2100, 3950])
+  check_found(replies, alone, interference: [2100, 3950])
   for block_rows in [1, 1000] {
     in_blocks = observed.with_drift().search(port, Sending { block_rows })
     replies.check(in_blocks == replies, "the same lines")
@@ -67,7 +67,7 @@ fn check_bursts(port: net.Port, swinging: Scene, alone: Replies) {
 
 fn check_faults(port: net.Port, steady: Scene, swinging: Scene) {
   replies = with_faults(swinging, 1).with_drift().search(port)
-  check_found(replies, six, with_faults(steady, 1).search(port), interference: [])
+  check_found(replies, with_faults(steady, 1).search(port), interference: [])
   replies.check(replies.masks() == ["mask from=0 channels=20"], "channel 20 to be masked")
 
   listing = swinging.with_drift().set(asked => asked.mask = [20])
@@ -84,12 +84,12 @@ fn with_faults(take observed: Scene, seed: Int) -> Scene {
 
 fn check_one(port: net.Port, pulse: Burst, least_share: F64) {
   replies = swing(12.0, 3000).plus(pulse).with_drift().search(port)
-  check_pulses(replies, [pulse], swing(0.0, 3000).plus(pulse).search(port), least_share)
-  replies.check(replies.interference.is_empty(), "no interference")
+  replies.check_just([pulse])
+  replies.check_kept(pulse, swing(0.0, 3000).plus(pulse).search(port), least_share)
 }
 
-fn check_found(replies: Replies, sent: [Burst], alone: Replies, interference: [Int]) {
-  check_pulses(replies, sent, alone)
+fn check_found(replies: Replies, alone: Replies, interference: [Int]) {
+  check_six(replies, alone)
   replies.check(
     replies.interference.map(one => one.time) == interference,
     "interference at {interference}",
@@ -97,12 +97,7 @@ fn check_found(replies: Replies, sent: [Burst], alone: Replies, interference: [I
 }
 
 // `alone` has the same pulses in a steady band.
-fn check_pulses(replies: Replies, sent: [Burst], alone: Replies, least_share: F64 = 0.9) {
-  replies.check(replies.pulses.size == sent.size, "{sent.size} pulses")
-  for at, found in replies.pulses {
-    is_right = (found.time - sent[at].time).abs() <= sent[at].width
-      and (found.delay - sent[at].delay).abs() <= sent[at].width
-      and least_share <= found.strength / alone.pulses[at].strength <= 1.1
-    replies.check(is_right, "a pulse like {alone.pulses[at]}")
-  }
+fn check_six(replies: Replies, alone: Replies) {
+  replies.check_pulses(six)
+  for pulse in six { replies.check_kept(pulse, alone) }
 }

@@ -1,7 +1,7 @@
 // Searches for a faint pulse near interference across the whole band, at a real observation's size.
 import net
 import ./client
-import ./scene { Candidate, Replies, Scene }
+import ./scene { Replies, Scene }
 import ./sky { Burst }
 
 const faint: Burst = Burst { time: 1100, delay: 300, width: 4, height: 6.0 }
@@ -10,7 +10,7 @@ fn main() {
   client.with_server(port => {
     for seed in 0..2 {
       quiet = scene.usual(rows: 3072, seed)
-      alone = the_pulse(quiet.plus(faint).search(port)).strength
+      alone = quiet.plus(faint).search(port)
       check_later_burst(port, quiet, alone)
       check_dip(port, quiet, alone)
       check_wide_burst(port, quiet, alone)
@@ -23,25 +23,24 @@ fn main() {
   })
 }
 
-fn check_later_burst(port: net.Port, quiet: Scene, alone: F64) {
+fn check_later_burst(port: net.Port, quiet: Scene, alone: Replies) {
   for height in [12.0, 24.0, 48.0, 100.0] {
     replies = quiet.plus(faint).plus(Burst { time: 1800, width: 64, height }).search(port)
-    check_strength(replies, alone)
+    check_faint(replies, alone)
     replies.check(not replies.interference.is_empty(), "interference")
   }
 }
 
-fn check_dip(port: net.Port, quiet: Scene, alone: F64) {
+fn check_dip(port: net.Port, quiet: Scene, alone: Replies) {
   dipped = quiet.plus(Burst { time: 1800, width: 64, height: -24.0 })
-  empty = dipped.search(port)
-  empty.check(empty.pulses.is_empty() and empty.interference.is_empty(), "no candidates")
+  dipped.search(port).check_just([])
 
   replies = dipped.plus(faint).search(port)
-  check_strength(replies, alone)
+  check_faint(replies, alone)
   replies.check(replies.interference.is_empty(), "no interference")
 }
 
-fn check_wide_burst(port: net.Port, quiet: Scene, alone: F64) {
+fn check_wide_burst(port: net.Port, quiet: Scene, alone: Replies) {
   for time in [1700, 1950] {
     for width in [128, 192, 256] {
       replies = quiet.plus(Burst { time, width, height: 24.0 }).search(port)
@@ -50,14 +49,15 @@ fn check_wide_burst(port: net.Port, quiet: Scene, alone: F64) {
   }
 
   replies = quiet.plus(faint).plus(Burst { time: 1750, width: 256, height: 24.0 }).search(port)
-  check_strength(replies, alone)
+  check_faint(replies, alone)
   replies.check(not replies.interference.is_empty(), "interference")
 }
 
 fn check_crossing(port: net.Port, quiet: Scene) {
   observed = quiet.plus(Burst { ..faint, height: 8.0 })
   replies = observed.plus(Burst { time: 1200, width: 64, height: 120.0 }).search(port)
-  replies.check(the_pulse(replies).strength >= 12.0, "a strength of 12")
+  replies.check_pulses([faint])
+  replies.check(replies.strength_of(faint) >= 12.0, "a strength of 12")
   replies.check(not replies.interference.is_empty(), "interference")
 
   for half_width in [8, 40, 64] {
@@ -71,7 +71,7 @@ fn check_crowding(port: net.Port, quiet: Scene) {
   observed = quiet.with_every_trial().plus(faint)
   replies = observed.plus(Burst { time: 1500, width: 256, height: 100.0 }).search(port)
   replies.check(replies.text.contains("crowded from=1024 "), "a crowded stretch")
-  check_strength(replies, the_pulse(observed.search(port)).strength)
+  check_faint(replies, observed.search(port))
 }
 
 // With no delay, this pulse still has three quarters of its strength, as a burst's tail might.
@@ -85,14 +85,8 @@ fn check_short_delay(port: net.Port, quiet: Scene) {
 
 // With no delay, these pulses are stronger together than each is with its own.
 fn check_train(port: net.Port, quiet: Scene) {
-  var observed = copy quiet
-  for time in 1100..1500 by 20 { observed = observed.plus(Burst { ..faint, time, delay: 60 }) }
-  replies = observed.search(port)
-  replies.check(replies.pulses.size == 20 and replies.interference.is_empty(), "twenty pulses")
-  for turn, pulse in replies.pulses {
-    is_right = (pulse.time - 1100 - 20 * turn).abs() <= 4 and (pulse.delay - 60).abs() <= 4
-    replies.check(is_right, "a pulse at time {1100 + 20 * turn} and delay 60")
-  }
+  train = List.filled_by(20, turn => Burst { ..faint, time: 1100 + 20 * turn, delay: 60 })
+  quiet.plus_all(train).search(port).check_just(train)
 }
 
 // The pulses are far sharper than the burst, but it still takes its values first.
@@ -107,14 +101,8 @@ fn check_too_few_for_a_train(port: net.Port, quiet: Scene) {
   }
 }
 
-fn check_strength(replies: Replies, alone: F64) {
-  replies.check((the_pulse(replies).strength - alone).abs() <= alone / 10.0, "strength {alone}")
-}
-
-fn the_pulse(replies: Replies) -> Candidate {
-  is_right = replies.pulses is [pulse]
-    and (pulse.time - faint.time).abs() <= 4
-    and (pulse.delay - faint.delay).abs() <= 4
-  replies.check(is_right, "one pulse, at time {faint.time} and delay {faint.delay}")
-  replies.pulses[0]
+// It's the only pulse, with the burst and without it.
+fn check_faint(replies: Replies, alone: Replies) {
+  for either in [alone, replies] { either.check_pulses([faint]) }
+  replies.check_kept(faint, alone)
 }

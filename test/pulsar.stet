@@ -1,7 +1,7 @@
 // Searches for a bright pulsar that turns on and off, at a real observation's size.
 import net
 import ./client
-import ./scene { Candidate, Replies, Scene }
+import ./scene { Replies, Scene }
 import ./sky { Burst }
 
 const rows = 4096
@@ -10,7 +10,7 @@ const delay = 400
 fn main() {
   client.with_server(port => {
     for quiet in scene.usual(rows).with_and_without_drift() {
-      for pulses in pulsars() { check_just(quiet.plus_all(pulses).search(port), pulses) }
+      for pulses in pulsars() { check_turns(quiet.plus_all(pulses).search(port), pulses) }
       check_faint_pulses(port, quiet)
     }
   })
@@ -37,28 +37,16 @@ fn check_faint_pulses(port: net.Port, quiet: Scene) {
     var pulses = turns(first, count: 30, period: 33)
     pulses.insert(at, faint)
     replies = quiet.plus_all(pulses).search(port)
-    check_just(replies, pulses)
-
-    alone = quiet.plus(faint).search(port).pulses[0].strength
-    is_kept = (replies.pulses[at].strength - alone).abs() <= alone / 10.0
-    replies.check(is_kept, "a strength of {alone}")
+    check_turns(replies, pulses)
+    replies.check_kept(faint, quiet.plus(faint).search(port))
   }
 }
 
 // A turn that the stream cuts off may be sent with another time and delay, or not at all.
-fn check_just(replies: Replies, pulses: [Burst]) {
+fn check_turns(replies: Replies, pulses: [Burst]) {
   whole = pulses.filter(pulse => is_whole(pulse.time))
   sent = replies.pulses.filter(one => whole.size == pulses.size or is_whole(one.time))
-  replies.check(replies.interference.is_empty(), "no interference")
-  replies.check(sent.size == whole.size, "{whole.size} pulses")
-  for at, pulse in whole {
-    replies.check(is_near(sent[at], pulse), "a pulse at {pulse.time}")
-  }
+  Replies { ..replies, pulses: sent }.check_just(whole)
 }
 
 fn is_whole(time: Int) -> Bool { 0 <= time <= rows - delay - 4 }
-
-fn is_near(found: Candidate, pulse: Burst) -> Bool {
-  (found.time - pulse.time).abs() <= pulse.width
-    and (found.delay - pulse.delay).abs() <= pulse.width
-}

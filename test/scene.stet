@@ -2,6 +2,7 @@
 import net
 import ./client { Sending, Settings }
 import ./sky { Burst, Sky }
+import ./strength { keeps_strength }
 
 pub data Scene { sky: Sky, settings: Settings }
 
@@ -84,6 +85,35 @@ pub fn Replies.check(self, is_right: Bool, wanted: Str) {
   if is_right { return }
   Console.print("expected {wanted} in:\n{@text}")
   panic("a search went wrong")
+}
+
+// The pulses that were sent are these, in order.
+pub fn Replies.check_pulses(self, pulses: [Burst]) {
+  @check(@pulses.size == pulses.size, "{pulses.size} pulses")
+  for at, pulse in pulses { @check(@pulses[at].is_near(pulse), "a pulse like {pulse}") }
+}
+
+// The same, and there's no interference.
+pub fn Replies.check_just(self, pulses: [Burst]) {
+  @check_pulses(pulses)
+  @check(@interference.is_empty(), "no interference")
+}
+
+// A pulse keeps the strength that it has in the replies where it's `alone`.
+pub fn Replies.check_kept(self, pulse: Burst, alone: Replies, least_share: F64 = 0.9) {
+  expected = alone.strength_of(pulse)
+  @check(keeps_strength(@strength_of(pulse), expected, least_share), "a strength of {expected}")
+}
+
+pub fn Replies.strength_of(self, pulse: Burst) -> F64 {
+  near = @pulses.filter(one => one.is_near(pulse))
+  @check(near.size == 1, "one pulse like {pulse}")
+  near[0].strength
+}
+
+// Its time and its delay are right, to within the pulse's width.
+fn Candidate.is_near(self, pulse: Burst) -> Bool {
+  (@time - pulse.time).abs() <= pulse.width and (@delay - pulse.delay).abs() <= pulse.width
 }
 
 fn candidates(text: Str, label: Str) -> List<Candidate> {
