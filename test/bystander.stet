@@ -92,7 +92,7 @@ fn check_half_pulses(port: net.Port, quiet: Scene) {
   for (first, pulse, strength) in [(0, in_top, 13.0), (128, in_bottom, 15.0)] {
     replies = quiet.plus_in(first, first + 127, pulse).search(port)
     replies.check_just([pulse])
-    replies.check((replies.strength_of(pulse) - strength).abs() < 3.0, "about {strength}")
+    replies.check_strength(pulse, about: strength)
   }
 }
 

@@ -13,6 +13,8 @@ fn main() {
       for pulses in pulsars() { check_turns(quiet.plus_all(pulses).search(port), pulses) }
       check_faint_pulses(port, quiet)
     }
+
+    check_crossed_burst(port, scene.usual(rows).with_drift())
   })
 }
 
@@ -40,6 +42,16 @@ fn check_faint_pulses(port: net.Port, quiet: Scene) {
     check_turns(replies, pulses)
     replies.check_kept(faint, quiet.plus(faint).search(port))
   }
+}
+
+fn check_crossed_burst(port: net.Port, quiet: Scene) {
+  burst = Burst { time: 1500, width: 200, height: 20.0 }
+  replies = quiet.plus_all(turns(1000, count: 40, period: 20, width: 1)).plus(burst).search(port)
+  replies.check(replies.pulses.size == 40, "40 pulses")
+  replies.check(replies.pulses.all(one => (one.delay - delay).abs() <= 4), "delays near {delay}")
+
+  is_in_burst = replies.interference.all(one => one.time < 1700 and 1500 < one.time + one.width)
+  replies.check(is_in_burst and not replies.interference.is_empty(), "interference in the burst")
 }
 
 // A turn that the stream cuts off may be sent with another time and delay, or not at all.

@@ -68,15 +68,17 @@ pub fn Scene.plus_bell(self, time: Int, half_width: Int, height: Int) -> Scene {
 }
 
 pub fn Scene.search(self, port: net.Port, sending: Sending = Sending {}) -> Replies {
-  text = client.search(port, @sky, @settings, sending)
-  replies = Replies {
+  replies = Replies(client.search(port, @sky, @settings, sending))
+  replies.check(replies.text.ends_with("done rows={@sky.rows()}\n"), "the search to finish")
+  replies
+}
+
+pub fn Replies.new(text: Str) -> Replies {
+  Replies {
     pulses: candidates(text, "pulse "),
     interference: candidates(text, "interference "),
     text,
   }
-
-  replies.check(text.ends_with("done rows={@sky.rows()}\n"), "the search to finish")
-  replies
 }
 
 pub fn Replies.masks(self) -> List<Str> { @text.lines().filter(line => line.starts_with("mask ")) }
@@ -103,6 +105,11 @@ pub fn Replies.check_just(self, pulses: [Burst]) {
 pub fn Replies.check_kept(self, pulse: Burst, alone: Replies, least_share: F64 = 0.9) {
   expected = alone.strength_of(pulse)
   @check(keeps_strength(@strength_of(pulse), expected, least_share), "a strength of {expected}")
+}
+
+// Noise moves a strength by about 1, so this allows three times that.
+pub fn Replies.check_strength(self, pulse: Burst, about: F64) {
+  @check((@strength_of(pulse) - about).abs() < 3.0, "a strength of about {about}")
 }
 
 pub fn Replies.strength_of(self, pulse: Burst) -> F64 {

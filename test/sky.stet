@@ -2,8 +2,7 @@
 // themselves, and share no code with the server.
 import random
 
-// The band is 1500 down to 1000 MHz.
-pub data Sky { channels: Int, cells: List<u8> }
+pub data Sky { channels: Int, cells: List<u8>, top_mhz: Int = 1500, bottom_mhz: Int = 1000 }
 
 // A rise, or a dip if its height is negative. It begins at `time` in the top channel.
 pub data Burst { time: Int, delay: Int = 0, width: Int, height: F64 }
@@ -49,10 +48,13 @@ pub fn Sky.raise(edit self, row: Int, channel: Int, height: Int) {
 }
 
 pub fn Sky.arrival(self, time: Int, delay: Int, channel: Int) -> Int {
-  // Frequencies are counted in channel steps, which keeps this exact.
-  top = 3 * (@channels - 1)
-  here = top - channel
-  time + (8 * delay * (top * top - here * here) + 5 * here * here) / (10 * here * here)
+  // Frequencies are counted in whole steps, which keeps this exact. Half a row rounds up.
+  step = @top_mhz.gcd(@bottom_mhz)
+  (high, low) = (@top_mhz / step, @bottom_mhz / step)
+  top = high * (@channels - 1)
+  here = top - (high - low) * channel
+  (share, whole) = (low * low * (top * top - here * here), (high * high - low * low) * here * here)
+  time + (2 * delay * share + whole) / (2 * whole)
 }
 
 pub fn Sky.add_pulse(edit self, time: Int, delay: Int, width: Int, height: Int) {
