@@ -3,6 +3,7 @@
 import ./bright
 import ./noise { Noise, Ordinary, scale, Survey }
 import ./plan { Plan }
+import ./slices { indexes_where }
 import ./totals { Totals }
 
 // With `drift`, this much is already known of each row.
@@ -52,7 +53,7 @@ fn look(
     noise.choose_mask(plan, is_listed, survey, _ => false)
   }
 
-  unmasked = List.filled_by(plan.channels, channel => channel).filter(channel => not mask[channel])
+  unmasked = indexes_where(plan.channels, channel => not mask[channel])
   voters = noise.without_dead(survey.noises, unmasked)
   is_bright = bright.find_besides(plan, columns, survey.noises, voters, known.swept)
 
@@ -84,7 +85,7 @@ simd fn over(column: [u8], most: u8) -> List<Bool> {
 
 fn Band.calm_rows(self, known: Known) -> List<Bool> {
   in_all = @row_totals()
-  rows = List.filled_by(in_all.size, row => row).filter(row => known.calm[row])
+  rows = indexes_where(in_all.size, row => known.calm[row])
   in_calm = Totals(
     rows.map(row => in_all[row] - @voters.size * known.left_in[row]),
     variance: @voters.sum(channel => @noises[channel].variance),

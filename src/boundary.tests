@@ -68,7 +68,7 @@ test "a faint pulse on a boundary isn't lost among the shadows of a bright pulsa
   var observed = sky.noisy(32, 1100, 12)
   observed.add_pulse(time, delay: 300, width: 1, height: 11)
   for turn in [170, 370, 570, 740] { observed.add_pulse(turn, delay: 300, width: 4, height: 150) }
-  found = candidates(feed.plan_for(32, List.filled_by(601, delay => delay)), observed)
+  found = candidates(feed.plan_for(32, feed.trials(601)), observed)
   expect found.map(one => (one.time, Int(one.delay)))
     == [170, 370, 570, time, 740].map(start => (start, 300))
 }

@@ -4,6 +4,7 @@
 import ./noise { Noise }
 import ./plan { Plan }
 import ./series { Rows }
+import ./slices { even_parts, indexes, indexes_where }
 
 // A value that's this many deviations high is bright on its own. So are those that it's in a run
 // with, if they're over six.
@@ -25,7 +26,7 @@ const strips_per_probe = 8
 pub fn find(plan: Plan, columns: [List<u8>], noises: [Noise], voters: [Int]) -> List<List<Bool>> {
   var bright = List.filled(columns.size, List<Bool>())
   strips = divided(voters, Patch.line.channels)
-  has_any = List.filled_by(strips.size, at => at).any(at => {
+  has_any = indexes(strips.size).any(at => {
     strip = strips[at]
     if is_bunched(columns, noises, strip) {
       mark_strip(edit bright, plan, columns, noises, strip)
@@ -41,7 +42,7 @@ pub fn find(plan: Plan, columns: [List<u8>], noises: [Noise], voters: [Int]) -> 
   for strip in strips { mark_strip(edit bright, plan, columns, noises, strip) }
 
   // The others have no say, but bright pulses may be all that makes them look noisy.
-  for channel in Set.of(List.filled_by(columns.size, at => at)).difference(Set.of(voters)) {
+  for channel in Set.of(indexes(columns.size)).difference(Set.of(voters)) {
     mark_strip(edit bright, plan, columns, noises, [channel])
   }
 
@@ -78,8 +79,7 @@ pub fn find_besides(
 
 // Into even parts that have at least `least` each, if there are that many.
 fn divided(items: [Int], least: Int) -> List<[Int]> {
-  count = min(max(items.size / least, 1), items.size)
-  List.filled_by(count, at => items[items.size * at / count..items.size * (at + 1) / count])
+  even_parts(items, min(max(items.size / least, 1), items.size))
 }
 
 // In a band of few strips, a pulse of one row does little harm unless it has such a value.
@@ -186,7 +186,7 @@ fn mark_group(
     }
   })
 
-  fitting = List.filled_by(sweeps.size, at => at).filter(at => fits[at] > 0)
+  fitting = indexes_where(sweeps.size, at => fits[at] > 0)
   for turn in fitting.sorted_by(at => -fits[at]) {
     for last, score in scores_along(points, sweeps[turn], patch.rows) {
       if score < enough { continue }

@@ -1,14 +1,15 @@
 import /test/sky { Sky }
 import ./feed
+import ./slices { indexes, indexes_where }
 import ./stretch
 
 // The bright rows of each channel. The noise is measured without whatever was added.
 fn bright_rows(quiet: Sky, observed: Sky) -> List<List<Int>> {
   noises = noise.survey(stretch.transposed(quiet.cells, quiet.channels)).noises
   columns = stretch.transposed(observed.cells, quiet.channels)
-  voters = List.filled_by(quiet.channels, channel => channel)
+  voters = indexes(quiet.channels)
   find(feed.plan_for(quiet.channels, [40, 80, 120]), columns, noises, voters)
-    .map(flags => List.filled_by(flags.size, row => row).filter(row => flags[row]))
+    .map(flags => indexes_where(flags.size, row => flags[row]))
 }
 
 test "plain noise has no bright values" {

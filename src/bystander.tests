@@ -10,7 +10,7 @@ const channels = 64
 const first_free_row = 312
 
 fn request(drift: Bool) -> Request {
-  Request { ..feed.request(channels, List.filled_by(9, trial => 20 * trial)), drift }
+  Request { ..feed.request(channels, feed.trials(9, step: 20)), drift }
 }
 
 fn with_pulse(seed: Int) -> Sky {

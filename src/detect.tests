@@ -42,7 +42,7 @@ test "a sum that is exactly at the threshold is detected" {
 fn search_pulsar(delay: Delay, trials: Int) -> Found {
   var observed = sky.flat(4, 256)
   for time in 0..256 by 8 { observed.add_pulse(time, delay, width: 1, height: 100) }
-  search(feed.plan_for(4, List.filled_by(trials, at => at)), observed, [delay])
+  search(feed.plan_for(4, feed.trials(trials)), observed, [delay])
 }
 
 test "a trial over its quota keeps its strongest, and counts the rest" {
@@ -67,7 +67,7 @@ test "however a burst crowds its trial, a pulse that's clear of it is still dete
   observed.add_pulse(time, delay, width, height: 16 + Int(distant.height) / 4)
   observed.add_pulse(time: 96, delay: 0, width: 64, height: 150)
 
-  found = search(feed.plan_for(16, List.filled_by(4096, at => at)), observed, [delay])
+  found = search(feed.plan_for(16, feed.trials(4096)), observed, [delay])
   expect found.dropped > 0
   expect found.detections.any(peak => (peak.time, Int(peak.width)) == (time, width))
 }

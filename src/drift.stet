@@ -6,6 +6,7 @@ import ./gauge { Gauge, Voter }
 import ./level { Course }
 import ./noise { least_variance, Noise, scale, Survey }
 import ./plan { Plan }
+import ./slices { indexes_where }
 import ./swept { Swept }
 import ./trail { Surroundings }
 import ./uneven
@@ -73,7 +74,7 @@ fn under_mask(
 ) -> Steadied {
   claim result.mask == mask
 
-  unmasked = List.filled_by(mask.size, channel => channel).filter(channel => not mask[channel])
+  unmasked = indexes_where(mask.size, channel => not mask[channel])
   most_changes = unmasked.map(channel => tallies[channel].changes).max() else 0
   is_live = tallies.map(tally => 8 * tally.changes > most_changes)
   live = unmasked.filter(channel => is_live[channel])

@@ -8,7 +8,7 @@ import ./stretch
 
 // Stretches are 256 rows, and the trials are 0, 20, ... 320.
 fn request(channels: ChannelCount) -> Request {
-  Request { ..feed.request(channels, List.filled_by(17, trial => 20 * trial)), drift: true }
+  Request { ..feed.request(channels, feed.trials(17, step: 20)), drift: true }
 }
 
 fn candidates(observed: Sky, drift: Bool = true) -> List<Detection> {

@@ -4,6 +4,7 @@ import ./gauge { Gauge, Voter }
 import ./lists { Listed }
 import ./noise { scale }
 import ./plan { Plan }
+import ./slices { indexes_where }
 import ./stretch
 
 // Returns the rows to measure the last `fresh` of these on. Where such a channel was listed, it's
@@ -18,8 +19,8 @@ pub fn measurable(plan: Plan, listed: Listed, rows: [u8], fresh: Size) -> List<u
     every at, byte in rows { result[at] == byte or listed.before[at % plan.channels] }
   }
 
-  channels = List.filled_by(plan.channels, channel => channel)
-  returning = channels.filter(channel => listed.before[channel] and not listed.here[channel])
+  returning =
+    indexes_where(plan.channels, channel => listed.before[channel] and not listed.here[channel])
   if returning.is_empty() { return rows }
 
   first = rows.size - fresh * plan.channels
@@ -41,10 +42,10 @@ pub fn measurable(plan: Plan, listed: Listed, rows: [u8], fresh: Size) -> List<u
 }
 
 fn unmasked_throughout(plan: Plan, listed: Listed, rows: [u8]) -> List<Int> {
-  channels = List.filled_by(plan.channels, channel => channel)
-  in_either = channels.map(channel => listed.before[channel] or listed.here[channel])
+  in_either =
+    List.filled_by(plan.channels, channel => listed.before[channel] or listed.here[channel])
   cleaned = stretch.clean(plan, Listed.throughout(in_either), rows, 1, [], [])
-  channels.filter(channel => not cleaned[channel].is_masked)
+  indexes_where(plan.channels, channel => not cleaned[channel].is_masked)
 }
 
 // Fills a channel's earlier rows with the band's height in each, plus the noise of its `own`

@@ -14,6 +14,9 @@ pub fn request(channels: ChannelCount, delays: Delays) -> Request {
 
 pub fn plan_for(channels: ChannelCount, delays: Delays) -> Plan { Plan(request(channels, delays)) }
 
+// The trials 0, `step` and so on.
+pub fn trials(count: Int, step: Int = 1) -> Delays { List.filled_by(count, trial => step * trial) }
+
 // Cleans a stretch under the list from the settings.
 pub fn clean(
   plan: Plan,
@@ -69,7 +72,7 @@ pub fn labeled(found: [Detection], label: group.Label) -> List<Detection> {
 }
 
 // Stretches are 256 rows, and the trials are 0, 10, ... 300.
-pub fn wide_plan(channels: Int) -> Plan { plan_for(channels, List.filled_by(31, i => 10 * i)) }
+pub fn wide_plan(channels: Int) -> Plan { plan_for(channels, trials(31, step: 10)) }
 
 // Each candidate's time, delay and width, under that plan.
 pub fn shapes(observed: Sky) -> List<(Int, Int, Int)> {

@@ -1,5 +1,6 @@
 // Reads the whole band's level in each row, from the channels that have a say in it.
 import ./noise { Baseline, scale }
+import ./slices { even_parts, indexes_where }
 
 // A value counts toward its row's level if it's within this many standard deviations of it. That
 // has to be less than a baseline allows, or the level would add what a bright pulse took from some
@@ -70,7 +71,7 @@ pub fn Gauge.readings(self, columns: [List<u8>]) -> List<i32> {
 fn Gauge.sections(self) -> List<[Voter]> {
   size = @voters.size
   count = if size < 4 * section_voters { 1 } else { min(size / section_voters, max_sections) }
-  List.filled_by(count, at => @voters[size * at / count..size * (at + 1) / count])
+  even_parts(@voters, count)
 }
 
 // A few bright values can pull a row's mean away from the rest. This moves those centers back, and
@@ -195,7 +196,7 @@ fn leave_out_outliers(edit readings: [i32], sections: [[Voter]], parts: [Near]) 
 
   for row, edit reading in readings {
     if is_even[row] { continue }
-    present = List.filled_by(parts.size, at => at).filter(at => parts[at].counts[row] > 0)
+    present = indexes_where(parts.size, at => parts[at].counts[row] > 0)
     ordered = present.map(at => means[at][row]).sorted()
     (low, high) = (ordered[ordered.size / 4], ordered[ordered.size - 1 - ordered.size / 4])
     kept =

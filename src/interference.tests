@@ -29,7 +29,7 @@ test "a sweep that crosses many bursts doesn't add them up into a pulse" {
 test "noise can't pass a local burst off as a pulse with a slight delay" {
   var observed = sky.noisy(16, 256, each(0..3))
   observed.add_pulse(time: 100, delay: 0, width: each(3, 6, 12, 20), height: 60)
-  found = candidates(feed.plan_for(16, List.filled_by(10, delay => delay)), observed)
+  found = candidates(feed.plan_for(16, feed.trials(10)), observed)
   expect found.map(one => group.label(one)) == [:interference]
 }
 
@@ -67,14 +67,14 @@ test "interference of up to four times the widest pulse is never called a pulse"
 ) {
   var observed = sky.noisy(16, 600, width % 4)
   add_interference(edit observed, profile, 2 * Int(time), 1 + width % 64, 24 + Int(height) / 2)
-  found = candidates(feed.plan_for(16, List.filled_by(25, trial => 4 * trial)), observed)
+  found = candidates(feed.plan_for(16, feed.trials(25, step: 4)), observed)
   expect labeled(found, :pulse) == [] and labeled(found, :interference) != []
 }
 
 test "faint interference that's wider than the widest pulse isn't called one either" {
   var observed = sky.noisy(16, 400, each(0..6))
   observed.add_pulse(time: 220, delay: 0, width: each(20, 40, 64), height: 3)
-  found = candidates(feed.plan_for(16, List.filled_by(25, trial => 4 * trial)), observed)
+  found = candidates(feed.plan_for(16, feed.trials(25, step: 4)), observed)
   expect found.map(one => group.label(one)) == [:interference]
 }
 
@@ -104,7 +104,7 @@ test "the rows beside interference count toward a pulse that crosses it" (time: 
 // Puts interference three or more rows from a pulse, before it if `gap` is negative and otherwise
 // after it. The pulse has to be unharmed.
 fn expect_unharmed(delay: Int, width: Int, gap: Int, rows: Int, height: Int) {
-  plan = feed.plan_for(32, List.filled_by(16, trial => 10 * trial))
+  plan = feed.plan_for(32, feed.trials(16, step: 10))
   var observed = sky.noisy(32, 600, 1)
   observed.add_pulse(time: 230, delay, width, height: 16 / width.isqrt())
   [alone] = candidates(plan, observed) else panic("expected one candidate")
@@ -149,7 +149,7 @@ test "the tails of interference that fades in or out aren't pulses, or lines of 
     observed.add_pulse(120 + Int(time) + offset, delay: 0, width: 1, here)
   }
 
-  found = candidates(feed.plan_for(32, List.filled_by(25, trial => 2 * trial)), observed)
+  found = candidates(feed.plan_for(32, feed.trials(25, step: 2)), observed)
   expect found.map(one => group.label(one)) == [:interference]
 }
 
@@ -180,6 +180,6 @@ test "bright interference with a slight delay leaves no slivers that become puls
   rows = 8 + Int(width) % 9
   var observed = sky.noisy(64, 256, width % 4)
   observed.add_pulse(time: 100, Int(delay) % (rows / 2), rows, height: 20 + Int(height) / 2)
-  found = candidates(feed.plan_for(64, List.filled_by(12, trial => 3 * trial)), observed)
+  found = candidates(feed.plan_for(64, feed.trials(12, step: 3)), observed)
   expect found.map(one => group.label(one)) == [:interference]
 }

@@ -2,6 +2,7 @@ import /test/sky { Flash, Sky }
 import ./feed { events_of, Relisting }
 import ./plan { ChannelCount, Request }
 import ./search { Event }
+import ./slices { indexes, indexes_where }
 
 // Stretches are 256 rows.
 fn plan_with(channels: ChannelCount, mask: [Int], drift: Bool) -> Plan {
@@ -49,7 +50,7 @@ test "a sweep in progress loses just the rows in which its channels are listed" 
   var observed = sky.flat(16, 600)
   observed.add_pulse(time, delay: 80, width: 2, height: 10)
   (first, second) = ([2, 7, 12], [7, 8, 13, 15])
-  counted = List.filled_by(32, at => at).count(at => {
+  counted = indexes(32).count(at => {
     is_early = observed.arrival(time + at % 2, 80, at / 2) < 256
     not if is_early { first.has(at / 2) } else { second.has(at / 2) }
   })
@@ -102,7 +103,7 @@ test "with drift, a burst is interference though a list cuts it off" {
   (time, width, found_at) = each((248, 8, 248), (240, 30, 240), (500, 28, 512))
   var observed = sky.noisy(32, 768, 1)
   observed.add_in(first: 0, count: lit, time, delay: 0, width, height: 30)
-  mask = List.filled_by(listed, channel => channel)
+  mask = indexes(listed)
   expect candidates_in(events_listing(plan_with(32, [], drift: true), observed, mask))
       is [:candidate(found)]
     and found.delay == 0
@@ -122,7 +123,7 @@ test "what a channel holds while it's listed changes no reply" (
   }
 
   relistings = List.filled_by(4, at => {
-    mask = List.filled_by(8, channel => channel).filter(bit => ((masks[at] >> bit) & 1) == 1)
+    mask = indexes_where(8, bit => ((masks[at] >> bit) & 1) == 1)
     Relisting { rows: 256 * at, mask }
   })
 
@@ -140,7 +141,7 @@ test "what a channel holds while it's listed changes no reply" (
 // The first `count` of 32 channels are zeroed and listed until row 512.
 fn events_returning(take observed: Sky, count: Int, drift: Bool) -> List<Event> {
   observed.add_in(first: 0, count, time: 0, delay: 0, width: 512, height: -255)
-  plan = plan_with(32, List.filled_by(count, channel => channel), drift)
+  plan = plan_with(32, indexes(count), drift)
   events_of(plan, observed, relistings: [Relisting { rows: 500, mask: [] }])
 }
 

@@ -1,5 +1,6 @@
 // Measures each channel's noise over a stretch of rows, and decides which channels to mask.
 import ./plan { Plan }
+import ./slices { indexes, indexes_where }
 
 // Sums count in fractions of a channel's unit, so that a baseline can be subtracted exactly.
 pub const scale = 128
@@ -125,7 +126,7 @@ pub fn Survey.within(self, columns: [List<u8>], ordinary: Ordinary) -> Survey {
   calm = ordinary.calm
   if not calm.has(false) { return Survey { ..self, noises } }
   calm_count = calm.count(is_calm => is_calm)
-  rows = List.filled_by(calm.size, row => row)
+  rows = indexes(calm.size)
   disturbed_runs = rows.chunks_by(row => calm[row]).filter(run => not calm[run[0]])
   in_disturbed = List.filled_by(columns.size, channel => {
     squares = disturbed_runs.sum(run => squares_about_mean(columns[channel][run[0]..][..run.size]))
@@ -200,7 +201,7 @@ pub fn choose_mask(
   }
 
   noises = survey.noises
-  unlisted = List.filled_by(plan.channels, channel => channel).filter(c => not is_listed[c])
+  unlisted = indexes_where(plan.channels, c => not is_listed[c])
 
   // Dead channels are left out, or a band that's half dead would have its live half masked.
   typical_spread = median(unlisted.map(c => noises[c].spread).filter(spread => spread > 0))

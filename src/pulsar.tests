@@ -8,7 +8,7 @@ import ./plan { Plan, Request }
 
 // Stretches are 256 rows, and the trials are 0, 20, ... 320.
 fn plan_for(observed: Sky) -> Plan {
-  request = feed.request(observed.channels, List.filled_by(17, trial => 20 * trial))
+  request = feed.request(observed.channels, feed.trials(17, step: 20))
   Plan(Request { ..request, drift: true })
 }
 

@@ -15,9 +15,6 @@ import ./signal { Stretch, Train }
 import ./stretch
 import ./sums
 
-// The most items that a list in the running program can have.
-const max_items = 1 << 48
-
 pub spec data Run {
   history: History,
   held: List<Piece> = [],
@@ -47,7 +44,7 @@ pub spec fn last_measured(plan: Plan, listed: Listed, stream: [u8]) -> List<u8>?
   rows = stream.last_items(stretch_bytes(plan))
   fresh = stream.size % stretch_bytes(plan) / plan.channels
   if fresh == 0 { return rows }
-  if rows.size > max_items or not (1 <= fresh <= plan.stretch_rows) { return none }
+  if rows.size > Size.max_items() or not (1 <= fresh <= plan.stretch_rows) { return none }
   measurable(plan, listed, rows, fresh)
 }
 
@@ -154,7 +151,7 @@ pub spec fn with_rows(
 ) -> Run? {
   opaque
 
-  if max(rows.size, max(before.size, after.size)) > max_items
+  if max(rows.size, max(before.size, after.size)) > Size.max_items()
       or not (1 <= fresh <= min(rows.size / plan.channels, plan.stretch_rows)) {
     return none
   }
@@ -172,7 +169,7 @@ pub spec fn with_stretch(plan: Plan, run: Run, channels: Stretch) -> Run? {
     next.history.end_row == run.history.end_row + plan.stretch_rows
   }
 
-  if channels.size > max_items { return none }
+  if channels.size > Size.max_items() { return none }
   history = try pushed(run.history, plan, channels)
   found = try found_by_jobs(plan, history)
   fresh = found.flat_map(job => job.detections)
@@ -210,7 +207,7 @@ pub spec fn grouped_twice(
   fresh: [Detection],
 ) -> group.Grouped? {
   all = try with_missed(plan, history, held, fresh)
-  if max(all.size, held.size) > max_items { return none }
+  if max(all.size, held.size) > Size.max_items() { return none }
   regrouped(plan, history, held, all)
 }
 
@@ -221,7 +218,7 @@ pub spec fn with_missed(
   held: [Piece],
   fresh: [Detection],
 ) -> List<Detection>? {
-  if max(fresh.size, held.size) > max_items { return none }
+  if max(fresh.size, held.size) > Size.max_items() { return none }
   first = try regrouped(plan, history, held, fresh)
   fresh + try found_again(plan, history, first.interference, fresh)
 }
@@ -232,7 +229,7 @@ pub spec fn found_again(
   interference: [Detection],
   known: [Detection],
 ) -> List<Detection>? {
-  if max(interference.size, known.size) > max_items { return none }
+  if max(interference.size, known.size) > Size.max_items() { return none }
   delays = try delays_near(plan, history, interference)
   if delays.is_empty() { return [] }
   cleared = try without(plan, history, interference)
@@ -245,7 +242,7 @@ pub spec fn found_by_jobs_in(
   cleared: History,
   delays: [Delay],
 ) -> List<List<Detection>>? {
-  if delays.size > max_items { return none }
+  if delays.size > Size.max_items() { return none }
   jobs = try batches_of(delays)
   if jobs.any(batch => found_in_cleared(plan, history, cleared, batch) is none) { return none }
   jobs.map(batch => found_in_cleared(plan, history, cleared, batch) else [])

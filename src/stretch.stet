@@ -4,6 +4,7 @@ import ./drift
 import ./lists { Listed }
 import ./noise { Baseline, Noise, Ordinary, scale }
 import ./plan { Plan }
+import ./slices { indexes_where }
 import ./trail { Surroundings }
 
 pub type Channel {
@@ -48,7 +49,7 @@ pub spec fn noise_of(plan: Plan, is_listed: [Bool], rows: [u8], channel: Int) ->
   opaque
 
   raw = column_of(rows, plan.channels, channel)
-  if raw.size < 1 or max(raw.size, rows.size) > 1 << 48 { return none }
+  if raw.size < 1 or max(raw.size, rows.size) > Size.max_items() { return none }
   ordinary = try ordinary_in(plan, is_listed, rows)
   if not ordinary.is_all() and ordinary.measure(channel, raw) returns measured { return measured }
   if ordinary.is_all() and noise.measure(raw) returns measured { return measured }
@@ -56,7 +57,7 @@ pub spec fn noise_of(plan: Plan, is_listed: [Bool], rows: [u8], channel: Int) ->
 }
 
 spec fn ordinary_in(plan: Plan, is_listed: [Bool], rows: [u8]) -> Ordinary? {
-  if max(rows.size, is_listed.size) <= 1 << 48
+  if max(rows.size, is_listed.size) <= Size.max_items()
       and transposed(rows, plan.channels) returns columns
       and noise.survey(columns) returns overall
       and band.ordinary(plan, is_listed, columns, overall) returns ordinary {
@@ -241,5 +242,5 @@ pub fn masked_channels(channels: [Channel]) -> List<Int> {
     result.has(at) == (0 <= at < channels.size and channels[at].is_masked)
   }
 
-  List.filled_by(channels.size, at => at).filter(at => channels[at].is_masked)
+  indexes_where(channels.size, at => channels[at].is_masked)
 }

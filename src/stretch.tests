@@ -2,6 +2,7 @@ import /test/sky { Sky }
 import /test/strength { keeps_strength }
 import ./feed
 import ./plan { Request }
+import ./slices { indexes }
 
 fn mask_of(observed: Sky, longest_delay: u16 = 100) -> List<Int> {
   plan = feed.plan_for(observed.channels, [longest_delay])
@@ -42,7 +43,7 @@ test "dead channels don't get the live ones masked" {
 }
 
 test "listed channels are masked, and have no say in the rest of the mask" {
-  listed = List.filled_by(10, channel => channel)
+  listed = indexes(10)
   var observed = sky.noisy(16, 256, 1)
   for channel in listed + [12] { observed.jam(channel, channel) }
   plan = Plan(Request { ..feed.request(16, [100]), mask: listed })
@@ -175,7 +176,7 @@ test "a lone burst during a dip is masked" {
 
 test "plain noise has no disturbed rows, but for a rare fluke" {
   plan = feed.plan_for(8, [100])
-  flukes = List.filled_by(200, seed => seed).count(seed => {
+  flukes = indexes(200).count(seed => {
     columns = transposed(sky.noisy(8, 256, seed).cells, 8)
     band.ordinary(plan, plan.is_listed, columns, noise.survey(columns)).calm.has(false)
   })

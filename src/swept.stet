@@ -7,6 +7,7 @@ import ./gauge { Gauge, Voter }
 import ./noise { scale }
 import ./plan { Delay, Plan }
 import ./series { Rows }
+import ./slices { indexes_where }
 
 // A pulse is slow if its delay is this many times the power of two that fits it best, less a row.
 // That row is for one that's smeared, because its delay is between two trials.
@@ -267,5 +268,5 @@ simd fn positions_over(heights: [F32], least: F32) -> List<Int> {
   }
 
   if count == 0 { return [] }
-  List.filled_by(heights.size, at => at).filter(at => heights[at] > least)
+  indexes_where(heights.size, at => heights[at] > least)
 }

@@ -4,6 +4,7 @@ import ./gauge { Gauge, Voter }
 import ./noise { scale }
 import ./plan { Plan }
 import ./series { Rows, running_totals }
+import ./slices { even_parts }
 import ./totals { Totals }
 import ./trace { Trace }
 
@@ -81,11 +82,8 @@ fn Part.variance(self) -> F64 {
 }
 
 fn sections_of(band: Gauge, columns: [List<u8>]) -> List<Part> {
-  (size, count) = (band.voters.size, min(band.voters.size.ceil_div(section_voters), max_sections))
-  List.filled_by(
-    count,
-    at => Part(band.voters[size * at / count..size * (at + 1) / count], columns),
-  )
+  count = min(band.voters.size.ceil_div(section_voters), max_sections)
+  even_parts(band.voters, count).map(voters => Part(voters, columns))
 }
 
 // The rows in which the sections differ most, if they differ enough.

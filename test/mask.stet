@@ -1,5 +1,6 @@
 // Changes the mask partway through a stream, at a real observation's size.
 import net
+import /src/slices { indexes }
 import ./client { Sending }
 import ./scene { Replies, Scene }
 import ./sky { Burst, Sky }
@@ -63,7 +64,7 @@ fn check_lists(port: net.Port, quiet: Scene) {
   }
 
   widest = Scene { ..quiet, sky: sky.flat(8192, rows: 0) }
-  all = joined(List.filled_by(8192, channel => channel))
+  all = joined(indexes(8192))
   check(widest.search(port, Sending { lines: [(0, "mask [{all}]")] }), masks: [], times: [])
 }
 

@@ -1,5 +1,6 @@
 // Observations in normal noise, and what the built server says of them.
 import net
+import /src/slices { indexes }
 import ./client { Sending, Settings }
 import ./sky { Burst, Sky }
 import ./strength { keeps_strength }
@@ -33,9 +34,7 @@ pub fn Scene.with_drift(self) -> Scene { @set(asked => asked.drift = true) }
 pub fn Scene.with_and_without_drift(self) -> List<Scene> { [@with_drift(), self] }
 
 // With the trials 0, 1, ... 999, a bright burst's shadows fill every quota.
-pub fn Scene.with_every_trial(self) -> Scene {
-  @set(asked => asked.delays = List.filled_by(1000, delay => delay))
-}
+pub fn Scene.with_every_trial(self) -> Scene { @set(asked => asked.delays = indexes(1000)) }
 
 // The same scene, with a burst in every channel, as far as it lies in the stream.
 pub fn Scene.plus(self, burst: Burst) -> Scene { @plus_all([burst]) }

@@ -53,7 +53,7 @@ proof fn rows_are_masked(
     and stretch.are_clean(plan, listed.here, rows, fresh, channels)
     and every at in 0..plan.channels { next.mask.has(at) == channels[at].is_masked }
 
-  if max(rows.size, max(before.size, after.size)) <= 1 << 48
+  if max(rows.size, max(before.size, after.size)) <= Size.max_items()
       and 1 <= fresh <= min(rows.size / plan.channels, plan.stretch_rows)
       and replay.cleaned(plan, listed, rows, fresh, before, after) is some(channels)
       and replay.masked_in(channels) is some(mask) {

@@ -53,7 +53,7 @@ spec fn is_step(plan: Plan, run: Run, step: Step, next: Run) -> Bool {
     and next.history.signal == run.history.signal + [step.channels]
     and next.history.end_row == run.history.end_row + plan.stretch_rows
     and step.dropped <= Int.max_value()
-    and max(step.fresh.size, run.held.size) <= 1 << 48
+    and max(step.fresh.size, run.held.size) <= Size.max_items()
     and (every sweep in step.fresh {
       stands_out(plan, next.history.signal, [], sweep)
         and detect.ends_in_newest(plan, next.history, sweep)
@@ -93,7 +93,7 @@ proof fn stretch_is_accounted_for(plan: Plan, run: Run, channels: Stretch, next:
   }
 
   if replay.with_missed(plan, next.history, run.held, fresh) is some(all)
-      and max(all.size, run.held.size) <= 1 << 48
+      and max(all.size, run.held.size) <= Size.max_items()
       and replay.regrouped(plan, next.history, run.held, all) is some(grouped) {
     second_search_only_adds(plan, next.history, run.held, fresh, all)
     spec step = Step { channels, fresh: all, dropped, grouped }
@@ -380,7 +380,7 @@ proof fn rows_are_accounted_for(
     and identical(replay.with_rows(plan, run, listed, rows, fresh, before, after), some(next))
   claim is_accounted_for(plan, next)
 
-  if max(rows.size, max(before.size, after.size)) <= 1 << 48
+  if max(rows.size, max(before.size, after.size)) <= Size.max_items()
       and 1 <= fresh <= min(rows.size / plan.channels, plan.stretch_rows)
       and replay.cleaned(plan, listed, rows, fresh, before, after) is some(channels)
       and replay.masked_in(channels) is some(mask) {
