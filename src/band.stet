@@ -1,6 +1,7 @@
 // Finds the rows of a stretch in which all or part of the band rises or dips, and the values of its
 // bright pulses, so that its noise can be measured without them.
 import ./bright
+import ./gauge { Voter }
 import ./noise { Noise, Ordinary, scale, Survey }
 import ./plan { Plan }
 import ./slices { indexes_where }
@@ -36,7 +37,7 @@ pub fn ordinary_given(
 }
 
 // The channels that have a say, and the values in them that are taken for a pulse's.
-data Band { columns: [List<u8>], noises: [Noise], voters: [Int], in_pulse: List<List<Bool>> }
+data Band { columns: [List<u8>], noises: [Noise], voters: [Voter], in_pulse: List<List<Bool>> }
 
 // A channel that may be masked has no say. With `drift`, those have already been chosen.
 fn look(
@@ -54,8 +55,8 @@ fn look(
   }
 
   unmasked = indexes_where(plan.channels, channel => not mask[channel])
-  voters = noise.without_dead(survey.noises, unmasked)
-  is_bright = bright.find_besides(plan, columns, survey.noises, voters, known.swept)
+  live = noise.without_dead(survey.noises, unmasked)
+  is_bright = bright.find_besides(plan, columns, survey.noises, live, known.swept)
 
   // Any high value is taken for a pulse's. But a low rise is bright in just some patches, and what
   // those left of it could pass for calm, so patches only count in rows that seemed calm last time.
@@ -70,6 +71,7 @@ fn look(
     flags
   })
 
+  voters = gauge.voters_among(live, survey.noises)
   calm = Band { columns, noises: survey.noises, voters, in_pulse }.calm_rows(known)
   Ordinary { calm, bright: is_bright }
 }
@@ -88,7 +90,7 @@ fn Band.calm_rows(self, known: Known) -> List<Bool> {
   rows = indexes_where(in_all.size, row => known.calm[row])
   in_calm = Totals(
     rows.map(row => in_all[row] - @voters.size * known.left_in[row]),
-    variance: @voters.sum(channel => @noises[channel].variance),
+    variance: @voters.sum(voter => voter.variance),
   )
 
   var calm = copy known.calm
@@ -103,27 +105,20 @@ fn Band.calm_rows(self, known: Known) -> List<Bool> {
 // doesn't stand out in the rows that it sweeps across.
 fn Band.row_totals(self) -> List<Int> {
   count = @columns[0].size
-  var bytes = List.filled(count, u32(0))
   var of_pulse = List.filled(count, i32(0)), filled = List.filled(count, i32(0))
-  for channel in @voters {
-    add_channel(edit bytes, @columns[channel])
+  for Voter { channel, .. } in @voters {
     add_pulse(edit of_pulse, edit filled, @columns[channel], @in_pulse[channel], @noises[channel])
   }
 
-  baselines = @voters.sum(channel => @noises[channel].baseline)
-  List.filled_by(count, row => {
-    left_out = if 3 * filled[row] < 2 * @voters.size { of_pulse[row] } else { 0 }
-    scale * Int(bytes[row]) - baselines - left_out
-  })
+  var in_all = gauge.row_totals(@columns, @voters)
+  for row, edit total in in_all {
+    if 3 * filled[row] < 2 * @voters.size { total -= of_pulse[row] }
+  }
+
+  in_all
 }
 
-// There are too few channels for these two to wrap.
-simd fn add_channel(edit totals: [u32], column: [u8]) {
-  require totals.size == column.size
-
-  for row, value in column { totals[row] +%= value }
-}
-
+// There are too few channels for this to wrap.
 simd fn add_pulse(
   edit totals: [i32],
   edit filled: [i32],
@@ -142,17 +137,18 @@ simd fn add_pulse(
   }
 }
 
-fn Band.height(self, channel: Int, row: Int) -> Int {
-  scale * Int(@columns[channel][row]) - @noises[channel].baseline
-}
-
 fn Band.lean_in(self, rows: [Int]) -> Int {
   half = rows.size / 2
-  totals.lean_of(@voters.map(channel => {
-    @without_pulse(channel, rows.first_items(half)) - @without_pulse(channel, rows.last_items(half))
+  totals.lean_of(@voters.map(voter => {
+    @without_pulse(voter, rows.first_items(half)) - @without_pulse(voter, rows.last_items(half))
   }))
 }
 
-fn Band.without_pulse(self, channel: Int, rows: [Int]) -> Int {
-  rows.sum(row => if @in_pulse[channel].get(row) == true { 0 } else { @height(channel, row) })
+fn Band.without_pulse(self, voter: Voter, rows: [Int]) -> Int {
+  Voter { channel, baseline, .. } = voter
+  rows.sum(row => if @in_pulse[channel].get(row) == true {
+    0
+  } else {
+    scale * Int(@columns[channel][row]) - baseline
+  })
 }

@@ -23,9 +23,9 @@ table Patch | channels: Int | rows: Int | points: Int {
 const strips_per_probe = 8
 
 // Says for each channel which of its values are bright. The list is empty if none is.
-pub fn find(plan: Plan, columns: [List<u8>], noises: [Noise], voters: [Int]) -> List<List<Bool>> {
+pub fn find(plan: Plan, columns: [List<u8>], noises: [Noise], live: [Int]) -> List<List<Bool>> {
   var bright = List.filled(columns.size, List<Bool>())
-  strips = divided(voters, Patch.line.channels)
+  strips = divided(live, Patch.line.channels)
   has_any = indexes(strips.size).any(at => {
     strip = strips[at]
     if is_bunched(columns, noises, strip) {
@@ -42,7 +42,7 @@ pub fn find(plan: Plan, columns: [List<u8>], noises: [Noise], voters: [Int]) -> 
   for strip in strips { mark_strip(edit bright, plan, columns, noises, strip) }
 
   // The others have no say, but bright pulses may be all that makes them look noisy.
-  for channel in Set.of(indexes(columns.size)).difference(Set.of(voters)) {
+  for channel in Set.of(indexes(columns.size)).difference(Set.of(live)) {
     mark_strip(edit bright, plan, columns, noises, [channel])
   }
 
@@ -55,10 +55,10 @@ pub fn find_besides(
   plan: Plan,
   columns: [List<u8>],
   noises: [Noise],
-  voters: [Int],
+  live: [Int],
   known: [List<Bool>],
 ) -> List<List<Bool>> {
-  if known.all(flags => flags.is_empty()) { return find(plan, columns, noises, voters) }
+  if known.all(flags => flags.is_empty()) { return find(plan, columns, noises, live) }
   var hidden = copy columns
   for channel, flags in known {
     for row, is_known in flags {
@@ -66,7 +66,7 @@ pub fn find_besides(
     }
   }
 
-  var bright = find(plan, hidden, noises, voters)
+  var bright = find(plan, hidden, noises, live)
   for channel, flags in known {
     bright[channel].grow_to(flags.size, false)
     for row, is_known in flags {
@@ -103,12 +103,12 @@ fn is_bunched(columns: [List<u8>], noises: [Noise], channels: [Int]) -> Bool {
 // Whether high values are clearly more common in some rows than in others, as they are where a
 // pulsar turns on or off. That shows even if its pulses add so much to the noise that none is
 // bright.
-pub simd fn comes_and_goes(columns: [List<u8>], noises: [Noise], voters: [Int]) -> Bool {
+pub simd fn comes_and_goes(columns: [List<u8>], noises: [Noise], live: [Int]) -> Bool {
   var in_row = List.filled(columns[0].size, u8(0))
 
   // This many channels from all over the band are enough to tell, and too few for a count to wrap.
-  for at in 0..voters.size by voters.size.ceil_div(128) {
-    channel = voters[at]
+  for at in 0..live.size by live.size.ceil_div(128) {
+    channel = live[at]
     most = noises[channel].limit(2)
     for row, value in columns[channel][..in_row.size] {
       in_row[row] +%= if value > most { 1 } else { 0 }

@@ -7,8 +7,8 @@ import ./stretch
 fn bright_rows(quiet: Sky, observed: Sky) -> List<List<Int>> {
   noises = noise.survey(stretch.transposed(quiet.cells, quiet.channels)).noises
   columns = stretch.transposed(observed.cells, quiet.channels)
-  voters = indexes(quiet.channels)
-  find(feed.plan_for(quiet.channels, [40, 80, 120]), columns, noises, voters)
+  live = indexes(quiet.channels)
+  find(feed.plan_for(quiet.channels, [40, 80, 120]), columns, noises, live)
     .map(flags => indexes_where(flags.size, row => flags[row]))
 }
 

@@ -1,6 +1,6 @@
 // A short last stretch is measured with the rows before it. But if a channel has just come off the
 // list, those are the very rows that the client didn't trust.
-import ./gauge { Gauge, Voter }
+import ./gauge { Gauge }
 import ./lists { Listed }
 import ./noise { scale }
 import ./plan { Plan }
@@ -27,10 +27,7 @@ pub fn measurable(plan: Plan, listed: Listed, rows: [u8], fresh: Size) -> List<u
   unmasked = unmasked_throughout(plan, listed, rows)
   columns = stretch.transposed(rows, plan.channels)
   noises = noise.survey(columns).noises
-  voters = noise.without_dead(noises, unmasked).map(channel => {
-    Voter { channel, baseline: noises[channel].baseline, variance: noises[channel].variance }
-  })
-
+  voters = gauge.voters_among(noise.without_dead(noises, unmasked), noises)
   if voters.size < returning.size { return rows[first..] }
   heights = Gauge { voters }.readings(columns)
   var measured = copy rows

@@ -1,5 +1,5 @@
 // Reads the whole band's level in each row, from the channels that have a say in it.
-import ./noise { Baseline, scale }
+import ./noise { Baseline, Noise, scale }
 import ./slices { even_parts, indexes_where }
 
 // A value counts toward its row's level if it's within this many standard deviations of it. That
@@ -13,7 +13,14 @@ const plain_deviations = 4
 const section_voters = 16
 const max_sections = 16
 
+// A channel that has a say, with the noise that it's read against.
 pub data Voter { channel: Int, baseline: Baseline, variance: Int }
+
+pub fn voters_among(channels: [Int], noises: [Noise]) -> List<Voter> {
+  channels.map(channel => {
+    Voter { channel, baseline: noises[channel].baseline, variance: noises[channel].variance }
+  })
+}
 
 pub data Gauge { voters: List<Voter> } where voters.size > 0
 
@@ -107,6 +114,18 @@ fn Gauge.median_in(self, columns: [List<u8>], row: Int) -> i32 {
 
 inline fn height_of(value: u8, baseline: Baseline) -> i32 { scale * i32(value) - i32(baseline) }
 
+// How far some voters are above their baselines in each row, in all.
+pub simd fn row_totals(columns: [List<u8>], voters: [Voter]) -> List<Int> {
+  var bytes = List.filled(columns[0].size, u32(0))
+  for voter in voters {
+    // There are too few voters for this to wrap.
+    for row, value in columns[voter.channel][..bytes.size] { bytes[row] +%= value }
+  }
+
+  baselines = voters.sum(voter => voter.baseline)
+  bytes.map(sum => scale * Int(sum) - baselines)
+}
+
 // How far some voters are above their baselines in one row, on average.
 pub fn mean_in(columns: [List<u8>], voters: [Voter], row: Int) -> F64 {
   F64(voters.sum(voter => Int(height_of(columns[voter.channel][row], voter.baseline))))
@@ -132,12 +151,8 @@ pub fn put_each_at(edit columns: [List<u8>], voters: [Voter], row: Int, level: f
 // For each row, how many values are near its center, and the total of their heights.
 data Near { counts: List<i32>, totals: List<i32> }
 
-simd fn all_of(columns: [List<u8>], voters: [Voter]) -> Near {
-  var totals = List.filled(columns[0].size, i32(-voters.sum(voter => voter.baseline)))
-  for voter in voters {
-    for row, value in columns[voter.channel][..totals.size] { totals[row] += scale * i32(value) }
-  }
-
+fn all_of(columns: [List<u8>], voters: [Voter]) -> Near {
+  totals = row_totals(columns, voters).map(total => i32(total))
   Near { counts: List.filled(totals.size, i32(voters.size)), totals }
 }
 

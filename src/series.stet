@@ -10,14 +10,6 @@ pub fn Rows.count(self) -> Int { @end - @first }
 
 pub fn Rows.overlaps(self, other: Rows) -> Bool { @first < other.end and other.first < @end }
 
-pub type Series { sum_before: List<Int>, variance_before: List<Int> }
-
-pub fn Series.new(numbers: [Int], variances: [Int]) -> Series {
-  require numbers.size == variances.size
-
-  Series { sum_before: running_totals(numbers), variance_before: running_totals(variances) }
-}
-
 // Item n of the result is the sum of the first n numbers.
 pub fn running_totals(numbers: [Int]) -> List<Int> {
   claim result.size == numbers.size + 1
@@ -29,11 +21,34 @@ pub fn running_totals(numbers: [Int]) -> List<Int> {
   totals
 }
 
+// A number for each row, kept so that any run of them is summed in one step.
+pub type RunningTotals { pub readonly before: List<Int> }
+
+pub fn RunningTotals.new(numbers: [Int]) -> RunningTotals {
+  RunningTotals { before: running_totals(numbers) }
+}
+
+pub fn RunningTotals.size(self) -> Int { @before.size - 1 }
+
+pub fn RunningTotals.all_rows(self) -> Rows { Rows { first: 0, end: @size() } }
+
+pub fn RunningTotals.over(self, rows: Rows) -> Int { @before[rows.end] - @before[rows.first] }
+
+pub fn RunningTotals.at(self, row: Int) -> Int { @before[row + 1] - @before[row] }
+
+pub type Series { sums: RunningTotals, variances: RunningTotals }
+
+pub fn Series.new(numbers: [Int], variances: [Int]) -> Series {
+  require numbers.size == variances.size
+
+  Series { sums: RunningTotals(numbers), variances: RunningTotals(variances) }
+}
+
 // How many standard deviations the rows' sum is above 0.
 pub fn Series.strength(self, rows: Rows) -> F64 {
-  variance = @variance_before[rows.end] - @variance_before[rows.first]
+  variance = @variances.over(rows)
   if variance == 0 { return 0.0 }
-  F64(@sum_before[rows.end] - @sum_before[rows.first]) / F64(variance).sqrt()
+  F64(@sums.over(rows)) / F64(variance).sqrt()
 }
 
 // The run of `count` rows that has the highest sum.
@@ -42,7 +57,7 @@ pub fn Series.highest(self, count: Int, within: Rows) -> Rows {
 
   var best = within.first, best_sum = Int.min_value()
   for first in within.first..=within.end - count {
-    sum = @sum_before[first + count] - @sum_before[first]
+    sum = @sums.over(Rows { first, end: first + count })
     if sum > best_sum {
       best = first
       best_sum = sum
@@ -60,7 +75,7 @@ pub fn Series.fitted(self, guess: Rows, max_count: Int) -> Rows {
   var best = guess
   loop {
     before = best
-    for end in best.first + 1..=min(best.first + max_count, @sum_before.size - 1) {
+    for end in best.first + 1..=min(best.first + max_count, @sums.size()) {
       if not @try_rows(Rows { ..best, end }, edit best) { break }
     }
 
@@ -75,7 +90,7 @@ pub fn Series.fitted(self, guess: Rows, max_count: Int) -> Rows {
 // Steps away from a row, and counts how many in turn are three deviations high, but falling.
 pub fn Series.slope_rows(self, edge: Int, step: Int) -> Size {
   var count = 0, last = F64.infinity(), row = edge + step
-  while 0 <= row < @sum_before.size - 1 {
+  while 0 <= row < @sums.size() {
     strength = @strength(Rows { first: row, end: row + 1 })
     if not (3.0 < strength < last) { break }
     count += 1
@@ -93,6 +108,15 @@ fn Series.try_rows(self, rows: Rows, edit best: Rows) -> Bool {
   (strength, to_beat) = (@strength(rows), @strength(best))
   if strength > to_beat { best = rows }
   rows.count() <= best.count() or to_beat * to_beat - strength * strength.abs() < clear_gap
+}
+
+test "running totals give the sum of any run" (bytes: List<i8>, from: u8, count: u8) {
+  numbers = bytes.map(byte => Int(byte))
+  first = min(Int(from), numbers.size)
+  rows = Rows { first, end: min(first + count, numbers.size) }
+  totals = RunningTotals(numbers)
+  expect totals.over(rows) == numbers[rows.first..rows.end].sum()
+  expect List.filled_by(totals.size(), row => totals.at(row)) == numbers
 }
 
 fn series_of(numbers: [Int]) -> Series { Series(numbers, numbers.map(_ => 1)) }

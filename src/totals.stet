@@ -1,5 +1,5 @@
 // A total for each row of a stretch, and the runs of rows in which that's above or below the usual.
-import ./series { Rows, running_totals, Series }
+import ./series { Rows, running_totals, RunningTotals, Series }
 
 // A stretch is disturbed if the total of some run of rows is this many standard deviations off. A
 // fainter run changes no pulse's strength by more than about 0.7.
@@ -12,12 +12,12 @@ const further_deviations = 4.5
 const clear_deviations = 4.0
 
 pub type Totals {
-  total_before: List<Int>,
+  sums: RunningTotals,
   variance: Int,  // of one row's total, in plain noise
 }
 
 pub fn Totals.new(totals: [Int], variance: Int) -> Totals {
-  Totals { total_before: running_totals(totals), variance }
+  Totals { sums: RunningTotals(totals), variance }
 }
 
 // A sweep is in the higher channels early in a run, and in the lower ones late. Given how much more
@@ -56,7 +56,7 @@ pub fn Totals.disturbances(self, lean_in: fn(Rows) -> Int) -> List<Rows> {
 // nearly fill half.
 fn Totals.usual_level(self, runs: [Steady]) -> F64 {
   floors = runs.map(run => Steady { ..run, level: @floor_of(run) }).sorted_by(run => run.level)
-  lower_half = first_to_fill(floors, @total_before.size / 2)
+  lower_half = first_to_fill(floors, (@sums.size() + 1) / 2)
   median = lower_half[lower_half.size - 1]
 
   // A pulse's floor is only a rough guess. So this takes the nearest level that has no pulse,
@@ -94,7 +94,7 @@ fn first_to_fill(runs: [Steady], rows: Int) -> [Steady] {
 }
 
 fn Totals.mean(self, runs: [Rows]) -> F64 {
-  F64(runs.sum(run => @total_before[run.end] - @total_before[run.first])) / F64(count_in(runs))
+  F64(runs.sum(run => @sums.over(run))) / F64(count_in(runs))
 }
 
 fn count_in(runs: [Rows]) -> Int { runs.sum(run => run.count()) }
@@ -107,7 +107,7 @@ fn Totals.deviations(self, runs: [Rows], others: [Rows]) -> F64 {
 
 // Divides the rows into runs, no part of which stands out from the rest of it.
 fn Totals.steady_runs(self) -> List<Rows> {
-  var steady = List<Rows>(), uncut: List<Rows> = [Rows { first: 0, end: @total_before.size - 1 }]
+  var steady = List<Rows>(), uncut: List<Rows> = [@sums.all_rows()]
   while uncut.pop() is some(run) {
     is_first = steady.is_empty() and uncut.is_empty()
     if @odd_part(run, if is_first { first_deviations } else { further_deviations }) is some(part) {
@@ -130,11 +130,8 @@ fn beside(part: Rows, whole: Rows) -> List<Rows> {
 // The part of a run that's furthest above or below the rest, if it's far enough.
 fn Totals.odd_part(self, run: Rows, least_deviations: F64) -> Rows? {
   if @is_plain(run, least_deviations) { return none }
-  mean = (@total_before[run.end] - @total_before[run.first]) / run.count()
-  rises = List.filled_by(run.count(), at => {
-    @total_before[run.first + at + 1] - @total_before[run.first + at] - mean
-  })
-
+  mean = @sums.over(run) / run.count()
+  rises = List.filled_by(run.count(), at => @sums.at(run.first + at) - mean)
   variances = List.filled(rises.size, @variance)
   var worst: Rows? = none, worst_deviations = least_deviations
   for series in [Series(rises, variances), Series(rises.map(rise => -rise), variances)] {
@@ -153,7 +150,7 @@ fn Totals.odd_part(self, run: Rows, least_deviations: F64) -> Rows? {
 // A quick test, for plain noise. A part that stands out would have four fifths of that at some
 // power of two.
 simd fn Totals.is_plain(self, run: Rows, least_deviations: F64) -> Bool {
-  before = @total_before[run.first..run.end + 1].map(total => F64(total))
+  before = @sums.before[run.first..run.end + 1].map(total => F64(total))
   mean = @mean([run])
   var count = 1
   while count <= run.count() / 2 {

@@ -1,6 +1,6 @@
 // A gauge's readings, and where they jump by more than noise and wandering can explain.
 import ./gauge { Gauge }
-import ./series { Rows }
+import ./series { Rows, RunningTotals }
 
 // A jump is this many standard deviations high, so a steady band has hardly any.
 const least_deviations = 5.0
@@ -9,7 +9,7 @@ const least_deviations = 5.0
 const least_beyond_wandering = 2.5
 
 pub type Trace {
-  total_before: List<F64>,  // These are whole numbers, and exact.
+  readings: RunningTotals,
   noise: F64,               // of one reading
   pub readonly pace: F64,   // the most that the level wanders in a row
   pub readonly span: Size,  // the level is averaged over this many rows on each side
@@ -19,14 +19,8 @@ pub fn Trace.new(band: Gauge, columns: [List<u8>]) -> Trace {
   noise = band.channel_noise() / F64(band.voters.size).sqrt()
   pace = band.channel_noise() / 100.0
   span = span_for(band)
-  readings = band.readings(columns)
-  var total_before = List.filled(readings.size + 1, 0.0), total = 0
-  for row, reading in readings {
-    total += reading
-    total_before[row + 1] = F64(total)
-  }
-
-  Trace { total_before, noise, pace, span }
+  readings = RunningTotals(band.readings(columns).map(reading => Int(reading)))
+  Trace { readings, noise, pace, span }
 }
 
 // A longer span takes less from a pulse. With this one, what's left of the sharpest turn that
@@ -35,7 +29,7 @@ pub fn span_for(band: Gauge) -> Size {
   (500.0 / F64(band.voters.size).sqrt()).pow(2.0 / 3.0).round().to_int() else panic("it's 3 to 63")
 }
 
-pub fn Trace.size(self) -> Int { @total_before.size - 1 }
+pub fn Trace.size(self) -> Int { @readings.size() }
 
 // Wandering and noise seldom put the means of two neighboring runs as far apart as this.
 pub fn Trace.doubt(self, before: Rows, after: Rows) -> F64 {
@@ -43,16 +37,15 @@ pub fn Trace.doubt(self, before: Rows, after: Rows) -> F64 {
   @pace * (first + second) / 2.0 + 4.0 * @noise * (1.0 / first + 1.0 / second).sqrt()
 }
 
-pub fn Trace.mean(self, rows: Rows) -> F64 {
-  (@total_before[rows.end] - @total_before[rows.first]) / F64(rows.count())
-}
+pub fn Trace.mean(self, rows: Rows) -> F64 { F64(@readings.over(rows)) / F64(rows.count()) }
 
-// A run's running totals, which stand still for a span beyond each of its ends.
+// A run's running totals, which stand still for a span beyond each of its ends. They're whole
+// numbers, and exact.
 fn Trace.padded_totals(self, run: Rows) -> List<F64> {
-  var totals = List.filled(@span, @total_before[run.first])
-  totals.reserve(run.count() + @span + 1)
-  totals.extend(@total_before[run.first..run.end])
-  totals.grow_by(@span + 1, @total_before[run.end])
+  var totals = List.filled(run.count() + 2 * @span + 1, F64(@readings.before[run.end]))
+  totals[..@span].fill(F64(@readings.before[run.first]))
+  for at, total in @readings.before[run.first..run.end] { totals[@span + at] = F64(total) }
+
   totals
 }
 
@@ -69,7 +62,7 @@ pub fn Trace.smooth(self, run: Rows, edit levels: [F64]) {
 
 // Cuts the rows at each jump, and returns the runs between those, in order.
 pub fn Trace.runs(self) -> List<Rows> {
-  var runs = List<Rows>(), uncut: List<Rows> = [Rows { first: 0, end: @size() }]
+  var runs = List<Rows>(), uncut: List<Rows> = [@readings.all_rows()]
   while uncut.pop() is some(run) {
     if @clearest_jump(run) is some(row) {
       uncut.extend([Rows { ..run, first: row }, Rows { ..run, end: row }])

@@ -3,7 +3,7 @@
 import ./lists { Listed }
 import ./noise { Neighborhood, Noise, scale }
 import ./plan { Plan }
-import ./series { Rows, running_totals }
+import ./series { Rows, RunningTotals }
 
 // A trail may be this many rows off a sweep, since shifts are rounded.
 const slack = 2
@@ -47,8 +47,8 @@ fn is_on_sweep(
   count = around.rows.size / plan.channels
   crossing = max(near.crossing_rows(plan), 1)
   reach = Rows { first: burst.first - crossing - 2 * slack, end: burst.end + crossing + 2 * slack }
-  power_before = near.neighbors.map(channel => {
-    running_totals(powers(plan, around, noises, near, channel, reach))
+  in_neighbors = near.neighbors.map(channel => {
+    RunningTotals(powers(plan, around, noises, near, channel, reach))
   })
 
   // Each of these sweeps takes a row longer than the one before to cross the neighbors.
@@ -58,7 +58,7 @@ fn is_on_sweep(
       channel = near.neighbors[at]
       lag = plan.shift(delay, channel) - plan.shift(delay, near.channel)
       first = burst.first + lag - slack - reach.first
-      power = power_before[at][first + burst.count() + 2 * slack] - power_before[at][first]
+      power = in_neighbors[at].over(Rows { first, end: first + burst.count() + 2 * slack })
       noises[channel].variance + power / count
     })
 

@@ -3,7 +3,7 @@
 import ./gauge { Gauge, Voter }
 import ./noise { scale }
 import ./plan { Plan }
-import ./series { Rows, running_totals }
+import ./series { Rows, RunningTotals }
 import ./slices { even_parts }
 import ./totals { Totals }
 import ./trace { Trace }
@@ -47,29 +47,22 @@ pub fn is_uneven(plan: Plan, band: Gauge, columns: [List<u8>]) -> Bool {
   most_uneven(plan, sections_of(band, columns), []) is not none
 }
 
-// Some voters, and the total of their heights in the rows before each.
-data Part { voters: List<Voter>, total_before: List<Int> }
+// Some voters, and the total of their heights in each row.
+data Part { voters: List<Voter>, heights: RunningTotals }
 
-simd fn Part.new(voters: [Voter], columns: [List<u8>]) -> Part {
-  var bytes = List.filled(columns[0].size, u32(0))
-  for voter in voters {
-    // There are too few voters for this to wrap.
-    for row, value in columns[voter.channel][..bytes.size] { bytes[row] +%= value }
-  }
-
-  baselines = voters.sum(voter => voter.baseline)
-  Part { voters, total_before: running_totals(bytes.map(sum => scale * Int(sum) - baselines)) }
+fn Part.new(voters: [Voter], columns: [List<u8>]) -> Part {
+  Part { voters, heights: RunningTotals(gauge.row_totals(columns, voters)) }
 }
 
-fn Part.total(self, rows: Rows) -> Int { @total_before[rows.end] - @total_before[rows.first] }
-
-fn Part.mean(self, rows: Rows) -> F64 { F64(@total(rows)) / F64(rows.count() * @voters.size) }
+fn Part.mean(self, rows: Rows) -> F64 {
+  F64(@heights.over(rows)) / F64(rows.count() * @voters.size)
+}
 
 // How much higher it is just inside a run than just outside, at the edges that are in the stretch.
 fn Part.jump(self, run: Rows, span: Int) -> F64 {
   inside = min(span, run.count())
   before = Rows { first: max(run.first - span, 0), end: run.first }
-  after = Rows { first: run.end, end: min(run.end + span, @total_before.size - 1) }
+  after = Rows { first: run.end, end: min(run.end + span, @heights.size()) }
   jumps = [(before, run.first), (after, run.end - inside)]
     .filter(((outer, _)) => outer.count() > 0)
     .map(((outer, first)) => @mean(Rows { first, end: first + inside }) - @mean(outer))
@@ -89,7 +82,7 @@ fn sections_of(band: Gauge, columns: [List<u8>]) -> List<Part> {
 // The rows in which the sections differ most, if they differ enough.
 fn most_uneven(plan: Plan, sections: [Part], passed_over: [Rows]) -> Rows? {
   weights = sections.map(section => 1.0 / section.variance())
-  count = sections[0].total_before.size - 1
+  count = sections[0].heights.size()
   var worst: Rows? = none, most = F64(sections.size) + least_unevenness
   for first in 0..=count - plan.max_width by plan.max_width.ceil_div(4) {
     rows = Rows { first, end: first + plan.max_width }
@@ -132,12 +125,10 @@ fn split_in(sections: [Part], rows: Rows) -> Split {
 }
 
 fn joined(parts: [Part]) -> Part {
+  heights = List.filled_by(parts[0].heights.size(), row => parts.sum(part => part.heights.at(row)))
   Part {
     voters: parts.flat_map(part => part.voters).sorted_by(voter => voter.channel),
-    total_before: List.filled_by(
-      parts[0].total_before.size,
-      row => parts.sum(part => part.total_before[row]),
-    ),
+    heights: RunningTotals(heights),
   }
 }
 
@@ -163,7 +154,7 @@ fn Split.gap(self, rows: Rows) -> F64 { @first.mean(rows) - @second.mean(rows) }
 
 // The runs in which the gap isn't what it usually is, and not because of a pulse.
 fn Split.bursts(self, plan: Plan, sections: [Part], span: Int) -> List<Rows> {
-  gaps = List.filled_by(@first.total_before.size - 1, row => {
+  gaps = List.filled_by(@first.heights.size(), row => {
     @gap(Rows { first: row, end: row + 1 }).round().to_int() else panic("it comes from bytes")
   })
 
@@ -192,7 +183,7 @@ fn Split.bursts(self, plan: Plan, sections: [Part], span: Int) -> List<Rows> {
 
 // The baselines are off by this much, since they were measured with those runs in.
 fn Split.gap_outside(self, runs: [Rows]) -> F64 {
-  all = Rows { first: 0, end: @first.total_before.size - 1 }
+  all = @first.heights.all_rows()
   total = @gap(all) * F64(all.count()) - runs.sum(run => @gap(run) * F64(run.count()))
   total / F64(all.count() - runs.sum(run => run.count()))
 }
@@ -201,11 +192,11 @@ fn Split.gap_outside(self, runs: [Rows]) -> F64 {
 // This looks as far again on each side too, for a lean that's clear of the noise and a good share
 // of `size`.
 fn is_swept(sections: [Part], run: Rows, size: F64) -> Bool {
-  count = sections[0].total_before.size - 1
+  count = sections[0].heights.size()
   half = run.count() / 2
   early = Rows { first: max(run.first - run.count(), 0), end: run.first + half }
   late = Rows { first: run.end - half, end: min(run.end + run.count(), count) }
-  falls = sections.map(section => section.total(early) - section.total(late))
+  falls = sections.map(section => section.heights.over(early) - section.heights.over(late))
   variance = sections.sum(section => section.voters.sum(voter => voter.variance))
     * (early.count() + late.count())
   F64(totals.lean_of(falls)) > max(2.0 * F64(variance).sqrt(), size / 3.0)
