@@ -1,7 +1,7 @@
 // Searches the newest stretch again without its interference. A pulse near interference can be
 // passed over for a sweep that grazes that, or be crowded out by its shadows.
 import ./detect { Detection }
-import ./group { margin }
+import ./group
 import ./history { History }
 import ./plan { Delay, Plan }
 
@@ -15,10 +15,7 @@ pub fn delays_near(plan: Plan, history: History, interference: [Detection]) -> L
 
 pub fn without(plan: Plan, history: History, interference: [Detection]) -> History {
   var cleared = copy history
-  for burst in interference {
-    cleared.erase(plan, burst.delay, burst.time - margin(burst), burst.width + 2 * margin(burst))
-  }
-
+  for burst in interference { group.erase(edit cleared, plan, burst) }
   cleared
 }
 

@@ -31,7 +31,7 @@ pub fn label(candidate: Detection) -> Label {
 
 // How many rows a detection takes on each side of its own. Interference was measured by its own
 // rows, so it needs just one more, unless it's slanted. Its tails are pieces of their own.
-pub fn margin(taker: Detection) -> Size {
+fn margin(taker: Detection) -> Size {
   match label(taker) {
     :pulse => fringe(taker.width)
     :interference => taker.delay + taker.slope_rows + 1

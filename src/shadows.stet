@@ -139,7 +139,7 @@ fn remove_shadows(plan: Plan, history: History, take pieces: List<Piece>, since:
         }
 
         trains = proof_only(trains + [train])
-        erase(edit unclaimed, plan, pulse.detection, proof_only(takers))
+        erase(edit unclaimed, plan, pulse.detection)
         kept.push(pulse)
         prove detections_of(kept) == takers + [pulse.detection]
         continue
@@ -187,7 +187,7 @@ fn remove_shadows(plan: Plan, history: History, take pieces: List<Piece>, since:
           trains_stay(plan, trains, history, given, takers, piece.detection, since)
         }
 
-        erase(edit unclaimed, plan, piece.detection, proof_only(takers))
+        erase(edit unclaimed, plan, piece.detection)
         kept.push(piece)
         prove detections_of(kept) == takers + [piece.detection]
         continue
@@ -366,14 +366,12 @@ fn span_of(cluster: [Piece]) -> Span {
   Span { delay: first.delay, first_row, count: end_row - first_row }
 }
 
-fn erase(
-  edit unclaimed: History,
-  plan: Plan,
-  detection: Detection,
-  takers: ProofOnly<List<Detection>>,
-) {
+// Silences the values along a detection and in its margin.
+pub fn erase(edit unclaimed: History, plan: Plan, detection: Detection) {
   claim unclaimed.signal == old unclaimed.signal and unclaimed.first_row == old unclaimed.first_row
-  claim if (old unclaimed).shows(plan, takers) { unclaimed.shows(plan, takers + [detection]) }
+  claim every takers: List<Detection> {
+    if (old unclaimed).shows(plan, takers) { unclaimed.shows(plan, takers + [detection]) }
+  }
 
   spill = margin(detection)
   unclaimed.erase(plan, detection.delay, detection.time - spill, detection.width + 2 * spill)
