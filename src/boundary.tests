@@ -85,10 +85,10 @@ test "a bright pulse in three or more channels is found whole, wherever a bounda
   top = Int(first) % (17 - lit)
 
   // The boundary at 256 is somewhere among its rows, and the last stretch can be a short one.
-  band = sky.flat(16, 0)
-  lit_rows = band.arrival(width, delay, top + lit - 1) - band.arrival(0, delay, top)
+  empty = sky.flat(16, 0)
+  lit_rows = empty.arrival(width, delay, top + lit - 1) - empty.arrival(0, delay, top)
   before = Int(offset) * lit_rows / 255 % 256
-  time = 256 - before - band.arrival(0, delay, top)
+  time = 256 - before - empty.arrival(0, delay, top)
   var observed = sky.noisy(16, 256 - before + lit_rows + rows_after + 1, first)
   observed.add_in(top, lit, time, delay, width, height: 140)
 

@@ -2,7 +2,7 @@
 // channels, and those are measured without the level, so this begins with a guess.
 import ./band { Known }
 import ./bright
-import ./gauge { Gauge, Voter }
+import ./gauge { Gauge, mean_in, put_at, Voter }
 import ./level { Course }
 import ./noise { least_variance, Noise, scale, Survey }
 import ./plan { Plan }
@@ -16,7 +16,7 @@ pub data Steadied {
   is_live: List<Bool>,
   levels: List<i32>,  // what's taken from each row of the live channels, scaled
   survey: Survey,     // of what that leaves
-  band: Gauge?,       // none if no unmasked channel is live
+  gauge: Gauge?,      // none if no unmasked channel is live
 }
 
 pub fn measure(plan: Plan, around: Surroundings, columns: [List<u8>]) -> Steadied {
@@ -49,18 +49,18 @@ fn Steadied.next_mask(self, plan: Plan, around: Surroundings) -> List<Bool> {
   if if_alone == is_listed { return if_alone }
   if if_alone == noise.choose_mask(plan, is_listed, @survey, _ => true) { return if_alone }
 
-  levels = if @band is some(whole) {
+  levels = if @gauge is some(whole) {
     level.in_surroundings(plan, whole, around).levels()
   } else {
     List.filled((around.before.size + around.rows.size + around.after.size) / plan.channels, 0)
   }
 
-  leveled = Surroundings { ..around, levels }
+  with_levels = Surroundings { ..around, levels }
   noise.choose_mask(
     plan,
     is_listed,
     @survey,
-    near => trail.leads_on(plan, leveled, @survey.noises, near),
+    near => trail.leads_on(plan, with_levels, @survey.noises, near),
   )
 }
 
@@ -85,7 +85,7 @@ fn under_mask(
       is_live,
       levels: List.filled(count, i32(0)),
       survey: noise.survey(columns),
-      band: none,
+      gauge: none,
     }
   }
 
@@ -96,7 +96,7 @@ fn under_mask(
     keep_in_range(edit found.levels, columns[channel], found.survey.noises[channel].baseline)
   }
 
-  Steadied { mask, is_live, levels: found.levels, survey: found.survey, band: found.band }
+  Steadied { mask, is_live, levels: found.levels, survey: found.survey, gauge: found.gauge }
 }
 
 // What stays the same, however often a stretch is measured under one mask.
@@ -117,24 +117,24 @@ fn Subject.settle(self, first_guess: Gauge) -> Leveled {
 
   // Plain noise gives none of these signs, and so is measured just once.
   if found.may_have_pulses
-      or not guess.is_like(found.band)
-      or uneven.is_uneven(@plan, found.band, @columns) {
+      or not guess.is_like(found.gauge)
+      or uneven.is_uneven(@plan, found.gauge, @columns) {
     // A close train spoils all that was measured with it in, so that begins again with a new guess.
-    while swept.find_more(@plan, found.band, covered else @columns) {
+    while swept.find_more(@plan, found.gauge, covered else @columns) {
       guess = guess_without(swept, guess, @columns)
       found = @without_level(guess, swept.covered(guess, @columns), swept)
-      covered = swept.covered(found.band, @columns)
+      covered = swept.covered(found.gauge, @columns)
     }
 
     covered = found.without_bright(@plan, covered else @columns, swept) else covered
-    covered = uneven.evened(@plan, found.band, covered else @columns) else covered
+    covered = uneven.evened(@plan, found.gauge, covered else @columns) else covered
   }
 
   // Bright bursts spoil the guess, and it's then worth another try with what was measured. So it is
   // if some values should have had no say in the level.
-  if covered is none and guess.is_like(found.band) { return found }
-  again = @without_level(found.band, covered else @columns, swept)
-  Leveled { ..again, band: improved(guess, again.survey) }
+  if covered is none and guess.is_like(found.gauge) { return found }
+  again = @without_level(found.gauge, covered else @columns, swept)
+  Leveled { ..again, gauge: improved(guess, again.survey) }
 }
 
 // What can be told of a channel before the level is known.
@@ -163,8 +163,8 @@ fn Tally.guess(self, channel: Int, rows: Int) -> Voter {
   Voter { channel, baseline: scale * @sum / rows, variance }
 }
 
-fn guess_without(swept: Swept, band: Gauge, columns: [List<u8>]) -> Gauge {
-  voters = band.voters.map(voter => {
+fn guess_without(swept: Swept, gauge: Gauge, columns: [List<u8>]) -> Gauge {
+  voters = gauge.voters.map(voter => {
     rest = swept.rest_of(voter.channel, columns[voter.channel])
     Tally.of(rest).guess(voter.channel, rest.size)
   })
@@ -187,10 +187,10 @@ fn improved(guess: Gauge, survey: Survey) -> Gauge {
 // So its values take the mean of the rest of their row, unless `columns` already has them covered.
 // It's none if that changes nothing.
 fn Leveled.without_bright(self, plan: Plan, columns: [List<u8>], swept: Swept) -> List<List<u8>>? {
-  (voters, is_bright) = (@band.voters, @bright)
+  (voters, is_bright) = (@gauge.voters, @bright)
   if voters.all(voter => is_bright[voter.channel] == swept.in_pulse[voter.channel]) { return none }
   var dimmed = copy columns
-  deviation = @band.channel_noise()
+  deviation = @gauge.channel_noise()
   for row in 0..columns[0].size {
     lit = voters.filter(voter => {
       is_bright[voter.channel].get(row) == true and not swept.has(voter.channel, row)
@@ -201,20 +201,20 @@ fn Leveled.without_bright(self, plan: Plan, columns: [List<u8>], swept: Swept) -
     if lit.size >= 2 * unlit.size { continue }
 
     // A pulsar's other turns may be in the nearby rows, so this goes on past any that are bright.
-    rest = gauge.mean_in(columns, unlit, row)
+    rest = mean_in(columns, unlit, row)
     nearby = [-1, 1].filter_map(step => {
       var other = row + step * plan.max_width
       while is_bright[lit[lit.size / 2].channel].get(other) == true { other += step }
       if not (0 <= other < columns[0].size) { return none }
-      gauge.mean_in(columns, lit.filter(voter => not is_bright[voter.channel][other]), other)
+      mean_in(columns, lit.filter(voter => not is_bright[voter.channel][other]), other)
     })
 
     // In a rise of the whole band, they're hardly higher than the rest. And if they only looked
     // bright because the level followed the rest down, they're no higher than in nearby rows.
-    if gauge.mean_in(columns, lit, row) > max(rest, nearby.min() else rest) + deviation {
+    if mean_in(columns, lit, row) > max(rest, nearby.min() else rest) + deviation {
       // The swept values too, since they may have been covered from these.
       all_lit = voters.filter(voter => is_bright[voter.channel].get(row) == true)
-      gauge.put_at(edit dimmed, all_lit, row, rest)
+      put_at(edit dimmed, all_lit, row, rest)
     }
   }
 
@@ -225,7 +225,7 @@ data Leveled {
   levels: List<i32>,
   survey: Survey,
   bright: List<List<Bool>>,
-  band: Gauge,  // with the noise that was measured
+  gauge: Gauge,  // with the noise that was measured
   may_have_pulses: Bool,
 }
 
@@ -276,7 +276,7 @@ fn Subject.without_level(self, guess: Gauge, covered: [List<u8>], swept: Swept) 
     or bright.comes_and_goes(steady, survey.noises, guess.voters.map(voter => voter.channel))
   Leveled {
     levels: taken,
-    band: improved(guess, survey),
+    gauge: improved(guess, survey),
     survey,
     bright: ordinary.bright,
     may_have_pulses,

@@ -66,7 +66,9 @@ pub fn settled_before(plan: Plan, history: History) -> Int {
   history.end_row - plan.settling_rows()
 }
 
-// A sweep that has settled can't be part of the same pulse as one that ends in a later stretch.
+// A sweep that has settled can't be part of the same pulse as one that ends in a later stretch. No
+// proof calls this. It checks `Plan.settling_rows` on its own, so that a change that makes that too
+// short is refused here, where the reason is plain.
 pub proof fn settled_is_final(plan: Plan, history: History, settled: Detection, later: Detection) {
   require settled.time < history.end_row - plan.settling_rows()
   require later.width <= plan.max_width and later.delay <= plan.longest_delay

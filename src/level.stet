@@ -8,8 +8,8 @@ import ./stretch
 import ./trace { Trace }
 import ./trail { Surroundings }
 
-// Two jumps are in the same channels if their leans are closer than this.
-const same_lean = 0.5
+// Two jumps are in the same channels if their tilts are closer than this.
+const same_tilt = 0.5
 
 // This many rows of a step up count as a burst, which is enough for it to be detected.
 const onset_rows = 8
@@ -24,7 +24,7 @@ data Jump {
   slack: F64,  // how far the level can wander in the rows that it was measured on
 
   // It's 1 if only the top half of the band jumps, -1 if only the bottom, and 0 if both do.
-  lean: F64,
+  tilt: F64,
   is_rest: Bool = false,  // whether it's what the edges of a burst left over
 }
 
@@ -32,7 +32,7 @@ data Jump {
 fn Jump.is_sure(self) -> Bool { @height.abs() >= 1.25 * @doubt }
 
 // Whether it's all of one jump, in the whole band.
-fn Jump.is_whole(self) -> Bool { @lean.abs() < same_lean and not @is_rest }
+fn Jump.is_whole(self) -> Bool { @tilt.abs() < same_tilt and not @is_rest }
 
 // Whether another jump takes the band back to where it was before this one.
 fn Jump.matches(self, other: Jump) -> Bool {
@@ -51,11 +51,11 @@ pub type Course {
 
 // The course of a stretch. Its heights all come from its own rows, since the channels that are read
 // may be masked in the others. Those only say whether a step is the edge of a burst.
-pub fn follow(plan: Plan, band: Gauge, columns: [List<u8>], around: Surroundings) -> Course {
-  var course = Course(plan, band, columns)
+pub fn follow(plan: Plan, gauge: Gauge, columns: [List<u8>], around: Surroundings) -> Course {
+  var course = Course(plan, gauge, columns)
   if course.steps.is_empty() { return course }
 
-  wider = in_surroundings(plan, band, around)
+  wider = in_surroundings(plan, gauge, around)
   bursts = wider.bursts[around.before.size / plan.channels..]
   course.add_cut_off(
     (_, rows, height) => [rows.first, rows.end - 1].all(row => bursts[row] * height > 0.0)
@@ -66,13 +66,13 @@ pub fn follow(plan: Plan, band: Gauge, columns: [List<u8>], around: Surroundings
 }
 
 // The course of a stretch together with the rows on each side of it.
-pub fn in_surroundings(plan: Plan, band: Gauge, around: Surroundings) -> Course {
+pub fn in_surroundings(plan: Plan, gauge: Gauge, around: Surroundings) -> Course {
   var bytes = concat([around.before, around.rows, around.after])
   (first, end) = (around.before.size, around.before.size + around.rows.size)
-  cover_listed(edit bytes[..first], plan, band, around.listed.before)
-  cover_listed(edit bytes[end..], plan, band, around.listed.after)
+  cover_listed(edit bytes[..first], plan, gauge, around.listed.before)
+  cover_listed(edit bytes[end..], plan, gauge, around.listed.after)
 
-  var course = Course(plan, band, stretch.transposed(bytes, plan.channels))
+  var course = Course(plan, gauge, stretch.transposed(bytes, plan.channels))
   span = course.readings.span
   course.add_cut_off(
     (edge, rows, _) => edge.is_sure() and (rows.count() <= 2 * span or edge.is_whole())
@@ -84,11 +84,11 @@ pub fn in_surroundings(plan: Plan, band: Gauge, around: Surroundings) -> Course 
 
 // Where a voter is listed, it's taken to do what the others do. So a step or a burst in the whole
 // band carries on past the boundary, and one in just those channels stops there.
-fn cover_listed(edit rows: [u8], plan: Plan, band: Gauge, is_listed: [Bool]) {
-  listed = band.voters.filter(voter => is_listed[voter.channel])
+fn cover_listed(edit rows: [u8], plan: Plan, gauge: Gauge, is_listed: [Bool]) {
+  listed = gauge.voters.filter(voter => is_listed[voter.channel])
   if listed.is_empty() or rows.is_empty() { return }
 
-  others = band.voters.filter(voter => not is_listed[voter.channel])
+  others = gauge.voters.filter(voter => not is_listed[voter.channel])
   heights = if others.is_empty() {
     List.filled(rows.size / plan.channels, i32(0))
   } else {
@@ -103,8 +103,8 @@ fn cover_listed(edit rows: [u8], plan: Plan, band: Gauge, is_listed: [Bool]) {
   }
 }
 
-fn Course.new(plan: Plan, band: Gauge, columns: [List<u8>]) -> Course {
-  readings = Trace(band, columns)
+fn Course.new(plan: Plan, gauge: Gauge, columns: [List<u8>]) -> Course {
+  readings = Trace(gauge, columns)
   runs = readings.runs()
   var course = Course {
     longest_burst: plan.max_interference_width() + readings.span,  // Noise can move a faint edge.
@@ -113,7 +113,7 @@ fn Course.new(plan: Plan, band: Gauge, columns: [List<u8>]) -> Course {
     steps: if runs.size == 1 {
       []
     } else {
-      jumps_between(runs, readings, Trace(band.top_half(), columns))
+      jumps_between(runs, readings, Trace(gauge.top_half(), columns))
     },
     readings,
     runs,
@@ -147,9 +147,9 @@ fn jumps_between(runs: [Rows], whole: Trace, top: Trace) -> List<Jump> {
     height = whole.mean(after) - whole.mean(before)
     if height == 0.0 { continue }
 
-    lean = (top.mean(after) - top.mean(before)) / height - 1.0
+    tilt = (top.mean(after) - top.mean(before)) / height - 1.0
     slack = whole.pace * F64(after.end - before.first)
-    jumps.push(Jump { row, height, doubt: whole.doubt(before, after), slack, lean })
+    jumps.push(Jump { row, height, doubt: whole.doubt(before, after), slack, tilt })
   }
 
   jumps
@@ -200,7 +200,7 @@ fn Course.height_between(self, first: Jump, second: Jump) -> F64? {
   is_close = second.row - first.row <= 2 * @readings.span
   doubt = (first.doubt + second.doubt) / 2.0 * if is_close { 1.0 } else { 1.1 }
   is_sure = (first.is_sure() and second.is_sure()) or (is_matched and height >= doubt)
-  if not is_sure or not (is_close or (first.lean - second.lean).abs() < same_lean) { return none }
+  if not is_sure or not (is_close or (first.tilt - second.tilt).abs() < same_tilt) { return none }
   if first.height > 0.0 { height } else { -height }
 }
 

@@ -107,7 +107,7 @@ pub fn clean(
 
   columns = transposed(rows, plan.channels)
   around = Surroundings { before, rows, after, listed }
-  if plan.drift { return without_drift(plan, around, columns, fresh) }
+  if plan.drift { return clean_with_drift(plan, around, columns, fresh) }
 
   overall = noise.survey(columns)
   ordinary = band.ordinary(plan, listed.here, columns, overall)
@@ -129,11 +129,11 @@ pub fn clean(
   )
   List.filled_by(plan.channels, channel => {
     if mask[channel] { return masked(plan) }
-    leveled(plan, columns[channel].last_items(fresh), survey.noises[channel])
+    above_baseline(plan, columns[channel].last_items(fresh), survey.noises[channel])
   })
 }
 
-fn without_drift(
+fn clean_with_drift(
   plan: Plan,
   around: Surroundings,
   columns: [List<u8>],
@@ -153,8 +153,8 @@ fn without_drift(
   List.filled_by(plan.channels, at => {
     (raw, measured) = (columns[at].last_items(fresh), steadied.survey.noises[at])
     if steadied.mask[at] { return Channel { ..masked(plan), levels: noted } }
-    if steadied.is_live[at] { return following(plan, raw, measured, levels) }
-    Channel { ..leveled(plan, raw, measured), levels: noted }
+    if steadied.is_live[at] { return above_level(plan, raw, measured, levels) }
+    Channel { ..above_baseline(plan, raw, measured), levels: noted }
   })
 }
 
@@ -199,7 +199,8 @@ fn masked(plan: Plan) -> Channel {
   Channel { is_masked: true, values, variance: 0, rows: 0, baseline: proof_only(0) }
 }
 
-pub fn leveled(plan: Plan, raw: [u8], measured: Noise) -> Channel {
+// A channel from which only its own baseline is taken.
+pub fn above_baseline(plan: Plan, raw: [u8], measured: Noise) -> Channel {
   claim every row, value in raw { result.values[row] == scale * value - measured.baseline }
   claim if raw.size <= plan.stretch_rows { result.holds(plan, raw) }
   claim not result.is_masked
@@ -216,7 +217,8 @@ pub fn leveled(plan: Plan, raw: [u8], measured: Noise) -> Channel {
   }
 }
 
-simd fn following(plan: Plan, raw: [u8], measured: Noise, levels: [i32]) -> Channel {
+// One from which the band's level is taken too.
+simd fn above_level(plan: Plan, raw: [u8], measured: Noise, levels: [i32]) -> Channel {
   require levels.size == raw.size and raw.size <= plan.stretch_rows
   claim result.holds(plan, raw) and result.levels == levels
 

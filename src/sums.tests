@@ -10,7 +10,7 @@ fn noise_with(baseline: Baseline, variance: Size) -> Noise {
 
 fn random_channel(edit rng: random.Rng) -> Channel {
   measured = noise_with(baseline: rng.below(32_641), variance: rng.below(1000))
-  stretch.leveled(feed.plan_for(2, [0]), rng.bytes(256), measured)
+  stretch.above_baseline(feed.plan_for(2, [0]), rng.bytes(256), measured)
 }
 
 test "sums and variances are those of a plain walk along each sweep" (seed: u8, size: u8) {
@@ -30,11 +30,11 @@ test "sums and variances are those of a plain walk along each sweep" (seed: u8, 
 
   spans = delays.map(delay => Span { delay, first_row: 753 - delay, count: 271 })
   totals = along(plan, history, spans)
-  band = sky.flat(channels, 0)
+  empty = sky.flat(channels, 0)
   for trial, span in spans {
     var sums = List.filled(span.count, 0), variances = List.filled(span.count, 0)
     for channel in 0..channels {
-      first = band.arrival(span.first_row, span.delay, channel)
+      first = empty.arrival(span.first_row, span.delay, channel)
       for row in first..first + span.count {
         sums[row - first] += stretches[row / 256][channel].values[row % 256]
         variances[row - first] += stretches[row / 256][channel].variance
@@ -50,7 +50,7 @@ test "the most channels at full strength fit in a sum" {
   (raw, baseline, value) = each((u8(255), 0, 32_640), (0, 32_640, -32_640))
   plan = feed.plan_for(8192, [0])
   var history = History(plan)
-  loud = stretch.leveled(plan, List.filled(256, raw), noise_with(baseline, variance: 1))
+  loud = stretch.above_baseline(plan, List.filled(256, raw), noise_with(baseline, variance: 1))
   history.push(plan, List.filled(8192, loud))
   expect along(plan, history, [Span { delay: 0, first_row: 0, count: 1 }]) == [[8192 * i32(value)]]
 }

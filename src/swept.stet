@@ -3,7 +3,7 @@
 // in the level. Patches can't be relied on for this, since they find only part of a low or a close
 // train.
 import ./bright
-import ./gauge { Gauge, Voter }
+import ./gauge { Gauge, mean_in, put_each_at, Voter }
 import ./noise { scale }
 import ./plan { Delay, Plan }
 import ./series { Rows }
@@ -48,17 +48,17 @@ pub fn Swept.new(plan: Plan) -> Swept {
 
 // Adds the pulses of the trial that fits best, and says whether there were any. Those that were
 // found before have to be covered, or the trials that cross them would pick them up again.
-pub fn Swept.find_more(edit self, plan: Plan, band: Gauge, covered: [List<u8>]) -> Bool {
+pub fn Swept.find_more(edit self, plan: Plan, gauge: Gauge, covered: [List<u8>]) -> Bool {
   if @rounds == max_rounds or @delays.is_empty() { return false }
-  readings = band.readings(covered)
-  points = band.voters.map(voter => points_of(covered[voter.channel], voter, readings))
+  readings = gauge.readings(covered)
+  grades = gauge.voters.map(voter => grades_of(covered[voter.channel], voter, readings))
   trials = @delays
-    .map(delay => Trial.of(plan, Profile(plan, band, points, delay)))
+    .map(delay => Trial.of(plan, Profile(plan, gauge, grades, delay)))
     .filter(trial => not trial.pulses.is_empty())
   best = trials.max_by(trial => trial.pulses.sum(pulse => pulse.strength.powi(2))) else return false
 
   pulses = if best.is_train() {
-    Profile(plan, band, points, best.delay).pulses(plan, further_strength)
+    Profile(plan, gauge, grades, best.delay).pulses(plan, further_strength)
   } else {
     copy best.pulses
   }
@@ -96,42 +96,42 @@ pub fn Swept.rest_of(self, channel: Int, column: [u8]) -> List<u8> {
 
 // Returns the columns with each pulse's values at the height of the nearest others in their row. So
 // they still follow a burst or a dip, in all or part of the band.
-pub fn Swept.covered(self, band: Gauge, columns: [List<u8>]) -> List<List<u8>> {
+pub fn Swept.covered(self, gauge: Gauge, columns: [List<u8>]) -> List<List<u8>> {
   var values = copy columns
   for row in 0..columns[0].size {
-    unlit = band.voters.filter(voter => not @has(voter.channel, row))
-    if unlit.is_empty() or unlit.size == band.voters.size { continue }
+    unlit = gauge.voters.filter(voter => not @has(voter.channel, row))
+    if unlit.is_empty() or unlit.size == gauge.voters.size { continue }
 
     var lit = List<Voter>(), heights = List<F64>(), unlit_above = 0
-    for run in band.voters.chunks_by(voter => @has(voter.channel, row)) {
+    for run in gauge.voters.chunks_by(voter => @has(voter.channel, row)) {
       if @has(run[0].channel, row) {
         reach = max(run.size, least_neighbors)
         nearest = unlit[max(unlit_above - reach, 0)..min(unlit_above + reach, unlit.size)]
         lit.extend(run)
-        heights.grow_by(run.size, gauge.mean_in(columns, nearest, row))
+        heights.grow_by(run.size, mean_in(columns, nearest, row))
       } else {
         unlit_above += run.size
       }
     }
 
-    gauge.put_each_at(edit values, lit, row, at => heights[at])
+    put_each_at(edit values, lit, row, at => heights[at])
   }
 
   values
 }
 
-// How many deviations each value is above its row, plus `most_deviations`.
-simd fn points_of(column: [u8], voter: Voter, readings: [i32]) -> List<u8> {
+// A value's grade is how many deviations it's above its row, plus `most_deviations`.
+simd fn grades_of(column: [u8], voter: Voter, readings: [i32]) -> List<u8> {
   require readings.size == column.size
 
   (baseline, deviation) = (i32(voter.baseline), F32(voter.variance.isqrt()))
-  var points = List.filled(column.size, u8(0))
+  var grades = List.filled(column.size, u8(0))
   for row, value in column {
     height = F32(scale * i32(value) - baseline - readings[row]) / deviation
-    points[row] = u8((height + F32(most_deviations) + 0.5).to_int_clamped(0, 2 * most_deviations))
+    grades[row] = u8((height + F32(most_deviations) + 0.5).to_int_clamped(0, 2 * most_deviations))
   }
 
-  points
+  grades
 }
 
 // Its rows are those in which it reaches the bottom channel.
@@ -176,14 +176,14 @@ fn Trial.is_train(self) -> Bool { @pulses.size >= 3 }
 // For each row of a trial's sums, how many of its values are in the stretch, and their strength.
 data Profile { delay: Delay, counts: List<i32>, strengths: List<F32> }
 
-simd fn Profile.new(plan: Plan, band: Gauge, points: [List<u8>], delay: Delay) -> Profile {
-  rows = points[0].size
-  lags = band.voters.map(voter => delay - plan.shift(delay, voter.channel))
+simd fn Profile.new(plan: Plan, gauge: Gauge, grades: [List<u8>], delay: Delay) -> Profile {
+  rows = grades[0].size
+  lags = gauge.voters.map(voter => delay - plan.shift(delay, voter.channel))
   var totals = List.filled(rows + delay, i32(0))
   for first in 0..lags.size by strip_voters {
     end = min(first + strip_voters, lags.size)
     least = lags[end - 1]
-    scores = bright.scores_along(points[first..end], lags[first..end].map(lag => lag - least), 1)
+    scores = bright.scores_along(grades[first..end], lags[first..end].map(lag => lag - least), 1)
     edit reached = totals[least..][..scores.size]
 
     // There are too few voters for this to wrap.

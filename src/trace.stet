@@ -15,18 +15,18 @@ pub type Trace {
   pub readonly span: Size,  // the level is averaged over this many rows on each side
 }
 
-pub fn Trace.new(band: Gauge, columns: [List<u8>]) -> Trace {
-  noise = band.channel_noise() / F64(band.voters.size).sqrt()
-  pace = band.channel_noise() / 100.0
-  span = span_for(band)
-  readings = RunningTotals(band.readings(columns).map(reading => Int(reading)))
+pub fn Trace.new(gauge: Gauge, columns: [List<u8>]) -> Trace {
+  noise = gauge.channel_noise() / F64(gauge.voters.size).sqrt()
+  pace = gauge.channel_noise() / 100.0
+  span = span_for(gauge)
+  readings = RunningTotals(gauge.readings(columns).map(reading => Int(reading)))
   Trace { readings, noise, pace, span }
 }
 
 // A longer span takes less from a pulse. With this one, what's left of the sharpest turn that
 // wandering can make has a strength of 1.6.
-pub fn span_for(band: Gauge) -> Size {
-  (500.0 / F64(band.voters.size).sqrt()).pow(2.0 / 3.0).round().to_int() else panic("it's 3 to 63")
+pub fn span_for(gauge: Gauge) -> Size {
+  (500.0 / F64(gauge.voters.size).sqrt()).pow(2.0 / 3.0).round().to_int() else panic("it's 3 to 63")
 }
 
 pub fn Trace.size(self) -> Int { @readings.size() }

@@ -37,17 +37,17 @@ fn undelayed(
   totals = sums.along(plan, unclaimed, [span])[0].map(total => Int(total))
   variances = sums.variances_along(plan, history, span)
 
-  band = Series(totals, variances)
-  guess = band.highest(piece.width, Rows {
+  series = Series(totals, variances)
+  guess = series.highest(piece.width, Rows {
     first: piece.time - first_row,
     end: end_row(piece) - first_row,
   })
 
-  Rows { first, end } = band.fitted(guess, reach)
+  Rows { first, end } = series.fitted(guess, reach)
 
   // A slanted burst falls away one channel at a time, and the last few would fit any delay. The
   // limit keeps what's left of a longer tail alongside it.
-  slope_rows = max(band.slope_rows(first, -1), band.slope_rows(end - 1, 1))
+  slope_rows = max(series.slope_rows(first, -1), series.slope_rows(end - 1, 1))
   burst = Detection {
     time: first_row + first,
     delay: 0,
@@ -57,7 +57,7 @@ fn undelayed(
     slope_rows: min(slope_rows, min(end - first, plan.max_width) / 2),
   }
 
-  Undelayed { burst, at_same_width: band.strength(guess) }
+  Undelayed { burst, at_same_width: series.strength(guess) }
 }
 
 // Whether a piece is only a part of the burst.

@@ -1,6 +1,6 @@
 // Finds the rows in which just a part of the band rises or dips. That may move the band's mean too
 // little to be told from wandering, but wandering adds the same to every channel.
-import ./gauge { Gauge, Voter }
+import ./gauge { Gauge, put_at, row_totals, Voter }
 import ./noise { scale }
 import ./plan { Plan }
 import ./series { Rows, RunningTotals }
@@ -21,11 +21,11 @@ const max_turns = 8
 
 // Returns what the level should be read from, or none if the band is even. Where a part of it rises
 // or dips, that part does what the rest does.
-pub fn evened(plan: Plan, band: Gauge, columns: [List<u8>]) -> List<List<u8>>? {
-  span = trace.span_for(band)
+pub fn evened(plan: Plan, gauge: Gauge, columns: [List<u8>]) -> List<List<u8>>? {
+  span = trace.span_for(gauge)
   var covered: List<List<u8>>? = none, passed_over = List<Rows>()
   for _ in 0..max_turns {
-    sections = sections_of(band, covered else columns)
+    sections = sections_of(gauge, covered else columns)
     rows = most_uneven(plan, sections, passed_over) else break
     split = split_in(sections, rows).refined(covered else columns, rows)
     runs = split.bursts(plan, sections, span)
@@ -35,7 +35,7 @@ pub fn evened(plan: Plan, band: Gauge, columns: [List<u8>]) -> List<List<u8>>? {
     }
 
     var values = take covered else copy columns
-    split.cover(edit values, band, runs)
+    split.cover(edit values, gauge, runs)
     covered = values
   }
 
@@ -43,15 +43,15 @@ pub fn evened(plan: Plan, band: Gauge, columns: [List<u8>]) -> List<List<u8>>? {
 }
 
 // Whether the sections differ in any rows, for a burst or for a pulse.
-pub fn is_uneven(plan: Plan, band: Gauge, columns: [List<u8>]) -> Bool {
-  most_uneven(plan, sections_of(band, columns), []) is not none
+pub fn is_uneven(plan: Plan, gauge: Gauge, columns: [List<u8>]) -> Bool {
+  most_uneven(plan, sections_of(gauge, columns), []) is not none
 }
 
 // Some voters, and the total of their heights in each row.
 data Part { voters: List<Voter>, heights: RunningTotals }
 
 fn Part.new(voters: [Voter], columns: [List<u8>]) -> Part {
-  Part { voters, heights: RunningTotals(gauge.row_totals(columns, voters)) }
+  Part { voters, heights: RunningTotals(row_totals(columns, voters)) }
 }
 
 fn Part.mean(self, rows: Rows) -> F64 {
@@ -74,9 +74,9 @@ fn Part.variance(self) -> F64 {
   F64(@voters.sum(voter => voter.variance)) / F64(@voters.size * @voters.size)
 }
 
-fn sections_of(band: Gauge, columns: [List<u8>]) -> List<Part> {
-  count = min(band.voters.size.ceil_div(section_voters), max_sections)
-  even_parts(band.voters, count).map(voters => Part(voters, columns))
+fn sections_of(gauge: Gauge, columns: [List<u8>]) -> List<Part> {
+  count = min(gauge.voters.size.ceil_div(section_voters), max_sections)
+  even_parts(gauge.voters, count).map(voters => Part(voters, columns))
 }
 
 // The rows in which the sections differ most, if they differ enough.
@@ -203,9 +203,9 @@ fn is_swept(sections: [Part], run: Rows, size: F64) -> Bool {
 }
 
 // In each run, the part that moved takes the other's level.
-fn Split.cover(self, edit columns: [List<u8>], band: Gauge, runs: [Rows]) {
+fn Split.cover(self, edit columns: [List<u8>], gauge: Gauge, runs: [Rows]) {
   usual_gap = @gap_outside(runs)
-  whole = Trace(band, columns)
+  whole = Trace(gauge, columns)
   (of_first, of_second) = (smoothed(@first, columns), smoothed(@second, columns))
   for run in runs {
     does_first_move = if @gap(run) > usual_gap {
@@ -216,9 +216,9 @@ fn Split.cover(self, edit columns: [List<u8>], band: Gauge, runs: [Rows]) {
 
     for row in run.first..run.end {
       if does_first_move {
-        gauge.put_at(edit columns, @first.voters, row, of_second[row] + usual_gap)
+        put_at(edit columns, @first.voters, row, of_second[row] + usual_gap)
       } else {
-        gauge.put_at(edit columns, @second.voters, row, of_first[row] - usual_gap)
+        put_at(edit columns, @second.voters, row, of_first[row] - usual_gap)
       }
     }
   }
