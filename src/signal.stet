@@ -228,8 +228,13 @@ pub spec fn is_sharper(plan: Plan, sweep: Detection, wide: Detection) -> Bool {
 pub data Train { wide: Detection, pulses: List<Detection> }
 
 // Whether they're separate, sharper pulses, and three or more of them make up half of its sum.
-// With `drift`, any share will do if the first is at most a 32nd as wide, and either there are
-// eight or the stream's start cuts it off.
+//
+// With `drift` there's an exception for a fine train, whose first pulse is at most a 32nd as wide.
+// Any share will do if it has eight pulses, or if the stream's start cuts that one off. A pulsar
+// has to give each of its turns there, and its shares fall short where it's cut off or still
+// arriving.
+// So with `drift` the claims say less: a real burst may give way to pulses that are little of its
+// sum. The numbers are written out so that a slip in trains.stet's constants can't change them.
 pub spec fn is_train(plan: Plan, train: Train) -> Bool {
   opaque
 

@@ -5,9 +5,18 @@ part of group
 // Fewer pulses than this are never stronger together, if they're far enough apart to be told apart.
 const least_train = 3
 
+// A sweep is at least this many times as wide as each pulse of its train.
+const train_width_ratio = 8
+
+// It's at least this many times as wide as the strongest pulse of a fine train.
+const fine_width_ratio = 32
+
+// A fine train has at least this many pulses, unless the stream's start cuts it off.
+const least_fine_train = 8
+
 data Forerunner { pulse: Piece, train: ProofOnly<Train> }
 
-// If most of a piece is a train of pulses that are still waiting, this is one to take before it.
+// If a piece is a train of pulses that are still waiting, this is one to take before it.
 fn pulse_within(
   plan: Plan,
   history: History,
@@ -30,7 +39,7 @@ fn pulse_within(
       and every sweep in train.pulses { is_surviving(plan, unclaimed, sweep, waiting, since) }
   }
 
-  if wide.time < since or wide.width < 8 { return none }
+  if wide.time < since or wide.width < train_width_ratio { return none }
   near =
     waiting.filter(one => gap(wide, one.detection) < 0 and is_sharper(plan, one.detection, wide))
   sharp =
@@ -38,13 +47,10 @@ fn pulse_within(
   train = in_succession(plan, sharp)
   shares = train.map(pulse => share_of(plan, pulse.detection, wide)).filter(share => share > 0)
   if shares.size < least_train { return none }
-
-  // The shares fall short where the stream cuts a train off, or its last pulses haven't arrived. A
-  // close train of very narrow pulses is then lost to sweeps that are stronger than any of them.
-  strongest = train[0].detection
-  is_fine =
-    plan.drift and 32 * strongest.width <= wide.width and (shares.size >= 8 or strongest.time < 0)
-  if 2 * shares.sum() < wide.sum and not is_fine { return none }
+  if 2 * shares.sum() < wide.sum
+      and not is_fine_train(plan, wide, train[0].detection, shares.size) {
+    return none
+  }
 
   spec noted = Train { wide, pulses: detections_of(train) }
   prove every one in train {
@@ -68,20 +74,42 @@ fn pulse_within(
   none
 }
 
-// Whether a piece is a pulse that's far narrower than another, and at least twice as high. With
-// `drift`, one that the stream's start cuts off is judged by its variance, which counts just the
-// values that it has.
+// Whether some pulses are a train even though they're under half of a wide sweep's sum. Their
+// shares fall short where the stream cuts them off, or the last ones haven't arrived, and a close
+// train of very narrow pulses would then be lost to sweeps that are stronger than any of them.
+//
+// The price is that a real burst gives way to such pulses, however little of its sum they are, and
+// loses the values that they take. That's only paid with `drift`, where a pulsar has to give a
+// pulse for each turn (NOTES.md, rule 6). It has nothing to do with the level, so it would work
+// without `drift` too, but it would change those searches' replies.
+fn is_fine_train(plan: Plan, wide: Detection, strongest: Detection, count: Int) -> Bool {
+  plan.drift
+    and fine_width_ratio * strongest.width <= wide.width
+    and (count >= least_fine_train or is_cut_off(strongest))
+}
+
+// Whether a piece is a pulse that's far narrower than another, and at least twice as high.
 fn is_sharper(plan: Plan, piece: Detection, wide: Detection) -> Bool {
   claim result == signal.is_sharper(plan, piece, wide)
 
-  8 * piece.width <= wide.width
+  train_width_ratio * piece.width <= wide.width
     and label(piece) == :pulse
-    and if plan.drift and piece.time < 0 {
-      i128(piece.sum) * i128(wide.variance) >= 2 * i128(wide.sum) * i128(piece.variance)
-    } else {
-      piece.sum * wide.width >= 2 * wide.sum * piece.width
-    }
+    and is_twice_as_high(plan, piece, wide)
 }
+
+// A height is a sum over a width, which is too low for a pulse that has only part of the band. So
+// one that's cut off is judged by its variance, which counts just the values that it has. That's
+// only with `drift`, for the same reason as in `is_fine_train`.
+fn is_twice_as_high(plan: Plan, piece: Detection, wide: Detection) -> Bool {
+  if plan.drift and is_cut_off(piece) {
+    i128(piece.sum) * i128(wide.variance) >= 2 * i128(wide.sum) * i128(piece.variance)
+  } else {
+    piece.sum * wide.width >= 2 * wide.sum * piece.width
+  }
+}
+
+// Whether a sweep begins before the stream.
+fn is_cut_off(sweep: Detection) -> Bool { sweep.time < 0 }
 
 // From the strongest down, keeps each piece that neither crosses a kept one nor runs alongside it.
 fn in_succession(plan: Plan, take pieces: List<Piece>) -> List<Piece> {
