@@ -2,6 +2,7 @@
 // bright pulses, so that its noise can be measured without them.
 import ./bright
 import ./gauge { Voter }
+import ./marks { Marks }
 import ./noise { Noise, Ordinary, scale, Survey }
 import ./plan { Plan }
 import ./slices { indexes_where }
@@ -9,14 +10,14 @@ import ./totals { Totals }
 
 // With `drift`, this much is already known of each row.
 pub data Known {
-  calm: List<Bool>,     // false in a sudden burst or dip
-  left_in: List<Int>,   // the fraction of the level that's still in each value, scaled
-  swept: [List<Bool>],  // for each channel, the values in a slow pulse, or empty if none is
+  calm: List<Bool>,    // false in a sudden burst or dip
+  left_in: List<Int>,  // the fraction of the level that's still in each value, scaled
+  swept: read Marks,   // the values in a slow pulse
 }
 
 pub fn ordinary(plan: Plan, is_listed: [Bool], columns: [List<u8>], overall: Survey) -> Ordinary {
   rows = columns[0].size
-  swept = List.filled(columns.size, List<Bool>())
+  swept = Marks.none_of(columns)
   known = Known { calm: List.filled(rows, true), left_in: List.filled(rows, 0), swept }
   ordinary_given(plan, is_listed, columns, overall, known)
 }
@@ -31,13 +32,13 @@ pub fn ordinary_given(
   known: Known,
 ) -> Ordinary {
   guess = Ordinary { calm: known.calm, bright: known.swept }
-  first = look(plan, is_listed, columns, overall.within(columns, guess), known, seems_calm: [])
+  first = look(plan, is_listed, columns, overall.within(columns, guess), known, seemed_calm: none)
   if first == guess { return first }
   look(plan, is_listed, columns, overall.within(columns, first), known, first.calm)
 }
 
-// The channels that have a say, and the values in them that are taken for a pulse's.
-data Band { columns: [List<u8>], noises: [Noise], voters: [Voter], in_pulse: List<List<Bool>> }
+// The channels that have a say, and the values in them that may be a pulse's.
+data Band { columns: [List<u8>], noises: [Noise], voters: [Voter], set_aside: Marks }
 
 // A channel that may be masked has no say. With `drift`, those have already been chosen.
 fn look(
@@ -46,7 +47,7 @@ fn look(
   columns: [List<u8>],
   survey: Survey,
   known: Known,
-  seems_calm: [Bool],
+  seemed_calm: [Bool]?,
 ) -> Ordinary {
   mask = if plan.drift {
     copy is_listed
@@ -58,27 +59,27 @@ fn look(
   live = noise.without_dead(survey.noises, unmasked)
   is_bright = bright.find_besides(plan, columns, survey.noises, live, known.swept)
 
-  // Any high value is taken for a pulse's. But a low rise is bright in just some patches, and what
-  // those left of it could pass for calm, so patches only count in rows that seemed calm last time.
-  in_pulse = List.filled_by(columns.size, channel => {
-    var flags = over(columns[channel], survey.noises[channel].limit(deviations: 4))
-    if not is_bright[channel].is_empty() { flags.grow_to(columns[channel].size, false) }
-    for row, flag in is_bright[channel] {
-      is_swept = known.swept[channel].get(row) == true
-      if flag and (is_swept or seems_calm.get(row) == true) { flags[row] = true }
-    }
-
-    flags
-  })
-
+  var set_aside = pulse_like(columns, survey.noises, is_bright, seemed_calm)
+  set_aside.add_all(known.swept)
   voters = gauge.voters_among(live, survey.noises)
-  calm = Band { columns, noises: survey.noises, voters, in_pulse }.calm_rows(known)
+  calm = Band { columns, noises: survey.noises, voters, set_aside }.calm_rows(known)
   Ordinary { calm, bright: is_bright }
 }
 
-// Says for each value whether it's over a limit. The list is empty if none is.
+// Any high value is taken for a pulse's. But a low rise is bright in just some patches, and what
+// those left of it could pass for calm, so patches only count in rows that seemed calm last time.
+fn pulse_like(columns: [List<u8>], noises: [Noise], patches: Marks, seemed_calm: [Bool]?) -> Marks {
+  var marks = if seemed_calm is some(calm) { patches.in_rows(calm) } else { Marks.none_of(columns) }
+  for channel, column in columns {
+    most = noises[channel].limit(deviations: 4)
+    if bright.highest(column) > most { marks.add_flagged(channel, over(column, most)) }
+  }
+
+  marks
+}
+
+// Says for each value whether it's over a limit.
 simd fn over(column: [u8], most: u8) -> List<Bool> {
-  if bright.highest(column) <= most { return [] }
   var flags = List.filled(column.size, false)
   for row, value in column { flags[row] = value > most }
 
@@ -107,7 +108,8 @@ fn Band.row_totals(self) -> List<Int> {
   count = @columns[0].size
   var of_pulse = List.filled(count, i32(0)), filled = List.filled(count, i32(0))
   for Voter { channel, .. } in @voters {
-    add_pulse(edit of_pulse, edit filled, @columns[channel], @in_pulse[channel], @noises[channel])
+    flags = @set_aside.flags_in(channel) else continue
+    add_pulse(edit of_pulse, edit filled, @columns[channel], flags, @noises[channel])
   }
 
   var in_all = gauge.row_totals(@columns, @voters)
@@ -123,14 +125,16 @@ simd fn add_pulse(
   edit totals: [i32],
   edit filled: [i32],
   column: [u8],
-  in_pulse: [Bool],
+  is_set_aside: [Bool],
   measured: Noise,
 ) {
-  require totals.size == column.size and filled.size == column.size and in_pulse.size <= column.size
+  require totals.size == column.size
+    and filled.size == column.size
+    and is_set_aside.size == column.size
 
   // A patch can hang over its pulse's edge, and the noise there fills nothing.
   (baseline, most_noise) = (i32(measured.baseline), measured.limit(deviations: 1))
-  for row, is_pulse in in_pulse {
+  for row, is_pulse in is_set_aside {
     value = column[row]
     totals[row] +%= if is_pulse { scale * i32(value) - baseline } else { 0 }
     filled[row] +%= if is_pulse & (value > most_noise) { 1 } else { 0 }
@@ -146,7 +150,7 @@ fn Band.lean_in(self, rows: [Int]) -> Int {
 
 fn Band.without_pulse(self, voter: Voter, rows: [Int]) -> Int {
   Voter { channel, baseline, .. } = voter
-  rows.sum(row => if @in_pulse[channel].get(row) == true {
+  rows.sum(row => if @set_aside.has(channel, row) {
     0
   } else {
     scale * Int(@columns[channel][row]) - baseline

@@ -1,6 +1,7 @@
 // Finds the values that a bright pulse has raised, so that noise can be measured without them.
 // One value that's two deviations high could well be noise, but a patch of them along a sweep
 // isn't.
+import ./marks { Marks }
 import ./noise { Noise }
 import ./plan { Plan }
 import ./series { Rows }
@@ -22,9 +23,8 @@ table Patch | channels: Int | rows: Int | points: Int {
 // there's a sign of one, only one strip of this many is searched, and only for lines.
 const strips_per_probe = 8
 
-// Says for each channel which of its values are bright. The list is empty if none is.
-pub fn find(plan: Plan, columns: [List<u8>], noises: [Noise], live: [Int]) -> List<List<Bool>> {
-  var bright = List.filled(columns.size, List<Bool>())
+pub fn find(plan: Plan, columns: [List<u8>], noises: [Noise], live: [Int]) -> Marks {
+  var bright = Marks.none_of(columns)
   strips = divided(live, Patch.line.channels)
   has_any = indexes(strips.size).any(at => {
     strip = strips[at]
@@ -35,7 +35,7 @@ pub fn find(plan: Plan, columns: [List<u8>], noises: [Noise], live: [Int]) -> Li
       mark_group(edit bright, plan, columns, noises, strip, :line)
     }
 
-    strip.any(channel => not bright[channel].is_empty())
+    strip.any(channel => bright.flags_in(channel) is not none)
   })
 
   if not has_any { return bright }
@@ -56,24 +56,19 @@ pub fn find_besides(
   columns: [List<u8>],
   noises: [Noise],
   live: [Int],
-  known: [List<Bool>],
-) -> List<List<Bool>> {
-  if known.all(flags => flags.is_empty()) { return find(plan, columns, noises, live) }
+  known: Marks,
+) -> Marks {
+  if known.is_empty() { return find(plan, columns, noises, live) }
   var hidden = copy columns
-  for channel, flags in known {
+  for channel, edit column in hidden {
+    flags = known.flags_in(channel) else continue
     for row, is_known in flags {
-      if is_known { hidden[channel][row] = 0 }
+      if is_known { column[row] = 0 }
     }
   }
 
   var bright = find(plan, hidden, noises, live)
-  for channel, flags in known {
-    bright[channel].grow_to(flags.size, false)
-    for row, is_known in flags {
-      if is_known { bright[channel][row] = true }
-    }
-  }
-
+  bright.add_all(known)
   bright
 }
 
@@ -137,20 +132,15 @@ simd fn count_over(column: [u8], most: u8) -> (Int, Int) {
   (highs, pairs)
 }
 
-fn mark_strip(
-  edit bright: [List<Bool>],
-  plan: Plan,
-  columns: [List<u8>],
-  noises: [Noise],
-  strip: [Int],
-) {
+fn mark_strip(edit bright: Marks, plan: Plan, columns: [List<u8>], noises: [Noise], strip: [Int]) {
   for channel in strip {
     most = noises[channel].limit(glaring_deviations)
     if highest(columns[channel]) <= most { continue }
     plain = noises[channel].limit(6)
-    bright[channel] = columns[channel]
+    is_glaring = columns[channel]
       .chunks_by(value => value > plain)
       .flat_map(run => List.filled(run.size, highest(run) > most))
+    bright.add_flagged(channel, is_glaring)
   }
 
   for patch in Patch.all {
@@ -163,7 +153,7 @@ fn mark_strip(
 // The trials that fit best go first, and what they mark loses its points. So a sweep that only
 // crosses a bright pulse isn't marked.
 fn mark_group(
-  edit bright: [List<Bool>],
+  edit bright: Marks,
   plan: Plan,
   columns: [List<u8>],
   noises: [Noise],
@@ -204,8 +194,7 @@ fn mark_group(
         // The row on each side is for a pulse whose delay is between two trials.
         (first, until) = (max(lit.first - 1, 0), min(lit.end + 1, count))
         points[at][first..until].fill(0)
-        bright[channel].grow_to(count, false)
-        bright[channel][first..until].fill(true)
+        bright.add(channel, Rows { first, end: until })
       }
     }
   }

@@ -8,8 +8,8 @@ fn bright_rows(quiet: Sky, observed: Sky) -> List<List<Int>> {
   noises = noise.survey(stretch.transposed(quiet.cells, quiet.channels)).noises
   columns = stretch.transposed(observed.cells, quiet.channels)
   live = indexes(quiet.channels)
-  find(feed.plan_for(quiet.channels, [40, 80, 120]), columns, noises, live)
-    .map(flags => indexes_where(flags.size, row => flags[row]))
+  bright = find(feed.plan_for(quiet.channels, [40, 80, 120]), columns, noises, live)
+  live.map(channel => indexes_where(quiet.rows(), row => bright.has(channel, row)))
 }
 
 test "plain noise has no bright values" {

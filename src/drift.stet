@@ -4,6 +4,7 @@ import ./band { Known }
 import ./bright
 import ./gauge { Gauge, mean_in, put_at, Voter }
 import ./level { Course }
+import ./marks { Marks }
 import ./noise { least_variance, Noise, scale, Survey }
 import ./plan { Plan }
 import ./slices { indexes_where }
@@ -112,7 +113,7 @@ data Subject {
 // it, the baselines would sink by as much, and the noise would stand out wherever the pulsar is
 // off.
 fn Subject.settle(self, first_guess: Gauge) -> Leveled {
-  var guess = first_guess, swept = Swept(@plan), covered: List<List<u8>>? = none
+  var guess = first_guess, swept = Swept(@plan, @columns), covered: List<List<u8>>? = none
   var found = @without_level(guess, @columns, swept)
 
   // Plain noise gives none of these signs, and so is measured just once.
@@ -188,32 +189,35 @@ fn improved(guess: Gauge, survey: Survey) -> Gauge {
 // It's none if that changes nothing.
 fn Leveled.without_bright(self, plan: Plan, columns: [List<u8>], swept: Swept) -> List<List<u8>>? {
   (voters, is_bright) = (@gauge.voters, @bright)
-  if voters.all(voter => is_bright[voter.channel] == swept.in_pulse[voter.channel]) { return none }
+  if voters.all(voter => is_bright.flags_in(voter.channel) == swept.marks.flags_in(voter.channel)) {
+    return none
+  }
+
   var dimmed = copy columns
   deviation = @gauge.channel_noise()
   for row in 0..columns[0].size {
     lit = voters.filter(voter => {
-      is_bright[voter.channel].get(row) == true and not swept.has(voter.channel, row)
+      is_bright.has(voter.channel, row) and not swept.marks.has(voter.channel, row)
     })
 
     if lit.is_empty() { continue }
-    unlit = voters.filter(voter => is_bright[voter.channel].get(row) != true)
+    unlit = voters.filter(voter => not is_bright.has(voter.channel, row))
     if lit.size >= 2 * unlit.size { continue }
 
     // A pulsar's other turns may be in the nearby rows, so this goes on past any that are bright.
     rest = mean_in(columns, unlit, row)
     nearby = [-1, 1].filter_map(step => {
       var other = row + step * plan.max_width
-      while is_bright[lit[lit.size / 2].channel].get(other) == true { other += step }
+      while is_bright.has(lit[lit.size / 2].channel, other) { other += step }
       if not (0 <= other < columns[0].size) { return none }
-      mean_in(columns, lit.filter(voter => not is_bright[voter.channel][other]), other)
+      mean_in(columns, lit.filter(voter => not is_bright.has(voter.channel, other)), other)
     })
 
     // In a rise of the whole band, they're hardly higher than the rest. And if they only looked
     // bright because the level followed the rest down, they're no higher than in nearby rows.
     if mean_in(columns, lit, row) > max(rest, nearby.min() else rest) + deviation {
       // The swept values too, since they may have been covered from these.
-      all_lit = voters.filter(voter => is_bright[voter.channel].get(row) == true)
+      all_lit = voters.filter(voter => is_bright.has(voter.channel, row))
       put_at(edit dimmed, all_lit, row, rest)
     }
   }
@@ -224,7 +228,7 @@ fn Leveled.without_bright(self, plan: Plan, columns: [List<u8>], swept: Swept) -
 data Leveled {
   levels: List<i32>,
   survey: Survey,
-  bright: List<List<Bool>>,
+  bright: Marks,
   gauge: Gauge,  // with the noise that was measured
   may_have_pulses: Bool,
 }
@@ -243,7 +247,7 @@ fn Subject.without_level(self, guess: Gauge, covered: [List<u8>], swept: Swept) 
 
   left_in = List.filled_by(levels.size, row => levels[row] - scale * Int(units[row]))
   overall = noise.survey(steady)
-  known = Known { calm: course.calm_rows(), left_in, swept: swept.in_pulse }
+  known = Known { calm: course.calm_rows(), left_in, swept: swept.marks }
   ordinary = band.ordinary_given(plan, is_left_out, steady, overall, known)
   var survey = overall.within(steady, ordinary)
   var count = 0, total = 0, squares = 0
@@ -272,7 +276,7 @@ fn Subject.without_level(self, guess: Gauge, covered: [List<u8>], swept: Swept) 
     taken[row] = i32(height - mean - extra)
   }
 
-  may_have_pulses = ordinary.bright.any(flags => not flags.is_empty())
+  may_have_pulses = not ordinary.bright.is_empty()
     or bright.comes_and_goes(steady, survey.noises, guess.voters.map(voter => voter.channel))
   Leveled {
     levels: taken,

@@ -1,4 +1,5 @@
 // Measures each channel's noise over a stretch of rows, and decides which channels to mask.
+import ./marks { Marks }
 import ./plan { Plan }
 import ./slices { indexes, indexes_where }
 
@@ -100,13 +101,11 @@ pub fn survey(columns: [List<u8>]) -> Survey {
 
 // Which of a stretch's values are noise: those in the calm rows that no bright pulse has raised.
 pub data Ordinary {
-  calm: List<Bool>,          // for each row
-  bright: List<List<Bool>>,  // for each channel's values, or empty if none of them is
+  calm: List<Bool>,  // for each row
+  bright: Marks,
 }
 
-pub fn Ordinary.is_all(self) -> Bool {
-  not @calm.has(false) and @bright.all(flags => flags.is_empty())
-}
+pub fn Ordinary.is_all(self) -> Bool { not @calm.has(false) and @bright.is_empty() }
 
 // Measures the noise in the ordinary values alone. The steps between the calm rows and the others
 // would hide a lone burst, so bursts are also measured in each kind of row, as if the rest were
@@ -141,8 +140,7 @@ pub fn Survey.within(self, columns: [List<u8>], ordinary: Ordinary) -> Survey {
 // And if they leave under a quarter of its values, they're taken for its noise.
 pub fn Ordinary.measure(self, channel: Int, values: [u8]) -> Noise {
   measured = if @calm.has(false) { measure_calm(values, @calm) } else { measure(values) }
-  is_bright = @bright[channel]
-  if is_bright.is_empty() { return measured }
+  is_bright = @bright.flags_in(channel) else return measured
 
   var kept = List<u8>()
   for row, value in values {

@@ -4,6 +4,7 @@
 // train.
 import ./bright
 import ./gauge { Gauge, mean_in, put_each_at, Voter }
+import ./marks { Marks }
 import ./noise { scale }
 import ./plan { Delay, Plan }
 import ./series { Rows }
@@ -33,15 +34,14 @@ const strip_voters = 42
 const least_neighbors = 8
 
 pub type Swept {
-  // This has a flag for each of a channel's values, or is empty if none of them is in a pulse.
-  pub readonly in_pulse: List<List<Bool>>,
-  delays: List<Delay>,  // the trials that may have more pulses
+  pub readonly marks: Marks,  // the values in the pulses that have been found
+  delays: List<Delay>,        // the trials that may have more pulses
   rounds: Int = 0,
 }
 
-pub fn Swept.new(plan: Plan) -> Swept {
+pub fn Swept.new(plan: Plan, columns: [List<u8>]) -> Swept {
   Swept {
-    in_pulse: List.filled(plan.channels, List<Bool>()),
+    marks: Marks.none_of(columns),
     delays: plan.delays.filter(delay => delay >= least_widths),
   }
 }
@@ -63,32 +63,27 @@ pub fn Swept.find_more(edit self, plan: Plan, gauge: Gauge, covered: [List<u8>])
     copy best.pulses
   }
 
-  @mark(plan, Trial { ..best, pulses }, readings.size)
+  @mark(plan, Trial { ..best, pulses })
   @delays = trials.map(trial => trial.delay).filter(delay => delay != best.delay)
   @rounds += 1
   true
 }
 
-fn Swept.mark(edit self, plan: Plan, trial: Trial, count: Int) {
-  for channel, edit flags in @in_pulse {
+fn Swept.mark(edit self, plan: Plan, trial: Trial) {
+  for channel in 0..plan.channels {
     lag = trial.delay - plan.shift(trial.delay, channel)
     for pulse in trial.pulses {
-      rows = pulse.with_margins()
-      (first, end) = (max(rows.first - lag, 0), min(rows.end - lag, count))
-      if first >= end { continue }
-      flags.grow_to(count, false)
-      flags[first..end].fill(true)
+      Rows { first, end } = pulse.with_margins()
+      @marks.add(channel, Rows { first: first - lag, end: end - lag })
     }
   }
 }
-
-pub fn Swept.has(self, channel: Int, row: Int) -> Bool { @in_pulse[channel].get(row) == true }
 
 // A channel's other values, or all of them if there are no others.
 pub fn Swept.rest_of(self, channel: Int, column: [u8]) -> List<u8> {
   var rest = List<u8>()
   for row, value in column {
-    if not @has(channel, row) { rest.push(value) }
+    if not @marks.has(channel, row) { rest.push(value) }
   }
 
   if rest.is_empty() { column } else { rest }
@@ -99,12 +94,12 @@ pub fn Swept.rest_of(self, channel: Int, column: [u8]) -> List<u8> {
 pub fn Swept.covered(self, gauge: Gauge, columns: [List<u8>]) -> List<List<u8>> {
   var values = copy columns
   for row in 0..columns[0].size {
-    unlit = gauge.voters.filter(voter => not @has(voter.channel, row))
+    unlit = gauge.voters.filter(voter => not @marks.has(voter.channel, row))
     if unlit.is_empty() or unlit.size == gauge.voters.size { continue }
 
     var lit = List<Voter>(), heights = List<F64>(), unlit_above = 0
-    for run in gauge.voters.chunks_by(voter => @has(voter.channel, row)) {
-      if @has(run[0].channel, row) {
+    for run in gauge.voters.chunks_by(voter => @marks.has(voter.channel, row)) {
+      if @marks.has(run[0].channel, row) {
         reach = max(run.size, least_neighbors)
         nearest = unlit[max(unlit_above - reach, 0)..min(unlit_above + reach, unlit.size)]
         lit.extend(run)
