@@ -7,9 +7,17 @@ import ./plan { Plan }
 import ./series { Rows }
 import ./slices { even_parts, indexes, indexes_where }
 
-// A value that's this many deviations high is bright on its own. So are those that it's in a run
-// with, if they're over six.
+// A value that's this many deviations above its baseline is high. About one in forty is, in noise.
+const high_deviations = 2
+
+// Noise hardly ever has a value that's this many deviations high.
+const outlier_deviations = 5
+
+// A value that's this many deviations high is bright on its own.
 const glaring_deviations = 10
+
+// So are those that it's in a run with, if they're over this many.
+const flank_deviations = 6
 
 // A patch has some rows of some neighboring channels, along a trial. Noise hardly ever scores its
 // points. A line finds a pulse of any width, and the others one that has few channels in a stretch.
@@ -23,30 +31,20 @@ table Patch | channels: Int | rows: Int | points: Int {
 // there's a sign of one, only one strip of this many is searched, and only for lines.
 const strips_per_probe = 8
 
+// The bright values of every channel, if any of the `live` ones shows a sign of a pulse.
 pub fn find(plan: Plan, columns: [List<u8>], noises: [Noise], live: [Int]) -> Marks {
-  var bright = Marks.none_of(columns)
+  var finder = Finder { plan, columns, noises, bright: Marks.none_of(columns) }
   strips = divided(live, Patch.line.channels)
-  has_any = indexes(strips.size).any(at => {
-    strip = strips[at]
-    if is_bunched(columns, noises, strip) {
-      mark_strip(edit bright, plan, columns, noises, strip)
-    } else if at % strips_per_probe == 0
-        and (strips.size >= 4 or has_outlier(columns, noises, strip)) {
-      mark_group(edit bright, plan, columns, noises, strip, :line)
+  if finder.probe(strips) {
+    for strip in strips { finder.mark_strip(strip) }
+
+    // The others have no say, but bright pulses may be all that makes them look noisy.
+    for channel in Set.of(indexes(columns.size)).difference(Set.of(live)) {
+      finder.mark_strip([channel])
     }
-
-    strip.any(channel => bright.flags_in(channel) is not none)
-  })
-
-  if not has_any { return bright }
-  for strip in strips { mark_strip(edit bright, plan, columns, noises, strip) }
-
-  // The others have no say, but bright pulses may be all that makes them look noisy.
-  for channel in Set.of(indexes(columns.size)).difference(Set.of(live)) {
-    mark_strip(edit bright, plan, columns, noises, [channel])
   }
 
-  bright
+  finder.bright
 }
 
 // The same, where some values are already known to be a pulse's. They're hidden from the patches,
@@ -72,29 +70,6 @@ pub fn find_besides(
   bright
 }
 
-// Into even parts that have at least `least` each, if there are that many.
-fn divided(items: [Int], least: Int) -> List<[Int]> {
-  even_parts(items, min(max(items.size / least, 1), items.size))
-}
-
-// In a band of few strips, a pulse of one row does little harm unless it has such a value.
-fn has_outlier(columns: [List<u8>], noises: [Noise], channels: [Int]) -> Bool {
-  channels.any(channel => highest(columns[channel]) > noises[channel].limit(5))
-}
-
-// Whether high values follow each other more often than they would by chance, as they do in a pulse
-// of more than one row.
-fn is_bunched(columns: [List<u8>], noises: [Noise], channels: [Int]) -> Bool {
-  var pairs = 0, by_chance = 0.0
-  for channel in channels {
-    (highs, high_pairs) = count_over(columns[channel], noises[channel].limit(2))
-    pairs += high_pairs
-    by_chance += F64(highs * highs) / F64(columns[channel].size)
-  }
-
-  F64(pairs) > by_chance + 2.5 * by_chance.sqrt()
-}
-
 // Whether high values are clearly more common in some rows than in others, as they are where a
 // pulsar turns on or off. That shows even if its pulses add so much to the noise that none is
 // bright.
@@ -104,7 +79,7 @@ pub simd fn comes_and_goes(columns: [List<u8>], noises: [Noise], live: [Int]) ->
   // This many channels from all over the band are enough to tell, and too few for a count to wrap.
   for at in 0..live.size by live.size.ceil_div(128) {
     channel = live[at]
-    most = noises[channel].limit(2)
+    most = noises[channel].limit(high_deviations)
     for row, value in columns[channel][..in_row.size] {
       in_row[row] +%= if value > most { 1 } else { 0 }
     }
@@ -116,6 +91,47 @@ pub simd fn comes_and_goes(columns: [List<u8>], noises: [Noise], live: [Int]) ->
   // Noise makes these squares about seven times the mean, and hardly ever five times that.
   mean = F64(highs.sum()) / 8.0
   highs.sum(count => (F64(count) - mean).powi(2)) > 35.0 * mean
+}
+
+// Into even parts that have at least `least` each, if there are that many.
+fn divided(items: [Int], least: Int) -> List<[Int]> {
+  even_parts(items, min(max(items.size / least, 1), items.size))
+}
+
+// A stretch, and the bright values that have been found in it so far.
+data Finder { plan: read Plan, columns: [List<u8>], noises: [Noise], bright: Marks }
+
+// Searches the likeliest strips until one has a bright value, and says whether any did.
+fn Finder.probe(edit self, strips: [[Int]]) -> Bool {
+  for at, strip in strips {
+    if @is_bunched(strip) {
+      @mark_strip(strip)
+    } else if at % strips_per_probe == 0 and (strips.size >= 4 or @has_outlier(strip)) {
+      @mark_patches(strip, :line)
+    }
+
+    if strip.any(channel => @bright.flags_in(channel) is not none) { return true }
+  }
+
+  false
+}
+
+// In a band of few strips, a pulse of one row does little harm unless it has such a value.
+fn Finder.has_outlier(self, channels: [Int]) -> Bool {
+  channels.any(channel => highest(@columns[channel]) > @noises[channel].limit(outlier_deviations))
+}
+
+// Whether high values follow each other more often than they would by chance, as they do in a pulse
+// of more than one row.
+fn Finder.is_bunched(self, channels: [Int]) -> Bool {
+  var pairs = 0, by_chance = 0.0
+  for channel in channels {
+    (highs, high_pairs) = count_over(@columns[channel], @noises[channel].limit(high_deviations))
+    pairs += high_pairs
+    by_chance += F64(highs * highs) / F64(@columns[channel].size)
+  }
+
+  F64(pairs) > by_chance + 2.5 * by_chance.sqrt()
 }
 
 // How many values are over a limit, and how many of those follow another.
@@ -132,72 +148,68 @@ simd fn count_over(column: [u8], most: u8) -> (Int, Int) {
   (highs, pairs)
 }
 
-fn mark_strip(edit bright: Marks, plan: Plan, columns: [List<u8>], noises: [Noise], strip: [Int]) {
-  for channel in strip {
-    most = noises[channel].limit(glaring_deviations)
-    if highest(columns[channel]) <= most { continue }
-    plain = noises[channel].limit(6)
-    is_glaring = columns[channel]
-      .chunks_by(value => value > plain)
-      .flat_map(run => List.filled(run.size, highest(run) > most))
-    bright.add_flagged(channel, is_glaring)
-  }
-
+fn Finder.mark_strip(edit self, strip: [Int]) {
+  for channel in strip { @mark_glaring(channel) }
   for patch in Patch.all {
-    for channels in divided(strip, patch.channels) {
-      mark_group(edit bright, plan, columns, noises, channels, patch)
-    }
+    for channels in divided(strip, patch.channels) { @mark_patches(channels, patch) }
   }
+}
+
+fn Finder.mark_glaring(edit self, channel: Int) {
+  glaring = @noises[channel].limit(glaring_deviations)
+  if highest(@columns[channel]) <= glaring { return }
+  flank = @noises[channel].limit(flank_deviations)
+  is_bright = @columns[channel]
+    .chunks_by(value => value > flank)
+    .flat_map(run => List.filled(run.size, highest(run) > glaring))
+  @bright.add_flagged(channel, is_bright)
 }
 
 // The trials that fit best go first, and what they mark loses its points. So a sweep that only
 // crosses a bright pulse isn't marked.
-fn mark_group(
-  edit bright: Marks,
-  plan: Plan,
-  columns: [List<u8>],
-  noises: [Noise],
-  channels: [Int],
-  patch: Patch,
-) {
-  sweeps = sweeps_across(plan, channels)
-  count = columns[0].size
-  var points = channels.map(channel => points_of(columns[channel], noises[channel]))
-  limits = channels.map(channel => noises[channel].limit(2))
-
-  // Each channel over the patch's own adds some noise.
-  enough = patch.points + max(channels.size - patch.channels, 0) * patch.rows / 2
-  fits = sweeps.map(lags => {
-    scores = scores_along(points, lags, patch.rows)
-    if highest(scores) < enough {
-      0
-    } else {
-      scores.sum(score => max(score - enough + 1, 0).pow(2))
-    }
-  })
-
-  fitting = indexes_where(sweeps.size, at => fits[at] > 0)
-  for turn in fitting.sorted_by(at => -fits[at]) {
-    for last, score in scores_along(points, sweeps[turn], patch.rows) {
+fn Finder.mark_patches(edit self, channels: [Int], patch: Patch) {
+  var points = channels.map(channel => points_of(@columns[channel], @noises[channel]))
+  highs = channels.map(channel => @noises[channel].limit(high_deviations))
+  enough = patch.points_in(channels.size)
+  for lags in best_first(sweeps_across(@plan, channels), points, patch.rows, enough) {
+    for last, score in scores_along(points, lags, patch.rows) {
       if score < enough { continue }
       for at, channel in channels {
-        end = last - sweeps[turn][at] + 1
-        in_patch = Rows { first: (end - patch.rows).clamp(0, count), end: end.clamp(0, count) }
-        lit = if patch.rows == 1 {
-          in_patch
-        } else {
-          trimmed(in_patch, columns[channel], limits[at])
-        }
-
-        if lit.count() == 0 { continue }
-
-        // The row on each side is for a pulse whose delay is between two trials.
-        (first, until) = (max(lit.first - 1, 0), min(lit.end + 1, count))
-        points[at][first..until].fill(0)
-        bright.add(channel, Rows { first, end: until })
+        lit = patch.lit_rows(@columns[channel], last - lags[at], highs[at]) else continue
+        points[at][lit.first..lit.end].fill(0)
+        @bright.add(channel, lit)
       }
     }
   }
+}
+
+// The points that it takes in this many channels. Each one over the patch's own adds some noise.
+fn Patch.points_in(self, channels: Int) -> Int {
+  @points + max(channels - @channels, 0) * @rows / 2
+}
+
+// The sweeps that have any patch with enough points, from the one that fits best down.
+fn best_first(sweeps: [List<Int>], points: [List<u8>], rows: Int, enough: Int) -> List<List<Int>> {
+  fits = sweeps.map(lags => {
+    scores = scores_along(points, lags, rows)
+    if highest(scores) < enough { return 0 }
+    scores.sum(score => max(score - enough + 1, 0).pow(2))
+  })
+
+  indexes_where(sweeps.size, at => fits[at] > 0)
+    .sorted_by(at => -fits[at])
+    .map(at => copy sweeps[at])
+}
+
+// The rows to mark in one channel of a patch that ends at the row `last`, if there are any.
+fn Patch.lit_rows(self, column: [u8], last: Int, high: u8) -> Rows? {
+  end = last + 1
+  in_patch = Rows { first: (end - @rows).clamp(0, column.size), end: end.clamp(0, column.size) }
+  lit = if @rows == 1 { in_patch } else { trimmed(in_patch, column, high) }
+  if lit.count() == 0 { return none }
+
+  // The row on each side is for a pulse whose delay is between two trials.
+  Rows { first: max(lit.first - 1, 0), end: min(lit.end + 1, column.size) }
 }
 
 // From the first of some rows that's over a limit to the last. A patch can hang far over a pulse's
