@@ -5,65 +5,78 @@ import ./gauge { Voter }
 import ./marks { Marks }
 import ./noise { Noise, Ordinary, scale, Survey }
 import ./plan { Plan }
-import ./slices { indexes_where }
+import ./slices { indexes, indexes_where }
 import ./totals { Totals }
 
-// With `drift`, this much is already known of each row.
-pub data Known {
-  calm: List<Bool>,    // false in a sudden burst or dip
-  left_in: List<Int>,  // the fraction of the level that's still in each value, scaled
-  swept: read Marks,   // the values in a slow pulse
-}
-
-pub fn ordinary(plan: Plan, is_listed: [Bool], columns: [List<u8>], overall: Survey) -> Ordinary {
-  rows = columns[0].size
-  swept = Marks.none_of(columns)
-  known = Known { calm: List.filled(rows, true), left_in: List.filled(rows, 0), swept }
-  ordinary_given(plan, is_listed, columns, overall, known)
-}
+// A value that's this many deviations high is set aside as a pulse's.
+const pulse_deviations = 4
 
 // Whatever isn't noise inflates the noise, which can hide a jammed channel or something fainter.
 // So if there's any such thing, this looks again with the noise of the rest.
-pub fn ordinary_given(
-  plan: Plan,
-  is_listed: [Bool],
-  columns: [List<u8>],
-  overall: Survey,
-  known: Known,
-) -> Ordinary {
-  guess = Ordinary { calm: known.calm, bright: known.swept }
-  first = look(plan, is_listed, columns, overall.within(columns, guess), known, seemed_calm: none)
-  if first == guess { return first }
-  look(plan, is_listed, columns, overall.within(columns, first), known, first.calm)
+pub fn ordinary(plan: Plan, is_listed: [Bool], columns: [List<u8>], overall: Survey) -> Ordinary {
+  first = look(plan, is_listed, columns, overall, seemed_calm: none)
+  if first.is_all() { return first }
+  look(plan, is_listed, columns, overall.within(columns, first), first.calm)
 }
 
-// The channels that have a say, and the values in them that may be a pulse's.
-data Band { columns: [List<u8>], noises: [Noise], voters: [Voter], set_aside: Marks }
-
-// A channel that may be masked has no say. With `drift`, those have already been chosen.
+// The mask hasn't been chosen yet, so a channel that may be masked has no say.
 fn look(
   plan: Plan,
   is_listed: [Bool],
   columns: [List<u8>],
   survey: Survey,
-  known: Known,
   seemed_calm: [Bool]?,
 ) -> Ordinary {
-  mask = if plan.drift {
-    copy is_listed
-  } else {
-    noise.choose_mask(plan, is_listed, survey, _ => false)
-  }
+  noises = survey.noises
+  mask = noise.choose_mask(plan, is_listed, survey, _ => false)
+  live = noise.without_dead(noises, indexes_where(plan.channels, channel => not mask[channel]))
+  found = bright.find(plan, columns, noises, live)
 
-  unmasked = indexes_where(plan.channels, channel => not mask[channel])
-  live = noise.without_dead(survey.noises, unmasked)
-  is_bright = bright.find_besides(plan, columns, survey.noises, live, known.swept)
+  set_aside = pulse_like(columns, noises, found, seemed_calm)
+  band = Band { columns, noises, voters: gauge.voters_among(live, noises), set_aside }
+  Ordinary { calm: band.calm_among(indexes(columns[0].size), band.row_totals()), bright: found }
+}
 
-  var set_aside = pulse_like(columns, survey.noises, is_bright, seemed_calm)
+// With `drift`, this much is known of a stretch once its level has been followed.
+pub data Known {
+  live: [Int],        // the channels that are neither masked nor dead
+  calm: [Bool],       // for each row, false in a sudden burst or dip
+  left_in: [Int],     // for each row, the fraction of the level that's still in a value, scaled
+  swept: read Marks,  // the values in a slow pulse
+}
+
+// Like `ordinary`, but it only adds to what's known.
+pub fn ordinary_with_drift(
+  plan: Plan,
+  known: Known,
+  columns: [List<u8>],
+  overall: Survey,
+) -> Ordinary {
+  guess = Ordinary { calm: known.calm, bright: known.swept }
+  first = look_with_drift(plan, known, columns, overall.within(columns, guess), seemed_calm: none)
+  if first == guess { return first }
+  look_with_drift(plan, known, columns, overall.within(columns, first), first.calm)
+}
+
+fn look_with_drift(
+  plan: Plan,
+  known: Known,
+  columns: [List<u8>],
+  survey: Survey,
+  seemed_calm: [Bool]?,
+) -> Ordinary {
+  noises = survey.noises
+  live = noise.without_dead(noises, known.live)
+  found = bright.find_besides(plan, columns, noises, live, known.swept)
+
+  var set_aside = pulse_like(columns, noises, found, seemed_calm)
   set_aside.add_all(known.swept)
-  voters = gauge.voters_among(live, survey.noises)
-  calm = Band { columns, noises: survey.noises, voters, set_aside }.calm_rows(known)
-  Ordinary { calm, bright: is_bright }
+  band = Band { columns, noises, voters: gauge.voters_among(live, noises), set_aside }
+  var in_all = band.row_totals()
+  for row, edit total in in_all { total -= live.size * known.left_in[row] }
+
+  rows = indexes_where(in_all.size, row => known.calm[row])
+  Ordinary { calm: band.calm_among(rows, in_all), bright: found }
 }
 
 // Any high value is taken for a pulse's. But a low rise is bright in just some patches, and what
@@ -71,7 +84,7 @@ fn look(
 fn pulse_like(columns: [List<u8>], noises: [Noise], patches: Marks, seemed_calm: [Bool]?) -> Marks {
   var marks = if seemed_calm is some(calm) { patches.in_rows(calm) } else { Marks.none_of(columns) }
   for channel, column in columns {
-    most = noises[channel].limit(deviations: 4)
+    most = noises[channel].limit(pulse_deviations)
     if bright.highest(column) > most { marks.add_flagged(channel, over(column, most)) }
   }
 
@@ -86,16 +99,16 @@ simd fn over(column: [u8], most: u8) -> List<Bool> {
   flags
 }
 
-fn Band.calm_rows(self, known: Known) -> List<Bool> {
-  in_all = @row_totals()
-  rows = indexes_where(in_all.size, row => known.calm[row])
-  in_calm = Totals(
-    rows.map(row => in_all[row] - @voters.size * known.left_in[row]),
-    variance: @voters.sum(voter => voter.variance),
-  )
+// The channels that have a say, and the values that may be a pulse's.
+data Band { columns: [List<u8>], noises: [Noise], voters: [Voter], set_aside: Marks }
 
-  var calm = copy known.calm
-  for run in in_calm.disturbances(run => @lean_in(rows[run.first..run.end])) {
+// Says for each row whether it's calm, given the band's total in each. Only `rows` can be.
+fn Band.calm_among(self, rows: [Int], in_all: [Int]) -> List<Bool> {
+  var calm = List.filled(in_all.size, false)
+  for row in rows { calm[row] = true }
+
+  in_rows = Totals(rows.map(row => in_all[row]), variance: @voters.sum(voter => voter.variance))
+  for run in in_rows.disturbances(run => @lean_in(rows[run.first..run.end])) {
     for row in rows[run.first..run.end] { calm[row] = false }
   }
 
@@ -149,10 +162,8 @@ fn Band.lean_in(self, rows: [Int]) -> Int {
 }
 
 fn Band.without_pulse(self, voter: Voter, rows: [Int]) -> Int {
-  Voter { channel, baseline, .. } = voter
-  rows.sum(row => if @set_aside.has(channel, row) {
-    0
-  } else {
-    scale * Int(@columns[channel][row]) - baseline
+  rows.sum(row => {
+    if @set_aside.has(voter.channel, row) { return 0 }
+    scale * Int(@columns[voter.channel][row]) - voter.baseline
   })
 }

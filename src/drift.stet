@@ -91,8 +91,7 @@ fn under_mask(
   }
 
   guess = Gauge { voters: live.map(channel => tallies[channel].guess(channel, count)) }
-  is_left_out = List.filled_by(mask.size, channel => mask[channel] or not is_live[channel])
-  var found = Subject { plan, around, columns, is_live, is_left_out }.settle(guess)
+  var found = Subject { plan, around, columns, is_live, live }.settle(guess)
   for channel in live {
     keep_in_range(edit found.levels, columns[channel], found.survey.noises[channel].baseline)
   }
@@ -106,7 +105,7 @@ data Subject {
   around: read Surroundings,
   columns: [List<u8>],
   is_live: [Bool],
-  is_left_out: [Bool],
+  live: [Int],  // the unmasked ones
 }
 
 // The level and the baselines have to leave out the same pulses. If just the level had a pulsar in
@@ -236,7 +235,7 @@ data Leveled {
 // The level is read from `covered`. Noise is measured on bytes, so it's the level's whole units
 // that are taken out for that. The fractions that are left in are then allowed for.
 fn Subject.without_level(self, guess: Gauge, covered: [List<u8>], swept: Swept) -> Leveled {
-  Subject { plan, around, columns, is_live, is_left_out } = self
+  Subject { plan, around, columns, is_live, live } = self
   course = level.follow(plan, guess, covered, around)
   levels = course.levels()
   middle = levels.sum() / levels.size
@@ -247,8 +246,8 @@ fn Subject.without_level(self, guess: Gauge, covered: [List<u8>], swept: Swept) 
 
   left_in = List.filled_by(levels.size, row => levels[row] - scale * Int(units[row]))
   overall = noise.survey(steady)
-  known = Known { calm: course.calm_rows(), left_in, swept: swept.marks }
-  ordinary = band.ordinary_given(plan, is_left_out, steady, overall, known)
+  known = Known { live, calm: course.calm_rows(), left_in, swept: swept.marks }
+  ordinary = band.ordinary_with_drift(plan, known, steady, overall)
   var survey = overall.within(steady, ordinary)
   var count = 0, total = 0, squares = 0
   for row, height in left_in {
