@@ -2,7 +2,9 @@
 // channels, and those are measured without the level, so this begins with a guess.
 import ./band { Known }
 import ./bright
-import ./gauge { Gauge, mean_in, put_at, Voter }
+import ./cover { Cover }
+import ./dim
+import ./gauge { Gauge, Voter }
 import ./level { Course }
 import ./marks { Marks }
 import ./noise { least_variance, Noise, scale, Survey }
@@ -112,7 +114,7 @@ data Subject {
 // it, the baselines would sink by as much, and the noise would stand out wherever the pulsar is
 // off.
 fn Subject.settle(self, first_guess: Gauge) -> Leveled {
-  var guess = first_guess, swept = Swept(@plan, @columns), covered: List<List<u8>>? = none
+  var guess = first_guess, swept = Swept(@plan, @columns), cover = Cover.bare(@columns)
   var found = @without_level(guess, @columns, swept)
 
   // Plain noise gives none of these signs, and so is measured just once.
@@ -120,20 +122,20 @@ fn Subject.settle(self, first_guess: Gauge) -> Leveled {
       or not guess.is_like(found.gauge)
       or uneven.is_uneven(@plan, found.gauge, @columns) {
     // A close train spoils all that was measured with it in, so that begins again with a new guess.
-    while swept.find_more(@plan, found.gauge, covered else @columns) {
+    while swept.find_more(@plan, found.gauge, cover.values()) {
       guess = guess_without(swept, guess, @columns)
       found = @without_level(guess, swept.covered(guess, @columns), swept)
-      covered = swept.covered(found.gauge, @columns)
+      cover.set(swept.covered(found.gauge, @columns))
     }
 
-    covered = found.without_bright(@plan, covered else @columns, swept) else covered
-    covered = uneven.evened(@plan, found.gauge, covered else @columns) else covered
+    dim.bright_pulses(edit cover, @plan, found.gauge, found.bright, swept.marks)
+    uneven.even_out(edit cover, @plan, found.gauge)
   }
 
   // Bright bursts spoil the guess, and it's then worth another try with what was measured. So it is
   // if some values should have had no say in the level.
-  if covered is none and guess.is_like(found.gauge) { return found }
-  again = @without_level(found.gauge, covered else @columns, swept)
+  if cover.is_bare() and guess.is_like(found.gauge) { return found }
+  again = @without_level(found.gauge, cover.values(), swept)
   Leveled { ..again, gauge: improved(guess, again.survey) }
 }
 
@@ -181,47 +183,6 @@ fn improved(guess: Gauge, survey: Survey) -> Gauge {
   })
 
   Gauge { voters }
-}
-
-// A bright pulse would add to the level, and a fainter one in the same rows would lose that much.
-// So its values take the mean of the rest of their row, unless `columns` already has them covered.
-// It's none if that changes nothing.
-fn Leveled.without_bright(self, plan: Plan, columns: [List<u8>], swept: Swept) -> List<List<u8>>? {
-  (voters, is_bright) = (@gauge.voters, @bright)
-  if voters.all(voter => is_bright.flags_in(voter.channel) == swept.marks.flags_in(voter.channel)) {
-    return none
-  }
-
-  var dimmed = copy columns
-  deviation = @gauge.channel_noise()
-  for row in 0..columns[0].size {
-    lit = voters.filter(voter => {
-      is_bright.has(voter.channel, row) and not swept.marks.has(voter.channel, row)
-    })
-
-    if lit.is_empty() { continue }
-    unlit = voters.filter(voter => not is_bright.has(voter.channel, row))
-    if lit.size >= 2 * unlit.size { continue }
-
-    // A pulsar's other turns may be in the nearby rows, so this goes on past any that are bright.
-    rest = mean_in(columns, unlit, row)
-    nearby = [-1, 1].filter_map(step => {
-      var other = row + step * plan.max_width
-      while is_bright.has(lit[lit.size / 2].channel, other) { other += step }
-      if not (0 <= other < columns[0].size) { return none }
-      mean_in(columns, lit.filter(voter => not is_bright.has(voter.channel, other)), other)
-    })
-
-    // In a rise of the whole band, they're hardly higher than the rest. And if they only looked
-    // bright because the level followed the rest down, they're no higher than in nearby rows.
-    if mean_in(columns, lit, row) > max(rest, nearby.min() else rest) + deviation {
-      // The swept values too, since they may have been covered from these.
-      all_lit = voters.filter(voter => is_bright.has(voter.channel, row))
-      put_at(edit dimmed, all_lit, row, rest)
-    }
-  }
-
-  if dimmed == columns { none } else { dimmed }
 }
 
 data Leveled {

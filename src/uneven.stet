@@ -1,5 +1,6 @@
 // Finds the rows in which just a part of the band rises or dips. That may move the band's mean too
 // little to be told from wandering, but wandering adds the same to every channel.
+import ./cover { Cover }
 import ./gauge { Gauge, put_at, row_totals, Voter }
 import ./noise { scale }
 import ./plan { Plan }
@@ -19,27 +20,21 @@ const least_unevenness = 81.0
 // Each turn deals with the bursts in one part of the band, or finds that some rows hold a pulse.
 const max_turns = 8
 
-// Returns what the level should be read from, or none if the band is even. Where a part of it rises
-// or dips, that part does what the rest does.
-pub fn evened(plan: Plan, gauge: Gauge, columns: [List<u8>]) -> List<List<u8>>? {
+// Where a part of the band rises or dips, covers it with what the rest does.
+pub fn even_out(edit cover: Cover, plan: Plan, gauge: Gauge) {
   span = trace.span_for(gauge)
-  var covered: List<List<u8>>? = none, passed_over = List<Rows>()
+  var passed_over = List<Rows>()
   for _ in 0..max_turns {
-    sections = sections_of(gauge, covered else columns)
+    sections = sections_of(gauge, cover.values())
     rows = most_uneven(plan, sections, passed_over) else break
-    split = split_in(sections, rows).refined(covered else columns, rows)
+    split = split_in(sections, rows).refined(cover.values(), rows)
     runs = split.bursts(plan, sections, span)
-    if not runs.any(run => run.overlaps(rows)) {
+    if runs.any(run => run.overlaps(rows)) {
+      cover.change(values => split.cover(edit values, gauge, runs))
+    } else {
       passed_over.push(rows)
-      continue
     }
-
-    var values = take covered else copy columns
-    split.cover(edit values, gauge, runs)
-    covered = values
   }
-
-  covered
 }
 
 // Whether the sections differ in any rows, for a burst or for a pulse.
