@@ -1,11 +1,11 @@
 // Measures a stretch whose level wanders. The level is read against the baselines of the unmasked
 // channels, and those are measured without the level, so this begins with a guess.
-import ./band { Known }
 import ./bright
 import ./cover { Cover }
 import ./dim
 import ./gauge { Gauge, Voter }
-import ./level { Course }
+import ./level
+import ./leveled { Leveled, Lowered }
 import ./marks { Marks }
 import ./noise { least_variance, Noise, scale, Survey }
 import ./plan { Plan }
@@ -93,12 +93,13 @@ fn under_mask(
   }
 
   guess = Gauge { voters: live.map(channel => tallies[channel].guess(channel, count)) }
-  var found = Subject { plan, around, columns, is_live, live }.settle(guess)
+  Attempt { found, gauge, .. } = Subject { plan, around, columns, is_live, live }.settle(guess)
+  var levels = take found.levels
   for channel in live {
-    keep_in_range(edit found.levels, columns[channel], found.survey.noises[channel].baseline)
+    keep_in_range(edit levels, columns[channel], found.survey.noises[channel].baseline)
   }
 
-  Steadied { mask, is_live, levels: found.levels, survey: found.survey, gauge: found.gauge }
+  Steadied { mask, is_live, levels, survey: found.survey, gauge }
 }
 
 // What stays the same, however often a stretch is measured under one mask.
@@ -110,33 +111,85 @@ data Subject {
   live: [Int],  // the unmasked ones
 }
 
-// The level and the baselines have to leave out the same pulses. If just the level had a pulsar in
-// it, the baselines would sink by as much, and the noise would stand out wherever the pulsar is
-// off.
-fn Subject.settle(self, first_guess: Gauge) -> Leveled {
-  var guess = first_guess, swept = Swept(@plan, @columns), cover = Cover.bare(@columns)
-  var found = @without_level(guess, @columns, swept)
+// What was found from one guess at the voters' noise.
+data Attempt {
+  guess: Gauge,
+  found: Leveled,
+  gauge: Gauge,  // the same voters, with the noise that was found
+}
 
-  // Plain noise gives none of these signs, and so is measured just once.
-  if found.may_have_pulses
-      or not guess.is_like(found.gauge)
-      or uneven.is_uneven(@plan, found.gauge, @columns) {
-    // A close train spoils all that was measured with it in, so that begins again with a new guess.
-    while swept.find_more(@plan, found.gauge, cover.values()) {
-      guess = guess_without(swept, guess, @columns)
-      found = @without_level(guess, swept.covered(guess, @columns), swept)
-      cover.set(swept.covered(found.gauge, @columns))
-    }
+// A wide pulse adds more to the variance that was measured, and a spark to the one that was
+// guessed. So the gauge takes the lesser.
+fn Attempt.new(take guess: Gauge, take found: Leveled) -> Attempt {
+  voters = guess.voters.map(voter => {
+    Noise { baseline, variance, .. } = found.survey.noises[voter.channel]
+    Voter { ..voter, baseline, variance: min(variance, voter.variance) }
+  })
 
-    dim.bright_pulses(edit cover, @plan, found.gauge, found.bright, swept.marks)
-    uneven.even_out(edit cover, @plan, found.gauge)
+  Attempt { guess, found, gauge: Gauge { voters } }
+}
+
+// Bright bursts spoil a guess.
+fn Attempt.guessed_well(self) -> Bool { @guess.is_like(@gauge) }
+
+// Plain noise is measured just once. Anything else is measured again, with what the first try
+// found, and with the values that should have had no say in the level covered.
+fn Subject.settle(self, guess: Gauge) -> Attempt {
+  (first, is_plain) = @first_attempt(guess)
+  if is_plain { return first }
+
+  var swept = Swept(@plan, @columns), cover = Cover.bare(@columns)
+  best = @without_pulsars(first, edit swept, edit cover)
+  dim.bright_pulses(edit cover, @plan, best.gauge, best.found.bright, swept.marks)
+  uneven.even_out(edit cover, @plan, best.gauge)
+  if cover.is_bare() and best.guessed_well() { return best }
+
+  Attempt(best.guess, @lowered(best.gauge, cover.values()).measure(@plan, @live, swept.marks))
+}
+
+// Also says whether the stretch is plain noise, with no sign of a pulse or a burst.
+fn Subject.first_attempt(self, guess: Gauge) -> (Attempt, Bool) {
+  lowered = @lowered(guess, @columns)
+  first = Attempt(guess, lowered.measure(@plan, @live, swept: Marks.none_of(@columns)))
+  is_plain = first.found.bright.is_empty()
+    and not bright.comes_and_goes(lowered.columns, first.found.survey.noises, @live)
+    and first.guessed_well()
+    and not uneven.is_uneven(@plan, first.gauge, @columns)
+  (first, is_plain)
+}
+
+// Sweeps up and covers each pulsar in turn. The level and the baselines have to leave out the same
+// pulses. If just the level had a pulsar in it, the baselines would sink by as much, and the noise
+// would stand out wherever the pulsar is off.
+fn Subject.without_pulsars(
+  self,
+  take attempt: Attempt,
+  edit swept: Swept,
+  edit cover: Cover,
+) -> Attempt {
+  while swept.find_more(@plan, attempt.gauge, cover.values()) {
+    // A close train spoils all that was measured with it in, so this begins again with a new guess.
+    guess = @guess_without(swept)
+    lowered = @lowered(guess, swept.covered(guess, @columns))
+    attempt = Attempt(guess, lowered.measure(@plan, @live, swept.marks))
+    cover.set(swept.covered(attempt.gauge, @columns))
   }
 
-  // Bright bursts spoil the guess, and it's then worth another try with what was measured. So it is
-  // if some values should have had no say in the level.
-  if cover.is_bare() and guess.is_like(found.gauge) { return found }
-  again = @without_level(found.gauge, cover.values(), swept)
-  Leveled { ..again, gauge: improved(guess, again.survey) }
+  attempt
+}
+
+// The stretch, less the level that a gauge reads in `covered`.
+fn Subject.lowered(self, gauge: Gauge, covered: [List<u8>]) -> Lowered {
+  Lowered(@columns, @is_live, level.follow(@plan, gauge, covered, @around))
+}
+
+fn Subject.guess_without(self, swept: Swept) -> Gauge {
+  voters = @live.map(channel => {
+    rest = swept.rest_of(channel, @columns[channel])
+    Tally.of(rest).guess(channel, rest.size)
+  })
+
+  Gauge { voters }
 }
 
 // What can be told of a channel before the level is known.
@@ -163,98 +216,6 @@ simd fn Tally.of(column: [u8]) -> Tally {
 fn Tally.guess(self, channel: Int, rows: Int) -> Voter {
   variance = max(scale * scale * @squared_changes / (2 * rows), least_variance)
   Voter { channel, baseline: scale * @sum / rows, variance }
-}
-
-fn guess_without(swept: Swept, gauge: Gauge, columns: [List<u8>]) -> Gauge {
-  voters = gauge.voters.map(voter => {
-    rest = swept.rest_of(voter.channel, columns[voter.channel])
-    Tally.of(rest).guess(voter.channel, rest.size)
-  })
-
-  Gauge { voters }
-}
-
-// A wide pulse adds more to the variance that was measured, and a spark to the one that was
-// guessed.
-fn improved(guess: Gauge, survey: Survey) -> Gauge {
-  voters = guess.voters.map(voter => {
-    Noise { baseline, variance, .. } = survey.noises[voter.channel]
-    Voter { ..voter, baseline, variance: min(variance, voter.variance) }
-  })
-
-  Gauge { voters }
-}
-
-data Leveled {
-  levels: List<i32>,
-  survey: Survey,
-  bright: Marks,
-  gauge: Gauge,  // with the noise that was measured
-  may_have_pulses: Bool,
-}
-
-// The level is read from `covered`. Noise is measured on bytes, so it's the level's whole units
-// that are taken out for that. The fractions that are left in are then allowed for.
-fn Subject.without_level(self, guess: Gauge, covered: [List<u8>], swept: Swept) -> Leveled {
-  Subject { plan, around, columns, is_live, live } = self
-  course = level.follow(plan, guess, covered, around)
-  levels = course.levels()
-  middle = levels.sum() / levels.size
-  units = levels.map(height => i16((height - middle + scale / 2).floor_div(scale)))
-  steady = List.filled_by(columns.size, channel => {
-    if is_live[channel] { lowered(columns[channel], units) } else { copy columns[channel] }
-  })
-
-  left_in = List.filled_by(levels.size, row => levels[row] - scale * Int(units[row]))
-  overall = noise.survey(steady)
-  known = Known { live, calm: course.calm_rows(), left_in, swept: swept.marks }
-  ordinary = band.ordinary_with_drift(plan, known, steady, overall)
-  var survey = overall.within(steady, ordinary)
-  var count = 0, total = 0, squares = 0
-  for row, height in left_in {
-    if not ordinary.calm[row] { continue }
-    count += 1
-    total += height
-    squares += height * height
-  }
-
-  variance = (count * squares - total * total) / (count * count)
-  for channel, edit measured in survey.noises {
-    if is_live[channel] {
-      measured.variance = max(measured.variance - variance, least_variance)
-    }
-  }
-
-  // The baselines have the mean of what was left in. The rows share even a fraction of that, which
-  // would add up in a wide sum of many channels.
-  (mean, fraction) = (total.floor_div(count), total.floor_mod(count))
-  var taken = List.filled(levels.size, i32(0)), owed = 0
-  for row, height in levels {
-    owed += fraction
-    extra = if owed >= count { 1 } else { 0 }
-    owed -= extra * count
-    taken[row] = i32(height - mean - extra)
-  }
-
-  may_have_pulses = not ordinary.bright.is_empty()
-    or bright.comes_and_goes(steady, survey.noises, guess.voters.map(voter => voter.channel))
-  Leveled {
-    levels: taken,
-    gauge: improved(guess, survey),
-    survey,
-    bright: ordinary.bright,
-    may_have_pulses,
-  }
-}
-
-// What a channel would have held in a steady band, where it would have clipped too.
-simd fn lowered(column: [u8], units: [i16]) -> List<u8> {
-  require units.size == column.size
-
-  var steady = List.filled(column.size, u8(0))
-  for row, value in column { steady[row] = u8((i32(value) - units[row]).clamp(0, 255)) }
-
-  steady
 }
 
 // A value has 16 bits. They only run out where the level has carried a channel out of the range of
