@@ -34,7 +34,9 @@ fn look(
 
   set_aside = pulse_like(columns, noises, found, seemed_calm)
   band = Band { columns, noises, voters: gauge.voters_among(live, noises), set_aside }
-  Ordinary { calm: band.calm_among(indexes(columns[0].size), band.row_totals()), bright: found }
+  var calm = List.filled(columns[0].size, true)
+  band.strike_disturbed(edit calm, indexes(calm.size), band.row_totals())
+  Ordinary { calm, bright: found }
 }
 
 // With `drift`, this much is known of a stretch once its level has been followed.
@@ -72,11 +74,13 @@ fn look_with_drift(
   var set_aside = pulse_like(columns, noises, found, seemed_calm)
   set_aside.add_all(known.swept)
   band = Band { columns, noises, voters: gauge.voters_among(live, noises), set_aside }
-  var in_all = band.row_totals()
-  for row, edit total in in_all { total -= live.size * known.left_in[row] }
 
+  in_all = band.row_totals()
   rows = indexes_where(in_all.size, row => known.calm[row])
-  Ordinary { calm: band.calm_among(rows, in_all), bright: found }
+  in_rows = rows.map(row => in_all[row] - live.size * known.left_in[row])
+  var calm = copy known.calm
+  band.strike_disturbed(edit calm, rows, in_rows)
+  Ordinary { calm, bright: found }
 }
 
 // Any high value is taken for a pulse's. But a low rise is bright in just some patches, and what
@@ -102,17 +106,12 @@ simd fn over(column: [u8], most: u8) -> List<Bool> {
 // The channels that have a say, and the values that may be a pulse's.
 data Band { columns: [List<u8>], noises: [Noise], voters: [Voter], set_aside: Marks }
 
-// Says for each row whether it's calm, given the band's total in each. Only `rows` can be.
-fn Band.calm_among(self, rows: [Int], in_all: [Int]) -> List<Bool> {
-  var calm = List.filled(in_all.size, false)
-  for row in rows { calm[row] = true }
-
-  in_rows = Totals(rows.map(row => in_all[row]), variance: @voters.sum(voter => voter.variance))
-  for run in in_rows.disturbances(run => @lean_in(rows[run.first..run.end])) {
+// Takes the disturbed ones among some rows out of `calm`. `in_rows` has the band's total in each.
+fn Band.strike_disturbed(self, edit calm: [Bool], rows: [Int], in_rows: [Int]) {
+  whole_band = Totals(in_rows, variance: @voters.sum(voter => voter.variance))
+  for run in whole_band.disturbances(run => @lean_in(rows[run.first..run.end])) {
     for row in rows[run.first..run.end] { calm[row] = false }
   }
-
-  calm
 }
 
 // A pulse's values are left out of a row unless they fill two thirds of it, so that a bright one

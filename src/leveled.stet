@@ -19,13 +19,16 @@ pub fn Lowered.new(columns: [List<u8>], is_live: [Bool], course: Course) -> Lowe
   levels = course.levels()
   middle = levels.sum() / levels.size
   units = levels.map(height => i16((height - middle + scale / 2).floor_div(scale)))
+  var left_in = copy levels
+  for row, unit in units { left_in[row] -= scale * Int(unit) }
+
   Lowered {
     columns: List.filled_by(columns.size, channel => {
       if is_live[channel] { less_units(columns[channel], units) } else { copy columns[channel] }
     }),
     is_live,
-    left_in: List.filled_by(levels.size, row => levels[row] - scale * Int(units[row])),
     levels,
+    left_in,
     calm: course.calm_rows(),
   }
 }

@@ -15,8 +15,11 @@ pub fn running_totals(numbers: [Int]) -> List<Int> {
   claim result.size == numbers.size + 1
   claim every at, total in result { total == numbers[..at].sum() }
 
-  var totals = List.filled(numbers.size + 1, 0)
-  for at, number in numbers { totals[at + 1] = totals[at] + number }
+  var totals = List.filled(numbers.size + 1, 0), so_far = 0
+  for at, number in numbers {
+    so_far += number
+    totals[at + 1] = so_far
+  }
 
   totals
 }

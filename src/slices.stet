@@ -5,7 +5,13 @@ pub fn indexes(count: Int) -> List<Int> { List.filled_by(count, at => at) }
 
 // Those of them that pass a test.
 pub fn indexes_where(count: Int, is_kept: fn(Int) -> Bool) -> List<Int> {
-  indexes(count).filter(is_kept)
+  var kept = List<Int>()
+  kept.reserve(count)
+  for at in 0..count {
+    if is_kept(at) { kept.push(at) }
+  }
+
+  kept
 }
 
 // Cuts a list into `count` parts, whose sizes differ by one at most.

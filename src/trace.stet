@@ -44,7 +44,8 @@ pub fn Trace.mean(self, rows: Rows) -> F64 { F64(@readings.over(rows)) / F64(row
 fn Trace.padded_totals(self, run: Rows) -> List<F64> {
   var totals = List.filled(run.count() + 2 * @span + 1, F64(@readings.before[run.end]))
   totals[..@span].fill(F64(@readings.before[run.first]))
-  for at, total in @readings.before[run.first..run.end] { totals[@span + at] = F64(total) }
+  before = @readings.before[run.first..run.end]
+  for at, edit total in totals[@span..][..before.size] { total = F64(before[at]) }
 
   totals
 }
