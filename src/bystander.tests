@@ -1,6 +1,6 @@
 // Whatever else is in its stretch, within the limits, a pulse that's clear of it is sent as it
 // would be alone. Stretches are 256 rows, and this pulse is in the first 48 of the second one.
-import /test/sky { Sky }
+import /test/sky { Burst, Sky }
 import /test/strength { keeps_strength }
 import ./detect { Detection }
 import ./feed { labeled }
@@ -29,11 +29,8 @@ fn is_unharmed(plan: Plan, seed: Int, found: [Detection]) -> Bool {
   keeps_strength(strength_among(found), strength_among(feed.candidates(plan, with_pulse(seed))))
 }
 
-// A rise, or a dip if its height is negative.
-data Burst { time: Int, rows: Int, height: Int }
-
-fn Burst.is_sent_as(self, found: Detection) -> Bool {
-  @height > 0 and found.time < @time + @rows and @time < end_row(found)
+fn is_sent_as(burst: Burst, found: Detection) -> Bool {
+  burst.height > 0.0 and found.time < burst.time + burst.width and burst.time < end_row(found)
 }
 
 // Up to five equal bursts, which together fill from a quarter to just under half of the stretch.
@@ -41,10 +38,14 @@ data Crowd { count: u8, unfilled: u8, gap: u8, height: i8 }
 
 fn Crowd.bursts(self) -> List<Burst> {
   count = 2 + Int(@count) % 4
-  rows = (124 - Int(@unfilled) % 60) / count
-  gap = 4 + Int(@gap) % ((512 - first_free_row) / count - rows - 4)
-  height = Int(@height) / 2 + if @height < 0 { -2 } else { 2 }
-  List.filled_by(count, turn => Burst { time: first_free_row + turn * (rows + gap), rows, height })
+  width = (124 - Int(@unfilled) % 60) / count
+  gap = 4 + Int(@gap) % ((512 - first_free_row) / count - width - 4)
+  height = F64(Int(@height) / 2 + if @height < 0 { -2 } else { 2 })
+  List.filled_by(count, turn => Burst {
+    time: first_free_row + turn * (width + gap),
+    width,
+    height,
+  })
 }
 
 test "bursts in under half of a stretch are sent as they are, and cost a pulse nothing" (
@@ -53,15 +54,15 @@ test "bursts in under half of a stretch are sent as they are, and cost a pulse n
 ) {
   (plan, bursts) = (Plan(request(drift: false)), crowd.bursts())
   var observed = with_pulse(seed)
-  for Burst { time, rows, height } in bursts { observed.add_pulse(time, delay: 0, rows, height) }
+  for burst in bursts { observed.add_burst(burst, first: 0, count: channels) }
   found = feed.candidates(plan, observed)
   expect is_unharmed(plan, seed, found) and labeled(found, :pulse).size == 1
 
   interference = labeled(found, :interference)
-  expect interference.all(one => bursts.any(burst => burst.is_sent_as(one)))
+  expect interference.all(one => bursts.any(burst => is_sent_as(burst, one)))
 
   // Close bursts may be one candidate, which is then at least as strong as each.
-  strength = F64(bursts[0].height) / 4.0 * F64(channels * bursts[0].rows).sqrt()
+  strength = bursts[0].height / 4.0 * F64(channels * bursts[0].width).sqrt()
   expect strength < 0.0 or interference.any(one => one.strength() > 0.8 * strength)
 }
 
@@ -95,12 +96,12 @@ data Partial { time: u8, rows: u8, height: u8, count: u8, first: u8, step: u8 }
 // Returns the burst, which is at least `least_height` high or deep.
 fn Partial.add_to(self, edit observed: Sky, least_height: Int) -> Burst {
   size = (Int(@height) - 128).pow(2) / 128 + least_height  // The faint ones are the hardest.
-  height = if @height < 128 { -size } else { size }
-  burst = Burst { time: first_free_row + @time / 2, rows: 64 - Int(@rows) % 64, height }
+  height = F64(if @height < 128 { -size } else { size })
+  burst = Burst { time: first_free_row + @time / 2, width: 64 - Int(@rows) % 64, height }
   count = 1 + (Int(@count) + channels / 4) % channels
   first = Int(@first) % (channels - count + 1)
   for channel in first..first + count by 1 + Int(@step) % 3 {
-    observed.add_in(channel, count: 1, burst.time, delay: 0, burst.rows, height)
+    observed.add_burst(burst, channel, count: 1)
   }
 
   burst
@@ -117,7 +118,7 @@ test "a rise or a dip in part of the band costs a pulse nothing, and the noise g
   burst = partial.add_to(edit observed, least_height: if drift { 8 } else { 0 })
   found = feed.candidates(plan, observed)
   expect is_unharmed(plan, seed, found)
-  expect found.count(one => not burst.is_sent_as(one)) == 1
+  expect found.count(one => not is_sent_as(burst, one)) == 1
 }
 
 // From a tenth of the noise up to all of it, in at least half of the band.
@@ -136,21 +137,14 @@ test "with drift, a burst in half of the band or more is never a pulse, and a di
   size = 1 + (Int(faint.tenths) + 3) % 10
   burst = Burst {
     time: 70 + Int(faint.time),
-    rows: 64 - Int(faint.rows) % 48,
-    height: if faint.is_dip { -size } else { size },
+    width: 64 - Int(faint.rows) % 48,
+    height: F64(if faint.is_dip { -size } else { size }),
   }
 
-  observed.add_in(
-    Int(faint.first) % (513 - count),
-    count,
-    burst.time,
-    delay: 0,
-    burst.rows,
-    burst.height,
-  )
+  observed.add_burst(burst, first: Int(faint.first) % (513 - count), count)
 
   found = feed.candidates(Plan(Request { ..request(drift: true), channels: 512 }), observed)
-  expect labeled(found, :pulse) == [] and found.all(one => burst.is_sent_as(one))
+  expect labeled(found, :pulse) == [] and found.all(one => is_sent_as(burst, one))
 }
 
 test "a narrow rise isn't taken for a slow sweep that would cross a pulse" {
