@@ -5,6 +5,11 @@ pub fn indexes(count: Int) -> List<Int> { List.filled_by(count, at => at) }
 
 // Those of them that pass a test.
 pub fn indexes_where(count: Int, is_kept: fn(Int) -> Bool) -> List<Int> {
+  claim every at in result { 0 <= at < count and is_kept(at) }
+  claim every at in 0..count {
+    if is_kept(at) { result.has(at) }
+  }
+
   var kept = List<Int>()
   kept.reserve(count)
   for at in 0..count {
