@@ -232,9 +232,9 @@ pub data Train { wide: Detection, pulses: List<Detection> }
 // With `drift` there's an exception for a fine train, whose first pulse is at most a 32nd as wide.
 // Any share will do if it has eight pulses, or if the stream's start cuts that one off. A pulsar
 // has to give each of its turns there, and its shares fall short where it's cut off or still
-// arriving.
-// So with `drift` the claims say less: a real burst may give way to pulses that are little of its
-// sum. The numbers are written out so that a slip in trains.stet's constants can't change them.
+// arriving. So with `drift` the claims say less: a real burst may give way to pulses that are
+// little of its sum. The numbers are written out so that a slip in trains.stet's constants can't
+// change them.
 pub spec fn is_train(plan: Plan, train: Train) -> Bool {
   opaque
 
